@@ -1,10 +1,10 @@
 // Process tables for tests.
-import ./snapshot { Entry, Id, Pid }
+import ./snapshot { Entry, Group, Id, Pid }
 
 pub fn id(pid: Pid, start_time: Int = 0) -> Id { Id { pid, start_time } }
 
 pub fn row(pid: Pid, parent: Int, command: Str = "job", start_time: Int = 0) -> Entry {
-  Entry { id: id(pid, start_time), parent, command }
+  Entry { id: id(pid, start_time), parent, group: Group { id: 0, session: 0 }, command }
 }
 
 // Returns a forest with a process for each choice, which picks its parent from the earlier ones or

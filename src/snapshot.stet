@@ -5,10 +5,14 @@ pub type Pid = Int where it > 0
 // Names one process for good, since a process ID can be reused but its start time then differs.
 pub data Id { pid: Pid, start_time: Int }
 
+// A process group. An ID of 0 stands for one that's outside our PID namespace.
+pub data Group { id: Int, session: Int }
+
 // One row of the process table.
 pub data Entry {
   id: Id,
   parent: Int,  // The parent's process ID, or 0 if there's none.
+  group: Group,
   command: Text,
   is_alive: Bool = true,  // False for a zombie.
 }

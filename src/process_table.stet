@@ -1,0 +1,107 @@
+// Reads the process table from Linux's /proc.
+import io
+import ./snapshot { Entry, Group, Id, Pid, Snapshot }
+
+pub port ProcessTable {
+  // Lists the processes under `root`, apart from kernel threads, which can't be signaled.
+  scan(root: Path) reads root within forever -> listed(List<Entry>) | failed(Text)
+}
+
+pub type ScanFailure { pub reason: Text }
+
+pub fn take_snapshot() -> Snapshot {
+  rows = match ProcessTable.scan("/proc") {
+    :listed(listed) => listed
+    :failed(reason) => fail ScanFailure { reason }
+    :timed_out | :canceled | :malformed => fail ScanFailure { reason: "the scan didn't finish" }
+  }
+
+  Snapshot.of(rows) catch e { fail ScanFailure { reason: e.message } }
+}
+
+pub data ProcFs { own_pid: Int }
+
+pub ProcFs is ProcessTable {
+  fn scan(self, root: Path) -> ProcessTable.scan {
+    :listed(read_table(root, @own_pid) catch e {
+      return :failed(match e {
+        io.Error(problem) => problem.unquoted()
+        ScanFailure(problem) => problem.reason
+      })
+    })
+  }
+}
+
+fn read_table(root: Path, own_pid: Int) -> List<Entry> {
+  // If the table were another namespace's, its IDs would name other processes when signaled.
+  if parse_stat(io.read("{root}/self/stat"))?.id.pid != own_pid {
+    fail ScanFailure { reason: "/proc belongs to another PID namespace" }
+  }
+
+  // A parent may fork and exit after the first listing. Its child is then in the second.
+  var rows = List<Entry>(), seen = Set<Text>()
+  for _ in 0..2 {
+    for name in io.list_names(root) {
+      if name.to_u64() is none or seen.has(name) { continue }
+      seen.add(name)
+      if read_process("{root}/{name}") is some(row) { rows.push(row) }
+    }
+  }
+
+  rows.sorted_by(row => row.id.pid)
+}
+
+// Returns none for a kernel thread, or a process that has gone or is hidden from this user.
+fn read_process(folder: Path) -> Entry? {
+  line = try read_if_visible(folder, "stat")
+  stat = parse_stat(line)
+    else fail ScanFailure { reason: "{folder.display()}/stat isn't in the expected form" }
+
+  if stat.is_kernel_thread { return none }
+  arguments = try read_if_visible(folder, "cmdline")
+  Entry {
+    id: stat.id,
+    parent: stat.parent,
+    group: stat.group,
+    command: command_line(arguments, stat.name),
+    is_alive: stat.is_alive,
+  }
+}
+
+fn read_if_visible(folder: Path, name: Str) -> List<u8>? {
+  io.read("{folder}/{name}") catch e {
+    // If the process exits during the read, the error is ESRCH, which has no reason of its own.
+    if e.reason is :missing | :denied or not io.exists(folder) { return none }
+    fail e
+  }
+}
+
+// Like ps, this shows the name in brackets if there are no arguments, as for a zombie.
+fn command_line(arguments: [u8], name: Str) -> Text {
+  line = arguments.replace("\x00", " ").utf8_lossy()
+  if line.is_blank() { "[{name}]" } else { line.trim_end() }
+}
+
+data Stat { id: Id, name: Text, parent: Int, group: Group, is_alive: Bool, is_kernel_thread: Bool }
+
+const kernel_thread_flag: u64 = 0x20_0000  // PF_KTHREAD
+
+// Reads "pid (name) state parent group session …", as proc(5) describes it.
+fn parse_stat(line: [u8]) -> Stat? {
+  // A process chooses its own name, which may have spaces and brackets in it.
+  (pid, some(rest)) = line.cut_bytes(" (") else return none
+  (name, some(tail)) = rest.cut_last(')') else return none
+  [state, parent, group, session, _, _, flags, ..] = tail.words().list() else return none
+  threads = try (try tail.words().get(17)).to_int()
+  start_time = try (try tail.words().get(19)).to_int()
+  Stat {
+    id: Id { pid: try Pid.of(try pid.to_int()), start_time },
+    name: name.utf8_lossy(),
+    parent: try parent.to_int(),
+    group: Group { id: try group.to_int(), session: try session.to_int() },
+
+    // A process whose first thread has exited shows as a zombie while the others run on.
+    is_alive: (state != "Z" and state != "X") or threads > 1,
+    is_kernel_thread: ((try flags.to_u64()) & kernel_thread_flag) != 0,
+  }
+}

@@ -1,0 +1,61 @@
+import system { FakeDisk }
+import ./samples { id }
+
+with Fs, Disk = FakeDisk.new()
+
+fn stat_line(pid: Int, name: Str, state: Str = "S", flags: Int = 0, threads: Int = 1) -> Text {
+  "{pid} ({name}) {state} 1 30 40 0 -1 {flags} 102 0 0 0 0 0 0 0 20 0 {threads} 0 9944 3133440 389\n"
+}
+
+fn add_process(folder: Str, stat: Str, arguments: [u8] = []) {
+  Fs.files["/proc/{folder}/stat"] = copy stat.bytes
+  Fs.files["/proc/{folder}/cmdline"] = copy arguments
+}
+
+fn scan_as(own_pid: Int) -> List<Entry> {
+  add_process("self", stat_line(99, "reaper"))
+  with ProcessTable = ProcFs { own_pid } { take_snapshot().entries }
+}
+
+test "a process is read from its folder" {
+  add_process("7", stat_line(7, "sleep"), "sleep\x00100\x00")
+  Fs.files["/proc/meminfo"] = []
+  group = Group { id: 30, session: 40 }
+  expect scan_as(99) == [Entry { id: id(7, 9944), parent: 1, group, command: "sleep 100" }]
+}
+
+test "processes are in the order of their IDs" {
+  for pid in [100, 20, 3] { add_process("{pid}", stat_line(pid, "job")) }
+  expect scan_as(99).map(entry => Int(entry.id.pid)) == [3, 20, 100]
+}
+
+test "a command line that's empty or isn't UTF-8 is still shown" {
+  add_process("7", stat_line(7, "quiet"))
+  add_process("8", stat_line(8, "odd"), ['a', 0xff, 0])
+  expect scan_as(99).map(entry => entry.command) == ["[quiet]", "a�"]
+}
+
+test "kernel threads and processes that vanish are left out" {
+  add_process("2", stat_line(2, "kthreadd", flags: 2_129_984))
+  Fs.folders["/proc/7"] = true
+  Fs.files["/proc/8/stat"] = copy stat_line(8, "brief").bytes
+  expect scan_as(99) == []
+}
+
+test "a table that's damaged or is another namespace's is refused" {
+  expect scan_as(5) fails ScanFailure { reason: "/proc belongs to another PID namespace" }
+  add_process("7", "7 (short) S 1")
+  expect scan_as(99) fails ScanFailure { reason: "/proc/7/stat isn't in the expected form" }
+}
+
+test "a zombie is dead, unless it still has threads" {
+  expect parse_stat(stat_line(7, "job", state: "T"))?.is_alive == true
+  expect parse_stat(stat_line(7, "job", state: "Z"))?.is_alive == false
+  expect parse_stat(stat_line(7, "job", state: "Z", threads: 2))?.is_alive == true
+}
+
+test "a name can't forge the other fields" (name: Text) {
+  forged = "{name}) Z 666 (\n{name}"
+  stat = parse_stat(stat_line(7, forged)) else panic("it wasn't read")
+  expect stat.name == forged and stat.id == id(7, 9944) and stat.parent == 1 and stat.is_alive
+}
