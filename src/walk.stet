@@ -23,12 +23,77 @@ pub fn is_protected(pid: Int, own_pid: Int) -> Bool { pid == 1 or pid == own_pid
 // Makes one pass up the tree. It asks each process that hasn't been asked to stop, and forces each
 // that has outlasted its grace period.
 pub fn Walk.advance(edit self, tree: Tree) {
+  // A signal only goes to a process of the tree, with the start time that's in the snapshot.
+  claim before ProcessControl.signal_exact(pid, start_time, _) {
+    any at in tree.order { is_named(tree.snapshot.entries[at].id, pid, start_time) }
+  }
+
+  claim before ProcessControl.signal_exact(pid, _, _) {
+    pid != 1 and last Process.pid returned own_pid and pid != own_pid
+  }
+
+  // Its descendants have all been dealt with by then.
+  claim before ProcessControl.signal_exact(pid, _, _) {
+    every above, ancestor in tree.snapshot.entries {
+      every below, entry in tree.snapshot.entries {
+        if ancestor.id.pid == pid and descends(tree.snapshot, below, above) {
+          is_settled(entry, old self)
+        }
+      }
+    }
+  }
+
+  // It's a request to stop, unless the grace period has passed since the request on record.
+  claim before ProcessControl.signal_exact(pid, start_time, what) {
+    what is :term or any id, record in (old self).signaled {
+      is_named(id, pid, start_time) and is_overdue(record, (old self).grace)
+    }
+  }
+
+  // A request on record was really made, and its time never changes.
+  claim every id, record in @signaled {
+    (old self).signaled.has(id) or was_asked_by(id, record.asked_at)
+  }
+
+  claim every id, record in (old self).signaled { @signaled.get(id)?.asked_at == record.asked_at }
+  claim @grace == old @grace
+
+  // Every living process gets its request, unless a signal is refused or one of them is protected.
+  claim is_obstructed(tree)
+    or every at in tree.order { is_settled(tree.snapshot.entries[at], old self) }
+
   @obstacles.clear()
   own_pid = Process.pid()
 
   // The positions of the processes that have a living descendant that hasn't been signaled.
   var held = Set<Size>()
-  for at in tree.order {
+  for turn, at in tree.order {
+    invariant @grace == old @grace
+    invariant is_obstructed(tree)
+      or (held.is_empty()
+        and every done in tree.order[..turn] { is_settled(tree.snapshot.entries[done], old self) })
+    invariant every id, record in (old self).signaled {
+      @signaled.get(id)?.asked_at == record.asked_at
+    }
+
+    invariant every id, record in @signaled {
+      (old self).signaled.has(id)
+        or (was_asked_by(id, record.asked_at)
+          and any done in tree.order[..turn] { tree.snapshot.entries[done].id == id })
+    }
+
+    invariant every done in tree.order[..turn] {
+      if tree.snapshot.parent_of(done) is some(parent) and not held.has(parent) {
+        not held.has(done) and is_settled(tree.snapshot.entries[done], old self)
+      }
+    }
+
+    prove every below, entry in tree.snapshot.entries {
+      if not held.has(at) and descends(tree.snapshot, below, at) { is_settled(entry, old self) }
+    } by {
+      not_held(tree, turn, held, below)
+    }
+
     entry = tree.snapshot.entries[at]
     if held.has(at) {
       @obstacles[entry.id] = :descendant
@@ -53,8 +118,12 @@ fn Walk.attend_to(edit self, entry: Entry, own_pid: Int) -> Bool {
 }
 
 fn Walk.ask(edit self, entry: Entry) -> Bool {
+  // The time on record is read after the signal, so that a delay can't shorten the grace period.
+  claim after ProcessControl.signal_exact(_, _, _) returned :done {
+    @signaled.get(entry.id) is some(record) and Clock.monotonic returned record.asked_at
+  }
+
   match ProcessControl.signal_exact(entry.id.pid, entry.id.start_time, :term) {
-    // The clock is read after the signal, so that a delay can't shorten the grace period.
     :done => @signaled[entry.id] = Record { command: entry.command, asked_at: Clock.monotonic() }
     :failed(:missing) => {}
     :failed(reason) => {
@@ -72,5 +141,64 @@ fn Walk.force(edit self, id: Id) {
     :done => record.is_forced = true
     :failed(:missing) => {}
     :failed(reason) => @obstacles[id] = :refused(reason)
+  }
+}
+
+spec fn is_named(id: Id, pid: Int, start_time: Int) -> Bool {
+  id.pid == pid and id.start_time == start_time
+}
+
+// Whether the process is dead, was signaled in an earlier pass or this one, or was found to be
+// gone.
+spec fn is_settled(entry: Entry, earlier: Walk) -> Bool {
+  not entry.is_alive
+    or earlier.signaled.has(entry.id)
+    or ProcessControl.signal_exact(entry.id.pid, entry.id.start_time, :term) returned :done
+      | :failed(:missing)
+}
+
+spec fn is_obstructed(tree: Tree) -> Bool {
+  (any ProcessControl.signal_exact(_, _, _) returned :failed(reason) { reason != :missing })
+    or any Process.pid returned own_pid {
+      any at in tree.order {
+        tree.snapshot.entries[at].id.pid == 1 or tree.snapshot.entries[at].id.pid == own_pid
+      }
+    }
+}
+
+spec fn is_overdue(record: Record, grace: Duration) -> Bool {
+  any Clock.monotonic returned now { now - record.asked_at >= grace }
+}
+
+spec fn was_asked_by(id: Id, time: MonotonicTime) -> Bool {
+  ProcessControl.signal_exact(id.pid, id.start_time, :term) returned :done
+    and Clock.monotonic returned time
+}
+
+spec fn descends(snapshot: Snapshot, below: Int, above: Int) -> Bool {
+  decreases below
+
+  0 <= below < snapshot.entries.size
+    and snapshot.parent_of(below) is some(parent)
+    and (parent == above or descends(snapshot, parent, above))
+}
+
+// If a process isn't held at its turn, each descendant has had its own, and didn't hold its parent.
+proof fn not_held(tree: Tree, turn: Size, held: Set<Size>, below: Int) {
+  require turn < tree.order.size
+  require every done in tree.order[..turn] {
+    if tree.snapshot.parent_of(done) is some(parent) and held.has(done) { held.has(parent) }
+  }
+
+  claim if not held.has(tree.order[turn]) and descends(tree.snapshot, below, tree.order[turn]) {
+    tree.order[..turn].has(below)
+      and tree.snapshot.parent_of(below) is some(parent)
+      and not held.has(parent)
+  }
+
+  decreases below
+
+  if 0 <= below < tree.snapshot.entries.size and tree.snapshot.parent_of(below) is some(parent) {
+    not_held(tree, turn, held, parent)
   }
 }
