@@ -1,4 +1,4 @@
-// reaper
+// reaper [--grace TIME]
 //
 // Picks a process on the terminal, and stops it and all that it started.
 import cli
@@ -13,7 +13,13 @@ import ./process_table { ProcFs, ProcessTable, take_snapshot }
 import ./view
 
 // Stops a process and all that it started, leaves first.
-data Options is cli.Cli {}
+data Options {
+  grace: Grace = 5s,  // how long a process has to stop before it's forced
+}
+
+Options is cli.Cli { grace as "-g --grace TIME" }
+
+type Grace = Duration where it >= 0s, "can't be negative"
 
 // How long the program has to finish after a signal such as SIGTERM.
 const time_to_stop = 5s
@@ -31,12 +37,12 @@ fn run_on_screen(edit app: App) -> ui.Ending {
   ending
 }
 
-fn run() -> u8 {
+fn run(grace: Duration) -> u8 {
   snapshot = take_snapshot() catch e {
     return io.report(1, "reaper: can't read the process table: {system.unquoted_line(e.reason)}")
   }
 
-  var app = App.new(snapshot)
+  var app = App.new(snapshot, grace)
   ending = run_on_screen(edit app) catch e {
     return io.report(1, "reaper: can't use the terminal: {e}")
   }
@@ -48,6 +54,6 @@ fn run() -> u8 {
 }
 
 fn main() -> u8 {
-  _ = cli.read<Options>("reaper") catch e { return cli.report(e) }
-  with ProcessTable = ProcFs { own_pid: Process.pid() } { run() }
+  options = cli.read<Options>("reaper") catch e { return cli.report(e) }
+  with ProcessTable = ProcFs { own_pid: Process.pid() } { run(options.grace) }
 }

@@ -2,6 +2,7 @@
 import sockets { FakeSignals }
 import system { FakeDisk, FakeEnv, FakeLog, FakeStdin, FakeStdout }
 import unix { FakeProcess, FakeTerminal, ProcessControl }
+import extra/tui
 
 // Returns a /proc that has a shell, the reaper under it, and a job with one child.
 fn proc_folder() -> FakeDisk {
@@ -30,12 +31,19 @@ with Env = FakeEnv.new(),
   Stdout, Console = FakeStdout.new(),
   Terminal = FakeTerminal.new()
 
+// Returns the text that the terminal showed just before the program left the alternate screen.
+fn last_screen() -> Text {
+  var pane = tui.Pane.new(80, 24, 0)
+  _ = pane.push(Stdout.out.cut_bytes("\x1b[?1049l").0)
+  pane.frame(0).text()
+}
+
 test "Esc quits, and the terminal is put back" {
   // If the Esc were lost, the program would rightly keep running.
   run_as_written()
   Stdin.after(2s, "\x1b")
   expect main() == 0 and Terminal.mode is :normal
-  expect Stdout.out.contains("4 of 4 processes")
+  expect last_screen().contains("4 of 4 processes")
 }
 
 test "Ctrl-C isn't a success" {
@@ -59,4 +67,23 @@ test "it says so if there's no terminal" {
 test "it says so if there's no process table" {
   Fs.files.clear()
   expect main() == 1 and Log.lines.any(line => line.contains("can't read the process table"))
+}
+
+test "--grace sets how long a process has before it's forced" {
+  run_as_written()
+  Env.arguments = ["--grace", "20s"]
+  Process.live_pids = [10, 11]
+  Stdin.after(1s, "make\rx")
+  Stdin.after(each(20s, 22s), "\x03")
+  started = Clock.monotonic()
+  expect main() == 130
+
+  sent = Process.sent_signals.map(signal => "{signal.what.name} {signal.pid}").join(", ")
+  forced = if Clock.monotonic() - started > 21s { ", kill 11, kill 10" } else { "" }
+  expect sent == "term 11, term 10{forced}"
+}
+
+test "a grace period that isn't one is refused" {
+  Env.arguments = [each("--grace=-1s", "--grace=soon")]
+  expect main() == 2
 }

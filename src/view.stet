@@ -2,26 +2,29 @@
 import extra/term_ui as ui
 import extra/tui { Run, Style }
 import ./app { App }
+import ./target_view
 
-const pid_column = ui.TableColumn { title: "PID", width: :fixed(7), align: :right }
+// How often the table is read while a tree is shown, and while it's reaped.
+const watch_interval = 500ms
+const reap_interval = 50ms
 
 const picker_columns = [
-  pid_column,
+  ui.TableColumn { title: "PID", width: :fixed(7), align: :right },
   ui.TableColumn { title: "Parent", width: :fixed(7), align: :right },
   ui.TableColumn { title: "Command" },
 ]
 
 // This runs again after every key or timer, so change the state only inside a handler.
 pub fn show(edit app: App) {
-  picker_screen(edit app)
+  if app.target is none { picker_screen(edit app) } else { target_screen(edit app) }
   if app.warning is some(warning) { ui.text(warning, style: Style { color: :red, bold: true }) }
   ui.key_help()
 }
 
 fn picker_screen(edit app: App) {
-  var query = copy app.picker.query
+  var query = copy app.picker.query, is_chosen = false
   ui.panel("Pick the top process", () => {
-    _ = ui.text_input("query", edit query, placeholder: "Type part of its command line")
+    is_chosen = ui.text_input("query", edit query, placeholder: "Type part of its command line")
   })
 
   if query != app.picker.query { app.picker.search(query) }
@@ -45,14 +48,31 @@ fn picker_screen(edit app: App) {
       }
     },
   )
-  ui.label(
-    "{picker.match_count()} of {picker.candidate_count().with_noun("process", "processes")}",
-    style: Style { dim: true },
-  )
+  total = picker.candidate_count().with_noun("process", "processes")
+  ui.label("{picker.match_count()} of {total}. Select one, and press Enter to show its tree.")
   app.picker.selected = selected
 
+  if is_chosen { app.open_selected() }
   if ui.is_pressed(:char('r'), mods: :ctrl, help: "rescan") { app.refresh_list() }
   if ui.is_pressed(:escape, help: "quit") { ui.quit() }
+}
+
+fn target_screen(edit app: App) {
+  picked = app.target else return
+  (is_reaping, can_start) = (picked.is_reaping, picked.can_start())
+  app.selected_row = target_view.show(picked, app.selected_row, Clock.monotonic())
+
+  if ui.every("rescan", if is_reaping { reap_interval } else { watch_interval }) {
+    app.update_target()
+  }
+
+  if is_reaping {
+    if ui.is_pressed(:escape, help: "stop the walk") { app.stop_reaping() }
+  } else {
+    if can_start and ui.is_pressed(:char('x'), help: "reap") { app.start_reaping() }
+    if ui.is_pressed(:escape, help: "back") { app.close_target() }
+    if ui.is_pressed(:char('q'), help: "quit") { ui.quit() }
+  }
 }
 
 // Picks out the characters at `offsets`, which are in order.

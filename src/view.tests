@@ -1,4 +1,5 @@
 // These tests run the view with no terminal, on a simulated kernel.
+import tasks
 import unix { FakeProcess, Process, ProcessControl }
 import ./kernel { FakeKernel }
 import ./process_table { ProcessTable, take_snapshot }
@@ -16,7 +17,7 @@ fn Screen.new() -> Screen {
   ProcessTable.start(row(13, 10, "ld main.o"), :stubborn)
   ProcessTable.start(row(20, 1, "sshd"))
   ProcessTable.start(row(4242, 20, "reaper"))
-  var screen = Screen { app: App.new(take_snapshot()), session: ui.Session.new((80, 14)) }
+  var screen = Screen { app: App.new(take_snapshot(), 5s), session: ui.Session.new((80, 14)) }
   _ = screen.frame()
   screen
 }
@@ -28,6 +29,17 @@ fn Screen.frame(edit self) -> tui.Frame {
 // Returns the text on the screen after these keys are typed.
 fn Screen.press(edit self, keys: Str) -> Text {
   @session.send_keys(keys)
+  @frame().text()
+}
+
+// Returns the text on the screen after this much time has passed.
+fn Screen.wait(edit self, time: Duration) -> Text {
+  end = Clock.monotonic() + time
+  while Clock.monotonic() < end and tasks.sleep(100ms) is :woke {
+    @session.advance(100ms)
+    _ = @frame()
+  }
+
   @frame().text()
 }
 
@@ -79,4 +91,86 @@ test "highlighting keeps any command line whole" (command: Text, query: Text, sk
     runs = highlighted(command, picker.matched_offsets(command))
     expect runs.map(run => run.text).join("") == command
   }
+}
+
+test "Enter shows the tree, and Esc goes back" {
+  var screen = Screen.new()
+  expect screen.press("").contains("show its tree")
+  text = screen.press("make\r")
+  expect text.contains("4 processes are running") and not text.contains("sshd")
+  expect text.contains("├ sh -c cc")
+    and text.contains("│ └ cc main.c")
+    and text.contains("└ ld main.o")
+  expect screen.press(escape).contains("1 of 7 processes")
+}
+
+test "Enter does nothing if nothing matches" {
+  var screen = Screen.new()
+  expect screen.press("zzz\r").contains("0 of 7 processes")
+}
+
+test "the tree is kept up to date" {
+  var screen = Screen.new()
+  _ = screen.press("make\r")
+  ProcessTable.exit(11)
+  ProcessTable.start(row(14, 12, "as main.s"))
+  text = screen.wait(1s)
+  expect text.contains("└ as main.s") and not text.contains("sh -c cc")
+}
+
+test "a process that took the picked one's ID isn't opened" {
+  var screen = Screen.new()
+  ProcessTable.exit(10)
+  ProcessTable.start(row(10, 1, "postgres", start_time: 9))
+  expect screen.press("make\r").contains("Process 10 has exited.") and screen.app.target is none
+}
+
+test "x reaps the tree, and forces what outlasts the grace period" {
+  var screen = Screen.new()
+  _ = screen.press("make\r")
+  _ = screen.wait(10s)
+  expect ProcessControl.signal_exact never called
+
+  _ = screen.press("x")
+  expect ProcessTable.log() == "term 13, term 12, term 11, term 10"
+  var text = screen.wait(2500ms)
+  expect text.contains("13 asked, 3s left  ld main.o") and text.contains("12 exited")
+
+  text = screen.wait(3s)
+  expect ProcessTable.log() == "term 13, term 12, term 11, term 10, kill 13"
+  expect text.contains("The whole tree has exited: 4 asked to stop, 1 forced.")
+  expect text.contains("13 killed") and ProcessTable.pids() == [1, 20, 4242]
+}
+
+test "Esc stops the walk, and x takes it up again" {
+  var screen = Screen.new()
+  _ = screen.press("make\rx")
+  _ = screen.press(escape)
+  expect screen.wait(10s).contains("asked, overdue") and ProcessTable.sent.size == 4
+  _ = screen.press("x")
+  expect ProcessTable.pids() == [1, 20, 4242]
+}
+
+test "a tree with the reaper or process 1 in it can't be reaped" {
+  var screen = Screen.new()
+  _ = screen.press(each("init", "sshd", "reaper") + "\rx")
+  expect screen.wait(10s).contains("This tree can't be reaped")
+  expect ProcessControl.signal_exact never called
+}
+
+test "a process that can't be signaled is shown" {
+  var screen = Screen.new()
+  ProcessTable.tempers[12] = :foreign
+  text = screen.press("make\rx")
+  expect text.contains("Held up by a process that can't be signaled")
+  expect text.contains("12 not permitted") and text.contains("10 held up")
+}
+
+test "nothing is signaled from an old snapshot when a scan fails" {
+  var screen = Screen.new()
+  _ = screen.press("make\r")
+  ProcessTable.scan.answer_next(:failed("no /proc"))
+  expect screen.press("x").contains("Can't read") and ProcessControl.signal_exact never called
+  _ = screen.wait(6s)
+  expect ProcessTable.pids() == [1, 20, 4242]
 }

@@ -1,0 +1,46 @@
+// The job that the user has picked, as it's watched and reaped.
+import unix { Process, ProcessControl }
+import ./job { Job }
+import ./snapshot { Entry, Snapshot }
+import ./walk { Walk, is_protected }
+
+pub type Target {
+  pub readonly top: Entry,
+  pub readonly job: Job,
+  pub readonly walk: Walk,
+  pub readonly is_reaping: Bool = false,
+}
+
+pub fn Target.new(take snapshot: Frozen<Snapshot>, take top: Entry, grace: Duration) -> Target {
+  claim not result.is_reaping and result.walk.signaled.is_empty() and result.walk.grace == grace
+
+  Target { job: Job.new(snapshot, top.id), top, walk: Walk.new(grace) }
+}
+
+// Catches up with a new snapshot, and sends the signals that are due if the job is being reaped.
+pub fn Target.update(edit self, take snapshot: Frozen<Snapshot>) {
+  claim before ProcessControl.signal_exact(_, _, _) { old @is_reaping }
+  claim before Walk.advance(_, tree) { identical(tree.snapshot, old snapshot) }
+
+  @job.follow(snapshot)
+  if @job.living_count() == 0 { @is_reaping = false }
+  if @is_reaping { @walk.advance(@job.tree) }
+}
+
+// The top of such a job can never be signaled, and the rest is likely to be the user's own session.
+pub fn Target.has_protected_member(self) -> Bool {
+  own_pid = Process.pid()
+  @job.tree.order.any(at => is_protected(@job.tree.snapshot.entries[at].id.pid, own_pid))
+}
+
+pub fn Target.can_start(self) -> Bool {
+  not @is_reaping and @job.living_count() > 0 and not @has_protected_member()
+}
+
+// The signals go out at the next update.
+pub fn Target.start(edit self) {
+  if @can_start() { @is_reaping = true }
+}
+
+// Grace periods keep running, so a process may be forced as soon as the walk is started again.
+pub fn Target.stop(edit self) { @is_reaping = false }

@@ -1,0 +1,90 @@
+// Draws the picked job as a tree, with how far the walk has got.
+import extra/term_ui as ui
+import extra/tui { Color, Style }
+import ./outline
+import ./snapshot { Entry, Id }
+import ./target { Target }
+import ./walk { Record, Walk }
+
+const columns = [
+  ui.TableColumn { title: "PID", width: :fixed(7), align: :right },
+  ui.TableColumn { title: "State", width: :fixed(15) },
+  ui.TableColumn { title: "Command" },
+]
+
+data Status { text: Text, color: Color = :usual }
+
+data Row { pid: Int, status: Status, command: Text, is_dim: Bool = false }
+
+// The tree comes first, and then the signaled processes that have gone. Returns the row that's now
+// selected.
+pub fn show(picked: Target, selected: Size, now: MonotonicTime) -> Size {
+  ui.panel("Process {picked.top.id.pid}", () => {
+    ui.label(picked.top.command, style: Style { bold: true })
+    status = summary(picked)
+    ui.text(status.text, style: Style { color: status.color })
+  })
+
+  snapshot = picked.job.tree.snapshot
+  lines = outline.lines(picked.job.tree)
+  gone = picked.walk.signaled.filter_map((id, _) => if snapshot.has(id) { none } else { id })
+  ui.table_list("tree", columns, lines.size + gone.size, selected, (index, column) => {
+    row = if lines.get(index) is some(line) {
+      tree_row(picked.walk, snapshot.entries[line.at], line.guide, now)
+    } else {
+      gone_row(picked.walk, gone[index - lines.size])
+    }
+
+    match column {
+      0 => ui.label("{row.pid}", style: Style { dim: row.is_dim }, align: :right)
+      1 => ui.label(row.status.text, style: Style { color: row.status.color })
+      else => ui.label(row.command, style: Style { dim: row.is_dim })
+    }
+  })
+}
+
+fn summary(picked: Target) -> Status {
+  living = picked.job.living_count()
+  running = living.with_noun("process is", "processes are") + " running."
+  if living == 0 {
+    forced = picked.walk.signaled.count((_, record) => record.is_forced)
+    tally = "{picked.walk.signaled.size} asked to stop, {forced} forced."
+    Status { text: "The whole tree has exited: {tally}", color: :green }
+  } else if picked.has_protected_member() {
+    Status { text: "This tree can't be reaped, since it has process 1 or the reaper.", color: :red }
+  } else if not picked.is_reaping {
+    Status { text: "{running} The grace period is {picked.walk.grace}." }
+  } else if picked.walk.obstacles.is_empty() {
+    Status { text: "Reaping. {running}", color: :yellow }
+  } else {
+    Status { text: "Held up by a process that can't be signaled. {running}", color: :red }
+  }
+}
+
+fn tree_row(progress: Walk, entry: Entry, guide: Str, now: MonotonicTime) -> Row {
+  Row { pid: entry.id.pid, status: status_of(progress, entry, now), command: guide + entry.command }
+}
+
+fn status_of(progress: Walk, entry: Entry, now: MonotonicTime) -> Status {
+  if not entry.is_alive { return Status { text: "zombie", color: :green } }
+  if progress.obstacles.get(entry.id) is some(obstacle) {
+    return match obstacle {
+      :protected => Status { text: "protected", color: :red }
+      :descendant => Status { text: "held up", color: :yellow }
+      :refused(:denied) => Status { text: "not permitted", color: :red }
+      :refused(_) => Status { text: "signal failed", color: :red }
+    }
+  }
+
+  record = progress.signaled.get(entry.id) else return Status { text: "running" }
+  if record.is_forced { return Status { text: "forced", color: :red } }
+  left = progress.grace - (now - record.asked_at)
+  text = if left > 0s { "asked, {left.ms().ceil_div(1000)}s left" } else { "asked, overdue" }
+  Status { text, color: :yellow }
+}
+
+fn gone_row(progress: Walk, id: Id) -> Row {
+  record = progress.signaled.get(id) else panic("only signaled processes are listed as gone")
+  status = Status { text: if record.is_forced { "killed" } else { "exited" }, color: :green }
+  Row { pid: id.pid, status, command: record.command, is_dim: true }
+}
