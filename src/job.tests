@@ -1,11 +1,19 @@
-import ./samples { id, row }
-import ./snapshot { Entry }
+import ./samples { id, in_group, row }
 
-// Picks process 10 in the first table, and returns the job's processes in the last.
-fn followed(tables: [List<Entry>]) -> List<Int> {
-  var job = Job.new(Frozen.of(Snapshot.of(tables[0])), id(10))
-  for rows in tables[1..] { job.follow(Frozen.of(Snapshot.of(rows))) }
-  job.tree.entries().map(entry => Int(entry.id.pid))
+// Picks process 10 in the first table, and follows it through the others.
+fn job_after(tables: [List<Entry>], gap: Duration = 1s) -> Job {
+  var now = Clock.monotonic()
+  var job = Job.new(Frozen.of(Snapshot.of(tables[0])), id(10), now)
+  for rows in tables[1..] {
+    now += gap
+    job.follow(Frozen.of(Snapshot.of(rows)), now)
+  }
+
+  job
+}
+
+fn followed(tables: [List<Entry>], gap: Duration = 1s) -> List<Int> {
+  job_after(tables, gap).tree.entries().map(entry => Int(entry.id.pid))
 }
 
 const start: List<Entry> = [row(1, 0), row(10, 1), row(11, 10), row(20, 1)]
@@ -31,6 +39,38 @@ test "a process that reuses a member's ID isn't in the job, nor are its children
 }
 
 test "a zombie doesn't count as living" {
-  table = Snapshot.of(start + [Entry { ..row(12, 11), is_alive: false }])
-  expect Job.new(Frozen.of(table), id(10)).living_count() == 2
+  expect job_after([start + [Entry { ..row(12, 11), is_alive: false }]]).living_count() == 2
+}
+
+// A shell, which has started the job in a process group of its own.
+const shell: List<Entry> = [row(1, 0), in_group(5, row(5, 1))]
+const launched = shell + [in_group(10, row(10, 5))]
+const orphan = in_group(10, row(30, 1))
+
+test "a child that's orphaned before it's seen is found by its process group" {
+  expect followed([launched, shell + [orphan, in_group(31, row(31, 30))]]) == [31, 30]
+
+  subreaper = in_group(2, row(2, 1), session: 2)
+  expect followed([launched, shell + [subreaper, in_group(10, row(30, 2))]]) == [30]
+}
+
+test "a group that's shared, as a pipeline's is, doesn't identify an orphan" {
+  tee = in_group(10, row(11, 5))
+  expect followed([launched + [tee], shell + [tee, orphan]]) == []
+}
+
+test "a process that's put in the group from outside doesn't join" {
+  expect followed([launched, launched + [in_group(10, row(30, 5))]]) == [10]
+  expect followed([launched + [in_group(30, row(30, 1))], launched + [orphan]]) == [10]
+}
+
+test "a group whose ID may have been reused doesn't identify an orphan" {
+  expect followed([launched, shell + [in_group(10, row(10, 1, start_time: 9)), orphan]]) == []
+  expect followed([launched, shell + [in_group(10, row(30, 1), session: 10)]]) == []
+  expect followed([launched, shell, shell + [orphan]]) == []
+  expect followed([launched, shell + [orphan]], gap: 11s) == []
+}
+
+test "groups from outside the PID namespace aren't taken to be one group" {
+  expect followed([[row(10, 0)], [row(10, 0), row(30, 0)]]) == [10]
 }

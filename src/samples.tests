@@ -7,6 +7,10 @@ pub fn row(pid: Pid, parent: Int, command: Str = "job", start_time: Int = 0) -> 
   Entry { id: id(pid, start_time), parent, group: Group { id: 0, session: 0 }, command }
 }
 
+pub fn in_group(group: Int, take entry: Entry, session: Int = 5) -> Entry {
+  Entry { ..entry, group: Group { id: group, session } }
+}
+
 // Returns a forest with a process for each choice, which picks its parent from the earlier ones or
 // none. The process IDs wrap around, and the rows are sorted by them, so a child may come first.
 pub fn forest(choices: [u8]) -> List<Entry> {

@@ -14,7 +14,7 @@ pub type Target {
 pub fn Target.new(take snapshot: Frozen<Snapshot>, take top: Entry, grace: Duration) -> Target {
   claim not result.is_reaping and result.walk.signaled.is_empty() and result.walk.grace == grace
 
-  Target { job: Job.new(snapshot, top.id), top, walk: Walk.new(grace) }
+  Target { job: Job.new(snapshot, top.id, Clock.monotonic()), top, walk: Walk.new(grace) }
 }
 
 // Catches up with a new snapshot, and sends the signals that are due if the job is being reaped.
@@ -22,7 +22,7 @@ pub fn Target.update(edit self, take snapshot: Frozen<Snapshot>) {
   claim before ProcessControl.signal_exact(_, _, _) { old @is_reaping }
   claim before Walk.advance(_, tree) { identical(tree.snapshot, old snapshot) }
 
-  @job.follow(snapshot)
+  @job.follow(snapshot, Clock.monotonic())
   if @job.living_count() == 0 { @is_reaping = false }
   if @is_reaping { @walk.advance(@job.tree) }
 }
