@@ -6,7 +6,13 @@ import ./tree { Tree }
 // have been reused and its new leader have gone, with nothing left to show for it.
 const max_gap = 10s
 
-pub type Job { pub readonly tree: Tree, seen_at: MonotonicTime }
+pub type Job {
+  pub readonly tree: Tree,
+  seen_at: MonotonicTime,
+
+  // Living processes that a member may have started, but so may another. They're never signaled.
+  pub readonly strays: List<Entry> = [],
+}
 
 pub fn Job.new(take snapshot: Frozen<Snapshot>, top: Id, now: MonotonicTime) -> Job {
   Job { tree: Tree.under(snapshot, Set.of([top])), seen_at: now }
@@ -31,8 +37,25 @@ pub fn Job.follow(edit self, take snapshot: Frozen<Snapshot>, now: MonotonicTime
 
   var tops = @members()
   if now - @seen_at <= max_gap { tops.extend(@unseen_orphans(snapshot)) }
-  @tree = Tree.under(snapshot, tops)
-  @seen_at = now
+  newer = Tree.under(snapshot, tops)
+  self = Job { strays: @strays_beside(newer), tree: newer, seen_at: now }
+}
+
+// A process is a stray if it turned up in a member's group, with no parent there to account for it.
+fn Job.strays_beside(self, newer: Tree) -> List<Entry> {
+  groups = @groups()
+  known = Set.of(@strays.map(entry => entry.id))
+  inside = Set.of(newer.order)
+  var strays = List<Entry>()
+  for at, entry in newer.snapshot.entries {
+    if not entry.is_alive or inside.has(at) { continue }
+    has_turned_up = groups.has(entry.group)
+      and not @tree.snapshot.has(entry.id)
+      and newer.snapshot.with_pid(entry.parent)?.group != entry.group
+    if has_turned_up or known.has(entry.id) { strays.push(entry) }
+  }
+
+  strays
 }
 
 spec fn Job.could_only_be_ours(self, entry: Entry) -> Bool {

@@ -74,3 +74,14 @@ test "a group whose ID may have been reused doesn't identify an orphan" {
 test "groups from outside the PID namespace aren't taken to be one group" {
   expect followed([[row(10, 0)], [row(10, 0), row(30, 0)]]) == [10]
 }
+
+test "an orphan in a shared group is a stray for as long as it lives" {
+  rest = shell + [in_group(10, row(11, 5))]
+  piped = rest + [in_group(10, row(10, 5))]
+  expect job_after([piped, rest + [orphan], rest + [orphan]]).strays == [orphan]
+  expect job_after([piped, rest + [orphan], rest]).strays == []
+
+  // Neither the other command's child nor a member is a stray.
+  expect job_after([piped, piped + [in_group(10, row(12, 11))]]).strays == []
+  expect job_after([launched, shell + [orphan]]).strays == []
+}

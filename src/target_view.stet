@@ -23,6 +23,12 @@ pub fn show(picked: Target, selected: Size, now: MonotonicTime) -> Size {
     ui.label(picked.top.command, style: Style { bold: true })
     status = summary(picked)
     ui.text(status.text, style: Style { color: status.color })
+    if not picked.job.strays.is_empty() {
+      strays = picked.job.strays.map(entry => "{entry.id.pid} ({entry.command.first_bytes(30)})")
+      ui.label("Left alone, but may be the job's: {strays.join(", ")}", style: Style {
+        color: :yellow,
+      })
+    }
   })
 
   snapshot = picked.job.tree.snapshot

@@ -3,7 +3,7 @@ import tasks
 import unix { FakeProcess, Process, ProcessControl }
 import ./kernel { FakeKernel }
 import ./process_table { ProcessTable, take_snapshot }
-import ./samples { row }
+import ./samples { in_group, row }
 
 with Process = FakeProcess.new(), ProcessTable, ProcessControl = FakeKernel.new()
 
@@ -173,4 +173,14 @@ test "nothing is signaled from an old snapshot when a scan fails" {
   expect screen.press("x").contains("Can't read") and ProcessControl.signal_exact never called
   _ = screen.wait(6s)
   expect ProcessTable.pids() == [1, 20, 4242]
+}
+
+test "an orphan that may not be the job's is named, and left alone" {
+  ProcessTable.start(in_group(30, row(30, 1, "crawl")))
+  ProcessTable.start(in_group(30, row(31, 1, "tee")))
+  var screen = Screen.new()
+  _ = screen.press("crawl\rx")
+  ProcessTable.start(in_group(30, row(32, 1, "wget")))
+  expect screen.wait(10s).contains("Left alone, but may be the job's: 32 (wget)")
+  expect ProcessTable.log() == "term 30"
 }
