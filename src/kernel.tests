@@ -1,14 +1,16 @@
 // A simulated kernel, whose processes exit, fork and are re-parented as they're signaled.
 import unix { ProcessControl, SignalKind }
 import ./process_table { ProcessTable }
-import ./samples { row }
+import ./samples { id, row }
 import ./snapshot { Entry, Id, Pid }
 
 // How a process takes being signaled.
 pub type Temper =
-  | polite    // It exits when it's asked to.
-  | stubborn  // It has to be forced.
-  | foreign   // It's another user's, so signals are denied.
+  | polite      // It exits when it's asked to.
+  | stubborn    // It has to be forced.
+  | respawning  // It has to be forced, and replaces each child that exits.
+  | escaping    // When it's asked to stop, it forks a stubborn child and exits.
+  | foreign     // It's another user's, so signals are denied.
 
 pub data Sent { pid: Int, what: SignalKind, at: MonotonicTime }
 
@@ -16,6 +18,7 @@ pub shared type FakeKernel {
   pub rows: List<Entry> = [],
   pub tempers: Map<Int, Temper> = Map(),
   pub sent: List<Sent> = [],
+  fork_count: Size = 0,
 }
 
 pub fn FakeKernel.new() -> FakeKernel { FakeKernel { rows: [row(1, 0, "init")] } }
@@ -25,11 +28,23 @@ pub fn FakeKernel.start(edit self, take entry: Entry, temper: Temper = :polite) 
   @rows.push(entry)
 }
 
+pub fn FakeKernel.find(self, pid: Int) -> Entry? { @rows.first_where(entry => entry.id.pid == pid) }
+
+pub fn FakeKernel.fork(edit self, parent: Entry, temper: Temper) {
+  @fork_count += 1
+  @start(Entry { ..parent, id: id(5000 + @fork_count, @fork_count), parent: parent.id.pid }, temper)
+}
+
 // Process 1 inherits the children.
 pub fn FakeKernel.exit(edit self, pid: Int) {
+  gone = @find(pid) else return
   @rows.retain(entry => entry.id.pid != pid)
   for edit entry in @rows {
     if entry.parent == pid { entry.parent = 1 }
+  }
+
+  if @tempers.get(gone.parent) == :respawning and @find(gone.parent) is some(parent) {
+    @fork(parent, :polite)
   }
 }
 
@@ -61,7 +76,8 @@ pub FakeKernel is ProcessControl {
     temper = @tempers.get(pid) else :polite
     if temper is :foreign { return :failed(:denied) }
     @sent.push(Sent { pid, what, at: Clock.monotonic() })
-    if what is :kill or temper is not :stubborn { @exit(pid) }
+    if temper is :escaping and @find(pid) is some(parent) { @fork(parent, :stubborn) }
+    if what is :kill or temper is :polite | :escaping { @exit(pid) }
     :done
   }
 }
