@@ -6,11 +6,17 @@ import io
 import screen_io { ScreenIo }
 import system
 import terminal
-import unix { Process }
+import unix { Process, ProcessControl }
 import extra/term_ui as ui
 import ./app { App }
 import ./process_table { ProcFs, ProcessTable, take_snapshot }
+import ./target
 import ./view
+import ./walk
+
+// Every signal goes through a pass of the walk, and so keeps to the claims there.
+claim never uses programs except [walk.Walk.advance]
+claim never uses walk.Walk.advance except [target.Target.update]
 
 // Stops a process and all that it started, leaves first.
 data Options {
@@ -45,6 +51,11 @@ fn run(grace: Duration) -> u8 {
   var app = App.new(snapshot, grace)
   ending = run_on_screen(edit app) catch e {
     return io.report(1, "reaper: can't use the terminal: {e}")
+  }
+
+  if app.target is some(picked) and picked.is_reaping {
+    left = picked.job.living_count().with_noun("process", "processes")
+    io.print_error("reaper: the walk was interrupted with {left} still running")
   }
 
   match ending {

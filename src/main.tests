@@ -1,7 +1,7 @@
 // These tests run the real main on a fake terminal. Time is simulated, so waiting takes no time.
 import sockets { FakeSignals }
 import system { FakeDisk, FakeEnv, FakeLog, FakeStdin, FakeStdout }
-import unix { FakeProcess, FakeTerminal, ProcessControl }
+import unix { FakeProcess, FakeStderr, FakeTerminal, ProcessControl, Stderr }
 import extra/tui
 
 // Returns a /proc that has a shell, the reaper under it, and a job with one child.
@@ -27,6 +27,7 @@ with Env = FakeEnv.new(),
   Process, ProcessControl = FakeProcess.new(),
   Log = FakeLog.new(),
   Signals = FakeSignals.new(),
+  Stderr = FakeStderr.new(),
   Stdin = FakeStdin { input: [], stays_open: true },
   Stdout, Console = FakeStdout.new(),
   Terminal = FakeTerminal.new()
@@ -86,4 +87,13 @@ test "--grace sets how long a process has before it's forced" {
 test "a grace period that isn't one is refused" {
   Env.arguments = [each("--grace=-1s", "--grace=soon")]
   expect main() == 2
+}
+
+test "it says what's left if a walk is interrupted" {
+  run_as_written()
+  Process.live_pids = [10, 11]
+  Stdin.after(1s, "make\rx")
+  Stdin.after(2s, "\x03")
+  expect main() == 130
+  expect Stderr.bytes == "reaper: the walk was interrupted with 2 processes still running\n"
 }

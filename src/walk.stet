@@ -23,6 +23,8 @@ pub fn is_protected(pid: Int, own_pid: Int) -> Bool { pid == 1 or pid == own_pid
 // Makes one pass up the tree. It asks each process that hasn't been asked to stop, and forces each
 // that has outlasted its grace period.
 pub fn Walk.advance(edit self, tree: Tree) {
+  claim never uses programs except [ProcessControl.signal_exact]
+
   // A signal only goes to a process of the tree, with the start time that's in the snapshot.
   claim before ProcessControl.signal_exact(pid, start_time, _) {
     any at in tree.order { is_named(tree.snapshot.entries[at].id, pid, start_time) }

@@ -1,0 +1,146 @@
+#!/usr/bin/env python3
+"""Reaps real processes with the built program, $PROGRAM, on a pseudo-terminal.
+
+Every process that this starts ends by itself within two minutes.
+"""
+import fcntl
+import os
+import pty
+import re
+import secrets
+import select
+import signal
+import struct
+import subprocess
+import sys
+import termios
+import time
+
+# Each job is this, and then its own lines. It prints a line when it's ready to be reaped.
+PRELUDE = """
+import ctypes, os, signal, threading, time
+def rest():
+    time.sleep(120)
+    os._exit(0)
+def fork(work):
+    if os.fork() == 0: work()
+def ready(): print(flush=True)
+"""
+
+# A child that ignores SIGTERM, and is re-parented when the top process exits.
+STUBBORN = """
+def stubborn():
+    signal.signal(signal.SIGTERM, signal.SIG_IGN)
+    ready()
+    rest()
+fork(rest)
+fork(stubborn)
+rest()
+"""
+
+# It forks as it exits, so that its child is never seen under it.
+ESCAPING = """
+def escape(*_):
+    signal.signal(signal.SIGTERM, signal.SIG_DFL)
+    fork(rest)
+    os._exit(0)
+signal.signal(signal.SIGTERM, escape)
+ready()
+rest()
+"""
+
+# It ignores SIGTERM, and replaces each worker that exits.
+RESPAWNING = """
+signal.signal(signal.SIGTERM, lambda *_: None)
+signal.alarm(120)
+def worker():
+    signal.signal(signal.SIGTERM, signal.SIG_DFL)
+    rest()
+for _ in range(8): fork(worker)
+ready()
+while os.wait(): fork(worker)
+"""
+
+# A child whose first thread has exited, so that it looks like a zombie.
+THREADED = """
+def threaded():
+    threading.Thread(target=rest).start()
+    ready()
+    ctypes.CDLL(None).pthread_exit(None)
+fork(threaded)
+rest()
+"""
+
+LARGE = """
+for _ in range(2000): os.posix_spawnp("sleep", ["sleep", "120"], os.environ)
+ready()
+rest()
+"""
+
+
+def words(output):
+    return " ".join(re.sub(r"\x1b\[[^a-zA-Z]*.", " ", output.decode(errors="replace")).split())
+
+
+class Reaper:
+    def __init__(self, grace):
+        self.keyboard, terminal = pty.openpty()
+        fcntl.ioctl(terminal, termios.TIOCSWINSZ, struct.pack("4H", 24, 100, 0, 0))
+        command = [os.environ["PROGRAM"], "--grace", f"{grace}s"]
+        self.process = subprocess.Popen(command, stdin=terminal, stdout=terminal)
+        os.close(terminal)
+
+    def press(self, keys, then):
+        """Types the keys, and waits for the screen to show the text `then`."""
+        os.write(self.keyboard, keys.encode())
+        output, deadline = b"", time.monotonic() + 30
+        while then not in words(output):
+            assert time.monotonic() < deadline, f"it didn't show {then}: {output[-2000:]}"
+            if select.select([self.keyboard], [], [], 0.1)[0]:
+                output += os.read(self.keyboard, 1 << 16)
+            if keys:
+                os.write(self.keyboard, b"\x0c")  # Ctrl-L, since only changes are drawn otherwise.
+
+
+def start(lines, name):
+    command = [sys.executable, "-c", PRELUDE + lines, name]
+    job = subprocess.Popen(command, stdout=subprocess.PIPE, start_new_session=True)
+    job.stdout.readline()
+    return job
+
+
+def has_ended(job):
+    """Each of a job's processes holds its pipe open."""
+    return select.select([job.stdout], [], [], 0)[0] != []
+
+
+def reap(lines, grace):
+    """Reaps a job beside a similar one. Returns the seconds that it took."""
+    name = secrets.token_hex(16)
+    job, bystander, reaper = start(lines, name), start(STUBBORN, "bystander"), Reaper(grace)
+    try:
+        reaper.press("", then="Pick the top process")
+
+        # This makes sure that the job was picked, before anything is signaled.
+        reaper.press(name + "\r", then=f"Process {job.pid} ")
+        started = time.monotonic()
+        reaper.press("x", then="The whole tree has exited")
+        seconds = time.monotonic() - started
+        assert has_ended(job)
+        assert bystander.poll() is None
+        return seconds
+    finally:
+        reaper.process.kill()
+        for each in [job, bystander]:
+            if not has_ended(each):
+                os.killpg(each.pid, signal.SIGKILL)
+
+
+# With a grace period that's longer than the wait, these have to end without being forced.
+for title, lines in [("escaping", ESCAPING), ("threaded", THREADED), ("large", LARGE)]:
+    print(title, reap(lines, grace=60))
+
+for title, lines in [("stubborn", STUBBORN), ("respawning", RESPAWNING)]:
+    seconds = reap(lines, grace=1)
+    print(title, seconds)
+    assert seconds >= 1
