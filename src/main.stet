@@ -20,12 +20,10 @@ claim never uses walk.Walk.advance except [target.Target.update]
 
 // Stops a process and all that it started, leaves first.
 data Options {
-  grace: Grace = 5s,  // how long a process has to stop before it's forced
+  grace: Duration = 5s,  // how long a process has to stop before it's forced
 }
 
 Options is cli.Cli { grace as "-g --grace TIME" }
-
-type Grace = Duration where it >= 0s, "can't be negative"
 
 // How long the program has to finish after a signal such as SIGTERM.
 const time_to_stop = 5s

@@ -4,6 +4,9 @@ import ./tree { Tree }
 // Deeper levels aren't indented further, so that there's still room for the command.
 const max_levels = 12
 
+// A command line may be megabytes long, which is too slow to draw at every key.
+pub fn visible_part(command: Str) -> Str { command.first_bytes(2000) }
+
 // `at` is the process's position in the snapshot, and `guide` is the branches to draw before it.
 pub data Line { at: Size, guide: Text }
 

@@ -1,10 +1,10 @@
 // Draws the picked job as a tree, with how far the walk has got.
 import extra/term_ui as ui
 import extra/tui { Color, Style }
-import ./outline
+import ./outline { visible_part }
 import ./snapshot { Entry, Id }
 import ./target { Target }
-import ./walk { Record, Walk }
+import ./walk { Walk }
 
 const columns = [
   ui.TableColumn { title: "PID", width: :fixed(7), align: :right },
@@ -20,7 +20,7 @@ data Row { pid: Int, status: Status, command: Text, is_dim: Bool = false }
 // selected.
 pub fn show(picked: Target, selected: Size, now: MonotonicTime) -> Size {
   ui.panel("Process {picked.top.id.pid}", () => {
-    ui.label(picked.top.command, style: Style { bold: true })
+    ui.label(visible_part(picked.top.command), style: Style { bold: true })
     status = summary(picked)
     ui.text(status.text, style: Style { color: status.color })
     if not picked.job.strays.is_empty() {
@@ -38,7 +38,7 @@ pub fn show(picked: Target, selected: Size, now: MonotonicTime) -> Size {
     row = if lines.get(index) is some(line) {
       tree_row(picked.walk, snapshot.entries[line.at], line.guide, now)
     } else {
-      gone_row(picked.walk, gone[index - lines.size])
+      ended_row(picked.walk, gone[index - lines.size])
     }
 
     match column {
@@ -68,11 +68,20 @@ fn summary(picked: Target) -> Status {
 }
 
 fn tree_row(progress: Walk, entry: Entry, guide: Str, now: MonotonicTime) -> Row {
-  Row { pid: entry.id.pid, status: status_of(progress, entry, now), command: guide + entry.command }
+  // A zombie has lost its command line, but the record still has it.
+  if not entry.is_alive and progress.signaled.has(entry.id) {
+    return ended_row(progress, entry.id, guide)
+  }
+
+  Row {
+    pid: entry.id.pid,
+    status: status_of(progress, entry, now),
+    command: guide + visible_part(entry.command),
+  }
 }
 
 fn status_of(progress: Walk, entry: Entry, now: MonotonicTime) -> Status {
-  if not entry.is_alive { return Status { text: "zombie", color: :green } }
+  if not entry.is_alive { return Status { text: "zombie" } }
   if progress.obstacles.get(entry.id) is some(obstacle) {
     return match obstacle {
       :protected => Status { text: "protected", color: :red }
@@ -89,8 +98,8 @@ fn status_of(progress: Walk, entry: Entry, now: MonotonicTime) -> Status {
   Status { text, color: :yellow }
 }
 
-fn gone_row(progress: Walk, id: Id) -> Row {
-  record = progress.signaled.get(id) else panic("only signaled processes are listed as gone")
+fn ended_row(progress: Walk, id: Id, guide: Str = "") -> Row {
+  record = progress.signaled.get(id) else panic("only signaled processes are shown as ended")
   status = Status { text: if record.is_forced { "killed" } else { "exited" }, color: :green }
-  Row { pid: id.pid, status, command: record.command, is_dim: true }
+  Row { pid: id.pid, status, command: guide + visible_part(record.command), is_dim: true }
 }

@@ -2,6 +2,7 @@
 import extra/term_ui as ui
 import extra/tui { Run, Style }
 import ./app { App }
+import ./outline { visible_part }
 import ./target_view
 
 // How often the table is read while a tree is shown, and while it's reaped.
@@ -41,10 +42,10 @@ fn picker_screen(edit app: App) {
       match column {
         0 => ui.label("{entry.id.pid}", align: :right)
         1 => ui.label("{entry.parent}", align: :right)
-        else => ui.styled_text(
-          highlighted(entry.command, picker.matched_offsets(entry.command)),
-          wraps: false,
-        )
+        else => {
+          command = visible_part(entry.command)
+          ui.styled_text(highlighted(command, picker.matched_offsets(command)), wraps: false)
+        }
       }
     },
   )

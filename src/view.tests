@@ -4,6 +4,7 @@ import unix { FakeProcess, Process, ProcessControl }
 import ./kernel { FakeKernel }
 import ./process_table { ProcessTable, take_snapshot }
 import ./samples { in_group, row }
+import ./snapshot { Entry }
 
 with Process = FakeProcess.new(), ProcessTable, ProcessControl = FakeKernel.new()
 
@@ -183,4 +184,20 @@ test "an orphan that may not be the job's is named, and left alone" {
   ProcessTable.start(in_group(30, row(32, 1, "wget")))
   expect screen.wait(10s).contains("Left alone, but may be the job's: 32 (wget)")
   expect ProcessTable.log() == "term 30"
+}
+
+test "a signaled process that's now a zombie is shown as it was" {
+  var screen = Screen.new()
+  _ = screen.press("make\rx")
+  ProcessTable.exit(13)
+  ProcessTable.start(Entry { ..row(13, 1, "[ld]"), is_alive: false })
+  text = screen.wait(1s)
+  expect text.contains("13 exited          ld main.o")
+    and text.contains("The whole tree has exited")
+}
+
+test "the end of a very long command line can still be searched" {
+  ProcessTable.start(row(30, 1, "java " + "lib.jar:".repeat(10_000) + " QueueWorker"))
+  var screen = Screen.new()
+  expect screen.press("QueueW\r").contains("Process 30")
 }
