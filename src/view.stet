@@ -69,6 +69,13 @@ fn target_screen(edit app: App) {
 
   if is_reaping {
     if ui.is_pressed(:escape, help: "stop the walk") { app.stop_reaping() }
+
+    // An Esc that's quickly followed by another key arrives as that key with Alt.
+    ui.intercept_keys(event => {
+      has_escape = event is :key(_, mods) and mods.has_alt
+      if has_escape { app.stop_reaping() }
+      has_escape
+    })
   } else {
     if can_start and ui.is_pressed(:char('x'), help: "reap") { app.start_reaping() }
     if ui.is_pressed(:escape, help: "back") { app.close_target() }

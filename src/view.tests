@@ -146,7 +146,7 @@ test "x reaps the tree, and forces what outlasts the grace period" {
 test "Esc stops the walk, and x takes it up again" {
   var screen = Screen.new()
   _ = screen.press("make\rx")
-  _ = screen.press(escape)
+  _ = screen.press(escape + each("", "q", "\r"))
   expect screen.wait(10s).contains("asked, overdue") and ProcessTable.sent.size == 4
   _ = screen.press("x")
   expect ProcessTable.pids() == [1, 20, 4242]
