@@ -13,3 +13,17 @@
 5. No signal goes to process 1, to the reaper, or to a process ID whose start time differs from the snapshot's.
 6. A process is forced only when its grace period has passed since it was first asked to stop.
 7. No signal is sent until I press the key to reap, or after I stop the walk.
+
+Rule 2 gives way to the others: an orphan that can't be traced to the job is left running (README.md says when), and so is whatever is above a process that can't be signaled.
+
+## Other rules
+- Each process is asked once, and has a grace period of its own. So one that's forked during the walk is asked too, even if it's a parent's cleanup command.
+- A stopped (suspended) process isn't woken, so it's forced when its grace period ends.
+- A zombie counts as dead, and isn't signaled. A process whose first thread has exited counts as alive while it has others.
+- The list leaves out zombies, kernel threads and processes that /proc hides. It changes only at Ctrl-R or on coming back to it, so the selection never moves by itself. Of equal matches, a parent is above its children.
+- The job is followed from the moment its tree is shown. Going back to the list forgets it, along with its orphans and grace periods.
+- Grace periods keep running while the walk is stopped.
+- A walk that's held up keeps trying until the user stops it.
+- If a scan fails, the screen says so, and nothing is signaled until one works.
+- An unseen orphan is traced by its group only if the scans were at most 10 seconds apart, and its new parent is process 1 or outside its session.
+- The exit code is 0 after a quit, 130 after Ctrl-C, 1 if there's no terminal or process table, and 2 for a bad option. An interrupted walk says how many processes were still running.
