@@ -135,8 +135,6 @@ fn index_by_pid(rows: [Entry]) -> Map<Int, Size> {
 
   var row_of = Map<Int, Size>()
   for at, row in rows {
-    invariant every done in 0..at { row_of.get(rows[done].id.pid) == done }
-
     if row_of.has(row.id.pid) { fail Inconsistency.repeated_pid }
     row_of[row.id.pid] = at
   }

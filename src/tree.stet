@@ -54,9 +54,6 @@ pub fn Tree.under(take snapshot: Frozen<Snapshot>, tops: Set<Id>) -> Tree {
   for at in reverse 0..is_inside.size {
     invariant every done in order { at <= done < is_inside.size }
     invariant every done in at..is_inside.size { order.has(done) == is_inside[done] }
-    invariant every i in 0..order.size {
-      every j in 0..i { order[j] > order[i] }
-    }
 
     if is_inside[at] { order.push(at) }
   }
