@@ -23,10 +23,10 @@ A child that's forked and orphaned between two scans is never seen under its par
 - Anything other than SIGTERM is sent only when the grace period has passed since that process's SIGTERM.
 - One pass asks every living process in the tree that hasn't been asked, unless the system refuses a signal or the tree has process 1 or the reaper.
 - A process stays in the job while it's in the table, whoever its parent becomes. Another joins only as a member's child, or as a new process in a group whose living processes were all members.
-- Signals are sent only while a job is being reaped, and only from the snapshot just taken.
+- Signals are sent only while a job is being reaped, and only from the newest snapshot that it has been given.
 
 ## What's checked at run time
 Each start time is compared with the live process's as the signal is sent. Before Linux 5.3, those are two steps. A scan is refused if it has a cycle or a repeated ID, or if /proc is another PID namespace's. The program can read nothing outside /proc.
 
 ## What's only tested
-Reading /proc, that a real table is never refused, the ranking, the screens and which keys start and stop a walk. So are finding unseen orphans by their group, that overdue processes do get forced, and that the walk ends. The tests use a simulated kernel whose processes fork, respawn and reuse IDs, and test/reap.py reaps real jobs of up to 2,000 processes.
+Reading /proc, that a real table is never refused, rescanning before each pass, the ranking, the screens and which keys start and stop a walk. So are finding unseen orphans by their group, that overdue processes do get forced, and that the walk ends. The tests use a simulated kernel whose processes fork, respawn and reuse IDs, and test/reap.py reaps real jobs of up to 2,000 processes.

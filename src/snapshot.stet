@@ -145,7 +145,11 @@ fn index_by_pid(rows: [Entry]) -> Map<Int, Size> {
 // Returns the process that has this process ID now.
 pub fn Snapshot.with_pid(self, pid: Int) -> read Entry? { @entries[try @positions.get(pid)] }
 
-pub fn Snapshot.has(self, id: Id) -> Bool { @with_pid(id.pid)?.id == id }
+pub fn Snapshot.has(self, id: Id) -> Bool {
+  claim result == any entry in @entries { entry.id == id }
+
+  @with_pid(id.pid)?.id == id
+}
 
 // Returns the position of the parent of the process at `at`.
 pub fn Snapshot.parent_of(self, at: Size) -> Size? {
