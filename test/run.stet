@@ -30,8 +30,11 @@ fn main() {
   terminal = Exec.stream(child, :input) else panic("it has no terminal")
   var screen = tui.Pane.new(80, 24, 0)
   wait_for(terminal, edit screen, "Pick the top process")
-  terminal.add("no such command ###".bytes)
-  wait_for(terminal, edit screen, "0 of ")
+
+  // This searches the real process table, where a long command line may match any ASCII query.
+  // So it types characters from Unicode's private use area, which have no meaning in a command.
+  terminal.add("\u{f8f0}\u{e9a1}\u{f3c7}\u{eb52}".bytes)
+  wait_for(terminal, edit screen, "\n0 of ")
   terminal.add("\x1b".bytes)
 
   // Read to the end, since it can't end while the terminal's buffer is full.
