@@ -201,3 +201,39 @@ test "the end of a very long command line can still be searched" {
   var screen = Screen.new()
   expect screen.press("QueueW\r").contains("Process 30")
 }
+
+// Starts a script and its child, in the script's process group.
+fn start_nightly(parent: Int, session: Int) {
+  ProcessTable.start(in_group(50, row(50, parent, "bash nightly.sh", start_time: 7), session))
+  ProcessTable.start(in_group(50, row(60, 50, "sleep 60", start_time: 8), session))
+}
+
+test "a helper that was left in the job's session is shown, counted and reaped" {
+  start_nightly(parent: 1, session: 50)
+  ProcessTable.start(in_group(each(50, 51), row(52, 1, "sleep 61", start_time: 7), session: 50))
+  var screen = Screen.new()
+  text = screen.press("nightly\r")
+  expect text.contains("3 processes are running") and text.contains("52 running         sleep 61")
+  _ = screen.press("x")
+  expect screen.wait(1s).contains("The whole tree has exited: 3 asked to stop, 0 forced.")
+  expect ProcessTable.pids() == [1, 10, 11, 12, 13, 20, 4242]
+}
+
+test "a helper's child is reaped before it, even from a session of its own" {
+  start_nightly(parent: 1, session: 50)
+  ProcessTable.start(in_group(50, row(52, 1, "bash -c", start_time: 7), session: 50))
+  ProcessTable.start(in_group(53, row(53, 52, "sleep 62", start_time: 8), session: 53))
+  var screen = Screen.new()
+  expect screen.press("nightly\r").contains("└ sleep 62")
+  _ = screen.press("x")
+  expect ProcessTable.log() == "term 53, term 52, term 60, term 50"
+}
+
+test "a helper that was orphaned in a session of its own can't be traced" {
+  start_nightly(parent: 1, session: 50)
+  ProcessTable.start(in_group(52, row(52, 1, "sleep 61", start_time: 7), session: 52))
+  var screen = Screen.new()
+  expect not screen.press("nightly\r").contains("sleep 61")
+  _ = screen.press("x")
+  expect not screen.wait(1s).contains("sleep 61") and ProcessTable.log() == "term 60, term 50"
+}

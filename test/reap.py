@@ -3,6 +3,7 @@
 
 Every process that this starts ends by itself within two minutes.
 """
+import contextlib
 import fcntl
 import os
 import pty
@@ -91,15 +92,19 @@ class Reaper:
         os.close(terminal)
 
     def press(self, keys, then):
-        """Types the keys, and waits for the screen to show the text `then`."""
+        """Types the keys, waits for the screen to match the pattern `then`, and returns that."""
         os.write(self.keyboard, keys.encode())
         output, deadline = b"", time.monotonic() + 30
-        while then not in words(output):
+        while not (shown := re.search(then, words(output))):
             assert time.monotonic() < deadline, f"it didn't show {then}: {output[-2000:]}"
             if select.select([self.keyboard], [], [], 0.1)[0]:
                 output += os.read(self.keyboard, 1 << 16)
             if keys:
                 os.write(self.keyboard, b"\x0c")  # Ctrl-L, since only changes are drawn otherwise.
+        return shown[0]
+
+    def tree_screen(self):
+        return self.press("\x0c", then=r"Process \d+ .*? quit")
 
 
 def start(lines, name):
@@ -136,6 +141,58 @@ def reap(lines, grace):
                 os.killpg(each.pid, signal.SIGKILL)
 
 
+def marked(mark):
+    """Returns the command line of each living process that inherited `mark`, by its ID."""
+    commands = {}
+    for pid in filter(str.isdigit, os.listdir("/proc")):
+        with contextlib.suppress(OSError), open(f"/proc/{pid}/environ", "rb") as environment:
+            if mark.encode() in environment.read():
+                with open(f"/proc/{pid}/cmdline", errors="replace") as arguments:
+                    commands[int(pid)] = arguments.read().replace("\0", " ").strip()
+    return commands
+
+
+def reap_script(first_line, launch="exec bash $SCRIPT", reaped=(), ignored=()):
+    """Reaps a script that a shell starts by `launch`, in a new session.
+
+    The lists have the command line of each process besides the script and its `sleep 60`.
+    """
+    script = secrets.token_hex(16) + ".sh"
+    with open(script, "w") as file:
+        file.write(f"{first_line}\nsleep 60\n")
+    shell = subprocess.Popen(
+        ["bash", "-c", launch], env={**os.environ, "SCRIPT": script}, start_new_session=True
+    )
+    reaped, reaper = [f"bash {script}", "sleep 60", *reaped], None
+    try:
+        deadline = time.monotonic() + 30
+        while sorted((started := marked(script)).values()) != sorted([*reaped, *ignored]):
+            assert time.monotonic() < deadline, f"it didn't start: {started}"
+            time.sleep(0.05)
+        pids = {command: pid for pid, command in started.items()}
+
+        reaper = Reaper(grace=60)
+        reaper.press("", then="Pick the top process")
+        reaper.press(script + "\r", then=f"Process {pids[reaped[0]]} ")
+        before = reaper.tree_screen()
+        assert f" {len(reaped)} processes are running" in before, before
+        assert all(f" {pids[command]} running" in before for command in reaped), before
+
+        reaper.press("x", then="The whole tree has exited")
+        after = reaper.tree_screen()
+        assert ", 0 forced." in after, after
+        assert "Left alone" not in before + after, before + after
+        assert started.keys() & marked(script).keys() == {pids[command] for command in ignored}
+    finally:
+        if reaper:
+            reaper.process.kill()
+        while left := marked(script):
+            for pid in left:
+                with contextlib.suppress(ProcessLookupError):
+                    os.kill(pid, signal.SIGKILL)
+        shell.wait()
+
+
 # With a grace period that's longer than the wait, these have to end without being forced.
 for title, lines in [("escaping", ESCAPING), ("threaded", THREADED), ("large", LARGE)]:
     print(title, reap(lines, grace=60))
@@ -144,3 +201,12 @@ for title, lines in [("stubborn", STUBBORN), ("respawning", RESPAWNING)]:
     seconds = reap(lines, grace=1)
     print(title, seconds)
     assert seconds >= 1
+
+# A script that leads its session has left a helper behind before it's picked.
+reap_script("(sleep 61 &)", reaped=["sleep 61"])
+reap_script("(set -m; sleep 61 &)", reaped=["sleep 61"])
+reap_script(
+    "(bash -c 'setsid -w sleep 62; true' &)",
+    reaped=["bash -c setsid -w sleep 62; true", "sleep 62"],
+)
+reap_script("(setsid sleep 61 &)", ignored=["sleep 61"])
