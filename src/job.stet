@@ -13,6 +13,19 @@ pub type Job {
   // Living processes that a member may have started, but so may another. They're never signaled.
   pub readonly strays: List<Entry> = [],
 }
+  // Nothing is left out of a session that a member leads.
+  claim every leader in @tree.order {
+    every at, entry in @tree.snapshot.entries {
+      if leads(@tree.snapshot.entries[leader], entry) { @tree.order.has(at) }
+    }
+  }
+
+// A session has its leader's process ID. The table isn't read in an instant, so that ID may have
+// passed to a newer process.
+spec fn leads(leader: Entry, entry: Entry) -> Bool {
+  leader.id.pid == leader.group.session == entry.group.session
+    and leader.id.start_time <= entry.id.start_time
+}
 
 pub fn Job.new(take snapshot: Frozen<Snapshot>, top: Id, now: MonotonicTime) -> Job {
   Job { tree: Tree.under(snapshot, Set.of([top])), seen_at: now }

@@ -2,7 +2,7 @@
 import unix { ProcessControl, SignalKind }
 import ./process_table { ProcessTable }
 import ./samples { id, row }
-import ./snapshot { Entry, Id, Pid }
+import ./snapshot { Entry, Group, Id, Pid }
 
 // How a process takes being signaled.
 pub type Temper =
@@ -12,6 +12,9 @@ pub type Temper =
   | escaping    // When it's asked to stop, it forks a stubborn child and exits.
   | foreign     // It's another user's, so signals are denied.
 
+// Where a process puts itself.
+pub type Place = same_group | own_group | own_session
+
 pub data Sent { pid: Int, what: SignalKind, at: MonotonicTime }
 
 pub shared type FakeKernel {
@@ -19,6 +22,7 @@ pub shared type FakeKernel {
   pub tempers: Map<Int, Temper> = Map(),
   pub sent: List<Sent> = [],
   fork_count: Size = 0,
+  forked_by: Map<Int, Int> = Map(),  // Unlike the table, this isn't changed by re-parenting.
 }
 
 pub fn FakeKernel.new() -> FakeKernel { FakeKernel { rows: [row(1, 0, "init")] } }
@@ -30,9 +34,28 @@ pub fn FakeKernel.start(edit self, take entry: Entry, temper: Temper = :polite) 
 
 pub fn FakeKernel.find(self, pid: Int) -> Entry? { @rows.first_where(entry => entry.id.pid == pid) }
 
-pub fn FakeKernel.fork(edit self, parent: Entry, temper: Temper) {
+pub fn FakeKernel.fork(edit self, parent: Entry, temper: Temper) -> ignorable Entry {
   @fork_count += 1
-  @start(Entry { ..parent, id: id(5000 + @fork_count, @fork_count), parent: parent.id.pid }, temper)
+  child = Entry { ..parent, id: id(5000 + @fork_count, @fork_count), parent: parent.id.pid }
+  @forked_by[child.id.pid] = parent.id.pid
+  @start(child, temper)
+  child
+}
+
+// Whether `pid` is `top`, or was forked by it or by anything that it started.
+pub fn FakeKernel.stems_from(self, pid: Int, top: Int) -> Bool {
+  pid == top or (@forked_by.get(pid) is some(parent) and @stems_from(parent, top))
+}
+
+// As on Linux, a process whose ID a group already has can't start a session.
+pub fn FakeKernel.move(edit self, pid: Int, place: Place) {
+  leads_group = @rows.any(entry => entry.group.id == pid)
+  edit moved = @rows.first_where(entry => entry.id.pid == pid) else return
+  match place {
+    :same_group => {}
+    :own_group => moved.group.id = pid
+    :own_session => if not leads_group { moved.group = Group { id: pid, session: pid } }
+  }
 }
 
 // Process 1 inherits the children.

@@ -1,7 +1,7 @@
 // Whole walks, on a simulated kernel whose processes change as they're reaped.
 import tasks
 import unix { FakeProcess }
-import ./kernel { FakeKernel, Temper }
+import ./kernel { FakeKernel, Place, Temper }
 import ./process_table { ProcessTable, take_snapshot }
 import ./samples { forest, in_group, row }
 
@@ -101,4 +101,69 @@ test "a changing job is reaped by the rules" (shape: Shape, tempers: List<Temper
   if not job_rows().any(entry => ProcessTable.tempers.get(entry.id.pid) == :foreign) {
     expect job_rows() == [] and not picked.is_reaping
   }
+}
+
+// What any process on the machine may do, before or after one of them is picked.
+type Move = forks(u8, Place) | leaves_helper(u8, Place) | moves(u8, Place) | exits(u8)
+type Moves = List<Move> where it.size <= 8
+type Rounds = List<Moves> where it.size <= 4
+
+// Picks a process other than process 1, counting from the newest.
+fn newest(pick: u8) -> Entry? {
+  rows = ProcessTable.rows[1..].reversed()
+  if rows.is_empty() { none } else { rows[pick % rows.size] }
+}
+
+fn make(move: Move) {
+  (:forks(pick, _) | :leaves_helper(pick, _) | :moves(pick, _) | :exits(pick)) = move
+  actor = newest(pick) else return
+  temper: Temper = if pick % 3 == 0 { :stubborn } else { :polite }
+  match move {
+    :forks(_, place) => ProcessTable.move(ProcessTable.fork(actor, temper).id.pid, place)
+    :leaves_helper(_, place) => {
+      subshell = ProcessTable.fork(actor, :polite)
+      ProcessTable.move(ProcessTable.fork(subshell, temper).id.pid, place)
+      ProcessTable.exit(subshell.id.pid)
+    }
+    :moves(_, place) => ProcessTable.move(actor.id.pid, place)
+    :exits(_) => ProcessTable.exit(actor.id.pid)
+  }
+}
+
+// A shell starts a script, the `past` happens, and a process is picked. It's reaped from the scan
+// after `watched` rounds. `check` is given the job as it's first shown, and after each scan.
+data History { script: Place, past: Moves, pick: u8, rounds: Rounds, watched: u8 }
+
+fn History.play(self, check: fn(Target)) {
+  shell = in_group(5, row(5, 1))
+  ProcessTable.start(shell)
+  ProcessTable.move(ProcessTable.fork(shell, :polite).id.pid, @script)
+  for move in @past { make(move) }
+  chosen = newest(@pick) else return
+  var picked = Target.new(Frozen.of(take_snapshot()), chosen, grace)
+  check(picked)
+  for pass in 0..@rounds.size + 4 {
+    if pass == @watched % (@rounds.size + 1) { picked.start() }
+    for move in @rounds.get(pass) else [] { make(move) }
+    picked.update(Frozen.of(take_snapshot()))
+    check(picked)
+    _ = tasks.sleep(grace)
+  }
+}
+
+test "the job's sessions are emptied, and only what it started is touched" (history: History) {
+  var sessions = Set<Int>()
+  history.play(picked => {
+    members = picked.job.tree.entries()
+    for member in members {
+      expect ProcessTable.stems_from(member.id.pid, picked.top.id.pid)
+      if member.id.pid == member.group.session { sessions.add(member.id.pid) }
+    }
+
+    for entry in picked.job.tree.snapshot.entries {
+      expect members.has(entry) or not sessions.has(entry.group.session)
+    }
+  })
+
+  expect not ProcessTable.rows.any(entry => sessions.has(entry.group.session))
 }
