@@ -1,34 +1,36 @@
 // The picked process and all that it started, followed from one snapshot to the next.
 import ./snapshot { Entry, Group, Id, Snapshot }
-import ./tree { Tree }
+import ./tree { Tree, is_under }
 
-// After a longer gap between snapshots, as when the reaper is suspended, a process group's ID may
-// have been reused and its new leader have gone, with nothing left to show for it.
+// After a longer gap between snapshots, as when the reaper is suspended, a group's or a session's
+// ID may have been reused and its new leader have gone, with nothing left to show for it.
 const max_gap = 10s
 
 pub type Job {
   pub readonly tree: Tree,
   seen_at: MonotonicTime,
+  sessions: Set<Int>,  // Those that a member leads, or led until it exited.
 
   // Living processes that a member may have started, but so may another. They're never signaled.
   pub readonly strays: List<Entry> = [],
 }
   // Nothing is left out of a session that a member leads.
-  claim every leader in @tree.order {
-    every at, entry in @tree.snapshot.entries {
-      if leads(@tree.snapshot.entries[leader], entry) { @tree.order.has(at) }
+  claim every at in 0..@tree.snapshot.entries.size {
+    if @tree.snapshot.leader_of(at) is some(leader) and @tree.order.has(leader) {
+      @tree.order.has(at)
     }
   }
 
-// A session has its leader's process ID. The table isn't read in an instant, so that ID may have
-// passed to a newer process.
-spec fn leads(leader: Entry, entry: Entry) -> Bool {
-  leader.id.pid == leader.group.session == entry.group.session
-    and leader.id.start_time <= entry.id.start_time
-}
-
 pub fn Job.new(take snapshot: Frozen<Snapshot>, top: Id, now: MonotonicTime) -> Job {
-  Job { tree: Tree.under(snapshot, Set.of([top])), seen_at: now }
+  claim identical(result.tree.snapshot, old snapshot)
+  claim every at, entry in result.tree.snapshot.entries {
+    result.tree.order.has(at) == (entry.id == top or stems_from_member(result.tree, at))
+  }
+
+  claim every session in result.sessions { is_led_from(result.tree, session) }
+
+  tree = whole_tree(snapshot, Set.of([top]))
+  Job { sessions: led_sessions(tree), tree, seen_at: now }
 }
 
 // Moves on to a newer snapshot. Each member counts as a top, so it stays in the job whoever its
@@ -41,17 +43,135 @@ pub fn Job.follow(edit self, take snapshot: Frozen<Snapshot>, now: MonotonicTime
     if (old self).members().has(entry.id) { @tree.order.has(at) }
   }
 
-  // What joins is a member's child, or else a new process in a group that only members were in.
+  // What joins is a member's child, is in a session that a member leads or led, or else is a new
+  // process in a group that only members were in.
   claim every at in @tree.order {
     (old self).members().has(@tree.snapshot.entries[at].id)
-      or (@tree.snapshot.parent_of(at) is some(parent) and @tree.order.has(parent))
+      or stems_from_member(@tree, at)
+      or (old self).sessions.has(@tree.snapshot.entries[at].group.session)
       or (old self).could_only_be_ours(@tree.snapshot.entries[at])
   }
 
+  claim every session in @sessions {
+    (old self).sessions.has(session) or is_led_from(@tree, session)
+  }
+
+  is_recent = now - @seen_at <= max_gap
+  lasting = @lasting_sessions(snapshot, is_recent)
+  newer = whole_tree(snapshot, @tops_in(snapshot, lasting, is_recent))
+  sessions = lasting.union(led_sessions(newer))
+  self = Job { strays: @strays_beside(newer), tree: newer, seen_at: now, sessions }
+}
+
+// Returns the processes that belong to the job whoever their parents are.
+fn Job.tops_in(self, newer: Snapshot, sessions: Set<Int>, is_recent: Bool) -> Set<Id> {
+  claim result.has_all(@members())
+  claim every entry in newer.entries {
+    if result.has(entry.id) {
+      @members().has(entry.id) or sessions.has(entry.group.session) or @could_only_be_ours(entry)
+    }
+  }
+
+  in_sessions = newer.entries.filter(entry => sessions.has(entry.group.session))
   var tops = @members()
-  if now - @seen_at <= max_gap { tops.extend(@unseen_orphans(snapshot)) }
-  newer = Tree.under(snapshot, tops)
-  self = Job { strays: @strays_beside(newer), tree: newer, seen_at: now }
+  tops.extend(in_sessions.map(entry => entry.id))
+  if is_recent { tops.extend(@unseen_orphans(newer)) }
+  tops
+}
+
+// The only way into a session is to be forked there, so its leader started all that's in it. Any of
+// those may have a descendant that leads another.
+fn whole_tree(snapshot: Frozen<Snapshot>, tops: Set<Id>) -> Tree {
+  claim identical(result.snapshot, snapshot)
+  claim every at, entry in result.snapshot.entries {
+    result.order.has(at) == (tops.has(entry.id) or stems_from_member(result, at))
+  }
+
+  var found = copy tops
+  loop {
+    invariant found.has_all(tops)
+    invariant every at, entry in snapshot.entries {
+      if found.has(entry.id) and not tops.has(entry.id) {
+        snapshot.leader_of(at) is some(leader)
+          and leader != at
+          and is_under(snapshot, leader, found)
+      }
+    }
+
+    tree = Tree.under(snapshot, found)
+    helpers = left_behind(tree)
+    if helpers.is_empty() { return tree }
+    spec earlier = found
+    found.extend(helpers)
+    prove every at in 0..snapshot.entries.size {
+      if is_under(snapshot, at, earlier) { is_under(snapshot, at, found) }
+    } by {
+      stays_under(snapshot, at, earlier, found)
+    }
+  }
+}
+
+proof fn stays_under(snapshot: Snapshot, at: Int, tops: Set<Id>, more: Set<Id>) {
+  require more.has_all(tops)
+  claim if is_under(snapshot, at, tops) { is_under(snapshot, at, more) }
+  decreases at
+
+  if 0 <= at < snapshot.entries.size and snapshot.parent_of(at) is some(parent) {
+    stays_under(snapshot, parent, tops, more)
+  }
+}
+
+// Returns the processes that the tree lacks, though it has the leader of their session.
+fn left_behind(tree: Tree) -> List<Id> {
+  claim every at, entry in tree.snapshot.entries {
+    result.has(entry.id) == is_left_behind(tree, at)
+  }
+
+  inside = Set.of(tree.order)
+  var helpers = List<Id>()
+  for at, entry in tree.snapshot.entries {
+    invariant every other, each in tree.snapshot.entries {
+      helpers.has(each.id) == (other < at and is_left_behind(tree, other))
+    }
+
+    if not inside.has(at) and tree.snapshot.leader_of(at) is some(leader) and inside.has(leader) {
+      helpers.push(entry.id)
+    }
+  }
+
+  helpers
+}
+
+spec fn is_left_behind(tree: Tree, at: Size) -> Bool {
+  not tree.order.has(at) and tree.snapshot.leader_of(at) is some(leader) and tree.order.has(leader)
+}
+
+fn led_sessions(tree: Tree) -> Set<Int> {
+  claim every session in result { is_led_from(tree, session) }
+
+  leaders = tree.order.filter(at => tree.snapshot.leader_of(at) == at)
+  Set.of(leaders.map(at => tree.snapshot.entries[at].group.session))
+}
+
+// A session outlives its leader, but once it's empty, its ID can be reused. A member that's still
+// in it shows that it hasn't been, however long the gap.
+fn Job.lasting_sessions(self, newer: Snapshot, is_recent: Bool) -> Set<Int> {
+  claim @sessions.has_all(result)
+
+  members = @members()
+  witnesses = newer.entries.filter(entry => {
+    @sessions.has(entry.group.session)
+      and (members.has(entry.id) or (is_recent and not @has_new_leader(entry.group.session, newer)))
+  })
+
+  Set.of(witnesses.map(entry => entry.group.session))
+}
+
+// Whether the process at `at` has its parent in the tree, or another process there leads its
+// session.
+spec fn stems_from_member(tree: Tree, at: Size) -> Bool {
+  (tree.snapshot.parent_of(at) is some(parent) and tree.order.has(parent))
+    or (tree.snapshot.leader_of(at) is some(leader) and leader != at and tree.order.has(leader))
 }
 
 // A process is a stray if it turned up in a member's group, with no parent there to account for it.
@@ -69,6 +189,12 @@ fn Job.strays_beside(self, newer: Tree) -> List<Entry> {
   }
 
   strays
+}
+
+spec fn is_led_from(tree: Tree, session: Int) -> Bool {
+  any at in tree.order {
+    tree.snapshot.entries[at].id.pid == session == tree.snapshot.entries[at].group.session
+  }
 }
 
 spec fn Job.could_only_be_ours(self, entry: Entry) -> Bool {
@@ -95,7 +221,7 @@ fn Job.unseen_orphans(self, newer: Snapshot) -> List<Id> {
       own_groups.has(entry.group)
         and not @tree.snapshot.has(entry.id)
         and is_orphan(entry, newer)
-        and not @has_new_leader(entry.group, newer)
+        and not @has_new_leader(entry.group.id, newer)
     })
     .map(entry => entry.id)
 }
@@ -105,9 +231,9 @@ fn is_orphan(entry: Entry, snapshot: Snapshot) -> Bool {
   entry.parent == 1 or snapshot.with_pid(entry.parent)?.group.session != entry.group.session
 }
 
-// If so, it's another group, which has reused the ID.
-fn Job.has_new_leader(self, group: Group, newer: Snapshot) -> Bool {
-  newer.with_pid(group.id) is some(leader) and not @tree.snapshot.has(leader.id)
+// If so, it's another group or session, which has reused the ID.
+fn Job.has_new_leader(self, id: Int, newer: Snapshot) -> Bool {
+  newer.with_pid(id) is some(leader) and not @tree.snapshot.has(leader.id)
 }
 
 fn Job.own_groups(self) -> Set<Group> {

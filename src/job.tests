@@ -85,3 +85,52 @@ test "an orphan in a shared group is a stray for as long as it lives" {
   expect job_after([piped, piped + [in_group(10, row(12, 11))]]).strays == []
   expect job_after([launched, shell + [orphan]]).strays == []
 }
+
+// The job leads session 10, and the helper has a group of its own there.
+const init: List<Entry> = [row(1, 0)]
+const detached = init + [in_group(10, row(10, 1), session: 10)]
+const helper = in_group(30, row(30, 1), session: 10)
+
+test "a session is the job's from the start, and at each rescan" {
+  expect followed([detached + [helper]]) == [30, 10]
+  expect followed([detached, detached + [helper]], gap: each(1s, 1h)) == [30, 10]
+  expect followed([launched, detached + [helper]]) == [30, 10]
+}
+
+test "a helper's descendant may lead a session that has helpers of its own" {
+  inner: List<Entry> = [
+    in_group(40, row(40, 30), session: 40),
+    in_group(40, row(41, 1), session: 40),
+    in_group(42, row(42, 41), session: 42),
+    in_group(42, row(43, 1), session: 42),
+  ]
+  expect followed([detached + [helper] + inner]) == [43, 42, 41, 40, 30, 10]
+}
+
+test "a leader that's a zombie still leads" {
+  zombie = Entry { ..row(11, 10), group: Group { id: 11, session: 11 }, is_alive: false }
+  expect followed([launched + [zombie, in_group(11, row(30, 1), session: 11)]]) == [30, 11, 10]
+}
+
+test "the session that the job is merely in, or has left, isn't the job's" {
+  expect followed([launched + [in_group(30, row(30, 1))]]) == [10]
+  expect followed([launched + [orphan], detached + [orphan]]) == [10]
+}
+
+test "a session is still the job's after its leader has exited" {
+  expect followed([detached, init + [helper]]) == [30]
+
+  later = init + [helper, in_group(31, row(31, 1), session: 10)]
+  expect followed([detached + [helper], init + [helper], later], gap: 1h) == [31, 30]
+}
+
+test "a session whose ID may have been reused isn't the job's" {
+  new_leader = in_group(10, row(10, 1, start_time: 9), session: 10)
+  expect followed([detached, init + [new_leader, helper]]) == []
+  expect followed([detached, init, init + [helper]]) == []
+  expect followed([detached, init + [helper]], gap: 11s) == []
+
+  // The helper was read before the ID passed to the job's new child.
+  child = in_group(11, row(11, 10, start_time: 9), session: 11)
+  expect followed([launched + [child, in_group(30, row(30, 1), session: 11)]]) == [11, 10]
+}

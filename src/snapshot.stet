@@ -160,3 +160,22 @@ pub fn Snapshot.parent_of(self, at: Size) -> Size? {
   parent = try @positions.get(@entries[at].parent)
   if @entries[parent].is_parent_of(@entries[at]) { parent } else { none }
 }
+
+// Returns the position of the process that leads the session of the one at `at`, which may be `at`.
+pub fn Snapshot.leader_of(self, at: Size) -> Size? {
+  require at < @entries.size
+  claim if result is some(leader) { leader < @entries.size }
+  claim every other, entry in @entries { (result == other) == leads(entry, @entries[at]) }
+
+  entry = @entries[at]
+  position = try @positions.get(entry.group.session)
+  leader = @entries[position]
+  is_leader = leader.group.session == entry.group.session
+  if is_leader and leader.id.start_time <= entry.id.start_time { position } else { none }
+}
+
+// A session has its leader's process ID. As with a parent, that may have passed to a newer process.
+spec fn leads(leader: Entry, entry: Entry) -> Bool {
+  leader.id.pid == leader.group.session == entry.group.session
+    and leader.id.start_time <= entry.id.start_time
+}

@@ -175,7 +175,7 @@ def reap_script(first_line, launch="exec bash $SCRIPT", reaped=(), ignored=()):
         reaper.press("", then="Pick the top process")
         reaper.press(script + "\r", then=f"Process {pids[reaped[0]]} ")
         before = reaper.tree_screen()
-        assert f" {len(reaped)} processes are running" in before, before
+        assert f"│{len(reaped)} processes are running" in before, before
         assert all(f" {pids[command]} running" in before for command in reaped), before
 
         reaper.press("x", then="The whole tree has exited")
