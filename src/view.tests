@@ -1,7 +1,7 @@
 // These tests run the view with no terminal, on a simulated kernel.
 import tasks
 import unix { FakeProcess, Process, ProcessControl }
-import ./kernel { FakeKernel }
+import ./kernel { FakeKernel, Temper }
 import ./process_table { ProcessTable, take_snapshot }
 import ./samples { in_group, row }
 import ./snapshot { Entry }
@@ -236,4 +236,49 @@ test "a helper that was orphaned in a session of its own can't be traced" {
   expect not screen.press("nightly\r").contains("sleep 61")
   _ = screen.press("x")
   expect not screen.wait(1s).contains("sleep 61") and ProcessTable.log() == "term 60, term 50"
+}
+
+test "an orphan that was in the job's group before it was picked is named while it lives" {
+  ProcessTable.start(in_group(40, row(40, 20, "bash -i"), session: 40))
+  ProcessTable.start(in_group(41, row(42, 1, "sleep 63", start_time: 7), session: 40))
+  start_nightly(parent: 40, session: 40)
+  ProcessTable.start(in_group(50, row(52, 1, "sleep 61", start_time: 7), session: 40))
+  var screen = Screen.new()
+  named = "Left alone, but may be the job's: 52 (sleep 61)  "
+  text = screen.press("nightly\r")
+  expect text.contains("2 processes are running") and text.contains(named)
+  _ = screen.press("x")
+  expect screen.wait(1m).contains(named) and ProcessTable.log() == "term 60, term 50"
+  ProcessTable.exit(52)
+  expect not screen.wait(1s).contains("Left alone")
+}
+
+test "the rest of an orphaned pipeline is named, and left alone" {
+  start_nightly(parent: 1, session: 40)
+  ProcessTable.start(in_group(50, row(51, 1, "sleep 63", start_time: 7), session: 40))
+  var screen = Screen.new()
+  expect screen.press("nightly\r").contains("may be the job's: 51 (sleep 63)  ")
+  _ = screen.press("x")
+  expect screen.wait(10s).contains("51 (sleep 63)") and ProcessTable.log() == "term 60, term 50"
+}
+
+test "an orphan that's older than the picked process isn't named" {
+  ProcessTable.start(in_group(50, row(40, 20, "sh"), session: 40))
+  ProcessTable.start(in_group(50, row(42, 1, "sleep 63", start_time: 6), session: 40))
+  start_nightly(parent: 40, session: 40)
+  var screen = Screen.new()
+  expect not screen.press("nightly\r").contains("Left alone")
+  _ = screen.press("x")
+  expect not screen.wait(10s).contains("Left alone") and ProcessTable.log() == "term 60, term 50"
+}
+
+test "an ancestor isn't named, even once the picked process has gone" {
+  ProcessTable.start(in_group(50, row(49, 1, "bash -c", start_time: 7), session: 49))
+  start_nightly(parent: 49, session: 49)
+  ProcessTable.tempers[60] = each(Temper.polite, :stubborn)
+  var screen = Screen.new()
+  expect not screen.press("nightly\r").contains("Left alone")
+  _ = screen.press("x")
+  expect not screen.wait(10s).contains("Left alone")
+  expect ProcessTable.pids() == [1, 49, 10, 11, 12, 13, 20, 4242]
 }

@@ -152,7 +152,7 @@ def marked(mark):
     return commands
 
 
-def reap_script(first_line, launch="exec bash $SCRIPT", reaped=(), ignored=()):
+def reap_script(first_line, launch="exec bash $SCRIPT", reaped=(), named=(), ignored=()):
     """Reaps a script that a shell starts by `launch`, in a new session.
 
     The lists have the command line of each process besides the script and its `sleep 60`.
@@ -163,10 +163,10 @@ def reap_script(first_line, launch="exec bash $SCRIPT", reaped=(), ignored=()):
     shell = subprocess.Popen(
         ["bash", "-c", launch], env={**os.environ, "SCRIPT": script}, start_new_session=True
     )
-    reaped, reaper = [f"bash {script}", "sleep 60", *reaped], None
+    reaped, spared, reaper = [f"bash {script}", "sleep 60", *reaped], [*named, *ignored], None
     try:
         deadline = time.monotonic() + 30
-        while sorted((started := marked(script)).values()) != sorted([*reaped, *ignored]):
+        while sorted((started := marked(script)).values()) != sorted(reaped + spared):
             assert time.monotonic() < deadline, f"it didn't start: {started}"
             time.sleep(0.05)
         pids = {command: pid for pid, command in started.items()}
@@ -181,8 +181,10 @@ def reap_script(first_line, launch="exec bash $SCRIPT", reaped=(), ignored=()):
         reaper.press("x", then="The whole tree has exited")
         after = reaper.tree_screen()
         assert ", 0 forced." in after, after
-        assert "Left alone" not in before + after, before + after
-        assert started.keys() & marked(script).keys() == {pids[command] for command in ignored}
+        for screen in [before, after]:
+            strays = re.findall(r"(\d+) \(", screen.partition("Left alone, but may be the job's")[2])
+            assert strays == [str(pids[command]) for command in named], screen
+        assert started.keys() & marked(script).keys() == {pids[command] for command in spared}
     finally:
         if reaper:
             reaper.process.kill()
@@ -210,3 +212,12 @@ reap_script(
     reaped=["bash -c setsid -w sleep 62; true", "sleep 62"],
 )
 reap_script("(setsid sleep 61 &)", ignored=["sleep 61"])
+
+# It shares its session. With `set -m`, a shell gives each job a group, as an interactive one does.
+SHELL = "set -m; (sleep 63 &); bash $SCRIPT; sleep 64"
+reap_script("(sleep 61 &)", SHELL, named=["sleep 61"], ignored=["sleep 63", f"bash -c {SHELL}"])
+reap_script("", "set -m; bash $SCRIPT | sleep 63 &", named=["sleep 63"])
+SHELL = "(sleep 63 &); sleep 1; bash $SCRIPT; sleep 64"
+reap_script("", SHELL, ignored=["sleep 63", f"bash -c {SHELL}"])
+SHELL = "bash $SCRIPT; sleep 64"
+reap_script("", SHELL, ignored=[f"bash -c {SHELL}"])
