@@ -36,7 +36,8 @@ pub fn FakeKernel.find(self, pid: Int) -> Entry? { @rows.first_where(entry => en
 
 pub fn FakeKernel.fork(edit self, parent: Entry, temper: Temper) -> ignorable Entry {
   @fork_count += 1
-  child = Entry { ..parent, id: id(5000 + @fork_count, @fork_count), parent: parent.id.pid }
+  start_time = 1 + @fork_count / 3  // Several processes may start in one tick.
+  child = Entry { ..parent, id: id(5000 + @fork_count, start_time), parent: parent.id.pid }
   @forked_by[child.id.pid] = parent.id.pid
   @start(child, temper)
   child

@@ -167,3 +167,35 @@ test "the job's sessions are emptied, and only what it started is touched" (hist
 
   expect not ProcessTable.rows.any(entry => sessions.has(entry.group.session))
 }
+
+test "an orphan that may be the job's is named while it lives, and spared" (history: History) {
+  var ancestors = Set<Int>(), named = Set<Int>(), earlier: List<Entry>? = none
+  history.play(picked => {
+    rows = picked.job.tree.snapshot.entries
+    var above = picked.top.parent
+    while earlier is none and rows.first_where(entry => entry.id.pid == above) is some(ancestor) {
+      ancestors.add(above)
+      above = ancestor.parent
+    }
+
+    members = picked.job.tree.entries()
+    for entry in rows {
+      parent = rows.first_where(each => each.id.pid == entry.parent)
+      is_owed = named.has(entry.id.pid)
+        or (not members.has(entry)
+          and members.any(member => member.group == entry.group)
+          and entry.id.start_time >= picked.top.id.start_time
+          and not ancestors.has(entry.id.pid)
+          and (entry.parent == 1 or parent?.group.session != entry.group.session))
+
+      // One that's new since the last scan may also be named for the company that it had then.
+      is_new = earlier is some(seen) and not seen.any(each => each.id == entry.id)
+      expect picked.job.strays.has(entry) == is_owed or (is_new and not is_owed)
+      if picked.job.strays.has(entry) { named.add(entry.id.pid) }
+    }
+
+    earlier = rows
+  })
+
+  expect not ProcessTable.sent.any(sent => named.has(sent.pid))
+}
