@@ -6,14 +6,21 @@ import ./tree { Tree, is_under }
 // ID may have been reused and its new leader have gone, with nothing left to show for it.
 const max_gap = 10s
 
+// When the picked process started, and what was above it then. Nothing that's older or was above it
+// can be the job's, and the table no longer shows either once that process has gone.
+data Origin { start_time: Int, ancestors: Set<Id> }
+
 pub type Job {
+  origin: Origin,
   pub readonly tree: Tree,
   seen_at: MonotonicTime,
   sessions: Set<Int>,  // Those that a member leads, or led until it exited.
 
   // Living processes that a member may have started, but so may another. They're never signaled.
-  pub readonly strays: List<Entry> = [],
+  pub readonly strays: List<Entry>,
 }
+  claim every at in @tree.order { not @strays.has(@tree.snapshot.entries[at]) }
+
   // Nothing is left out of a session that a member leads.
   claim every at in 0..@tree.snapshot.entries.size {
     if @tree.snapshot.leader_of(at) is some(leader) and @tree.order.has(leader) {
@@ -29,8 +36,10 @@ pub fn Job.new(take snapshot: Frozen<Snapshot>, top: Id, now: MonotonicTime) -> 
 
   claim every session in result.sessions { is_led_from(result.tree, session) }
 
+  origin = Origin { start_time: top.start_time, ancestors: snapshot.ancestors_of(top) }
   tree = whole_tree(snapshot, Set.of([top]))
-  Job { sessions: led_sessions(tree), tree, seen_at: now }
+  strays = strays_beside(tree, origin, suspects: Set())
+  Job { origin, sessions: led_sessions(tree), tree, seen_at: now, strays }
 }
 
 // Moves on to a newer snapshot. Each member counts as a top, so it stays in the job whoever its
@@ -56,11 +65,19 @@ pub fn Job.follow(edit self, take snapshot: Frozen<Snapshot>, now: MonotonicTime
     (old self).sessions.has(session) or is_led_from(@tree, session)
   }
 
+  // A stray is named for as long as it lives, unless it turns out to be a member.
+  claim every at, entry in @tree.snapshot.entries {
+    if entry.is_alive and any stray in old @strays { stray.id == entry.id } {
+      @strays.has(entry) or @tree.order.has(at)
+    }
+  }
+
   is_recent = now - @seen_at <= max_gap
   lasting = @lasting_sessions(snapshot, is_recent)
   newer = whole_tree(snapshot, @tops_in(snapshot, lasting, is_recent))
   sessions = lasting.union(led_sessions(newer))
-  self = Job { strays: @strays_beside(newer), tree: newer, seen_at: now, sessions }
+  strays = strays_beside(newer, @origin, @suspects_in(snapshot))
+  self = Job { origin: @origin, tree: newer, seen_at: now, sessions, strays }
 }
 
 // Returns the processes that belong to the job whoever their parents are.
@@ -174,21 +191,42 @@ spec fn stems_from_member(tree: Tree, at: Size) -> Bool {
     or (tree.snapshot.leader_of(at) is some(leader) and leader != at and tree.order.has(leader))
 }
 
-// A process is a stray if it turned up in a member's group, with no parent there to account for it.
-fn Job.strays_beside(self, newer: Tree) -> List<Entry> {
-  groups = @groups()
-  known = Set.of(@strays.map(entry => entry.id))
-  inside = Set.of(newer.order)
+// Returns the living processes outside the tree that are among `suspects`, or are orphans in a
+// member's group that the job could have started.
+fn strays_beside(tree: Tree, origin: Origin, suspects: Set<Id>) -> List<Entry> {
+  claim every at in tree.order { not result.has(tree.snapshot.entries[at]) }
+  claim every at, entry in tree.snapshot.entries {
+    if entry.is_alive and suspects.has(entry.id) { result.has(entry) or tree.order.has(at) }
+  }
+
+  groups = groups_of(tree)
+  inside = Set.of(tree.order)
   var strays = List<Entry>()
-  for at, entry in newer.snapshot.entries {
+  for at, entry in tree.snapshot.entries {
     if not entry.is_alive or inside.has(at) { continue }
-    has_turned_up = groups.has(entry.group)
-      and not @tree.snapshot.has(entry.id)
-      and newer.snapshot.with_pid(entry.parent)?.group != entry.group
-    if has_turned_up or known.has(entry.id) { strays.push(entry) }
+    may_be_ours = groups.has(entry.group)
+      and entry.id.start_time >= origin.start_time
+      and not origin.ancestors.has(entry.id)
+      and is_orphan(entry, tree.snapshot)
+    if may_be_ours or suspects.has(entry.id) { strays.push(entry) }
   }
 
   strays
+}
+
+// Returns the strays so far, and each process that has turned up in a member's group with no parent
+// there to account for it. That member may since have gone.
+fn Job.suspects_in(self, newer: Snapshot) -> Set<Id> {
+  claim every stray in @strays { result.has(stray.id) }
+
+  groups = groups_of(@tree)
+  turned_up = newer.entries.filter(entry => {
+    groups.has(entry.group)
+      and not @tree.snapshot.has(entry.id)
+      and (entry.parent == 1 or newer.with_pid(entry.parent)?.group != entry.group)
+  })
+
+  Set.of(@strays.map(entry => entry.id) + turned_up.map(entry => entry.id))
 }
 
 spec fn is_led_from(tree: Tree, session: Int) -> Bool {
@@ -241,12 +279,12 @@ fn Job.own_groups(self) -> Set<Group> {
 
   members = @members()
   outsiders = @tree.snapshot.entries.filter(entry => entry.is_alive and not members.has(entry.id))
-  @groups().difference(Set.of(outsiders.map(entry => entry.group)))
+  groups_of(@tree).difference(Set.of(outsiders.map(entry => entry.group)))
 }
 
 // Returns the process groups that the members are in.
-fn Job.groups(self) -> Set<Group> {
-  Set.of(@tree.order.map(at => @tree.snapshot.entries[at].group).filter(group => group.id != 0))
+fn groups_of(tree: Tree) -> Set<Group> {
+  Set.of(tree.order.map(at => tree.snapshot.entries[at].group).filter(group => group.id != 0))
 }
 
 fn Job.members(self) -> Set<Id> {

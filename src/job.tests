@@ -86,6 +86,38 @@ test "an orphan in a shared group is a stray for as long as it lives" {
   expect job_after([launched, shell + [orphan]]).strays == []
 }
 
+test "an orphan is a stray if a subreaper took it in, or when it's orphaned later" {
+  subreaper = in_group(2, row(2, 1), session: 2)
+  adopted = in_group(10, row(30, 2))
+  expect job_after([launched + [subreaper, adopted]]).strays == [adopted]
+
+  piped = launched + [in_group(10, row(30, 5))]
+  expect job_after([piped]).strays == []
+  expect job_after([piped, launched + [orphan]]).strays == [orphan]
+}
+
+test "a stray stays one, whatever group it moves to" {
+  moved = in_group(30, row(30, 1))
+  expect job_after([launched + [orphan], launched + [moved]]).strays == [moved]
+
+  job = job_after([launched + [orphan], launched + [moved], shell + [orphan]])
+  expect job.strays == [orphan] and job.living_count() == 0
+}
+
+test "the last member's orphan is a stray, even in process 1's group" {
+  container: List<Entry> = [in_group(1, row(1, 0), session: 1)]
+  left = in_group(1, row(30, 1), session: 1)
+  job = job_after([container + [in_group(1, row(10, 1), session: 1)], container + [left]])
+  expect job.strays == [left]
+}
+
+test "a zombie isn't a stray, nor is any ancestor" {
+  expect job_after([launched + [Entry { ..orphan, is_alive: false }]]).strays == []
+
+  above: List<Entry> = [row(1, 0), in_group(10, row(4, 1)), in_group(5, row(5, 4))]
+  expect job_after([above + [in_group(10, row(10, 5))]]).strays == []
+}
+
 // The job leads session 10, and the helper has a group of its own there.
 const init: List<Entry> = [row(1, 0)]
 const detached = init + [in_group(10, row(10, 1), session: 10)]

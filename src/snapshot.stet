@@ -161,6 +161,18 @@ pub fn Snapshot.parent_of(self, at: Size) -> Size? {
   if @entries[parent].is_parent_of(@entries[at]) { parent } else { none }
 }
 
+// Returns an empty set if the process isn't in the table.
+pub fn Snapshot.ancestors_of(self, id: Id) -> Set<Id> {
+  var ancestors = Set<Id>()
+  var at = @entries.find_where(entry => entry.id == id) else return ancestors
+  while @parent_of(at) is some(parent) {
+    ancestors.add(@entries[parent].id)
+    at = parent
+  }
+
+  ancestors
+}
+
 // Returns the position of the process that leads the session of the one at `at`, which may be `at`.
 pub fn Snapshot.leader_of(self, at: Size) -> Size? {
   require at < @entries.size

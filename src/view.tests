@@ -182,7 +182,7 @@ test "an orphan that may not be the job's is named, and left alone" {
   var screen = Screen.new()
   _ = screen.press("crawl\rx")
   ProcessTable.start(in_group(30, row(32, 1, "wget")))
-  expect screen.wait(10s).contains("Left alone, but may be the job's: 32 (wget)")
+  expect screen.wait(10s).contains("Left alone, but may be the job's: 31 (tee), 32 (wget)")
   expect ProcessTable.log() == "term 30"
 }
 
