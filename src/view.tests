@@ -282,3 +282,14 @@ test "an ancestor isn't named, even once the picked process has gone" {
   expect not screen.wait(10s).contains("Left alone")
   expect ProcessTable.pids() == [1, 49, 10, 11, 12, 13, 20, 4242]
 }
+
+test "several orphans are all named" {
+  start_nightly(parent: 1, session: 40)
+  for pid in 71..=75 {
+    ProcessTable.start(in_group(50, row(pid, 1, "rsync -a /srv /mnt", start_time: 7), session: 40))
+  }
+
+  var screen = Screen.new()
+  text = screen.press("nightly\r")
+  for pid in 71..=75 { expect text.contains("{pid} (rsync -a /srv /mnt)") }
+}
