@@ -293,3 +293,20 @@ test "several orphans are all named" {
   text = screen.press("nightly\r")
   for pid in 71..=75 { expect text.contains("{pid} (rsync -a /srv /mnt)") }
 }
+
+type Commands = List<Text> where it.size <= 40
+
+test "every orphan's ID can be read, and so can the tree" (commands: Commands, extra: (u8, u8)) {
+  start_nightly(parent: 1, session: 40)
+  for at, command in commands {
+    ProcessTable.start(in_group(50, row(70_000 + at, 1, command, start_time: 7), session: 40))
+  }
+
+  var screen = Screen.new()
+  _ = screen.press("bash nightly.sh\r")
+  screen.session.resize((50 + extra.0 % 64, 12 + extra.1 % 16))
+  var seen = screen.press("")
+  expect seen.contains("50 running         bash nightly.sh") and seen.contains("x reap")
+  for _ in 0..=commands.size { seen += screen.press(down) }
+  for at in 0..commands.size { expect seen.contains("{70_000 + at} ") }
+}
