@@ -16,37 +16,73 @@ data Status { text: Text, color: Color = :usual }
 
 data Row { pid: Int, status: Status, command: Text, is_dim: Bool = false }
 
-// The tree comes first, and then the signaled processes that have gone. Returns the row that's now
-// selected.
+// Returns the row that's now selected.
 pub fn show(picked: Target, selected: Size, now: MonotonicTime) -> Size {
-  ui.panel("Process {picked.top.id.pid}", () => {
-    ui.label(visible_part(picked.top.command), style: Style { bold: true })
-    status = summary(picked)
-    ui.text(status.text, style: Style { color: status.color })
-    if not picked.job.strays.is_empty() {
-      strays = picked.job.strays.map(entry => "{entry.id.pid} ({entry.command.first_bytes(30)})")
-      ui.label("Left alone, but may be the job's: {strays.join(", ")}", style: Style {
-        color: :yellow,
-      })
-    }
+  var now_selected = selected
+  ui.with_size((width, height) => {
+    // The strays' names mustn't push the tree off the screen. The panel's border takes two columns.
+    names = name_strays(picked.job.strays, width - 2, max_lines: height / 3)
+    ui.panel("Process {picked.top.id.pid}", () => {
+      ui.label(visible_part(picked.top.command), style: Style { bold: true })
+      status = summary(picked)
+      ui.text(status.text, style: Style { color: status.color })
+      for line in names.lines { ui.label(line, style: Style { color: :yellow }) }
+    })
+
+    now_selected = show_rows(picked, picked.job.strays[names.count..], selected, now)
   })
 
+  now_selected
+}
+
+// Lines that name the first `count` strays, and say how many more there are.
+data Names { lines: List<Text>, count: Size }
+
+fn name_strays(strays: [Entry], width: Int, max_lines: Size) -> Names {
+  if strays.is_empty() { return Names { lines: [], count: 0 } }
+  var lines = List<Text>(), line = "Left alone, but may be the job's:"
+  for at, entry in strays {
+    // Without tabs, text is never wider than its size in bytes.
+    command = entry.command.first_bytes(30).replace("\t", " ")
+    name = "{entry.id.pid} ({command})" + if at + 1 < strays.size { "," } else { "" }
+    if line.size + 1 + name.size <= width {
+      line += " {name}"
+    } else if lines.size + 1 < max_lines {
+      lines.push(replace(edit line, name))
+    } else {
+      return Names { lines: lines + [line, "{strays.size - at} more, listed below"], count: at }
+    }
+  }
+
+  Names { lines: lines + [line], count: strays.size }
+}
+
+// The tree comes first, then the signaled processes that have gone, and then `strays`.
+fn show_rows(picked: Target, strays: [Entry], selected: Size, now: MonotonicTime) -> Size {
   snapshot = picked.job.tree.snapshot
   lines = outline.lines(picked.job.tree)
   gone = picked.walk.signaled.filter_map((id, _) => if snapshot.has(id) { none } else { id })
-  ui.table_list("tree", columns, lines.size + gone.size, selected, (index, column) => {
-    row = if lines.get(index) is some(line) {
-      tree_row(picked.walk, snapshot.entries[line.at], line.guide, now)
-    } else {
-      ended_row(picked.walk, gone[index - lines.size])
-    }
+  ui.table_list(
+    "tree",
+    columns,
+    lines.size + gone.size + strays.size,
+    selected,
+    (index, column) => {
+      row = if lines.get(index) is some(line) {
+        tree_row(picked.walk, snapshot.entries[line.at], line.guide, now)
+      } else if gone.get(index - lines.size) is some(id) {
+        ended_row(picked.walk, id)
+      } else {
+        stray_row(strays[index - lines.size - gone.size])
+      }
 
-    match column {
-      0 => ui.label("{row.pid}", style: Style { dim: row.is_dim }, align: :right)
-      1 => ui.label(row.status.text, style: Style { color: row.status.color })
-      else => ui.label(row.command, style: Style { dim: row.is_dim })
-    }
-  })
+      match column {
+        0 => ui.label("{row.pid}", style: Style { dim: row.is_dim }, align: :right)
+        1 => ui.label(row.status.text, style: Style { color: row.status.color })
+        else => ui.label(row.command, style: Style { dim: row.is_dim })
+      }
+    },
+  )
 }
 
 fn summary(picked: Target) -> Status {
@@ -102,4 +138,9 @@ fn ended_row(progress: Walk, id: Id, guide: Str = "") -> Row {
   record = progress.signaled.get(id) else panic("only signaled processes are shown as ended")
   status = Status { text: if record.is_forced { "killed" } else { "exited" }, color: :green }
   Row { pid: id.pid, status, command: guide + visible_part(record.command), is_dim: true }
+}
+
+fn stray_row(entry: Entry) -> Row {
+  status = Status { text: "left alone", color: :yellow }
+  Row { pid: entry.id.pid, status, command: visible_part(entry.command) }
 }

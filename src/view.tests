@@ -310,3 +310,16 @@ test "every orphan's ID can be read, and so can the tree" (commands: Commands, e
   for _ in 0..=commands.size { seen += screen.press(down) }
   for at in 0..commands.size { expect seen.contains("{70_000 + at} ") }
 }
+
+test "the orphans that don't fit above the tree are listed after it" {
+  start_nightly(parent: 1, session: 40)
+  for pid in 1001..=3000 {
+    ProcessTable.start(in_group(50, row(pid, 1, "sleep 61", start_time: 7), session: 40))
+  }
+
+  var screen = Screen.new()
+  text = screen.press("nightly\r")
+  expect text.contains("1014 (sleep 61),") and text.contains("1986 more, listed below")
+  expect text.contains("2 processes are running") and text.contains("1015 left alone      sleep 61")
+  expect screen.press("\x1b[F").contains("3000 left alone")
+}
