@@ -78,6 +78,17 @@ ready()
 rest()
 """
 
+# As many, but they were all orphaned before it's picked.
+ORPHANED = """
+def leave():
+    for _ in range(2000): os.posix_spawnp("sleep", ["sleep", "120"], os.environ)
+    os._exit(0)
+fork(leave)
+os.wait()
+ready()
+rest()
+"""
+
 
 def words(output):
     return " ".join(re.sub(r"\x1b\[[^a-zA-Z]*.", " ", output.decode(errors="replace")).split())
@@ -196,7 +207,12 @@ def reap_script(first_line, launch="exec bash $SCRIPT", reaped=(), named=(), ign
 
 
 # With a grace period that's longer than the wait, these have to end without being forced.
-for title, lines in [("escaping", ESCAPING), ("threaded", THREADED), ("large", LARGE)]:
+for title, lines in [
+    ("escaping", ESCAPING),
+    ("threaded", THREADED),
+    ("large", LARGE),
+    ("orphaned", ORPHANED),
+]:
     print(title, reap(lines, grace=60))
 
 for title, lines in [("stubborn", STUBBORN), ("respawning", RESPAWNING)]:
