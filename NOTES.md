@@ -1,9 +1,7 @@
 # Notes
 
 ## Open questions
-- **Should a parent wait for its children to exit, or only for them to be signaled?** Only for them to be signaled, which is all that SPEC.md requires. Waiting for their exits would never reach a parent that replaces each child as it dies.
-- **What if a descendant can't be signaled,** as when it's another user's? SPEC.md forbids signaling anything above it, so its ancestors are left running, and the screen says so.
-- **What if the picked tree holds the reaper or process 1?** It can be looked at, but not reaped. Its top could never be signaled, and the rest is likely to be the administrator's own session.
+- **Is a session still the job's after its leader has exited?** Yes, if the leader was seen in the job, since it started all that's there. Otherwise a helper that it leaves as it dies would escape.
 
 ## What must always hold
 1. Nothing is signaled but the process that I picked and what it started.
@@ -13,10 +11,14 @@
 5. No signal goes to process 1, to the reaper, or to a process ID whose start time differs from the snapshot's.
 6. A process is forced only when its grace period has passed since it was first asked to stop.
 7. No signal is sent until I press the key to reap, or after I stop the walk.
+8. A helper that's still in a session that my job leads is reaped with it, however long ago it was orphaned.
 
-Rule 2 gives way to the others: an orphan that can't be traced to the job is left running (README.md says when), and so is whatever is above a process that can't be signaled.
+Rules 2 and 8 give way to the others: an orphan that can't be traced to the job is left running (README.md says when), and so is whatever is above a process that can't be signaled.
 
 ## Other rules
+- A parent waits only until its children are signaled, and not for them to exit.
+- A descendant that can't be signaled leaves its ancestors running, and the screen says so.
+- A tree that holds process 1 or the reaper can be viewed, but not reaped, even if the reaper is only there by its session.
 - Each process is asked once, and has a grace period of its own. So one that's forked during the walk is asked too, even if it's a parent's cleanup command.
 - A stopped (suspended) process isn't woken, so it's forced when its grace period ends.
 - A zombie counts as dead, and isn't signaled. A process whose first thread has exited counts as alive while it has others.
@@ -26,4 +28,8 @@ Rule 2 gives way to the others: an orphan that can't be traced to the job is lef
 - A walk that's held up keeps trying until the user stops it.
 - If a scan fails, the screen says so, and nothing is signaled until one works.
 - An unseen orphan is traced by its group only if the scans were at most 10 seconds apart, and its new parent is process 1 or outside its session.
+- A session whose leader has gone stops being the job's when it's empty, when a new process has its ID, or when scans were over 10 seconds apart and no known member is left in it.
+- A process that appears between two scans in a member's group is also named if its parent is process 1 or outside that group, even if the member has gone by then.
+- A named orphan's children aren't named with it. Nor is an orphan whose group shows as 0, as one from outside the PID namespace does.
+- Names take up to a third of the screen. The rest are counted there, and listed after the tree as "left alone".
 - The exit code is 0 after a quit, 130 after Ctrl-C, 1 if there's no terminal or process table, and 2 for a bad option. An interrupted walk says how many processes were still running.
