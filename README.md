@@ -16,7 +16,7 @@ Ctrl-C quits from anywhere. To reap another user's processes, run it as root.
 
 ## Helpers that the job left behind
 A helper that was orphaned before it was seen, as by `(sleep 61 &)`, is no longer under the process that started it.
-- **It's reaped** if a process of the job leads its session, however long ago it was orphaned. It's shown in the tree, with its descendants. So is one that appears while the tree is shown, in a process group that the job had to itself.
+- **It's shown in the tree and reaped,** with its descendants, if a process of the job leads its session, however long ago it was orphaned. So is one that appears while the tree is shown, in a process group that the job had to itself.
 - **It's named, and never signaled,** if it can't be told who started it. That's a living process outside the job that shares a process group with one of the job's, started no earlier than the picked process, isn't its ancestor, and has a parent that's process 1 or outside its session. It's listed after "Left alone, but may be the job's" while it lives, also after the walk ends.
 - **It can't be traced** if it moved to a session of its own and was orphaned before it was seen, as by `(setsid sleep 61 &)`. It's neither named nor signaled. The same goes for one that moved to a group of its own, in a session that the job doesn't lead.
 
