@@ -171,14 +171,15 @@ fn led_sessions(tree: Tree) -> Set<Int> {
 }
 
 // A session outlives its leader, but once it's empty, its ID can be reused. A member that's still
-// in it shows that it hasn't been, however long the gap.
+// in it shows that it wasn't during the gap, but it may have been later in the scan.
 fn Job.lasting_sessions(self, newer: Snapshot, is_recent: Bool) -> Set<Int> {
   claim @sessions.has_all(result)
 
   members = @members()
   witnesses = newer.entries.filter(entry => {
     @sessions.has(entry.group.session)
-      and (members.has(entry.id) or (is_recent and not @has_new_leader(entry.group.session, newer)))
+      and (is_recent or members.has(entry.id))
+      and not @has_new_leader(entry.group.session, newer)
   })
 
   Set.of(witnesses.map(entry => entry.group.session))

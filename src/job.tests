@@ -166,3 +166,11 @@ test "a session whose ID may have been reused isn't the job's" {
   child = in_group(11, row(11, 10, start_time: 9), session: 11)
   expect followed([launched + [child, in_group(30, row(30, 1), session: 11)]]) == [11, 10]
 }
+
+test "a session isn't the job's once a stranger has its ID, though a member was read in it" {
+  // The helper was read, and then exited, before the ID passed to the stranger.
+  stranger = in_group(10, row(10, 1, start_time: 9), session: 10)
+  torn = init + [helper, stranger]
+  expect followed([detached + [helper], torn], gap: each(1s, 1h)) == [30]
+  expect followed([detached + [helper], torn, init + [stranger]]) == []
+}
