@@ -10,6 +10,9 @@ const max_gap = 10s
 // can be the job's, and the table no longer shows either once that process has gone.
 data Origin { start_time: Int, ancestors: Set<Id> }
 
+// Even a process that's new to the table may be too old, if /proc was hiding it.
+fn Origin.could_have_started(self, entry: Entry) -> Bool { entry.id.start_time >= @start_time }
+
 pub type Job {
   origin: Origin,
   pub readonly tree: Tree,
@@ -89,7 +92,10 @@ fn Job.tops_in(self, newer: Snapshot, sessions: Set<Int>, is_recent: Bool) -> Se
     }
   }
 
-  in_sessions = newer.entries.filter(entry => sessions.has(entry.group.session))
+  in_sessions = newer.entries.filter(entry => {
+    sessions.has(entry.group.session) and @origin.could_have_started(entry)
+  })
+
   var tops = @members()
   tops.extend(in_sessions.map(entry => entry.id))
   if is_recent { tops.extend(@unseen_orphans(newer)) }
@@ -206,7 +212,7 @@ fn strays_beside(tree: Tree, origin: Origin, suspects: Set<Id>) -> List<Entry> {
   for at, entry in tree.snapshot.entries {
     if not entry.is_alive or inside.has(at) { continue }
     may_be_ours = groups.has(entry.group)
-      and entry.id.start_time >= origin.start_time
+      and origin.could_have_started(entry)
       and not origin.ancestors.has(entry.id)
       and is_orphan(entry, tree.snapshot)
     if may_be_ours or suspects.has(entry.id) { strays.push(entry) }
@@ -259,6 +265,7 @@ fn Job.unseen_orphans(self, newer: Snapshot) -> List<Id> {
     .filter(entry => {
       own_groups.has(entry.group)
         and not @tree.snapshot.has(entry.id)
+        and @origin.could_have_started(entry)
         and is_orphan(entry, newer)
         and not @has_new_leader(entry.group.id, newer)
     })

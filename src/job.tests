@@ -174,3 +174,10 @@ test "a session isn't the job's once a stranger has its ID, though a member was 
   expect followed([detached + [helper], torn], gap: each(1s, 1h)) == [30]
   expect followed([detached + [helper], torn, init + [stranger]]) == []
 }
+
+test "a process that's older than the picked one doesn't join when /proc stops hiding it" {
+  picked = in_group(10, row(10, 1), session: each(5, 10))
+  older = Entry { ..picked, id: id(30, start_time: -1) }
+  expect followed([init + [picked], init + [picked, older]]) == [10]
+  expect followed([init + [picked], init + [older]]) == []
+}
