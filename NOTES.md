@@ -28,6 +28,7 @@ Rules 2 and 8 give way to the others: an orphan that can't be traced to the job 
 - A walk that's held up keeps trying until the user stops it.
 - If a scan fails, the screen says so, and nothing is signaled until one works.
 - An unseen orphan is traced by its group only if the scans were at most 10 seconds apart, and its new parent is process 1 or outside its session.
+- How far apart two scans are is measured from the start of the first to the end of the second.
 - A session whose leader has gone stops being the job's when it's empty, when a new process has its ID, or when scans were over 10 seconds apart and no known member is left in it.
 - A process that appears between two scans in a member's group is also named if its parent is process 1 or outside that group, even if the member has gone by then.
 - A named orphan's children aren't named with it. Nor is an orphan whose group shows as 0, as one from outside the PID namespace does.

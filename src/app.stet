@@ -1,7 +1,7 @@
 // The state of the interface, and what the user can do to it.
 import ./picker { Picker }
-import ./process_table { take_snapshot }
-import ./snapshot { Snapshot }
+import ./process_table { take_scan }
+import ./snapshot { Scan, Snapshot }
 import ./target { Target }
 
 pub type App {
@@ -17,26 +17,26 @@ pub fn App.new(snapshot: Snapshot, grace: Duration) -> App {
 }
 
 pub fn App.refresh_list(edit self) {
-  snapshot = @rescan() else return
-  @picker = Picker.new(snapshot, @picker.query)
+  scan = @rescan() else return
+  @picker = Picker.new(scan.snapshot, @picker.query)
 }
 
 // The list may be old, so the tree comes from a new snapshot.
 pub fn App.open_selected(edit self) {
   top = copy @picker.ranked(@picker.selected) else return
-  snapshot = @rescan() else return
-  if snapshot.has(top.id) {
-    @target = Target.new(Frozen.of(snapshot), top, @grace)
+  scan = @rescan() else return
+  if scan.snapshot.has(top.id) {
+    @target = Target.new(scan, top, @grace)
     @selected_row = 0
   } else {
     @warning = "Process {top.id.pid} has exited."
-    @picker = Picker.new(snapshot, @picker.query)
+    @picker = Picker.new(scan.snapshot, @picker.query)
   }
 }
 
 pub fn App.update_target(edit self) {
-  snapshot = @rescan() else return
-  if edit @target is some(picked) { picked.update(Frozen.of(snapshot)) }
+  scan = @rescan() else return
+  if edit @target is some(picked) { picked.update(scan) }
 }
 
 pub fn App.start_reaping(edit self) {
@@ -54,9 +54,9 @@ pub fn App.close_target(edit self) {
 }
 
 // Returns none, and leaves a warning, if the table can't be read.
-fn App.rescan(edit self) -> Snapshot? {
+fn App.rescan(edit self) -> Scan? {
   @warning = none
-  take_snapshot() catch e {
+  take_scan() catch e {
     @warning = "Can't read the process table: {e.reason}"
     none
   }

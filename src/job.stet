@@ -1,5 +1,5 @@
 // The picked process and all that it started, followed from one snapshot to the next.
-import ./snapshot { Entry, Group, Id, Snapshot }
+import ./snapshot { Entry, Group, Id, Scan, Snapshot }
 import ./tree { Tree, is_under }
 
 // After a longer gap between snapshots, as when the reaper is suspended, a group's or a session's
@@ -16,8 +16,8 @@ fn Origin.could_have_started(self, entry: Entry) -> Bool { entry.id.start_time >
 pub type Job {
   origin: Origin,
   pub readonly tree: Tree,
-  seen_at: MonotonicTime,
-  sessions: Set<Int>,  // Those that a member leads, or led until it exited.
+  seen_at: MonotonicTime,  // When the tree's scan started, so no row of it is older.
+  sessions: Set<Int>,      // Those that a member leads, or led until it exited.
 
   // Living processes that a member may have started, but so may another. They're never signaled.
   pub readonly strays: List<Entry>,
@@ -31,24 +31,24 @@ pub type Job {
     }
   }
 
-pub fn Job.new(take snapshot: Frozen<Snapshot>, top: Id, now: MonotonicTime) -> Job {
-  claim identical(result.tree.snapshot, old snapshot)
+pub fn Job.new(scan: Scan, top: Id) -> Job {
+  claim identical(result.tree.snapshot, scan.snapshot)
   claim every at, entry in result.tree.snapshot.entries {
     result.tree.order.has(at) == (entry.id == top or stems_from_member(result.tree, at))
   }
 
   claim every session in result.sessions { is_led_from(result.tree, session) }
 
-  origin = Origin { start_time: top.start_time, ancestors: snapshot.ancestors_of(top) }
-  tree = whole_tree(snapshot, Set.of([top]))
+  origin = Origin { start_time: top.start_time, ancestors: scan.snapshot.ancestors_of(top) }
+  tree = whole_tree(scan.snapshot, Set.of([top]))
   strays = strays_beside(tree, origin, suspects: Set())
-  Job { origin, sessions: led_sessions(tree), tree, seen_at: now, strays }
+  Job { origin, sessions: led_sessions(tree), tree, seen_at: scan.started_at, strays }
 }
 
 // Moves on to a newer snapshot. Each member counts as a top, so it stays in the job whoever its
 // parent is now.
-pub fn Job.follow(edit self, take snapshot: Frozen<Snapshot>, now: MonotonicTime) {
-  claim identical(@tree.snapshot, old snapshot)
+pub fn Job.follow(edit self, scan: Scan) {
+  claim identical(@tree.snapshot, scan.snapshot)
 
   // No member is lost while it's in the table.
   claim every at, entry in @tree.snapshot.entries {
@@ -75,12 +75,13 @@ pub fn Job.follow(edit self, take snapshot: Frozen<Snapshot>, now: MonotonicTime
     }
   }
 
-  is_recent = now - @seen_at <= max_gap
+  snapshot = scan.snapshot
+  is_recent = scan.ended_at - @seen_at <= max_gap
   lasting = @lasting_sessions(snapshot, is_recent)
   newer = whole_tree(snapshot, @tops_in(snapshot, lasting, is_recent))
   sessions = lasting.union(led_sessions(newer))
   strays = strays_beside(newer, @origin, @suspects_in(snapshot))
-  self = Job { origin: @origin, tree: newer, seen_at: now, sessions, strays }
+  self = Job { origin: @origin, tree: newer, seen_at: scan.started_at, sessions, strays }
 }
 
 // Returns the processes that belong to the job whoever their parents are.

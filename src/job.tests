@@ -1,12 +1,16 @@
 import ./samples { id, in_group, row }
 
+fn scan_of(rows: [Entry], at: MonotonicTime) -> Scan {
+  Scan { snapshot: Frozen.of(Snapshot.of(rows)), started_at: at, ended_at: at }
+}
+
 // Picks process 10 in the first table, and follows it through the others.
 fn job_after(tables: [List<Entry>], gap: Duration = 1s) -> Job {
   var now = Clock.monotonic()
-  var job = Job.new(Frozen.of(Snapshot.of(tables[0])), id(10), now)
+  var job = Job.new(scan_of(tables[0], now), id(10))
   for rows in tables[1..] {
     now += gap
-    job.follow(Frozen.of(Snapshot.of(rows)), now)
+    job.follow(scan_of(rows, now))
   }
 
   job

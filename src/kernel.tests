@@ -1,4 +1,5 @@
 // A simulated kernel, whose processes exit, fork and are re-parented as they're signaled.
+import sim
 import unix { ProcessControl, SignalKind }
 import ./process_table { ProcessTable }
 import ./samples { id, row }
@@ -21,6 +22,7 @@ pub shared type FakeKernel {
   pub rows: List<Entry> = [],
   pub tempers: Map<Int, Temper> = Map(),
   pub sent: List<Sent> = [],
+  pub stall: Duration = 0s,  // How long the next scan hangs, after it has read the rows.
   fork_count: Size = 0,
   forked_by: Map<Int, Int> = Map(),  // Unlike the table, this isn't changed by re-parenting.
 }
@@ -77,7 +79,10 @@ pub fn FakeKernel.pids(self) -> List<Int> { @rows.map(entry => Int(entry.id.pid)
 pub fn FakeKernel.log(self) -> Text { @sent.map(sent => "{sent.what.name} {sent.pid}").join(", ") }
 
 pub FakeKernel is ProcessTable {
-  fn scan(self, _root: Path) -> ProcessTable.scan { :listed(@rows) }
+  fn scan(edit self, _root: Path) -> ProcessTable.scan {
+    if @stall > 0s { Sim.delay(replace(edit @stall, 0s).ms()) }
+    :listed(@rows)
+  }
 }
 
 pub FakeKernel is ProcessControl {

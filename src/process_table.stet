@@ -1,6 +1,6 @@
 // Reads the process table from Linux's /proc.
 import io
-import ./snapshot { Entry, Group, Id, Pid, Snapshot }
+import ./snapshot { Entry, Group, Id, Pid, Scan, Snapshot }
 
 pub port ProcessTable {
   // Lists the processes under `root`, apart from kernel threads, which can't be signaled.
@@ -8,6 +8,12 @@ pub port ProcessTable {
 }
 
 pub type ScanFailure { pub reason: Text }
+
+pub fn take_scan() -> Scan {
+  started_at = Clock.monotonic()
+  snapshot = Frozen.of(take_snapshot())
+  Scan { snapshot, started_at, ended_at: Clock.monotonic() }
+}
 
 pub fn take_snapshot() -> Snapshot {
   rows = match ProcessTable.scan("/proc") {

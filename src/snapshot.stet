@@ -40,6 +40,9 @@ pub type Snapshot { pub readonly entries: List<Entry> = [], positions: Map<Int, 
     }
   }
 
+// A snapshot, and when it was taken. That can be slow, since reading a stuck process may hang.
+pub data Scan { snapshot: Frozen<Snapshot>, started_at: MonotonicTime, ended_at: MonotonicTime }
+
 // Arranges the rows of a table. Siblings keep their order.
 pub fn Snapshot.of(rows: [Entry]) -> Snapshot {
   claim if succeeds {

@@ -1,7 +1,7 @@
 // The job that the user has picked, as it's watched and reaped.
 import unix { Process, ProcessControl }
 import ./job { Job }
-import ./snapshot { Entry, Snapshot }
+import ./snapshot { Entry, Scan }
 import ./walk { Walk, is_protected }
 
 pub type Target {
@@ -11,18 +11,18 @@ pub type Target {
   pub readonly is_reaping: Bool = false,
 }
 
-pub fn Target.new(take snapshot: Frozen<Snapshot>, take top: Entry, grace: Duration) -> Target {
+pub fn Target.new(scan: Scan, take top: Entry, grace: Duration) -> Target {
   claim not result.is_reaping and result.walk.signaled.is_empty() and result.walk.grace == grace
 
-  Target { job: Job.new(snapshot, top.id, Clock.monotonic()), top, walk: Walk.new(grace) }
+  Target { job: Job.new(scan, top.id), top, walk: Walk.new(grace) }
 }
 
-// Catches up with a new snapshot, and sends the signals that are due if the job is being reaped.
-pub fn Target.update(edit self, take snapshot: Frozen<Snapshot>) {
+// Catches up with a new scan, and sends the signals that are due if the job is being reaped.
+pub fn Target.update(edit self, scan: Scan) {
   claim before ProcessControl.signal_exact(_, _, _) { old @is_reaping }
-  claim before Walk.advance(_, tree) { identical(tree.snapshot, old snapshot) }
+  claim before Walk.advance(_, tree) { identical(tree.snapshot, scan.snapshot) }
 
-  @job.follow(snapshot, Clock.monotonic())
+  @job.follow(scan)
   if @job.living_count() == 0 { @is_reaping = false }
   if @is_reaping { @walk.advance(@job.tree) }
 }

@@ -2,7 +2,7 @@
 import tasks
 import unix { FakeProcess }
 import ./kernel { FakeKernel, Place, Temper }
-import ./process_table { ProcessTable, take_snapshot }
+import ./process_table { ProcessTable, take_scan }
 import ./samples { forest, in_group, row }
 
 with Process = FakeProcess.new(), ProcessTable, ProcessControl = FakeKernel.new()
@@ -50,12 +50,12 @@ fn check_order(rows: [Entry], first_sent: Size) {
 }
 
 fn reap(events: [Event]) -> Target {
-  var picked = Target.new(Frozen.of(take_snapshot()), top, grace)
+  var picked = Target.new(take_scan(), top, grace)
   picked.start()
   for pass in 0..events.size + 30 {
     if events.get(pass) is some(event) { happen(event) }
     (rows, first_sent) = (copy ProcessTable.rows, ProcessTable.sent.size)
-    picked.update(Frozen.of(take_snapshot()))
+    picked.update(take_scan())
     check_order(rows, first_sent)
     _ = tasks.sleep(grace / 3)
   }
@@ -140,12 +140,12 @@ fn History.play(self, check: fn(Target)) {
   ProcessTable.move(ProcessTable.fork(shell, :polite).id.pid, @script)
   for move in @past { make(move) }
   chosen = newest(@pick) else return
-  var picked = Target.new(Frozen.of(take_snapshot()), chosen, grace)
+  var picked = Target.new(take_scan(), chosen, grace)
   check(picked)
   for pass in 0..@rounds.size + 4 {
     if pass == @watched % (@rounds.size + 1) { picked.start() }
     for move in @rounds.get(pass) else [] { make(move) }
-    picked.update(Frozen.of(take_snapshot()))
+    picked.update(take_scan())
     check(picked)
     _ = tasks.sleep(grace)
   }

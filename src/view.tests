@@ -323,3 +323,23 @@ test "the orphans that don't fit above the tree are listed after it" {
   expect text.contains("2 processes are running") and text.contains("1015 left alone      sleep 61")
   expect screen.press("\x1b[F").contains("3000 left alone")
 }
+
+test "the time that a scan hung counts toward the gap in which an ID may be reused" {
+  start_nightly(parent: 1, session: each(40, 50))
+  group = ProcessTable.find(50)?.group else panic("it was just started")
+  var screen = Screen.new()
+  if each(true, false) {
+    ProcessTable.stall = 1h
+    _ = screen.press("nightly\r")
+  } else {
+    _ = screen.press("nightly\r")
+    ProcessTable.stall = 1h
+    _ = screen.wait(1s)
+  }
+
+  // In that hour the job ended, and a stranger took its ID, forked a daemon and exited.
+  for pid in [60, 50] { ProcessTable.exit(pid) }
+  ProcessTable.start(Entry { ..row(70, 1, "daemon", start_time: 9000), group })
+  _ = screen.press("x")
+  expect screen.wait(10s).contains("The whole tree has exited") and ProcessTable.sent.is_empty()
+}
