@@ -18,7 +18,7 @@ Rules 2 and 8 give way to the others: an orphan that can't be traced to the job 
 ## Other rules
 - A parent waits only until its children are signaled, and not for them to exit.
 - A descendant that can't be signaled leaves its ancestors running, and the screen says so.
-- A tree that holds process 1 or the reaper can be viewed, but not reaped, even if the reaper is only there by its session.
+- A tree that holds process 1 or the reaper can be viewed, but not reaped, even if the reaper is only there by its session. A walk stops if a rescan shows either in its tree.
 - Each process is asked once, and has a grace period of its own. So one that's forked during the walk is asked too, even if it's a parent's cleanup command.
 - A stopped (suspended) process isn't woken, so it's forced when its grace period ends.
 - A zombie counts as dead, and isn't signaled. A process whose first thread has exited counts as alive while it has others.

@@ -23,7 +23,7 @@ pub fn Target.update(edit self, scan: Scan) {
   claim before Walk.advance(_, tree) { identical(tree.snapshot, scan.snapshot) }
 
   @job.follow(scan)
-  if @job.living_count() == 0 { @is_reaping = false }
+  if not @is_reapable() { @is_reaping = false }
   if @is_reaping { @walk.advance(@job.tree) }
 }
 
@@ -33,9 +33,9 @@ pub fn Target.has_protected_member(self) -> Bool {
   @job.tree.order.any(at => is_protected(@job.tree.snapshot.entries[at].id.pid, own_pid))
 }
 
-pub fn Target.can_start(self) -> Bool {
-  not @is_reaping and @job.living_count() > 0 and not @has_protected_member()
-}
+fn Target.is_reapable(self) -> Bool { @job.living_count() > 0 and not @has_protected_member() }
+
+pub fn Target.can_start(self) -> Bool { not @is_reaping and @is_reapable() }
 
 // The signals go out at the next update.
 pub fn Target.start(edit self) {

@@ -343,3 +343,20 @@ test "the time that a scan hung counts toward the gap in which an ID may be reus
   _ = screen.press("x")
   expect screen.wait(10s).contains("The whole tree has exited") and ProcessTable.sent.is_empty()
 }
+
+test "a walk doesn't go on if the reaper turns out to be in the tree" {
+  var screen = Screen.new()
+
+  // The reaper's parent exits during a scan, and then a subreaper in the job takes it in.
+  ProcessTable.exit(4242)
+  ProcessTable.start(row(4242, 21, "reaper"))
+  expect screen.press("make\r").contains("x reap")
+  if each(false, true) { _ = screen.press("x") }
+  sent = ProcessTable.log()
+  ProcessTable.exit(4242)
+  ProcessTable.start(row(4242, 13, "reaper"))
+  ProcessTable.start(row(14, 13, "bash"))
+
+  _ = screen.press("x")
+  expect screen.wait(10s).contains("This tree can't be reaped") and ProcessTable.log() == sent
+}
