@@ -6,15 +6,15 @@ import ./tree { Tree, is_under }
 // ID may have been reused and its new leader have gone, with nothing left to show for it.
 const max_gap = 10s
 
-// When the picked process started, and what was above it then. Nothing that's older or was above it
-// can be the job's, and the table no longer shows either once that process has gone.
-data Origin { start_time: Int, ancestors: Set<Id> }
+// The picked process, and what was above it then. Nothing that's older or was above it can be the
+// job's, and the table no longer shows either once that process has gone.
+pub data Origin { top: Id, ancestors: Set<Id> }
 
 // Even a process that's new to the table may be too old, if /proc was hiding it.
-fn Origin.could_have_started(self, entry: Entry) -> Bool { entry.id.start_time >= @start_time }
+fn Origin.could_have_started(self, entry: Entry) -> Bool { entry.id.start_time >= @top.start_time }
 
 pub type Job {
-  origin: Origin,
+  pub readonly origin: Origin,
   pub readonly tree: Tree,
   seen_at: MonotonicTime,  // When the tree's scan started, so no row of it is older.
   sessions: Set<Int>,      // Those that a member leads, or led until it exited.
@@ -31,15 +31,32 @@ pub type Job {
     }
   }
 
+  // However a process was traced, it isn't older than the picked one.
+  claim every at in @tree.order {
+    @tree.snapshot.entries[at].id.start_time >= @origin.top.start_time
+  }
+
+  // The job never holds a session that's empty, or whose ID a stranger has.
+  claim every session in @sessions {
+    any entry in @tree.snapshot.entries { entry.group.session == session }
+  }
+
+  claim every at, entry in @tree.snapshot.entries {
+    if @sessions.has(entry.id.pid) { @tree.order.has(at) }
+  }
+
 pub fn Job.new(scan: Scan, top: Id) -> Job {
-  claim identical(result.tree.snapshot, scan.snapshot)
+  claim identical(result.tree.snapshot, scan.snapshot) and result.seen_at == scan.started_at
+  claim result.origin.top == top
   claim every at, entry in result.tree.snapshot.entries {
     result.tree.order.has(at) == (entry.id == top or stems_from_member(result.tree, at))
   }
 
-  claim every session in result.sessions { is_led_from(result.tree, session) }
+  claim every session: Int {
+    result.sessions.has(session) == is_led_from(result.tree, session)
+  }
 
-  origin = Origin { start_time: top.start_time, ancestors: scan.snapshot.ancestors_of(top) }
+  origin = Origin { top, ancestors: scan.snapshot.ancestors_of(top) }
   tree = whole_tree(scan.snapshot, Set.of([top]))
   strays = strays_beside(tree, origin, suspects: Set())
   Job { origin, sessions: led_sessions(tree), tree, seen_at: scan.started_at, strays }
@@ -48,24 +65,39 @@ pub fn Job.new(scan: Scan, top: Id) -> Job {
 // Moves on to a newer snapshot. Each member counts as a top, so it stays in the job whoever its
 // parent is now.
 pub fn Job.follow(edit self, scan: Scan) {
-  claim identical(@tree.snapshot, scan.snapshot)
+  spec earlier = old self
+  spec is_soon = scan.ended_at - old @seen_at <= 10s
+  claim identical(@tree.snapshot, scan.snapshot) and @seen_at == scan.started_at
+  claim identical(@origin, old @origin)
 
   // No member is lost while it's in the table.
   claim every at, entry in @tree.snapshot.entries {
-    if (old self).members().has(entry.id) { @tree.order.has(at) }
+    if earlier.members().has(entry.id) { @tree.order.has(at) }
   }
 
-  // What joins is a member's child, is in a session that a member leads or led, or else is a new
-  // process in a group that only members were in.
-  claim every at in @tree.order {
-    (old self).members().has(@tree.snapshot.entries[at].id)
-      or stems_from_member(@tree, at)
-      or (old self).sessions.has(@tree.snapshot.entries[at].group.session)
-      or (old self).could_only_be_ours(@tree.snapshot.entries[at])
+  // These are all the ways to be in the job, and each is enough.
+  claim every at, entry in @tree.snapshot.entries {
+    @tree.order.has(at)
+      == (earlier.members().has(entry.id)
+        or stems_from_member(@tree, at)
+        or (earlier.keeps(entry.group.session, scan.snapshot, is_soon)
+          and entry.id.start_time >= @origin.top.start_time)
+        or (is_soon and earlier.is_unseen_orphan(entry, scan.snapshot)))
   }
 
-  claim every session in @sessions {
-    (old self).sessions.has(session) or is_led_from(@tree, session)
+  claim every session: Int {
+    @sessions.has(session)
+      == (earlier.keeps(session, scan.snapshot, is_soon) or is_led_from(@tree, session))
+  }
+
+  // After a long gap any ID may be a stranger's, so nothing joins by an ID that's just remembered.
+  claim if not is_soon {
+    every at in @tree.order {
+      stems_from_member(@tree, at) or any known in scan.snapshot.entries {
+        earlier.members().has(known.id)
+          and known.group.session == scan.snapshot.entries[at].group.session
+      }
+    }
   }
 
   // A stray is named for as long as it lives, unless it turns out to be a member.
@@ -87,20 +119,29 @@ pub fn Job.follow(edit self, scan: Scan) {
 // Returns the processes that belong to the job whoever their parents are.
 fn Job.tops_in(self, newer: Snapshot, sessions: Set<Int>, is_recent: Bool) -> Set<Id> {
   claim result.has_all(@members())
+  claim every id in result { id.start_time >= @origin.top.start_time }
   claim every entry in newer.entries {
-    if result.has(entry.id) {
-      @members().has(entry.id) or sessions.has(entry.group.session) or @could_only_be_ours(entry)
-    }
+    result.has(entry.id)
+      == (@members().has(entry.id)
+        or (sessions.has(entry.group.session) and entry.id.start_time >= @origin.top.start_time)
+        or (is_recent and @is_unseen_orphan(entry, newer)))
   }
 
-  in_sessions = newer.entries.filter(entry => {
-    sessions.has(entry.group.session) and @origin.could_have_started(entry)
-  })
-
   var tops = @members()
-  tops.extend(in_sessions.map(entry => entry.id))
+  tops.extend(found_in(sessions, newer, @origin))
   if is_recent { tops.extend(@unseen_orphans(newer)) }
   tops
+}
+
+fn found_in(sessions: Set<Int>, snapshot: Snapshot, origin: Origin) -> List<Id> {
+  claim every id in result { id.start_time >= origin.top.start_time }
+  claim every entry in snapshot.entries {
+    result.has(entry.id) == (sessions.has(entry.group.session) and origin.could_have_started(entry))
+  }
+
+  snapshot.entries
+    .filter(entry => sessions.has(entry.group.session) and origin.could_have_started(entry))
+    .map(entry => entry.id)
 }
 
 // The only way into a session is to be forked there, so its leader started all that's in it. Any of
@@ -111,9 +152,17 @@ fn whole_tree(snapshot: Frozen<Snapshot>, tops: Set<Id>) -> Tree {
     result.order.has(at) == (tops.has(entry.id) or stems_from_member(result, at))
   }
 
+  claim every at in result.order {
+    any top in tops { top.start_time <= result.snapshot.entries[at].id.start_time }
+  }
+
   var found = copy tops
   loop {
     invariant found.has_all(tops)
+    invariant every id in found {
+      any top in tops { top.start_time <= id.start_time }
+    }
+
     invariant every at, entry in snapshot.entries {
       if found.has(entry.id) and not tops.has(entry.id) {
         snapshot.leader_of(at) is some(leader)
@@ -123,6 +172,12 @@ fn whole_tree(snapshot: Frozen<Snapshot>, tops: Set<Id>) -> Tree {
     }
 
     tree = Tree.under(snapshot, found)
+    prove every at in tree.order {
+      any id in found { id.start_time <= snapshot.entries[at].id.start_time }
+    } by {
+      has_older_top(snapshot, at, found)
+    }
+
     helpers = left_behind(tree)
     if helpers.is_empty() { return tree }
     spec earlier = found
@@ -145,8 +200,21 @@ proof fn stays_under(snapshot: Snapshot, at: Int, tops: Set<Id>, more: Set<Id>) 
   }
 }
 
+proof fn has_older_top(snapshot: Snapshot, at: Int, tops: Set<Id>) {
+  claim if is_under(snapshot, at, tops) {
+    any top in tops { top.start_time <= snapshot.entries[at].id.start_time }
+  }
+
+  decreases at
+
+  if 0 <= at < snapshot.entries.size and snapshot.parent_of(at) is some(parent) {
+    has_older_top(snapshot, parent, tops)
+  }
+}
+
 // Returns the processes that the tree lacks, though it has the leader of their session.
 fn left_behind(tree: Tree) -> List<Id> {
+  claim every id in result { tree.snapshot.has(id) }
   claim every at, entry in tree.snapshot.entries {
     result.has(entry.id) == is_left_behind(tree, at)
   }
@@ -171,7 +239,7 @@ spec fn is_left_behind(tree: Tree, at: Size) -> Bool {
 }
 
 fn led_sessions(tree: Tree) -> Set<Int> {
-  claim every session in result { is_led_from(tree, session) }
+  claim every session: Int { result.has(session) == is_led_from(tree, session) }
 
   leaders = tree.order.filter(at => tree.snapshot.leader_of(at) == at)
   Set.of(leaders.map(at => tree.snapshot.entries[at].group.session))
@@ -180,7 +248,7 @@ fn led_sessions(tree: Tree) -> Set<Int> {
 // A session outlives its leader, but once it's empty, its ID can be reused. A member that's still
 // in it shows that it wasn't during the gap, but it may have been later in the scan.
 fn Job.lasting_sessions(self, newer: Snapshot, is_recent: Bool) -> Set<Int> {
-  claim @sessions.has_all(result)
+  claim every session: Int { result.has(session) == @keeps(session, newer, is_recent) }
 
   members = @members()
   witnesses = newer.entries.filter(entry => {
@@ -243,12 +311,32 @@ spec fn is_led_from(tree: Tree, session: Int) -> Bool {
   }
 }
 
-spec fn Job.could_only_be_ours(self, entry: Entry) -> Bool {
-  not @tree.snapshot.has(entry.id) and @had_to_itself(entry.group)
+// Whether a session that was the job's still is, whether or not its leader is there.
+spec fn Job.keeps(self, session: Int, newer: Snapshot, is_soon: Bool) -> Bool {
+  @sessions.has(session) and not @is_reused(session, newer) and any entry in newer.entries {
+    entry.group.session == session and (is_soon or @members().has(entry.id))
+  }
+}
+
+// Whether the process is a new orphan, in a group that only members were in.
+spec fn Job.is_unseen_orphan(self, entry: Entry, newer: Snapshot) -> Bool {
+  not @tree.snapshot.has(entry.id)
+    and entry.id.start_time >= @origin.top.start_time
+    and @had_to_itself(entry.group)
+    and not @is_reused(entry.group.id, newer)
+    and (entry.parent == 1 or every parent in newer.entries {
+      parent.id.pid != entry.parent or parent.group.session != entry.group.session
+    })
+}
+
+// Whether a process that wasn't in the last snapshot has this ID now.
+spec fn Job.is_reused(self, id: Int, newer: Snapshot) -> Bool {
+  any entry in newer.entries { entry.id.pid == id and not @tree.snapshot.has(entry.id) }
 }
 
 spec fn Job.had_to_itself(self, group: Group) -> Bool {
-  (any at in @tree.order { @tree.snapshot.entries[at].group == group })
+  group.id != 0
+    and (any at in @tree.order { @tree.snapshot.entries[at].group == group })
     and every entry in @tree.snapshot.entries {
       if entry.is_alive and entry.group == group { @members().has(entry.id) }
     }
@@ -257,9 +345,7 @@ spec fn Job.had_to_itself(self, group: Group) -> Bool {
 // A member may fork and exit between two snapshots, so that its child is never seen under it. The
 // child still has its process group, which identifies it if nobody else was in that group.
 fn Job.unseen_orphans(self, newer: Snapshot) -> List<Id> {
-  claim every id in result {
-    any entry in newer.entries { entry.id == id and @could_only_be_ours(entry) }
-  }
+  claim every entry in newer.entries { result.has(entry.id) == @is_unseen_orphan(entry, newer) }
 
   own_groups = @own_groups()
   newer.entries
@@ -280,11 +366,13 @@ fn is_orphan(entry: Entry, snapshot: Snapshot) -> Bool {
 
 // If so, it's another group or session, which has reused the ID.
 fn Job.has_new_leader(self, id: Int, newer: Snapshot) -> Bool {
+  claim result == @is_reused(id, newer)
+
   newer.with_pid(id) is some(leader) and not @tree.snapshot.has(leader.id)
 }
 
 fn Job.own_groups(self) -> Set<Group> {
-  claim every group in result { @had_to_itself(group) }
+  claim every group: Group { result.has(group) == @had_to_itself(group) }
 
   members = @members()
   outsiders = @tree.snapshot.entries.filter(entry => entry.is_alive and not members.has(entry.id))
