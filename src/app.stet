@@ -11,8 +11,14 @@ pub type App {
   pub selected_row: Size = 0,           // In the target's tree.
   pub readonly warning: Text? = none,
 }
+  claim every method { @grace == old @grace }
+
+  // Only opening or closing a tree changes which process is picked.
+  claim every method except [open_selected, close_target] { @target?.top == (old @target)?.top }
 
 pub fn App.new(snapshot: Snapshot, grace: Duration) -> App {
+  claim result.target is none and result.grace == grace
+
   App { grace, picker: Picker.new(snapshot) }
 }
 
@@ -23,6 +29,20 @@ pub fn App.refresh_list(edit self) {
 
 // The list may be old, so the tree comes from a new snapshot.
 pub fn App.open_selected(edit self) {
+  spec chosen = (old @picker).ranked(old @picker.selected)
+
+  // It opens the selected process if that's still in the table, and never another.
+  claim if chosen is some(top) and any take_scan returned scan { scan.snapshot.has(top.id) } {
+    @target is some(picked)
+      and picked.top == top
+      and not picked.is_reaping
+      and picked.walk.grace == @grace
+  } else {
+    identical(@target, old @target)
+  }
+
+  claim chosen is none or take_scan called
+
   top = copy @picker.ranked(@picker.selected) else return
   scan = @rescan() else return
   if scan.snapshot.has(top.id) {
@@ -49,6 +69,8 @@ pub fn App.stop_reaping(edit self) {
 }
 
 pub fn App.close_target(edit self) {
+  claim @target is none
+
   @target = none
   @refresh_list()
 }

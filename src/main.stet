@@ -9,6 +9,7 @@ import terminal
 import unix { Process, ProcessControl }
 import extra/term_ui as ui
 import ./app { App }
+import ./job
 import ./process_table { ProcFs, ProcessTable, take_snapshot }
 import ./target
 import ./view
@@ -17,6 +18,11 @@ import ./walk
 // Every signal goes through a pass of the walk, and so keeps to the claims there.
 claim never uses programs except [walk.Walk.advance]
 claim never uses walk.Walk.advance except [target.Target.update]
+
+// A job starts only from the process that the user selects.
+claim never uses job.Job.new except [target.Target.new]
+claim never uses target.Target.new except [App.open_selected]
+claim never uses App.open_selected except [view.show]
 
 // Stops a process and all that it started, leaves first.
 data Options {

@@ -10,9 +10,14 @@ pub type Target {
   pub readonly walk: Walk,
   pub readonly is_reaping: Bool = false,
 }
+  // The job is the picked process's, and only an update changes it or the walk.
+  claim @job.origin.top == @top.id
+  claim every method { @top == old @top and @walk.grace == old @walk.grace }
+  claim every method except [update] { identical(@job, old @job) and identical(@walk, old @walk) }
 
 pub fn Target.new(scan: Scan, take top: Entry, grace: Duration) -> Target {
   claim not result.is_reaping and result.walk.signaled.is_empty() and result.walk.grace == grace
+  claim result.top == old top and identical(result.job, Job.new(scan, result.top.id))
 
   Target { job: Job.new(scan, top.id), top, walk: Walk.new(grace) }
 }
@@ -21,6 +26,13 @@ pub fn Target.new(scan: Scan, take top: Entry, grace: Duration) -> Target {
 pub fn Target.update(edit self, scan: Scan) {
   claim before ProcessControl.signal_exact(_, _, _) { old @is_reaping }
   claim before Walk.advance(_, tree) { identical(tree.snapshot, scan.snapshot) }
+
+  // The job moves on by this scan alone, and the tree that's signaled is that job's.
+  claim before Job.follow(job, newer) { identical(job, old @job) and identical(newer, scan) }
+  claim any Job.follow(job, _) returned _ { identical(job, @job) }
+  claim before Walk.advance(_, tree) {
+    any Job.follow(job, _) returned _ { identical(tree, job.tree) }
+  }
 
   @job.follow(scan)
   if not @is_reapable() { @is_reaping = false }

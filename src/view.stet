@@ -3,6 +3,7 @@ import extra/term_ui as ui
 import extra/tui { Run, Style }
 import ./app { App }
 import ./outline { visible_part }
+import ./picker { Picker }
 import ./target_view
 
 // How often the table is read while a tree is shown, and while it's reaped.
@@ -17,6 +18,15 @@ const picker_columns = [
 
 // This runs again after every key or timer, so change the state only inside a handler.
 pub fn show(edit app: App) {
+  // A process is picked only from the list, and it's the one in the highlighted row.
+  claim if app.target is some(picked) {
+    if (old app).target is some(earlier) {
+      picked.top == earlier.top
+    } else {
+      last show_matches(shown) returned rank and shown.ranked(rank) == picked.top
+    }
+  }
+
   if app.target is none { picker_screen(edit app) } else { target_screen(edit app) }
   if app.warning is some(warning) { ui.text(warning, style: Style { color: :red, bold: true }) }
   ui.key_help()
@@ -31,7 +41,19 @@ fn picker_screen(edit app: App) {
   if query != app.picker.query { app.picker.search(query) }
 
   picker = app.picker
-  selected = ui.table_list(
+  selected = show_matches(picker)
+  total = picker.candidate_count().with_noun("process", "processes")
+  ui.label("{picker.match_count()} of {total}. Select one, and press Enter to show its tree.")
+  app.picker.selected = selected
+
+  if is_chosen { app.open_selected() }
+  if ui.is_pressed(:char('r'), mods: :ctrl, help: "rescan") { app.refresh_list() }
+  if ui.is_pressed(:escape, help: "quit") { ui.quit() }
+}
+
+// Returns the rank of the row that's now highlighted.
+fn show_matches(picker: Picker) -> Size {
+  ui.table_list(
     "matches",
     picker_columns,
     picker.match_count(),
@@ -49,13 +71,6 @@ fn picker_screen(edit app: App) {
       }
     },
   )
-  total = picker.candidate_count().with_noun("process", "processes")
-  ui.label("{picker.match_count()} of {total}. Select one, and press Enter to show its tree.")
-  app.picker.selected = selected
-
-  if is_chosen { app.open_selected() }
-  if ui.is_pressed(:char('r'), mods: :ctrl, help: "rescan") { app.refresh_list() }
-  if ui.is_pressed(:escape, help: "quit") { ui.quit() }
 }
 
 fn target_screen(edit app: App) {
