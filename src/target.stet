@@ -2,6 +2,7 @@
 import unix { Process, ProcessControl }
 import ./job { Job }
 import ./snapshot { Entry, Scan }
+import ./tree { Tree }
 import ./walk { Walk, is_protected }
 
 pub type Target {
@@ -34,9 +35,28 @@ pub fn Target.update(edit self, scan: Scan) {
     any Job.follow(job, _) returned _ { identical(tree, job.tree) }
   }
 
+  // A walk goes on for as long as there's a living process to reap, and no protected one.
+  claim @is_reaping == (old @is_reaping and may_be_reaped(@job.tree))
+  claim if @is_reaping {
+    any Walk.advance(walk, _) returned _ { identical(walk, @walk) }
+  } else {
+    Walk.advance never called and identical(@walk, old @walk)
+  }
+
+  claim before Walk.advance(walk, _) { identical(walk, old @walk) }
+
   @job.follow(scan)
   if not @is_reapable() { @is_reaping = false }
   if @is_reaping { @walk.advance(@job.tree) }
+}
+
+spec fn may_be_reaped(tree: Tree) -> Bool {
+  (any at in tree.order { tree.snapshot.entries[at].is_alive })
+    and any Process.pid returned own_pid {
+      every at in tree.order {
+        tree.snapshot.entries[at].id.pid != 1 and tree.snapshot.entries[at].id.pid != own_pid
+      }
+    }
 }
 
 // The top of such a job can never be signaled, and the rest is likely to be the user's own session.

@@ -64,6 +64,16 @@ pub fn Walk.advance(edit self, tree: Tree) {
   claim is_obstructed(tree)
     or every at in tree.order { is_settled(tree.snapshot.entries[at], old self) }
 
+  // An obstacle holds up only what's above it. Every other process gets the signal that's due.
+  claim every at in tree.order {
+    got_its_due(tree.snapshot.entries[at], old self)
+      or is_obstacle(tree.snapshot.entries[at])
+      or is_above_obstacle(tree.snapshot, at)
+  }
+
+  // A process that's on record as forced really was, so a SIGKILL that fails is tried again.
+  claim every id, record in @signaled { not record.is_forced or was_forced(id, old self) }
+
   @obstacles.clear()
   own_pid = Process.pid()
 
@@ -90,6 +100,14 @@ pub fn Walk.advance(edit self, tree: Tree) {
       }
     }
 
+    invariant every id, record in @signaled { not record.is_forced or was_forced(id, old self) }
+    invariant every at_held in held { is_above_obstacle(tree.snapshot, at_held) }
+    invariant every done in tree.order[..turn] {
+      got_its_due(tree.snapshot.entries[done], old self)
+        or is_obstacle(tree.snapshot.entries[done])
+        or is_above_obstacle(tree.snapshot, done)
+    }
+
     prove every below, entry in tree.snapshot.entries {
       if not held.has(at) and descends(tree.snapshot, below, at) { is_settled(entry, old self) }
     } by {
@@ -103,7 +121,17 @@ pub fn Walk.advance(edit self, tree: Tree) {
       continue
     }
 
-    if tree.snapshot.parent_of(at) is some(parent) { held.add(parent) }
+    if tree.snapshot.parent_of(at) is some(parent) {
+      prove every below in 0..tree.snapshot.entries.size {
+        if below == at or descends(tree.snapshot, below, at) {
+          descends(tree.snapshot, below, parent)
+        }
+      } by {
+        descends_from_parent(tree.snapshot, below, at)
+      }
+
+      held.add(parent)
+    }
   }
 }
 
@@ -168,6 +196,37 @@ spec fn is_obstructed(tree: Tree) -> Bool {
     }
 }
 
+// Whether a living process was sent SIGTERM if it hadn't been asked, and SIGKILL if it was overdue
+// throughout this pass and hadn't been forced.
+spec fn got_its_due(entry: Entry, earlier: Walk) -> Bool {
+  not entry.is_alive
+    or if earlier.signaled.get(entry.id) is some(record) {
+      was_forced(entry.id, earlier)
+        or ProcessControl.signal_exact(entry.id.pid, entry.id.start_time, :kill) called
+        or any Clock.monotonic returned now { now - record.asked_at < earlier.grace }
+    } else {
+      ProcessControl.signal_exact(entry.id.pid, entry.id.start_time, :term) called
+    }
+}
+
+// Whether it's process 1 or the reaper, or the system refused to ask it to stop.
+spec fn is_obstacle(entry: Entry) -> Bool {
+  entry.id.pid == 1
+    or Process.pid returned entry.id.pid
+    or any ProcessControl.signal_exact(pid, start_time, what) returned :failed(reason) {
+      is_named(entry.id, pid, start_time) and what is :term and reason != :missing
+    }
+}
+
+spec fn is_above_obstacle(snapshot: Snapshot, at: Int) -> Bool {
+  any below, entry in snapshot.entries { descends(snapshot, below, at) and is_obstacle(entry) }
+}
+
+spec fn was_forced(id: Id, earlier: Walk) -> Bool {
+  earlier.signaled.get(id)?.is_forced == true
+    or ProcessControl.signal_exact(id.pid, id.start_time, :kill) returned :done
+}
+
 spec fn is_overdue(record: Record, grace: Duration) -> Bool {
   any Clock.monotonic returned now { now - record.asked_at >= grace }
 }
@@ -183,6 +242,19 @@ spec fn descends(snapshot: Snapshot, below: Int, above: Int) -> Bool {
   0 <= below < snapshot.entries.size
     and snapshot.parent_of(below) is some(parent)
     and (parent == above or descends(snapshot, parent, above))
+}
+
+proof fn descends_from_parent(snapshot: Snapshot, below: Int, at: Size) {
+  require at < snapshot.entries.size
+  claim if snapshot.parent_of(at) is some(parent) and descends(snapshot, below, at) {
+    descends(snapshot, below, parent)
+  }
+
+  decreases below
+
+  if 0 <= below < snapshot.entries.size and snapshot.parent_of(below) is some(next) {
+    descends_from_parent(snapshot, next, at)
+  }
 }
 
 // If a process isn't held at its turn, each descendant has had its own, and didn't hold its parent.

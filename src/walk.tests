@@ -33,6 +33,20 @@ test "a process is asked once, and forced when its grace period is over" {
   expect ProcessTable.log() == "term 10, kill 10"
 }
 
+test "a SIGKILL that's refused is reported and tried again, and doesn't hold up the parent" {
+  for entry in [row(10, 1), row(11, 10)] { ProcessTable.start(entry, :stubborn) }
+  var walk = Walk.new(5s)
+  walk.advance(tree_of(id(10)))
+  _ = tasks.sleep(6s)
+  ProcessControl.signal_exact.answer_next(:failed(:denied))
+  walk.advance(tree_of(id(10)))
+  expect ProcessTable.log() == "term 11, term 10, kill 10"
+  expect walk.obstacles.get(id(11)) == :refused(:denied)
+
+  walk.advance(tree_of(id(11)))
+  expect ProcessTable.pids() == [1] and walk.obstacles.is_empty()
+}
+
 test "a late child is asked before its parent is forced, and gets its own grace period" {
   ProcessTable.start(row(10, 1), :stubborn)
   var walk = Walk.new(5s)
