@@ -3,6 +3,7 @@ import ./picker { Picker }
 import ./process_table { take_scan }
 import ./snapshot { Scan, Snapshot }
 import ./target { Target }
+import ./walk { Walk }
 
 pub type App {
   grace: Duration,
@@ -55,6 +56,20 @@ pub fn App.open_selected(edit self) {
 }
 
 pub fn App.update_target(edit self) {
+  // Each pass has a scan of its own, which was made for it.
+  claim before Walk.advance(_, tree) {
+    Walk.advance never called
+      and last take_scan returned scan
+      and identical(tree.snapshot, scan.snapshot)
+  }
+
+  // The target is updated whenever the table can be read, and nothing else changes it.
+  claim take_scan called
+  claim before Target.update(picked, _) { identical(some(picked), old @target) }
+  claim after take_scan returned _ { old @target is none or Target.update called }
+  claim every Target.update(picked, _) returned _ { identical(some(picked), @target) }
+  claim Target.update called or identical(@target, old @target)
+
   scan = @rescan() else return
   if edit @target is some(picked) { picked.update(scan) }
 }

@@ -18,6 +18,7 @@ import ./walk
 // Every signal goes through a pass of the walk, and so keeps to the claims there.
 claim never uses programs except [walk.Walk.advance]
 claim never uses walk.Walk.advance except [target.Target.update]
+claim never uses target.Target.update except [App.update_target]
 
 // A job starts only from the process that the user selects.
 claim never uses job.Job.new except [target.Target.new]

@@ -10,12 +10,28 @@ pub port ProcessTable {
 pub type ScanFailure { pub reason: Text }
 
 pub fn take_scan() -> Scan {
+  claim if succeeds {
+    last take_snapshot returned taken and identical(Frozen.of(taken), result.snapshot)
+  }
+
+  // One time is read before the table, and the other after it.
+  claim before take_snapshot { Clock.monotonic.calls.size == 1 }
+  claim if succeeds { Clock.monotonic.calls.first()?.result == result.started_at }
+  claim after take_snapshot returned _ { succeeds and Clock.monotonic returned result.ended_at }
+
   started_at = Clock.monotonic()
   snapshot = Frozen.of(take_snapshot())
   Scan { snapshot, started_at, ended_at: Clock.monotonic() }
 }
 
 pub fn take_snapshot() -> Snapshot {
+  // It has just the rows that were read during this call.
+  claim if succeeds {
+    last ProcessTable.scan returned :listed(listed)
+      and (every row in listed { result.entries.has(row) })
+      and every entry in result.entries { listed.has(entry) }
+  }
+
   rows = match ProcessTable.scan("/proc") {
     :listed(listed) => listed
     :failed(reason) => fail ScanFailure { reason }
