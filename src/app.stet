@@ -17,6 +17,8 @@ pub type App {
   // Only opening or closing a tree changes which process is picked.
   claim every method except [open_selected, close_target] { @target?.top == (old @target)?.top }
 
+pub spec fn App.is_reaping(self) -> Bool { @target is some(picked) and picked.is_reaping }
+
 pub fn App.new(snapshot: Snapshot, grace: Duration) -> App {
   claim result.target is none and result.grace == grace
 
@@ -80,6 +82,8 @@ pub fn App.start_reaping(edit self) {
 }
 
 pub fn App.stop_reaping(edit self) {
+  claim not @is_reaping()
+
   if edit @target is some(picked) { picked.stop() }
 }
 

@@ -25,6 +25,10 @@ claim never uses job.Job.new except [target.Target.new]
 claim never uses target.Target.new except [App.open_selected]
 claim never uses App.open_selected except [view.show]
 
+// Only the view starts a walk or takes it further, so the claims there cover every signal.
+claim never uses target.Target.start except [view.show]
+claim never uses App.update_target except [view.show]
+
 // Stops a process and all that it started, leaves first.
 data Options {
   grace: Duration = 5s,  // how long a process has to stop before it's forced

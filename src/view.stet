@@ -1,6 +1,7 @@
 // What the screen shows, and what each key does.
+import unix { ProcessControl }
 import extra/term_ui as ui
-import extra/tui { Run, Style }
+import extra/tui { Key, Run, Style }
 import ./app { App }
 import ./outline { visible_part }
 import ./picker { Picker }
@@ -27,10 +28,28 @@ pub fn show(edit app: App) {
     }
   }
 
+  // Only x starts a walk, and only on a tree that was already being shown.
+  spec was_reaping = (old app).is_reaping()
+  claim was_reaping or not app.is_reaping() or was_pressed(:char('x'))
+  claim before ProcessControl.signal_exact(_, _, _) {
+    (old app).target is not none and (was_reaping or was_pressed(:char('x')))
+  }
+
+  // A walk always listens for Esc. That stops it, and no signal follows.
+  claim if was_reaping { ui.is_pressed(:escape, :plain) called }
+  claim not (was_pressed(:escape) and app.is_reaping())
+  claim before ProcessControl.signal_exact(_, _, _) { not was_pressed(:escape) }
+
+  // A walk asks for its timer, and makes a pass each time that fires.
+  claim if was_reaping { ui.every called }
+  claim after ui.every(_, _) returned true { App.update_target called }
+
   if app.target is none { picker_screen(edit app) } else { target_screen(edit app) }
   if app.warning is some(warning) { ui.text(warning, style: Style { color: :red, bold: true }) }
   ui.key_help()
 }
+
+spec fn was_pressed(key: Key) -> Bool { ui.is_pressed(key, :plain) returned true }
 
 fn picker_screen(edit app: App) {
   var query = copy app.picker.query, is_chosen = false
@@ -87,6 +106,8 @@ fn target_screen(edit app: App) {
 
     // An Esc that's quickly followed by another key arrives as that key with Alt.
     ui.intercept_keys(event => {
+      claim if event is :key(_, mods) and mods.has_alt { not app.is_reaping() }
+
       has_escape = event is :key(_, mods) and mods.has_alt
       if has_escape { app.stop_reaping() }
       has_escape

@@ -360,3 +360,34 @@ test "a walk doesn't go on if the reaper turns out to be in the tree" {
   _ = screen.press("x")
   expect screen.wait(10s).contains("This tree can't be reaped") and ProcessTable.log() == sent
 }
+
+// Every ASCII key, and what else a terminal sends: other keys, the mouse, focus and a paste.
+const inputs: List<Text> = List.filled_by(128, code => "{Char(u8(code))}") + [
+  down,
+  "\x1bOP",
+  "\x1b[6~",
+  "é",
+  "\x1b[<0;5;5M",
+  "\x1b[<64;5;5M",
+  "\x1b[O",
+  "\x1b[200~x\x1b[201~",
+]
+
+test "nothing but x starts a walk" {
+  keys = each("", escape) + inputs[each(0..inputs.size)]
+  var screen = Screen.new()
+  expect screen.press("make\r").contains("x reap")
+  _ = screen.press(keys)
+  _ = screen.wait(600ms)
+  expect ProcessTable.sent.is_empty() == (keys != "x")
+}
+
+test "Esc stops the walk, whatever follows it at once" {
+  var screen = Screen.new()
+  ProcessTable.tempers[12] = :foreign
+  expect screen.press("make\rx").contains("Held up")
+  _ = screen.press(escape + inputs[each(0..inputs.size)])
+  ProcessTable.exit(12)
+  _ = screen.wait(600ms)
+  expect ProcessTable.log() == "term 13"
+}
