@@ -22,9 +22,10 @@ pub shared type FakeKernel {
   pub rows: List<Entry> = [],
   pub tempers: Map<Int, Temper> = Map(),
   pub sent: List<Sent> = [],
-  pub stall: Duration = 0s,  // How long the next scan hangs, after it has read the rows.
+  pub stall: Duration = 0s,      // How long the next scan hangs, after it has read the rows.
+  pub reuses_ids: Bool = false,  // If so, a fork takes the lowest ID that's free.
   fork_count: Size = 0,
-  forked_by: Map<Int, Int> = Map(),  // Unlike the table, this isn't changed by re-parenting.
+  forked_by: Map<Id, Id> = Map(),  // Unlike the table, this isn't changed by re-parenting.
 }
 
 pub fn FakeKernel.new() -> FakeKernel { FakeKernel { rows: [row(1, 0, "init")] } }
@@ -38,16 +39,31 @@ pub fn FakeKernel.find(self, pid: Int) -> Entry? { @rows.first_where(entry => en
 
 pub fn FakeKernel.fork(edit self, parent: Entry, temper: Temper) -> ignorable Entry {
   @fork_count += 1
-  start_time = 1 + @fork_count / 3  // Several processes may start in one tick.
-  child = Entry { ..parent, id: id(5000 + @fork_count, start_time), parent: parent.id.pid }
-  @forked_by[child.id.pid] = parent.id.pid
+  child_id = if @reuses_ids {
+    id(@lowest_free_pid(), @fork_count)
+  } else {
+    id(5000 + @fork_count, 1 + @fork_count / 3)  // Several processes may start in one tick.
+  }
+
+  child = Entry { ..parent, id: child_id, parent: parent.id.pid }
+  @forked_by[child.id] = parent.id
   @start(child, temper)
   child
 }
 
-// Whether `pid` is `top`, or was forked by it or by anything that it started.
-pub fn FakeKernel.stems_from(self, pid: Int, top: Int) -> Bool {
-  pid == top or (@forked_by.get(pid) is some(parent) and @stems_from(parent, top))
+// Linux doesn't give out an ID that a process, a group or a session still has.
+fn FakeKernel.lowest_free_pid(self) -> Pid {
+  var pid = 5000
+  while @rows.any(entry => [entry.id.pid, entry.group.id, entry.group.session].has(pid)) {
+    pid += 1
+  }
+
+  pid
+}
+
+// Whether `process` is `top`, or was forked by it or by anything that it started.
+pub fn FakeKernel.stems_from(self, process: Id, top: Id) -> Bool {
+  process == top or (@forked_by.get(process) is some(parent) and @stems_from(parent, top))
 }
 
 // As on Linux, a process whose ID a group already has can't start a session.

@@ -104,7 +104,13 @@ test "a changing job is reaped by the rules" (shape: Shape, tempers: List<Temper
 }
 
 // What any process on the machine may do, before or after one of them is picked.
-type Move = forks(u8, Place) | leaves_helper(u8, Place) | moves(u8, Place) | exits(u8)
+type Move =
+  | forks(u8, Place)
+  | leaves_helper(u8, Place)
+  | daemonizes(u8, Place)
+  | moves(u8, Place)
+  | exits(u8)
+
 type Moves = List<Move> where it.size <= 8
 type Rounds = List<Moves> where it.size <= 4
 
@@ -115,7 +121,11 @@ fn newest(pick: u8) -> Entry? {
 }
 
 fn make(move: Move) {
-  (:forks(pick, _) | :leaves_helper(pick, _) | :moves(pick, _) | :exits(pick)) = move
+  (:forks(pick, _)
+    | :leaves_helper(pick, _)
+    | :daemonizes(pick, _)
+    | :moves(pick, _)
+    | :exits(pick)) = move
   actor = newest(pick) else return
   temper: Temper = if pick % 3 == 0 { :stubborn } else { :polite }
   match move {
@@ -124,6 +134,12 @@ fn make(move: Move) {
       subshell = ProcessTable.fork(actor, :polite)
       ProcessTable.move(ProcessTable.fork(subshell, temper).id.pid, place)
       ProcessTable.exit(subshell.id.pid)
+    }
+    :daemonizes(_, place) => {
+      leader = ProcessTable.fork(actor, :polite).id.pid
+      ProcessTable.move(leader, place)
+      ProcessTable.fork(ProcessTable.find(leader) else panic("it was just forked"), temper)
+      ProcessTable.exit(leader)
     }
     :moves(_, place) => ProcessTable.move(actor.id.pid, place)
     :exits(_) => ProcessTable.exit(actor.id.pid)
@@ -134,13 +150,16 @@ fn make(move: Move) {
 // after `watched` rounds. `check` is given the job as it's first shown, and after each scan.
 data History { script: Place, past: Moves, pick: u8, rounds: Rounds, watched: u8 }
 
-fn History.play(self, check: fn(Target)) {
+fn History.begin(self) -> Target? {
   shell = in_group(5, row(5, 1))
   ProcessTable.start(shell)
   ProcessTable.move(ProcessTable.fork(shell, :polite).id.pid, @script)
   for move in @past { make(move) }
-  chosen = newest(@pick) else return
-  var picked = Target.new(take_scan(), chosen, grace)
+  Target.new(take_scan(), try newest(@pick), grace)
+}
+
+fn History.play(self, check: fn(Target)) {
+  var picked = @begin() else return
   check(picked)
   for pass in 0..@rounds.size + 4 {
     if pass == @watched % (@rounds.size + 1) { picked.start() }
@@ -156,7 +175,7 @@ test "the job's sessions are emptied, and only what it started is touched" (hist
   history.play(picked => {
     members = picked.job.tree.entries()
     for member in members {
-      expect ProcessTable.stems_from(member.id.pid, picked.top.id.pid)
+      expect ProcessTable.stems_from(member.id, picked.top.id)
       if member.id.pid == member.group.session { sessions.add(member.id.pid) }
     }
 
@@ -198,4 +217,43 @@ test "an orphan that may be the job's is named while it lives, and spared" (hist
   })
 
   expect not ProcessTable.sent.any(sent => named.has(sent.pid))
+}
+
+// Whether the move ends a leader of a group or a session that the last scan didn't see.
+fn ends_unseen_leader(move: Move, picked: Target) -> Bool {
+  match move {
+    :daemonizes(_, place) => place != :same_group
+    :exits(pick) => newest(pick) is some(actor)
+      and actor.id.pid == actor.group.id
+      and not picked.job.tree.snapshot.has(actor.id)
+    :forks(_, _) | :leaves_helper(_, _) | :moves(_, _) => false
+  }
+}
+
+test "no stranger joins the job, though IDs are reused at once" (
+  history: History,
+  survivors: [u8; 4],
+) {
+  ProcessTable.reuses_ids = true
+  var picked = history.begin() else return
+  for pass, round in history.rounds {
+    // IDs only come free as the job dies, which random moves would seldom bring about.
+    for at, member in picked.job.tree.entries() {
+      if (survivors[pass] >> (at % 8)) % 2 == 0 { ProcessTable.exit(member.id.pid) }
+    }
+
+    var is_traceless = false
+    for move in round {
+      if ends_unseen_leader(move, picked) { is_traceless = true }
+      make(move)
+    }
+
+    // Only the length of the gap then shows that an ID may have been reused. After a short one,
+    // such a leader's orphans can't be told from the job's, as README.md says.
+    _ = tasks.sleep(if is_traceless { 10001ms } else { 500ms })
+    picked.update(take_scan())
+    for member in picked.job.tree.entries() {
+      expect ProcessTable.stems_from(member.id, picked.top.id)
+    }
+  }
 }
