@@ -32,6 +32,7 @@ pub fn FakeKernel.new() -> FakeKernel { FakeKernel { rows: [row(1, 0, "init")] }
 
 pub fn FakeKernel.start(edit self, take entry: Entry, temper: Temper = :polite) {
   @tempers[entry.id.pid] = temper
+  if @find(entry.parent) is some(parent) { @forked_by[entry.id] = parent.id }
   @rows.push(entry)
 }
 
@@ -42,11 +43,11 @@ pub fn FakeKernel.fork(edit self, parent: Entry, temper: Temper) -> ignorable En
   child_id = if @reuses_ids {
     id(@lowest_free_pid(), @fork_count)
   } else {
-    id(5000 + @fork_count, 1 + @fork_count / 3)  // Several processes may start in one tick.
+    // Several processes may start in one tick.
+    id(5000 + @fork_count, max(1 + @fork_count / 3, parent.id.start_time))
   }
 
   child = Entry { ..parent, id: child_id, parent: parent.id.pid }
-  @forked_by[child.id] = parent.id
   @start(child, temper)
   child
 }

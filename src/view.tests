@@ -3,8 +3,8 @@ import tasks
 import unix { FakeProcess, Process, ProcessControl }
 import ./kernel { FakeKernel, Temper }
 import ./process_table { ProcessTable, take_snapshot }
-import ./samples { in_group, row }
-import ./snapshot { Entry }
+import ./samples { id, in_group, row }
+import ./snapshot { Entry, Id }
 
 with Process = FakeProcess.new(), ProcessTable, ProcessControl = FakeKernel.new()
 
@@ -390,4 +390,69 @@ test "Esc stops the walk, whatever follows it at once" {
   ProcessTable.exit(12)
   _ = screen.wait(600ms)
   expect ProcessTable.log() == "term 13"
+}
+
+// What the user or the machine does next.
+type Step =
+  | types(u8)
+  | goes_down
+  | enters
+  | reaps
+  | escapes
+  | refreshes
+  | waits(u8)
+  | forks(u8, Temper)
+  | is_replaced(u8)
+
+type Steps = List<Step> where it.size <= 30
+
+// What the user has asked for, going by the keys and the screen alone.
+data Wish { top: Id? = none, is_to_reap: Bool = false }
+
+fn Screen.enter(edit self, edit wish: Wish) {
+  highlighted_row = ui.highlighted_text(@frame())
+  if @press("\r").contains("Pick the top") or wish.top is not none { return }
+  pid = highlighted_row.words().filter_map(word => word.to_int()).first() else panic("it has no ID")
+  top = ProcessTable.find(pid) else panic("a process that has gone was opened")
+  expect highlighted_row.contains(top.command)
+  wish.top = top.id
+}
+
+fn Screen.act(edit self, step: Step, edit wish: Wish, turn: Size) {
+  others = ProcessTable.rows.filter(entry => entry.id.pid != 1 and entry.id.pid != 4242)
+  match step {
+    :types(pick) => _ = @press(["m", "c", "s", "\x7f"][pick % 4])
+    :goes_down => _ = @press(down)
+    :enters => @enter(edit wish)
+    :reaps => {
+      wish.is_to_reap = wish.top is not none
+      _ = @press("x")
+    }
+    :escapes => if wish.top is not none {
+      wish.is_to_reap = false
+      if @press(escape).contains("Pick the top") { wish.top = none }
+    }
+    :refreshes => _ = @press(ctrl_r)
+    :waits(time) => _ = @wait([100ms, 600ms, 5s][time % 3])
+    :forks(_, _) | :is_replaced(_) if others.is_empty() => {}
+    :forks(pick, temper) => ProcessTable.fork(others[pick % others.size], temper)
+    :is_replaced(pick) => {
+      pid = others[pick % others.size].id.pid
+      ProcessTable.exit(pid)
+      ProcessTable.start(row(pid, 1, "newcomer {turn}", start_time: 100 + turn))
+    }
+  }
+}
+
+test "whatever is typed, only the highlighted job is signaled, from x until Esc" (steps: Steps) {
+  var screen = Screen.new(), wish = Wish {}
+  for turn, step in steps {
+    earlier = ProcessControl.signal_exact.calls.size
+    screen.act(step, edit wish, turn)
+    for call in ProcessControl.signal_exact.calls[earlier..] {
+      expect wish.is_to_reap
+        and wish.top is some(top)
+        and ProcessTable.stems_from(id(call.args.pid, call.args.start_time), top)
+    }
+  }
 }
