@@ -1,0 +1,69 @@
+"""Starts real jobs, and types into the built program, $PROGRAM, on a pseudo-terminal."""
+import fcntl
+import os
+import pty
+import re
+import select
+import struct
+import subprocess
+import sys
+import termios
+import time
+
+# Each job is this, and then its own lines. It prints a line when it's ready to be reaped.
+PRELUDE = """
+import ctypes, os, signal, threading, time
+def rest():
+    time.sleep(120)
+    os._exit(0)
+def fork(work):
+    if os.fork() == 0: work()
+def ready(): print(flush=True)
+"""
+
+
+def words(output):
+    return " ".join(re.sub(r"\x1b\[[^a-zA-Z]*.", " ", output.decode(errors="replace")).split())
+
+
+class Screen:
+    """A terminal. Whoever starts a program on `terminal` closes that afterward."""
+
+    def __init__(self):
+        self.keyboard, self.terminal = pty.openpty()
+        fcntl.ioctl(self.terminal, termios.TIOCSWINSZ, struct.pack("4H", 24, 100, 0, 0))
+
+    def press(self, keys, then):
+        """Types the keys, waits for the screen to match the pattern `then`, and returns that."""
+        os.write(self.keyboard, keys.encode())
+        output, deadline = b"", time.monotonic() + 30
+        while not (shown := re.search(then, words(output))):
+            assert time.monotonic() < deadline, f"it didn't show {then}: {output[-2000:]}"
+            if select.select([self.keyboard], [], [], 0.1)[0]:
+                output += os.read(self.keyboard, 1 << 16)
+            if keys:
+                os.write(self.keyboard, b"\x0c")  # Ctrl-L, since only changes are drawn otherwise.
+        return shown[0]
+
+    def tree_screen(self):
+        return self.press("\x0c", then=r"Process \d+ .*? quit")
+
+
+class Reaper(Screen):
+    def __init__(self, grace):
+        super().__init__()
+        command = [os.environ["PROGRAM"], "--grace", f"{grace}s"]
+        self.process = subprocess.Popen(command, stdin=self.terminal, stdout=self.terminal)
+        os.close(self.terminal)
+
+
+def start(lines, name, **options):
+    command = [sys.executable, "-c", PRELUDE + lines, name]
+    job = subprocess.Popen(command, stdout=subprocess.PIPE, start_new_session=True, **options)
+    job.stdout.readline()
+    return job
+
+
+def has_ended(job):
+    """Each of a job's processes holds its pipe open."""
+    return select.select([job.stdout], [], [], 0)[0] != []
