@@ -1,5 +1,6 @@
 import system { FakeDisk }
-import ./samples { id }
+import ./kernel { FakeKernel }
+import ./samples { id, row }
 
 with Fs, Disk = FakeDisk.new()
 
@@ -58,4 +59,31 @@ test "a name can't forge the other fields" (name: Text) {
   forged = "{name}) Z 666 (\n{name}"
   stat = parse_stat(stat_line(7, forged)) else panic("it wasn't read")
   expect stat.name == forged and stat.id == id(7, 9944) and stat.parent == 1 and stat.is_alive
+}
+
+test "a process that's forked after the first listing is found, and none is read twice" {
+  for pid in [7, 8] { add_process("{pid}", stat_line(pid, "job")) }
+  Fs.list.answer_next(:ok(["7", "self"]))
+  expect scan_as(99).map(entry => Int(entry.id.pid)) == [7, 8]
+}
+
+test "a hidden process is left out" {
+  for pid in [7, 8] { add_process("{pid}", stat_line(pid, "job")) }
+  Fs.denied = ["/proc/7/stat"]
+  expect scan_as(99).map(entry => Int(entry.id.pid)) == [8]
+}
+
+// If it were left out, it would be lost to the job, and its parent would be signaled before it.
+test "a process that's there but can't be read fails the scan" {
+  add_process("7", stat_line(7, "job"))
+  Fs.read.answer_next(:ok(copy stat_line(99, "reaper").bytes))
+  Fs.read.answer_next(each(:failed(:busy), :timed_out))
+  expect scan_as(99) fails ScanFailure { .. }
+}
+
+test "a scan that doesn't finish, or that can't be real, gives no snapshot" {
+  with ProcessTable = FakeKernel.new() {
+    ProcessTable.scan.answer_next(each(:timed_out, :canceled, :malformed, :listed([row(5, 5)])))
+    expect take_scan() fails ScanFailure { .. }
+  }
 }

@@ -105,6 +105,21 @@ test "Enter shows the tree, and Esc goes back" {
   expect screen.press(escape).contains("1 of 7 processes")
 }
 
+test "no tree is opened from the list's old snapshot when a scan fails" {
+  var screen = Screen.new()
+  ProcessTable.scan.answer_next(:failed("no /proc"))
+  expect screen.press("make\r").contains("Can't read") and screen.app.target is none
+}
+
+test "q quits from the tree, but not during a walk" {
+  var screen = Screen.new()
+  _ = screen.press("make\rxq")
+  expect not screen.session.has_quit()
+  _ = screen.press(escape)
+  _ = screen.press("q")
+  expect screen.session.has_quit()
+}
+
 test "Enter does nothing if nothing matches" {
   var screen = Screen.new()
   expect screen.press("zzz\r").contains("0 of 7 processes")
