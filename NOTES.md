@@ -2,6 +2,7 @@
 
 ## Open questions
 - **Is a session still the job's after its leader has exited?** Yes, if the leader was seen in the job, since it started all that's there. Otherwise a helper that it leaves as it dies would escape.
+- **Is a 10-second gap short enough to trust a group's or a session's ID?** It's kept as it was. A job that forks fast can use up all IDs sooner, and a stranger's daemon that reused one unseen would then be signaled, against rule 1. The table can't show that. Never trusting such an ID would close the hole, but let orphans escape, against rule 2.
 
 ## What must always hold
 1. Nothing is signaled but the process that I picked and what it started.
@@ -27,6 +28,7 @@ Rules 2 and 8 give way to the others: an orphan that can't be traced to the job 
 - Grace periods keep running while the walk is stopped.
 - A walk that's held up keeps trying until the user stops it.
 - If a scan fails, the screen says so, and nothing is signaled until one works.
+- A process that's older than the picked one never joins the job, even if it's new to the table.
 - An unseen orphan is traced by its group only if the scans were at most 10 seconds apart, and its new parent is process 1 or outside its session.
 - How far apart two scans are is measured from the start of the first to the end of the second.
 - A session whose leader has gone stops being the job's when it's empty, when a new process has its ID, or when scans were over 10 seconds apart and no known member is left in it.
