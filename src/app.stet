@@ -45,6 +45,7 @@ pub fn App.open_selected(edit self) {
   }
 
   claim chosen is none or take_scan called
+  claim before Target.new(first, _, _) { is_latest(first) }
 
   top = copy @picker.ranked(@picker.selected) else return
   scan = @rescan() else return
@@ -67,7 +68,10 @@ pub fn App.update_target(edit self) {
 
   // The target is updated whenever the table can be read, and nothing else changes it.
   claim take_scan called
-  claim before Target.update(picked, _) { identical(some(picked), old @target) }
+  claim before Target.update(picked, newer) {
+    identical(some(picked), old @target) and is_latest(newer)
+  }
+
   claim after take_scan returned _ { old @target is none or Target.update called }
   claim every Target.update(picked, _) returned _ { identical(some(picked), @target) }
   claim Target.update called or identical(@target, old @target)
@@ -93,6 +97,9 @@ pub fn App.close_target(edit self) {
   @target = none
   @refresh_list()
 }
+
+// Whether it's the scan that was just made, with its times as they were read.
+spec fn is_latest(scan: Scan) -> Bool { last take_scan returned taken and identical(taken, scan) }
 
 // Returns none, and leaves a warning, if the table can't be read.
 fn App.rescan(edit self) -> Scan? {
