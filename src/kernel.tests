@@ -22,6 +22,7 @@ pub shared type FakeKernel {
   pub rows: List<Entry> = [],
   pub tempers: Map<Int, Temper> = Map(),
   pub sent: List<Sent> = [],
+  pub scan_time: Duration = 0s,  // How long every scan takes.
   pub stall: Duration = 0s,      // How long the next scan hangs, after it has read the rows.
   pub reuses_ids: Bool = false,  // If so, a fork takes the lowest ID that's free.
   fork_count: Size = 0,
@@ -97,7 +98,8 @@ pub fn FakeKernel.log(self) -> Text { @sent.map(sent => "{sent.what.name} {sent.
 
 pub FakeKernel is ProcessTable {
   fn scan(edit self, _root: Path) -> ProcessTable.scan {
-    if @stall > 0s { Sim.delay(replace(edit @stall, 0s).ms()) }
+    time = @scan_time + replace(edit @stall, 0s)
+    if time > 0s { Sim.delay(time.ms()) }
     :listed(@rows)
   }
 }

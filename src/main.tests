@@ -3,6 +3,8 @@ import sockets { FakeSignals }
 import system { FakeDisk, FakeEnv, FakeLog, FakeStdin, FakeStdout }
 import unix { FakeProcess, FakeStderr, FakeTerminal, ProcessControl, Stderr }
 import extra/tui
+import ./kernel { FakeKernel }
+import ./samples { row }
 
 // Returns a /proc that has a shell, the reaper under it, and a job with one child.
 fn proc_folder() -> FakeDisk {
@@ -96,4 +98,17 @@ test "it says what's left if a walk is interrupted" {
   Stdin.after(2s, "\x03")
   expect main() == 130
   expect Stderr.bytes == "reaper: the walk was interrupted with 2 processes still running\n"
+}
+
+test "Esc spares a process that isn't yet overdue, though scans are slow" {
+  run_as_written()
+  with ProcessTable, ProcessControl = FakeKernel.new() {
+    ProcessTable.start(row(10, 1, "make"), :stubborn)
+    ProcessTable.scan_time = 200ms
+    Stdin.after(1s, "make\rx")
+    Stdin.after(3s, "\x1b")
+    Signals.after(10s, :term)
+    _ = run(grace: 2s)
+    expect ProcessTable.log() == "term 10"
+  }
 }

@@ -74,6 +74,21 @@ ready()
 rest()
 """
 
+# It replaces its one worker, so it sees each pass. At the third it presses Esc, and counts the rest.
+PRESSING = """
+signal.signal(signal.SIGTERM, lambda *_: None)
+signal.alarm(120)
+def replace_worker():
+    os.posix_spawnp("sleep", ["sleep", "120"], os.environ)
+    os.wait()
+ready()
+for _ in range(3): replace_worker()
+os.write({keyboard}, b"\\x1b")
+while True:
+    replace_worker()
+    print("pass", flush=True)
+"""
+
 
 def reap(lines, grace):
     """Reaps a job beside a similar one. Returns the seconds that it took."""
@@ -95,6 +110,26 @@ def reap(lines, grace):
         for each in [job, bystander]:
             if not has_ended(each):
                 os.killpg(each.pid, signal.SIGKILL)
+
+
+def passes_after_escape():
+    """Stops a walk on a machine that has so many processes that scans are slow."""
+    name = secrets.token_hex(16)
+    jobs, reaper = [start(LARGE, "crowd") for _ in range(3)], Reaper(grace=60)
+    try:
+        reaper.press("", then="Pick the top process")
+        job = start(PRESSING.format(keyboard=reaper.keyboard), name, pass_fds=[reaper.keyboard])
+        jobs.append(job)
+        reaper.press("\x12" + name + "\r", then=f"Process {job.pid} ")
+
+        # No other key may follow the Esc, or that would be recognized without a wait.
+        os.write(reaper.keyboard, b"x")
+        reaper.press("", then="stop the walk.*reap")
+    finally:
+        reaper.process.kill()
+        for each in jobs:
+            os.killpg(each.pid, signal.SIGKILL)
+    return job.stdout.read().count(b"pass")
 
 
 def marked(mark):
@@ -164,6 +199,9 @@ for title, lines in [("stubborn", STUBBORN), ("respawning", RESPAWNING)]:
     seconds = reap(lines, grace=1)
     print(title, seconds)
     assert seconds >= 1
+
+passes = passes_after_escape()
+assert passes <= 1, f"{passes} passes were made after Esc"
 
 # A script that leads its session has left a helper behind before it's picked.
 reap_script("(sleep 61 &)", reaped=["sleep 61"])
