@@ -112,3 +112,35 @@ test "Esc spares a process that isn't yet overdue, though scans are slow" {
     expect ProcessTable.log() == "term 10"
   }
 }
+
+type Milliseconds = Int where 0 <= it <= 3000
+
+// How long each scan takes, and how long the user waits before pressing x and then stopping.
+data Timing { scan: Milliseconds, start: Milliseconds, stop: Milliseconds }
+
+test "however long scans take, x starts a walk, and at most one pass follows its stop" (
+  timing: Timing,
+) {
+  run_as_written()
+  with ProcessTable, ProcessControl = FakeKernel.new() {
+    // Its child is replaced at once, so every pass asks exactly one child to stop.
+    ProcessTable.start(row(10, 1, "make"), :respawning)
+    ProcessTable.start(row(11, 10, "cc"))
+    scan_time = Duration.from_ms(timing.scan)
+    ProcessTable.scan_time = scan_time
+
+    // The first scan is for the list, and the second for the tree.
+    start = 2 * scan_time + 1s + Duration.from_ms(timing.start)
+    stop = start + 2 * scan_time + 100ms + Duration.from_ms(timing.stop)
+    stopped_at = Clock.monotonic() + stop
+    Stdin.after(0s, "make\r")
+    Stdin.after(start, "x")
+    Stdin.after(stop, each("\x1b", "\x03"))
+    Signals.after(stop + 3 * scan_time + 1s, :term)
+    _ = run(grace: 1h)
+
+    passes = ProcessTable.sent.filter(sent => sent.pid != 10).map(sent => sent.at)
+    expect passes.any(at => at <= stopped_at)
+    expect passes.count(at => at > stopped_at) <= 1
+  }
+}
