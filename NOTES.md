@@ -25,6 +25,7 @@ Rules 2 and 8 give way to the others: an orphan that can't be traced to the job 
 - A zombie counts as dead, and isn't signaled. A process whose first thread has exited counts as alive while it has others.
 - The list leaves out zombies, kernel threads and processes that /proc hides. It changes only at Ctrl-R or on coming back to it, so the selection never moves by itself. Of equal matches, a parent is above its children.
 - The job is followed from the moment its tree is shown. Going back to the list forgets it, along with its orphans and grace periods.
+- The next scan starts 100 ms after a pass ends, or 500 ms if the tree is only being watched, so that keys are read however slow scans are.
 - Grace periods keep running while the walk is stopped.
 - A walk that's held up keeps trying until the user stops it.
 - If a scan fails, the screen says so, and nothing is signaled until one works.

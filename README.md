@@ -42,7 +42,7 @@ What's sent:
 When it's sent:
 - Only `x` starts a walk, on a tree that's already shown. A walk always listens for Esc, which stops it, and no signal follows until the next `x`.
 - Each pass has a scan of its own, made just before it. If that fails, nothing is sent.
-- A walk makes a pass each time that its timer fires and the table can be read, until it's stopped, nothing in the job is alive, or the tree has process 1 or the reaper.
+- A walk's timer takes turns to make a pass, if the table can be read, and to start a pause. That goes on until the walk is stopped, nothing in the job is alive, or the tree has process 1 or the reaper.
 
 The proofs begin at the rows that a scan returns, and at the keys, timer beats and selected row that the widget library reports. They end at the call that sends a signal, and are about code that doesn't panic. They show that the rules for tracing are followed, and not that those rules find the real parent.
 
@@ -53,6 +53,7 @@ Each start time is compared with the live process's as the signal is sent. Befor
 - Reading /proc, and that a real table is never refused.
 - That what's traced really was started by the picked process, which orphans are named, and that the walk ends.
 - The ranking and the screens, including that the selected row shows the process that it stands for.
-- Reading `--grace` and the terminal's bytes, that `x` does start a walk, and that the timer fires. A lone Esc takes 50 ms to tell from other keys, so one more pass may be made in that time.
+- Reading `--grace` and the terminal's bytes, that `x` does start a walk, and that the timer fires.
+- That at most one pass is made after you press Esc or Ctrl-C, however slow scans are. Keys aren't read during a pass, and a lone Esc takes 50 ms to tell from other keys.
 
-The tests use a simulated kernel whose processes fork, respawn, leave helpers, start groups and sessions and reuse their IDs, with drawn histories and keys. test/reap.py reaps real jobs of up to 2,000 processes. test/denied.py has the real kernel deny a signal, and needs Landlock from Linux 6.12. No test uses a second user, or a real /proc that hides processes.
+The tests use a simulated kernel whose processes fork, respawn, leave helpers, start groups and sessions and reuse their IDs, with drawn histories, keys and scan times. test/reap.py reaps real jobs of up to 2,000 processes. test/denied.py has the real kernel deny a signal, and needs Landlock from Linux 6.12. No test uses a second user, or a real /proc that hides processes.

@@ -11,6 +11,7 @@ pub type App {
   pub readonly target: Target? = none,  // None while the user is picking.
   pub selected_row: Size = 0,           // In the target's tree.
   pub readonly warning: Text? = none,
+  pub readonly needs_pause: Bool = false,  // From an update until the pause after it starts.
 }
   claim every method { @grace == old @grace }
 
@@ -75,10 +76,14 @@ pub fn App.update_target(edit self) {
   claim after take_scan returned _ { old @target is none or Target.update called }
   claim every Target.update(picked, _) returned _ { identical(some(picked), @target) }
   claim Target.update called or identical(@target, old @target)
+  claim @needs_pause
 
+  @needs_pause = true
   scan = @rescan() else return
   if edit @target is some(picked) { picked.update(scan) }
 }
+
+pub fn App.start_pause(edit self) { @needs_pause = false }
 
 pub fn App.start_reaping(edit self) {
   if edit @target is some(picked) { picked.start() }

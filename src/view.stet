@@ -7,9 +7,10 @@ import ./outline { visible_part }
 import ./picker { Picker }
 import ./target_view
 
-// How often the table is read while a tree is shown, and while it's reaped.
-const watch_interval = 500ms
-const reap_interval = 50ms
+// The pause between scans while a tree is shown, and while it's reaped. Keys are only read then,
+// and a lone Esc takes 50 ms to tell from other keys.
+const watch_pause = 500ms
+const reap_pause = 100ms
 
 const picker_columns = [
   ui.TableColumn { title: "PID", width: :fixed(7), align: :right },
@@ -40,9 +41,15 @@ pub fn show(edit app: App) {
   claim not (was_pressed(:escape) and app.is_reaping())
   claim before ProcessControl.signal_exact(_, _, _) { not was_pressed(:escape) }
 
-  // A walk asks for its timer, and makes a pass each time that fires.
+  // A walk asks for its timer, whose beats take turns to make a pass and to start a pause.
+  spec needed_pause = (old app).needs_pause
   claim if was_reaping { ui.every called }
-  claim after ui.every(_, _) returned true { App.update_target called }
+  claim after ui.every(_, _) returned true {
+    App.update_target called or (needed_pause and not app.needs_pause)
+  }
+
+  claim before App.update_target { not needed_pause or was_pressed(:char('x')) }
+  claim if App.update_target called { app.needs_pause } else { needed_pause or not app.needs_pause }
 
   if app.target is none { picker_screen(edit app) } else { target_screen(edit app) }
   if app.warning is some(warning) { ui.text(warning, style: Style { color: :red, bold: true }) }
@@ -97,7 +104,11 @@ fn target_screen(edit app: App) {
   (is_reaping, can_start) = (picked.is_reaping, picked.can_start())
   app.selected_row = target_view.show(picked, app.selected_row, Clock.monotonic())
 
-  if ui.every("rescan", if is_reaping { reap_interval } else { watch_interval }) {
+  // A timer counts from the start of the event that sets it, so a slow scan would use up the pause.
+  // That's why the pause starts in an event of its own.
+  if app.needs_pause {
+    if ui.every("pause", 1ms) { app.start_pause() }
+  } else if ui.every("rescan", if is_reaping { reap_pause } else { watch_pause }) {
     app.update_target()
   }
 
