@@ -1,8 +1,12 @@
 # Notes
 
 ## Open questions
+- **May the reaper suspend a job while it signals it?** It doesn't, since the spec only speaks of asking and forcing. So a supervisor can replace workers between their signals and its own, and those that get a session of their own escape unnamed, against rule 2. With 50 such workers, some escaped in 7 walks of 10, and with 200 in all 10. Rescanning sooner can't close that, because the new workers have to be signaled first too. SIGSTOP before a pass and SIGCONT after it should, but shells would see their jobs stop, and a reaper that's killed would leave the job suspended.
+- **May a child that's forked during the walk inherit its parent's deadline?** No, since the spec gives each process its own grace period. So a job that forks and exits whenever it's asked to stop is never stopped, even with `--grace 0s`, against rule 2. The screen goes on saying "Reaping". One deadline for the job would end it, but would force a late cleanup command without asking.
 - **Is a session still the job's after its leader has exited?** Yes, if the leader was seen in the job, since it started all that's there. Otherwise a helper that it leaves as it dies would escape.
-- **Is a 10-second gap short enough to trust a group's or a session's ID?** It's kept as it was. A job that forks fast can use up all IDs sooner, and a stranger's daemon that reused one unseen would then be signaled, against rule 1. The table can't show that. Never trusting such an ID would close the hole, but let orphans escape, against rule 2.
+- **Is a 10-second gap short enough to trust a group's or a session's ID?** It's kept as it was. A job that forks fast can use up all IDs sooner, and a stranger's daemon that reused one unseen would then be signaled, against rule 1. That has been seen on a real kernel, but only by steering the next ID on purpose. The table can't show it. Never trusting such an ID would close the hole, but let orphans escape, against rule 2. A middle way is to distrust it only when the last ID given out, which /proc/loadavg has, passed it between the scans.
+- **May a pass that's under way still send its signals after Esc?** It does, since keys aren't read during one. That's usually within a fraction of a second, but as long as a scan hangs if one does. Waiting for keys between the scan and the signals would keep to rule 7 more closely, but an older snapshot lets more children escape.
+- **Should the screen warn when /proc hides processes?** It doesn't. A hidden child is left running while the screen says that the whole tree has exited.
 
 ## What must always hold
 1. Nothing is signaled but the process that I picked and what it started.
@@ -14,7 +18,7 @@
 7. No signal is sent until I press the key to reap, or after I stop the walk.
 8. A helper that's still in a session that my job leads is reaped with it, however long ago it was orphaned.
 
-Rules 2 and 8 give way to the others: an orphan that can't be traced to the job is left running (README.md says when), and so is whatever is above a process that can't be signaled.
+Rules 2 and 8 give way to the others: an orphan that can't be traced to the job is left running (README.md says when), and so is whatever is above a process that can't be signaled. A job that keeps handing over to new processes may never be stopped.
 
 ## Other rules
 - A parent waits only until its children are signaled, and not for them to exit.

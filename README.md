@@ -16,13 +16,21 @@ Ctrl-C quits from anywhere. To reap another user's processes, run it as root.
 
 ## Helpers that the job left behind
 A helper that was orphaned before it was seen, as by `(sleep 61 &)`, is no longer under the process that started it.
-- **It's shown in the tree and reaped,** with its descendants, if a process of the job leads its session, however long ago it was orphaned. So is one that appears while the tree is shown, in a process group that the job had to itself.
+- **It's shown in the tree and reaped,** with its descendants, if a process of the job leads its session, however long ago it was orphaned. So is one that appears while the tree is shown, in a process group that the job had to itself, if its new parent is process 1 or outside its session.
 - **It's named, and never signaled,** if it can't be told who started it. That's a living process outside the job that shares a process group with one of the job's, started no earlier than the picked process, isn't its ancestor, and has a parent that's process 1 or outside its session. It's listed after "Left alone, but may be the job's" while it lives, also after the walk ends.
 - **It can't be traced** if it moved to a session of its own and was orphaned before it was seen, as by `(setsid sleep 61 &)`. It's neither named nor signaled. The same goes for one that moved to a group of its own, in a session that the job doesn't lead.
 
-The table doesn't say who started an orphan, so tracing has limits:
-- A stranger can be taken for the job's if, between two scans at most 10 seconds apart, one of the job's groups or sessions empties, its ID is reused, and the new leader forks and exits. So can a new orphan that moved itself into a group that the job had to itself.
-- A process that forks and exits over and over, faster than /proc can be read, may never be seen.
+## Limits
+"The whole tree has exited" is only about the processes that were traced. These can outlive it with no warning:
+- **A supervisor's replacement workers.** Workers are signaled first, so a supervisor may replace some just before its own signal. If it gives each a session of its own, or a group in a session that the job doesn't lead, those can't be traced. With dozens of workers that's likely, so search for them afterward.
+- **A process that /proc hides from you,** as under `hidepid`. Its parent is signaled without it.
+- **A process that forks and exits over and over,** faster than /proc can be read.
+
+A walk doesn't end if a process keeps handing over to a new child, either when it's asked to stop or before its grace period is over. Each child has a grace period of its own, so none is ever forced.
+
+The table doesn't say who started an orphan, so a stranger can be taken for the job's, and be signaled:
+- if, between two scans at most 10 seconds apart, one of the job's groups or sessions empties, its ID is reused, and the new leader forks and exits
+- if it's a new orphan that moved itself into a group that the job had to itself
 
 ## What's proved
 Which processes are in the job:
@@ -40,7 +48,7 @@ What's sent:
 - One pass sends SIGTERM to each living process that hasn't been asked, and SIGKILL to each that was overdue when the pass began and hasn't been forced. It skips only what's above a process whose SIGTERM is refused. A refused signal is tried again in the next pass.
 
 When it's sent:
-- Only `x` starts a walk, on a tree that's already shown. A walk always listens for Esc, which stops it, and no signal follows until the next `x`.
+- Only `x` starts a walk, on a tree that's already open. A walk always listens for Esc. Once that has been read, no signal is sent until the next `x`.
 - Each pass has a scan of its own, made just before it. If that fails, nothing is sent.
 - A walk's timer takes turns to make a pass, if the table can be read, and to start a pause. That goes on until the walk is stopped, nothing in the job is alive, or the tree has process 1 or the reaper.
 
@@ -51,7 +59,7 @@ Each start time is compared with the live process's as the signal is sent. Befor
 
 ## What's only tested
 - Reading /proc, and that a real table is never refused.
-- That what's traced really was started by the picked process, which orphans are named, and that the walk ends.
+- That what's traced really was started by the picked process, which orphans are named, and that the walk ends, within the limits above.
 - The ranking and the screens, including that the selected row shows the process that it stands for.
 - Reading `--grace` and the terminal's bytes, that `x` does start a walk, and that the timer fires.
 - That at most one pass is made after you press Esc or Ctrl-C, however slow scans are. Keys aren't read during a pass, and a lone Esc takes 50 ms to tell from other keys.
