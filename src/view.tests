@@ -11,14 +11,14 @@ with Process = FakeProcess.new(), ProcessTable, ProcessControl = FakeKernel.new(
 type Screen { app: App, session: ui.Session }
 
 // Starts the interface on a machine that's running a build.
-fn Screen.new() -> Screen {
+fn Screen.new(grace: Duration = 5s) -> Screen {
   ProcessTable.start(row(10, 1, "make all"))
   ProcessTable.start(row(11, 10, "sh -c cc"))
   ProcessTable.start(row(12, 11, "cc main.c"))
   ProcessTable.start(row(13, 10, "ld main.o"), :stubborn)
   ProcessTable.start(row(20, 1, "sshd"))
   ProcessTable.start(row(4242, 20, "reaper"))
-  var screen = Screen { app: App.new(take_snapshot(), 5s), session: ui.Session.new((80, 14)) }
+  var screen = Screen { app: App.new(take_snapshot(), grace), session: ui.Session.new((80, 14)) }
   _ = screen.frame()
   screen
 }
@@ -156,6 +156,12 @@ test "x reaps the tree, and forces what outlasts the grace period" {
   expect ProcessTable.log() == "term 13, term 12, term 11, term 10, kill 13"
   expect text.contains("The whole tree has exited: 4 asked to stop, 1 forced.")
   expect text.contains("13 killed") and ProcessTable.pids() == [1, 20, 4242]
+}
+
+test "a countdown of over 100 seconds is shown whole" {
+  var screen = Screen.new(grace: 120s)
+  _ = screen.press("make\rx")
+  expect screen.wait(1500ms).contains("13 asked, 119s left ld main.o")
 }
 
 test "Esc stops the walk, and x takes it up again" {
