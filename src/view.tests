@@ -1,4 +1,5 @@
 // These tests run the view with no terminal, on a simulated kernel.
+import sim
 import tasks
 import unix { FakeProcess, Process, ProcessControl }
 import ./kernel { FakeKernel, Temper }
@@ -162,6 +163,16 @@ test "a countdown of over 100 seconds is shown whole" {
   var screen = Screen.new(grace: 120s)
   _ = screen.press("make\rx")
   expect screen.wait(1500ms).contains("13 asked, 119s left ld main.o")
+}
+
+// Up to about the longest Duration.
+type Seconds = Int where 1 <= it <= 1 << 40
+
+test "the countdown can be read for any grace period" (seconds: Seconds) {
+  sim.set_max_delay(0ms)  // This test depends on exact times.
+  var screen = Screen.new(grace: Duration.from_seconds(seconds))
+  text = screen.press("make\rx")
+  expect text.contains("13 asked, {seconds}s left ") and text.contains(" ld main.o")
 }
 
 test "Esc stops the walk, and x takes it up again" {
