@@ -6,11 +6,14 @@ import ./snapshot { Entry, Id }
 import ./target { Target }
 import ./walk { Walk }
 
-const columns = [
-  ui.TableColumn { title: "PID", width: :fixed(7), align: :right },
-  ui.TableColumn { title: "State", width: :fixed(15) },
-  ui.TableColumn { title: "Command" },
-]
+// A countdown is at its widest when it starts, and no other state takes over 15 columns.
+fn columns(grace: Duration) -> List<ui.TableColumn> {
+  [
+    ui.TableColumn { title: "PID", width: :fixed(7), align: :right },
+    ui.TableColumn { title: "State", width: :fixed(max(15, countdown(grace).size)) },
+    ui.TableColumn { title: "Command" },
+  ]
+}
 
 data Status { text: Text, color: Color = :usual }
 
@@ -64,7 +67,7 @@ fn show_rows(picked: Target, strays: [Entry], selected: Size, now: MonotonicTime
   gone = picked.walk.signaled.filter_map((id, _) => if snapshot.has(id) { none } else { id })
   ui.table_list(
     "tree",
-    columns,
+    columns(picked.walk.grace),
     lines.size + gone.size + strays.size,
     selected,
     (index, column) => {
@@ -129,9 +132,11 @@ fn status_of(progress: Walk, entry: Entry, now: MonotonicTime) -> Status {
 
   record = progress.signaled.get(entry.id) else return Status { text: "running" }
   if record.is_forced { return Status { text: "forced", color: :red } }
-  left = progress.grace - (now - record.asked_at)
-  text = if left > 0s { "asked, {left.ms().ceil_div(1000)}s left" } else { "asked, overdue" }
-  Status { text, color: :yellow }
+  Status { text: countdown(progress.grace - (now - record.asked_at)), color: :yellow }
+}
+
+fn countdown(left: Duration) -> Text {
+  if left > 0s { "asked, {left.ms().ceil_div(1000)}s left" } else { "asked, overdue" }
 }
 
 fn ended_row(progress: Walk, id: Id, guide: Str = "") -> Row {
