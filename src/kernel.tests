@@ -7,11 +7,12 @@ import ./snapshot { Entry, Group, Id, Pid }
 
 // How a process takes being signaled.
 pub type Temper =
-  | polite      // It exits when it's asked to.
-  | stubborn    // It has to be forced.
-  | respawning  // It has to be forced, and replaces each child that exits.
-  | escaping    // When it's asked to stop, it forks a stubborn child and exits.
-  | foreign     // It's another user's, so signals are denied.
+  | polite       // It exits when it's asked to.
+  | stubborn     // It has to be forced.
+  | respawning   // It has to be forced, and replaces each child that exits.
+  | supervising  // It exits when it's asked to, and replaces each child until then.
+  | escaping     // When it's asked to stop, it forks a stubborn child and exits.
+  | foreign      // It's another user's, so signals are denied.
 
 // Where a process puts itself.
 pub type Place = same_group | own_group | own_session
@@ -87,8 +88,14 @@ pub fn FakeKernel.exit(edit self, pid: Int) {
     if entry.parent == pid { entry.parent = 1 }
   }
 
-  if @tempers.get(gone.parent) == :respawning and @find(gone.parent) is some(parent) {
-    @fork(parent, :polite)
+  if @find(gone.parent) is some(parent) { @notice_exit(parent, gone) }
+}
+
+// A replacement gets a session of its own if the child had one.
+fn FakeKernel.notice_exit(edit self, parent: Entry, child: Entry) {
+  if @tempers.get(parent.id.pid) is some(:respawning | :supervising) {
+    place: Place = if child.group.session == child.id.pid { :own_session } else { :same_group }
+    @move(@fork(parent, :polite).id.pid, place)
   }
 }
 
@@ -125,7 +132,7 @@ pub FakeKernel is ProcessControl {
     if temper is :foreign { return :failed(:denied) }
     @sent.push(Sent { pid, what, at: Clock.monotonic() })
     if temper is :escaping and @find(pid) is some(parent) { @fork(parent, :stubborn) }
-    if what is :kill or temper is :polite | :escaping { @exit(pid) }
+    if what is :kill or temper is :polite | :supervising | :escaping { @exit(pid) }
     :done
   }
 }

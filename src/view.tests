@@ -234,6 +234,18 @@ test "the end of a very long command line can still be searched" {
   expect screen.press("QueueW\r").contains("Process 30")
 }
 
+test "a supervisor's workers are all stopped, though it gives each replacement its own session" {
+  ProcessTable.start(in_group(50, row(50, 1, "supervisor"), session: 50), :supervising)
+  for pid in 101..=300 {
+    ProcessTable.start(in_group(pid, row(pid, 50, "sleep 300"), session: pid))
+  }
+
+  var screen = Screen.new()
+  _ = screen.press("supervisor\rx")
+  expect screen.wait(1s).contains("The whole tree has exited: 201 asked to stop, 0 forced.")
+  expect ProcessTable.pids() == [1, 10, 11, 12, 13, 20, 4242]
+}
+
 // Starts a script and its child, in the script's process group.
 fn start_nightly(parent: Int, session: Int) {
   ProcessTable.start(in_group(50, row(50, parent, "bash nightly.sh", start_time: 7), session))

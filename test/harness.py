@@ -1,9 +1,11 @@
 """Starts real jobs, and types into the built program, $PROGRAM, on a pseudo-terminal."""
+import contextlib
 import fcntl
 import os
 import pty
 import re
 import select
+import signal
 import struct
 import subprocess
 import sys
@@ -67,3 +69,21 @@ def start(lines, name, **options):
 def has_ended(job):
     """Each of a job's processes holds its pipe open."""
     return select.select([job.stdout], [], [], 0)[0] != []
+
+
+def marked(mark):
+    """Returns the command line of each living process that inherited `mark`, by its ID."""
+    commands = {}
+    for pid in filter(str.isdigit, os.listdir("/proc")):
+        with contextlib.suppress(OSError), open(f"/proc/{pid}/environ", "rb") as environment:
+            if mark.encode() in environment.read():
+                with open(f"/proc/{pid}/cmdline", errors="replace") as arguments:
+                    commands[int(pid)] = arguments.read().replace("\0", " ").strip()
+    return commands
+
+
+def kill_marked(mark):
+    while left := marked(mark):
+        for pid in left:
+            with contextlib.suppress(ProcessLookupError):
+                os.kill(pid, signal.SIGKILL)

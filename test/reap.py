@@ -3,7 +3,6 @@
 
 Every process that this starts ends by itself within two minutes.
 """
-import contextlib
 import os
 import re
 import secrets
@@ -11,7 +10,7 @@ import signal
 import subprocess
 import time
 
-from harness import Reaper, has_ended, start
+from harness import Reaper, has_ended, kill_marked, marked, start
 
 # A child that ignores SIGTERM, and is re-parented when the top process exits.
 STUBBORN = """
@@ -132,17 +131,6 @@ def passes_after_escape():
     return job.stdout.read().count(b"pass")
 
 
-def marked(mark):
-    """Returns the command line of each living process that inherited `mark`, by its ID."""
-    commands = {}
-    for pid in filter(str.isdigit, os.listdir("/proc")):
-        with contextlib.suppress(OSError), open(f"/proc/{pid}/environ", "rb") as environment:
-            if mark.encode() in environment.read():
-                with open(f"/proc/{pid}/cmdline", errors="replace") as arguments:
-                    commands[int(pid)] = arguments.read().replace("\0", " ").strip()
-    return commands
-
-
 def reap_script(first_line, launch="exec bash $SCRIPT", reaped=(), named=(), ignored=()):
     """Reaps a script that a shell starts by `launch`, in a new session.
 
@@ -179,10 +167,7 @@ def reap_script(first_line, launch="exec bash $SCRIPT", reaped=(), named=(), ign
     finally:
         if reaper:
             reaper.process.kill()
-        while left := marked(script):
-            for pid in left:
-                with contextlib.suppress(ProcessLookupError):
-                    os.kill(pid, signal.SIGKILL)
+        kill_marked(script)
         shell.wait()
 
 

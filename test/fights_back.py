@@ -1,0 +1,105 @@
+#!/usr/bin/env python3
+"""Reaps real jobs that fight back, with the built program, $PROGRAM.
+
+Each job leads its own session. Whatever is left of it is killed afterward.
+"""
+import contextlib
+import os
+import secrets
+import shlex
+import subprocess
+import sys
+import time
+
+from harness import Reaper, kill_marked, marked
+
+# It has 200 workers, each in a session of its own, and replaces any that exits.
+SUPERVISOR = """
+import os, signal
+signal.alarm(120)
+def hire(): os.posix_spawnp("sleep", ["sleep", "120"], os.environ, setsid=True)
+for _ in range(200): hire()
+while os.wait(): hire()
+"""
+
+
+def python(lines):
+    """Returns a script that turns into this program, and keeps its name."""
+    return f"exec {sys.executable} -c {shlex.quote(lines)} $0"
+
+
+def wait_until(is_done):
+    deadline = time.monotonic() + 30
+    while not is_done():
+        assert time.monotonic() < deadline
+        time.sleep(0.02)
+
+
+class Job:
+    """A bash script. Its name is in the environment of all that it starts, wherever that goes."""
+
+    def __init__(self, script):
+        self.name = secrets.token_hex(16) + ".sh"
+        with open(self.name, "w") as file:
+            file.write(script + "\n")
+        self.top = subprocess.Popen(
+            ["bash", self.name], env={**os.environ, "SCRIPT": self.name}, start_new_session=True
+        )
+
+    def processes(self):
+        return marked(self.name)
+
+
+@contextlib.contextmanager
+def running(script, sleepers):
+    """Starts a job, and waits until that many of its processes are `sleep`."""
+    job = Job(script)
+    try:
+        wait_until(lambda: sum(c.startswith("sleep ") for c in job.processes().values()) == sleepers)
+        yield job
+    finally:
+        kill_marked(job.name)
+        job.top.wait()
+
+
+@contextlib.contextmanager
+def watching(job, grace=1):
+    """Starts a reaper, and opens the job's tree."""
+    reaper = Reaper(grace)
+    try:
+        reaper.press("", then="Pick the top process")
+        reaper.press(job.name + "\r", then=f"Process {job.top.pid} ")
+        yield reaper
+    finally:
+        reaper.process.kill()
+        reaper.process.wait()
+
+
+def reap(job, reaper):
+    """Checks that a walk leaves nothing. Returns its tally, and the seconds that it took."""
+    started = time.monotonic()
+    tally = reaper.press("x", then=r"(?<=The whole tree has exited: )\d+ asked to stop, \d+ forced")
+    seconds = time.monotonic() - started
+    assert not (left := job.processes()), f"{len(left)} left after {tally}"
+    return tally, seconds
+
+
+def test_supervisor():
+    for _ in range(10):
+        with running(python(SUPERVISOR), sleepers=200) as job, watching(job) as reaper:
+            tally, _ = reap(job, reaper)
+            assert tally == "201 asked to stop, 0 forced", tally
+
+
+def test_script_stops_before_its_next_line():
+    for _ in range(20):
+        script = "seq 50 | xargs -P 50 -I@ sleep 60\necho x > deleted"
+        with running(script, sleepers=50) as job, watching(job) as reaper:
+            reap(job, reaper)
+        assert not os.path.exists("deleted")
+
+
+# To run only some, name them.
+for name in sys.argv[1:] or [name for name in list(globals()) if name.startswith("test_")]:
+    print(name, flush=True)
+    globals()[name]()
