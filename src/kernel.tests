@@ -11,6 +11,7 @@ pub type Temper =
   | stubborn     // It has to be forced.
   | respawning   // It has to be forced, and replaces each child that exits.
   | supervising  // It exits when it's asked to, and replaces each child until then.
+  | prolific     // It exits when it's asked to, and forks into a new session after each scan.
   | escaping     // When it's asked to stop, it forks a stubborn child and exits.
   | foreign      // It's another user's, so signals are denied.
 
@@ -23,9 +24,10 @@ pub shared type FakeKernel {
   pub rows: List<Entry> = [],
   pub tempers: Map<Int, Temper> = Map(),
   pub sent: List<Sent> = [],
-  pub scan_time: Duration = 0s,  // How long every scan takes.
-  pub stall: Duration = 0s,      // How long the next scan hangs, after it has read the rows.
-  pub reuses_ids: Bool = false,  // If so, a fork takes the lowest ID that's free.
+  pub scan_time: Duration = 0s,   // How long every scan takes.
+  pub stall: Duration = 0s,       // How long the next scan hangs, after it has read the rows.
+  pub reuses_ids: Bool = false,   // If so, a fork takes the lowest ID that's free.
+  pub forewarned: List<Id> = [],  // Those that saw a child exit before they were asked to stop.
   fork_count: Size = 0,
   forked_by: Map<Id, Id> = Map(),  // Unlike the table, this isn't changed by re-parenting.
 }
@@ -88,15 +90,25 @@ pub fn FakeKernel.exit(edit self, pid: Int) {
     if entry.parent == pid { entry.parent = 1 }
   }
 
-  if @find(gone.parent) is some(parent) { @notice_exit(parent, gone) }
+  if gone.parent != 1 and @find(gone.parent) is some(parent) { @notice_exit(parent, gone) }
 }
 
 // A replacement gets a session of its own if the child had one.
 fn FakeKernel.notice_exit(edit self, parent: Entry, child: Entry) {
+  if not @sent.any(sent => sent.pid == parent.id.pid and sent.what is :term) {
+    @forewarned.push(parent.id)
+  }
+
   if @tempers.get(parent.id.pid) is some(:respawning | :supervising) {
     place: Place = if child.group.session == child.id.pid { :own_session } else { :same_group }
     @move(@fork(parent, :polite).id.pid, place)
   }
+}
+
+// This is the worst moment to fork, since the reaper is about to act on a table that lacks the
+// child.
+fn FakeKernel.run_after_scan(edit self, entry: Entry) {
+  if @tempers.get(entry.id.pid) == :prolific { @move(@fork(entry, :polite).id.pid, :own_session) }
 }
 
 pub fn FakeKernel.pids(self) -> List<Int> { @rows.map(entry => Int(entry.id.pid)) }
@@ -107,7 +119,9 @@ pub FakeKernel is ProcessTable {
   fn scan(edit self, _root: Path) -> ProcessTable.scan {
     time = @scan_time + replace(edit @stall, 0s)
     if time > 0s { Sim.delay(time.ms()) }
-    :listed(@rows)
+    listed = copy @rows
+    for entry in listed { @run_after_scan(entry) }
+    :listed(listed)
   }
 }
 
@@ -132,7 +146,7 @@ pub FakeKernel is ProcessControl {
     if temper is :foreign { return :failed(:denied) }
     @sent.push(Sent { pid, what, at: Clock.monotonic() })
     if temper is :escaping and @find(pid) is some(parent) { @fork(parent, :stubborn) }
-    if what is :kill or temper is :polite | :supervising | :escaping { @exit(pid) }
+    if what is :kill or temper is :polite | :supervising | :prolific | :escaping { @exit(pid) }
     :done
   }
 }

@@ -103,6 +103,26 @@ test "a changing job is reaped by the rules" (shape: Shape, tempers: List<Temper
   }
 }
 
+// A process that the reaper may signal. `parent` picks one of the earlier members.
+data Member { parent: u8, temper: Temper, place: Place } where temper != :foreign
+type Members = List<Member> where 1 <= it.size <= 8
+
+// Starts a job that leads its own session. The first member is its top.
+fn start_job(members: Members) {
+  ProcessTable.start(in_group(200, top, session: 200), members[0].temper)
+  for member in members[1..] {
+    parents = ProcessTable.rows[1..]
+    child = ProcessTable.fork(copy parents[member.parent % parents.size], member.temper)
+    ProcessTable.move(child.id.pid, member.place)
+  }
+}
+
+test "no process is forewarned by a child's exit, and nothing escapes" (members: Members) {
+  start_job(members)
+  expect not reap([]).is_reaping
+  expect ProcessTable.forewarned == [] and ProcessTable.pids() == [1]
+}
+
 // What any process on the machine may do, before or after one of them is picked.
 type Move =
   | forks(u8, Place)
