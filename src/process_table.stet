@@ -1,6 +1,6 @@
 // Reads the process table from Linux's /proc.
 import io
-import ./snapshot { Entry, Group, Id, Pid, Scan, Snapshot }
+import ./snapshot { Activity, Entry, Group, Id, Pid, Scan, Snapshot }
 
 pub port ProcessTable {
   // Lists the processes under `root`, apart from kernel threads, which can't be signaled.
@@ -87,6 +87,7 @@ fn read_process(folder: Path) -> Entry? {
     group: stat.group,
     command: command_line(arguments, stat.name),
     is_alive: stat.is_alive,
+    activity: stat.activity,
   }
 }
 
@@ -104,7 +105,15 @@ fn command_line(arguments: [u8], name: Str) -> Text {
   if line.is_blank() { "[{name}]" } else { line.trim_end() }
 }
 
-data Stat { id: Id, name: Text, parent: Int, group: Group, is_alive: Bool, is_kernel_thread: Bool }
+data Stat {
+  id: Id,
+  name: Text,
+  parent: Int,
+  group: Group,
+  is_alive: Bool,
+  activity: Activity,
+  is_kernel_thread: Bool,
+}
 
 const kernel_thread_flag: u64 = 0x20_0000  // PF_KTHREAD
 
@@ -124,6 +133,11 @@ fn parse_stat(line: [u8]) -> Stat? {
 
     // A process whose first thread has exited shows as a zombie while the others run on.
     is_alive: (state != "Z" and state != "X") or threads > 1,
+    activity: match state {
+      "R" | "S" => :active
+      "T" => :suspended
+      else => :stuck
+    },
     is_kernel_thread: ((try flags.to_u64()) & kernel_thread_flag) != 0,
   }
 }

@@ -55,6 +55,20 @@ test "a zombie is dead, unless it still has threads" {
   expect parse_stat(stat_line(7, "job", state: "Z", threads: 2))?.is_alive == true
 }
 
+test "a process's state says whether it's suspended" {
+  (state, activity) = each(
+    ("R", Activity.active),
+    ("S", :active),
+    ("T", :suspended),
+    ("t", :stuck),
+    ("D", :stuck),
+    ("Z", :stuck),
+  )
+
+  add_process("7", stat_line(7, "job", state, threads: 2))
+  expect scan_as(99).map(entry => entry.activity) == [activity]
+}
+
 test "a name can't forge the other fields" (name: Text) {
   forged = "{name}) Z 666 (\n{name}"
   stat = parse_stat(stat_line(7, forged)) else panic("it wasn't read")

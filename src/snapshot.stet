@@ -8,6 +8,12 @@ pub data Id { pid: Pid, start_time: Int }
 // A process group. An ID of 0 stands for one that's outside our PID namespace.
 pub data Group { id: Int, session: Int }
 
+// Whether a living process can go on running its own code.
+pub type Activity =
+  | active     // It's running, or in a sleep that a signal would end.
+  | suspended  // It waits for SIGCONT.
+  | stuck      // It may not show as suspended after SIGSTOP, as in a debugger or a wait for a disk.
+
 // One row of the process table.
 pub data Entry {
   id: Id,
@@ -15,6 +21,7 @@ pub data Entry {
   group: Group,
   command: Text,
   is_alive: Bool = true,  // False for a zombie.
+  activity: Activity = :active,
 }
 
 // The table isn't read in an instant, so a parent's ID may have passed to a newer process.
