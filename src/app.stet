@@ -1,6 +1,6 @@
 // The state of the interface, and what the user can do to it.
 import ./picker { Picker }
-import ./process_table { take_scan }
+import ./process_table { ScanFailure, take_scan }
 import ./snapshot { Scan, Snapshot }
 import ./target { Target }
 import ./walk { Walk }
@@ -67,20 +67,17 @@ pub fn App.update_target(edit self) {
       and identical(tree.snapshot, scan.snapshot)
   }
 
-  // The target is updated whenever the table can be read, and nothing else changes it.
-  claim take_scan called
-  claim before Target.update(picked, newer) {
-    identical(some(picked), old @target) and is_latest(newer)
-  }
-
-  claim after take_scan returned _ { old @target is none or Target.update called }
-  claim every Target.update(picked, _) returned _ { identical(some(picked), @target) }
-  claim Target.update called or identical(@target, old @target)
+  // The target is updated, and nothing else changes it.
+  claim old @target is none or Target.update called
+  claim before Target.update(picked) { identical(some(picked), old @target) }
+  claim every Target.update(picked) returned _ { identical(some(picked), @target) }
   claim @needs_pause
 
   @needs_pause = true
-  scan = @rescan() else return
-  if edit @target is some(picked) { picked.update(scan) }
+  @warning = none
+  if edit @target is some(picked) {
+    picked.update() catch e { @warning = warning_of(e) }
+  }
 }
 
 pub fn App.start_pause(edit self) { @needs_pause = false }
@@ -110,7 +107,9 @@ spec fn is_latest(scan: Scan) -> Bool { last take_scan returned taken and identi
 fn App.rescan(edit self) -> Scan? {
   @warning = none
   take_scan() catch e {
-    @warning = "Can't read the process table: {e.reason}"
+    @warning = warning_of(e)
     none
   }
 }
+
+fn warning_of(failure: ScanFailure) -> Text { "Can't read the process table: {failure.reason}" }

@@ -3,7 +3,7 @@ import sim
 import unix { ProcessControl, SignalKind }
 import ./process_table { ProcessTable }
 import ./samples { id, row }
-import ./snapshot { Entry, Group, Id, Pid }
+import ./snapshot { Activity, Entry, Group, Id, Pid }
 
 // How a process takes being signaled.
 pub type Temper =
@@ -18,7 +18,11 @@ pub type Temper =
 // Where a process puts itself.
 pub type Place = same_group | own_group | own_session
 
-pub data Sent { pid: Int, what: SignalKind, at: MonotonicTime }
+// `scanned` has the rows that the latest scan had returned.
+pub data Sent { id: Id, what: SignalKind, at: MonotonicTime, scanned: Frozen<List<Entry>> }
+
+// What a suspended process will act on when it's woken.
+data News { is_asked: Bool = false, exited: List<Entry> = [] }
 
 pub shared type FakeKernel {
   pub rows: List<Entry> = [],
@@ -28,6 +32,8 @@ pub shared type FakeKernel {
   pub stall: Duration = 0s,       // How long the next scan hangs, after it has read the rows.
   pub reuses_ids: Bool = false,   // If so, a fork takes the lowest ID that's free.
   pub forewarned: List<Id> = [],  // Those that saw a child exit before they were asked to stop.
+  scanned: Frozen<List<Entry>> = Frozen.of(List<Entry>()),
+  unread: Map<Int, News> = Map(),
   fork_count: Size = 0,
   forked_by: Map<Id, Id> = Map(),  // Unlike the table, this isn't changed by re-parenting.
 }
@@ -51,7 +57,7 @@ pub fn FakeKernel.fork(edit self, parent: Entry, temper: Temper) -> ignorable En
     id(5000 + @fork_count, max(1 + @fork_count / 3, parent.id.start_time))
   }
 
-  child = Entry { ..parent, id: child_id, parent: parent.id.pid }
+  child = Entry { ..parent, id: child_id, parent: parent.id.pid, activity: :active }
   @start(child, temper)
   child
 }
@@ -86,6 +92,7 @@ pub fn FakeKernel.move(edit self, pid: Int, place: Place) {
 pub fn FakeKernel.exit(edit self, pid: Int) {
   gone = @find(pid) else return
   @rows.retain(entry => entry.id.pid != pid)
+  _ = @unread.swap_remove(pid)
   for edit entry in @rows {
     if entry.parent == pid { entry.parent = 1 }
   }
@@ -95,7 +102,12 @@ pub fn FakeKernel.exit(edit self, pid: Int) {
 
 // A replacement gets a session of its own if the child had one.
 fn FakeKernel.notice_exit(edit self, parent: Entry, child: Entry) {
-  if not @sent.any(sent => sent.pid == parent.id.pid and sent.what is :term) {
+  if parent.activity is :suspended {
+    @unread.get_or_insert(parent.id.pid, News {}).exited.push(child)
+    return
+  }
+
+  if not @sent.any(sent => sent.id == parent.id and sent.what is :term) {
     @forewarned.push(parent.id)
   }
 
@@ -108,18 +120,29 @@ fn FakeKernel.notice_exit(edit self, parent: Entry, child: Entry) {
 // This is the worst moment to fork, since the reaper is about to act on a table that lacks the
 // child.
 fn FakeKernel.run_after_scan(edit self, entry: Entry) {
-  if @tempers.get(entry.id.pid) == :prolific { @move(@fork(entry, :polite).id.pid, :own_session) }
+  if entry.activity is :active and @tempers.get(entry.id.pid) == :prolific {
+    @move(@fork(entry, :polite).id.pid, :own_session)
+  }
 }
 
 pub fn FakeKernel.pids(self) -> List<Int> { @rows.map(entry => Int(entry.id.pid)) }
 
-pub fn FakeKernel.log(self) -> Text { @sent.map(sent => "{sent.what.name} {sent.pid}").join(", ") }
+// Lists the asking and the forcing.
+pub fn FakeKernel.log(self) -> Text { log_of(@sent.filter(sent => sent.what is :term | :kill)) }
+
+// Lists every signal, from the one at `first`.
+pub fn FakeKernel.full_log(self, first: Size = 0) -> Text { log_of(@sent[first..]) }
+
+fn log_of(signals: [Sent]) -> Text {
+  signals.map(sent => "{sent.what.name} {sent.id.pid}").join(", ")
+}
 
 pub FakeKernel is ProcessTable {
   fn scan(edit self, _root: Path) -> ProcessTable.scan {
     time = @scan_time + replace(edit @stall, 0s)
     if time > 0s { Sim.delay(time.ms()) }
     listed = copy @rows
+    @scanned = Frozen.of(listed)
     for entry in listed { @run_after_scan(entry) }
     :listed(listed)
   }
@@ -138,15 +161,50 @@ pub FakeKernel is ProcessControl {
     start_time: Int,
     what: SignalKind,
   ) -> ProcessControl.signal_exact {
-    if not @rows.any(entry => entry.id.pid == pid and entry.id.start_time == start_time) {
-      return :failed(:missing)
+    entry = @find(pid) else return :failed(:missing)
+    if entry.id.start_time != start_time { return :failed(:missing) }
+    if @tempers.get(pid) == :foreign { return :failed(:denied) }
+    @sent.push(Sent { id: entry.id, what, at: Clock.monotonic(), scanned: @scanned })
+    match what {
+      :stop => @set_activity(pid, :suspended)
+      :cont => @resume(pid)
+      :term if entry.activity is :suspended => @unread.get_or_insert(pid, News {}).is_asked = true
+      :term => @take_request(entry)
+      :kill => @exit(pid)
+      else => panic("the reaper has no use for {what.name}")
     }
 
-    temper = @tempers.get(pid) else :polite
-    if temper is :foreign { return :failed(:denied) }
-    @sent.push(Sent { pid, what, at: Clock.monotonic() })
-    if temper is :escaping and @find(pid) is some(parent) { @fork(parent, :stubborn) }
-    if what is :kill or temper is :polite | :supervising | :prolific | :escaping { @exit(pid) }
     :done
+  }
+}
+
+pub fn FakeKernel.set_activity(edit self, pid: Int, activity: Activity) {
+  if edit @rows.first_where(entry => entry.id.pid == pid) is some(entry) {
+    entry.activity = activity
+  }
+}
+
+pub fn FakeKernel.suspended(self) -> List<Int> {
+  @rows.filter(entry => entry.activity is :suspended).map(entry => Int(entry.id.pid))
+}
+
+// A signal is acted on before anything else.
+fn FakeKernel.resume(edit self, pid: Int) {
+  @set_activity(pid, :active)
+  news = @unread.swap_remove(pid) else return
+  if news.is_asked and @find(pid) is some(entry) { @take_request(entry) }
+  for child in news.exited {
+    if @find(pid) is some(parent) { @notice_exit(parent, child) }
+  }
+}
+
+fn FakeKernel.take_request(edit self, entry: Entry) {
+  match @tempers.get(entry.id.pid) else :polite {
+    :polite | :supervising | :prolific => @exit(entry.id.pid)
+    :escaping => {
+      @fork(entry, :stubborn)
+      @exit(entry.id.pid)
+    }
+    :stubborn | :respawning | :foreign => {}
   }
 }

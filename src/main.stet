@@ -11,13 +11,20 @@ import extra/term_ui as ui
 import ./app { App }
 import ./job
 import ./process_table { ProcFs, ProcessTable, take_snapshot }
+import ./suspension
 import ./target
 import ./view
 import ./walk
 
-// Every signal goes through a pass of the walk, and so keeps to the claims there.
-claim never uses programs except [walk.Walk.advance]
+// Every signal goes through one of these three, and so keeps to the claims there.
+claim never uses programs except [
+  walk.Walk.advance,
+  suspension.Suspension.suspend,
+  suspension.Suspension.wake,
+]
+
 claim never uses walk.Walk.advance except [target.Target.update]
+claim never uses suspension.Suspension.suspend except [target.Target.update]
 claim never uses target.Target.update except [App.update_target]
 
 // A job starts only from the process that the user selects.

@@ -6,7 +6,8 @@ import extra/tui
 import ./kernel { FakeKernel }
 import ./samples { row }
 
-// Returns a /proc that has a shell, the reaper under it, and a job with one child.
+// Returns a /proc that has a shell, the reaper under it, and a job with one child. They're all
+// stuck on a disk, since no signal changes these files.
 fn proc_folder() -> FakeDisk {
   var disk = FakeDisk.new()
   for (pid, parent, name) in [
@@ -15,7 +16,7 @@ fn proc_folder() -> FakeDisk {
     (10, 1, "make"),
     (11, 10, "cc"),
   ] {
-    stat = "{pid} ({name}) S {parent} 0 0 0 -1 0 0 0 0 0 0 0 0 0 20 0 1 0 77 0 0\n"
+    stat = "{pid} ({name}) D {parent} 0 0 0 -1 0 0 0 0 0 0 0 0 0 20 0 1 0 77 0 0\n"
     disk.files["/proc/{pid}/stat"] = copy stat.bytes
     disk.files["/proc/{pid}/cmdline"] = copy name.bytes
     if pid == 4242 { disk.files["/proc/self/stat"] = copy stat.bytes }
@@ -81,7 +82,10 @@ test "--grace sets how long a process has before it's forced" {
   started = Clock.monotonic()
   expect main() == 130
 
-  sent = Process.sent_signals.map(signal => "{signal.what.name} {signal.pid}").join(", ")
+  sent = Process.sent_signals
+    .filter(signal => signal.what is :term | :kill)
+    .map(signal => "{signal.what.name} {signal.pid}")
+    .join(", ")
   forced = if Clock.monotonic() - started > 21s { ", kill 11, kill 10" } else { "" }
   expect sent == "term 11, term 10{forced}"
 }
@@ -139,7 +143,9 @@ test "however long scans take, x starts a walk, and at most one pass follows its
     Signals.after(stop + 3 * scan_time + 1s, :term)
     _ = run(grace: 1h)
 
-    passes = ProcessTable.sent.filter(sent => sent.pid != 10).map(sent => sent.at)
+    passes = ProcessTable.sent
+      .filter(sent => sent.id.pid != 10 and sent.what is :term)
+      .map(sent => sent.at)
     expect passes.any(at => at <= stopped_at)
     expect passes.count(at => at > stopped_at) <= 1
   }

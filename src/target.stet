@@ -1,20 +1,31 @@
 // The job that the user has picked, as it's watched and reaped.
+import tasks
 import unix { Process, ProcessControl }
 import ./job { Job }
+import ./process_table { take_scan }
 import ./snapshot { Entry, Scan }
+import ./suspension { Suspension }
 import ./tree { Tree }
 import ./walk { Walk, is_protected }
+
+// Some jobs never keep still, as when a process that can't be signaled goes on forking. The rest is
+// signaled anyway, once the reaper has tried for both this long and this many scans.
+const patience = 1s
+const min_scans = 5
 
 pub type Target {
   pub readonly top: Entry,
   pub readonly job: Job,
   pub readonly walk: Walk,
+  pub readonly suspension: Suspension = Suspension.new(),
   pub readonly is_reaping: Bool = false,
 }
   // The job is the picked process's, and only an update changes it or the walk.
   claim @job.origin.top == @top.id
   claim every method { @top == old @top and @walk.grace == old @walk.grace }
-  claim every method except [update] { identical(@job, old @job) and identical(@walk, old @walk) }
+  claim every method except [update, act_on] {
+    identical(@job, old @job) and identical(@walk, old @walk)
+  }
 
 pub fn Target.new(scan: Scan, take top: Entry, grace: Duration) -> Target {
   claim not result.is_reaping and result.walk.signaled.is_empty() and result.walk.grace == grace
@@ -23,8 +34,29 @@ pub fn Target.new(scan: Scan, take top: Entry, grace: Duration) -> Target {
   Target { job: Job.new(scan, top.id), top, walk: Walk.new(grace) }
 }
 
-// Catches up with a new scan, and sends the signals that are due if the job is being reaped.
-pub fn Target.update(edit self, scan: Scan) {
+// Scans the table, and sends the signals that are due if the job is being reaped. That takes more
+// scans, to find what the job forks as it's suspended.
+pub fn Target.update(edit self) {
+  started_at = Clock.monotonic()
+  var scan_count = 0
+  loop {
+    scan = take_scan() catch e {
+      @wake()
+      fail e
+    }
+
+    scan_count += 1
+    may_rescan = scan_count < min_scans or scan.ended_at - started_at < patience
+    if @act_on(scan, may_rescan) is :finished { return }
+
+    // This gives the processes time to act on SIGSTOP. After a cancel, the next scan fails.
+    _ = tasks.sleep(1ms)
+  }
+}
+
+type Progress = finished | needs_rescan
+
+fn Target.act_on(edit self, scan: Scan, may_rescan: Bool) -> Progress {
   claim before ProcessControl.signal_exact(_, _, _) { old @is_reaping }
   claim before Walk.advance(_, tree) { identical(tree.snapshot, scan.snapshot) }
 
@@ -47,8 +79,23 @@ pub fn Target.update(edit self, scan: Scan) {
 
   @job.follow(scan)
   if not @is_reapable() { @is_reaping = false }
-  if @is_reaping { @walk.advance(@job.tree) }
+  if @is_reaping {
+    if @walk.has_work(@job.tree, Clock.monotonic()) {
+      // A lone process is spared, so that an editor keeps its terminal.
+      was_running = @job.living_count() > 1 and @suspension.suspend(@job.tree, @walk)
+      if was_running and may_rescan { return :needs_rescan }
+      @walk.advance(@job.tree)
+      @suspension.note_signals(@job.tree, @walk)
+    } else {
+      @walk.skip_pass()
+    }
+  }
+
+  @wake()
+  :finished
 }
+
+pub fn Target.wake(edit self) { @suspension.wake(@job.tree) }
 
 spec fn may_be_reaped(tree: Tree) -> Bool {
   (any at in tree.order { tree.snapshot.entries[at].is_alive })

@@ -2,8 +2,9 @@
 import tasks
 import unix { FakeProcess }
 import ./kernel { FakeKernel, Place, Temper }
-import ./process_table { ProcessTable, take_scan }
+import ./process_table { ProcessTable, ScanFailure, take_scan }
 import ./samples { forest, in_group, row }
+import ./snapshot { Id }
 
 with Process = FakeProcess.new(), ProcessTable, ProcessControl = FakeKernel.new()
 
@@ -34,18 +35,38 @@ fn happen(event: Event) {
   }
 }
 
-// Checks the signals of one pass against the table as it was just before, by climbing from each
-// process that hadn't been signaled.
-fn check_order(rows: [Entry], first_sent: Size) {
-  for turn in first_sent..ProcessTable.sent.size {
-    earlier = Set.of(ProcessTable.sent[..turn].map(sent => sent.pid))
-    for entry in rows.filter(each => not earlier.has(each.id.pid)) {
-      var above = entry.parent
-      while rows.first_where(each => each.id.pid == above) is some(ancestor) {
-        expect above != ProcessTable.sent[turn].pid
-        above = ancestor.parent
-      }
+// Returns the IDs of the processes that have a descendant that's unready, by climbing from each.
+fn above(rows: [Entry], is_unready: fn(Id) -> Bool) -> Set<Int> {
+  parents = Map.of(rows, entry => (Int(entry.id.pid), entry.parent))
+  var found = Set<Int>()
+  for entry in rows.filter(each => is_unready(each.id)) {
+    var pid = entry.parent
+    while not found.has(pid) and parents.get(pid) is some(next) {
+      found.add(pid)
+      pid = next
     }
+  }
+
+  found
+}
+
+// Checks the signals of one pass, each against the rows of the scan before it.
+fn check_order(first_sent: Size) {
+  signals = ProcessTable.sent
+  var asked = Set<Id>(), signaled = Set<Id>()
+  for turn, sent in signals {
+    if turn >= first_sent {
+      too_soon = above(sent.scanned, id => match sent.what {
+        :cont => signals[turn..].any(later => later.id == id)
+        :stop => not signaled.has(id)
+        else => not asked.has(id)
+      })
+
+      expect not too_soon.has(sent.id.pid)
+    }
+
+    signaled.add(sent.id)
+    if sent.what is :term { asked.add(sent.id) }
   }
 }
 
@@ -54,9 +75,9 @@ fn reap(events: [Event]) -> Target {
   picked.start()
   for pass in 0..events.size + 30 {
     if events.get(pass) is some(event) { happen(event) }
-    (rows, first_sent) = (copy ProcessTable.rows, ProcessTable.sent.size)
-    picked.update(take_scan())
-    check_order(rows, first_sent)
+    first_sent = ProcessTable.sent.size
+    picked.update()
+    check_order(first_sent)
     _ = tasks.sleep(grace / 3)
   }
 
@@ -67,13 +88,120 @@ test "a parent that replaces its children is still reached, and its last child i
   ProcessTable.start(top, :respawning)
   ProcessTable.start(in_group(200, row(201, 200)))
   expect not reap([]).is_reaping and ProcessTable.pids() == [1]
-  expect ProcessTable.log().ends_with("term 5003, kill 200, term 5004")
+  expect ProcessTable.log().ends_with("term 5003, kill 200")
+}
+
+// Starts a walk of a job that has `top` and these rows, and leaves the first pass to the caller.
+fn started(rows: [Entry], temper: Temper = :polite) -> Target {
+  for entry in [top] + rows { ProcessTable.start(entry, temper) }
+  var picked = Target.new(take_scan(), top, grace)
+  picked.start()
+  picked
+}
+
+test "a job is suspended, asked and woken, each leaves first, and then left to run" {
+  var picked = started([row(201, 200), row(202, 201)], :stubborn)
+  for _ in 0..3 { picked.update() }
+  expect ProcessTable.full_log()
+    == "stop 202, stop 201, stop 200, term 202, term 201, term 200, cont 202, cont 201, cont 200"
+
+  _ = tasks.sleep(grace)
+  picked.update()
+  expect ProcessTable.full_log(9) == "stop 202, stop 201, stop 200, kill 202, kill 201, kill 200"
+}
+
+test "what's forked as the job is suspended is suspended too, before anything is asked" {
+  var picked = started([row(201, 200)])
+  ProcessTable.tempers[201] = :prolific
+  picked.update()
+  expect ProcessTable.full_log().starts_with("stop 201, stop 200, stop 5001, term 5001, term 201")
+}
+
+test "a process that's slow to act on SIGSTOP is waited for" {
+  var picked = started([row(201, 200)])
+  ProcessTable.tempers[201] = :prolific
+  for _ in 0..20 { ProcessControl.signal_exact.answer_next(:done) }
+  picked.update()
+  expect ProcessTable.pids() == [1] and ProcessTable.forewarned == []
+}
+
+test "a process that's stuck isn't waited for" {
+  var picked = started([Entry { ..row(201, 200), activity: :stuck }])
+  ProcessControl.signal_exact.answer_next(:done)
+  scans = ProcessTable.scan.calls.size
+  picked.update()
+  expect ProcessTable.pids() == [1] and ProcessTable.scan.calls.size == scans + 2
+}
+
+test "a job that never keeps still is signaled anyway" {
+  var picked = started([row(201, 200), row(202, 200), row(203, 202)])
+  ProcessTable.tempers[200] = :prolific
+  ProcessTable.tempers[203] = :foreign
+  ProcessTable.scan_time = each(100ms, 10s)
+  scans = ProcessTable.scan.calls.size
+  picked.update()
+  expect ProcessTable.scan.calls.size - scans <= 10 and ProcessTable.log().contains("term 201")
+  expect ProcessTable.suspended() == []
+}
+
+test "a lone process isn't suspended" {
+  var picked = started([Entry { ..row(201, 200), is_alive: false }], :stubborn)
+  picked.update()
+  _ = tasks.sleep(grace)
+  picked.update()
+  expect ProcessTable.full_log() == "term 200, kill 200"
+}
+
+test "a process that was already suspended is woken once it has been asked" {
+  var picked = started(if each(true, false) { [row(201, 200)] } else { List<Entry>() })
+  for pid in [200, 201] { ProcessTable.set_activity(pid, :suspended) }
+  picked.update()
+  expect ProcessTable.pids() == [1] and not ProcessTable.log().contains("kill")
+}
+
+test "what's above a process that can't be signaled is neither suspended nor woken" {
+  var picked = started([row(201, 200), row(202, 201), row(203, 200)])
+  ProcessTable.tempers[202] = :foreign
+  ProcessTable.set_activity(201, :suspended)
+  for _ in 0..2 { picked.update() }
+  expect ProcessTable.full_log() == "stop 203, term 203, cont 203"
+}
+
+test "if a scan fails halfway through a pass, what the reaper suspended is woken, unasked" {
+  var picked = started([row(201, 200), row(202, 200)])
+  ProcessTable.set_activity(201, :suspended)
+  ProcessTable.scan.answer_next(:listed(ProcessTable.rows))
+  ProcessTable.scan.answer_next(:failed("no /proc"))
+  expect picked.update() fails ScanFailure { reason: "no /proc" }
+  expect ProcessTable.full_log() == "stop 202, stop 201, stop 200, cont 202, cont 200"
+}
+
+test "a process that /proc hides once it's suspended is still woken" {
+  var picked = started([row(201, 200)], :stubborn)
+  ProcessTable.scan.answer_next(:listed(ProcessTable.rows))
+  ProcessTable.scan.answer_next(:listed(ProcessTable.rows[..2]))
+  picked.update()
+  expect ProcessTable.suspended() == []
+}
+
+test "a SIGCONT that's refused doesn't hold up the parent's, and is tried again" {
+  var picked = started([row(201, 200)], :stubborn)
+  for pid in [200, 201] { ProcessTable.set_activity(pid, :suspended) }
+  for _ in 0..4 { ProcessControl.signal_exact.answer_next(:done) }
+  ProcessControl.signal_exact.answer_next(:failed(:busy))
+  picked.update()
+  expect ProcessTable.suspended() == [201]
+  if each(true, false) { picked.stop() }
+  picked.update()
+  expect ProcessTable.suspended() == []
 }
 
 type Shape = List<u8> where it.size <= 12
 type Events = List<Event> where it.size <= 12
 
 test "a changing job is reaped by the rules" (shape: Shape, tempers: List<Temper>, events: Events) {
+  // If scans took no time, a job that never keeps still would be scanned 1,000 times in each pass.
+  ProcessTable.scan_time = 250ms
   ProcessTable.start(row(300, 1, "bystander"))
   ProcessTable.start(top, tempers.last() else :polite)
   for at, entry in forest(shape) {
@@ -89,11 +217,13 @@ test "a changing job is reaped by the rules" (shape: Shape, tempers: List<Temper
   }
 
   expect before ProcessControl.signal_exact(pid, start_time, what) {
-    what is :term or ProcessControl.signal_exact(pid, start_time, :term) returned :done
+    what is :term | :stop | :cont
+      or ProcessControl.signal_exact(pid, start_time, :term) returned :done
   }
 
   for forced in ProcessTable.sent.filter(sent => sent.what is :kill) {
-    asked = ProcessTable.sent.first_where(sent => sent.pid == forced.pid) else panic("it's listed")
+    asked = ProcessTable.sent.first_where(sent => sent.id == forced.id and sent.what is :term)
+      else panic("it's listed")
     expect forced.at - asked.at >= grace
   }
 
@@ -184,7 +314,7 @@ fn History.play(self, check: fn(Target)) {
   for pass in 0..@rounds.size + 4 {
     if pass == @watched % (@rounds.size + 1) { picked.start() }
     for move in @rounds.get(pass) else [] { make(move) }
-    picked.update(take_scan())
+    picked.update()
     check(picked)
     _ = tasks.sleep(grace)
   }
@@ -236,7 +366,7 @@ test "an orphan that may be the job's is named while it lives, and spared" (hist
     earlier = rows
   })
 
-  expect not ProcessTable.sent.any(sent => named.has(sent.pid))
+  expect not ProcessTable.sent.any(sent => named.has(sent.id.pid))
 }
 
 // Whether the move ends a leader of a group or a session that the last scan didn't see.
@@ -271,7 +401,7 @@ test "no stranger joins the job, though IDs are reused at once" (
     // Only the length of the gap then shows that an ID may have been reused. After a short one,
     // such a leader's orphans can't be told from the job's, as README.md says.
     _ = tasks.sleep(if is_traceless { 10001ms } else { 500ms })
-    picked.update(take_scan())
+    picked.update()
     for member in picked.job.tree.entries() {
       expect ProcessTable.stems_from(member.id, picked.top.id)
     }

@@ -178,8 +178,9 @@ test "the countdown can be read for any grace period" (seconds: Seconds) {
 test "Esc stops the walk, and x takes it up again" {
   var screen = Screen.new()
   _ = screen.press("make\rx")
+  sent = ProcessTable.sent.size
   _ = screen.press(escape + each("", "q", "\r"))
-  expect screen.wait(10s).contains("asked, overdue") and ProcessTable.sent.size == 4
+  expect screen.wait(10s).contains("asked, overdue") and ProcessTable.sent.size == sent
   _ = screen.press("x")
   expect ProcessTable.pids() == [1, 20, 4242]
 }

@@ -1,4 +1,4 @@
-// Signals a tree, leaves first. This is the only module that sends signals.
+// Asks and forces a tree, leaves first. This is the only module that sends SIGTERM or SIGKILL.
 import system { FsError }
 import unix { Process, ProcessControl }
 import ./snapshot { Entry, Id, Snapshot }
@@ -19,6 +19,20 @@ pub type Walk {
 pub fn Walk.new(grace: Duration) -> Walk { Walk { grace } }
 
 pub fn is_protected(pid: Int, own_pid: Int) -> Bool { pid == 1 or pid == own_pid }
+
+pub fn Walk.has_forced(self, id: Id) -> Bool { @signaled.get(id)?.is_forced == true }
+
+// Whether a living process of the tree has yet to be asked, or is due to be forced.
+pub fn Walk.has_work(self, tree: Tree, now: MonotonicTime) -> Bool {
+  tree.order.any(at => {
+    entry = tree.snapshot.entries[at]
+    record = @signaled.get(entry.id) else return entry.is_alive
+    entry.is_alive and not record.is_forced and now - record.asked_at >= @grace
+  })
+}
+
+// Stands in for a pass when there's no work, and so nothing that could be held up.
+pub fn Walk.skip_pass(edit self) { @obstacles.clear() }
 
 // Makes one pass up the tree. It asks each process that hasn't been asked to stop, and forces each
 // that has outlasted its grace period.

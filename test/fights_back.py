@@ -7,6 +7,7 @@ import contextlib
 import os
 import secrets
 import shlex
+import signal
 import subprocess
 import sys
 import time
@@ -26,6 +27,11 @@ while os.wait(): hire()
 def python(lines):
     """Returns a script that turns into this program, and keeps its name."""
     return f"exec {sys.executable} -c {shlex.quote(lines)} $0"
+
+
+def state(pid):
+    with contextlib.suppress(OSError), open(f"/proc/{pid}/stat") as stat:
+        return stat.read().rpartition(")")[2].split()[0]
 
 
 def wait_until(is_done):
@@ -49,6 +55,9 @@ class Job:
     def processes(self):
         return marked(self.name)
 
+    def suspended(self):
+        return {pid for pid in self.processes() if state(pid) == "T"}
+
 
 @contextlib.contextmanager
 def running(script, sleepers):
@@ -65,7 +74,7 @@ def running(script, sleepers):
 @contextlib.contextmanager
 def watching(job, grace=1):
     """Starts a reaper, and opens the job's tree."""
-    reaper = Reaper(grace)
+    reaper = Reaper(grace, columns=80)
     try:
         reaper.press("", then="Pick the top process")
         reaper.press(job.name + "\r", then=f"Process {job.top.pid} ")
@@ -91,12 +100,43 @@ def test_supervisor():
             assert tally == "201 asked to stop, 0 forced", tally
 
 
+def test_supervisor_that_carries_on():
+    lines = "import signal; signal.signal(signal.SIGTERM, lambda *_: None)" + SUPERVISOR
+    with running(python(lines), sleepers=200) as job, watching(job) as reaper:
+        _, seconds = reap(job, reaper)
+        assert 1 <= seconds < 6 and job.top.wait() == -signal.SIGKILL, seconds
+
+
 def test_script_stops_before_its_next_line():
     for _ in range(20):
         script = "seq 50 | xargs -P 50 -I@ sleep 60\necho x > deleted"
         with running(script, sleepers=50) as job, watching(job) as reaper:
             reap(job, reaper)
         assert not os.path.exists("deleted")
+
+
+def test_suspended_by_hand():
+    with running("trap 'echo > saved; exit' TERM\nsleep 60 & wait", sleepers=1) as job:
+        os.killpg(job.top.pid, signal.SIGSTOP)
+        with watching(job) as reaper:
+            time.sleep(1)
+            assert len(job.suspended()) == 2
+            tally, _ = reap(job, reaper)
+            assert tally == "2 asked to stop, 0 forced" and os.path.exists("saved"), tally
+
+
+def test_lone_process():
+    with running("exec -a 'sleep '$0 sleep 60", sleepers=1) as job, watching(job) as reaper:
+        os.write(reaper.keyboard, b"x")
+        change = os.waitid(os.P_PID, job.top.pid, os.WEXITED | os.WSTOPPED | os.WNOWAIT)
+        assert (change.si_code, change.si_status) == (os.CLD_KILLED, signal.SIGTERM), change
+
+
+def test_long_grace_period():
+    with running("trap '' TERM\nsleep 60 & wait", sleepers=1) as job:
+        with watching(job, grace=120) as reaper:
+            reaper.press("x", then=r"asked, 11\ds left")
+            assert len(job.processes()) == 2 and not job.suspended()
 
 
 # To run only some, name them.

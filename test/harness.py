@@ -31,9 +31,9 @@ def words(output):
 class Screen:
     """A terminal. Whoever starts a program on `terminal` closes that afterward."""
 
-    def __init__(self):
+    def __init__(self, columns=100):
         self.keyboard, self.terminal = pty.openpty()
-        fcntl.ioctl(self.terminal, termios.TIOCSWINSZ, struct.pack("4H", 24, 100, 0, 0))
+        fcntl.ioctl(self.terminal, termios.TIOCSWINSZ, struct.pack("4H", 24, columns, 0, 0))
 
     def press(self, keys, then):
         """Types the keys, waits for the screen to match the pattern `then`, and returns that."""
@@ -52,8 +52,8 @@ class Screen:
 
 
 class Reaper(Screen):
-    def __init__(self, grace):
-        super().__init__()
+    def __init__(self, grace, **options):
+        super().__init__(**options)
         command = [os.environ["PROGRAM"], "--grace", f"{grace}s"]
         self.process = subprocess.Popen(command, stdin=self.terminal, stdout=self.terminal)
         os.close(self.terminal)
