@@ -13,6 +13,8 @@ pub type Temper =
   | supervising  // It exits when it's asked to, and replaces each child until then.
   | prolific     // It exits when it's asked to, and forks into a new session after each scan.
   | escaping     // When it's asked to stop, it forks a stubborn child and exits.
+  | relaying     // When it's asked to stop, it forks a copy of itself and exits.
+  | restless     // It ignores being asked, but does the same whenever it has lived for 300 ms.
   | foreign      // It's another user's, so signals are denied.
 
 // Where a process puts itself.
@@ -34,6 +36,7 @@ pub shared type FakeKernel {
   pub forewarned: List<Id> = [],  // Those that saw a child exit before they were asked to stop.
   scanned: Frozen<List<Entry>> = Frozen.of(List<Entry>()),
   unread: Map<Int, News> = Map(),
+  started_at: Map<Id, MonotonicTime> = Map(),
   fork_count: Size = 0,
   forked_by: Map<Id, Id> = Map(),  // Unlike the table, this isn't changed by re-parenting.
 }
@@ -42,6 +45,7 @@ pub fn FakeKernel.new() -> FakeKernel { FakeKernel { rows: [row(1, 0, "init")] }
 
 pub fn FakeKernel.start(edit self, take entry: Entry, temper: Temper = :polite) {
   @tempers[entry.id.pid] = temper
+  @started_at[entry.id] = Clock.monotonic()
   if @find(entry.parent) is some(parent) { @forked_by[entry.id] = parent.id }
   @rows.push(entry)
 }
@@ -117,6 +121,15 @@ fn FakeKernel.notice_exit(edit self, parent: Entry, child: Entry) {
   }
 }
 
+fn FakeKernel.run_before_scan(edit self, entry: Entry) {
+  if entry.activity is :active
+      and @tempers.get(entry.id.pid) == :restless
+      and @started_at.get(entry.id) is some(time)
+      and Clock.monotonic() - time >= 300ms {
+    @hand_over(entry, :restless)
+  }
+}
+
 // This is the worst moment to fork, since the reaper is about to act on a table that lacks the
 // child.
 fn FakeKernel.run_after_scan(edit self, entry: Entry) {
@@ -139,6 +152,7 @@ fn log_of(signals: [Sent]) -> Text {
 
 pub FakeKernel is ProcessTable {
   fn scan(edit self, _root: Path) -> ProcessTable.scan {
+    for entry in copy @rows { @run_before_scan(entry) }
     time = @scan_time + replace(edit @stall, 0s)
     if time > 0s { Sim.delay(time.ms()) }
     listed = copy @rows
@@ -201,10 +215,13 @@ fn FakeKernel.resume(edit self, pid: Int) {
 fn FakeKernel.take_request(edit self, entry: Entry) {
   match @tempers.get(entry.id.pid) else :polite {
     :polite | :supervising | :prolific => @exit(entry.id.pid)
-    :escaping => {
-      @fork(entry, :stubborn)
-      @exit(entry.id.pid)
-    }
-    :stubborn | :respawning | :foreign => {}
+    :escaping => @hand_over(entry, :stubborn)
+    :relaying => @hand_over(entry, :relaying)
+    :stubborn | :respawning | :restless | :foreign => {}
   }
+}
+
+fn FakeKernel.hand_over(edit self, entry: Entry, heir: Temper) {
+  @fork(entry, heir)
+  @exit(entry.id.pid)
 }

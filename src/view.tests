@@ -247,6 +247,19 @@ test "a supervisor's workers are all stopped, though it gives each replacement i
   expect ProcessTable.pids() == [1, 10, 11, 12, 13, 20, 4242]
 }
 
+fn start_relay(temper: Temper = :relaying) {
+  ProcessTable.start(in_group(50, row(50, 1, "bash relay.sh"), session: 50), temper)
+  ProcessTable.start(in_group(50, row(60, 50, "sleep 300"), session: 50))
+}
+
+test "a job that keeps handing over is stopped" {
+  start_relay(each(Temper.relaying, :restless))
+  var screen = Screen.new(grace: each(1s, 0s))
+  _ = screen.press("relay\rx")
+  expect screen.wait(6s).contains("The whole tree has exited")
+  expect ProcessTable.pids() == [1, 10, 11, 12, 13, 20, 4242]
+}
+
 // Starts a script and its child, in the script's process group.
 fn start_nightly(parent: Int, session: Int) {
   ProcessTable.start(in_group(50, row(50, parent, "bash nightly.sh", start_time: 7), session))

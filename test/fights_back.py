@@ -23,6 +23,19 @@ for _ in range(200): hire()
 while os.wait(): hire()
 """
 
+RELAY = "trap 'bash $SCRIPT & exit' TERM\nsleep 120 & wait\nsleep 120 & wait"
+
+# It ignores SIGTERM, and each link forks the next and exits.
+CHAIN = """
+import os, signal, time
+signal.signal(signal.SIGTERM, signal.SIG_IGN)
+os.posix_spawnp("sleep", ["sleep", "120"], os.environ, setsigdef=[signal.SIGTERM])
+os.wait()
+for _ in range(400):
+    if os.fork(): os._exit(0)
+    time.sleep(0.3)
+"""
+
 
 def python(lines):
     """Returns a script that turns into this program, and keeps its name."""
@@ -113,6 +126,13 @@ def test_script_stops_before_its_next_line():
         with running(script, sleepers=50) as job, watching(job) as reaper:
             reap(job, reaper)
         assert not os.path.exists("deleted")
+
+
+def test_handing_over():
+    for script, grace in [(RELAY, 1), (RELAY, 0), (python(CHAIN), 1), (python(CHAIN), 0)]:
+        with running(script, sleepers=1) as job, watching(job, grace) as reaper:
+            _, seconds = reap(job, reaper)
+            assert grace <= seconds < 6, seconds
 
 
 def test_suspended_by_hand():
