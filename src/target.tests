@@ -1,4 +1,5 @@
 // Whole walks, on a simulated kernel whose processes change as they're reaped.
+import sim
 import tasks
 import unix { FakeProcess }
 import ./kernel { FakeKernel, Place, Temper }
@@ -221,11 +222,7 @@ test "a changing job is reaped by the rules" (shape: Shape, tempers: List<Temper
       or ProcessControl.signal_exact(pid, start_time, :term) returned :done
   }
 
-  for forced in ProcessTable.sent.filter(sent => sent.what is :kill) {
-    asked = ProcessTable.sent.first_where(sent => sent.id == forced.id and sent.what is :term)
-      else panic("it's listed")
-    expect forced.at - asked.at >= grace
-  }
+  check_grace(grace)
 
   // Unless another user's process is in the way, nothing of the job is left.
   if not job_rows().any(entry => ProcessTable.tempers.get(entry.id.pid) == :foreign) {
@@ -251,6 +248,35 @@ test "no process is forewarned by a child's exit, and nothing escapes" (members:
   start_job(members)
   expect not reap([]).is_reaping
   expect ProcessTable.forewarned == [] and ProcessTable.pids() == [1]
+}
+
+// Checks that each SIGKILL came a whole grace period after that process's SIGTERM.
+fn check_grace(period: Duration) {
+  for forced in ProcessTable.sent.filter(sent => sent.what is :kill) {
+    asked = ProcessTable.sent.first_where(sent => sent.id == forced.id and sent.what is :term)
+    expect asked is some(request) and forced.at - request.at >= period
+  }
+}
+
+type Milliseconds = Int where 0 <= it <= 2000
+
+test "any job is gone soon after two grace periods, and none is cut short" (
+  members: Members,
+  grace_ms: Milliseconds,
+) {
+  sim.set_max_delay(0ms)  // This test depends on exact times.
+  start_job(members)
+  period = Duration.from_ms(grace_ms)
+  var picked = Target.new(take_scan(), top, period)
+  picked.start()
+  deadline = Clock.monotonic() + 2 * period + 500ms
+  while Clock.monotonic() <= deadline {
+    picked.update()
+    _ = tasks.sleep(100ms)
+  }
+
+  expect ProcessTable.pids() == [1] and not picked.is_reaping
+  check_grace(period)
 }
 
 // What any process on the machine may do, before or after one of them is picked.
