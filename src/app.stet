@@ -93,9 +93,15 @@ pub fn App.stop_reaping(edit self) {
   if edit @target is some(picked) { picked.stop() }
 }
 
+// The job has to be woken before it's forgotten, or the program ends.
+pub fn App.wake_target(edit self) {
+  if edit @target is some(picked) { picked.wake_all() }
+}
+
 pub fn App.close_target(edit self) {
   claim @target is none
 
+  @wake_target()
   @target = none
   @refresh_list()
 }

@@ -49,9 +49,14 @@ const time_to_stop = 5s
 // Takes over the terminal, runs the view until it ends, and then puts the terminal back.
 fn run_on_screen(edit app: App) -> ui.Ending {
   (ending, received) = terminal.full_screen(time_to_stop, screen => with ScreenIo = screen.io() {
-    ui.run(edit app, (edit draft, edit provider) => with ui.View = edit provider {
+    how = ui.run(edit app, (edit draft, edit provider) => with ui.View = edit provider {
       view.show(edit draft)
     })
+
+    // This comes before the terminal is put back, which can fail, and while signals are still
+    // caught.
+    app.wake_target()
+    how
   })
 
   // If a signal stopped the program, it exits by that signal once main has returned.

@@ -4,7 +4,7 @@ import system { FakeDisk, FakeEnv, FakeLog, FakeStdin, FakeStdout }
 import unix { FakeProcess, FakeStderr, FakeTerminal, ProcessControl, Stderr }
 import extra/tui
 import ./kernel { FakeKernel }
-import ./samples { row }
+import ./samples { in_group, row }
 
 // Returns a /proc that has a shell, the reaper under it, and a job with one child. They're all
 // stuck on a disk, since no signal changes these files.
@@ -148,5 +148,29 @@ test "however long scans take, x starts a walk, and at most one pass follows its
       .map(sent => sent.at)
     expect passes.any(at => at <= stopped_at)
     expect passes.count(at => at > stopped_at) <= 1
+  }
+}
+
+type Exit = escape | ctrl_c | terminated | hung_up
+
+test "whenever and however the walk is left, nothing stays suspended" (timing: Timing, exit: Exit) {
+  run_as_written()
+  with ProcessTable, ProcessControl = FakeKernel.new() {
+    // The children that replace its first are late, and any pass may be cut off between its scans.
+    ProcessTable.start(in_group(10, row(10, 1, "make"), session: 10), :respawning)
+    ProcessTable.start(in_group(10, row(11, 10, "cc"), session: 10), :relaying)
+    ProcessTable.scan_time = Duration.from_ms(timing.scan / 10)
+    Stdin.after(0s, "make\rx")
+    stop = 1s + Duration.from_ms(timing.stop)
+    match exit {
+      :escape => Stdin.after(stop, "\x1b")
+      :ctrl_c => Stdin.after(stop, "\x03")
+      :terminated => Signals.after(stop, :term)
+      :hung_up => Signals.after(stop, :hup)
+    }
+
+    if exit is :escape { Stdin.after(stop + 2s, "\x03") }
+    _ = run(grace: 1500ms)
+    expect ProcessTable.suspended() == []
   }
 }

@@ -68,15 +68,25 @@ pub fn Suspension.note_signals(edit self, tree: Tree, walk: Walk) {
   }
 }
 
-// Wakes the processes that are owed it, leaves first. One whose signal is refused stays owed.
-pub fn Suspension.wake(edit self, tree: Tree) {
-  in_tree = tree.order.map(at => tree.snapshot.entries[at].id)
-
+// Wakes the processes that are owed it, leaves first, apart from those that are `kept` suspended.
+pub fn Suspension.wake(edit self, tree: Tree, kept: Set<Id>) {
   // A process that has left the table may only be hidden, so it's tried as well.
-  lost = @owed.difference(Set.of(in_tree)).keys()
-  for id in lost + in_tree {
-    if @owed.has(id) and send(id, :cont) is not :refused { _ = @owed.swap_remove(id) }
+  members = Set.of(tree.order.map(at => tree.snapshot.entries[at].id))
+  for id in @owed.difference(members) { @wake_one(id) }
+
+  for at in tree.order {
+    entry = tree.snapshot.entries[at]
+    if not entry.is_alive {
+      _ = @owed.swap_remove(entry.id)
+    } else if @owed.has(entry.id) and not kept.has(entry.id) {
+      @wake_one(entry.id)
+    }
   }
+}
+
+// If the signal is refused, it's still owed.
+fn Suspension.wake_one(edit self, id: Id) {
+  if send(id, :cont) is not :refused { _ = @owed.swap_remove(id) }
 }
 
 type Delivery = done | gone | refused

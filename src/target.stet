@@ -1,9 +1,10 @@
 // The job that the user has picked, as it's watched and reaped.
 import tasks
 import unix { Process, ProcessControl }
+import ./arrivals { Arrivals }
 import ./job { Job }
 import ./process_table { take_scan }
-import ./snapshot { Entry, Scan }
+import ./snapshot { Entry, Id, Scan }
 import ./suspension { Suspension }
 import ./tree { Tree }
 import ./walk { Walk, is_protected }
@@ -19,6 +20,7 @@ pub type Target {
   pub readonly walk: Walk,
   pub readonly suspension: Suspension = Suspension.new(),
   pub readonly is_reaping: Bool = false,
+  arrivals: Arrivals = Arrivals.new(),
 }
   // The job is the picked process's, and only an update changes it or the walk.
   claim @job.origin.top == @top.id
@@ -41,7 +43,7 @@ pub fn Target.update(edit self) {
   var scan_count = 0
   loop {
     scan = take_scan() catch e {
-      @wake()
+      @wake_all()
       fail e
     }
 
@@ -79,23 +81,47 @@ fn Target.act_on(edit self, scan: Scan, may_rescan: Bool) -> Progress {
 
   @job.follow(scan)
   if not @is_reapable() { @is_reaping = false }
-  if @is_reaping {
-    if @walk.has_work(@job.tree, Clock.monotonic()) {
-      // A lone process is spared, so that an editor keeps its terminal.
-      was_running = @job.living_count() > 1 and @suspension.suspend(@job.tree, @walk)
-      if was_running and may_rescan { return :needs_rescan }
-      @walk.advance(@job.tree)
-      @suspension.note_signals(@job.tree, @walk)
-    } else {
-      @walk.skip_pass()
-    }
+  if not @is_reaping {
+    @wake_all()
+    return :finished
   }
 
-  @wake()
+  @arrivals.note_found(@job.tree, scan.ended_at, @walk.grace)
+  is_asking = @walk.has_any_to_ask(@job.tree)
+  if is_asking or @walk.has_any_to_force(@job.tree, Clock.monotonic()) {
+    was_running = @needs_suspending() and @suspension.suspend(@job.tree, @walk)
+    if was_running and may_rescan { return :needs_rescan }
+    @walk.advance(@job.tree)
+    @suspension.note_signals(@job.tree, @walk)
+    if is_asking { @arrivals.note_round(Clock.monotonic()) }
+  } else {
+    @walk.skip_pass()
+  }
+
+  @suspension.wake(@job.tree, kept: @to_keep_suspended())
   :finished
 }
 
-pub fn Target.wake(edit self) { @suspension.wake(@job.tree) }
+// A lone process is spared unless it's late, so that an editor keeps its terminal.
+fn Target.needs_suspending(self) -> Bool {
+  @job.living_count() > 1 or @job.tree.order.any(at => {
+    entry = @job.tree.snapshot.entries[at]
+    entry.is_alive and @arrivals.is_late(entry.id)
+  })
+}
+
+// Returns the late processes that will be forced in time, since nothing holds them up.
+fn Target.to_keep_suspended(self) -> Set<Id> {
+  members = @job.tree.order.map(at => @job.tree.snapshot.entries[at].id)
+  Set.of(
+    members.filter(
+      id => @arrivals.is_late(id) and @walk.signaled.has(id) and not @walk.obstacles.has(id)
+    )
+  )
+}
+
+// Wakes all that the reaper has suspended, late or not.
+pub fn Target.wake_all(edit self) { @suspension.wake(@job.tree, kept: Set()) }
 
 spec fn may_be_reaped(tree: Tree) -> Bool {
   (any at in tree.order { tree.snapshot.entries[at].is_alive })
@@ -118,8 +144,11 @@ pub fn Target.can_start(self) -> Bool { not @is_reaping and @is_reapable() }
 
 // The signals go out at the next update.
 pub fn Target.start(edit self) {
-  if @can_start() { @is_reaping = true }
+  if @can_start() { (@is_reaping, @arrivals) = (true, Arrivals.new()) }
 }
 
 // Grace periods keep running, so a process may be forced as soon as the walk is started again.
-pub fn Target.stop(edit self) { @is_reaping = false }
+pub fn Target.stop(edit self) {
+  @is_reaping = false
+  @wake_all()
+}

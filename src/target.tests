@@ -89,7 +89,7 @@ test "a parent that replaces its children is still reached, and its last child i
   ProcessTable.start(top, :respawning)
   ProcessTable.start(in_group(200, row(201, 200)))
   expect not reap([]).is_reaping and ProcessTable.pids() == [1]
-  expect ProcessTable.log().ends_with("term 5003, kill 200")
+  expect ProcessTable.log().ends_with("term 5003, kill 200, kill 5003")
 }
 
 // Starts a walk of a job that has `top` and these rows, and leaves the first pass to the caller.
@@ -195,6 +195,49 @@ test "a SIGCONT that's refused doesn't hold up the parent's, and is tried again"
   if each(true, false) { picked.stop() }
   picked.update()
   expect ProcessTable.suspended() == []
+}
+
+test "a process is late if it's first found over a grace period after the first round" {
+  sim.set_max_delay(0ms)  // This test depends on exact times.
+  var picked = started([row(201, 200)], :stubborn)
+  picked.update()
+  _ = tasks.sleep(grace)
+  ProcessTable.start(row(202, 201), :stubborn)
+  picked.update()
+  ProcessTable.start(row(203, 202))
+  picked.update()
+  expect ProcessTable.pids() == [1, 202, 203] and ProcessTable.suspended() == [203]
+
+  // It has its own grace period, and is never woken.
+  for _ in 0..2 {
+    _ = tasks.sleep(grace / 2)
+    picked.update()
+  }
+
+  check_grace(grace)
+  expect ProcessTable.sent.filter(sent => sent.id.pid == 203).map(sent => sent.what)
+    == [:stop, :term, :kill]
+}
+
+test "a late process is woken if it comes to be held up" {
+  var picked = started([], :relaying)
+  picked.update()
+  _ = tasks.sleep(2 * grace)
+  picked.update()
+  expect ProcessTable.suspended() == [5001]
+  ProcessTable.start(row(300, 5001, start_time: 9), :foreign)
+  picked.update()
+  expect ProcessTable.full_log() == "term 200, stop 5001, term 5001, cont 5001"
+}
+
+test "a process that was found in time isn't late, however long it's held up" {
+  var picked = started([row(201, 200), row(202, 200)])
+  ProcessTable.tempers[201] = :foreign
+  picked.update()
+  _ = tasks.sleep(2 * grace)
+  ProcessTable.exit(201)
+  picked.update()
+  expect ProcessTable.full_log() == "stop 202, term 202, cont 202, term 200"
 }
 
 type Shape = List<u8> where it.size <= 12

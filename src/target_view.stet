@@ -72,7 +72,7 @@ fn show_rows(picked: Target, strays: [Entry], selected: Size, now: MonotonicTime
     selected,
     (index, column) => {
       row = if lines.get(index) is some(line) {
-        tree_row(picked.walk, snapshot.entries[line.at], line.guide, now)
+        tree_row(picked, snapshot.entries[line.at], line.guide, now)
       } else if gone.get(index - lines.size) is some(id) {
         ended_row(picked.walk, id)
       } else {
@@ -106,20 +106,21 @@ fn summary(picked: Target) -> Status {
   }
 }
 
-fn tree_row(progress: Walk, entry: Entry, guide: Str, now: MonotonicTime) -> Row {
+fn tree_row(picked: Target, entry: Entry, guide: Str, now: MonotonicTime) -> Row {
   // A zombie has lost its command line, but the record still has it.
-  if not entry.is_alive and progress.signaled.has(entry.id) {
-    return ended_row(progress, entry.id, guide)
+  if not entry.is_alive and picked.walk.signaled.has(entry.id) {
+    return ended_row(picked.walk, entry.id, guide)
   }
 
   Row {
     pid: entry.id.pid,
-    status: status_of(progress, entry, now),
+    status: status_of(picked, entry, now),
     command: guide + visible_part(entry.command),
   }
 }
 
-fn status_of(progress: Walk, entry: Entry, now: MonotonicTime) -> Status {
+fn status_of(picked: Target, entry: Entry, now: MonotonicTime) -> Status {
+  progress = picked.walk
   if not entry.is_alive { return Status { text: "zombie" } }
   if progress.obstacles.get(entry.id) is some(obstacle) {
     return match obstacle {
@@ -132,6 +133,10 @@ fn status_of(progress: Walk, entry: Entry, now: MonotonicTime) -> Status {
 
   record = progress.signaled.get(entry.id) else return Status { text: "running" }
   if record.is_forced { return Status { text: "forced", color: :red } }
+  if picked.suspension.owed.has(entry.id) and entry.activity is not :active {
+    return Status { text: "suspended", color: :yellow }
+  }
+
   Status { text: countdown(progress.grace - (now - record.asked_at)), color: :yellow }
 }
 

@@ -32,14 +32,14 @@ pub fn show(edit app: App) {
   // Only x starts a walk, and only on a tree that was already being shown.
   spec was_reaping = (old app).is_reaping()
   claim was_reaping or not app.is_reaping() or was_pressed(:char('x'))
-  claim before ProcessControl.signal_exact(_, _, _) {
-    (old app).target is not none and (was_reaping or was_pressed(:char('x')))
+  claim before ProcessControl.signal_exact(_, _, what) {
+    (old app).target is not none and (was_reaping or was_pressed(:char('x')) or what is :cont)
   }
 
-  // A walk always listens for Esc. That stops it, and no signal follows.
+  // A walk always listens for Esc. That stops it, and no signal follows but SIGCONT.
   claim if was_reaping { ui.is_pressed(:escape, :plain) called }
   claim not (was_pressed(:escape) and app.is_reaping())
-  claim before ProcessControl.signal_exact(_, _, _) { not was_pressed(:escape) }
+  claim before ProcessControl.signal_exact(_, _, what) { not was_pressed(:escape) or what is :cont }
 
   // A walk asks for its timer, whose beats take turns to make a pass and to start a pause.
   spec needed_pause = (old app).needs_pause

@@ -260,6 +260,47 @@ test "a job that keeps handing over is stopped" {
   expect ProcessTable.pids() == [1, 10, 11, 12, 13, 20, 4242]
 }
 
+// Reaps a relay until it has handed over to a late copy.
+fn Screen.with_late_relay() -> Screen {
+  start_relay()
+  var screen = Screen.new(grace: 2s)
+  _ = screen.press("relay\rx")
+  expect not screen.wait(1900ms).contains("suspended")
+  expect screen.wait(600ms).contains("suspended       bash relay.sh")
+  expect ProcessTable.suspended().size == 1
+  screen
+}
+
+test "Esc wakes a late process, which is no longer late at the next x" {
+  var screen = Screen.with_late_relay()
+  (late, sent) = (ProcessTable.suspended()[0], ProcessTable.sent.size)
+  _ = screen.press(escape + each("", "q"))
+  expect ProcessTable.full_log(sent) == "cont {late}"
+
+  // It acted on its SIGTERM, so a new copy runs on.
+  expect screen.wait(10s).contains("{late + 1} running") and ProcessTable.sent.size == sent + 1
+  _ = screen.press("x")
+  expect not screen.wait(1900ms).contains("suspended") and ProcessTable.suspended() == []
+  expect screen.wait(3s).contains("The whole tree has exited")
+}
+
+test "a failed scan wakes a late process, and the walk goes on when scans work again" {
+  var screen = Screen.with_late_relay()
+  (late, sent) = (ProcessTable.suspended()[0], ProcessTable.sent.size)
+  for _ in 0..5 { ProcessTable.scan.answer_next(:failed("no /proc")) }
+  expect screen.wait(400ms).contains("Can't read") and ProcessTable.full_log(sent) == "cont {late}"
+  expect screen.wait(4s).contains("The whole tree has exited")
+}
+
+test "a late process is woken if the reaper turns out to be in the tree" {
+  var screen = Screen.with_late_relay()
+  late = ProcessTable.suspended()[0]
+  ProcessTable.exit(4242)
+  ProcessTable.start(row(4242, late, "reaper", start_time: 1000))
+  _ = screen.wait(300ms)
+  expect ProcessTable.full_log().ends_with("cont {late}") and ProcessTable.suspended() == []
+}
+
 // Starts a script and its child, in the script's process group.
 fn start_nightly(parent: Int, session: Int) {
   ProcessTable.start(in_group(50, row(50, parent, "bash nightly.sh", start_time: 7), session))
@@ -508,9 +549,11 @@ test "whatever is typed, only the highlighted job is signaled, from x until Esc"
     earlier = ProcessControl.signal_exact.calls.size
     screen.act(step, edit wish, turn)
     for call in ProcessControl.signal_exact.calls[earlier..] {
-      expect wish.is_to_reap
+      expect (wish.is_to_reap or (step is :escapes and call.args.what is :cont))
         and wish.top is some(top)
         and ProcessTable.stems_from(id(call.args.pid, call.args.start_time), top)
     }
+
+    expect wish.is_to_reap or ProcessTable.suspended() == []
   }
 }

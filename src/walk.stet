@@ -22,12 +22,21 @@ pub fn is_protected(pid: Int, own_pid: Int) -> Bool { pid == 1 or pid == own_pid
 
 pub fn Walk.has_forced(self, id: Id) -> Bool { @signaled.get(id)?.is_forced == true }
 
-// Whether a living process of the tree has yet to be asked, or is due to be forced.
-pub fn Walk.has_work(self, tree: Tree, now: MonotonicTime) -> Bool {
+// Whether a living process of the tree has yet to be asked.
+pub fn Walk.has_any_to_ask(self, tree: Tree) -> Bool {
   tree.order.any(at => {
     entry = tree.snapshot.entries[at]
-    record = @signaled.get(entry.id) else return entry.is_alive
-    entry.is_alive and not record.is_forced and now - record.asked_at >= @grace
+    entry.is_alive and not @signaled.has(entry.id)
+  })
+}
+
+pub fn Walk.has_any_to_force(self, tree: Tree, now: MonotonicTime) -> Bool {
+  tree.order.any(at => {
+    entry = tree.snapshot.entries[at]
+    entry.is_alive
+      and @signaled.get(entry.id) is some(record)
+      and not record.is_forced
+      and now - record.asked_at >= @grace
   })
 }
 

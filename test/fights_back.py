@@ -135,6 +135,37 @@ def test_handing_over():
             assert grace <= seconds < 6, seconds
 
 
+@contextlib.contextmanager
+def late_relay():
+    with running(RELAY, sleepers=1) as job, watching(job, grace=2) as reaper:
+        started = time.monotonic()
+        reaper.press("x", then=r"\d+ suspended")
+        assert time.monotonic() - started >= 2 and job.suspended()
+        yield job, reaper
+
+
+def test_escape_wakes():
+    with late_relay() as (job, reaper):
+        late = job.suspended()
+        reaper.press("\x1b", then="x reap")
+        assert not job.suspended()
+
+        # The script acts on its SIGTERM, so a new copy runs on.
+        wait_until(lambda: not late & job.processes().keys())
+        assert job.processes() and not job.suspended()
+
+
+def test_quitting_wakes():
+    for quit, code in [
+        (lambda reaper: os.write(reaper.keyboard, b"\x03"), 130),
+        (lambda reaper: reaper.process.terminate(), -signal.SIGTERM),
+        (lambda reaper: reaper.process.send_signal(signal.SIGHUP), -signal.SIGHUP),
+    ]:
+        with late_relay() as (job, reaper):
+            quit(reaper)
+            assert reaper.process.wait(30) == code and not job.suspended()
+
+
 def test_suspended_by_hand():
     with running("trap 'echo > saved; exit' TERM\nsleep 60 & wait", sleepers=1) as job:
         os.killpg(job.top.pid, signal.SIGSTOP)

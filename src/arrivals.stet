@@ -1,0 +1,23 @@
+// Which of a job's processes are late. Those aren't let run again, so handing over comes to an end.
+import ./snapshot { Id }
+import ./tree { Tree }
+
+// A walk gets a new one at each x.
+pub type Arrivals {
+  pub readonly first_round_at: MonotonicTime? = none,  // When the first round of asking ended.
+  on_time: Set<Id> = Set(),
+}
+
+pub fn Arrivals.new() -> Arrivals { Arrivals {} }
+
+pub fn Arrivals.note_round(edit self, now: MonotonicTime) {
+  if @first_round_at is none { @first_round_at = now }
+}
+
+pub fn Arrivals.note_found(edit self, tree: Tree, now: MonotonicTime, grace: Duration) {
+  if @first_round_at is some(time) and now - time > grace { return }
+  @on_time.extend(tree.order.map(at => tree.snapshot.entries[at].id))
+}
+
+// This is for a process that has been found.
+pub fn Arrivals.is_late(self, id: Id) -> Bool { not @on_time.has(id) }
