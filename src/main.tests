@@ -153,15 +153,13 @@ test "however long scans take, x starts a walk, and at most one pass follows its
 
 type Exit = escape | ctrl_c | terminated | hung_up
 
-test "whenever and however the walk is left, nothing stays suspended" (timing: Timing, exit: Exit) {
-  run_as_written()
+// Reaps a job that has late processes from about 1.6 s, and returns what's suspended in the end.
+fn leave_walk(exit: Exit, stop: Duration, scan_time: Duration) -> List<Int> {
   with ProcessTable, ProcessControl = FakeKernel.new() {
-    // The children that replace its first are late, and any pass may be cut off between its scans.
     ProcessTable.start(in_group(10, row(10, 1, "make"), session: 10), :respawning)
     ProcessTable.start(in_group(10, row(11, 10, "cc"), session: 10), :relaying)
-    ProcessTable.scan_time = Duration.from_ms(timing.scan / 10)
+    ProcessTable.scan_time = scan_time
     Stdin.after(0s, "make\rx")
-    stop = 1s + Duration.from_ms(timing.stop)
     match exit {
       :escape => Stdin.after(stop, "\x1b")
       :ctrl_c => Stdin.after(stop, "\x03")
@@ -171,6 +169,23 @@ test "whenever and however the walk is left, nothing stays suspended" (timing: T
 
     if exit is :escape { Stdin.after(stop + 2s, "\x03") }
     _ = run(grace: 1500ms)
-    expect ProcessTable.suspended() == []
+    ProcessTable.suspended()
   }
+}
+
+test "however the walk is left, late processes are woken" {
+  run_as_written()
+  expect leave_walk(each(Exit.all), stop: 2500ms, scan_time: 0s) == []
+}
+
+test "a signal that comes between two scans of a pass leaves nothing suspended" {
+  run_as_written()
+  stop = Duration.from_ms(50 * each(0..60))
+  expect leave_walk(:terminated, stop, scan_time: 100ms) == []
+}
+
+test "whenever the walk is left, nothing stays suspended" (timing: Timing, exit: Exit) {
+  run_as_written()
+  stop = 1s + Duration.from_ms(timing.stop)
+  expect leave_walk(exit, stop, scan_time: Duration.from_ms(timing.scan / 10)) == []
 }
