@@ -9,6 +9,7 @@ import terminal
 import unix { Process, ProcessControl }
 import extra/term_ui as ui
 import ./app { App }
+import ./deferred { Deferred, Deferring, Unwritten }
 import ./job
 import ./process_table { ProcFs, ProcessTable, take_snapshot }
 import ./suspension
@@ -46,17 +47,23 @@ Options is cli.Cli { grace as "-g --grace TIME" }
 // How long the program has to finish after a signal such as SIGTERM.
 const time_to_stop = 5s
 
-// Takes over the terminal, runs the view until it ends, and then puts the terminal back.
-fn run_on_screen(edit app: App) -> ui.Ending {
-  (ending, received) = terminal.full_screen(time_to_stop, screen => with ScreenIo = screen.io() {
-    how = ui.run(edit app, (edit draft, edit provider) => with ui.View = edit provider {
+// Runs the view until it ends, and wakes the job before anything that could fail or hang.
+fn run_view(edit app: App) -> ui.Ending {
+  ending = with ScreenIo = Deferring {} {
+    ui.run(edit app, (edit draft, edit provider) => with ui.View = edit provider {
       view.show(edit draft)
     })
+  }
 
-    // This comes before the terminal is put back, which can fail, and while signals are still
-    // caught.
-    app.wake_target()
-    how
+  app.wake_target()
+  deferred.flush()
+  ending
+}
+
+// Takes over the terminal, runs the view, and then puts the terminal back.
+fn run_on_screen(edit app: App) -> ui.Ending {
+  (ending, received) = terminal.full_screen(time_to_stop, screen => {
+    with ScreenIo = screen.io(), Deferred = Unwritten {} { run_view(edit app) }
   })
 
   // If a signal stopped the program, it exits by that signal once main has returned.

@@ -50,6 +50,19 @@ test "Esc quits, and the terminal is put back" {
   expect last_screen().contains("4 of 4 processes")
 }
 
+test "the mouse is turned off at a quit, and while the reaper is suspended by Ctrl-Z" {
+  run_as_written()
+  Stdin.after(1s, "\x1a")
+  Stdin.after(2s, "\x03")
+  _ = main()
+
+  // The last part comes after the screen is left for good.
+  parts =
+    Stdout.out.utf8_lossy().split_text("\x1b[?1049l").map(part => part.cut_text("\x1b[?1000h").1)
+  expect parts.size == 3
+  for part in parts[..2] { expect part is some(shown) and shown.contains("\x1b[?1000l") }
+}
+
 test "Ctrl-C isn't a success" {
   run_as_written()
   Stdin.after(1s, "\x03")

@@ -10,6 +10,7 @@ import shlex
 import signal
 import subprocess
 import sys
+import termios
 import time
 
 from harness import Reaper, kill_marked, marked
@@ -164,6 +165,21 @@ def test_quitting_wakes():
         with late_relay() as (job, reaper):
             quit(reaper)
             assert reaper.process.wait(30) == code and not job.suspended()
+
+
+def test_quitting_wakes_though_the_terminal_is_stuck():
+    with late_relay() as (job, reaper):
+        late = job.suspended()
+        terminal = os.open(f"/proc/{reaper.process.pid}/fd/1", os.O_WRONLY | os.O_NOCTTY)
+        termios.tcflow(terminal, termios.TCOOFF)
+        os.close(terminal)
+        os.write(reaper.keyboard, b"\x0c")  # It now has a whole screen to draw.
+        time.sleep(0.1)
+        reaper.process.terminate()
+
+        # Nothing is forced any more, so they only go by acting on their SIGTERM.
+        wait_until(lambda: not late & job.processes().keys())
+        assert job.processes() and not job.suspended()
 
 
 def test_suspended_by_hand():
