@@ -1,9 +1,8 @@
 // The state of the interface, and what the user can do to it.
 import ./picker { Picker }
-import ./process_table { ScanFailure, take_scan }
+import ./process_table { ScanFailure, is_latest, take_scan }
 import ./snapshot { Scan, Snapshot }
 import ./target { Target }
-import ./walk { Walk }
 
 pub type App {
   grace: Duration,
@@ -19,6 +18,11 @@ pub type App {
   claim every method except [open_selected, close_target] { @target?.top == (old @target)?.top }
 
 pub spec fn App.is_reaping(self) -> Bool { @target is some(picked) and picked.is_reaping }
+
+// Whether all that the reaper suspended has been woken, as far as the system allows.
+pub spec fn App.holds_nothing(self) -> Bool {
+  @target is none or (@target is some(picked) and picked.holds_nothing())
+}
 
 pub fn App.new(snapshot: Snapshot, grace: Duration) -> App {
   claim result.target is none and result.grace == grace
@@ -60,18 +64,14 @@ pub fn App.open_selected(edit self) {
 }
 
 pub fn App.update_target(edit self) {
-  // Each pass has a scan of its own, which was made for it.
-  claim before Walk.advance(_, tree) {
-    Walk.advance never called
-      and last take_scan returned scan
-      and identical(tree.snapshot, scan.snapshot)
-  }
-
-  // The target is updated, and nothing else changes it.
+  // The target is updated once, and nothing else changes it.
   claim old @target is none or Target.update called
+  claim Target.update.calls.size <= 1
   claim before Target.update(picked) { identical(some(picked), old @target) }
   claim every Target.update(picked) returned _ { identical(some(picked), @target) }
-  claim @needs_pause
+  claim every Target.update(picked) failed _ { identical(some(picked), @target) }
+  claim Target.update called or identical(@target, old @target)
+  claim @needs_pause and ((old self).is_reaping() or not @is_reaping())
 
   @needs_pause = true
   @warning = none
@@ -88,26 +88,25 @@ pub fn App.start_reaping(edit self) {
 }
 
 pub fn App.stop_reaping(edit self) {
-  claim not @is_reaping()
+  claim not @is_reaping() and @holds_nothing()
 
   if edit @target is some(picked) { picked.stop() }
 }
 
 // The job has to be woken before it's forgotten, or the program ends.
 pub fn App.wake_target(edit self) {
+  claim @holds_nothing()
+
   if edit @target is some(picked) { picked.wake_all() }
 }
 
 pub fn App.close_target(edit self) {
-  claim @target is none
+  claim @target is none and App.wake_target called
 
   @wake_target()
   @target = none
   @refresh_list()
 }
-
-// Whether it's the scan that was just made, with its times as they were read.
-spec fn is_latest(scan: Scan) -> Bool { last take_scan returned taken and identical(taken, scan) }
 
 // Returns none, and leaves a warning, if the table can't be read.
 fn App.rescan(edit self) -> Scan? {

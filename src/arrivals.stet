@@ -11,10 +11,19 @@ pub type Arrivals {
 pub fn Arrivals.new() -> Arrivals { Arrivals {} }
 
 pub fn Arrivals.note_round(edit self, now: MonotonicTime) {
+  claim @first_round_at == (old @first_round_at else now) and @on_time == old @on_time
+
   if @first_round_at is none { @first_round_at = now }
 }
 
 pub fn Arrivals.note_found(edit self, tree: Tree, now: MonotonicTime, grace: Duration) {
+  spec is_past_cutoff = (old @first_round_at) is some(round) and now - round > grace
+  claim every id: Id {
+    @is_late(id)
+      == ((old self).is_late(id)
+        and (is_past_cutoff or every at in tree.order { tree.snapshot.entries[at].id != id }))
+  }
+
   if @first_round_at is some(time) and now - time > grace { return }
   @on_time.extend(tree.order.map(at => tree.snapshot.entries[at].id))
 }

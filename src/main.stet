@@ -49,6 +49,8 @@ const time_to_stop = 5s
 
 // Runs the view until it ends, and wakes the job before anything that could fail or hang.
 fn run_view(edit app: App) -> ui.Ending {
+  claim app.holds_nothing()
+
   ending = with ScreenIo = Deferring {} {
     ui.run(edit app, (edit draft, edit provider) => with ui.View = edit provider {
       view.show(edit draft)

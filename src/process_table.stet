@@ -24,6 +24,11 @@ pub fn take_scan() -> Scan {
   Scan { snapshot, started_at, ended_at: Clock.monotonic() }
 }
 
+// Whether it's the scan that was just made, with its times as they were read.
+pub spec fn is_latest(scan: Scan) -> Bool {
+  last take_scan returned taken and identical(taken, scan)
+}
+
 pub fn take_snapshot() -> Snapshot {
   // It has just the rows that were read during this call.
   claim if succeeds {

@@ -2,7 +2,7 @@
 import unix { Process, ProcessControl, SignalKind }
 import ./snapshot { Entry, Id }
 import ./tree { Tree }
-import ./walk { Walk, is_protected }
+import ./walk { Walk, descends, is_named, is_protected, not_held }
 
 pub type Suspension {
   // The processes that are owed a SIGCONT: those that the reaper suspended, and those that were
@@ -21,9 +21,61 @@ type Outcome =
 // Makes one pass up the tree, and suspends all that it may. Returns true if any of that was still
 // running, since the snapshot may then lack a child.
 pub fn Suspension.suspend(edit self, tree: Tree, walk: Walk) -> Bool {
+  claim never uses programs except [ProcessControl.signal_exact]
+
+  // It keeps the rules for any signal.
+  claim before ProcessControl.signal_exact(pid, start_time, what) {
+    what is :stop
+      and any at in tree.order { is_named(tree.snapshot.entries[at].id, pid, start_time) }
+  }
+
+  claim before ProcessControl.signal_exact(pid, _, _) { is_unprotected(pid) }
+  claim before ProcessControl.signal_exact(pid, _, _) {
+    every above, ancestor in tree.snapshot.entries {
+      every below, entry in tree.snapshot.entries {
+        if ancestor.id.pid == pid and descends(tree.snapshot, below, above) {
+          is_signaled(entry, old self, walk)
+        }
+      }
+    }
+  }
+
+  // What it suspends is owed a SIGCONT, unless it was already suspended.
+  claim @owed.has_all(old @owed)
+  claim every at in tree.order { is_on_record(tree.snapshot.entries[at], self) }
+  claim every id in @owed { (old @owed).has(id) or is_unsuspended_member(id, tree) }
+
+  // Unless a signal is refused, it returns false only if the snapshot shows nothing running.
+  claim result
+    or send returned :refused
+    or every at in tree.order { is_still(tree.snapshot.entries[at], walk) }
+
   // The positions of the processes that have a living descendant that hasn't been signaled.
   var held = Set<Size>(), was_running = false
-  for at in tree.order {
+  for turn, at in tree.order {
+    invariant @owed.has_all(old @owed)
+    invariant every member in tree.order { is_on_record(tree.snapshot.entries[member], self) }
+    invariant every id in @owed { (old @owed).has(id) or is_unsuspended_member(id, tree) }
+    invariant every id in @owed { (old @owed).has(id) or was_stopped(id) }
+    invariant was_running
+      or send returned :refused
+      or (held.is_empty()
+        and every done in tree.order[..turn] { is_still(tree.snapshot.entries[done], walk) })
+
+    invariant every done in tree.order[..turn] {
+      if tree.snapshot.parent_of(done) is some(parent) and not held.has(parent) {
+        not held.has(done) and is_signaled(tree.snapshot.entries[done], old self, walk)
+      }
+    }
+
+    prove every below, entry in tree.snapshot.entries {
+      if not held.has(at) and descends(tree.snapshot, below, at) {
+        is_signaled(entry, old self, walk)
+      }
+    } by {
+      not_held(tree, turn, held, below)
+    }
+
     entry = tree.snapshot.entries[at]
     if not held.has(at) {
       outcome = @suspend_one(entry, walk)
@@ -58,6 +110,18 @@ fn Suspension.suspend_one(edit self, entry: Entry, walk: Walk) -> Outcome {
 // Catches up with a pass of the walk. A process can only act on SIGTERM once it's woken, whoever
 // suspended it, and doesn't need waking for SIGKILL.
 pub fn Suspension.note_signals(edit self, tree: Tree, walk: Walk) {
+  claim every id in old @owed { @owed.has(id) or walk.has_forced(id) }
+  claim every id in @owed {
+    (old @owed).has(id) or (walk.signaled.has(id) and is_member(id, tree))
+  }
+
+  claim every at in tree.order {
+    entry = tree.snapshot.entries[at]
+    if entry.activity is :suspended and walk.signaled.has(entry.id) {
+      @owed.has(entry.id) or walk.has_forced(entry.id)
+    }
+  }
+
   for at in tree.order {
     entry = tree.snapshot.entries[at]
     if walk.has_forced(entry.id) {
@@ -70,11 +134,40 @@ pub fn Suspension.note_signals(edit self, tree: Tree, walk: Walk) {
 
 // Wakes the processes that are owed it, leaves first, apart from those that are `kept` suspended.
 pub fn Suspension.wake(edit self, tree: Tree, kept: Set<Id>) {
+  claim never uses programs except [ProcessControl.signal_exact]
+  claim before ProcessControl.signal_exact(pid, start_time, what) {
+    what is :cont and any id in old @owed {
+      is_named(id, pid, start_time) and not (kept.has(id) and is_member(id, tree))
+    }
+  }
+
+  claim before ProcessControl.signal_exact(pid, _, _) { is_unprotected(pid) }
+
+  // Nothing holds it up, and no debt is dropped unless it's paid.
+  claim (old @owed).has_all(@owed)
+  claim every id in old @owed { @owed.has(id) or was_woken(id) or is_dead(id, tree) }
+  claim every id in @owed { kept.has(id) or could_not_wake(id) }
+
   // A process that has left the table may only be hidden, so it's tried as well.
   members = Set.of(tree.order.map(at => tree.snapshot.entries[at].id))
-  for id in @owed.difference(members) { @wake_one(id) }
+  lost = @owed.difference(members).keys()
+  for turn, id in lost {
+    invariant (old @owed).has_all(@owed)
+    invariant every each in old @owed { @owed.has(each) or was_woken(each) }
+    invariant every done in lost[..turn] { not @owed.has(done) or could_not_wake(done) }
 
-  for at in tree.order {
+    @wake_one(id)
+  }
+
+  for turn, at in tree.order {
+    invariant (old @owed).has_all(@owed)
+    invariant every id in old @owed { @owed.has(id) or was_woken(id) or is_dead(id, tree) }
+    invariant every id in @owed { members.has(id) or could_not_wake(id) }
+    invariant every done in tree.order[..turn] {
+      id = tree.snapshot.entries[done].id
+      not @owed.has(id) or kept.has(id) or could_not_wake(id)
+    }
+
     entry = tree.snapshot.entries[at]
     if not entry.is_alive {
       _ = @owed.swap_remove(entry.id)
@@ -98,4 +191,57 @@ fn send(id: Id, what: SignalKind) -> Delivery {
     :failed(:missing) => :gone
     :failed(_) => :refused
   }
+}
+
+spec fn is_unprotected(pid: Int) -> Bool {
+  pid != 1 and last Process.pid returned own_pid and pid != own_pid
+}
+
+pub spec fn is_member(id: Id, tree: Tree) -> Bool {
+  any at in tree.order { tree.snapshot.entries[at].id == id }
+}
+
+pub spec fn is_dead(id: Id, tree: Tree) -> Bool {
+  any entry in tree.snapshot.entries { entry.id == id and not entry.is_alive }
+}
+
+// Whether the process is dead, has been asked or suspended, or was found to be gone.
+spec fn is_signaled(entry: Entry, earlier: Suspension, walk: Walk) -> Bool {
+  not entry.is_alive
+    or walk.signaled.has(entry.id)
+    or earlier.owed.has(entry.id)
+    or ProcessControl.signal_exact(entry.id.pid, entry.id.start_time, :stop) returned :done
+      | :failed(:missing)
+}
+
+spec fn is_still(entry: Entry, walk: Walk) -> Bool {
+  not entry.is_alive or entry.activity is not :active or walk.has_forced(entry.id)
+}
+
+spec fn was_stopped(id: Id) -> Bool {
+  ProcessControl.signal_exact(id.pid, id.start_time, :stop) returned :done
+}
+
+spec fn is_on_record(entry: Entry, later: Suspension) -> Bool {
+  not was_stopped(entry.id) or entry.activity is :suspended or later.owed.has(entry.id)
+}
+
+spec fn is_unsuspended_member(id: Id, tree: Tree) -> Bool {
+  any at in tree.order {
+    tree.snapshot.entries[at].id == id and tree.snapshot.entries[at].activity is not :suspended
+  }
+}
+
+// Whether it was sent SIGCONT, or turned out to be gone when that was tried.
+pub spec fn was_woken(id: Id) -> Bool {
+  ProcessControl.signal_exact(id.pid, id.start_time, :cont) returned :done | :failed(:missing)
+}
+
+// Whether the system refused its SIGCONT, or it's process 1 or the reaper.
+pub spec fn could_not_wake(id: Id) -> Bool {
+  id.pid == 1
+    or Process.pid returned id.pid
+    or any ProcessControl.signal_exact(pid, start_time, what) returned :failed(_) {
+      is_named(id, pid, start_time) and what is :cont
+    }
 }

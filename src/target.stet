@@ -3,9 +3,9 @@ import tasks
 import unix { Process, ProcessControl }
 import ./arrivals { Arrivals }
 import ./job { Job }
-import ./process_table { take_scan }
+import ./process_table { is_latest, take_scan }
 import ./snapshot { Entry, Id, Scan }
-import ./suspension { Suspension }
+import ./suspension { Suspension, could_not_wake, is_dead, was_woken }
 import ./tree { Tree }
 import ./walk { Walk, is_protected }
 
@@ -39,9 +39,34 @@ pub fn Target.new(scan: Scan, take top: Entry, grace: Duration) -> Target {
 // Scans the table, and sends the signals that are due if the job is being reaped. That takes more
 // scans, to find what the job forks as it's suspended.
 pub fn Target.update(edit self) {
+  claim before ProcessControl.signal_exact(_, _, what) { old @is_reaping or what is :cont }
+  claim old @is_reaping or not @is_reaping
+
+  // It acts on each scan as it's made, and asks and forces at most once.
+  claim take_scan called
+  claim before Target.act_on(_, scan, _) { is_latest(scan) }
+  claim after take_scan returned _ { Target.act_on called }
+  claim before Walk.advance(_, tree) {
+    Walk.advance never called
+      and last take_scan returned scan
+      and identical(tree.snapshot, scan.snapshot)
+  }
+
+  // Nothing else changes the job or the walk.
+  claim before Target.act_on(current, _, _) { is_as_left(current, old self) }
+  claim is_as_left(self, old self)
+
+  // A failed scan ends the pass before anything is asked or forced, and all is woken.
+  claim fails == (take_scan failed _)
+  claim if fails { Walk.advance never called and @holds_nothing() } else { @holds_only_late() }
+
   started_at = Clock.monotonic()
   var scan_count = 0
   loop {
+    invariant old @is_reaping or not @is_reaping
+    invariant is_as_left(self, old self)
+    invariant Walk.advance never called and take_scan never failed
+
     scan = take_scan() catch e {
       @wake_all()
       fail e
@@ -59,25 +84,49 @@ pub fn Target.update(edit self) {
 type Progress = finished | needs_rescan
 
 fn Target.act_on(edit self, scan: Scan, may_rescan: Bool) -> Progress {
-  claim before ProcessControl.signal_exact(_, _, _) { old @is_reaping }
+  claim before ProcessControl.signal_exact(_, _, what) { old @is_reaping or what is :cont }
   claim before Walk.advance(_, tree) { identical(tree.snapshot, scan.snapshot) }
 
   // The job moves on by this scan alone, and the tree that's signaled is that job's.
   claim before Job.follow(job, newer) { identical(job, old @job) and identical(newer, scan) }
   claim any Job.follow(job, _) returned _ { identical(job, @job) }
-  claim before Walk.advance(_, tree) {
-    any Job.follow(job, _) returned _ { identical(tree, job.tree) }
+  claim before Walk.advance(walk, tree) { identical(walk, old @walk) and is_followed(tree) }
+  claim before Suspension.suspend(_, tree, walk) {
+    identical(walk, old @walk) and is_followed(tree)
   }
 
   // A walk goes on for as long as there's a living process to reap, and no protected one.
-  claim @is_reaping == (old @is_reaping and may_be_reaped(@job.tree))
-  claim if @is_reaping {
-    any Walk.advance(walk, _) returned _ { identical(walk, @walk) }
-  } else {
-    Walk.advance never called and identical(@walk, old @walk)
+  claim if @is_reaping { old @is_reaping and may_be_reaped(@job.tree) }
+  claim if old @is_reaping and not @is_reaping { may_not_be_reaped(@job.tree) }
+  claim if not @is_reaping { Walk.advance never called and identical(@walk, old @walk) }
+  claim every Walk.advance(walk, _) returned _ { identical(walk, @walk) }
+  claim Walk.advance called or identical(@walk.signaled, old @walk.signaled)
+
+  // The job is suspended only if there's something to ask or force, and then that's done, unless it
+  // has to be scanned again first.
+  claim before Suspension.suspend(_, tree, walk) { has_work(walk, tree) }
+  claim if @is_reaping and result is :finished { Walk.advance called or is_idle(@walk, @job.tree) }
+  claim if result is :needs_rescan { may_rescan and Walk.advance never called }
+
+  // It's suspended before anything is asked or forced, and isn't woken until afterward.
+  claim before Walk.advance(_, _) {
+    (any Job.follow(job, _) returned _ { job.living_count() <= 1 })
+      or Suspension.suspend returned false
+      or (Suspension.suspend returned true and not may_rescan)
   }
 
-  claim before Walk.advance(walk, _) { identical(walk, old @walk) }
+  claim before Walk.advance(_, _) { Suspension.wake never called }
+  claim if result is :needs_rescan { Suspension.wake never called }
+
+  // Whatever it suspends is forced or woken, or else is still owed a SIGCONT. After a pass, only a
+  // late process is left so, and only if it has been asked and nothing holds it up.
+  claim every id in old @suspension.owed { @is_accounted_for(id) }
+  claim before Suspension.suspend(earlier, _, _) { identical(earlier, old @suspension) }
+  claim after Suspension.suspend(later, _, _) returned _ {
+    every id in later.owed { @is_accounted_for(id) }
+  }
+
+  claim if result is :finished { @holds_only_late() }
 
   @job.follow(scan)
   if not @is_reapable() { @is_reaping = false }
@@ -121,7 +170,75 @@ fn Target.to_keep_suspended(self) -> Set<Id> {
 }
 
 // Wakes all that the reaper has suspended, late or not.
-pub fn Target.wake_all(edit self) { @suspension.wake(@job.tree, kept: Set()) }
+pub fn Target.wake_all(edit self) {
+  claim @holds_nothing() and every id in old @suspension.owed { @is_accounted_for(id) }
+
+  @suspension.wake(@job.tree, kept: Set())
+}
+
+pub spec fn Target.holds_nothing(self) -> Bool {
+  every id in @suspension.owed { could_not_wake(id) }
+}
+
+spec fn Target.holds_only_late(self) -> Bool {
+  every id in @suspension.owed {
+    could_not_wake(id)
+      or (@is_reaping
+        and @arrivals.is_late(id)
+        and @walk.signaled.has(id)
+        and not @walk.obstacles.has(id))
+  }
+}
+
+spec fn Target.is_accounted_for(self, id: Id) -> Bool {
+  @suspension.owed.has(id) or @walk.has_forced(id) or was_woken(id) or is_dead(id, @job.tree)
+}
+
+spec fn is_as_left(current: Target, first: Target) -> Bool {
+  if Target.act_on called {
+    last Target.act_on(left, _, _) returned _
+      and identical(left.job, current.job)
+      and identical(left.walk, current.walk)
+  } else {
+    identical(first.job, current.job) and identical(first.walk, current.walk)
+  }
+}
+
+spec fn is_followed(tree: Tree) -> Bool {
+  any Job.follow(job, _) returned _ { identical(tree, job.tree) }
+}
+
+// Whether a living process has yet to be asked, or was overdue when the clock was read.
+spec fn has_work(walk: Walk, tree: Tree) -> Bool {
+  any at in tree.order {
+    entry = tree.snapshot.entries[at]
+    entry.is_alive
+      and if walk.signaled.get(entry.id) is some(record) {
+        not record.is_forced
+          and any Clock.monotonic returned now { now - record.asked_at >= walk.grace }
+      } else {
+        true
+      }
+  }
+}
+
+// Whether each living process has been forced, or was within its grace period then.
+spec fn is_idle(walk: Walk, tree: Tree) -> Bool {
+  every at in tree.order {
+    entry = tree.snapshot.entries[at]
+    not entry.is_alive
+      or (walk.signaled.get(entry.id) is some(record)
+        and (record.is_forced
+          or any Clock.monotonic returned now { now - record.asked_at < walk.grace }))
+  }
+}
+
+spec fn may_not_be_reaped(tree: Tree) -> Bool {
+  (every at in tree.order { not tree.snapshot.entries[at].is_alive }) or any at in tree.order {
+    entry = tree.snapshot.entries[at]
+    entry.id.pid == 1 or Process.pid returned entry.id.pid
+  }
+}
 
 spec fn may_be_reaped(tree: Tree) -> Bool {
   (any at in tree.order { tree.snapshot.entries[at].is_alive })
@@ -149,6 +266,8 @@ pub fn Target.start(edit self) {
 
 // Grace periods keep running, so a process may be forced as soon as the walk is started again.
 pub fn Target.stop(edit self) {
+  claim not @is_reaping and @holds_nothing()
+
   @is_reaping = false
   @wake_all()
 }

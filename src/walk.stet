@@ -47,6 +47,7 @@ pub fn Walk.skip_pass(edit self) { @obstacles.clear() }
 // that has outlasted its grace period.
 pub fn Walk.advance(edit self, tree: Tree) {
   claim never uses programs except [ProcessControl.signal_exact]
+  claim before ProcessControl.signal_exact(_, _, what) { what is :term | :kill }
 
   // A signal only goes to a process of the tree, with the start time that's in the snapshot.
   claim before ProcessControl.signal_exact(pid, start_time, _) {
@@ -197,7 +198,7 @@ fn Walk.force(edit self, id: Id) {
   }
 }
 
-spec fn is_named(id: Id, pid: Int, start_time: Int) -> Bool {
+pub spec fn is_named(id: Id, pid: Int, start_time: Int) -> Bool {
   id.pid == pid and id.start_time == start_time
 }
 
@@ -259,7 +260,7 @@ spec fn was_asked_by(id: Id, time: MonotonicTime) -> Bool {
     and Clock.monotonic returned time
 }
 
-spec fn descends(snapshot: Snapshot, below: Int, above: Int) -> Bool {
+pub spec fn descends(snapshot: Snapshot, below: Int, above: Int) -> Bool {
   decreases below
 
   0 <= below < snapshot.entries.size
@@ -281,7 +282,7 @@ proof fn descends_from_parent(snapshot: Snapshot, below: Int, at: Size) {
 }
 
 // If a process isn't held at its turn, each descendant has had its own, and didn't hold its parent.
-proof fn not_held(tree: Tree, turn: Size, held: Set<Size>, below: Int) {
+pub proof fn not_held(tree: Tree, turn: Size, held: Set<Size>, below: Int) {
   require turn < tree.order.size
   require every done in tree.order[..turn] {
     if tree.snapshot.parent_of(done) is some(parent) and held.has(done) { held.has(parent) }
