@@ -200,6 +200,14 @@ test "a process that can't be signaled is shown" {
   expect text.contains("12 not permitted") and text.contains("10 held up")
 }
 
+test "a walk is no longer held up once the process that can't be signaled has gone" {
+  var screen = Screen.new()
+  ProcessTable.tempers[10] = :foreign
+  expect screen.press("make\rx").contains("Held up")
+  ProcessTable.exit(10)
+  expect screen.wait(1s).contains("Reaping. 1 process is running.")
+}
+
 test "nothing is signaled from an old snapshot when a scan fails" {
   var screen = Screen.new()
   _ = screen.press("make\r")
