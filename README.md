@@ -20,13 +20,29 @@ A helper that was orphaned before it was seen, as by `(sleep 61 &)`, is no longe
 - **It's named, and never signaled,** if it can't be told who started it. That's a living process outside the job that shares a process group with one of the job's, started no earlier than the picked process, isn't its ancestor, and has a parent that's process 1 or outside its session. It's listed after "Left alone, but may be the job's" while it lives, also after the walk ends.
 - **It can't be traced** if it moved to a session of its own and was orphaned before it was seen, as by `(setsid sleep 61 &)`. It's neither named nor signaled. The same goes for one that moved to a group of its own, in a session that the job doesn't lead.
 
+## Jobs that fight back
+Whenever there's something to ask or force, the job is first suspended (SIGSTOP), along with what it forks meanwhile, and it's woken (SIGCONT) once that's done. So a supervisor can't replace its workers, or a script run its next line, before its own SIGTERM has arrived. Watching suspends nothing.
+- A process is *late* if it's first found more than one grace period after the first round of asking since `x`. It's asked but not woken, its row says "suspended", and it's forced when its own grace period ends. So a job that keeps handing over is gone after about two grace periods.
+- A job with just one living process isn't suspended unless that's late, so an editor keeps its terminal.
+- A process that was already suspended is woken once it has been asked, so that it can save its work.
+- Esc, a failed scan and quitting, also by Ctrl-C, SIGTERM or a hangup, wake all that the reaper suspended.
+
 ## Limits
+Suspending has side effects:
+- **A shell may report the job as stopped,** take its terminal back, and go on to the next command on its line.
+- **A reaper that's killed by SIGKILL can leave processes suspended.** `kill -CONT` wakes them. After Ctrl-Z, late ones stay suspended until the reaper is resumed.
+- **The kernel may hang up a process group.** If the last process that ties a group to its session exits while another is suspended, as the top of a shell's job can, the group gets SIGHUP and SIGCONT. That can end a process before its grace period does, or reach an orphan there that's only named.
+
 "The whole tree has exited" is only about the processes that were traced. These can outlive it with no warning:
-- **A supervisor's replacement workers.** Workers are signaled first, so a supervisor may replace some just before its own signal. If it gives each a session of its own, or a group in a session that the job doesn't lead, those can't be traced. With dozens of workers that's likely, so search for them afterward.
+- **A helper that's started in a session of its own by a process that exits before the next scan,** as from its handler for SIGTERM.
 - **A process that /proc hides from you,** as under `hidepid`. Its parent is signaled without it.
 - **A process that forks and exits over and over,** faster than /proc can be read.
 
-A walk doesn't end if a process keeps handing over to a new child, either when it's asked to stop or before its grace period is over. Each child has a grace period of its own, so none is ever forced.
+A job that won't keep still, because part of it can't be signaled or something keeps waking it, is signaled anyway after 1 second and 5 scans of trying. What it's forking then may escape.
+
+A pass that's under way finishes after Esc, so it may still ask and force. That usually takes a fraction of a second, but longer if a scan hangs or the job won't keep still.
+
+Searching is slow if command lines add up to hundreds of megabytes. With 200 of 1.8 MB each, it took over 30 seconds.
 
 The table doesn't say who started an orphan, so a stranger can be taken for the job's, and be signaled:
 - if, between two scans at most 10 seconds apart, one of the job's groups or sessions empties, its ID is reused, and the new leader forks and exits
@@ -42,26 +58,33 @@ Which processes are in the job:
 
 What's sent:
 - The order for signaling has the top processes and all of their descendants in the snapshot, each exactly once, and nothing else. Every child comes before its parent.
-- A process is signaled only when each living descendant in that snapshot has been signaled, or turned out to be gone when that was tried.
-- No signal goes to process 1 or the reaper, and no pass is made over a tree that has either. Each signal is addressed to a process of the tree, by its ID and the start time in the snapshot.
-- Anything other than SIGTERM is sent only when the grace period has passed since that process's SIGTERM.
+- A process is asked or forced only when each living descendant in that snapshot has been asked, and suspended only when each has been suspended or asked. One that turned out to be gone when that was tried counts too.
+- No signal goes to process 1 or the reaper, and nothing is suspended, asked or forced in a tree that has either. Each of those signals is addressed to a process of the tree, by its ID and the start time in the snapshot. SIGCONT goes, in the same way, only to a process that the reaper suspended or asked.
+- SIGKILL is sent only when the grace period has passed since that process's SIGTERM.
 - One pass sends SIGTERM to each living process that hasn't been asked, and SIGKILL to each that was overdue when the pass began and hasn't been forced. It skips only what's above a process whose SIGTERM is refused. A refused signal is tried again in the next pass.
 
+Suspending and waking:
+- The job is suspended only when something is due to be asked or forced.
+- If it has more than one living process, nothing is asked or forced until a scan shows none of them running, unless a SIGSTOP is refused or the reaper has given up waiting. Nothing is woken in between.
+- Each process that the reaper suspends is on record until it's forced, woken or gone. After a pass, only late processes are left on record, which have been asked and aren't held up. None is left when the walk is stopped, a scan fails or the screen closes. The exception is one whose SIGCONT the system refuses.
+
 When it's sent:
-- Only `x` starts a walk, on a tree that's already open. A walk always listens for Esc. Once that has been read, no signal is sent until the next `x`.
-- Each pass has a scan of its own, made just before it. If that fails, nothing is sent.
+- Only `x` starts a walk, on a tree that's already open. A walk always listens for Esc. Once that has been read, no signal but SIGCONT is sent until the next `x`.
+- Each pass asks and forces by a scan of its own, made just before. If one of its scans fails, nothing is asked or forced.
 - A walk's timer takes turns to make a pass, if the table can be read, and to start a pause. That goes on until the walk is stopped, nothing in the job is alive, or the tree has process 1 or the reaper.
 
 The proofs begin at the rows that a scan returns, and at the keys, timer beats and selected row that the widget library reports. They end at the call that sends a signal, and are about code that doesn't panic. They show that the rules for tracing are followed, and not that those rules find the real parent.
 
 ## What's checked at run time
-Each start time is compared with the live process's as the signal is sent. Before Linux 5.3, those are two steps. A scan is refused if it has a cycle or a repeated ID, or if /proc is another PID namespace's. The program can read nothing outside /proc. A panic is shown on the screen, and undoes the key or the timer beat that it came in, apart from signals that were sent.
+Each start time is compared with the live process's as the signal is sent. Before Linux 5.3, those are two steps. A scan is refused if it has a cycle or a repeated ID, or if /proc is another PID namespace's. The program can read nothing outside /proc. A panic is shown on the screen, and undoes the key or the timer beat that it came in, apart from signals that were sent. So it can lose the record of what that beat suspended.
 
 ## What's only tested
 - Reading /proc, and that a real table is never refused.
 - That what's traced really was started by the picked process, which orphans are named, and that the walk ends, within the limits above.
+- That late processes stay suspended, that the first round of asking is timed rightly, when a lone process is suspended, when the reaper gives up waiting, and that waking goes leaves first.
+- That one which was already suspended is woken once it's asked, and that each way of quitting closes the screen, even on a stuck terminal.
 - The ranking and the screens, including that the selected row shows the process that it stands for.
 - Reading `--grace` and the terminal's bytes, that `x` does start a walk, and that the timer fires.
 - That at most one pass is made after you press Esc or Ctrl-C, however slow scans are. Keys aren't read during a pass, and a lone Esc takes 50 ms to tell from other keys.
 
-The tests use a simulated kernel whose processes fork, respawn, leave helpers, start groups and sessions and reuse their IDs, with drawn histories, keys and scan times. test/reap.py reaps real jobs of up to 2,000 processes. test/denied.py has the real kernel deny a signal, and needs Landlock from Linux 6.12. No test uses a second user, or a real /proc that hides processes.
+The tests use a simulated kernel whose processes fork, respawn, hand over, are suspended, leave helpers, start groups and sessions and reuse their IDs, with drawn histories, keys and scan times. test/reap.py reaps real jobs of up to 2,000 processes. test/fights_back.py reaps real supervisors and relays. test/denied.py has the real kernel deny a signal, and needs Landlock from Linux 6.12. No test uses a second user, or a real /proc that hides processes.
