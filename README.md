@@ -29,7 +29,7 @@ Whenever there's something to ask or force, the job is first suspended (SIGSTOP)
 
 ## Limits
 Suspending has side effects:
-- **A shell may report the job as stopped,** take its terminal back, and go on to the next command on its line.
+- **A shell may report the job as stopped,** take its terminal back, and go on to the next command on its line. A shell with job control that's in the job can do that too, in the moment before it's suspended itself.
 - **A reaper that's killed by SIGKILL can leave processes suspended.** `kill -CONT` wakes them. After Ctrl-Z, late ones stay suspended until the reaper is resumed.
 - **The kernel may hang up a process group.** If the last process that ties a group to its session exits while another is suspended, as the top of a shell's job can, the group gets SIGHUP and SIGCONT. That can end a process before its grace period does, or reach an orphan there that's only named.
 
@@ -59,13 +59,13 @@ Which processes are in the job:
 What's sent:
 - The order for signaling has the top processes and all of their descendants in the snapshot, each exactly once, and nothing else. Every child comes before its parent.
 - A process is asked or forced only when each living descendant in that snapshot has been asked, and suspended only when each has been suspended or asked. One that turned out to be gone when that was tried counts too.
-- No signal goes to process 1 or the reaper, and nothing is suspended, asked or forced in a tree that has either. Each of those signals is addressed to a process of the tree, by its ID and the start time in the snapshot. SIGCONT goes, in the same way, only to a process that the reaper suspended or asked.
+- No signal goes to process 1 or the reaper, and nothing is suspended, asked or forced in a tree that has either. Each of those signals is addressed to a process of the tree, by its ID and the start time in the snapshot. SIGCONT goes, by ID and start time too, only to a process that was put on record for it while it was in the tree.
 - SIGKILL is sent only when the grace period has passed since that process's SIGTERM.
 - One pass sends SIGTERM to each living process that hasn't been asked, and SIGKILL to each that was overdue when the pass began and hasn't been forced. It skips only what's above a process whose SIGTERM is refused. A refused signal is tried again in the next pass.
 
 Suspending and waking:
 - The job is suspended only when something is due to be asked or forced.
-- If it has more than one living process, nothing is asked or forced until a scan shows none of them running, unless a SIGSTOP is refused or the reaper has given up waiting. Nothing is woken in between.
+- If it has more than one living process, nothing is asked or forced until a scan shows that each is suspended, stuck in the kernel or already forced, unless a SIGSTOP is refused or the reaper has given up waiting. Nothing is woken in between.
 - Each process that the reaper suspends is on record until it's forced, woken or gone. After a pass, only late processes are left on record, which have been asked and aren't held up. None is left when the walk is stopped, a scan fails or the screen closes. The exception is one whose SIGCONT the system refuses.
 
 When it's sent:
@@ -81,7 +81,7 @@ Each start time is compared with the live process's as the signal is sent. Befor
 ## What's only tested
 - Reading /proc, and that a real table is never refused.
 - That what's traced really was started by the picked process, which orphans are named, and that the walk ends, within the limits above.
-- That late processes stay suspended, that the first round of asking is timed rightly, when a lone process is suspended, when the reaper gives up waiting, and that waking goes leaves first.
+- Which processes are late and that they stay suspended, when a lone process is suspended, when the reaper gives up waiting, and that waking goes leaves first.
 - That one which was already suspended is woken once it's asked, and that each way of quitting closes the screen, even on a stuck terminal.
 - The ranking and the screens, including that the selected row shows the process that it stands for.
 - Reading `--grace` and the terminal's bytes, that `x` does start a walk, and that the timer fires.
