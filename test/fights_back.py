@@ -153,7 +153,8 @@ def test_escape_wakes():
 
         # The script acts on its SIGTERM, so a new copy runs on.
         wait_until(lambda: not late & job.processes().keys())
-        assert job.processes() and not job.suspended()
+        wait_until(job.processes)
+        assert not job.suspended()
 
 
 def test_quitting_wakes():
@@ -179,7 +180,8 @@ def test_quitting_wakes_though_the_terminal_is_stuck():
 
         # Nothing is forced any more, so they only go by acting on their SIGTERM.
         wait_until(lambda: not late & job.processes().keys())
-        assert job.processes() and not job.suspended()
+        wait_until(job.processes)
+        assert not job.suspended()
 
 
 def test_suspended_by_hand():
