@@ -148,12 +148,14 @@ test "however long scans take, x starts a walk, and at most one pass follows its
 
     // The first scan is for the list, and the second for the tree.
     start = 2 * scan_time + 1s + Duration.from_ms(timing.start)
-    stop = start + 2 * scan_time + 100ms + Duration.from_ms(timing.stop)
+
+    // A scan may be under way at x, and a pass makes one before and one after it suspends the job.
+    stop = start + 3 * scan_time + 100ms + Duration.from_ms(timing.stop)
     stopped_at = Clock.monotonic() + stop
     Stdin.after(0s, "make\r")
     Stdin.after(start, "x")
     Stdin.after(stop, each("\x1b", "\x03"))
-    Signals.after(stop + 3 * scan_time + 1s, :term)
+    Signals.after(stop + 6 * scan_time + 1s, :term)
     _ = run(grace: 1h)
 
     passes = ProcessTable.sent
