@@ -1,8 +1,7 @@
 # Notes
 
 ## Open questions
-- **Is the kernel's hangup of a group with a suspended process acceptable?** It's allowed. When the top of a shell's job exits while a late process in its group is suspended, or is forced while any is, the kernel sends SIGHUP and SIGCONT. POSIX has both go to the whole group, so they can cut a grace period short, or reach an orphan that's only named. The reaper sends that orphan nothing, but it strains rule 1. Avoiding it would mean letting late processes run until the top has gone, and waking the job before the top is forced.
-- **How long should a pass wait for a job that won't keep still?** It gives up after both 1 second and 5 scans, and then asks and forces anyway. With no limit, one process that can't be signaled and keeps forking would leave the rest suspended and Esc unheard, against rule 9.
+- **Should Enter on a process that has exited rescan the list?** It no longer does. It used to, which brought in new processes and selected the top row. But rows are now to move only at a search, Tab, Ctrl-R or coming back, and a second Enter would have opened some other process.
 
 ## What must always hold
 1. Nothing is signaled but the process that I picked and what it started.
@@ -15,8 +14,11 @@
 8. A helper that's still in a session that my job leads is reaped with it, however long ago it was orphaned.
 9. Whatever the reaper suspends is forced or woken. Stopping the walk or quitting never leaves it suspended.
 10. A job can't keep the walk going by handing over to new processes that the reaper can see and signal.
+11. A row's figures are its own process's, by ID and start time. Refreshing them never changes which process is selected.
+12. `x` reaps just the job that's on the screen. Nothing is signaled because it was in a wider job that I only looked at.
+13. Figures never decide what's signaled. One that can't be read shows "-", and neither hides a process nor stops a walk.
 
-Rules 2 and 8 give way to the others: an orphan that can't be traced to the job is left running (README.md says when), and so is whatever is above a process that can't be signaled.
+Rules 2 and 8 give way to the others: an orphan that can't be traced to the job is left running (README.md says when), and so is whatever is above a process that can't be signaled. Rules 1 and 6 are about the reaper's own signals, and allow the kernel's hangup of a group that has a suspended process.
 
 ## Other rules
 - A parent waits only until its children are signaled, and not for them to exit.
@@ -28,11 +30,19 @@ Rules 2 and 8 give way to the others: an orphan that can't be traced to the job 
 - A process that's held up by one that can't be signaled isn't suspended, and is woken if the reaper had suspended it. If it was already suspended, it stays so until it's asked.
 - A refused signal is tried again in each pass, so the rest of that job is suspended briefly each time.
 - A process that somebody else suspends after it was asked is woken by the next pass that asks or forces, if it isn't late. A late one that was woken is suspended again by that pass.
-- A SIGCONT that's refused is tried again at each scan, and on leaving the tree.
+- A SIGCONT that's refused is tried again at each scan, and on leaving the tree or moving to another.
 - A process that's waiting for a disk or held by a debugger counts as suspended once it has been sent SIGSTOP.
 - A zombie counts as dead, and isn't signaled. A process whose first thread has exited counts as alive while it has others.
-- The list leaves out zombies, kernel threads and processes that /proc hides. It changes only at Ctrl-R or on coming back to it, so the selection never moves by itself. Of equal matches, a parent is above its children.
-- The job is followed from the moment its tree is shown. Going back to the list forgets it, along with its orphans and grace periods.
+- The list leaves out zombies, kernel threads and processes that /proc hides. It gains and loses rows only at Ctrl-R or on coming back to it, so a "gone" row outlasts a search or Tab. Of equal matches, a parent is above its children.
+- A listed process that has become a zombie is "gone", and can't be picked. That word is in the CPU column, which is dropped last.
+- The order by CPU goes by the whole percent that's shown, and the order by memory by KiB.
+- A search for a PID finds only a listed process, and ignores leading zeros.
+- Users' names are read once, at the start. The first name for a number wins, and one of over 10 columns is cut.
+- A total is rounded after it's added up. It leaves out figures that can't be read, and is "-" if none can.
+- In the tree, figures refresh about twice a second. Those of a named orphan are shown in its row, if it has one.
+- Left goes by the last scan that showed the picked process alive, which is the parent in the heading.
+- A move that's refused isn't counted, so a refused Right stays the next to undo. The reason is shown until the next move, `x` or going back.
+- The job is followed from the moment its tree is shown. Going back to the list or moving to another job forgets it, along with its orphans and grace periods.
 - The next scan starts 100 ms after a pass ends, or 500 ms if the tree is only being watched, so that keys are read however slow scans are.
 - Grace periods keep running while the walk is stopped.
 - A walk that's held up keeps trying until the user stops it.
