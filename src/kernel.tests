@@ -1,7 +1,7 @@
 // A simulated kernel, whose processes exit, fork and are re-parented as they're signaled.
 import sim
 import unix { ProcessControl, SignalKind }
-import ./process_table { ProcessTable }
+import ./process_table { ProcessTable, Usage }
 import ./samples { id, row }
 import ./snapshot { Activity, Entry, Group, Id, Pid }
 
@@ -159,6 +159,11 @@ pub FakeKernel is ProcessTable {
     @scanned = Frozen.of(listed)
     for entry in listed { @run_after_scan(entry) }
     :listed(listed)
+  }
+
+  fn measure(self, _root: Path, process: Id) -> ProcessTable.measure {
+    if not @rows.any(entry => entry.id == process and entry.is_alive) { return :gone }
+    :measured(Usage {})
   }
 }
 

@@ -5,7 +5,21 @@ import ./snapshot { Activity, Entry, Group, Id, Pid, Scan, Snapshot }
 pub port ProcessTable {
   // Lists the processes under `root`, apart from kernel threads, which can't be signaled.
   scan(root: Path) reads root within forever -> listed(List<Entry>) | failed(Text)
+
+  // Reads what a process uses, once a scan has listed it. That's kept out of the scans, which
+  // decide what's signaled.
+  measure(root: Path, id: Id) reads root within forever -> measured(Usage) | gone | unreadable
 }
+
+// Each part is none if it can't be read.
+pub data Usage {
+  user: Int? = none,           // The effective one.
+  cpu_time: Duration? = none,  // Since it started, for all its threads and none of its children.
+  memory_kib: Size? = none,    // The resident size.
+}
+
+// Linux gives start times and CPU times in hundredths of a second.
+pub const tick = 10ms
 
 pub type ScanFailure { pub reason: Text }
 
@@ -57,6 +71,34 @@ pub ProcFs is ProcessTable {
       })
     })
   }
+
+  fn measure(self, root: Path, id: Id) -> ProcessTable.measure {
+    // The status has no start time, so it's read first. If the process still has its ID after that,
+    // the status was its own.
+    folder: Path = "{root}/{id.pid}"
+    status = io.read("{folder}/status") catch _ { List<u8>() }
+    line = io.read("{folder}/stat") catch e {
+      return if e.reason is :missing { :gone } else { :unreadable }
+    }
+
+    stat = parse_stat(line) else return :unreadable
+    if stat.id != id or not stat.is_alive { return :gone }
+    :measured(Usage {
+      user: status_number(status, "Uid:", 1),
+      cpu_time: stat.cpu_time,
+      memory_kib: status_number(status, "VmRSS:", 0),
+    })
+  }
+}
+
+// Returns one of the numbers on the line that starts with `label`.
+fn status_number(status: [u8], label: Str, index: Size) -> Size? {
+  line = try status.split('\n').first_where(each => each.starts_with(label))
+  size_in(line[label.size..], index)
+}
+
+fn size_in(words: [u8], index: Size) -> Size? {
+  Size.of(try (try words.words().get(index)).to_int())
 }
 
 fn read_table(root: Path, own_pid: Int) -> List<Entry> {
@@ -118,6 +160,7 @@ data Stat {
   is_alive: Bool,
   activity: Activity,
   is_kernel_thread: Bool,
+  cpu_time: Duration?,
 }
 
 const kernel_thread_flag: u64 = 0x20_0000  // PF_KTHREAD
@@ -144,5 +187,9 @@ fn parse_stat(line: [u8]) -> Stat? {
       else => :stuck
     },
     is_kernel_thread: ((try flags.to_u64()) & kernel_thread_flag) != 0,
+    cpu_time: cpu_time_in(tail),
   }
 }
+
+// Adds the time in user mode to the time in the kernel.
+fn cpu_time_in(tail: [u8]) -> Duration? { tick * (try size_in(tail, 11) + try size_in(tail, 12)) }

@@ -101,3 +101,55 @@ test "a scan that doesn't finish, or that can't be real, gives no snapshot" {
     expect take_scan() fails ScanFailure { .. }
   }
 }
+
+// It has used 1.5 s itself, and its children 9 s.
+const busy_stat = "7 (job) R 1 30 40 0 -1 0 102 0 0 0 120 30 500 400 20 0 1 0 9944 3133440 389\n"
+
+// A name may hold anything but a line feed.
+const busy_status =
+  "Name:\tUid: 5 5\rUid: 5\nUid:\t0\t65534\t1\t2\nVmHWM:\t 9 kB\nVmRSS:\t 1748 kB\n"
+
+fn add_busy_process(stat: Str = busy_stat) {
+  add_process("7", stat)
+  Fs.files["/proc/7/status"] = copy busy_status.bytes
+}
+
+fn measure(process: Id) -> ProcessTable.measure {
+  with ProcessTable = ProcFs { own_pid: 99 } { ProcessTable.measure("/proc", process) }
+}
+
+test "a process's effective user, own CPU time and resident size are read" {
+  add_busy_process()
+  expect measure(id(7, 9944)) == :measured(Usage { user: 65534, cpu_time: 1.5s, memory_kib: 1748 })
+}
+
+test "a process is gone once it's a zombie, has left the table or has lost its ID" {
+  add_busy_process()
+  expect measure(id(8, 9944)) is :gone and measure(id(7, 9000)) is :gone
+  add_busy_process(stat_line(7, "job", state: "Z"))
+  expect measure(id(7, 9944)) is :gone
+}
+
+test "the start time is checked after the status is read" {
+  // The ID changes hands after the first read.
+  add_busy_process(busy_stat.replace("9944", "9999"))
+  Fs.read.answer_next(:ok(copy each(busy_stat, busy_status).bytes))
+  expect measure(id(7, 9944)) is :gone
+}
+
+test "a figure that can't be read leaves the others, and the process is still listed" {
+  add_busy_process(busy_stat.replace(" 120 ", each(" lots ", " -1 ", " 9223372036854775807 ")))
+  expect measure(id(7, 9944)) == :measured(Usage { user: 65534, memory_kib: 1748 })
+  expect scan_as(99).size == 1
+
+  add_busy_process()
+  Fs.denied = ["/proc/7/status"]
+  expect measure(id(7, 9944)) == :measured(Usage { cpu_time: 1.5s }) and scan_as(99).size == 1
+}
+
+test "a process that can't be read isn't taken to be gone" {
+  add_busy_process("7 (short) S 1")
+  expect measure(id(7, 9944)) is :unreadable
+  Fs.denied = ["/proc/7/stat"]
+  expect measure(id(7, 9944)) is :unreadable
+}
