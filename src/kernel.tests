@@ -26,6 +26,9 @@ pub data Sent { id: Id, what: SignalKind, at: MonotonicTime, scanned: Frozen<Lis
 // What a suspended process will act on when it's woken.
 data News { is_asked: Bool = false, exited: List<Entry> = [] }
 
+// A process had used `cpu_time` at `since`, and has run at `percent` from then on.
+data Load { cpu_time: Duration, since: MonotonicTime, percent: Size }
+
 pub shared type FakeKernel {
   pub rows: List<Entry> = [],
   pub tempers: Map<Int, Temper> = Map(),
@@ -34,6 +37,9 @@ pub shared type FakeKernel {
   pub stall: Duration = 0s,       // How long the next scan hangs, after it has read the rows.
   pub reuses_ids: Bool = false,   // If so, a fork takes the lowest ID that's free.
   pub forewarned: List<Id> = [],  // Those that saw a child exit before they were asked to stop.
+  pub users: Map<Int, Int> = Map(),
+  pub memory_kib: Map<Int, Size> = Map(),
+  loads: Map<Id, Load> = Map(),
   scanned: Frozen<List<Entry>> = Frozen.of(List<Entry>()),
   unread: Map<Int, News> = Map(),
   started_at: Map<Id, MonotonicTime> = Map(),
@@ -138,6 +144,16 @@ fn FakeKernel.run_after_scan(edit self, entry: Entry) {
   }
 }
 
+pub fn FakeKernel.set_cpu(edit self, pid: Int, percent: Size) {
+  entry = @find(pid) else return
+  @loads[entry.id] = Load { cpu_time: @cpu_time(entry.id), since: Clock.monotonic(), percent }
+}
+
+fn FakeKernel.cpu_time(self, process: Id) -> Duration {
+  load = @loads.get(process) else return 0s
+  load.cpu_time + (Clock.monotonic() - load.since) * load.percent / 100
+}
+
 pub fn FakeKernel.pids(self) -> List<Int> { @rows.map(entry => Int(entry.id.pid)) }
 
 // Lists the asking and the forcing.
@@ -163,7 +179,11 @@ pub FakeKernel is ProcessTable {
 
   fn measure(self, _root: Path, process: Id) -> ProcessTable.measure {
     if not @rows.any(entry => entry.id == process and entry.is_alive) { return :gone }
-    :measured(Usage {})
+    :measured(Usage {
+      user: @users.get(process.pid) else 0,
+      cpu_time: @cpu_time(process),
+      memory_kib: @memory_kib.get(process.pid) else 1000,
+    })
   }
 }
 
