@@ -1,11 +1,19 @@
 // The state of the interface, and what the user can do to it.
+import tasks
+import ./meter { Meter, min_gap }
 import ./picker { Picker }
 import ./process_table { ScanFailure, is_latest, take_scan }
 import ./snapshot { Scan, Snapshot }
 import ./target { Target }
+import ./users { Users }
+
+// A walk scans far more often than this, and figures mustn't slow it down.
+const tree_gap = 500ms
 
 pub type App {
   grace: Duration,
+  pub readonly users: Users,
+  pub readonly meter: Meter = Meter.new(),
   pub picker: Picker,
   pub readonly target: Target? = none,  // None while the user is picking.
   pub selected_row: Size = 0,           // In the target's tree.
@@ -24,23 +32,41 @@ pub spec fn App.holds_nothing(self) -> Bool {
   @target is none or (@target is some(picked) and picked.holds_nothing())
 }
 
-pub fn App.new(snapshot: Snapshot, grace: Duration) -> App {
+pub fn App.new(snapshot: Snapshot, grace: Duration, take users: Users) -> App {
   claim result.target is none and result.grace == grace
 
-  App { grace, picker: Picker.new(snapshot) }
+  App { grace, users, picker: Picker.new(snapshot) }
+}
+
+// It takes two readings to show what each process is using now.
+pub fn App.take_first_readings(edit self) {
+  @read_figures()
+  _ = tasks.sleep(min_gap + 50ms)
+  @read_figures()
+}
+
+// Every process is read even in the tree, so that it has a recent reading when it's next shown.
+fn App.read_figures(edit self) {
+  if @target is some(picked) {
+    @meter.read(picked.job.tree.snapshot.entries, tree_gap)
+  } else {
+    @meter.read(@picker.entries())
+  }
 }
 
 pub fn App.refresh_list(edit self) {
   scan = @rescan() else return
   @picker = Picker.new(scan.snapshot, @picker.query)
+  @read_figures()
 }
 
 // The list may be old, so the tree comes from a new snapshot.
 pub fn App.open_selected(edit self) {
   spec chosen = (old @picker).ranked(old @picker.selected)
 
-  // It opens the selected process if that's still in the table, and never another.
-  claim if chosen is some(top) and any take_scan returned scan { scan.snapshot.has(top.id) } {
+  // It opens the selected process if that's still alive, and never another.
+  claim if chosen is some(top)
+      and any take_scan returned scan { scan.snapshot.has_living(top.id) } {
     @target is some(picked)
       and picked.top == top
       and not picked.is_reaping
@@ -54,16 +80,18 @@ pub fn App.open_selected(edit self) {
 
   top = copy @picker.ranked(@picker.selected) else return
   scan = @rescan() else return
-  if scan.snapshot.has(top.id) {
+  if scan.snapshot.has_living(top.id) {
     @target = Target.new(scan, top, @grace)
     @selected_row = 0
   } else {
     @warning = "Process {top.id.pid} has exited."
-    @picker = Picker.new(scan.snapshot, @picker.query)
   }
+
+  @read_figures()
 }
 
-pub fn App.update_target(edit self) {
+// Refreshes the figures, and first the target if there is one.
+pub fn App.update(edit self) {
   // The target is updated once, and nothing else changes it.
   claim old @target is none or Target.update called
   claim Target.update.calls.size <= 1
@@ -74,17 +102,19 @@ pub fn App.update_target(edit self) {
   claim @needs_pause and ((old self).is_reaping() or not @is_reaping())
 
   @needs_pause = true
-  @warning = none
   if edit @target is some(picked) {
+    @warning = none
     picked.update() catch e { @warning = warning_of(e) }
   }
+
+  @read_figures()
 }
 
 pub fn App.start_pause(edit self) { @needs_pause = false }
 
 pub fn App.start_reaping(edit self) {
   if edit @target is some(picked) { picked.start() }
-  @update_target()
+  @update()
 }
 
 pub fn App.stop_reaping(edit self) {

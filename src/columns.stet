@@ -49,7 +49,16 @@ fn Layout.with_figures(leading: [ui.TableColumn], figures: [Column], table_width
   }
 }
 
-pub fn Column.text(self, figures: Figures, users: Users) -> Text {
+// Draws one cell. A process that has exited has no figures, and `if_gone` stands for them all.
+pub fn Column.show(self, figures: Figures?, users: Users, if_gone: Str = "") {
+  if figures is some(known) {
+    ui.label(@text(known, users), align: @align)
+  } else {
+    ui.label(if self == drop_order.last() { if_gone } else { "" }, align: @align)
+  }
+}
+
+fn Column.text(self, figures: Figures, users: Users) -> Text {
   text = match self {
     :user => figures.user.map(user => users.name_or_number(user))
     :cpu => figures.cpu_percent().map(percent => "{percent}")

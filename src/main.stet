@@ -14,6 +14,7 @@ import ./job
 import ./process_table { ProcFs, ProcessTable, take_snapshot }
 import ./suspension
 import ./target
+import ./users { Users }
 import ./view
 import ./walk
 
@@ -26,7 +27,7 @@ claim never uses programs except [
 
 claim never uses walk.Walk.advance except [target.Target.update]
 claim never uses suspension.Suspension.suspend except [target.Target.update]
-claim never uses target.Target.update except [App.update_target]
+claim never uses target.Target.update except [App.update]
 
 // A job starts only from the process that the user selects.
 claim never uses job.Job.new except [target.Target.new]
@@ -35,7 +36,7 @@ claim never uses App.open_selected except [view.show]
 
 // Only the view starts a walk or takes it further, so the claims there cover every signal.
 claim never uses target.Target.start except [view.show]
-claim never uses App.update_target except [view.show]
+claim never uses App.update except [view.show]
 
 // Stops a process and all that it started, leaves first.
 data Options {
@@ -65,6 +66,8 @@ fn run_view(edit app: App) -> ui.Ending {
 // Takes over the terminal, runs the view, and then puts the terminal back.
 fn run_on_screen(edit app: App) -> ui.Ending {
   (ending, received) = terminal.full_screen(time_to_stop, screen => {
+    // The terminal is already ours, so keys that are typed during this wait aren't echoed or lost.
+    app.take_first_readings()
     with ScreenIo = screen.io(), Deferred = Unwritten {} { run_view(edit app) }
   })
 
@@ -78,7 +81,7 @@ fn run(grace: Duration) -> u8 {
     return io.report(1, "reaper: can't read the process table: {system.unquoted_line(e.reason)}")
   }
 
-  var app = App.new(snapshot, grace)
+  var app = App.new(snapshot, grace, Users.read())
   ending = run_on_screen(edit app) catch e {
     return io.report(1, "reaper: can't use the terminal: {e}")
   }

@@ -1,6 +1,6 @@
 // Works out what each process uses, from one reading to the next.
 import unix { Process }
-import ./process_table { ProcessTable, Usage, tick }
+import ./process_table { Usage, take_measurement, tick }
 import ./snapshot { Entry, Id }
 
 // CPU time is counted in whole ticks, so readings that are closer than this say little.
@@ -42,7 +42,7 @@ pub fn Meter.read(edit self, entries: [Entry], gap: Duration = min_gap) {
       continue
     }
 
-    match ProcessTable.measure("/proc", entry.id) {
+    match take_measurement(entry.id) {
       :measured(usage) => {
         newer.readings[entry.id] = reading_of(entry.id, usage, time_since_boot(), earlier)
       }

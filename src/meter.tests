@@ -2,6 +2,7 @@ import sim
 import tasks
 import unix { FakeProcess }
 import ./kernel { FakeKernel }
+import ./process_table { ProcessTable }
 import ./samples { row }
 
 with Process = FakeProcess.new(), ProcessTable = FakeKernel.new()

@@ -27,6 +27,8 @@ pub fn Picker.search(edit self, query: Str) {
   @selected = 0
 }
 
+pub fn Picker.entries(self) -> [Entry] { @candidates.entries }
+
 pub fn Picker.candidate_count(self) -> Size { @candidates.entries.size }
 
 pub fn Picker.match_count(self) -> Size { @ranking.size }

@@ -60,6 +60,8 @@ pub fn take_snapshot() -> Snapshot {
   Snapshot.of(rows) catch e { fail ScanFailure { reason: e.message } }
 }
 
+pub fn take_measurement(id: Id) -> ProcessTable.measure { ProcessTable.measure("/proc", id) }
+
 pub data ProcFs { own_pid: Int }
 
 pub ProcFs is ProcessTable {

@@ -161,6 +161,12 @@ pub fn Snapshot.has(self, id: Id) -> Bool {
   @with_pid(id.pid)?.id == id
 }
 
+pub fn Snapshot.has_living(self, id: Id) -> Bool {
+  claim result == any entry in @entries { entry.id == id and entry.is_alive }
+
+  @with_pid(id.pid) is some(entry) and entry.id == id and entry.is_alive
+}
+
 // Returns the position of the parent of the process at `at`.
 pub fn Snapshot.parent_of(self, at: Size) -> Size? {
   require at < @entries.size

@@ -3,19 +3,22 @@ import unix { ProcessControl }
 import extra/term_ui as ui
 import extra/tui { Key, Run, Style }
 import ./app { App }
+import ./columns { Layout }
+import ./meter { Meter }
 import ./outline { visible_part }
 import ./picker { Picker }
 import ./target_view
+import ./users { Users }
 
-// The pause between scans while a tree is shown, and while it's reaped. Keys are only read then,
-// and a lone Esc takes 50 ms to tell from other keys.
+// The pause between updates in the list, while a tree is shown, and while it's reaped. Keys are
+// only read then, and a lone Esc takes 50 ms to tell from other keys.
+const list_pause = 1s
 const watch_pause = 500ms
 const reap_pause = 100ms
 
 const picker_columns = [
   ui.TableColumn { title: "PID", width: :fixed(7), align: :right },
   ui.TableColumn { title: "Parent", width: :fixed(7), align: :right },
-  ui.TableColumn { title: "Command" },
 ]
 
 // This runs again after every key or timer, so change the state only inside a handler.
@@ -25,7 +28,7 @@ pub fn show(edit app: App) {
     if (old app).target is some(earlier) {
       picked.top == earlier.top
     } else {
-      last show_matches(shown) returned rank and shown.ranked(rank) == picked.top
+      last show_matches(shown, _, _) returned rank and shown.ranked(rank) == picked.top
     }
   }
 
@@ -45,11 +48,11 @@ pub fn show(edit app: App) {
   spec needed_pause = (old app).needs_pause
   claim if was_reaping { ui.every called }
   claim after ui.every(_, _) returned true {
-    App.update_target called or (needed_pause and not app.needs_pause)
+    App.update called or (needed_pause and not app.needs_pause)
   }
 
-  claim before App.update_target { not needed_pause or was_pressed(:char('x')) }
-  claim if App.update_target called { app.needs_pause } else { needed_pause or not app.needs_pause }
+  claim before App.update { not needed_pause or was_pressed(:char('x')) }
+  claim if App.update called { app.needs_pause } else { needed_pause or not app.needs_pause }
 
   if app.target is none { picker_screen(edit app) } else { target_screen(edit app) }
   if app.warning is some(warning) { ui.text(warning, style: Style { color: :red, bold: true }) }
@@ -67,36 +70,53 @@ fn picker_screen(edit app: App) {
   if query != app.picker.query { app.picker.search(query) }
 
   picker = app.picker
-  selected = show_matches(picker)
+  selected = show_matches(picker, app.meter, app.users)
   total = picker.candidate_count().with_noun("process", "processes")
   ui.label("{picker.match_count()} of {total}. Select one, and press Enter to show its tree.")
   app.picker.selected = selected
 
+  update_on_timer(edit app, "figures", list_pause)
   if is_chosen { app.open_selected() }
   if ui.is_pressed(:char('r'), mods: :ctrl, help: "rescan") { app.refresh_list() }
   if ui.is_pressed(:escape, help: "quit") { ui.quit() }
 }
 
 // Returns the rank of the row that's now highlighted.
-fn show_matches(picker: Picker) -> Size {
-  ui.table_list(
-    "matches",
-    picker_columns,
-    picker.match_count(),
-    picker.selected,
-    takes_focus: false,
-    (rank, column) => {
-      entry = picker.ranked(rank) else panic("the list asks only for ranks below its count")
-      match column {
-        0 => ui.label("{entry.id.pid}", align: :right)
-        1 => ui.label("{entry.parent}", align: :right)
-        else => {
+fn show_matches(picker: Picker, meter: Meter, users: Users) -> Size {
+  var selected = picker.selected
+  ui.with_size((width, _) => {
+    layout = Layout.new(picker_columns, width)
+    selected = ui.table_list(
+      "matches",
+      layout.columns,
+      picker.match_count(),
+      picker.selected,
+      takes_focus: false,
+      (rank, column) => {
+        entry = picker.ranked(rank) else panic("the list asks only for ranks below its count")
+        if column < picker_columns.size {
+          ui.label("{if column == 0 { entry.id.pid } else { entry.parent }}", align: :right)
+        } else if layout.figures.get(column - picker_columns.size) is some(figure) {
+          figure.show(meter.figures(entry.id), users, if_gone: "gone")
+        } else {
           command = visible_part(entry.command)
           ui.styled_text(highlighted(command, picker.matched_offsets(command)), wraps: false)
         }
-      }
-    },
-  )
+      },
+    )
+  })
+
+  selected
+}
+
+// A timer counts from the start of the event that sets it, so a slow update would use up the pause.
+// That's why the pause starts in an event of its own.
+fn update_on_timer(edit app: App, name: Str, pause: Duration) {
+  if app.needs_pause {
+    if ui.every("pause", 1ms) { app.start_pause() }
+  } else if ui.every(name, pause) {
+    app.update()
+  }
 }
 
 fn target_screen(edit app: App) {
@@ -104,14 +124,7 @@ fn target_screen(edit app: App) {
   (is_reaping, can_start) = (picked.is_reaping, picked.can_start())
   app.selected_row = target_view.show(picked, app.selected_row, Clock.monotonic())
 
-  // A timer counts from the start of the event that sets it, so a slow scan would use up the pause.
-  // That's why the pause starts in an event of its own.
-  if app.needs_pause {
-    if ui.every("pause", 1ms) { app.start_pause() }
-  } else if ui.every("rescan", if is_reaping { reap_pause } else { watch_pause }) {
-    app.update_target()
-  }
-
+  update_on_timer(edit app, "rescan", if is_reaping { reap_pause } else { watch_pause })
   if is_reaping {
     if ui.is_pressed(:escape, help: "stop the walk") { app.stop_reaping() }
 

@@ -3,9 +3,9 @@ import sim
 import tasks
 import unix { FakeProcess, Process, ProcessControl }
 import ./kernel { FakeKernel, Temper }
-import ./process_table { ProcessTable, take_snapshot }
+import ./process_table { ProcessTable, take_snapshot, tick }
 import ./samples { id, in_group, row }
-import ./snapshot { Entry, Id }
+import ./snapshot { Entry, Id, Pid }
 
 with Process = FakeProcess.new(), ProcessTable, ProcessControl = FakeKernel.new()
 
@@ -19,7 +19,9 @@ fn Screen.new(grace: Duration = 5s) -> Screen {
   ProcessTable.start(row(13, 10, "ld main.o"), :stubborn)
   ProcessTable.start(row(20, 1, "sshd"))
   ProcessTable.start(row(4242, 20, "reaper"))
-  var screen = Screen { app: App.new(take_snapshot(), grace), session: ui.Session.new((80, 14)) }
+  var app = App.new(take_snapshot(), grace, Users.parse("root:x:0:\nnobody:x:65534:"))
+  app.take_first_readings()
+  var screen = Screen { app, session: ui.Session.new((80, 14)) }
   _ = screen.frame()
   screen
 }
@@ -43,6 +45,22 @@ fn Screen.wait(edit self, time: Duration) -> Text {
   }
 
   @frame().text()
+}
+
+// Returns the words of the row that starts with this process ID.
+fn Screen.row(edit self, pid: Int) -> Text {
+  rows = @frame().text().lines().map(line => line.words().list().join(" "))
+  rows.first_where(line => line.starts_with("{pid} ")) else ""
+}
+
+// Returns the process ID of each row, from the top.
+fn Screen.pids(edit self) -> List<Int> {
+  rows = @frame().text().lines().filter(line => line.starts_with(" "))
+  rows.filter_map(line => (try line.words().first()).to_int())
+}
+
+fn Screen.selected_pid(edit self) -> Int? {
+  (try ui.highlighted_text(@frame()).words().first()).to_int()
 }
 
 const escape = "\x1b"
@@ -564,4 +582,76 @@ test "whatever is typed, only the highlighted job is signaled, from x until Esc"
 
     expect wish.is_to_reap or ProcessTable.suspended() == []
   }
+}
+
+// Starts a process that was born this long ago.
+fn start_aged(pid: Pid, command: Str, age: Duration = 90m, parent: Int = 1) {
+  now = 1us * (Process.read_clock(:since_boot) / 1000)
+  ProcessTable.start(row(pid, parent, command, start_time: (now - age) / tick))
+}
+
+test "the list opens with what each process is using now" {
+  for pid in [31, 32] { start_aged(pid, "worker") }
+  ProcessTable.set_cpu(32, 150)
+  (ProcessTable.users[31], ProcessTable.users[32]) = (65534, 1234)
+  ProcessTable.memory_kib[32] = 10_240
+  var screen = Screen.new()
+  expect screen.press("worker").contains("PID  Parent User         CPU Memory   Age Command")
+  expect screen.row(31) == "31 1 nobody 0 1000K 1h worker"
+  expect screen.row(32) == "32 1 1234 150 10M 1h worker"
+}
+
+test "figures refresh about every second, without a scan" {
+  start_aged(31, "worker")
+  var screen = Screen.new()
+  _ = screen.press("worker")
+  for percent in [100, 0, 40] {
+    ProcessTable.set_cpu(31, percent)
+    _ = screen.wait(2300ms)
+    expect screen.row(31) == "31 1 root {percent} 1000K 1h worker"
+  }
+
+  expect ProcessTable.scan.calls.size == 1
+}
+
+test "a process that a rescan finds has figures at once" {
+  var screen = Screen.new()
+  start_aged(31, "worker", age: 400ms)
+  _ = screen.press("worker" + ctrl_r)
+  expect screen.row(31) == "31 1 root 0 1000K 0s worker"
+}
+
+test "a process that exits keeps its row, and never shows the figures of one that takes its ID" {
+  for pid in 31..=33 { start_aged(pid, "sleep 60") }
+  var screen = Screen.new()
+  _ = screen.press("sleep" + down)
+  exited = ProcessTable.find(32) else panic("it was just started")
+  ProcessTable.exit(32)
+  if each(false, true) {
+    ProcessTable.start(Entry { ..exited, is_alive: false })
+  } else {
+    start_aged(32, "yes", age: 0s)
+    ProcessTable.set_cpu(32, 100)
+  }
+
+  for _ in 0..30 {
+    _ = screen.wait(100ms)
+    expect screen.row(32) is "32 1 root 0 1000K 1h sleep 60" | "32 1 gone sleep 60"
+  }
+
+  _ = screen.press("\r")
+  expect screen.wait(3s).contains("Process 32 has exited.") and screen.app.target is none
+  expect screen.row(32) == "32 1 gone sleep 60"
+  expect screen.pids() == [31, 32, 33] and screen.selected_pid() == 32
+  _ = screen.press(ctrl_r)
+  expect screen.pids() == [31, 33]
+}
+
+test "figures that can't be read neither hide a process nor stop a walk" {
+  for _ in 0..200 { ProcessTable.measure.answer_next(:unreadable) }
+  var screen = Screen.new()
+  expect screen.row(10) == "10 1 - - - - make all"
+  _ = screen.press("make\rx")
+  _ = screen.wait(30s)
+  expect ProcessTable.log() == "term 13, term 12, term 11, term 10, kill 13"
 }
