@@ -58,7 +58,7 @@ pub fn Column.show(self, figures: Figures?, users: Users, if_gone: Str = "") {
   }
 }
 
-fn Column.text(self, figures: Figures, users: Users) -> Text {
+pub fn Column.text(self, figures: Figures, users: Users) -> Text {
   text = match self {
     :user => figures.user.map(user => users.name_or_number(user))
     :cpu => figures.cpu_percent().map(percent => "{percent}")

@@ -395,3 +395,10 @@ fn Job.members(self) -> Set<Id> {
 pub fn Job.living_count(self) -> Size {
   @tree.order.count(at => @tree.snapshot.entries[at].is_alive)
 }
+
+pub fn Job.living_ids(self) -> List<Id> {
+  @tree.order.filter_map(at => {
+    entry = @tree.snapshot.entries[at]
+    if entry.is_alive { entry.id } else { none }
+  })
+}

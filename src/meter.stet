@@ -31,6 +31,21 @@ pub fn Meter.figures(self, id: Id) -> Figures? {
   if @gone.has(id) { none } else { @readings.get(id)?.figures else Figures {} }
 }
 
+// Adds up the CPU and the memory of these processes, as far as they can be read.
+pub fn Meter.total(self, ids: [Id]) -> Figures {
+  living = ids.filter_map(id => @figures(id))
+  Figures {
+    cpu: sum_of_known(living.map(figures => figures.cpu)),
+    memory_kib: sum_of_known(living.map(figures => figures.memory_kib)),
+  }
+}
+
+fn sum_of_known(values: [Size?]) -> Size? {
+  known = values.filter_map(value => value)
+  if known.is_empty() and not values.is_empty() { return none }
+  Size.of(known.sum(value => i128(value)))
+}
+
 // Reads each of these processes, unless that was done within `gap`, and forgets all others.
 pub fn Meter.read(edit self, entries: [Entry], gap: Duration = min_gap) {
   now = time_since_boot()

@@ -64,3 +64,24 @@ test "a process that can't be read has no figures, and is gone only if it was be
   expect meter.cpu_after(entry, 30, 1s) is none
   expect meter.figures(entry.id) == if has_exited { none } else { Figures {} }
 }
+
+test "a total is rounded after it's added up, and leaves out what has gone or can't be read" {
+  sim.set_max_delay(0ms)
+  entries = List.filled_by(12, at => row(10 + at, 1))
+  ids = entries.map(entry => entry.id)
+  for entry in entries { ProcessTable.start(entry) }
+  var meter = Meter.new()
+  meter.read(entries)
+  for id in ids { ProcessTable.set_cpu(id.pid, 1) }
+  _ = tasks.sleep(500ms)
+  for id in ids { ProcessTable.set_cpu(id.pid, 0) }
+  _ = tasks.sleep(500ms)
+  ProcessTable.measure.answer_next(:unreadable)
+  ProcessTable.exit(11)
+  meter.read(entries)
+
+  expect meter.figures(ids[2])?.cpu_percent() == 0
+  expect meter.total(ids).cpu_percent() == 5 and meter.total(ids).memory_kib == 10_000
+  expect meter.total(ids[..2]) == Figures {}
+  expect meter.total(ids[1..2]) == Figures { cpu: 0, memory_kib: 0 }
+}

@@ -1,41 +1,57 @@
 // Draws the picked job as a tree, with how far the walk has got.
 import extra/term_ui as ui
 import extra/tui { Color, Style }
+import ./columns { Column, Layout }
+import ./meter { Figures, Meter }
 import ./outline { visible_part }
 import ./snapshot { Entry, Id }
 import ./target { Target }
+import ./users { Users }
 import ./walk { Walk }
 
 // A countdown is at its widest when it starts, and no other state takes over 15 columns.
-fn columns(grace: Duration) -> List<ui.TableColumn> {
+fn leading_columns(grace: Duration) -> List<ui.TableColumn> {
   [
     ui.TableColumn { title: "PID", width: :fixed(7), align: :right },
     ui.TableColumn { title: "State", width: :fixed(max(15, countdown(grace).size)) },
-    ui.TableColumn { title: "Command" },
   ]
 }
 
 data Status { text: Text, color: Color = :usual }
 
-data Row { pid: Int, status: Status, command: Text, is_dim: Bool = false }
+// A dead process has no figures.
+data Row { pid: Int, status: Status, figures: Figures? = none, command: Text, is_dim: Bool = false }
 
 // Returns the row that's now selected.
-pub fn show(picked: Target, selected: Size, now: MonotonicTime) -> Size {
+pub fn show(
+  picked: Target,
+  meter: Meter,
+  users: Users,
+  selected: Size,
+  now: MonotonicTime,
+) -> Size {
   var now_selected = selected
   ui.with_size((width, height) => {
     // The strays' names mustn't push the tree off the screen. The panel's border takes two columns.
     names = name_strays(picked.job.strays, width - 2, max_lines: height / 3)
-    ui.panel("Process {picked.top.id.pid}", () => {
+    ui.panel(title(picked, meter, users), () => {
       ui.label(visible_part(picked.top.command), style: Style { bold: true })
       status = summary(picked)
       ui.text(status.text, style: Style { color: status.color })
       for line in names.lines { ui.label(line, style: Style { color: :yellow }) }
     })
 
-    now_selected = show_rows(picked, picked.job.strays[names.count..], selected, now)
+    unnamed = picked.job.strays[names.count..]
+    now_selected = show_rows(picked, unnamed, meter, users, width, selected, now)
   })
 
   now_selected
+}
+
+fn title(picked: Target, meter: Meter, users: Users) -> Text {
+  total = meter.total(picked.job.living_ids())
+  (cpu, memory) = (Column.cpu.text(total, users), Column.memory.text(total, users))
+  "Process {picked.top.id.pid} ─ Total CPU {cpu}, memory {memory}"
 }
 
 // Lines that name the first `count` strays, and say how many more there are.
@@ -61,28 +77,41 @@ fn name_strays(strays: [Entry], width: Int, max_lines: Size) -> Names {
 }
 
 // The tree comes first, then the signaled processes that have gone, and then `strays`.
-fn show_rows(picked: Target, strays: [Entry], selected: Size, now: MonotonicTime) -> Size {
+fn show_rows(
+  picked: Target,
+  strays: [Entry],
+  meter: Meter,
+  users: Users,
+  width: Size,
+  selected: Size,
+  now: MonotonicTime,
+) -> Size {
   snapshot = picked.job.tree.snapshot
   lines = outline.lines(picked.job.tree)
   gone = picked.walk.signaled.filter_map((id, _) => if snapshot.has(id) { none } else { id })
+  layout = Layout.new(leading_columns(picked.walk.grace), width)
   ui.table_list(
     "tree",
-    columns(picked.walk.grace),
+    layout.columns,
     lines.size + gone.size + strays.size,
     selected,
     (index, column) => {
       row = if lines.get(index) is some(line) {
-        tree_row(picked, snapshot.entries[line.at], line.guide, now)
+        tree_row(picked, snapshot.entries[line.at], line.guide, meter, now)
       } else if gone.get(index - lines.size) is some(id) {
         ended_row(picked.walk, id)
       } else {
-        stray_row(strays[index - lines.size - gone.size])
+        stray_row(strays[index - lines.size - gone.size], meter)
       }
 
       match column {
         0 => ui.label("{row.pid}", style: Style { dim: row.is_dim }, align: :right)
         1 => ui.label(row.status.text, style: Style { color: row.status.color })
-        else => ui.label(row.command, style: Style { dim: row.is_dim })
+        else => if layout.figures.get(column - 2) is some(figure) {
+          figure.show(row.figures, users)
+        } else {
+          ui.label(row.command, style: Style { dim: row.is_dim })
+        }
       }
     },
   )
@@ -106,7 +135,7 @@ fn summary(picked: Target) -> Status {
   }
 }
 
-fn tree_row(picked: Target, entry: Entry, guide: Str, now: MonotonicTime) -> Row {
+fn tree_row(picked: Target, entry: Entry, guide: Str, meter: Meter, now: MonotonicTime) -> Row {
   // A zombie has lost its command line, but the record still has it.
   if not entry.is_alive and picked.walk.signaled.has(entry.id) {
     return ended_row(picked.walk, entry.id, guide)
@@ -115,6 +144,7 @@ fn tree_row(picked: Target, entry: Entry, guide: Str, now: MonotonicTime) -> Row
   Row {
     pid: entry.id.pid,
     status: status_of(picked, entry, now),
+    figures: if entry.is_alive { meter.figures(entry.id) } else { none },
     command: guide + visible_part(entry.command),
   }
 }
@@ -150,7 +180,12 @@ fn ended_row(progress: Walk, id: Id, guide: Str = "") -> Row {
   Row { pid: id.pid, status, command: guide + visible_part(record.command), is_dim: true }
 }
 
-fn stray_row(entry: Entry) -> Row {
+fn stray_row(entry: Entry, meter: Meter) -> Row {
   status = Status { text: "left alone", color: :yellow }
-  Row { pid: entry.id.pid, status, command: visible_part(entry.command) }
+  Row {
+    pid: entry.id.pid,
+    status,
+    figures: meter.figures(entry.id),
+    command: visible_part(entry.command),
+  }
 }

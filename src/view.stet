@@ -122,7 +122,8 @@ fn update_on_timer(edit app: App, name: Str, pause: Duration) {
 fn target_screen(edit app: App) {
   picked = app.target else return
   (is_reaping, can_start) = (picked.is_reaping, picked.can_start())
-  app.selected_row = target_view.show(picked, app.selected_row, Clock.monotonic())
+  app.selected_row =
+    target_view.show(picked, app.meter, app.users, app.selected_row, Clock.monotonic())
 
   update_on_timer(edit app, "rescan", if is_reaping { reap_pause } else { watch_pause })
   if is_reaping {

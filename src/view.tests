@@ -53,6 +53,12 @@ fn Screen.row(edit self, pid: Int) -> Text {
   rows.first_where(line => line.starts_with("{pid} ")) else ""
 }
 
+// Whether a row of the tree has this state and this command, whatever figures are between them.
+fn has_row(text: Str, state: Str, command: Str) -> Bool {
+  text.lines()
+    .any(line => line.cut_text("{state} ").1 is some(rest) and rest.contains(" {command}"))
+}
+
 // Returns the process ID of each row, from the top.
 fn Screen.pids(edit self) -> List<Int> {
   rows = @frame().text().lines().filter(line => line.starts_with(" "))
@@ -169,7 +175,7 @@ test "x reaps the tree, and forces what outlasts the grace period" {
   _ = screen.press("x")
   expect ProcessTable.log() == "term 13, term 12, term 11, term 10"
   var text = screen.wait(2500ms)
-  expect text.contains("13 asked, 3s left  ld main.o") and text.contains("12 exited")
+  expect has_row(text, "13 asked, 3s left", "ld main.o") and text.contains("12 exited")
 
   text = screen.wait(3s)
   expect ProcessTable.log() == "term 13, term 12, term 11, term 10, kill 13"
@@ -180,7 +186,7 @@ test "x reaps the tree, and forces what outlasts the grace period" {
 test "a countdown of over 100 seconds is shown whole" {
   var screen = Screen.new(grace: 120s)
   _ = screen.press("make\rx")
-  expect screen.wait(1500ms).contains("13 asked, 119s left ld main.o")
+  expect has_row(screen.wait(1500ms), "13 asked, 119s left", "ld main.o")
 }
 
 // Up to about the longest Duration.
@@ -251,8 +257,7 @@ test "a signaled process that's now a zombie is shown as it was" {
   ProcessTable.exit(13)
   ProcessTable.start(Entry { ..row(13, 1, "[ld]"), is_alive: false })
   text = screen.wait(1s)
-  expect text.contains("13 exited          ld main.o")
-    and text.contains("The whole tree has exited")
+  expect has_row(text, "13 exited", "ld main.o") and text.contains("The whole tree has exited")
 }
 
 test "the end of a very long command line can still be searched" {
@@ -292,7 +297,7 @@ fn Screen.with_late_relay() -> Screen {
   var screen = Screen.new(grace: 2s)
   _ = screen.press("relay\rx")
   expect not screen.wait(1900ms).contains("suspended")
-  expect screen.wait(600ms).contains("suspended       bash relay.sh")
+  expect has_row(screen.wait(600ms), "suspended", "bash relay.sh")
   expect ProcessTable.suspended().size == 1
   screen
 }
@@ -338,7 +343,7 @@ test "a helper that was left in the job's session is shown, counted and reaped" 
   ProcessTable.start(in_group(each(50, 51), row(52, 1, "sleep 61", start_time: 7), session: 50))
   var screen = Screen.new()
   text = screen.press("nightly\r")
-  expect text.contains("3 processes are running") and text.contains("52 running         sleep 61")
+  expect text.contains("3 processes are running") and has_row(text, "52 running", "sleep 61")
   _ = screen.press("x")
   expect screen.wait(1s).contains("The whole tree has exited: 3 asked to stop, 0 forced.")
   expect ProcessTable.pids() == [1, 10, 11, 12, 13, 20, 4242]
@@ -431,7 +436,7 @@ test "every orphan's ID can be read, and so can the tree" (commands: Commands, e
   _ = screen.press("bash nightly.sh\r")
   screen.session.resize((50 + extra.0 % 64, 12 + extra.1 % 16))
   var seen = screen.press("")
-  expect seen.contains("50 running         bash nightly.sh") and seen.contains("x reap")
+  expect has_row(seen, "50 running", "bash nightly.sh") and seen.contains("x reap")
   for _ in 0..=commands.size { seen += screen.press(down) }
   for at in 0..commands.size { expect seen.contains("{70_000 + at} ") }
 }
@@ -445,7 +450,7 @@ test "the orphans that don't fit above the tree are listed after it" {
   var screen = Screen.new()
   text = screen.press("nightly\r")
   expect text.contains("1014 (sleep 61),") and text.contains("1986 more, listed below")
-  expect text.contains("2 processes are running") and text.contains("1015 left alone      sleep 61")
+  expect text.contains("2 processes are running") and has_row(text, "1015 left alone", "sleep 61")
   expect screen.press("\x1b[F").contains("3000 left alone")
 }
 
@@ -654,4 +659,36 @@ test "figures that can't be read neither hide a process nor stop a walk" {
   _ = screen.press("make\rx")
   _ = screen.wait(30s)
   expect ProcessTable.log() == "term 13, term 12, term 11, term 10, kill 13"
+}
+
+test "the tree has figures and totals for the job's living processes" {
+  start_nightly(parent: 1, session: 40)
+  ProcessTable.start(in_group(50, row(52, 1, "sleep 61", start_time: 7), session: 40))
+  _ = tasks.sleep(1s)  // The simulated machine has only just started.
+  start_aged(61, "yes", age: 0s, parent: 50)
+  ProcessTable.start(Entry { ..row(62, 50, "[done]", start_time: 8), is_alive: false })
+  for (pid, percent) in [(50, 20), (52, 100), (61, 100)] { ProcessTable.set_cpu(pid, percent) }
+  ProcessTable.memory_kib[61] = 20_000
+  var screen = Screen.new()
+  text = screen.press("nightly\r")
+  expect text.contains("Process 50 ─ Total CPU 120, memory 21M") and text.contains("52 (sleep 61)")
+  expect screen.row(61) == "61 running root 100 19M 0s ├ yes"
+  expect screen.row(62) == "62 zombie └ [done]"
+
+  ProcessTable.set_cpu(61, 50)
+  expect screen.wait(1300ms).contains("Total CPU 70,")
+  _ = screen.press("x")
+  expect screen.wait(1s).contains("Total CPU 0, memory 0K") and screen.row(61) == "61 exited yes"
+}
+
+test "on coming back, the list shows what's used now, and not since it was left" {
+  start_aged(31, "maker")
+  var screen = Screen.new()
+  _ = screen.press("make all\r")
+  _ = screen.wait(10s)
+  ProcessTable.set_cpu(31, 100)
+  _ = screen.wait(1300ms)
+  _ = screen.press(escape)
+  _ = screen.press("\x15")
+  expect screen.row(31) == "31 1 root 100 1000K 1h maker"
 }
