@@ -35,7 +35,7 @@ pub spec fn App.holds_nothing(self) -> Bool {
 pub fn App.new(snapshot: Snapshot, grace: Duration, take users: Users) -> App {
   claim result.target is none and result.grace == grace
 
-  App { grace, users, picker: Picker.new(snapshot) }
+  App { grace, users, picker: Picker.new(snapshot, Meter.new()) }
 }
 
 // It takes two readings to show what each process is using now.
@@ -56,8 +56,8 @@ fn App.read_figures(edit self) {
 
 pub fn App.refresh_list(edit self) {
   scan = @rescan() else return
-  @picker = Picker.new(scan.snapshot, @picker.query)
-  @read_figures()
+  @meter.read(scan.snapshot.entries)
+  @picker = Picker.new(scan.snapshot, @meter, @picker.query, @picker.order)
 }
 
 // The list may be old, so the tree comes from a new snapshot.

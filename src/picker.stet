@@ -1,30 +1,78 @@
 // The ranked list from which the top process is picked.
 import extra/fuzzy
+import ./meter { Figures, Meter }
 import ./snapshot { Entry, Snapshot }
 
 // `commands` has each entry's command line, as the matcher needs them.
 type Candidates { entries: List<Entry>, commands: List<Text> }
 
+pub table Order | title: Str {
+  best_match    | "best match"
+  cpu           | "CPU"
+  memory        | "memory"
+}
+
+pub table next_order(order: Order) -> Order {
+  :best_match => :cpu
+  :cpu        => :memory
+  :memory     => :best_match
+}
+
 pub type Picker {
   candidates: Frozen<Candidates>,
   pub readonly query: Text = "",
+  pub readonly order: Order,
+  matches: List<Size> = [],  // The best is first, whatever the order.
   ranking: List<Size> = [],
   pub selected: Size = 0,
 }
 
 // Offers the living processes. A parent ranks above its forks, which have the same command line.
-pub fn Picker.new(snapshot: Snapshot, query: Str = "") -> Picker {
+pub fn Picker.new(
+  snapshot: Snapshot,
+  meter: Meter,
+  query: Str = "",
+  order: Order = :best_match,
+) -> Picker {
   entries = snapshot.entries.filter(entry => entry.is_alive)
   commands = entries.map(entry => entry.command)
-  var picker = Picker { candidates: Frozen.of(Candidates { entries, commands }) }
-  picker.search(query)
+  var picker = Picker { candidates: Frozen.of(Candidates { entries, commands }), order }
+  picker.search(query, meter)
   picker
 }
 
-pub fn Picker.search(edit self, query: Str) {
+pub fn Picker.search(edit self, query: Str, meter: Meter) {
   @query = query
-  @ranking = fuzzy.query(query).best_match_indexes(@candidates.commands, @candidate_count())
-  @selected = 0
+  @matches = fuzzy.query(query).best_match_indexes(@candidates.commands, @candidate_count())
+  @rank(meter)
+}
+
+pub fn Picker.cycle_order(edit self, meter: Meter) {
+  @order = next_order(@order)
+  @rank(meter)
+}
+
+// Puts the matches in order by the latest readings, and selects the top row.
+fn Picker.rank(edit self, meter: Meter) {
+  entries = @candidates.entries
+  var ranking = copy @matches
+  ranking.sort_by_int(at => -(@order.value(meter.figures(entries[at].id)) else -1))
+  if @query.parse_digits(10) is some(pid)
+      and entries.find_where(entry => entry.id.pid == pid) is some(exact) {
+    ranking.retain(at => at != exact)
+    ranking.insert(0, exact)
+  }
+
+  (@ranking, @selected) = (ranking, 0)
+}
+
+// Returns the figure that goes highest first.
+fn Order.value(self, figures: Figures?) -> Int? {
+  match self {
+    :best_match => none
+    :cpu => (try figures).cpu_percent()
+    :memory => (try figures).memory_kib
+  }
 }
 
 pub fn Picker.entries(self) -> [Entry] { @candidates.entries }

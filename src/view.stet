@@ -67,16 +67,18 @@ fn picker_screen(edit app: App) {
     is_chosen = ui.text_input("query", edit query, placeholder: "Type part of its command line")
   })
 
-  if query != app.picker.query { app.picker.search(query) }
+  if query != app.picker.query { app.picker.search(query, app.meter) }
 
   picker = app.picker
   selected = show_matches(picker, app.meter, app.users)
   total = picker.candidate_count().with_noun("process", "processes")
-  ui.label("{picker.match_count()} of {total}. Select one, and press Enter to show its tree.")
+  tally = "{picker.match_count()} of {total}, by {picker.order.title}."
+  ui.label("{tally} Press Enter on one to show its tree.")
   app.picker.selected = selected
 
   update_on_timer(edit app, "figures", list_pause)
   if is_chosen { app.open_selected() }
+  if ui.is_pressed(:tab, help: "order") { app.picker.cycle_order(app.meter) }
   if ui.is_pressed(:char('r'), mods: :ctrl, help: "rescan") { app.refresh_list() }
   if ui.is_pressed(:escape, help: "quit") { ui.quit() }
 }

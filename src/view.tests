@@ -113,7 +113,7 @@ test "Esc quits from the list" {
 test "highlighting keeps any command line whole" (command: Text, query: Text, skipped: u8) {
   var picker = Screen.new().app.picker
   for typed in [query, command.last_bytes(skipped % 4)] {
-    picker.search(typed)
+    picker.search(typed, Meter.new())
     runs = highlighted(command, picker.matched_offsets(command))
     expect runs.map(run => run.text).join("") == command
   }
@@ -691,4 +691,48 @@ test "on coming back, the list shows what's used now, and not since it was left"
   _ = screen.press(escape)
   _ = screen.press("\x15")
   expect screen.row(31) == "31 1 root 100 1000K 1h maker"
+}
+
+test "Tab finds the worker that spins, and then the one that's largest" {
+  for pid in 31..=34 { start_aged(pid, "worker") }
+  ProcessTable.set_cpu(33, 100)
+  var screen = Screen.new()
+  text = screen.press("worker" + down)
+  expect text.contains("by best match.") and text.contains("tab order")
+  expect screen.press("\t").contains("4 of 11 processes, by CPU.")
+  expect screen.pids() == [33, 31, 32, 34] and screen.selected_pid() == 33
+  expect screen.row(33).contains("root 100 ") and screen.row(31).contains("root 0 ")
+
+  ProcessTable.set_cpu(33, 0)
+  ProcessTable.memory_kib[32] = 1000 + 200 * 1024
+  _ = screen.wait(3s)
+  expect screen.row(33).contains("root 0 ") and screen.row(32).contains(" 200M ")
+  expect screen.pids() == [33, 31, 32, 34] and screen.selected_pid() == 33
+
+  expect screen.press("\t").contains("by memory.") and screen.pids() == [32, 31, 33, 34]
+  expect screen.press("\t").contains("by best match.") and screen.pids() == [31, 32, 33, 34]
+}
+
+test "the order lasts, and is applied afresh at a search, a rescan and coming back" {
+  for pid in 31..=33 { start_aged(pid, "worker") }
+  var screen = Screen.new()
+  _ = screen.press("work\t")
+  ProcessTable.set_cpu(32, 100)
+  _ = screen.wait(3s)
+  expect screen.pids() == [31, 32, 33]
+  expect screen.press(each("e", ctrl_r, "\r" + escape)).contains("by CPU.")
+  expect screen.pids() == [32, 31, 33]
+}
+
+test "a process's ID puts it first in every order" {
+  for (pid, command) in [(4312, "sleep 60"), (4400, "sleep 4312"), (43120, "sleep 61")] {
+    start_aged(pid, command)
+  }
+
+  ProcessTable.set_cpu(4400, 100)
+  ProcessTable.memory_kib[4400] = 5000
+  var screen = Screen.new()
+  _ = screen.press("4312" + "\t".repeat(each(0..3)))
+  expect screen.pids() == [4312, 4400]
+  expect screen.press("\r").contains("Process 4312 ")
 }
