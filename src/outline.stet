@@ -5,7 +5,9 @@ import ./tree { Tree }
 const max_levels = 12
 
 // A command line may be megabytes long, which is too slow to draw at every key.
-pub fn visible_part(command: Str) -> Str { command.first_bytes(2000) }
+pub const max_visible_bytes = 2000
+
+pub fn visible_part(command: Str) -> Str { command.first_bytes(max_visible_bytes) }
 
 // `at` is the process's position in the snapshot, and `guide` is the branches to draw before it.
 pub data Line { at: Size, guide: Text }

@@ -1,7 +1,9 @@
 // The ranked list from which the top process is picked.
 import extra/fuzzy
+import extra/tui { Run }
+import ./excerpt { excerpt }
 import ./meter { Figures, Meter }
-import ./snapshot { Entry, Snapshot }
+import ./snapshot { Entry, Id, Snapshot }
 
 // `commands` has each entry's command line, as the matcher needs them.
 type Candidates { entries: List<Entry>, commands: List<Text> }
@@ -25,6 +27,7 @@ pub type Picker {
   matches: List<Size> = [],  // The best is first, whatever the order.
   ranking: List<Size> = [],
   pub selected: Size = 0,
+  offsets: Map<Id, List<Size>> = Map(),  // For the rows that have been drawn since the search.
 }
 
 // Offers the living processes. A parent ranks above its forks, which have the same command line.
@@ -43,6 +46,7 @@ pub fn Picker.new(
 
 pub fn Picker.search(edit self, query: Str, meter: Meter) {
   @query = query
+  @offsets.clear()
   @matches = fuzzy.query(query).best_match_indexes(@candidates.commands, @candidate_count())
   @rank(meter)
 }
@@ -85,7 +89,13 @@ pub fn Picker.ranked(self, rank: Size) -> read Entry? {
   @candidates.entries[try @ranking.get(rank)]
 }
 
-// Returns the offsets of the characters in `command` that the query matched.
-pub fn Picker.matched_offsets(self, command: Str) -> List<Size> {
-  fuzzy.query(@query).match_offsets(command)
+// Returns a row's command, cut to `width` and highlighted. Where it matched is kept, since it may
+// be megabytes long, which is too slow to search at every frame.
+pub fn Picker.command_at(edit self, rank: Size, width: Size) -> List<Run> {
+  entry = @candidates.entries[@ranking[rank]]
+  if not @offsets.has(entry.id) {
+    @offsets[entry.id] = fuzzy.query(@query).match_offsets(entry.command)
+  }
+
+  excerpt(entry.command, @offsets.get(entry.id) else panic("they were just added"), width)
 }

@@ -1,11 +1,10 @@
 // What the screen shows, and what each key does.
 import unix { ProcessControl }
 import extra/term_ui as ui
-import extra/tui { Key, Run, Style }
+import extra/tui { Key, Style }
 import ./app { App }
 import ./columns { Layout }
 import ./meter { Meter }
-import ./outline { visible_part }
 import ./picker { Picker }
 import ./target_view
 import ./users { Users }
@@ -69,10 +68,9 @@ fn picker_screen(edit app: App) {
 
   if query != app.picker.query { app.picker.search(query, app.meter) }
 
-  picker = app.picker
-  selected = show_matches(picker, app.meter, app.users)
-  total = picker.candidate_count().with_noun("process", "processes")
-  tally = "{picker.match_count()} of {total}, by {picker.order.title}."
+  selected = show_matches(edit app.picker, app.meter, app.users)
+  total = app.picker.candidate_count().with_noun("process", "processes")
+  tally = "{app.picker.match_count()} of {total}, by {app.picker.order.title}."
   ui.label("{tally} Press Enter on one to show its tree.")
   app.picker.selected = selected
 
@@ -84,7 +82,7 @@ fn picker_screen(edit app: App) {
 }
 
 // Returns the rank of the row that's now highlighted.
-fn show_matches(picker: Picker, meter: Meter, users: Users) -> Size {
+fn show_matches(edit picker: Picker, meter: Meter, users: Users) -> Size {
   var selected = picker.selected
   ui.with_size((width, _) => {
     layout = Layout.new(picker_columns, width)
@@ -101,8 +99,7 @@ fn show_matches(picker: Picker, meter: Meter, users: Users) -> Size {
         } else if layout.figures.get(column - picker_columns.size) is some(figure) {
           figure.show(meter.figures(entry.id), users, if_gone: "gone")
         } else {
-          command = visible_part(entry.command)
-          ui.styled_text(highlighted(command, picker.matched_offsets(command)), wraps: false)
+          ui.styled_text(picker.command_at(rank, layout.command_width), wraps: false)
         }
       },
     )
@@ -144,17 +141,4 @@ fn target_screen(edit app: App) {
     if ui.is_pressed(:escape, help: "back") { app.close_target() }
     if ui.is_pressed(:char('q'), help: "quit") { ui.quit() }
   }
-}
-
-// Picks out the characters at `offsets`, which are in order.
-fn highlighted(text: Str, offsets: [Size]) -> List<Run> {
-  var runs = List<Run>(), done = 0
-  for offset in offsets {
-    (_, size) = text.bytes.decode_char(offset) else panic("a match is at a character")
-    runs.push(Run { text: text[done..offset] })
-    done = offset + size
-    runs.push(Run { text: text[offset..done], style: Style { color: :cyan, bold: true } })
-  }
-
-  runs + [Run { text: text[done..] }]
 }

@@ -110,15 +110,6 @@ test "Esc quits from the list" {
   expect screen.session.has_quit()
 }
 
-test "highlighting keeps any command line whole" (command: Text, query: Text, skipped: u8) {
-  var picker = Screen.new().app.picker
-  for typed in [query, command.last_bytes(skipped % 4)] {
-    picker.search(typed, Meter.new())
-    runs = highlighted(command, picker.matched_offsets(command))
-    expect runs.map(run => run.text).join("") == command
-  }
-}
-
 test "Enter shows the tree, and Esc goes back" {
   var screen = Screen.new()
   expect screen.press("").contains("show its tree")
@@ -735,4 +726,18 @@ test "a process's ID puts it first in every order" {
   _ = screen.press("4312" + "\t".repeat(each(0..3)))
   expect screen.pids() == [4312, 4400]
   expect screen.press("\r").contains("Process 4312 ")
+}
+
+test "a long command is cut so that its match shows, at any width" {
+  for (pid, main) in [(31, "QueueWorker"), (32, "WebServer")] {
+    start_aged(pid, "java -cp {"lib/a.jar:".repeat(500)} com.shop.{main}")
+  }
+
+  var screen = Screen.new()
+  screen.session.resize((each(42..=80), 14))
+  expect screen.press("java").contains("java -cp lib/a.jar:")
+  _ = screen.press("\x15QueueWorker")
+  expect screen.pids() == [31]
+  expect screen.row(31).contains(" …") and screen.row(31).ends_with("com.shop.QueueWorker")
+  expect screen.frame().runs()[4].any(run => run.text == "QueueWorker" and run.style.color is :cyan)
 }
