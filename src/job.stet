@@ -13,8 +13,12 @@ pub data Origin { top: Id, ancestors: Set<Id> }
 // Even a process that's new to the table may be too old, if /proc was hiding it.
 fn Origin.could_have_started(self, entry: Entry) -> Bool { entry.id.start_time >= @top.start_time }
 
+// A parent that the table didn't list is known only by its process ID, which is 0 if there's none.
+pub type Parent = seen(Entry) | unseen(Int)
+
 pub type Job {
   pub readonly origin: Origin,
+  pub readonly parent: Parent,  // The picked process's, when that was last seen alive.
   pub readonly tree: Tree,
   seen_at: MonotonicTime,  // When the tree's scan started, so no row of it is older.
   sessions: Set<Int>,      // Those that a member leads, or led until it exited.
@@ -59,7 +63,8 @@ pub fn Job.new(scan: Scan, top: Id) -> Job {
   origin = Origin { top, ancestors: scan.snapshot.ancestors_of(top) }
   tree = whole_tree(scan.snapshot, Set.of([top]))
   strays = strays_beside(tree, origin, suspects: Set())
-  Job { origin, sessions: led_sessions(tree), tree, seen_at: scan.started_at, strays }
+  parent = parent_in(scan.snapshot, top) else Parent.unseen(0)
+  Job { origin, parent, sessions: led_sessions(tree), tree, seen_at: scan.started_at, strays }
 }
 
 // Moves on to a newer snapshot. Each member counts as a top, so it stays in the job whoever its
@@ -113,7 +118,19 @@ pub fn Job.follow(edit self, scan: Scan) {
   newer = whole_tree(snapshot, @tops_in(snapshot, lasting, is_recent))
   sessions = lasting.union(led_sessions(newer))
   strays = strays_beside(newer, @origin, @suspects_in(snapshot))
-  self = Job { origin: @origin, tree: newer, seen_at: scan.started_at, sessions, strays }
+  parent = parent_in(snapshot, @origin.top) else @parent
+  self = Job { origin: @origin, parent, tree: newer, seen_at: scan.started_at, sessions, strays }
+}
+
+// Returns none unless the snapshot has `child` alive.
+fn parent_in(snapshot: Snapshot, child: Id) -> Parent? {
+  entry = try snapshot.with_pid(child.pid)
+  if entry.id != child or not entry.is_alive { return none }
+  if snapshot.with_pid(entry.parent) is some(parent) and parent.is_parent_of(entry) {
+    Parent.seen(parent)
+  } else {
+    Parent.unseen(entry.parent)
+  }
 }
 
 // Returns the processes that belong to the job whoever their parents are.

@@ -2,6 +2,7 @@
 import extra/term_ui as ui
 import extra/tui { Color, Style }
 import ./columns { Column, Layout }
+import ./job { Parent }
 import ./meter { Figures, Meter }
 import ./outline { visible_part }
 import ./snapshot { Entry, Id }
@@ -36,6 +37,7 @@ pub fn show(
     names = name_strays(picked.job.strays, width - 2, max_lines: height / 3)
     ui.panel(title(picked, meter, users), () => {
       ui.label(visible_part(picked.top.command), style: Style { bold: true })
+      ui.label(parent_line(picked.job.parent))
       status = summary(picked)
       ui.text(status.text, style: Style { color: status.color })
       for line in names.lines { ui.label(line, style: Style { color: :yellow }) }
@@ -52,6 +54,14 @@ fn title(picked: Target, meter: Meter, users: Users) -> Text {
   total = meter.total(picked.job.living_ids())
   (cpu, memory) = (Column.cpu.text(total, users), Column.memory.text(total, users))
   "Process {picked.top.id.pid} ─ Total CPU {cpu}, memory {memory}"
+}
+
+fn parent_line(parent: Parent) -> Text {
+  match parent {
+    :seen(entry) => "Parent {entry.id.pid}: {visible_part(entry.command)}"
+    :unseen(0) => "No parent can be seen."
+    :unseen(pid) => "Parent {pid} can't be seen."
+  }
 }
 
 // Lines that name the first `count` strays, and say how many more there are.

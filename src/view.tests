@@ -439,6 +439,7 @@ test "the orphans that don't fit above the tree are listed after it" {
   }
 
   var screen = Screen.new()
+  screen.session.resize((80, 15))
   text = screen.press("nightly\r")
   expect text.contains("1014 (sleep 61),") and text.contains("1986 more, listed below")
   expect text.contains("2 processes are running") and has_row(text, "1015 left alone", "sleep 61")
@@ -740,4 +741,29 @@ test "a long command is cut so that its match shows, at any width" {
   expect screen.pids() == [31]
   expect screen.row(31).contains(" …") and screen.row(31).ends_with("com.shop.QueueWorker")
   expect screen.frame().runs()[4].any(run => run.text == "QueueWorker" and run.style.color is :cyan)
+}
+
+test "the heading has the parent that the picked process had when it was last seen" {
+  var screen = Screen.new()
+  expect screen.press("cc main\r").contains("Parent 11: sh -c cc")
+  ProcessTable.exit(11)
+  expect screen.wait(1s).contains("Parent 1: init")
+}
+
+test "the heading keeps the parent once the picked process has exited" {
+  var screen = Screen.new()
+  _ = screen.press("cc main\r")
+  ProcessTable.exit(12)
+  zombie = Entry { ..row(12, 20), is_alive: false }
+  ProcessTable.start(each(zombie, row(12, 20, start_time: 9)))
+  expect screen.wait(1s).contains("Parent 11: sh -c cc")
+}
+
+test "the heading says if the parent can't be seen" {
+  ProcessTable.start(row(30, 29, "hidden's child"))
+  if each(false, true) { ProcessTable.start(row(29, 1, "newcomer", start_time: 9)) }
+  var screen = Screen.new()
+  expect screen.press("hidden\r").contains("Parent 29 can't be seen.")
+  _ = screen.press(escape)
+  expect screen.press("\x15init\r").contains("No parent can be seen.")
 }
