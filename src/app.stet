@@ -3,7 +3,7 @@ import tasks
 import ./meter { Meter, min_gap }
 import ./picker { Picker }
 import ./process_table { ScanFailure, is_latest, take_scan }
-import ./snapshot { Scan, Snapshot }
+import ./snapshot { Id, Scan, Snapshot }
 import ./target { Target }
 import ./users { Users }
 
@@ -16,14 +16,19 @@ pub type App {
   pub readonly meter: Meter = Meter.new(),
   pub picker: Picker,
   pub readonly target: Target? = none,  // None while the user is picking.
-  pub selected_row: Size = 0,           // In the target's tree.
+  pub selected_row: Size = 0,  // In the target's tree.
+  trail: List<Id> = [],  // What each Left moved away from, unless it has been undone.
   pub readonly warning: Text? = none,
+  // Why a move wasn't made. Unlike a warning, it outlasts scans.
+  pub readonly refusal: Text? = none,
   pub readonly needs_pause: Bool = false,  // From an update until the pause after it starts.
 }
   claim every method { @grace == old @grace }
 
-  // Only opening or closing a tree changes which process is picked.
-  claim every method except [open_selected, close_target] { @target?.top == (old @target)?.top }
+  // Only opening or closing a tree, or moving to another, changes which process is picked.
+  claim every method except [open_selected, close_target, move_up, move_back, move_to] {
+    @target?.top == (old @target)?.top
+  }
 
 pub spec fn App.is_reaping(self) -> Bool { @target is some(picked) and picked.is_reaping }
 
@@ -66,7 +71,7 @@ pub fn App.open_selected(edit self) {
 
   // It opens the selected process if that's still alive, and never another.
   claim if chosen is some(top)
-      and any take_scan returned scan { scan.snapshot.has_living(top.id) } {
+      and any take_scan returned scan { scan.snapshot.living(top.id) is not none } {
     @target is some(picked)
       and picked.top == top
       and not picked.is_reaping
@@ -80,7 +85,7 @@ pub fn App.open_selected(edit self) {
 
   top = copy @picker.ranked(@picker.selected) else return
   scan = @rescan() else return
-  if scan.snapshot.has_living(top.id) {
+  if scan.snapshot.living(top.id) is not none {
     @target = Target.new(scan, top, @grace)
     @selected_row = 0
   } else {
@@ -88,6 +93,45 @@ pub fn App.open_selected(edit self) {
   }
 
   @read_figures()
+}
+
+pub fn App.move_up(edit self) {
+  picked = @target else return
+  child = picked.top.id
+  match copy picked.job.parent {
+    :seen(parent) => if @move_to(parent.id) { @trail.push(child) }
+    :unseen(1) => @refusal = stops_at_init
+    :unseen(_) => @refusal = "Can't move to a parent that can't be seen."
+  }
+}
+
+// Undoes the latest move up that hasn't been undone.
+pub fn App.move_back(edit self) {
+  child = @trail.last() else return
+  if @move_to(child) { _ = @trail.pop() }
+}
+
+const stops_at_init = "Can't move to process 1, which is never reaped."
+
+// Picks afresh, so nothing of the earlier job is kept. Returns false if that job stays instead.
+fn App.move_to(edit self, id: Id) -> Bool {
+  @refusal = none
+  if id.pid == 1 {
+    @refusal = stops_at_init
+    return false
+  }
+
+  scan = @rescan() else return false
+  top = scan.snapshot.living(id) else {
+    @refusal = "Can't move to process {id.pid}, which has exited."
+    return false
+  }
+
+  @wake_target()
+  @target = Target.new(scan, top, @grace)
+  @selected_row = 0
+  @read_figures()
+  true
 }
 
 // Refreshes the figures, and first the target if there is one.
@@ -113,6 +157,7 @@ pub fn App.update(edit self) {
 pub fn App.start_pause(edit self) { @needs_pause = false }
 
 pub fn App.start_reaping(edit self) {
+  @refusal = none
   if edit @target is some(picked) { picked.start() }
   @update()
 }
@@ -134,7 +179,7 @@ pub fn App.close_target(edit self) {
   claim @target is none and App.wake_target called
 
   @wake_target()
-  @target = none
+  (@target, @trail, @refusal) = (none, [], none)
   @refresh_list()
 }
 

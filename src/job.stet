@@ -124,8 +124,7 @@ pub fn Job.follow(edit self, scan: Scan) {
 
 // Returns none unless the snapshot has `child` alive.
 fn parent_in(snapshot: Snapshot, child: Id) -> Parent? {
-  entry = try snapshot.with_pid(child.pid)
-  if entry.id != child or not entry.is_alive { return none }
+  entry = try snapshot.living(child)
   if snapshot.with_pid(entry.parent) is some(parent) and parent.is_parent_of(entry) {
     Parent.seen(parent)
   } else {

@@ -29,10 +29,12 @@ claim never uses walk.Walk.advance except [target.Target.update]
 claim never uses suspension.Suspension.suspend except [target.Target.update]
 claim never uses target.Target.update except [App.update]
 
-// A job starts only from the process that the user selects.
+// A job starts only from the process that the user selects, or moves to.
 claim never uses job.Job.new except [target.Target.new]
-claim never uses target.Target.new except [App.open_selected]
+claim never uses target.Target.new except [App.open_selected, App.move_up, App.move_back]
 claim never uses App.open_selected except [view.show]
+claim never uses App.move_up except [view.show]
+claim never uses App.move_back except [view.show]
 
 // Only the view starts a walk or takes it further, so the claims there cover every signal.
 claim never uses target.Target.start except [view.show]

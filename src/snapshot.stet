@@ -161,10 +161,13 @@ pub fn Snapshot.has(self, id: Id) -> Bool {
   @with_pid(id.pid)?.id == id
 }
 
-pub fn Snapshot.has_living(self, id: Id) -> Bool {
-  claim result == any entry in @entries { entry.id == id and entry.is_alive }
+// Returns none if the process has exited, even if it's still a zombie or another has its ID.
+pub fn Snapshot.living(self, id: Id) -> read Entry? {
+  claim (result is not none) == any entry in @entries { entry.id == id and entry.is_alive }
+  claim if result is some(entry) { entry.id == id and @entries.has(entry) }
 
-  @with_pid(id.pid) is some(entry) and entry.id == id and entry.is_alive
+  entry = try @with_pid(id.pid)
+  if entry.id == id and entry.is_alive { entry } else { none }
 }
 
 // Returns the position of the parent of the process at `at`.

@@ -22,10 +22,10 @@ const picker_columns = [
 
 // This runs again after every key or timer, so change the state only inside a handler.
 pub fn show(edit app: App) {
-  // A process is picked only from the list, and it's the one in the highlighted row.
+  // A process is picked from the list's highlighted row, and then changes only at Left or Right.
   claim if app.target is some(picked) {
     if (old app).target is some(earlier) {
-      picked.top == earlier.top
+      picked.top == earlier.top or was_pressed(:left) or was_pressed(:right)
     } else {
       last show_matches(shown, _, _) returned rank and shown.ranked(rank) == picked.top
     }
@@ -54,7 +54,10 @@ pub fn show(edit app: App) {
   claim if App.update called { app.needs_pause } else { needed_pause or not app.needs_pause }
 
   if app.target is none { picker_screen(edit app) } else { target_screen(edit app) }
-  if app.warning is some(warning) { ui.text(warning, style: Style { color: :red, bold: true }) }
+  if (app.warning else app.refusal) is some(warning) {
+    ui.text(warning, style: Style { color: :red, bold: true })
+  }
+
   ui.key_help()
 }
 
@@ -137,7 +140,14 @@ fn target_screen(edit app: App) {
       has_escape
     })
   } else {
-    if can_start and ui.is_pressed(:char('x'), help: "reap") { app.start_reaping() }
+    if can_start and ui.is_pressed(:char('x'), help: "reap") {
+      app.start_reaping()
+    } else if ui.is_pressed(:left, help: "parent") {
+      app.move_up()
+    } else if ui.is_pressed(:right, help: "undo") {
+      app.move_back()
+    }
+
     if ui.is_pressed(:escape, help: "back") { app.close_target() }
     if ui.is_pressed(:char('q'), help: "quit") { ui.quit() }
   }
