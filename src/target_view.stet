@@ -18,6 +18,9 @@ fn leading_columns(grace: Duration) -> List<ui.TableColumn> {
   ]
 }
 
+// The rest of the heading, its count of unnamed strays, the table's titles and one row.
+const other_lines = 8
+
 data Status { text: Text, color: Color = :usual }
 
 // A dead process has no figures.
@@ -34,7 +37,8 @@ pub fn show(
   var now_selected = selected
   ui.with_size((width, height) => {
     // The strays' names mustn't push the tree off the screen. The panel's border takes two columns.
-    names = name_strays(picked.job.strays, width - 2, max_lines: height / 3)
+    max_lines = max(min(height / 3, height - other_lines), 0)
+    names = name_strays(picked.job.strays, width - 2, max_lines)
     ui.panel(title(picked, meter, users), () => {
       ui.label(visible_part(picked.top.command), style: Style { bold: true })
       ui.label(parent_line(picked.job.parent))

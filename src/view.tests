@@ -434,6 +434,18 @@ test "every orphan's ID can be read, and so can the tree" (commands: Commands, e
   for at in 0..commands.size { expect seen.contains("{70_000 + at} ") }
 }
 
+test "the tree keeps a row on a small screen, though the key help takes two" {
+  start_nightly(parent: 1, session: 40)
+  for pid in 71..=99 {
+    ProcessTable.start(in_group(50, row(pid, 1, "sleep 61", start_time: 7), session: 40))
+  }
+
+  var screen = Screen.new()
+  screen.session.resize((50, 12))
+  expect has_row(screen.press("nightly\r"), "50 running", "bash nightly.sh")
+  expect has_row(screen.press(left), "50 running", "bash nightly.sh")
+}
+
 test "the orphans that don't fit above the tree are listed after it" {
   start_nightly(parent: 1, session: 40)
   for pid in 1001..=3000 {
