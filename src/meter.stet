@@ -51,6 +51,11 @@ pub fn Meter.read(edit self, entries: [Entry], gap: Duration = min_gap) {
   now = time_since_boot()
   var newer = Meter {}
   for entry in entries {
+    if not entry.is_alive {
+      newer.gone.add(entry.id)
+      continue
+    }
+
     earlier = @readings.get(entry.id)
     if earlier is some(recent) and now - recent.at < gap {
       newer.readings[entry.id] = recent

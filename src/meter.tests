@@ -85,3 +85,10 @@ test "a total is rounded after it's added up, and leaves out what has gone or ca
   expect meter.total(ids[..2]) == Figures {}
   expect meter.total(ids[1..2]) == Figures { cpu: 0, memory_kib: 0 }
 }
+
+test "a zombie isn't read, since a walk can leave thousands" {
+  zombie = Entry { ..row(10, 1), is_alive: false }
+  var meter = Meter.new()
+  meter.read([zombie])
+  expect meter.figures(zombie.id) is none and ProcessTable.measure never called
+}

@@ -158,7 +158,7 @@ fn tree_row(picked: Target, entry: Entry, guide: Str, meter: Meter, now: Monoton
   Row {
     pid: entry.id.pid,
     status: status_of(picked, entry, now),
-    figures: if entry.is_alive { meter.figures(entry.id) } else { none },
+    figures: meter.figures(entry.id),
     command: guide + visible_part(entry.command),
   }
 }
