@@ -1,5 +1,6 @@
 // The state of the interface, and what the user can do to it.
 import tasks
+import unix { ProcessControl }
 import ./meter { Meter, min_gap }
 import ./picker { Picker }
 import ./process_table { ScanFailure, is_latest, take_scan }
@@ -96,6 +97,17 @@ pub fn App.open_selected(edit self) {
 }
 
 pub fn App.move_up(edit self) {
+  claim before ProcessControl.signal_exact(_, _, what) { what is :cont }
+
+  // It moves to the parent that's on record, or else changes neither the job nor the trail.
+  claim if (old @target) is some(earlier)
+      and earlier.job.parent is :seen(parent)
+      and could_move_to(parent.id) {
+    @is_newly_picked(parent.id) and @trail == old @trail + [earlier.top.id]
+  } else {
+    identical(@target, old @target) and @trail == old @trail
+  }
+
   picked = @target else return
   child = picked.top.id
   match copy picked.job.parent {
@@ -107,6 +119,13 @@ pub fn App.move_up(edit self) {
 
 // Undoes the latest move up that hasn't been undone.
 pub fn App.move_back(edit self) {
+  claim before ProcessControl.signal_exact(_, _, what) { what is :cont }
+  claim if (old @trail).last() is some(child) and could_move_to(child) {
+    @is_newly_picked(child) and @trail + [child] == old @trail
+  } else {
+    identical(@target, old @target) and @trail == old @trail
+  }
+
   child = @trail.last() else return
   if @move_to(child) { _ = @trail.pop() }
 }
@@ -115,6 +134,15 @@ const stops_at_init = "Can't move to process 1, which is never reaped."
 
 // Picks afresh, so nothing of the earlier job is kept. Returns false if that job stays instead.
 fn App.move_to(edit self, id: Id) -> Bool {
+  claim result == could_move_to(id) and (id.pid == 1 or take_scan called)
+  claim if result { @is_newly_picked(id) } else { identical(@target, old @target) }
+  claim @trail == old @trail
+
+  // The earlier job is woken first, and the new one comes from this scan alone.
+  claim before Target.new(first, _, _) { is_latest(first) and App.wake_target called }
+  claim after Target.new returned made { identical(some(made), @target) }
+  claim before ProcessControl.signal_exact(_, _, what) { what is :cont }
+
   @refusal = none
   if id.pid == 1 {
     @refusal = stops_at_init
@@ -134,6 +162,19 @@ fn App.move_to(edit self, id: Id) -> Bool {
   true
 }
 
+spec fn could_move_to(id: Id) -> Bool {
+  id.pid != 1 and any take_scan returned scan { scan.snapshot.living(id) is not none }
+}
+
+// Whether the target is that process's, and has no walk or grace period under way.
+spec fn App.is_newly_picked(self, id: Id) -> Bool {
+  @target is some(picked)
+    and picked.top.id == id
+    and picked.walk.grace == @grace
+    and picked.walk.signaled.is_empty()
+    and not picked.is_reaping
+}
+
 // Refreshes the figures, and first the target if there is one.
 pub fn App.update(edit self) {
   // The target is updated once, and nothing else changes it.
@@ -144,6 +185,9 @@ pub fn App.update(edit self) {
   claim every Target.update(picked) failed _ { identical(some(picked), @target) }
   claim Target.update called or identical(@target, old @target)
   claim @needs_pause and ((old self).is_reaping() or not @is_reaping())
+
+  // No row of the list moves, and the selection stays.
+  claim identical(@picker, old @picker)
 
   @needs_pause = true
   if edit @target is some(picked) {
@@ -176,7 +220,7 @@ pub fn App.wake_target(edit self) {
 }
 
 pub fn App.close_target(edit self) {
-  claim @target is none and App.wake_target called
+  claim @target is none and @trail.is_empty() and App.wake_target called
 
   @wake_target()
   (@target, @trail, @refusal) = (none, [], none)

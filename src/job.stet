@@ -52,6 +52,10 @@ pub type Job {
 pub fn Job.new(scan: Scan, top: Id) -> Job {
   claim identical(result.tree.snapshot, scan.snapshot) and result.seen_at == scan.started_at
   claim result.origin.top == top
+  claim every entry in scan.snapshot.entries {
+    if entry.id == top and entry.is_alive { result.parent.is_of(entry, scan.snapshot) }
+  }
+
   claim every at, entry in result.tree.snapshot.entries {
     result.tree.order.has(at) == (entry.id == top or stems_from_member(result.tree, at))
   }
@@ -74,6 +78,13 @@ pub fn Job.follow(edit self, scan: Scan) {
   spec is_soon = scan.ended_at - old @seen_at <= 10s
   claim identical(@tree.snapshot, scan.snapshot) and @seen_at == scan.started_at
   claim identical(@origin, old @origin)
+
+  // The parent is the one in the latest snapshot that has the picked process alive.
+  claim if scan.snapshot.living(@origin.top) is some(top) {
+    @parent.is_of(top, scan.snapshot)
+  } else {
+    @parent == old @parent
+  }
 
   // No member is lost while it's in the table.
   claim every at, entry in @tree.snapshot.entries {
@@ -122,8 +133,22 @@ pub fn Job.follow(edit self, scan: Scan) {
   self = Job { origin: @origin, parent, tree: newer, seen_at: scan.started_at, sessions, strays }
 }
 
+spec fn Parent.is_of(self, child: Entry, snapshot: Snapshot) -> Bool {
+  match self {
+    :seen(parent) => snapshot.entries.has(parent) and parent.is_parent_of(child)
+    :unseen(pid) => pid == child.parent
+      and every entry in snapshot.entries { not entry.is_parent_of(child) }
+  }
+}
+
 // Returns none unless the snapshot has `child` alive.
 fn parent_in(snapshot: Snapshot, child: Id) -> Parent? {
+  claim if snapshot.living(child) is some(entry) {
+    result is some(parent) and parent.is_of(entry, snapshot)
+  } else {
+    result is none
+  }
+
   entry = try snapshot.living(child)
   if snapshot.with_pid(entry.parent) is some(parent) and parent.is_parent_of(entry) {
     Parent.seen(parent)

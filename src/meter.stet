@@ -48,9 +48,21 @@ fn sum_of_known(values: [Size?]) -> Size? {
 
 // Reads each of these processes, unless that was done within `gap`, and forgets all others.
 pub fn Meter.read(edit self, entries: [Entry], gap: Duration = min_gap) {
+  // This runs in a walk's timer beat, where a panic would lose the record of what's suspended.
+  claim never panics
+
+  // Each reading is kept under the ID and start time that it was taken for.
+  claim every id, reading in @readings {
+    (old @readings).get(id) == reading or is_new_reading(id, reading, old self)
+  }
+
   now = time_since_boot()
   var newer = Meter {}
   for entry in entries {
+    invariant every id, reading in newer.readings {
+      @readings.get(id) == reading or is_new_reading(id, reading, self)
+    }
+
     if not entry.is_alive {
       newer.gone.add(entry.id)
       continue
@@ -74,6 +86,12 @@ pub fn Meter.read(edit self, entries: [Entry], gap: Duration = min_gap) {
   }
 
   self = newer
+}
+
+spec fn is_new_reading(id: Id, reading: Reading, earlier: Meter) -> Bool {
+  any take_measurement(measured_id) returned :measured(usage) {
+    measured_id == id and reading == reading_of(id, usage, reading.at, earlier.readings.get(id))
+  }
 }
 
 fn time_since_boot() -> Duration { 1us * (Process.read_clock(:since_boot) / 1000) }

@@ -75,6 +75,9 @@ pub ProcFs is ProcessTable {
   }
 
   fn measure(self, root: Path, id: Id) -> ProcessTable.measure {
+    claim never panics
+    claim if result is :measured(_) { last parse_stat returned some(stat) and stat.id == id }
+
     // The status has no start time, so it's read first. If the process still has its ID after that,
     // the status was its own.
     folder: Path = "{root}/{id.pid}"

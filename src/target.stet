@@ -3,7 +3,7 @@ import tasks
 import unix { Process, ProcessControl }
 import ./arrivals { Arrivals }
 import ./job { Job }
-import ./process_table { is_latest, take_scan }
+import ./process_table { ProcessTable, is_latest, take_scan }
 import ./snapshot { Entry, Id, Scan }
 import ./suspension { Suspension, could_not_wake, is_dead, was_woken }
 import ./tree { Tree }
@@ -51,6 +51,9 @@ pub fn Target.update(edit self) {
       and last take_scan returned scan
       and identical(tree.snapshot, scan.snapshot)
   }
+
+  // Figures never decide what's signaled.
+  claim never uses ProcessTable.measure
 
   // Nothing else changes the job or the walk.
   claim before Target.act_on(current, _, _) { is_as_left(current, old self) }

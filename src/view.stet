@@ -25,11 +25,19 @@ pub fn show(edit app: App) {
   // A process is picked from the list's highlighted row, and then changes only at Left or Right.
   claim if app.target is some(picked) {
     if (old app).target is some(earlier) {
-      picked.top == earlier.top or was_pressed(:left) or was_pressed(:right)
+      picked.top == earlier.top or App.move_up called or App.move_back called
     } else {
       last show_matches(shown, _, _) returned rank and shown.ranked(rank) == picked.top
     }
   }
+
+  // Neither moves during a walk. A job that's moved to isn't reaped until a later x.
+  claim if App.move_up called or App.move_back called {
+    not (old app).is_reaping() and not app.is_reaping()
+  }
+
+  claim before App.move_up { was_pressed(:left) }
+  claim before App.move_back { was_pressed(:right) }
 
   // Only x starts a walk, and only on a tree that was already being shown.
   spec was_reaping = (old app).is_reaping()
