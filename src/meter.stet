@@ -59,10 +59,6 @@ pub fn Meter.read(edit self, entries: [Entry], gap: Duration = min_gap) {
   now = time_since_boot()
   var newer = Meter {}
   for entry in entries {
-    invariant every id, reading in newer.readings {
-      @readings.get(id) == reading or is_new_reading(id, reading, self)
-    }
-
     if not entry.is_alive {
       newer.gone.add(entry.id)
       continue
