@@ -33,10 +33,11 @@ pub shared type FakeKernel {
   pub rows: List<Entry> = [],
   pub tempers: Map<Int, Temper> = Map(),
   pub sent: List<Sent> = [],
-  pub scan_time: Duration = 0s,   // How long every scan takes.
-  pub stall: Duration = 0s,       // How long the next scan hangs, after it has read the rows.
-  pub reuses_ids: Bool = false,   // If so, a fork takes the lowest ID that's free.
-  pub forewarned: List<Id> = [],  // Those that saw a child exit before they were asked to stop.
+  pub scan_time: Duration = 0s,     // How long every scan takes.
+  pub stall: Duration = 0s,         // How long the next scan hangs, after it has read the rows.
+  pub measure_time: Duration = 0s,  // How long it takes to read each process's figures.
+  pub reuses_ids: Bool = false,     // If so, a fork takes the lowest ID that's free.
+  pub forewarned: List<Id> = [],    // Those that saw a child exit before they were asked to stop.
   pub users: Map<Int, Int> = Map(),
   pub memory_kib: Map<Int, Size> = Map(),
   loads: Map<Id, Load> = Map(),
@@ -178,6 +179,7 @@ pub FakeKernel is ProcessTable {
   }
 
   fn measure(self, _root: Path, process: Id) -> ProcessTable.measure {
+    if @measure_time > 0s { Sim.delay(@measure_time.ms()) }
     if not @rows.any(entry => entry.id == process and entry.is_alive) { return :gone }
     :measured(Usage {
       user: @users.get(process.pid) else 0,

@@ -204,3 +204,33 @@ test "whenever the walk is left, nothing stays suspended" (timing: Timing, exit:
   stop = 1s + Duration.from_ms(timing.stop)
   expect leave_walk(exit, stop, scan_time: Duration.from_ms(timing.scan / 10)) == []
 }
+
+test "users are named from /etc/passwd, and can be reaped even if that can't be read" {
+  run_as_written()
+  Fs.files["/proc/10/status"] = copy "Uid:\t0\t65534\t0\t0\n".bytes
+  Fs.files["/proc/11/status"] = copy "Uid:\t1234\t1234\t1234\t1234\n".bytes
+  Fs.files["/etc/passwd"] = copy "root:x:0:0::/:/bin/sh\nnobody:x:65534:65534::/:/bin/false\n".bytes
+  user = each("nobody", "65534")
+  if user == "65534" { Fs.denied = ["/etc/passwd"] }
+  Process.live_pids = [10, 11]
+  Stdin.after(1s, "make\rx")
+  Stdin.after(2500ms, "\x03")
+  _ = main()
+
+  shown = last_screen().words().list().join(" ")
+  expect shown.contains("10 asked, 4s left {user} 0 - 1s make")
+  expect shown.contains("11 asked, 4s left 1234 0 - 1s └ cc")
+}
+
+test "Esc is heard in the list and in a walk, however slow the figures are" {
+  run_as_written()
+  with ProcessTable, ProcessControl = FakeKernel.new() {
+    ProcessTable.start(row(10, 1, "make"), :stubborn)
+    ProcessTable.measure_time = 700ms
+    Stdin.after(0s, "make\rx")
+    offset = Duration.from_ms(300 * each(0..8))
+    for time in [10s, 20s, 60s] { Stdin.after(time + offset, "\x1b") }
+    Signals.after(70s, :term)
+    expect run(grace: 15s) == 0 and Signals.exit_signal is none and ProcessTable.log() == "term 10"
+  }
+}

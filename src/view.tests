@@ -916,3 +916,15 @@ test "going back to the list forgets the moves" {
   _ = screen.press(escape)
   expect screen.press("\x15make\r" + right).contains("Process 10 ")
 }
+
+test "Tab shows the top row, however far the list was scrolled" {
+  for pid in 101..=150 { start_aged(pid, "worker") }
+  ProcessTable.set_cpu(120, 100)
+  var screen = Screen.new()
+  _ = screen.press(each(down, "\x1b[<65;5;6M").repeat(40))
+  expect not screen.pids().has(1)
+  _ = screen.wait(2s)
+  expect not screen.pids().has(1)
+  _ = screen.press("\t")
+  expect screen.pids()[0] == 120 and screen.selected_pid() == 120
+}
