@@ -40,6 +40,7 @@ Rules 2 and 8 give way to the others: an orphan that can't be traced to the job 
 - Users' names are read once, at the start. The first name for a number wins, and one of over 10 columns is cut.
 - A total is rounded after it's added up. It leaves out figures that can't be read, and is "-" if none can.
 - In the tree, figures refresh about twice a second. Those of a named orphan are shown in its row, if it has one.
+- A tab in a command is one space in the list.
 - Left goes by the last scan that showed the picked process alive, which is the parent in the heading.
 - A move that's refused isn't counted, so a refused Right stays the next to undo. The reason is shown until the next move, `x` or going back.
 - The job is followed from the moment its tree is shown. Going back to the list or moving to another job forgets it, along with its orphans and grace periods.
@@ -53,5 +54,5 @@ Rules 2 and 8 give way to the others: an orphan that can't be traced to the job 
 - A session is still the job's after its leader has gone, if that was seen in the job. It stops being the job's when it's empty, when a new process has its ID, or when scans were over 10 seconds apart and no known member is left in it.
 - A process that appears between two scans in a member's group is also named if its parent is process 1 or outside that group, even if the member has gone by then.
 - A named orphan's children aren't named with it. Nor is an orphan whose group shows as 0, as one from outside the PID namespace does.
-- Names take up to a third of the screen. The rest are counted there, and listed after the tree as "left alone".
+- Names take up to a third of the screen, or less if the tree would have no row. The rest are counted there, and listed after the tree as "left alone".
 - The exit code is 0 after a quit, 130 after Ctrl-C, 1 if there's no terminal or process table, and 2 for a bad option. An interrupted walk says how many processes were still running.

@@ -1,6 +1,6 @@
 # Process Tree Reaper
 
-Stops a runaway job and everything it started, on Linux. Pick the top process by typing part of its command line, look over its tree, and press `x`. The reaper sends SIGTERM from the leaves upward, and SIGKILL to whatever outlasts the grace period. It keeps rescanning /proc, so it also catches children that fork or are re-parented meanwhile.
+Stops a runaway job and everything it started, on Linux. Pick the top process by its command line, its PID or what it uses, look over its tree, and press `x`. The reaper sends SIGTERM from the leaves upward, and SIGKILL to whatever outlasts the grace period. It keeps rescanning /proc, so it also catches children that fork or are re-parented meanwhile.
 
     stet build
     tmp/main                # The grace period is 5 seconds.
@@ -8,11 +8,29 @@ Stops a runaway job and everything it started, on Linux. Pick the top process by
 
 | Screen | Keys |
 |-|-|
-| The list | Type to search, Up and Down to select, Enter to show the tree, Ctrl-R to rescan, Esc to quit |
-| The tree | `x` to reap, Up and Down to scroll, Esc to go back, `q` to quit |
+| The list | Type to search, Up and Down to select, Tab to change the order, Enter to show the tree, Ctrl-R to rescan, Esc to quit |
+| The tree | `x` to reap, Left to move to the parent, Right to undo that, Up and Down to scroll, Esc to go back, `q` to quit |
 | While reaping | Esc to stop the walk, which `x` takes up again |
 
 Ctrl-C quits from anywhere. To reap another user's processes, run it as root.
+
+## Finding the runaway
+The list and the tree show each process's figures, rounded down. One that can't be read shows "-".
+
+| Column | What it shows |
+|-|-|
+| User | The effective user's name in /etc/passwd, or else its number |
+| CPU | The percent of one core that the process itself used between the last two readings, which can pass 100. With no earlier reading, it's the average since it started |
+| Memory | The resident size: in K below 10M, in M below 10G, and else in G, by 1,024s |
+| Age | The largest whole unit of s, m, h and d |
+
+The tree's heading totals CPU and memory over the job's living processes, without named orphans. While Command would have under 24 columns, Age, User, Memory and CPU are dropped, in that order.
+
+- **The list stays still.** Figures refresh about every second, but rows move only at a search, Tab, Ctrl-R or coming back to the list. Only the last two bring in new processes. Until then, one that has exited says "gone".
+- **Tab** cycles through best match, CPU and memory. Equal values keep their match order, and rows without a value come last.
+- **A search of only digits** puts the process with that PID first, in any order.
+- **A long command** is cut so that the last character that matched still shows.
+- **Left** in the tree picks the parent that's in the heading, even if the picked process has exited, and **Right** undoes that. Each picks afresh, and forgets the earlier job's orphans and grace periods. Neither works during a walk, or moves to process 1 or to one that has exited or can't be seen.
 
 ## Helpers that the job left behind
 A helper that was orphaned before it was seen, as by `(sleep 61 &)`, is no longer under the process that started it.
@@ -28,6 +46,13 @@ Whenever there's something to ask or force, the job is first suspended (SIGSTOP)
 - Esc, a failed scan and quitting, also by Ctrl-C, SIGTERM or a hangup, wake all that the reaper suspended.
 
 ## Limits
+The figures are a guide:
+- **CPU misses processes that start and end between readings,** so a job of many short commands can look idle.
+- **The total counts shared memory more than once,** for each process that has it resident.
+- Linux counts CPU time in hundredths of a second, so the first figure, from readings a quarter of a second apart, can be off by several percent. The first after Ctrl-Z is the average over the whole break.
+- Readings are further apart on a crowded machine. With 12,000 processes, each took a quarter of a second.
+- A process whose first thread has exited shows "-" for memory. A user that's only in a directory service, such as LDAP, shows as a number.
+
 Suspending has side effects:
 - **A shell may report the job as stopped,** take its terminal back, and go on to the next command on its line. A shell with job control that's in the job can do that too, in the moment before it's suspended itself.
 - **A reaper that's killed by SIGKILL can leave processes suspended.** `kill -CONT` wakes them. After Ctrl-Z, late ones stay suspended until the reaper is resumed.
@@ -50,7 +75,8 @@ The table doesn't say who started an orphan, so a stranger can be taken for the 
 
 ## What's proved
 Which processes are in the job:
-- The job is that of the process in the list's selected row, by ID and start time, and stays so until you go back. The tree that's signaled is that job's.
+- The job is that of the process in the list's selected row, by ID and start time, and stays so until you go back or press Left or Right. The tree that's signaled is that job's.
+- Left picks the parent from the last scan that had the picked process alive, and Right picks what the latest Left moved away from, unless that was undone. Each goes by ID and start time, and does so just if its own scan has that process alive and it isn't process 1. The new job comes from that scan alone, with nothing on record as asked. Neither moves during a walk, or starts one.
 - At first it has the picked process, each member's children, and each process in a session that a member leads, unless the table gives that an earlier start than the leader. It has nothing else.
 - A process stays in the job while it's in the table, whoever its parent becomes. Others join in just those ways and two more: by being in a session that the job still holds, or as a new orphan in a group whose living processes were all members. Nothing that's older than the picked process ever joins.
 - The job holds a session after its leader exits, until it's empty, a new process has its ID, or scans are over 10 seconds apart and no member is left in it. An orphan doesn't join by its group after such a gap, or if a new process has the group's ID. A gap includes the time that both scans took.
@@ -68,6 +94,10 @@ Suspending and waking:
 - If it has more than one living process, nothing is asked or forced until a scan shows that each is suspended, stuck in the kernel or already forced, unless a SIGSTOP is refused or the reaper has given up waiting. Nothing is woken in between.
 - Each process that the reaper suspends is on record until it's forced, woken or gone. After a pass, only late processes are left on record, which have been asked and aren't held up. None is left when the walk is stopped, a scan fails or the screen closes. The exception is one whose SIGCONT the system refuses.
 
+Figures:
+- A pass reads no figures. Working them out can't panic, and refreshing them changes neither the list's rows nor its selection.
+- A reading is kept under the ID and start time that it was taken for, and its CPU is compared only with that process's earlier reading. None is taken from a /proc stat file that has another start time.
+
 When it's sent:
 - Only `x` starts a walk, on a tree that's already open. A walk always listens for Esc. Once that has been read, no signal but SIGCONT is sent until the next `x`.
 - Each pass asks and forces by a scan of its own, made just before. If one of its scans fails, nothing is asked or forced.
@@ -76,15 +106,16 @@ When it's sent:
 The proofs begin at the rows that a scan returns, and at the keys, timer beats and selected row that the widget library reports. They end at the call that sends a signal, and are about code that doesn't panic. They show that the rules for tracing are followed, and not that those rules find the real parent.
 
 ## What's checked at run time
-Each start time is compared with the live process's as the signal is sent. Before Linux 5.3, those are two steps. A scan is refused if it has a cycle or a repeated ID, or if /proc is another PID namespace's. The program can read nothing outside /proc. A panic is shown on the screen, and undoes the key or the timer beat that it came in, apart from signals that were sent. So it can lose the record of what that beat suspended.
+Each start time is compared with the live process's as the signal is sent. Before Linux 5.3, those are two steps. A scan is refused if it has a cycle or a repeated ID, or if /proc is another PID namespace's. The program can read nothing but /proc and /etc/passwd. A panic is shown on the screen, and undoes the key or the timer beat that it came in, apart from signals that were sent. So it can lose the record of what that beat suspended.
 
 ## What's only tested
 - Reading /proc, and that a real table is never refused.
 - That what's traced really was started by the picked process, which orphans are named, and that the walk ends, within the limits above.
 - Which processes are late and that they stay suspended, when a lone process is suspended, when the reaper gives up waiting, and that waking goes leaves first.
 - That one which was already suspended is woken once it's asked, and that each way of quitting closes the screen, even on a stuck terminal.
-- The ranking and the screens, including that the selected row shows the process that it stands for.
-- Reading `--grace` and the terminal's bytes, that `x` does start a walk, and that the timer fires.
+- The figures' values and totals, and that user and memory are read before the start time is checked.
+- The ranking, the orders and the screens, including that each row and heading shows the process that it stands for, and where a command is cut.
+- Reading `--grace` and the terminal's bytes, that `x` does start a walk and Left and Right do move, and that the timer fires.
 - That at most one pass is made after you press Esc or Ctrl-C, however slow scans are. Keys aren't read during a pass, and a lone Esc takes 50 ms to tell from other keys.
 
-The tests use a simulated kernel whose processes fork, respawn, hand over, are suspended, leave helpers, start groups and sessions and reuse their IDs, with drawn histories, keys and scan times. test/reap.py reaps real jobs of up to 2,000 processes. test/fights_back.py reaps real supervisors and relays. test/denied.py has the real kernel deny a signal, and needs Landlock from Linux 6.12. No test uses a second user, or a real /proc that hides processes.
+The tests use a simulated kernel whose processes fork, respawn, hand over, are suspended, leave helpers, start groups and sessions and reuse their IDs, with drawn histories, keys and scan times. test/reap.py reaps real jobs of up to 2,000 processes. test/fights_back.py reaps real supervisors and relays. test/figures.py finds real runaways, and moves up from them. test/denied.py has the real kernel deny a signal, and needs Landlock from Linux 6.12. No test uses a second user, or a real /proc that hides processes.
