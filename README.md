@@ -95,7 +95,7 @@ Suspending and waking:
 - Each process that the reaper suspends is on record until it's forced, woken or gone. After a pass, only late processes are left on record, which have been asked and aren't held up. None is left when the walk is stopped, a scan fails or the screen closes. The exception is one whose SIGCONT the system refuses.
 
 Figures:
-- A pass reads no figures. Working them out can't panic, and refreshing them changes neither the list's rows nor its selection.
+- A pass reads no figures. Taking a reading can't panic, and refreshing them changes neither the list's rows nor its selection.
 - A reading is kept under the ID and start time that it was taken for, and its CPU is compared only with that process's earlier reading. None is taken from a /proc stat file that has another start time.
 
 When it's sent:
