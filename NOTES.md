@@ -1,7 +1,8 @@
 # Notes
 
 ## Open questions
-- **Should Enter on a process that has exited rescan the list?** It no longer does. It used to, which brought in new processes and selected the top row. But rows are now to move only at a search, Tab, Ctrl-R or coming back, and a second Enter would have opened some other process.
+- **May a cleanup that runs out of time be asked just before its script is forced?** It is, in the same pass. The ticket has it asked afterward, but then the script would be forced above a process that hasn't been asked, which SPEC.md and rule 4 forbid.
+- **Should a script that's asked after the first round have its whole grace period to clean up?** It doesn't. What it starts over a grace period after the first round is late, so it's asked, though rule 14 alone would spare it. The ticket says that a late process is never cleaning up, and rule 10 rests on that.
 
 ## What must always hold
 1. Nothing is signaled but the process that I picked and what it started.
@@ -17,14 +18,19 @@
 11. A row's figures are its own process's, by ID and start time. Refreshing them never changes which process is selected.
 12. `x` reaps just the job that's on the screen. Nothing is signaled because it was in a wider job that I only looked at.
 13. Figures never decide what's signaled. One that can't be read shows "-", and neither hides a process nor stops a walk.
+14. A cleanup that its script waits for, and that ends within the script's grace period, is never asked to stop or forced.
+15. Cleaning up never puts off a deadline. A process that was asked is still forced when its own grace period ends.
 
-Rules 2 and 8 give way to the others: an orphan that can't be traced to the job is left running (README.md says when), and so is whatever is above a process that can't be signaled. Rules 1 and 6 are about the reaper's own signals, and allow the kernel's hangup of a group that has a suspended process.
+Rules 2 and 8 give way to the others: an orphan that can't be traced to the job is left running (README.md says when), and so is whatever is above a process that can't be signaled. Rules 1 and 6 are about the reaper's own signals, and allow the kernel's hangup of a group that has a suspended process. Rule 14 doesn't cover a late process, and gives way to rules 4 and 15 if a process above the script has an earlier deadline.
 
 ## Other rules
 - A parent waits only until its children are signaled, and not for them to exit.
 - A descendant that can't be signaled leaves its ancestors running, and the screen says so.
 - A tree that holds process 1 or the reaper can be viewed, but not reaped, even if the reaper is only there by its session. A walk stops if a rescan shows either in its tree.
-- Each process is asked once, and has a grace period of its own. So one that's forked during the walk is asked too, even if it's a parent's cleanup command.
+- Each process is asked once, and has a grace period of its own. So one that's forked during the walk is asked too, unless it's cleaning up.
+- A process that has yet to be asked, as when it was held up, waits for any cleanup below it. Its row says "running".
+- A cleanup that can't be signaled holds nothing up until its script's grace period ends. From then on its row says "not permitted".
+- While the walk is stopped, a cleanup's row says "cleaning up" even if its script is overdue. One that's first found too late says "running", until the next `x` starts afresh.
 - Suspending and waking go leaves first, and don't count in the tally. A grace period starts only at SIGTERM, and nobody inherits a deadline.
 - The first round of asking is the first pass after the latest `x` that tries to ask anything. A process that was found in time is never late, however long it's held up.
 - A process that's held up by one that can't be signaled isn't suspended, and is woken if the reaper had suspended it. If it was already suspended, it stays so until it's asked.
@@ -35,6 +41,7 @@ Rules 2 and 8 give way to the others: an orphan that can't be traced to the job 
 - A zombie counts as dead, and isn't signaled. A process whose first thread has exited counts as alive while it has others.
 - The list leaves out zombies, kernel threads and processes that /proc hides. It gains and loses rows only at Ctrl-R or on coming back to it, so a "gone" row outlasts a search or Tab. Of equal matches, a parent is above its children.
 - A listed process that has become a zombie is "gone", and can't be picked. That word is in the CPU column, which is dropped last.
+- Enter on a process that has exited says so, and doesn't rescan the list.
 - The order by CPU goes by the whole percent that's shown, and the order by memory by KiB.
 - A search for a PID finds only a listed process, and ignores leading zeros.
 - Users' names are read once, at the start. The first name for a number wins, and one of over 10 columns is cut.
@@ -43,7 +50,7 @@ Rules 2 and 8 give way to the others: an orphan that can't be traced to the job 
 - A tab in a command is one space in the list.
 - Left goes by the last scan that showed the picked process alive, which is the parent in the heading.
 - A move that's refused isn't counted, so a refused Right stays the next to undo. The reason is shown until the next move, `x` or going back.
-- The job is followed from the moment its tree is shown. Going back to the list or moving to another job forgets it, along with its orphans and grace periods.
+- The job is followed from the moment its tree is shown. Going back to the list or moving to another job forgets it, along with its orphans, grace periods and cleanups.
 - The next scan starts 100 ms after a pass ends, or 500 ms if the tree is only being watched, so that keys are read however slow scans are.
 - Grace periods keep running while the walk is stopped.
 - A walk that's held up keeps trying until the user stops it.
