@@ -140,9 +140,9 @@ test "however long scans take, x starts a walk, and at most one pass follows its
 ) {
   run_as_written()
   with ProcessTable, ProcessControl = FakeKernel.new() {
-    // Its child is replaced at once, so every pass asks exactly one child to stop.
-    ProcessTable.start(row(10, 1, "make"), :respawning)
-    ProcessTable.start(row(11, 10, "cc"))
+    // Its child hands over to an orphan at once, so every pass asks exactly one of those to stop.
+    ProcessTable.start(in_group(10, row(10, 1, "make"), session: 10), :stubborn)
+    ProcessTable.start(in_group(10, row(11, 10, "cc"), session: 10), :relaying)
     scan_time = Duration.from_ms(timing.scan)
     ProcessTable.scan_time = scan_time
 

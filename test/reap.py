@@ -74,12 +74,12 @@ rest()
 """
 
 # It replaces its one worker, so it sees each pass. At the third it presses Esc, and counts the rest.
+# Each worker is an orphan, so that it isn't taken for a cleanup.
 PRESSING = """
 signal.signal(signal.SIGTERM, lambda *_: None)
 signal.alarm(120)
 def replace_worker():
-    os.posix_spawnp("sleep", ["sleep", "120"], os.environ)
-    os.wait()
+    os.popen("sleep 120 &").read()
 ready()
 for _ in range(3): replace_worker()
 os.write({keyboard}, b"\\x1b")
