@@ -2,6 +2,7 @@
 import tasks
 import unix { Process, ProcessControl }
 import ./arrivals { Arrivals }
+import ./cleanup
 import ./job { Job }
 import ./process_table { ProcessTable, is_latest, take_scan }
 import ./snapshot { Entry, Id, Scan }
@@ -46,7 +47,7 @@ pub fn Target.update(edit self) {
   claim take_scan called
   claim before Target.act_on(_, scan, _) { is_latest(scan) }
   claim after take_scan returned _ { Target.act_on called }
-  claim before Walk.advance(_, tree) {
+  claim before Walk.advance(_, tree, _) {
     Walk.advance never called
       and last take_scan returned scan
       and identical(tree.snapshot, scan.snapshot)
@@ -88,12 +89,12 @@ type Progress = finished | needs_rescan
 
 fn Target.act_on(edit self, scan: Scan, may_rescan: Bool) -> Progress {
   claim before ProcessControl.signal_exact(_, _, what) { old @is_reaping or what is :cont }
-  claim before Walk.advance(_, tree) { identical(tree.snapshot, scan.snapshot) }
+  claim before Walk.advance(_, tree, _) { identical(tree.snapshot, scan.snapshot) }
 
   // The job moves on by this scan alone, and the tree that's signaled is that job's.
   claim before Job.follow(job, newer) { identical(job, old @job) and identical(newer, scan) }
   claim any Job.follow(job, _) returned _ { identical(job, @job) }
-  claim before Walk.advance(walk, tree) { identical(walk, old @walk) and is_followed(tree) }
+  claim before Walk.advance(walk, tree, _) { identical(walk, old @walk) and is_followed(tree) }
   claim before Suspension.suspend(_, tree, walk) {
     identical(walk, old @walk) and is_followed(tree)
   }
@@ -102,7 +103,7 @@ fn Target.act_on(edit self, scan: Scan, may_rescan: Bool) -> Progress {
   claim if @is_reaping { old @is_reaping and may_be_reaped(@job.tree) }
   claim if old @is_reaping and not @is_reaping { may_not_be_reaped(@job.tree) }
   claim if not @is_reaping { Walk.advance never called and identical(@walk, old @walk) }
-  claim every Walk.advance(walk, _) returned _ { identical(walk, @walk) }
+  claim every Walk.advance(walk, _, _) returned _ { identical(walk, @walk) }
   claim Walk.advance called or identical(@walk.signaled, old @walk.signaled)
 
   // The job is suspended only if there's something to ask or force, and then that's done, unless it
@@ -112,13 +113,13 @@ fn Target.act_on(edit self, scan: Scan, may_rescan: Bool) -> Progress {
   claim if result is :needs_rescan { may_rescan and Walk.advance never called }
 
   // It's suspended before anything is asked or forced, and isn't woken until afterward.
-  claim before Walk.advance(_, _) {
+  claim before Walk.advance(_, _, _) {
     (any Job.follow(job, _) returned _ { job.living_count() <= 1 })
       or Suspension.suspend returned false
       or (Suspension.suspend returned true and not may_rescan)
   }
 
-  claim before Walk.advance(_, _) { Suspension.wake never called }
+  claim before Walk.advance(_, _, _) { Suspension.wake never called }
   claim if result is :needs_rescan { Suspension.wake never called }
 
   // Whatever it suspends is forced or woken, or else is still owed a SIGCONT. After a pass, only a
@@ -139,11 +140,13 @@ fn Target.act_on(edit self, scan: Scan, may_rescan: Bool) -> Progress {
   }
 
   @arrivals.note_found(@job.tree, scan.ended_at, @walk.grace)
-  is_asking = @walk.has_any_to_ask(@job.tree)
-  if is_asking or @walk.has_any_to_force(@job.tree, Clock.monotonic()) {
+  now = Clock.monotonic()
+  waiting = cleanup.left_waiting(@job.tree, @walk, @arrivals, now)
+  is_asking = @walk.has_any_to_ask(@job.tree, waiting)
+  if is_asking or not @walk.due_to_force(@job.tree, now).is_empty() {
     was_running = @needs_suspending() and @suspension.suspend(@job.tree, @walk)
     if was_running and may_rescan { return :needs_rescan }
-    @walk.advance(@job.tree)
+    @walk.advance(@job.tree, waiting)
     @suspension.note_signals(@job.tree, @walk)
     if is_asking { @arrivals.note_round(Clock.monotonic()) }
   } else {

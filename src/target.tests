@@ -89,7 +89,7 @@ test "a parent that replaces its children is still reached, and its last child i
   ProcessTable.start(top, :respawning)
   ProcessTable.start(in_group(200, row(201, 200)))
   expect not reap([]).is_reaping and ProcessTable.pids() == [1]
-  expect ProcessTable.log().ends_with("term 5003, kill 200, kill 5003")
+  expect ProcessTable.log() == "term 201, term 200, term 5001, kill 200"
 }
 
 // Starts a walk of a job that has `top` and these rows, and leaves the first pass to the caller.
@@ -238,6 +238,116 @@ test "a process that was found in time isn't late, however long it's held up" {
   ProcessTable.exit(201)
   picked.update()
   expect ProcessTable.full_log() == "stop 202, term 202, cont 202, term 200"
+}
+
+// Asks a script that survives that, and then has it start these processes.
+fn trapped(rows: [Entry], temper: Temper = :polite) -> Target {
+  sim.set_max_delay(0ms)  // These tests depend on exact times.
+  var picked = started([], :stubborn)
+  picked.update()
+  for entry in rows { ProcessTable.start(entry, temper) }
+  picked
+}
+
+fn Target.update_after(edit self, time: Duration) {
+  _ = tasks.sleep(time)
+  @update()
+}
+
+test "a cleanup and all that it starts are left alone, even by a second x" {
+  var picked = trapped([row(201, 200), row(202, 201)])
+  picked.update()
+  picked.stop()
+  picked.start()
+  picked.update_after(grace - 1ms)
+  expect ProcessTable.full_log() == "term 200" and picked.is_reaping
+}
+
+test "what a cleanup leaves is asked once its script exits, and has its own grace period" {
+  var picked = trapped([row(201, 200)], :stubborn)
+  picked.update_after(grace / 2)
+  ProcessTable.exit(200)
+  picked.update()
+  picked.update_after(grace - 1ms)
+  expect ProcessTable.log() == "term 200, term 201"
+  picked.update_after(1ms)
+  expect ProcessTable.log() == "term 200, term 201, kill 201"
+}
+
+test "a cleanup that runs out of time is asked just before its script is forced" {
+  var picked = trapped([row(201, 200), row(202, 201)], :stubborn)
+  picked.update()
+  picked.update_after(grace)
+  expect ProcessTable.full_log(1)
+    == "stop 202, stop 201, stop 200, term 202, term 201, kill 200, cont 202, cont 201"
+
+  picked.update_after(grace - 1ms)
+  expect ProcessTable.pids() == [1, 201, 202]
+  picked.update_after(1ms)
+  expect ProcessTable.pids() == [1]
+}
+
+test "a cleanup is suspended and woken, unasked, while the rest of the job is dealt with" {
+  var picked = started([row(201, 200), row(202, 200)], :stubborn)
+  picked.update()
+  sent = ProcessTable.sent.size
+  for entry in [row(203, 201), row(204, 202)] { ProcessTable.start(entry) }
+  picked.update()
+  ProcessTable.exit(202)
+  picked.update()
+  expect ProcessTable.full_log(sent)
+    == "stop 204, stop 203, stop 201, stop 200, term 204, cont 204, cont 203, cont 201, cont 200"
+}
+
+test "a parent that was held up waits for a cleanup below it" {
+  var picked = started([row(201, 200), row(202, 200)], :stubborn)
+  ProcessTable.tempers[202] = :foreign
+  picked.update()
+  ProcessTable.start(row(203, 201))
+  ProcessTable.exit(202)
+  picked.update()
+  expect ProcessTable.full_log() == "stop 201, term 201, cont 201"
+    and picked.walk.obstacles.is_empty()
+
+  ProcessTable.exit(203)
+  picked.update()
+  expect ProcessTable.log() == "term 201, term 200"
+}
+
+test "a cleanup that can't be signaled holds nothing up until its time is over" {
+  var picked = trapped([row(201, 200)], :foreign)
+  picked.update()
+  expect picked.walk.obstacles.is_empty()
+  picked.update_after(grace)
+  expect picked.walk.obstacles.has(top.id) and ProcessTable.log() == "term 200"
+}
+
+test "a late process isn't cleaning up, though its script has time left" {
+  var picked = trapped([row(201, 200)], :stubborn)
+  picked.update_after(grace / 2)
+  ProcessTable.exit(200)
+  picked.update()
+  ProcessTable.start(row(202, 201))
+  picked.update_after(grace / 2)
+  ProcessTable.start(row(203, 202))
+  picked.update_after(1ms)
+  expect ProcessTable.log() == "term 200, term 201, term 203" and ProcessTable.suspended() == [203]
+
+  // The cleanup that was found in time lasts as long as it can, so the job takes the longest.
+  ProcessTable.tempers[202] = :stubborn
+  picked.update_after(grace / 2)
+  picked.update_after(grace)
+  expect ProcessTable.log().ends_with("term 202, kill 201, kill 203, kill 202")
+}
+
+test "a script that comes due in the middle of a pass isn't forced above its cleanup" {
+  var picked = trapped([row(201, 200)])
+  picked.update()
+  waiting = cleanup.left_waiting(picked.job.tree, picked.walk, picked.arrivals, Clock.monotonic())
+  _ = tasks.sleep(grace)
+  var walk = picked.walk
+  walk.advance(picked.job.tree, waiting)
+  expect ProcessTable.log() == "term 200"
 }
 
 type Shape = List<u8> where it.size <= 12

@@ -22,30 +22,33 @@ pub fn is_protected(pid: Int, own_pid: Int) -> Bool { pid == 1 or pid == own_pid
 
 pub fn Walk.has_forced(self, id: Id) -> Bool { @signaled.get(id)?.is_forced == true }
 
-// Whether a living process of the tree has yet to be asked.
-pub fn Walk.has_any_to_ask(self, tree: Tree) -> Bool {
+// Whether a living process of the tree has yet to be asked, apart from those that are `waiting`.
+pub fn Walk.has_any_to_ask(self, tree: Tree, waiting: Set<Size>) -> Bool {
   tree.order.any(at => {
     entry = tree.snapshot.entries[at]
-    entry.is_alive and not @signaled.has(entry.id)
+    entry.is_alive and not @signaled.has(entry.id) and not waiting.has(at)
   })
 }
 
-pub fn Walk.has_any_to_force(self, tree: Tree, now: MonotonicTime) -> Bool {
-  tree.order.any(at => {
+pub fn Walk.due_to_force(self, tree: Tree, now: MonotonicTime) -> Set<Id> {
+  due = tree.order.filter(at => {
     entry = tree.snapshot.entries[at]
     entry.is_alive
       and @signaled.get(entry.id) is some(record)
       and not record.is_forced
       and now - record.asked_at >= @grace
   })
+
+  Set.of(due.map(at => tree.snapshot.entries[at].id))
 }
 
 // Stands in for a pass when there's no work, and so nothing that could be held up.
 pub fn Walk.skip_pass(edit self) { @obstacles.clear() }
 
 // Makes one pass up the tree. It asks each process that hasn't been asked to stop, and forces each
-// that has outlasted its grace period.
-pub fn Walk.advance(edit self, tree: Tree) {
+// that has outlasted its grace period. It passes over the positions that are `waiting`, which have
+// to include their own ancestors.
+pub fn Walk.advance(edit self, tree: Tree, waiting: Set<Size> = Set()) {
   claim never uses programs except [ProcessControl.signal_exact]
   claim before ProcessControl.signal_exact(_, _, what) { what is :term | :kill }
 
@@ -141,7 +144,7 @@ pub fn Walk.advance(edit self, tree: Tree) {
     entry = tree.snapshot.entries[at]
     if held.has(at) {
       @obstacles[entry.id] = :descendant
-    } else if not entry.is_alive or @attend_to(entry, own_pid) {
+    } else if not entry.is_alive or waiting.has(at) or @attend_to(entry, own_pid) {
       continue
     }
 
