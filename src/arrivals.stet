@@ -18,10 +18,11 @@ pub fn Arrivals.note_round(edit self, now: MonotonicTime) {
 
 pub fn Arrivals.note_found(edit self, tree: Tree, now: MonotonicTime, grace: Duration) {
   spec is_past_cutoff = (old @first_round_at) is some(round) and now - round > grace
+  claim @first_round_at == old @first_round_at
   claim every id: Id {
-    @is_late(id)
-      == ((old self).is_late(id)
-        and (is_past_cutoff or every at in tree.order { tree.snapshot.entries[at].id != id }))
+    @on_time.has(id)
+      == ((old @on_time).has(id)
+        or (not is_past_cutoff and any at in tree.order { tree.snapshot.entries[at].id == id }))
   }
 
   if @first_round_at is some(time) and now - time > grace { return }
@@ -29,4 +30,6 @@ pub fn Arrivals.note_found(edit self, tree: Tree, now: MonotonicTime, grace: Dur
 }
 
 // This is for a process that has been found.
-pub fn Arrivals.is_late(self, id: Id) -> Bool { not @on_time.has(id) }
+pub fn Arrivals.is_late(self, id: Id) -> Bool {
+  @first_round_at is not none and not @on_time.has(id)
+}

@@ -134,12 +134,17 @@ fn Target.act_on(edit self, scan: Scan, may_rescan: Bool) -> Progress {
 
   @job.follow(scan)
   if not @is_reapable() { @is_reaping = false }
+
+  // A cleanup runs on after the walk is stopped, and what it starts then may still be in time.
+  if @is_reaping or @arrivals.first_round_at is not none {
+    @arrivals.note_found(@job.tree, scan.ended_at, @walk.grace)
+  }
+
   if not @is_reaping {
     @wake_all()
     return :finished
   }
 
-  @arrivals.note_found(@job.tree, scan.ended_at, @walk.grace)
   now = Clock.monotonic()
   waiting = cleanup.left_waiting(@job.tree, @walk, @arrivals, now)
   is_asking = @walk.has_any_to_ask(@job.tree, waiting)
@@ -174,6 +179,9 @@ fn Target.to_keep_suspended(self) -> Set<Id> {
     )
   )
 }
+
+// Returns positions in the job's snapshot.
+pub fn Target.cleaning_up(self) -> Set<Size> { cleanup.cleaning_up(@job.tree, @walk, @arrivals) }
 
 // Wakes all that the reaper has suspended, late or not.
 pub fn Target.wake_all(edit self) {

@@ -4,7 +4,7 @@ import extra/tui { Color, Style }
 import ./columns { Column, Layout }
 import ./job { Parent }
 import ./meter { Figures, Meter }
-import ./outline { visible_part }
+import ./outline { Line, visible_part }
 import ./snapshot { Entry, Id }
 import ./target { Target }
 import ./users { Users }
@@ -102,6 +102,7 @@ fn show_rows(
 ) -> Size {
   snapshot = picked.job.tree.snapshot
   lines = outline.lines(picked.job.tree)
+  cleaning_up = picked.cleaning_up()
   gone = picked.walk.signaled.filter_map((id, _) => if snapshot.has(id) { none } else { id })
   layout = Layout.new(leading_columns(picked.walk.grace), width)
   ui.table_list(
@@ -111,7 +112,7 @@ fn show_rows(
     selected,
     (index, column) => {
       row = if lines.get(index) is some(line) {
-        tree_row(picked, snapshot.entries[line.at], line.guide, meter, now)
+        tree_row(picked, line, cleaning_up.has(line.at), meter, now)
       } else if gone.get(index - lines.size) is some(id) {
         ended_row(picked.walk, id)
       } else {
@@ -149,21 +150,29 @@ fn summary(picked: Target) -> Status {
   }
 }
 
-fn tree_row(picked: Target, entry: Entry, guide: Str, meter: Meter, now: MonotonicTime) -> Row {
+fn tree_row(
+  picked: Target,
+  line: Line,
+  is_cleaning_up: Bool,
+  meter: Meter,
+  now: MonotonicTime,
+) -> Row {
+  entry = picked.job.tree.snapshot.entries[line.at]
+
   // A zombie has lost its command line, but the record still has it.
   if not entry.is_alive and picked.walk.signaled.has(entry.id) {
-    return ended_row(picked.walk, entry.id, guide)
+    return ended_row(picked.walk, entry.id, line.guide)
   }
 
   Row {
     pid: entry.id.pid,
-    status: status_of(picked, entry, now),
+    status: status_of(picked, entry, is_cleaning_up, now),
     figures: meter.figures(entry.id),
-    command: guide + visible_part(entry.command),
+    command: line.guide + visible_part(entry.command),
   }
 }
 
-fn status_of(picked: Target, entry: Entry, now: MonotonicTime) -> Status {
+fn status_of(picked: Target, entry: Entry, is_cleaning_up: Bool, now: MonotonicTime) -> Status {
   progress = picked.walk
   if not entry.is_alive { return Status { text: "zombie" } }
   if progress.obstacles.get(entry.id) is some(obstacle) {
@@ -175,6 +184,7 @@ fn status_of(picked: Target, entry: Entry, now: MonotonicTime) -> Status {
     }
   }
 
+  if is_cleaning_up { return Status { text: "cleaning up" } }
   record = progress.signaled.get(entry.id) else return Status { text: "running" }
   if record.is_forced { return Status { text: "forced", color: :red } }
   if picked.suspension.owed.has(entry.id) and entry.activity is not :active {
