@@ -5,15 +5,13 @@ Each job leads its own session. Whatever is left of it is killed afterward.
 """
 import contextlib
 import os
-import secrets
 import shlex
 import signal
-import subprocess
 import sys
 import termios
 import time
 
-from harness import Reaper, kill_marked, marked
+from harness import reap, run_tests, running, wait_until, watching
 
 # It has 200 workers, each in a session of its own, and replaces any that exits.
 SUPERVISOR = """
@@ -41,70 +39,6 @@ for _ in range(400):
 def python(lines):
     """Returns a script that turns into this program, and keeps its name."""
     return f"exec {sys.executable} -c {shlex.quote(lines)} $0"
-
-
-def state(pid):
-    with contextlib.suppress(OSError), open(f"/proc/{pid}/stat") as stat:
-        return stat.read().rpartition(")")[2].split()[0]
-
-
-def wait_until(is_done):
-    deadline = time.monotonic() + 30
-    while not is_done():
-        assert time.monotonic() < deadline
-        time.sleep(0.02)
-
-
-class Job:
-    """A bash script. Its name is in the environment of all that it starts, wherever that goes."""
-
-    def __init__(self, script):
-        self.name = secrets.token_hex(16) + ".sh"
-        with open(self.name, "w") as file:
-            file.write(script + "\n")
-        self.top = subprocess.Popen(
-            ["bash", self.name], env={**os.environ, "SCRIPT": self.name}, start_new_session=True
-        )
-
-    def processes(self):
-        return marked(self.name)
-
-    def suspended(self):
-        return {pid for pid in self.processes() if state(pid) == "T"}
-
-
-@contextlib.contextmanager
-def running(script, sleepers):
-    """Starts a job, and waits until that many of its processes are `sleep`."""
-    job = Job(script)
-    try:
-        wait_until(lambda: sum(c.startswith("sleep ") for c in job.processes().values()) == sleepers)
-        yield job
-    finally:
-        kill_marked(job.name)
-        job.top.wait()
-
-
-@contextlib.contextmanager
-def watching(job, grace=1):
-    """Starts a reaper, and opens the job's tree."""
-    reaper = Reaper(grace, columns=80)
-    try:
-        reaper.press("", then="Pick the top process")
-        reaper.press(job.name + "\r", then=f"Process {job.top.pid} ")
-        yield reaper
-    finally:
-        reaper.process.kill()
-        reaper.process.wait()
-
-
-def reap(job, reaper):
-    """Checks that a walk leaves nothing. Returns its tally, and the seconds that it took."""
-    started = time.monotonic()
-    tally = reaper.press("x", then=r"(?<=The whole tree has exited: )\d+ asked to stop, \d+ forced")
-    seconds = time.monotonic() - started
-    assert not (left := job.processes()), f"{len(left)} left after {tally}"
-    return tally, seconds
 
 
 def test_supervisor():
@@ -208,7 +142,4 @@ def test_long_grace_period():
             assert len(job.processes()) == 2 and not job.suspended()
 
 
-# To run only some, name them.
-for name in sys.argv[1:] or [name for name in list(globals()) if name.startswith("test_")]:
-    print(name, flush=True)
-    globals()[name]()
+run_tests(globals())

@@ -4,6 +4,7 @@ import fcntl
 import os
 import pty
 import re
+import secrets
 import select
 import signal
 import struct
@@ -87,3 +88,74 @@ def kill_marked(mark):
         for pid in left:
             with contextlib.suppress(ProcessLookupError):
                 os.kill(pid, signal.SIGKILL)
+
+
+def state(pid):
+    with contextlib.suppress(OSError), open(f"/proc/{pid}/stat") as stat:
+        return stat.read().rpartition(")")[2].split()[0]
+
+
+def wait_until(is_done):
+    deadline = time.monotonic() + 30
+    while not is_done():
+        assert time.monotonic() < deadline
+        time.sleep(0.02)
+
+
+class Job:
+    """A bash script. Its name is in the environment of all that it starts, wherever that goes."""
+
+    def __init__(self, script):
+        self.name = secrets.token_hex(16) + ".sh"
+        with open(self.name, "w") as file:
+            file.write(script + "\n")
+        self.top = subprocess.Popen(
+            ["bash", self.name], env={**os.environ, "SCRIPT": self.name}, start_new_session=True
+        )
+
+    def processes(self):
+        return marked(self.name)
+
+    def suspended(self):
+        return {pid for pid in self.processes() if state(pid) == "T"}
+
+
+@contextlib.contextmanager
+def running(script, sleepers):
+    """Starts a job, and waits until that many of its processes are `sleep`."""
+    job = Job(script)
+    try:
+        wait_until(lambda: sum(c.startswith("sleep ") for c in job.processes().values()) == sleepers)
+        yield job
+    finally:
+        kill_marked(job.name)
+        job.top.wait()
+
+
+@contextlib.contextmanager
+def watching(job, grace=1):
+    """Starts a reaper, and opens the job's tree."""
+    reaper = Reaper(grace, columns=80)
+    try:
+        reaper.press("", then="Pick the top process")
+        reaper.press(job.name + "\r", then=f"Process {job.top.pid} ")
+        yield reaper
+    finally:
+        reaper.process.kill()
+        reaper.process.wait()
+
+
+def reap(job, reaper):
+    """Checks that a walk leaves nothing. Returns its tally, and the seconds that it took."""
+    started = time.monotonic()
+    tally = reaper.press("x", then=r"(?<=The whole tree has exited: )\d+ asked to stop, \d+ forced")
+    seconds = time.monotonic() - started
+    assert not (left := job.processes()), f"{len(left)} left after {tally}"
+    return tally, seconds
+
+
+def run_tests(names):
+    """Runs a script's tests, or just those that its command line names."""
+    for name in sys.argv[1:] or [name for name in names if name.startswith("test_")]:
+        print(name, flush=True)
+        names[name]()
