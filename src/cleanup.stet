@@ -1,12 +1,21 @@
 // Which of a job's processes are cleaning up for one that was asked, and so are left to finish.
 import ./arrivals { Arrivals }
-import ./snapshot { Id }
-import ./tree { Tree }
-import ./walk { Walk }
+import ./snapshot { Id, Snapshot }
+import ./tree { Tree, is_under }
+import ./walk { Walk, descends, descends_from_parent, includes_ancestors, includes_parents }
 
 // Returns the positions of the processes that are cleaning up.
 pub fn cleaning_up(tree: Tree, walk: Walk, arrivals: Arrivals) -> Set<Size> {
-  Set.of(Tree.under(tree.snapshot, stopping(tree, walk)).order.filter(at => {
+  claim every at in tree.order { result.has(at) == is_cleaning_up(tree, at, walk, arrivals) }
+
+  scripts = stopping(tree, walk)
+  prove every at in tree.order {
+    is_under(tree.snapshot, at, scripts) == has_top(tree.snapshot, at, scripts)
+  } by {
+    under_means_top(tree.snapshot, at, scripts)
+  }
+
+  Set.of(Tree.under(tree.snapshot, scripts).order.filter(at => {
     entry = tree.snapshot.entries[at]
     entry.is_alive and not walk.signaled.has(entry.id) and not arrivals.is_late(entry.id)
   }))
@@ -14,6 +23,12 @@ pub fn cleaning_up(tree: Tree, walk: Walk, arrivals: Arrivals) -> Set<Size> {
 
 // Returns the living processes that have been asked, but not forced.
 fn stopping(tree: Tree, walk: Walk) -> Set<Id> {
+  claim every id: Id {
+    result.has(id) == any at in tree.order {
+      tree.snapshot.entries[at].id == id and walk.is_stopping(tree.snapshot.entries[at])
+    }
+  }
+
   Set.of(
     tree.order
       .filter(at => {
@@ -28,11 +43,143 @@ fn stopping(tree: Tree, walk: Walk) -> Set<Id> {
 // above a process that hasn't been asked, so a cleanup's ancestors wait with it. For the same
 // reason, it can't be spared once one of those is due to be forced.
 pub fn left_waiting(tree: Tree, walk: Walk, arrivals: Arrivals, now: MonotonicTime) -> Set<Size> {
-  out_of_time = Tree.under(tree.snapshot, walk.due_to_force(tree, now))
-  var waiting = cleaning_up(tree, walk, arrivals).difference(Set.of(out_of_time.order))
-  for at in tree.order {
-    if waiting.has(at) and tree.snapshot.parent_of(at) is some(parent) { waiting.add(parent) }
+  claim includes_parents(tree, result)
+
+  // A cleanup waits until the grace period of a process above it ends, and so does all above it.
+  claim every at in tree.order {
+    result.has(at) == any below in tree.order {
+      is_spared(tree, below, walk, arrivals, now) and is_at_or_below(tree.snapshot, below, at)
+    }
   }
 
-  waiting
+  // No deadline is put off, whether for that process itself or for one that would hold it up.
+  claim every above in tree.order {
+    every at in tree.order {
+      if walk.is_due(tree.snapshot.entries[above], now)
+          and is_at_or_below(tree.snapshot, at, above) {
+        not result.has(at)
+      }
+    }
+  }
+
+  due = walk.due_to_force(tree, now)
+  prove every at in tree.order {
+    is_under(tree.snapshot, at, due) == has_top(tree.snapshot, at, due)
+  } by {
+    under_means_top(tree.snapshot, at, due)
+  }
+
+  spared =
+    cleaning_up(tree, walk, arrivals).difference(Set.of(Tree.under(tree.snapshot, due).order))
+  prove every at in tree.order { spared.has(at) == is_spared(tree, at, walk, arrivals, now) }
+  prove every above in tree.order {
+    every at in tree.order {
+      every below in tree.order {
+        if descends(tree.snapshot, below, at) and descends(tree.snapshot, at, above) {
+          descends(tree.snapshot, below, above)
+        }
+      }
+    }
+  } by {
+    descends_through(tree.snapshot, below, at, above)
+  }
+
+  with_ancestors(tree, spared)
+}
+
+fn with_ancestors(tree: Tree, positions: Set<Size>) -> Set<Size> {
+  claim includes_parents(tree, result)
+  claim every at in tree.order {
+    result.has(at) == any below in tree.order {
+      positions.has(below) and is_at_or_below(tree.snapshot, below, at)
+    }
+  }
+
+  var found = copy positions
+  for turn, at in tree.order {
+    invariant found.has_all(positions)
+    invariant every done in tree.order[..turn] {
+      if found.has(done) and tree.snapshot.parent_of(done) is some(parent) { found.has(parent) }
+    }
+
+    invariant every member in tree.order {
+      if found.has(member) {
+        any below in tree.order {
+          positions.has(below) and is_at_or_below(tree.snapshot, below, member)
+        }
+      }
+    }
+
+    if found.has(at) and tree.snapshot.parent_of(at) is some(parent) {
+      prove every below in tree.order {
+        if is_at_or_below(tree.snapshot, below, at) { descends(tree.snapshot, below, parent) }
+      } by {
+        descends_from_parent(tree.snapshot, below, at)
+      }
+
+      found.add(parent)
+    }
+  }
+
+  prove every at in tree.order {
+    every below in tree.order {
+      if found.has(below) and descends(tree.snapshot, below, at) { found.has(at) }
+    }
+  } by {
+    includes_ancestors(tree, found, below, at)
+  }
+
+  found
+}
+
+spec fn is_cleaning_up(tree: Tree, at: Size, walk: Walk, arrivals: Arrivals) -> Bool {
+  entry = tree.snapshot.entries[at]
+  entry.is_alive
+    and not walk.signaled.has(entry.id)
+    and not arrivals.is_late(entry.id)
+    and any above in tree.order {
+      descends(tree.snapshot, at, above) and walk.is_stopping(tree.snapshot.entries[above])
+    }
+}
+
+spec fn is_spared(
+  tree: Tree,
+  at: Size,
+  walk: Walk,
+  arrivals: Arrivals,
+  now: MonotonicTime,
+) -> Bool {
+  is_cleaning_up(tree, at, walk, arrivals) and every above in tree.order {
+    not (descends(tree.snapshot, at, above) and walk.is_due(tree.snapshot.entries[above], now))
+  }
+}
+
+spec fn is_at_or_below(snapshot: Snapshot, below: Int, above: Int) -> Bool {
+  below == above or descends(snapshot, below, above)
+}
+
+spec fn has_top(snapshot: Snapshot, at: Int, tops: Set<Id>) -> Bool {
+  any above, entry in snapshot.entries {
+    tops.has(entry.id) and is_at_or_below(snapshot, at, above)
+  }
+}
+
+proof fn under_means_top(snapshot: Snapshot, at: Size, tops: Set<Id>) {
+  require at < snapshot.entries.size
+  claim is_under(snapshot, at, tops) == has_top(snapshot, at, tops)
+  decreases at
+
+  if snapshot.parent_of(at) is some(parent) { under_means_top(snapshot, parent, tops) }
+}
+
+proof fn descends_through(snapshot: Snapshot, below: Int, middle: Int, above: Int) {
+  claim if descends(snapshot, below, middle) and descends(snapshot, middle, above) {
+    descends(snapshot, below, above)
+  }
+
+  decreases below
+
+  if 0 <= below < snapshot.entries.size and snapshot.parent_of(below) is some(parent) {
+    descends_through(snapshot, parent, middle, above)
+  }
 }

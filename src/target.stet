@@ -112,6 +112,19 @@ fn Target.act_on(edit self, scan: Scan, may_rescan: Bool) -> Progress {
   claim if @is_reaping and result is :finished { Walk.advance called or is_idle(@walk, @job.tree) }
   claim if result is :needs_rescan { may_rescan and Walk.advance never called }
 
+  // What a pass leaves for later is worked out once, from this scan, the walk and the time.
+  claim cleanup.left_waiting.calls.size <= 1
+  claim before cleanup.left_waiting(tree, walk, arrivals, now) {
+    is_followed(tree)
+      and identical(walk, old @walk)
+      and last Clock.monotonic returned now
+      and any Arrivals.note_found(noted, _, _, _) returned _ { identical(noted, arrivals) }
+  }
+
+  claim before Walk.advance(_, _, waiting) {
+    any cleanup.left_waiting returned left { identical(left, waiting) }
+  }
+
   // It's suspended before anything is asked or forced, and isn't woken until afterward.
   claim before Walk.advance(_, _, _) {
     (any Job.follow(job, _) returned _ { job.living_count() <= 1 })
@@ -222,7 +235,11 @@ spec fn is_followed(tree: Tree) -> Bool {
   any Job.follow(job, _) returned _ { identical(tree, job.tree) }
 }
 
-// Whether a living process has yet to be asked, or was overdue when the clock was read.
+spec fn is_left_waiting(at: Size) -> Bool {
+  any cleanup.left_waiting returned waiting { waiting.has(at) }
+}
+
+// Whether a living process is to be asked now, or was overdue when the clock was read.
 spec fn has_work(walk: Walk, tree: Tree) -> Bool {
   any at in tree.order {
     entry = tree.snapshot.entries[at]
@@ -231,16 +248,18 @@ spec fn has_work(walk: Walk, tree: Tree) -> Bool {
         not record.is_forced
           and any Clock.monotonic returned now { now - record.asked_at >= walk.grace }
       } else {
-        true
+        not is_left_waiting(at)
       }
   }
 }
 
-// Whether each living process has been forced, or was within its grace period then.
+// Whether each living process has been forced, was within its grace period then, or waits to be
+// asked.
 spec fn is_idle(walk: Walk, tree: Tree) -> Bool {
   every at in tree.order {
     entry = tree.snapshot.entries[at]
     not entry.is_alive
+      or (not walk.signaled.has(entry.id) and is_left_waiting(at))
       or (walk.signaled.get(entry.id) is some(record)
         and (record.is_forced
           or any Clock.monotonic returned now { now - record.asked_at < walk.grace }))

@@ -31,6 +31,13 @@ pub fn Walk.has_any_to_ask(self, tree: Tree, waiting: Set<Size>) -> Bool {
 }
 
 pub fn Walk.due_to_force(self, tree: Tree, now: MonotonicTime) -> Set<Id> {
+  claim result.is_empty() == every at in tree.order { not @is_due(tree.snapshot.entries[at], now) }
+  claim every id: Id {
+    result.has(id) == any at in tree.order {
+      tree.snapshot.entries[at].id == id and @is_due(tree.snapshot.entries[at], now)
+    }
+  }
+
   due = tree.order.filter(at => {
     entry = tree.snapshot.entries[at]
     entry.is_alive
@@ -42,19 +49,36 @@ pub fn Walk.due_to_force(self, tree: Tree, now: MonotonicTime) -> Set<Id> {
   Set.of(due.map(at => tree.snapshot.entries[at].id))
 }
 
+// Whether it's alive, and has been asked but not forced.
+pub spec fn Walk.is_stopping(self, entry: Entry) -> Bool {
+  entry.is_alive and @signaled.get(entry.id) is some(record) and not record.is_forced
+}
+
+pub spec fn Walk.is_due(self, entry: Entry, now: MonotonicTime) -> Bool {
+  @is_stopping(entry)
+    and @signaled.get(entry.id) is some(record)
+    and now - record.asked_at >= @grace
+}
+
 // Stands in for a pass when there's no work, and so nothing that could be held up.
 pub fn Walk.skip_pass(edit self) { @obstacles.clear() }
 
 // Makes one pass up the tree. It asks each process that hasn't been asked to stop, and forces each
-// that has outlasted its grace period. It passes over the positions that are `waiting`, which have
-// to include their own ancestors.
+// that has outlasted its grace period. It passes over the positions that are `waiting`.
 pub fn Walk.advance(edit self, tree: Tree, waiting: Set<Size> = Set()) {
+  proved require includes_parents(tree, waiting)
   claim never uses programs except [ProcessControl.signal_exact]
   claim before ProcessControl.signal_exact(_, _, what) { what is :term | :kill }
 
   // A signal only goes to a process of the tree, with the start time that's in the snapshot.
   claim before ProcessControl.signal_exact(pid, start_time, _) {
     any at in tree.order { is_named(tree.snapshot.entries[at].id, pid, start_time) }
+  }
+
+  claim before ProcessControl.signal_exact(pid, _, _) {
+    every at in tree.order {
+      tree.snapshot.entries[at].id.pid != pid or not waiting.has(at)
+    }
   }
 
   claim before ProcessControl.signal_exact(pid, _, _) {
@@ -87,13 +111,16 @@ pub fn Walk.advance(edit self, tree: Tree, waiting: Set<Size> = Set()) {
   claim every id, record in (old self).signaled { @signaled.get(id)?.asked_at == record.asked_at }
   claim @grace == old @grace
 
-  // Every living process gets its request, unless a signal is refused or one of them is protected.
-  claim is_obstructed(tree)
-    or every at in tree.order { is_settled(tree.snapshot.entries[at], old self) }
+  // Every living process that isn't waiting gets its request, unless a signal is refused or one of
+  // them is protected.
+  claim is_obstructed(tree) or every at in tree.order {
+    waiting.has(at) or is_settled(tree.snapshot.entries[at], old self)
+  }
 
-  // An obstacle holds up only what's above it. Every other process gets the signal that's due.
+  // An obstacle holds up only what's above it. All else gets the signal that's due, or waits.
   claim every at in tree.order {
     got_its_due(tree.snapshot.entries[at], old self)
+      or waiting.has(at)
       or is_obstacle(tree.snapshot.entries[at])
       or is_above_obstacle(tree.snapshot, at)
   }
@@ -109,8 +136,10 @@ pub fn Walk.advance(edit self, tree: Tree, waiting: Set<Size> = Set()) {
   for turn, at in tree.order {
     invariant @grace == old @grace
     invariant is_obstructed(tree)
-      or (held.is_empty()
-        and every done in tree.order[..turn] { is_settled(tree.snapshot.entries[done], old self) })
+      or (held.is_empty() and every done in tree.order[..turn] {
+        waiting.has(done) or is_settled(tree.snapshot.entries[done], old self)
+      })
+
     invariant every id, record in (old self).signaled {
       @signaled.get(id)?.asked_at == record.asked_at
     }
@@ -123,7 +152,8 @@ pub fn Walk.advance(edit self, tree: Tree, waiting: Set<Size> = Set()) {
 
     invariant every done in tree.order[..turn] {
       if tree.snapshot.parent_of(done) is some(parent) and not held.has(parent) {
-        not held.has(done) and is_settled(tree.snapshot.entries[done], old self)
+        not held.has(done)
+          and (waiting.has(done) or is_settled(tree.snapshot.entries[done], old self))
       }
     }
 
@@ -131,14 +161,18 @@ pub fn Walk.advance(edit self, tree: Tree, waiting: Set<Size> = Set()) {
     invariant every at_held in held { is_above_obstacle(tree.snapshot, at_held) }
     invariant every done in tree.order[..turn] {
       got_its_due(tree.snapshot.entries[done], old self)
+        or waiting.has(done)
         or is_obstacle(tree.snapshot.entries[done])
         or is_above_obstacle(tree.snapshot, done)
     }
 
     prove every below, entry in tree.snapshot.entries {
-      if not held.has(at) and descends(tree.snapshot, below, at) { is_settled(entry, old self) }
+      if not held.has(at) and not waiting.has(at) and descends(tree.snapshot, below, at) {
+        is_settled(entry, old self)
+      }
     } by {
       not_held(tree, turn, held, below)
+      includes_ancestors(tree, waiting, below, at)
     }
 
     entry = tree.snapshot.entries[at]
@@ -271,7 +305,26 @@ pub spec fn descends(snapshot: Snapshot, below: Int, above: Int) -> Bool {
     and (parent == above or descends(snapshot, parent, above))
 }
 
-proof fn descends_from_parent(snapshot: Snapshot, below: Int, at: Size) {
+pub spec fn includes_parents(tree: Tree, positions: Set<Size>) -> Bool {
+  every at in tree.order {
+    if positions.has(at) and tree.snapshot.parent_of(at) is some(parent) { positions.has(parent) }
+  }
+}
+
+pub proof fn includes_ancestors(tree: Tree, positions: Set<Size>, below: Int, above: Size) {
+  require includes_parents(tree, positions) and tree.order.has(above)
+  claim if descends(tree.snapshot, below, above) {
+    tree.order.has(below) and (positions.has(above) or not positions.has(below))
+  }
+
+  decreases below
+
+  if 0 <= below < tree.snapshot.entries.size and tree.snapshot.parent_of(below) is some(parent) {
+    includes_ancestors(tree, positions, parent, above)
+  }
+}
+
+pub proof fn descends_from_parent(snapshot: Snapshot, below: Int, at: Size) {
   require at < snapshot.entries.size
   claim if snapshot.parent_of(at) is some(parent) and descends(snapshot, below, at) {
     descends(snapshot, below, parent)
