@@ -98,6 +98,8 @@ fn with_ancestors(tree: Tree, positions: Set<Size>) -> Set<Size> {
   var found = copy positions
   for turn, at in tree.order {
     invariant found.has_all(positions)
+
+    // Children come first, so one pass is enough.
     invariant every done in tree.order[..turn] {
       if found.has(done) and tree.snapshot.parent_of(done) is some(parent) { found.has(parent) }
     }
