@@ -30,7 +30,7 @@ The tree's heading totals CPU and memory over the job's living processes, withou
 - **Tab** cycles through best match, CPU and memory. Equal values keep their match order, and rows without a value come last.
 - **A search of only digits** puts the process with that PID first, in any order.
 - **A long command** is cut so that the last character that matched still shows.
-- **Left** in the tree picks the parent that's in the heading, even if the picked process has exited, and **Right** undoes that. Each picks afresh, and forgets the earlier job's orphans and grace periods. Neither works during a walk, or moves to process 1 or to one that has exited or can't be seen.
+- **Left** in the tree picks the parent that's in the heading, even if the picked process has exited, and **Right** undoes that. Each picks afresh, and forgets the earlier job's orphans, grace periods and cleanups. Neither works during a walk, or moves to process 1 or to one that has exited or can't be seen.
 
 ## Helpers that the job left behind
 A helper that was orphaned before it was seen, as by `(sleep 61 &)`, is no longer under the process that started it.
@@ -38,9 +38,14 @@ A helper that was orphaned before it was seen, as by `(sleep 61 &)`, is no longe
 - **It's named, and never signaled,** if it can't be told who started it. That's a living process outside the job that shares a process group with one of the job's, started no earlier than the picked process, isn't its ancestor, and has a parent that's process 1 or outside its session. It's listed after "Left alone, but may be the job's" while it lives, also after the walk ends.
 - **It can't be traced** if it moved to a session of its own and was orphaned before it was seen, as by `(setsid sleep 61 &)`. It's neither named nor signaled. The same goes for one that moved to a group of its own, in a session that the job doesn't lead.
 
+## Scripts that clean up
+A script can trap SIGTERM, and run a command that removes a lock or saves its work. A process is *cleaning up* while it hasn't been asked to stop, isn't late (see below), and is under a living process of the job that has been asked but not forced. That covers the trap's command, and all that it starts.
+- **It isn't asked to stop,** even after Esc and a second `x`, though it may be suspended and woken with the rest of the job. Its row says "cleaning up". The walk goes on while it lives, and it's only in the tally if it comes to be asked.
+- **It has until the script's grace period ends.** Then it's asked, and the script is forced right after, on time. If the script exits first, whatever it leaves running is asked then. Either way, each gets a grace period of its own.
+
 ## Jobs that fight back
 Whenever there's something to ask or force, the job is first suspended (SIGSTOP), along with what it forks meanwhile, and it's woken (SIGCONT) once that's done. So a supervisor can't replace its workers, or a script run its next line, before its own SIGTERM has arrived. Watching suspends nothing.
-- A process is *late* if it's first found more than one grace period after the first round of asking since `x`. It's asked but not woken, its row says "suspended", and it's forced when its own grace period ends. So a job that keeps handing over is gone after about two grace periods.
+- A process is *late* if it's first found more than one grace period after the first round of asking since `x`. It's asked but not woken, its row says "suspended", and it's forced when its own grace period ends. So a job that keeps handing over is gone after about two grace periods, or three if it passes for cleaning up.
 - A job with just one living process isn't suspended unless that's late, so an editor keeps its terminal.
 - A process that was already suspended is woken once it has been asked, so that it can save its work.
 - Esc, a failed scan and quitting, also by Ctrl-C, SIGTERM or a hangup, wake all that the reaper suspended.
@@ -52,6 +57,12 @@ The figures are a guide:
 - Linux counts CPU time in hundredths of a second, so the first figure, from readings a quarter of a second apart, can be off by several percent. The first after Ctrl-Z is the average over the whole break.
 - Readings are further apart on a crowded machine. With 12,000 processes, each took a quarter of a second.
 - A process whose first thread has exited shows "-" for memory. A user that's only in a directory service, such as LDAP, shows as a number.
+
+Cleanup is known only by where it is in the tree:
+- **The reaper can't tell cleanup from other work.** A script that survives SIGTERM and runs its next command has that spared too, as does a supervisor that replaces its workers.
+- A command that the script doesn't wait for is asked as soon as it's orphaned.
+- A script that's asked after the first round has less time, since what it starts may be late.
+- Going back to the list forgets who was asked, so reaping the job again asks its cleanup too.
 
 Suspending has side effects:
 - **A shell may report the job as stopped,** take its terminal back, and go on to the next command on its line. A shell with job control that's in the job can do that too, in the moment before it's suspended itself.
@@ -87,7 +98,11 @@ What's sent:
 - A process is asked or forced only when each living descendant in that snapshot has been asked, and suspended only when each has been suspended or asked. One that turned out to be gone when that was tried counts too.
 - No signal goes to process 1 or the reaper, and nothing is suspended, asked or forced in a tree that has either. Each of those signals is addressed to a process of the tree, by its ID and the start time in the snapshot. SIGCONT goes, by ID and start time too, only to a process that was put on record for it while it was in the tree.
 - SIGKILL is sent only when the grace period has passed since that process's SIGTERM.
-- One pass sends SIGTERM to each living process that hasn't been asked, and SIGKILL to each that was overdue when the pass began and hasn't been forced. It skips only what's above a process whose SIGTERM is refused. A refused signal is tried again in the next pass.
+- One pass sends SIGTERM to each living process that hasn't been asked, and SIGKILL to each that was overdue when the pass began and hasn't been forced. It skips only what's above a process whose SIGTERM is refused, and what's left waiting. A refused signal is tried again in the next pass.
+
+Cleaning up:
+- A pass leaves waiting just the processes that are cleaning up with nothing above them due to be forced, and their ancestors. None of those is asked or forced in that pass. That goes by the pass's own scan, and by which processes are late, which is only tested.
+- Cleaning up never puts off a deadline: neither a process that's due to be forced nor anything under it is left waiting.
 
 Suspending and waking:
 - The job is suspended only when something is due to be asked or forced.
@@ -111,6 +126,7 @@ Each start time is compared with the live process's as the signal is sent. Befor
 ## What's only tested
 - Reading /proc, and that a real table is never refused.
 - That what's traced really was started by the picked process, which orphans are named, and that the walk ends, within the limits above.
+- That a script's cleanup really does finish, over a whole walk and across Esc and `x`.
 - Which processes are late and that they stay suspended, when a lone process is suspended, when the reaper gives up waiting, and that waking goes leaves first.
 - That one which was already suspended is woken once it's asked, and that each way of quitting closes the screen, even on a stuck terminal.
 - The figures' values and totals, and that user and memory are read before the start time is checked.
@@ -118,4 +134,4 @@ Each start time is compared with the live process's as the signal is sent. Befor
 - Reading `--grace` and the terminal's bytes, that `x` does start a walk and Left and Right do move, and that the timer fires.
 - That at most one pass is made after you press Esc or Ctrl-C, however slow scans are. Keys aren't read during a pass, and a lone Esc takes 50 ms to tell from other keys.
 
-The tests use a simulated kernel whose processes fork, respawn, hand over, are suspended, leave helpers, start groups and sessions and reuse their IDs, with drawn histories, keys and scan times. test/reap.py reaps real jobs of up to 2,000 processes. test/fights_back.py reaps real supervisors and relays. test/figures.py finds real runaways, and moves up from them. test/denied.py has the real kernel deny a signal, and needs Landlock from Linux 6.12. No test uses a second user, or a real /proc that hides processes.
+The tests use a simulated kernel whose processes fork, respawn, hand over, are suspended, leave helpers, start groups and sessions and reuse their IDs, with drawn histories, keys and scan times. A slow model says who should be spared, asked and forced in each pass. test/reap.py reaps real jobs of up to 2,000 processes. test/fights_back.py reaps real supervisors and relays. test/cleanup.py reaps real scripts that clean up. test/figures.py finds real runaways, and moves up from them. test/denied.py has the real kernel deny a signal, and needs Landlock from Linux 6.12. No test uses a second user, or a real /proc that hides processes.
