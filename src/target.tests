@@ -428,8 +428,12 @@ test "any job is gone soon after two grace periods, and none is cut short" (
     _ = tasks.sleep(100ms)
   }
 
-  expect ProcessTable.pids() == [1] and not picked.is_reaping
+  expect ProcessTable.pids() == [1]
   check_grace(period)
+
+  // It takes one more scan to see that the last ones have gone.
+  picked.update()
+  expect not picked.is_reaping
 }
 
 // What any process on the machine may do, before or after one of them is picked.
