@@ -85,29 +85,35 @@ The table doesn't say who started an orphan, so a stranger can be taken for the 
 - if it's a new orphan that moved itself into a group that the job had to itself
 
 ## What's proved
+A *scan* is one reading of /proc. A *pass* is one step of a walk: it scans, and sends the signals that are due. A *member* is a process of the job.
+
 Which processes are in the job:
-- The job is that of the process in the list's selected row, by ID and start time, and stays so until you go back or press Left or Right. The tree that's signaled is that job's.
-- Left picks the parent from the last scan that had the picked process alive, and Right picks what the latest Left moved away from, unless that was undone. Each goes by ID and start time, and does so just if its own scan has that process alive and it isn't process 1. The new job comes from that scan alone, with nothing on record as asked. Neither moves during a walk, or starts one.
-- At first it has the picked process, each member's children, and each process in a session that a member leads, unless the table gives that an earlier start than the leader. It has nothing else.
-- A process stays in the job while it's in the table, whoever its parent becomes. Others join in just those ways and two more: by being in a session that the job still holds, or as a new orphan in a group whose living processes were all members. Nothing that's older than the picked process ever joins.
-- The job holds a session after its leader exits, until it's empty, a new process has its ID, or scans are over 10 seconds apart and no member is left in it. An orphan doesn't join by its group after such a gap, or if a new process has the group's ID. A gap includes the time that both scans took.
+- The job is that of the process in the list's selected row, by ID and start time, until you go back or press Left or Right. The tree that's signaled is that job's.
+- Left picks the parent that the picked process had when it was last seen alive, and Right undoes the latest Left. Each moves just if a new scan has that process alive, by ID and start time, and it isn't process 1. The new job starts afresh from that scan. Neither key moves during a walk, or starts one.
+- At first the job has the picked process, each member's children, and each process in a session that a member leads, unless it's older than that leader. It has nothing else.
+- A member stays one while it's in the table, whoever its parent becomes. Nothing that's older than the picked process ever joins.
+- Others join in the ways above, and just two more: by being in a session that the job still holds, or as a new orphan in a group where the previous scan found no living outsider.
+- The job holds a session after its leader exits. That ends when the session is empty, when a new process has its ID, or when scans are over 10 seconds apart and no member is left in it. An orphan doesn't join by its group after such a gap, or if a new process has the group's ID. A gap includes the time that both scans took.
 - An orphan that's set aside to be named isn't in the tree. It stays set aside while it lives, unless it joins the job.
 
 What's sent:
-- The order for signaling has the top processes and all of their descendants in the snapshot, each exactly once, and nothing else. Every child comes before its parent.
-- A process is asked or forced only when each living descendant in that snapshot has been asked, and suspended only when each has been suspended or asked. One that turned out to be gone when that was tried counts too.
-- No signal goes to process 1 or the reaper, and nothing is suspended, asked or forced in a tree that has either. Each of those signals is addressed to a process of the tree, by its ID and the start time in the snapshot. SIGCONT goes, by ID and start time too, only to a process that was put on record for it while it was in the tree.
+- The order for signaling has the top processes and all of their descendants in the scan, each exactly once, and nothing else. Every child comes before its parent.
+- A process is asked or forced only when each living descendant in that scan has been asked, and suspended only when each has been suspended or asked. One that turned out to be gone counts too.
+- No signal goes to process 1 or the reaper. Nothing is asked or forced in a tree that has either. Nothing is suspended there either, but that part isn't proved.
+- Each signal is addressed by ID and start time. SIGSTOP, SIGTERM and SIGKILL go only to a process of the tree. SIGCONT goes only to one that was in the tree when it was suspended or asked.
 - SIGKILL is sent only when the grace period has passed since that process's SIGTERM.
-- One pass sends SIGTERM to each living process that hasn't been asked, and SIGKILL to each that was overdue when the pass began and hasn't been forced. It skips only what's above a process whose SIGTERM is refused, and what's left waiting. A refused signal is tried again in the next pass.
+- A pass asks each living process that hasn't been asked, and forces each that was overdue when the pass began and hasn't been forced. It skips only what's above a process whose SIGTERM is refused, and a cleanup and what's above it. A refused signal is tried again in the next pass.
 
 Cleaning up:
-- A pass leaves waiting just the processes that are cleaning up with nothing above them due to be forced, and their ancestors. None of those is asked or forced in that pass. That goes by the pass's own scan, and by which processes are late, which is only tested.
-- Cleaning up never puts off a deadline: neither a process that's due to be forced nor anything under it is left waiting.
+- If a pass's scan shows that a process is cleaning up, and nothing above it is due to be forced, neither it nor anything above it is asked or forced. Nothing else is made to wait. Which processes are late, and so aren't cleaning up, is only tested.
+- A process that's due to be forced never waits for a cleanup to end. But it isn't forced while the cleanup's SIGTERM is refused.
+- None of this proves that a cleanup finishes. The job may still be suspended and woken, which can break one (see REVIEWS.md).
 
 Suspending and waking:
 - The job is suspended only when something is due to be asked or forced.
-- If it has more than one living process, nothing is asked or forced until a scan shows that each is suspended, stuck in the kernel or already forced, unless a SIGSTOP is refused or the reaper has given up waiting. Nothing is woken in between.
-- Each process that the reaper suspends is on record until it's forced, woken or gone. After a pass, only late processes are left on record, which have been asked and aren't held up. None is left when the walk is stopped, a scan fails or the screen closes. The exception is one whose SIGCONT the system refuses.
+- In a job with more than one living process, nothing is asked or forced until a scan shows that each is suspended, stuck in the kernel or already forced. The exceptions are when a SIGSTOP is refused, or the reaper has given up waiting. Nothing is woken in between.
+- What the reaper suspends is woken by the end of the pass, unless it has been forced, has gone, or is late. A late one stays suspended only if it has been asked and isn't held up, and is woken when the walk is stopped, a scan fails or the screen closes.
+- That leaves out a process whose SIGCONT the system refuses, and one that the scan showed as already suspended. The second is sent SIGSTOP too, so if somebody woke it just then, it can stay suspended until it's asked.
 
 Figures:
 - A pass reads no figures. Taking a reading can't panic, and refreshing them changes neither the list's rows nor its selection.
@@ -116,9 +122,11 @@ Figures:
 When it's sent:
 - Only `x` starts a walk, on a tree that's already open. A walk always listens for Esc. Once that has been read, no signal but SIGCONT is sent until the next `x`.
 - Each pass asks and forces by a scan of its own, made just before. If one of its scans fails, nothing is asked or forced.
-- A walk's timer takes turns to make a pass, if the table can be read, and to start a pause. That goes on until the walk is stopped, nothing in the job is alive, or the tree has process 1 or the reaper.
+- As long as its timer fires, a walk keeps making passes, with a pause after each. That goes on until you stop it, nothing in the job is alive, or the tree has process 1 or the reaper.
 
-The proofs begin at the rows that a scan returns, and at the keys, timer beats and selected row that the widget library reports. They end at the call that sends a signal, and are about code that doesn't panic. They show that the rules for tracing are followed, and not that those rules find the real parent.
+The proofs begin at the rows that a scan returns, and at the keys, timer beats and selected row that the widget library reports. They end at the call that sends a signal, and are about code that doesn't panic.
+
+They show that the rules for tracing are followed, and not that the job really started each member. A scan can miss a process that hands over quickly to a child. If that's a stranger in the job's group, its successor can be taken for the job's and be signaled (see REVIEWS.md).
 
 ## What's checked at run time
 Each start time is compared with the live process's as the signal is sent. Before Linux 5.3, those are two steps. A scan is refused if it has a cycle or a repeated ID, or if /proc is another PID namespace's. The program can read nothing but /proc and /etc/passwd. A panic is shown on the screen, and undoes the key or the timer beat that it came in, apart from signals that were sent. So it can lose the record of what that beat suspended.
