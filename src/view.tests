@@ -123,6 +123,16 @@ test "Enter shows the tree, and Esc goes back" {
   expect screen.press(escape).contains("1 of 7 processes")
 }
 
+test "Esc goes back though a search follows it at once, and its x reaps nothing" {
+  ProcessTable.start(row(30, 1, "sleep 60"))
+  var screen = Screen.new()
+  expect screen.press("sleep 60\r").contains("x reap")
+  word = each("nginx", "xterm")
+  text = screen.press(escape + word)
+  expect text.contains("Pick the top process") and text.contains("sleep 60{word}")
+  expect ProcessControl.signal_exact never called
+}
+
 test "no tree is opened from the list's old snapshot when a scan fails" {
   var screen = Screen.new()
   ProcessTable.scan.answer_next(:failed("no /proc"))

@@ -67,6 +67,18 @@ def start(lines, name, **options):
     return job
 
 
+@contextlib.contextmanager
+def crowd(size):
+    """Starts that many sleeping processes, which make scans slow."""
+    spawn = 'os.posix_spawnp("sleep", ["sleep", "120"], os.environ)'
+    job = start(f"for _ in range({size}): {spawn}\nready()\nrest()", "crowd")
+    try:
+        yield
+    finally:
+        os.killpg(job.pid, signal.SIGKILL)
+        job.wait()
+
+
 def has_ended(job):
     """Each of a job's processes holds its pipe open."""
     return select.select([job.stdout], [], [], 0)[0] != []
