@@ -166,6 +166,47 @@ test "however long scans take, x starts a walk, and at most one pass follows its
   }
 }
 
+// These have the tree's own keys, and what a terminal's other keys and replies begin with.
+const characters: List<Text> = [
+  "x", "q", "n", "é", " ", "0", ";", "[", "O", "]", "P", "_", "G", "X",
+]
+
+// A character, and whether the user pauses before it.
+data Typed { pick: u8, is_paused: Bool }
+type Search = List<Typed> where 1 <= it.size <= 6
+
+test "whatever is typed after leaving a tree is searched for, at any speed" (
+  search: Search,
+  pause: u8,
+  scan: Milliseconds,
+) {
+  run_as_written()
+  typed = search.map(each => characters[each.pick % characters.size])
+
+  // The bytes of Esc and these can be those of another key, as README.md says.
+  if typed.get(1) is some(second) and typed[0] is "[" | "O" and second is not "x" | "q" | "n" {
+    return
+  }
+
+  with ProcessTable, ProcessControl = FakeKernel.new() {
+    ProcessTable.start(row(10, 1, "make"))
+    ProcessTable.scan_time = Duration.from_ms(scan)
+    Stdin.after(0s, "make\r")
+    var time = 10s
+    Stdin.after(time, "\x1b")
+    for at, character in typed {
+      if search[at].is_paused { time += Duration.from_ms(pause) }
+      Stdin.after(time, character)
+    }
+
+    Signals.after(time + 15s, :term)
+    _ = run(grace: 5s)
+    expect ProcessTable.sent.is_empty() and Signals.exit_signal == :term
+    expect last_screen().lines()[1].trim_suffix("│").trim_end()
+      == "│make{typed.join("")}".trim_end()
+  }
+}
+
 type Exit = escape | ctrl_c | terminated | hung_up
 
 // Reaps a job that has late processes from about 1.6 s, and returns what's suspended in the end.
