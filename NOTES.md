@@ -1,8 +1,7 @@
 # Notes
 
 ## Open questions
-- **May a cleanup that runs out of time be asked just before its script is forced?** It is, in the same pass. The ticket has it asked afterward, but then the script would be forced above a process that hasn't been asked, which SPEC.md and rule 4 forbid.
-- **Should a script that's asked after the first round have its whole grace period to clean up?** It doesn't. What it starts over a grace period after the first round is late, so it's asked, though rule 14 alone would spare it. The ticket says that a late process is never cleaning up, and rule 10 rests on that.
+None.
 
 ## What must always hold
 1. Nothing is signaled but the process that I picked and what it started.
@@ -20,8 +19,9 @@
 13. Figures never decide what's signaled. One that can't be read shows "-", and neither hides a process nor stops a walk.
 14. A cleanup that its script waits for, and that ends within the script's grace period, is never asked to stop or forced.
 15. Cleaning up never puts off a deadline. A process that was asked is still forced when its own grace period ends.
+16. A letter that I type after leaving a tree never reaps it, however fast I type or slow the machine is.
 
-Rules 2 and 8 give way to the others: an orphan that can't be traced to the job is left running (README.md says when), and so is whatever is above a process that can't be signaled. Rules 1 and 6 are about the reaper's own signals, and allow the kernel's hangup of a group that has a suspended process. Rule 14 doesn't cover a late process, and gives way to rules 4 and 15 if a process above the script has an earlier deadline.
+Rules 2 and 8 give way to the others: an orphan that can't be traced to the job is left running (README.md says when), and so is whatever is above a process that can't be signaled. Rules 1 and 6 are about the reaper's own signals, and allow the kernel's hangup of a group that has a suspended process. Rule 14 doesn't cover a late process, and gives way to rules 4 and 15 if a process above the script has an earlier deadline. Rule 16 doesn't cover characters that can't be told from the start of an arrow key (README.md says which).
 
 ## Other rules
 - A parent waits only until its children are signaled, and not for them to exit.
@@ -30,6 +30,7 @@ Rules 2 and 8 give way to the others: an orphan that can't be traced to the job 
 - Each process is asked once, and has a grace period of its own. So one that's forked during the walk is asked too, unless it's cleaning up.
 - A process that has yet to be asked, as when it was held up, waits for any cleanup below it. Its row says "running".
 - A cleanup that can't be signaled holds nothing up until its script's grace period ends. From then on its row says "not permitted".
+- A script that's asked after the first round doesn't get its whole grace period to clean up, since what it starts over a grace period after that round is late.
 - While the walk is stopped, a cleanup's row says "cleaning up" even if its script is overdue. One that's first found too late says "running", until the next `x` starts afresh.
 - Suspending and waking go leaves first, and don't count in the tally. A grace period starts only at SIGTERM, and nobody inherits a deadline.
 - The first round of asking is the first pass after the latest `x` that tries to ask anything. A process that was found in time is never late, however long it's held up.
@@ -43,6 +44,7 @@ Rules 2 and 8 give way to the others: an orphan that can't be traced to the job 
 - A listed process that has become a zombie is "gone", and can't be picked. That word is in the CPU column, which is dropped last.
 - Enter on a process that has exited says so, and doesn't rescan the list.
 - The order by CPU goes by the whole percent that's shown, and the order by memory by KiB.
+- A key that arrives together with Esc is dropped if it isn't a character, or if the Esc stops a walk.
 - A search for a PID finds only a listed process, and ignores leading zeros.
 - Users' names are read once, at the start. The first name for a number wins, and one of over 10 columns is cut.
 - A total is rounded after it's added up. It leaves out figures that can't be read, and is "-" if none can.

@@ -12,6 +12,8 @@ Stops a runaway job and everything it started, on Linux. Pick the top process by
 | The tree | `x` to reap, Left to move to the parent, Right to undo that, Up and Down to scroll, Esc to go back, `q` to quit |
 | While reaping | Esc to stop the walk, which `x` takes up again |
 
+In the tree, Esc counts however soon you type on, and so does Alt with a key. The characters go into the list's search, apart from the two that are under "Limits". During a walk, Esc only stops that, so an `x` that comes later takes it up again.
+
 Ctrl-C quits from anywhere. To reap another user's processes, run it as root.
 
 ## Finding the runaway
@@ -51,6 +53,8 @@ Whenever there's something to ask or force, the job is first suspended (SIGSTOP)
 - Esc, a failed scan and quitting, also by Ctrl-C, SIGTERM or a hangup, wake all that the reaper suspended.
 
 ## Limits
+**Esc and then `[` or `O` is how an arrow or a function key starts.** If a search starts with one of those two, is typed straight after Esc, and goes on with anything but a small letter from `e` to `z`, it can be taken for such a key, as `OAuth` and `[bash]` are. The tree then stays open, and a later `x` reaps it. So wait for the list before you type either.
+
 The figures are a guide:
 - **CPU misses processes that start and end between readings,** so a job of many short commands can look idle.
 - **The total counts shared memory more than once,** for each process that has it resident.
@@ -121,6 +125,7 @@ Figures:
 
 When it's sent:
 - Only `x` starts a walk, on a tree that's already open. A walk always listens for Esc. Once that has been read, no signal but SIGCONT is sent until the next `x`.
+- A tree always listens for a key with Alt. That stops the walk if there is one, and otherwise closes the tree. That Esc and a quick second key arrive so, and that the characters reach the search, is only tested.
 - Each pass asks and forces by a scan of its own, made just before. If one of its scans fails, nothing is asked or forced.
 - As long as its timer fires, a walk keeps making passes, with a pause after each. That goes on until you stop it, nothing in the job is alive, or the tree has process 1 or the reaper.
 
@@ -142,4 +147,4 @@ Each start time is compared with the live process's as the signal is sent. Befor
 - Reading `--grace` and the terminal's bytes, that `x` does start a walk and Left and Right do move, and that the timer fires.
 - That at most one pass is made after you press Esc or Ctrl-C, however slow scans are. Keys aren't read during a pass, and a lone Esc takes 50 ms to tell from other keys.
 
-The tests use a simulated kernel whose processes fork, respawn, hand over, are suspended, leave helpers, start groups and sessions and reuse their IDs, with drawn histories, keys and scan times. A slow model says who should be spared, asked and forced in each pass. test/reap.py reaps real jobs of up to 2,000 processes. test/fights_back.py reaps real supervisors and relays. test/cleanup.py reaps real scripts that clean up. test/figures.py finds real runaways, and moves up from them. test/denied.py has the real kernel deny a signal, and needs Landlock from Linux 6.12. No test uses a second user, or a real /proc that hides processes.
+The tests use a simulated kernel whose processes fork, respawn, hand over, are suspended, leave helpers, start groups and sessions and reuse their IDs, with drawn histories, keys and scan times. A slow model says who should be spared, asked and forced in each pass. test/reap.py reaps real jobs of up to 2,000 processes. test/fights_back.py reaps real supervisors and relays. test/cleanup.py reaps real scripts that clean up. test/leaving.py types ahead as it leaves a tree. test/figures.py finds real runaways, and moves up from them. test/denied.py has the real kernel deny a signal, and needs Landlock from Linux 6.12. No test uses a second user, or a real /proc that hides processes.

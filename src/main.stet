@@ -14,6 +14,7 @@ import ./job
 import ./process_table { ProcFs, ProcessTable, take_snapshot }
 import ./suspension
 import ./target
+import ./type_ahead { LastBytes, Separating, TypeAhead }
 import ./users { Users }
 import ./view
 import ./walk
@@ -70,7 +71,9 @@ fn run_on_screen(edit app: App) -> ui.Ending {
   (ending, received) = terminal.full_screen(time_to_stop, screen => {
     // The terminal is already ours, so keys that are typed during this wait aren't echoed or lost.
     app.take_first_readings()
-    with ScreenIo = screen.io(), Deferred = Unwritten {} { run_view(edit app) }
+    with ScreenIo = screen.io(), Deferred = Unwritten {}, TypeAhead = LastBytes {} {
+      with ScreenIo = Separating {} { run_view(edit app) }
+    }
   })
 
   // If a signal stopped the program, it exits by that signal once main has returned.

@@ -46,6 +46,9 @@ pub fn show(edit app: App) {
     (old app).target is not none and (was_reaping or was_pressed(:char('x')) or what is :cont)
   }
 
+  // A tree also listens for an Esc that arrives as part of the next key.
+  claim if (old app).target is not none { ui.intercept_keys called }
+
   // A walk always listens for Esc. That stops it, and no signal follows but SIGCONT.
   claim if was_reaping { ui.is_pressed(:escape, :plain) called }
   claim not (was_pressed(:escape) and app.is_reaping())
@@ -138,15 +141,6 @@ fn target_screen(edit app: App) {
   update_on_timer(edit app, "rescan", if is_reaping { reap_pause } else { watch_pause })
   if is_reaping {
     if ui.is_pressed(:escape, help: "stop the walk") { app.stop_reaping() }
-
-    // An Esc that's quickly followed by another key arrives as that key with Alt.
-    ui.intercept_keys(event => {
-      claim if event is :key(_, mods) and mods.has_alt { not app.is_reaping() }
-
-      has_escape = event is :key(_, mods) and mods.has_alt
-      if has_escape { app.stop_reaping() }
-      has_escape
-    })
   } else {
     if can_start and ui.is_pressed(:char('x'), help: "reap") {
       app.start_reaping()
@@ -159,4 +153,24 @@ fn target_screen(edit app: App) {
     if ui.is_pressed(:escape, help: "back") { app.close_target() }
     if ui.is_pressed(:char('q'), help: "quit") { ui.quit() }
   }
+
+  // An Esc that's quickly followed by another key arrives as that key with Alt.
+  ui.intercept_keys(event => {
+    claim if event is :key(_, mods) and mods.has_alt {
+      not app.is_reaping() and (is_reaping or app.target is none)
+    }
+
+    :key(key, mods) = event else return false
+    if not mods.has_alt { return false }
+    if is_reaping {
+      app.stop_reaping()
+    } else {
+      app.close_target()
+      if key is :char(typed) and mods is :alt {
+        app.picker.search("{app.picker.query}{typed}", app.meter)
+      }
+    }
+
+    true
+  })
 }

@@ -593,6 +593,19 @@ test "Esc stops the walk, whatever follows it at once" {
   expect ProcessTable.log() == "term 13"
 }
 
+test "Esc goes back, whatever follows it at once" {
+  var screen = Screen.new()
+  _ = screen.press("make\r")
+  _ = screen.press(escape + inputs[each(0..inputs.size)])
+  expect screen.app.target is none
+}
+
+test "Alt still edits the search in the list, and doesn't quit" {
+  var screen = Screen.new()
+  expect screen.press("cc main\x1bb\x1bdld\x1bn").contains("│cc ld ")
+  expect not screen.session.has_quit()
+}
+
 // What the user or the machine does next.
 type Step =
   | types(u8)

@@ -41,7 +41,7 @@ class Screen:
         os.write(self.keyboard, keys.encode())
         output, deadline = b"", time.monotonic() + 30
         while not (shown := re.search(then, words(output))):
-            assert time.monotonic() < deadline, f"it didn't show {then}: {output[-2000:]}"
+            assert time.monotonic() < deadline, f"it didn't show {then}: {words(output)[-2000:]}"
             if select.select([self.keyboard], [], [], 0.1)[0]:
                 output += os.read(self.keyboard, 1 << 16)
             if keys:

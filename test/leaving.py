@@ -15,13 +15,13 @@ def leave(word, pause):
         for keys in ["\x1b", *word] if pause else ["\x1b" + word]:
             os.write(reaper.keyboard, keys.encode())
             time.sleep(pause)
-        reaper.press("\x0c", then=f"Pick the top process.*│{job.name}{word} ")
+        reaper.press("\x0c", then=f"Pick the top process.*│ {job.name}{word} ")
         assert job.top.poll() is None and not job.suspended()
 
 
 def test_typing_ahead():
     with crowd(int(os.environ.get("CROWD", 0))):
-        for word, pause in [("nginx", 0), ("nginx", 0.04), ("nginx", 0.15), ("xterm", 0)]:
+        for word, pause in [("nginx", 0), ("nginx", 0.04), ("nginx", 0.15), ("xterm", 0), ("Ox", 0)]:
             leave(word, pause)
 
 
