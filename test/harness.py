@@ -145,12 +145,12 @@ def running(script, sleepers):
 
 
 @contextlib.contextmanager
-def watching(job, grace=1):
+def watching(job, grace=1, search=None):
     """Starts a reaper, and opens the job's tree."""
     reaper = Reaper(grace, columns=80)
     try:
         reaper.press("", then="Pick the top process")
-        reaper.press(job.name + "\r", then=f"Process {job.top.pid} ")
+        reaper.press(f"{search or job.name}\r", then=f"Process {job.top.pid} ")
         yield reaper
     finally:
         reaper.process.kill()
