@@ -17,6 +17,10 @@ pub type Temper =
   | restless     // It ignores being asked, but does the same whenever it has lived for 300 ms.
   | foreign      // It's another user's, so signals are denied.
 
+// What a parent does when it sees a child suspended. Most parents don't look.
+pub type Watcher =
+  | mirroring  // It suspends itself, as script and su do.
+
 // Where a process puts itself.
 pub type Place = same_group | own_group | own_session
 
@@ -32,6 +36,7 @@ data Load { cpu_time: Duration, since: MonotonicTime, percent: Size }
 pub shared type FakeKernel {
   pub rows: List<Entry> = [],
   pub tempers: Map<Int, Temper> = Map(),
+  pub watchers: Map<Int, Watcher> = Map(),
   pub sent: List<Sent> = [],
   pub scan_time: Duration = 0s,     // How long every scan takes.
   pub stall: Duration = 0s,         // How long the next scan hangs, after it has read the rows.
@@ -95,7 +100,9 @@ pub fn FakeKernel.move(edit self, pid: Int, place: Place) {
   match place {
     :same_group => {}
     :own_group => moved.group.id = pid
-    :own_session => if not leads_group { moved.group = Group { id: pid, session: pid } }
+    :own_session => if not leads_group {
+      (moved.group, moved.foreground) = (Group { id: pid, session: pid }, none)
+    }
   }
 }
 
@@ -207,7 +214,7 @@ pub FakeKernel is ProcessControl {
     if @tempers.get(pid) == :foreign { return :failed(:denied) }
     @sent.push(Sent { id: entry.id, what, at: Clock.monotonic(), scanned: @scanned })
     match what {
-      :stop => @set_activity(pid, :suspended)
+      :stop => @suspend(entry)
       :cont => @resume(pid)
       :term if entry.activity is :suspended => @unread.get_or_insert(pid, News {}).is_asked = true
       :term => @take_request(entry)
@@ -227,6 +234,11 @@ pub fn FakeKernel.set_activity(edit self, pid: Int, activity: Activity) {
 
 pub fn FakeKernel.suspended(self) -> List<Int> {
   @rows.filter(entry => entry.activity is :suspended).map(entry => Int(entry.id.pid))
+}
+
+fn FakeKernel.suspend(edit self, entry: Entry) {
+  @set_activity(entry.id.pid, :suspended)
+  if @watchers.get(entry.parent) == :mirroring { @set_activity(entry.parent, :suspended) }
 }
 
 // A signal is acted on before anything else.

@@ -22,6 +22,8 @@ pub data Entry {
   command: Text,
   is_alive: Bool = true,  // False for a zombie.
   activity: Activity = :active,
+  foreground: Int? = none,       // The ID of the group that has its terminal, if it has one.
+  handles_ctrl_z: Bool = false,  // It catches or blocks SIGTSTP, as su and sudo do.
 }
 
 // The table isn't read in an instant, so a parent's ID may have passed to a newer process.

@@ -387,11 +387,12 @@ test "a changing job is reaped by the rules" (shape: Shape, tempers: List<Temper
 data Member { parent: u8, temper: Temper, place: Place } where temper != :foreign
 type Members = List<Member> where 1 <= it.size <= 8
 
-// Starts a job that leads its own session. The first member is its top.
-fn start_job(members: Members) {
-  ProcessTable.start(in_group(200, top, session: 200), members[0].temper)
+// The first member is the job's top, which leads its own session unless its row is given.
+fn start_job(members: Members, first: Entry = in_group(200, top, session: 200)) {
+  outsider_count = ProcessTable.rows.size
+  ProcessTable.start(first, members[0].temper)
   for member in members[1..] {
-    parents = ProcessTable.rows[1..]
+    parents = ProcessTable.rows[outsider_count..]
     child = ProcessTable.fork(copy parents[member.parent % parents.size], member.temper)
     ProcessTable.move(child.id.pid, member.place)
   }
@@ -401,6 +402,38 @@ test "no process is forewarned by a child's exit, and nothing escapes" (members:
   start_job(members)
   expect not reap([]).is_reaping
   expect ProcessTable.forewarned == [] and ProcessTable.pids() == [1]
+}
+
+// How process 100 runs a job: whether it's in the foreground of a terminal, and so on.
+table Wrapper  | has_terminal: Bool | handles_ctrl_z: Bool | group: Int | session: Int {
+  script       | true               | false                | 200        | 200
+  nsenter      | true               | false                | 100        | 5
+  su_command   | false              | true                 | 200        | 200
+  su_from_cron | false              | true                 | 100        | 5
+  sudo         | true               | true                 | 200        | 5
+}
+
+test "whatever ran the job isn't left suspended" (members: Members, wrapper: Wrapper) {
+  ProcessTable.scan_time = 250ms  // Or a top that keeps forking would be scanned 1,000 times.
+  ProcessTable.start(Entry { ..in_group(100, row(100, 1)), handles_ctrl_z: wrapper.handles_ctrl_z })
+  ProcessTable.watchers[100] = :mirroring
+  foreground: Int? = if wrapper.has_terminal { wrapper.group } else { none }
+  start_job(members, Entry {
+    ..in_group(wrapper.group, row(200, 100), wrapper.session),
+    foreground,
+  })
+
+  job = ProcessTable.pids()[2..]
+
+  expect not reap([]).is_reaping and ProcessTable.suspended() == []
+  expect ProcessControl.signal_exact(pid: 100) never called
+  expect not ProcessTable.forewarned.any(process => process.pid != 100)
+  expect not ProcessTable.pids().any(pid => job.has(pid))
+
+  // README.md gives the limits: a top that keeps forking, and a group that's shared.
+  if wrapper.group == 200 and members[0].temper is not :prolific | :respawning {
+    expect ProcessTable.pids() == [1, 100]
+  }
 }
 
 // Checks that each SIGKILL came a whole grace period after that process's SIGTERM.
