@@ -52,6 +52,9 @@ Whenever there's something to ask or force, the job is first suspended (SIGSTOP)
 - A process that was already suspended is woken once it has been asked, so that it can save its work.
 - Esc, a failed scan and quitting, also by Ctrl-C, SIGTERM or a hangup, wake all that the reaper suspended.
 
+A parent can see that its child is suspended, so a few processes are *left running*, along with all that's above them. Their children are still suspended, and stay so until they've been asked themselves.
+- **The picked process, if what ran it might suspend itself too,** as `script`, `su` and `sudo` do. The signs are that its parent catches or blocks Ctrl-Z's signal, or that it has a terminal and either leads the session or is in the foreground in its parent's group.
+
 ## Limits
 **Esc and then `[` or `O` is how an arrow or a function key starts.** If a search starts with one of those two, is typed straight after Esc, and goes on with anything but a small letter from `e` to `z`, it can be taken for such a key, as `OAuth` and `[bash]` are. The tree then stays open, and a later `x` reaps it. So wait for the list before you type either.
 
@@ -70,6 +73,8 @@ Cleanup is known only by where it is in the tree:
 
 Suspending has side effects:
 - **A shell may report the job as stopped,** take its terminal back, and go on to the next command on its line. A shell with job control that's in the job can do that too, in the moment before it's suspended itself.
+- **A program that ran the job can still be left suspended,** if it follows its child's stops and shows none of the signs above, as `nsenter` does in the background or with no terminal. The reaper never signals it, but `kill -CONT` wakes it.
+- **A process that's left running can fork until it's asked or forced.** What it starts after the last scan is an orphan, which may not be traced. That takes one that forks by the clock, or a supervisor that has to be forced along with its workers, and replaces them in the moment between.
 - **A reaper that's killed by SIGKILL can leave processes suspended.** `kill -CONT` wakes them. After Ctrl-Z, late ones stay suspended until the reaper is resumed.
 - **The kernel may hang up a process group.** If the last process that ties a group to its session exits while another is suspended, as the top of a shell's job can, the group gets SIGHUP and SIGCONT. That can end a process before its grace period does, or reach an orphan there that's only named.
 
@@ -147,4 +152,4 @@ Each start time is compared with the live process's as the signal is sent. Befor
 - Reading `--grace` and the terminal's bytes, that `x` does start a walk and Left and Right do move, and that the timer fires.
 - That at most one pass is made after you press Esc or Ctrl-C, however slow scans are. Keys aren't read during a pass, and a lone Esc takes 50 ms to tell from other keys.
 
-The tests use a simulated kernel whose processes fork, respawn, hand over, are suspended, leave helpers, start groups and sessions and reuse their IDs, with drawn histories, keys and scan times. A slow model says who should be spared, asked and forced in each pass. test/reap.py reaps real jobs of up to 2,000 processes. test/fights_back.py reaps real supervisors and relays. test/cleanup.py reaps real scripts that clean up. test/leaving.py types ahead as it leaves a tree. test/figures.py finds real runaways, and moves up from them. test/denied.py has the real kernel deny a signal, and needs Landlock from Linux 6.12. No test uses a second user, or a real /proc that hides processes.
+The tests use a simulated kernel whose processes fork, respawn, hand over, are suspended, leave helpers, start groups and sessions and reuse their IDs, with drawn histories, keys and scan times. A slow model says who should be spared, asked and forced in each pass. test/reap.py reaps real jobs of up to 2,000 processes. test/fights_back.py reaps real supervisors and relays. test/cleanup.py reaps real scripts that clean up. test/terminal.py reaps real jobs that an interactive bash started. test/leaving.py types ahead as it leaves a tree. test/figures.py finds real runaways, and moves up from them. test/denied.py has the real kernel deny a signal, and needs Landlock from Linux 6.12. No test uses a second user, or a real /proc that hides processes.

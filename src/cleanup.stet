@@ -87,7 +87,7 @@ pub fn left_waiting(tree: Tree, walk: Walk, arrivals: Arrivals, now: MonotonicTi
   with_ancestors(tree, spared)
 }
 
-fn with_ancestors(tree: Tree, positions: Set<Size>) -> Set<Size> {
+pub fn with_ancestors(tree: Tree, positions: Set<Size>) -> Set<Size> {
   claim includes_parents(tree, result)
   claim every at in tree.order {
     result.has(at) == any below in tree.order {

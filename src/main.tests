@@ -16,7 +16,7 @@ fn proc_folder() -> FakeDisk {
     (10, 1, "make"),
     (11, 10, "cc"),
   ] {
-    stat = "{pid} ({name}) D {parent} 0 0 0 -1 0 0 0 0 0 0 0 0 0 20 0 1 0 77 0 0\n"
+    stat = "{pid} ({name}) D {parent} 0 0 0 -1 0 0 0 0 0 0 0 0 0 20 0 1 0 77{" 0".repeat(30)}\n"
     disk.files["/proc/{pid}/stat"] = copy stat.bytes
     disk.files["/proc/{pid}/cmdline"] = copy name.bytes
     if pid == 4242 { disk.files["/proc/self/stat"] = copy stat.bytes }

@@ -140,6 +140,8 @@ fn read_process(folder: Path) -> Entry? {
     command: command_line(arguments, stat.name),
     is_alive: stat.is_alive,
     activity: stat.activity,
+    foreground: stat.foreground,
+    handles_ctrl_z: stat.handles_ctrl_z,
   }
 }
 
@@ -164,20 +166,25 @@ data Stat {
   group: Group,
   is_alive: Bool,
   activity: Activity,
+  foreground: Int?,
+  handles_ctrl_z: Bool,
   is_kernel_thread: Bool,
   cpu_time: Duration?,
 }
 
 const kernel_thread_flag: u64 = 0x20_0000  // PF_KTHREAD
+const sigtstp_bit: u64 = 1 << 19
 
 // Reads "pid (name) state parent group session …", as proc(5) describes it.
 fn parse_stat(line: [u8]) -> Stat? {
   // A process chooses its own name, which may have spaces and brackets in it.
   (pid, some(rest)) = line.cut_bytes(" (") else return none
   (name, some(tail)) = rest.cut_last(')') else return none
-  [state, parent, group, session, _, _, flags, ..] = tail.words().list() else return none
-  threads = try (try tail.words().get(17)).to_int()
-  start_time = try (try tail.words().get(19)).to_int()
+  words = tail.words().list()
+  [state, parent, group, session, _, foreground, flags, ..] = words else return none
+  threads = try (try words.get(17)).to_int()
+  start_time = try (try words.get(19)).to_int()
+  (blocked, caught) = (try (try words.get(29)).to_u64(), try (try words.get(31)).to_u64())
   Stat {
     id: Id { pid: try Pid.of(try pid.to_int()), start_time },
     name: name.utf8_lossy(),
@@ -191,6 +198,8 @@ fn parse_stat(line: [u8]) -> Stat? {
       "T" => :suspended
       else => :stuck
     },
+    foreground: if foreground == "-1" { none } else { try foreground.to_int() },
+    handles_ctrl_z: ((blocked | caught) & sigtstp_bit) != 0,
     is_kernel_thread: ((try flags.to_u64()) & kernel_thread_flag) != 0,
     cpu_time: cpu_time_in(tail),
   }

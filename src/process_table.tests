@@ -4,8 +4,17 @@ import ./samples { id, row }
 
 with Fs, Disk = FakeDisk.new()
 
-fn stat_line(pid: Int, name: Str, state: Str = "S", flags: Int = 0, threads: Int = 1) -> Text {
-  "{pid} ({name}) {state} 1 30 40 0 -1 {flags} 102 0 0 0 0 0 0 0 20 0 {threads} 0 9944 3133440 389\n"
+// `signals` has the masks of those that are pending, blocked, ignored and caught.
+fn stat_line(
+  pid: Int,
+  name: Str,
+  state: Str = "S",
+  flags: Int = 0,
+  threads: Int = 1,
+  signals: Str = "0 0 0 0",
+) -> Text {
+  "{pid} ({name}) {state} 1 30 40 0 -1 {flags} 102 0 0 0 0 0 0 0 20 0 {threads} 0 9944 3133440 389 "
+    + "0 0 0 0 0 0 {signals} 0\n"
 }
 
 fn add_process(folder: Str, stat: Str, arguments: [u8] = []) {
@@ -69,6 +78,19 @@ test "a process's state says whether it's suspended" {
   expect scan_as(99).map(entry => entry.activity) == [activity]
 }
 
+test "the group that has a process's terminal is read" {
+  add_process("7", stat_line(7, "job").replace(" 0 -1 ", " 34816 31 "))
+  expect scan_as(99).map(entry => entry.foreground) == [31]
+}
+
+test "a process handles Ctrl-Z if it blocks or catches that, and not if it ignores it" {
+  (signals, is_handled) =
+    each(("0 524288 0 0", true), ("0 0 0 524288", true), ("524288 524287 524288 1048576", false))
+
+  add_process("7", stat_line(7, "job", signals: signals))
+  expect scan_as(99).map(entry => entry.handles_ctrl_z) == [is_handled]
+}
+
 test "a name can't forge the other fields" (name: Text) {
   forged = "{name}) Z 666 (\n{name}"
   stat = parse_stat(stat_line(7, forged)) else panic("it wasn't read")
@@ -103,7 +125,8 @@ test "a scan that doesn't finish, or that can't be real, gives no snapshot" {
 }
 
 // It has used 1.5 s itself, and its children 9 s.
-const busy_stat = "7 (job) R 1 30 40 0 -1 0 102 0 0 0 120 30 500 400 20 0 1 0 9944 3133440 389\n"
+const busy_stat = "7 (job) R 1 30 40 0 -1 0 102 0 0 0 120 30 500 400 20 0 1 0 9944 3133440 389 "
+  + "0 0 0 0 0 0 0 0 0 0 0\n"
 
 // A name may hold anything but a line feed.
 const busy_status =

@@ -2,7 +2,9 @@
 import unix { Process, ProcessControl, SignalKind }
 import ./snapshot { Entry, Id }
 import ./tree { Tree }
-import ./walk { Walk, descends, is_named, is_protected, not_held }
+import ./walk {
+  Walk, descends, includes_ancestors, includes_parents, is_named, is_protected, not_held,
+}
 
 pub type Suspension {
   // The processes that are owed a SIGCONT: those that the reaper suspended, and those that were
@@ -18,15 +20,18 @@ type Outcome =
   | was_running  // It has now been signaled, or has gone, but it may have forked first.
   | refused
 
-// Makes one pass up the tree, and suspends all that it may. Returns true if any of that was still
-// running, since the snapshot may then lack a child.
-pub fn Suspension.suspend(edit self, tree: Tree, walk: Walk) -> Bool {
+// Makes one pass up the tree, and suspends all that it may, apart from the positions that are
+// `exempt`. Returns true if any of that was still running, since the snapshot may then lack a
+// child.
+pub fn Suspension.suspend(edit self, tree: Tree, walk: Walk, exempt: Set<Size>) -> Bool {
+  proved require includes_parents(tree, exempt)
   claim never uses programs except [ProcessControl.signal_exact]
 
   // It keeps the rules for any signal.
   claim before ProcessControl.signal_exact(pid, start_time, what) {
-    what is :stop
-      and any at in tree.order { is_named(tree.snapshot.entries[at].id, pid, start_time) }
+    what is :stop and any at in tree.order {
+      is_named(tree.snapshot.entries[at].id, pid, start_time) and not exempt.has(at)
+    }
   }
 
   claim before ProcessControl.signal_exact(pid, _, _) { is_unprotected(pid) }
@@ -45,10 +50,10 @@ pub fn Suspension.suspend(edit self, tree: Tree, walk: Walk) -> Bool {
   claim every at in tree.order { is_on_record(tree.snapshot.entries[at], self) }
   claim every id in @owed { (old @owed).has(id) or is_unsuspended_member(id, tree) }
 
-  // Unless a signal is refused, it returns false only if the snapshot shows nothing running.
+  // Unless a signal is refused, it returns false only if the snapshot shows nothing else running.
   claim result
     or send returned :refused
-    or every at in tree.order { is_still(tree.snapshot.entries[at], walk) }
+    or every at in tree.order { exempt.has(at) or is_still(tree.snapshot.entries[at], walk) }
 
   // The positions of the processes that have a living descendant that hasn't been signaled.
   var held = Set<Size>(), was_running = false
@@ -59,25 +64,29 @@ pub fn Suspension.suspend(edit self, tree: Tree, walk: Walk) -> Bool {
     invariant every id in @owed { (old @owed).has(id) or was_stopped(id) }
     invariant was_running
       or send returned :refused
-      or (held.is_empty()
-        and every done in tree.order[..turn] { is_still(tree.snapshot.entries[done], walk) })
+      or (held.is_empty() and every done in tree.order[..turn] {
+        exempt.has(done) or is_still(tree.snapshot.entries[done], walk)
+      })
 
     invariant every done in tree.order[..turn] {
       if tree.snapshot.parent_of(done) is some(parent) and not held.has(parent) {
-        not held.has(done) and is_signaled(tree.snapshot.entries[done], old self, walk)
+        not held.has(done)
+          and (exempt.has(done) or is_signaled(tree.snapshot.entries[done], old self, walk))
       }
     }
 
     prove every below, entry in tree.snapshot.entries {
-      if not held.has(at) and descends(tree.snapshot, below, at) {
+      if not held.has(at) and not exempt.has(at) and descends(tree.snapshot, below, at) {
         is_signaled(entry, old self, walk)
       }
     } by {
       not_held(tree, turn, held, below)
+      includes_ancestors(tree, exempt, below, at)
     }
 
     entry = tree.snapshot.entries[at]
     if not held.has(at) {
+      if exempt.has(at) { continue }
       outcome = @suspend_one(entry, walk)
       if outcome is :was_running { was_running = true }
       if outcome is not :refused or walk.signaled.has(entry.id) { continue }

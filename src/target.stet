@@ -3,6 +3,7 @@ import tasks
 import unix { Process, ProcessControl }
 import ./arrivals { Arrivals }
 import ./cleanup
+import ./exemption
 import ./job { Job }
 import ./process_table { ProcessTable, is_latest, take_scan }
 import ./snapshot { Entry, Id, Scan }
@@ -95,7 +96,7 @@ fn Target.act_on(edit self, scan: Scan, may_rescan: Bool) -> Progress {
   claim before Job.follow(job, newer) { identical(job, old @job) and identical(newer, scan) }
   claim any Job.follow(job, _) returned _ { identical(job, @job) }
   claim before Walk.advance(walk, tree, _) { identical(walk, old @walk) and is_followed(tree) }
-  claim before Suspension.suspend(_, tree, walk) {
+  claim before Suspension.suspend(_, tree, walk, _) {
     identical(walk, old @walk) and is_followed(tree)
   }
 
@@ -108,7 +109,7 @@ fn Target.act_on(edit self, scan: Scan, may_rescan: Bool) -> Progress {
 
   // The job is suspended only if there's something to ask or force, and then that's done, unless it
   // has to be scanned again first.
-  claim before Suspension.suspend(_, tree, walk) { has_work(walk, tree) }
+  claim before Suspension.suspend(_, tree, walk, _) { has_work(walk, tree) }
   claim if @is_reaping and result is :finished { Walk.advance called or is_idle(@walk, @job.tree) }
   claim if result is :needs_rescan { may_rescan and Walk.advance never called }
 
@@ -138,8 +139,8 @@ fn Target.act_on(edit self, scan: Scan, may_rescan: Bool) -> Progress {
   // Whatever it suspends is forced or woken, or else is still owed a SIGCONT. After a pass, only a
   // late process is left so, and only if it has been asked and nothing holds it up.
   claim every id in old @suspension.owed { @is_accounted_for(id) }
-  claim before Suspension.suspend(earlier, _, _) { identical(earlier, old @suspension) }
-  claim after Suspension.suspend(later, _, _) returned _ {
+  claim before Suspension.suspend(earlier, _, _, _) { identical(earlier, old @suspension) }
+  claim after Suspension.suspend(later, _, _, _) returned _ {
     every id in later.owed { @is_accounted_for(id) }
   }
 
@@ -162,7 +163,8 @@ fn Target.act_on(edit self, scan: Scan, may_rescan: Bool) -> Progress {
   waiting = cleanup.left_waiting(@job.tree, @walk, @arrivals, now)
   is_asking = @walk.has_any_to_ask(@job.tree, waiting)
   if is_asking or not @walk.due_to_force(@job.tree, now).is_empty() {
-    was_running = @needs_suspending() and @suspension.suspend(@job.tree, @walk)
+    exempt = exemption.left_running(@job)
+    was_running = @needs_suspending() and @suspension.suspend(@job.tree, @walk, exempt)
     if was_running and may_rescan { return :needs_rescan }
     @walk.advance(@job.tree, waiting)
     @suspension.note_signals(@job.tree, @walk)

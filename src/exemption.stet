@@ -1,0 +1,34 @@
+// Which of a job's processes are left running while the rest is suspended. A parent can see that
+// its child is suspended, and some then do harm that waking the child doesn't undo.
+import ./cleanup { with_ancestors }
+import ./job { Job }
+import ./snapshot { Entry, Snapshot }
+import ./walk { includes_parents }
+
+// Returns their positions. Nothing is signaled above a process that hasn't been, so their ancestors
+// are left running too.
+pub fn left_running(job: Job) -> Set<Size> {
+  claim includes_parents(job.tree, result)
+
+  snapshot = job.tree.snapshot
+  exempt = job.tree.order.filter(at => {
+    entry = snapshot.entries[at]
+    entry.id == job.origin.top and may_suspend_parent(entry, snapshot)
+  })
+
+  with_ancestors(job.tree, Set.of(exempt))
+}
+
+// Programs such as script and su suspend themselves when their child is, and the reaper may not
+// wake them. The table doesn't show which do, so this goes by signs that a parent passes on Ctrl-Z.
+fn may_suspend_parent(entry: Entry, snapshot: Snapshot) -> Bool {
+  (entry.parent != 1 and snapshot.with_pid(entry.parent)?.handles_ctrl_z == true)
+    or (entry.foreground is not none and entry.id.pid == entry.group.session)
+    or (entry.foreground == entry.group.id and not is_shell_job(entry, snapshot))
+}
+
+// A shell with job control keeps its commands in its session, but out of its group.
+fn is_shell_job(entry: Entry, snapshot: Snapshot) -> Bool {
+  parent = snapshot.with_pid(entry.parent) else return false
+  parent.group.session == entry.group.session and parent.group.id != entry.group.id
+}
