@@ -6,7 +6,9 @@ The shell, and whatever is left of the job, is killed afterward.
 import contextlib
 import os
 import secrets
+import shlex
 import subprocess
+import sys
 import threading
 import types
 
@@ -63,7 +65,7 @@ class Job:
 @contextlib.contextmanager
 def reaped(lines, launcher="{}", sleepers=1, grace=5):
     """Runs a script, from outer.sh if there's a launcher for it. Reaps it, and yields the tally."""
-    for name in ["lock", "after"]:
+    for name in ["lock", "after", "saved"]:
         with contextlib.suppress(FileNotFoundError):
             os.remove(name)
     job = Job()
@@ -88,6 +90,42 @@ def test_under_script():
         with reaped(lines, SCRIPT) as tally:
             assert tally == "2 asked to stop, 0 forced" and not os.path.exists("lock"), tally
             wait_until(lambda: os.path.exists("after"))
+
+
+def test_cleanup_that_resets_the_terminal():
+    lines = "trap 'stty echo; rm lock; exit' TERM\ntouch lock; stty -echo\nsleep 60 & wait"
+    with reaped(lines) as tally:
+        assert tally == "2 asked to stop, 0 forced" and not os.path.exists("lock"), tally
+
+
+def test_script_stops_before_its_next_line():
+    for _ in range(20):
+        with reaped("trap 'stty sane; rm lock' EXIT\ntouch lock\nsleep 60\ntouch published") as tally:
+            assert tally == "2 asked to stop, 0 forced", tally
+            assert not os.path.exists("lock") and not os.path.exists("published")
+
+
+EDITOR = """
+import os, signal, termios, time, tty
+usual = termios.tcgetattr(0)
+def save(*_):
+    termios.tcsetattr(0, termios.TCSANOW, usual)
+    open("saved", "w").close()
+    os._exit(0)
+signal.signal(signal.SIGTERM, save)
+tty.setraw(0)
+os.posix_spawnp("sleep", ["sleep", "60"], os.environ)
+time.sleep(60)
+"""
+
+
+def python(lines):
+    return f"exec {sys.executable} -c {shlex.quote(lines)}"
+
+
+def test_editor_with_a_child():
+    with reaped(python(EDITOR)) as tally:
+        assert tally == "2 asked to stop, 0 forced" and os.path.exists("saved"), tally
 
 
 run_tests(globals())
