@@ -20,6 +20,7 @@ pub type Temper =
 // What a parent does when it sees a child suspended. Most parents don't look.
 pub type Watcher =
   | mirroring  // It suspends itself, as script and su do.
+  | shell      // It takes its terminal back, if the child has that.
 
 // Where a process puts itself.
 pub type Place = same_group | own_group | own_session
@@ -43,6 +44,7 @@ pub shared type FakeKernel {
   pub measure_time: Duration = 0s,  // How long it takes to read each process's figures.
   pub reuses_ids: Bool = false,     // If so, a fork takes the lowest ID that's free.
   pub forewarned: List<Id> = [],    // Those that saw a child exit before they were asked to stop.
+  pub hung_up: List<Group> = [],    // Those that lost their tie to a shell while suspended.
   pub users: Map<Int, Int> = Map(),
   pub memory_kib: Map<Int, Size> = Map(),
   loads: Map<Id, Load> = Map(),
@@ -113,6 +115,11 @@ pub fn FakeKernel.exit(edit self, pid: Int) {
   _ = @unread.swap_remove(pid)
   for edit entry in @rows {
     if entry.parent == pid { entry.parent = 1 }
+  }
+
+  if @watchers.get(gone.parent) == :shell
+      and @rows.any(entry => entry.group == gone.group and entry.activity is :suspended) {
+    @hung_up.push(gone.group)
   }
 
   if gone.parent != 1 and @find(gone.parent) is some(parent) { @notice_exit(parent, gone) }
@@ -238,7 +245,13 @@ pub fn FakeKernel.suspended(self) -> List<Int> {
 
 fn FakeKernel.suspend(edit self, entry: Entry) {
   @set_activity(entry.id.pid, :suspended)
-  if @watchers.get(entry.parent) == :mirroring { @set_activity(entry.parent, :suspended) }
+  parent = @find(entry.parent) else return
+  match @watchers.get(entry.parent) else return {
+    :mirroring => @set_activity(entry.parent, :suspended)
+    :shell => for edit each in @rows {
+      if each.foreground == entry.group.id { each.foreground = parent.group.id }
+    }
+  }
 }
 
 // A signal is acted on before anything else.

@@ -24,6 +24,7 @@ pub data Entry {
   activity: Activity = :active,
   foreground: Int? = none,       // The ID of the group that has its terminal, if it has one.
   handles_ctrl_z: Bool = false,  // It catches or blocks SIGTSTP, as su and sudo do.
+  handles_term: Bool = false,    // It catches, blocks or ignores SIGTERM, so it may run on.
 }
 
 // The table isn't read in an instant, so a parent's ID may have passed to a newer process.

@@ -436,6 +436,56 @@ test "whatever ran the job isn't left suspended" (members: Members, wrapper: Wra
   }
 }
 
+// Has an interactive shell, process 100, start a job. Its top handles SIGTERM unless it just exits.
+fn start_from_shell(members: Members, is_in_foreground: Bool) -> Entry {
+  ProcessTable.scan_time = 100ms  // Or a top that keeps forking would be scanned 1,000 times.
+  foreground = if is_in_foreground { 200 } else { 100 }
+  shell = Entry { ..in_group(100, row(100, 1), session: 100), foreground, handles_term: true }
+  ProcessTable.start(shell, :stubborn)
+  ProcessTable.watchers[100] = :shell
+  handles_term = members[0].temper is not :polite | :supervising | :prolific
+  start_job(members, Entry {
+    ..in_group(200, row(200, 100), session: 100),
+    foreground,
+    handles_term,
+  })
+
+  shell
+}
+
+test "a job that can clean up keeps its terminal until it's forced" (
+  members: Members,
+  picks_shell: Bool,
+) {
+  shell = start_from_shell(members, is_in_foreground: true)
+  var picked = Target.new(take_scan(), if picks_shell { shell } else { top }, grace)
+  picked.start()
+  while picked.is_reaping and not ProcessTable.log().contains("kill") {
+    expect ProcessTable.find(200) is none or ProcessTable.find(100)?.foreground == 200
+    picked.update_after(grace / 5)
+  }
+
+  expect ProcessTable.forewarned.all(process => process == shell.id)
+}
+
+test "nothing of a shell's job escapes" (members: Members, is_in_foreground: Bool) {
+  _ = start_from_shell(members, is_in_foreground)
+  expect not reap([]).is_reaping
+  expect not ProcessTable.rows.any(entry => entry.group.id == 200 or entry.group.session > 100)
+}
+
+test "a shell's job isn't hung up, unless it's left running for its terminal" (
+  members: Members,
+  is_in_foreground: Bool,
+) {
+  _ = start_from_shell(members, is_in_foreground)
+  may_clean_up = is_in_foreground and ProcessTable.find(200)?.handles_term == true
+  var picked = Target.new(take_scan(), top, grace)
+  picked.start()
+  picked.update()
+  expect may_clean_up or ProcessTable.hung_up == []
+}
+
 // Checks that each SIGKILL came a whole grace period after that process's SIGTERM.
 fn check_grace(period: Duration) {
   for forced in ProcessTable.sent.filter(sent => sent.what is :kill) {
