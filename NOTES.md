@@ -2,6 +2,7 @@
 
 ## Open questions
 - **May a supervisor that's left running be forced before its workers?** It isn't, by rule 3. So if it runs under `script` or `su`, and both it and its workers have to be forced, it can replace some in the moment between, and those escape if they start sessions. Suspending it would break rule 17.
+- **Which matters more in the foreground, the terminal or the kernel's hangup?** A top that's suspended loses its terminal, and one that's left running can exit before its children are woken, which hangs them up. The reaper leaves it running just if it handles SIGTERM. So an editor under a wrapper with no trap can still be hung up as it resets the terminal, and so now and then can a cleanup under a wrapper whose trap exits at once.
 
 ## What must always hold
 1. Nothing is signaled but the process that I picked and what it started.
@@ -20,9 +21,9 @@
 14. A cleanup that its script waits for, and that ends within the script's grace period, is never asked to stop or forced.
 15. Cleaning up never puts off a deadline. A process that was asked is still forced when its own grace period ends.
 16. A letter that I type after leaving a tree never reaps it, however fast I type or slow the machine is.
-17. Reaping a job doesn't leave the program that ran it suspended.
+17. Reaping a job doesn't leave the program that ran it suspended, or cost a timely cleanup its terminal.
 
-Rules 2 and 8 give way to the others: an orphan that can't be traced to the job is left running (README.md says when), and so is whatever is above a process that can't be signaled. Rules 1 and 6 are about the reaper's own signals, and allow the kernel's hangup of a group that has a suspended process. Rule 14 doesn't cover a late process, and gives way to rules 4 and 15 if a process above the script has an earlier deadline. Rule 16 doesn't cover characters that can't be told from the start of an arrow key (README.md says which), nor rule 17 a program that the table gives no sign of.
+Rules 2 and 8 give way to the others: an orphan that can't be traced to the job is left running (README.md says when), and so is whatever is above a process that can't be signaled. Rules 1, 6 and 14 are about the reaper's own signals, and allow the kernel's hangup of a group that has a suspended process. Rule 14 doesn't cover a late process, and gives way to rules 4 and 15 if a process above the script has an earlier deadline. Rule 16 doesn't cover characters that can't be told from the start of an arrow key (README.md says which), nor rule 17 a program that the table gives no sign of, or a cleanup below a top that doesn't handle SIGTERM.
 
 ## Other rules
 - A parent waits only until its children are signaled, and not for them to exit.

@@ -54,6 +54,7 @@ Whenever there's something to ask or force, the job is first suspended (SIGSTOP)
 
 A parent can see that its child is suspended, so a few processes are *left running*, along with all that's above them. Their children are still suspended, and stay so until they've been asked themselves.
 - **The picked process, if what ran it might suspend itself too,** as `script`, `su` and `sudo` do. The signs are that its parent catches or blocks Ctrl-Z's signal, or that it has a terminal and either leads the session or is in the foreground in its parent's group.
+- **A shell's job in the foreground, if it catches, blocks or ignores SIGTERM,** so that it has its terminal while it cleans up. It's suspended after all if it's late, or once anything is due to be forced.
 
 ## Limits
 **Esc and then `[` or `O` is how an arrow or a function key starts.** If a search starts with one of those two, is typed straight after Esc, and goes on with anything but a small letter from `e` to `z`, it can be taken for such a key, as `OAuth` and `[bash]` are. The tree then stays open, and a later `x` reaps it. So wait for the list before you type either.
@@ -72,11 +73,11 @@ Cleanup is known only by where it is in the tree:
 - Going back to the list forgets who was asked, so reaping the job again asks its cleanup too.
 
 Suspending has side effects:
-- **A shell may report the job as stopped,** take its terminal back, and go on to the next command on its line. A shell with job control that's in the job can do that too, in the moment before it's suspended itself.
+- **A shell may report the job as stopped,** take its terminal back, and go on to the next command on its line, if the job's top doesn't handle SIGTERM or is being forced. A cleanup below such a top has no terminal, as after a plain `kill`, and if it sets the terminal before the top has died, it's hung up. A shell with job control that's in the job can do that too, in the moment before it's suspended itself.
 - **A program that ran the job can still be left suspended,** if it follows its child's stops and shows none of the signs above, as `nsenter` does in the background or with no terminal. The reaper never signals it, but `kill -CONT` wakes it.
 - **A process that's left running can fork until it's asked or forced.** What it starts after the last scan is an orphan, which may not be traced. That takes one that forks by the clock, or a supervisor that has to be forced along with its workers, and replaces them in the moment between.
 - **A reaper that's killed by SIGKILL can leave processes suspended.** `kill -CONT` wakes them. After Ctrl-Z, late ones stay suspended until the reaper is resumed.
-- **The kernel may hang up a process group.** If the last process that ties a group to its session exits while another is suspended, as the top of a shell's job can, the group gets SIGHUP and SIGCONT. That can end a process before its grace period does, or reach an orphan there that's only named.
+- **The kernel may hang up a process group.** If the last process that ties a group to its session exits while another is suspended, as the top of a shell's job can, the group gets SIGHUP and SIGCONT. That can end a process before its grace period does, or reach an orphan there that's only named. A top that's left running can cause it by exiting in the moment before its children are woken, which is likelier on a busy machine or with hundreds of children.
 
 "The whole tree has exited" is only about the processes that were traced. These can outlive it with no warning:
 - **A helper that's started in a session of its own by a process that exits before the next scan,** as from its handler for SIGTERM.

@@ -142,6 +142,7 @@ fn read_process(folder: Path) -> Entry? {
     activity: stat.activity,
     foreground: stat.foreground,
     handles_ctrl_z: stat.handles_ctrl_z,
+    handles_term: stat.handles_term,
   }
 }
 
@@ -168,11 +169,13 @@ data Stat {
   activity: Activity,
   foreground: Int?,
   handles_ctrl_z: Bool,
+  handles_term: Bool,
   is_kernel_thread: Bool,
   cpu_time: Duration?,
 }
 
 const kernel_thread_flag: u64 = 0x20_0000  // PF_KTHREAD
+const sigterm_bit: u64 = 1 << 14
 const sigtstp_bit: u64 = 1 << 19
 
 // Reads "pid (name) state parent group session …", as proc(5) describes it.
@@ -184,7 +187,9 @@ fn parse_stat(line: [u8]) -> Stat? {
   [state, parent, group, session, _, foreground, flags, ..] = words else return none
   threads = try (try words.get(17)).to_int()
   start_time = try (try words.get(19)).to_int()
-  (blocked, caught) = (try (try words.get(29)).to_u64(), try (try words.get(31)).to_u64())
+  blocked = try (try words.get(29)).to_u64()
+  ignored = try (try words.get(30)).to_u64()
+  caught = try (try words.get(31)).to_u64()
   Stat {
     id: Id { pid: try Pid.of(try pid.to_int()), start_time },
     name: name.utf8_lossy(),
@@ -200,6 +205,7 @@ fn parse_stat(line: [u8]) -> Stat? {
     },
     foreground: if foreground == "-1" { none } else { try foreground.to_int() },
     handles_ctrl_z: ((blocked | caught) & sigtstp_bit) != 0,
+    handles_term: ((blocked | ignored | caught) & sigterm_bit) != 0,
     is_kernel_thread: ((try flags.to_u64()) & kernel_thread_flag) != 0,
     cpu_time: cpu_time_in(tail),
   }

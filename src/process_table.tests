@@ -91,6 +91,12 @@ test "a process handles Ctrl-Z if it blocks or catches that, and not if it ignor
   expect scan_as(99).map(entry => entry.handles_ctrl_z) == [is_handled]
 }
 
+test "a process handles SIGTERM if it blocks, ignores or catches that" {
+  signals = each("0 16384 0 0", "0 0 16384 0", "0 0 0 16384", "16384 16383 32768 524288")
+  add_process("7", stat_line(7, "job", signals: signals))
+  expect scan_as(99).map(entry => entry.handles_term) == [signals.starts_with("0")]
+}
+
 test "a name can't forge the other fields" (name: Text) {
   forged = "{name}) Z 666 (\n{name}"
   stat = parse_stat(stat_line(7, forged)) else panic("it wasn't read")

@@ -162,8 +162,9 @@ fn Target.act_on(edit self, scan: Scan, may_rescan: Bool) -> Progress {
   now = Clock.monotonic()
   waiting = cleanup.left_waiting(@job.tree, @walk, @arrivals, now)
   is_asking = @walk.has_any_to_ask(@job.tree, waiting)
-  if is_asking or not @walk.due_to_force(@job.tree, now).is_empty() {
-    exempt = exemption.left_running(@job)
+  is_forcing = not @walk.due_to_force(@job.tree, now).is_empty()
+  if is_asking or is_forcing {
+    exempt = exemption.left_running(@job, @arrivals, is_forcing)
     was_running = @needs_suspending() and @suspension.suspend(@job.tree, @walk, exempt)
     if was_running and may_rescan { return :needs_rescan }
     @walk.advance(@job.tree, waiting)

@@ -414,7 +414,7 @@ table Wrapper  | has_terminal: Bool | handles_ctrl_z: Bool | group: Int | sessio
 }
 
 test "whatever ran the job isn't left suspended" (members: Members, wrapper: Wrapper) {
-  ProcessTable.scan_time = 250ms  // Or a top that keeps forking would be scanned 1,000 times.
+  ProcessTable.scan_time = 100ms  // Or a top that keeps forking would be scanned 1,000 times.
   ProcessTable.start(Entry { ..in_group(100, row(100, 1)), handles_ctrl_z: wrapper.handles_ctrl_z })
   ProcessTable.watchers[100] = :mirroring
   foreground: Int? = if wrapper.has_terminal { wrapper.group } else { none }
@@ -462,7 +462,8 @@ test "a job that can clean up keeps its terminal until it's forced" (
   picked.start()
   while picked.is_reaping and not ProcessTable.log().contains("kill") {
     expect ProcessTable.find(200) is none or ProcessTable.find(100)?.foreground == 200
-    picked.update_after(grace / 5)
+    picked.update()
+    _ = tasks.sleep(grace / 5)
   }
 
   expect ProcessTable.forewarned.all(process => process == shell.id)

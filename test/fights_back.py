@@ -11,16 +11,7 @@ import sys
 import termios
 import time
 
-from harness import reap, run_tests, running, wait_until, watching
-
-# It has 200 workers, each in a session of its own, and replaces any that exits.
-SUPERVISOR = """
-import os, signal
-signal.alarm(120)
-def hire(): os.posix_spawnp("sleep", ["sleep", "120"], os.environ, setsid=True)
-for _ in range(200): hire()
-while os.wait(): hire()
-"""
+from harness import SUPERVISOR, reap, run_tests, running, wait_until, watching
 
 RELAY = "trap 'bash $SCRIPT & exit' TERM\nsleep 120 & wait\nsleep 120 & wait"
 

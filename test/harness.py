@@ -24,6 +24,15 @@ def fork(work):
 def ready(): print(flush=True)
 """
 
+# It has 200 workers, each in a session of its own, and replaces any that exits.
+SUPERVISOR = """
+import os, signal
+signal.alarm(120)
+def hire(): os.posix_spawnp("sleep", ["sleep", "120"], os.environ, setsid=True)
+for _ in range(200): hire()
+while os.wait(): hire()
+"""
+
 
 def words(output):
     return " ".join(re.sub(r"\x1b\[[^a-zA-Z]*.", " ", output.decode(errors="replace")).split())

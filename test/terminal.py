@@ -12,7 +12,7 @@ import sys
 import threading
 import types
 
-from harness import Screen, kill_marked, marked, reap, run_tests, wait_until, watching
+from harness import SUPERVISOR, Screen, kill_marked, marked, reap, run_tests, wait_until, watching
 
 
 def write_script(name, lines):
@@ -126,6 +126,27 @@ def python(lines):
 def test_editor_with_a_child():
     with reaped(python(EDITOR)) as tally:
         assert tally == "2 asked to stop, 0 forced" and os.path.exists("saved"), tally
+
+
+def test_supervisor():
+    """One that handles SIGTERM is left running, as is any under `script`."""
+    handler = "import os, signal; signal.signal(signal.SIGTERM, lambda *_: os._exit(0))"
+    for lines, launcher, walks in [("", "{}", 10), (handler, "{}", 3), ("", SCRIPT, 3)]:
+        for _ in range(walks):
+            with reaped(python(lines + SUPERVISOR), launcher, sleepers=200) as tally:
+                assert tally == "201 asked to stop, 0 forced", tally
+
+
+def test_supervisor_that_is_forced_with_its_workers():
+    with reaped("trap '' TERM\n" + python(SUPERVISOR), sleepers=200, grace=1) as tally:
+        assert tally.endswith("201 forced"), tally
+
+
+def test_cleanup_under_a_script_that_just_dies():
+    write_script("inner.sh", "trap 'sleep 0.2; rm lock; exit' TERM\ntouch lock\nsleep 60 & wait")
+    with reaped("./inner.sh\ntouch published") as tally:
+        assert tally == "3 asked to stop, 0 forced", tally
+        assert not os.path.exists("lock") and not os.path.exists("published")
 
 
 run_tests(globals())
