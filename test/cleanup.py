@@ -114,6 +114,14 @@ def test_cleanup_that_runs_out_of_time():
         assert not os.path.exists("done")
 
 
+def test_job_control():
+    for _ in range(20):
+        trap = "(sleep 61 &); sleep 0.5 && touch done; exit"
+        with script(trap, "set -m\nsleep 60 & wait") as (job, reaper):
+            tally, _ = reap(job, reaper)
+            assert tally == "3 asked to stop, 0 forced" and os.path.exists("done"), tally
+
+
 def test_large_cleanup():
     trap = "for _ in {1..2000}; do sleep 61 & done; sleep 1 && touch done; exit"
     with script(trap, grace=60) as (job, reaper):

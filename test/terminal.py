@@ -105,6 +105,14 @@ def test_script_stops_before_its_next_line():
             assert not os.path.exists("lock") and not os.path.exists("published")
 
 
+def test_job_control():
+    """These scripts are left running, so they would see that their command was suspended."""
+    for launcher in ["{}", SCRIPT]:
+        trap = "(sleep 61 &); stty echo; sleep 0.5 && rm lock; exit"
+        with reaped(f"set -m\ntrap '{trap}' TERM\ntouch lock\nsleep 60 & wait", launcher) as tally:
+            assert tally == "3 asked to stop, 0 forced" and not os.path.exists("lock"), tally
+
+
 EDITOR = """
 import os, signal, termios, time, tty
 usual = termios.tcgetattr(0)
