@@ -20,7 +20,7 @@ pub type Temper =
 // What a parent does when it sees a child suspended. Most parents don't look.
 pub type Watcher =
   | mirroring  // It suspends itself, as script and su do.
-  | shell      // It takes its terminal back, if the child has that.
+  | shell      // It stops waiting for the child, and takes back its terminal if the child has that.
 
 // Where a process puts itself.
 pub type Place = same_group | own_group | own_session
@@ -45,6 +45,7 @@ pub shared type FakeKernel {
   pub reuses_ids: Bool = false,     // If so, a fork takes the lowest ID that's free.
   pub forewarned: List<Id> = [],    // Those that saw a child exit before they were asked to stop.
   pub hung_up: List<Group> = [],    // Those that lost their tie to a shell while suspended.
+  pub abandoned: List<Id> = [],     // Those that a shell stopped waiting for, and ran on without.
   pub users: Map<Int, Int> = Map(),
   pub memory_kib: Map<Int, Size> = Map(),
   loads: Map<Id, Load> = Map(),
@@ -132,9 +133,7 @@ fn FakeKernel.notice_exit(edit self, parent: Entry, child: Entry) {
     return
   }
 
-  if not @sent.any(sent => sent.id == parent.id and sent.what is :term) {
-    @forewarned.push(parent.id)
-  }
+  if not @was_asked(parent.id) { @forewarned.push(parent.id) }
 
   if @tempers.get(parent.id.pid) is some(:respawning | :supervising) {
     place: Place = if child.group.session == child.id.pid { :own_session } else { :same_group }
@@ -142,7 +141,18 @@ fn FakeKernel.notice_exit(edit self, parent: Entry, child: Entry) {
   }
 }
 
+fn FakeKernel.was_asked(self, process: Id) -> Bool {
+  @sent.any(sent => sent.id == process and sent.what is :term)
+}
+
 fn FakeKernel.run_before_scan(edit self, entry: Entry) {
+  // A shell that hasn't been asked runs on too, if it's given the time.
+  if entry.activity is :suspended
+      and @watchers.get(entry.parent) == :shell
+      and @find(entry.parent)?.activity == :active {
+    @abandoned.push(entry.id)
+  }
+
   if entry.activity is :active
       and @tempers.get(entry.id.pid) == :restless
       and @started_at.get(entry.id) is some(time)
@@ -248,8 +258,11 @@ fn FakeKernel.suspend(edit self, entry: Entry) {
   parent = @find(entry.parent) else return
   match @watchers.get(entry.parent) else return {
     :mirroring => @set_activity(entry.parent, :suspended)
-    :shell => for edit each in @rows {
-      if each.foreground == entry.group.id { each.foreground = parent.group.id }
+    :shell => {
+      if @was_asked(parent.id) { @abandoned.push(entry.id) }
+      for edit each in @rows {
+        if each.foreground == entry.group.id { each.foreground = parent.group.id }
+      }
     }
   }
 }

@@ -126,6 +126,11 @@ fn Target.act_on(edit self, scan: Scan, may_rescan: Bool) -> Progress {
     any cleanup.left_waiting returned left { identical(left, waiting) }
   }
 
+  // Neither a cleanup nor the script that waits for it is suspended.
+  claim before Suspension.suspend(_, tree, _, exempt) {
+    every at in tree.order { exempt.has(at) or not is_left_waiting(at) }
+  }
+
   // It's suspended before anything is asked or forced, and isn't woken until afterward.
   claim before Walk.advance(_, _, _) {
     (any Job.follow(job, _) returned _ { job.living_count() <= 1 })

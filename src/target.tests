@@ -563,6 +563,31 @@ fn make(move: Move) {
   }
 }
 
+test "a script with job control goes on waiting for its commands until its time is over" (
+  tempers: List<Temper>,
+  rounds: Rounds,
+  has_terminal: Bool,
+) {
+  ProcessTable.scan_time = 10ms
+  foreground: Int? = if has_terminal { 200 } else { none }
+  script = Entry { ..in_group(200, top, session: 200), foreground, handles_term: true }
+  ProcessTable.start(script, :stubborn)
+  ProcessTable.watchers[200] = :shell
+  for temper in tempers.filter(each => each != :foreign).first_items(3) {
+    ProcessTable.move(ProcessTable.fork(script, temper).id.pid, :own_group)
+  }
+
+  var picked = Target.new(take_scan(), script, 1h)
+  picked.start()
+  picked.update()
+  for round in rounds {
+    for move in round { make(move) }
+    picked.update_after(100ms)
+  }
+
+  expect ProcessTable.abandoned == []
+}
+
 // A shell starts a script, the `past` happens, and a process is picked. It's reaped from the scan
 // after `watched` rounds. `check` is given the job as it's first shown, and after each scan.
 data History { script: Place, past: Moves, pick: u8, rounds: Rounds, watched: u8 }
