@@ -3,6 +3,7 @@
 ## Open questions
 - **May a supervisor that's left running be forced before its workers?** It isn't, by rule 3. So if it runs under `script` or `su`, and both it and its workers have to be forced, it can replace some in the moment between, and those escape if they start sessions. Suspending it would break rule 17.
 - **Which matters more in the foreground, the terminal or the kernel's hangup?** A top that's suspended loses its terminal, and one that's left running can exit before its children are woken, which hangs them up. The reaper leaves it running just if it handles SIGTERM. So an editor under a wrapper with no trap can still be hung up as it resets the terminal, and so now and then can a cleanup under a wrapper whose trap exits at once.
+- **May a script with `set -m` be suspended before its command?** It isn't, by SPEC.md and rule 4. So on a busy machine it can see that command suspended first, and go on before it's asked. Only suspending it first would rule that out.
 
 ## What must always hold
 1. Nothing is signaled but the process that I picked and what it started.
@@ -18,7 +19,7 @@
 11. A row's figures are its own process's, by ID and start time. Refreshing them never changes which process is selected.
 12. `x` reaps just the job that's on the screen. Nothing is signaled because it was in a wider job that I only looked at.
 13. Figures never decide what's signaled. One that can't be read shows "-", and neither hides a process nor stops a walk.
-14. A cleanup that its script waits for, and that ends within the script's grace period, is never asked to stop or forced.
+14. A cleanup that its script waits for, and that ends within the script's grace period, is never suspended, asked to stop or forced.
 15. Cleaning up never puts off a deadline. A process that was asked is still forced when its own grace period ends.
 16. A letter that I type after leaving a tree never reaps it, however fast I type or slow the machine is.
 17. Reaping a job doesn't leave the program that ran it suspended, or cost a timely cleanup its terminal.
@@ -37,7 +38,7 @@ Rules 2 and 8 give way to the others: an orphan that can't be traced to the job 
 - Suspending and waking go leaves first, and don't count in the tally. A grace period starts only at SIGTERM, and nobody inherits a deadline.
 - The first round of asking is the first pass after the latest `x` that tries to ask anything. A process that was found in time is never late, however long it's held up.
 - A process that's held up by one that can't be signaled isn't suspended, and is woken if the reaper had suspended it. If it was already suspended, it stays so until it's asked.
-- A refused signal is tried again in each pass, so the rest of that job is suspended briefly each time.
+- A refused signal is tried again in each pass, so any of that job that has yet to be asked may be suspended briefly each time.
 - A process that somebody else suspends after it was asked is woken by the next pass that asks or forces, if it isn't late. A late one that was woken is suspended again by that pass.
 - A SIGCONT that's refused is tried again at each scan, and on leaving the tree or moving to another.
 - A process that's waiting for a disk or held by a debugger counts as suspended once it has been sent SIGSTOP.

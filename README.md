@@ -42,7 +42,7 @@ A helper that was orphaned before it was seen, as by `(sleep 61 &)`, is no longe
 
 ## Scripts that clean up
 A script can trap SIGTERM, and run a command that removes a lock or saves its work. A process is *cleaning up* while it hasn't been asked to stop, isn't late (see below), and is under a living process of the job that has been asked but not forced. That covers the trap's command, and all that it starts.
-- **It isn't asked to stop,** even after Esc and a second `x`, though it may be suspended and woken with the rest of the job. Its row says "cleaning up". The walk goes on while it lives, and it's only in the tally if it comes to be asked.
+- **It isn't asked to stop or suspended,** even after Esc and a second `x`. Its row says "cleaning up". The walk goes on while it lives, and it's only in the tally if it comes to be asked.
 - **It has until the script's grace period ends.** Then it's asked, and the script is forced right after, on time. If the script exits first, whatever it leaves running is asked then. Either way, each gets a grace period of its own.
 
 ## Jobs that fight back
@@ -52,9 +52,10 @@ Whenever there's something to ask or force, the job is first suspended (SIGSTOP)
 - A process that was already suspended is woken once it has been asked, so that it can save its work.
 - Esc, a failed scan and quitting, also by Ctrl-C, SIGTERM or a hangup, wake all that the reaper suspended.
 
-A parent can see that its child is suspended, so a few processes are *left running*, along with all that's above them. Their children are still suspended, and stay so until they've been asked themselves.
+A parent can see that its child is suspended, so a few processes are *left running*, along with all that's above them. Their other children are still suspended, so one that hasn't been asked can't see a child exit. A child that has a group of its own in their session is suspended last, just before the asking.
 - **The picked process, if what ran it might suspend itself too,** as `script`, `su` and `sudo` do. The signs are that its parent catches or blocks Ctrl-Z's signal, or that it has a terminal and either leads the session or is in the foreground in its parent's group.
 - **A shell's job in the foreground, if it catches, blocks or ignores SIGTERM,** so that it has its terminal while it cleans up. It's suspended after all if it's late, or once anything is due to be forced.
+- **A cleanup,** since a script with `set -m` would stop waiting for it. So is any process that has been asked, with the same two exceptions.
 
 ## Limits
 **Esc and then `[` or `O` is how an arrow or a function key starts.** If a search starts with one of those two, is typed straight after Esc, and goes on with anything but a small letter from `e` to `z`, it can be taken for such a key, as `OAuth` and `[bash]` are. The tree then stays open, and a later `x` reaps it. So wait for the list before you type either.
@@ -73,9 +74,10 @@ Cleanup is known only by where it is in the tree:
 - Going back to the list forgets who was asked, so reaping the job again asks its cleanup too.
 
 Suspending has side effects:
-- **A shell may report the job as stopped,** take its terminal back, and go on to the next command on its line, if the job's top doesn't handle SIGTERM or is being forced. A cleanup below such a top has no terminal, as after a plain `kill`, and if it sets the terminal before the top has died, it's hung up. A shell with job control that's in the job can do that too, in the moment before it's suspended itself.
+- **A shell may report the job as stopped,** take its terminal back, and go on to the next command on its line, if the job's top doesn't handle SIGTERM or is being forced. A cleanup below such a top has no terminal, as after a plain `kill`, and if it sets the terminal before the top has died, it's hung up.
+- **A shell with job control that's in the job can go on too,** in the moment between its command being suspended and its own first signal. A script with `set -m` can then run its next line, or end without its cleanup. That was 1 walk in 300 on a quiet machine, and about 1 in 8 with every core busy.
 - **A program that ran the job can still be left suspended,** if it follows its child's stops and shows none of the signs above, as `nsenter` does in the background or with no terminal. The reaper never signals it, but `kill -CONT` wakes it.
-- **A process that's left running can fork until it's asked or forced.** What it starts after the last scan is an orphan, which may not be traced. That takes one that forks by the clock, or a supervisor that has to be forced along with its workers, and replaces them in the moment between.
+- **A process that's left running, or suspended last, can fork after the last scan.** What it starts then is an orphan, which may not be traced. That takes one that forks by the clock, or a supervisor that has to be forced along with its workers, and replaces them in the moment between.
 - **A reaper that's killed by SIGKILL can leave processes suspended.** `kill -CONT` wakes them. After Ctrl-Z, late ones stay suspended until the reaper is resumed.
 - **The kernel may hang up a process group.** If the last process that ties a group to its session exits while another is suspended, as the top of a shell's job can, the group gets SIGHUP and SIGCONT. That can end a process before its grace period does, or reach an orphan there that's only named. A top that's left running can cause it by exiting in the moment before its children are woken, which is likelier on a busy machine or with hundreds of children.
 
@@ -153,4 +155,4 @@ Each start time is compared with the live process's as the signal is sent. Befor
 - Reading `--grace` and the terminal's bytes, that `x` does start a walk and Left and Right do move, and that the timer fires.
 - That at most one pass is made after you press Esc or Ctrl-C, however slow scans are. Keys aren't read during a pass, and a lone Esc takes 50 ms to tell from other keys.
 
-The tests use a simulated kernel whose processes fork, respawn, hand over, are suspended, leave helpers, start groups and sessions and reuse their IDs, with drawn histories, keys and scan times. A slow model says who should be spared, asked and forced in each pass. test/reap.py reaps real jobs of up to 2,000 processes. test/fights_back.py reaps real supervisors and relays. test/cleanup.py reaps real scripts that clean up. test/terminal.py reaps real jobs that an interactive bash started. test/leaving.py types ahead as it leaves a tree. test/figures.py finds real runaways, and moves up from them. test/denied.py has the real kernel deny a signal, and needs Landlock from Linux 6.12. No test uses a second user, or a real /proc that hides processes.
+The tests use a simulated kernel whose processes fork, respawn, hand over, are suspended, leave helpers, start groups and sessions and reuse their IDs, with drawn histories, keys and scan times. A slow model says who should be spared, asked and forced in each pass. test/reap.py reaps real jobs of up to 2,000 processes. test/fights_back.py reaps real supervisors and relays. test/cleanup.py reaps real scripts that clean up. test/terminal.py reaps real jobs that an interactive bash started. test/leaving.py types ahead as it leaves a tree. test/figures.py finds real runaways, and moves up from them. test/denied.py has the real kernel deny a signal, and needs Landlock from Linux 6.12. slow/alone.sh has the cases that need a quiet machine, and isn't part of the gate. No test uses a second user, or a real /proc that hides processes.

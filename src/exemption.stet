@@ -4,24 +4,49 @@ import ./arrivals { Arrivals }
 import ./cleanup { with_ancestors }
 import ./job { Job }
 import ./snapshot { Entry, Snapshot }
-import ./walk { includes_parents }
+import ./tree { Tree }
+import ./walk { Walk, includes_parents }
 
-// Returns their positions. Nothing is signaled above a process that hasn't been, so their ancestors
-// are left running too.
-pub fn left_running(job: Job, arrivals: Arrivals, is_forcing: Bool) -> Set<Size> {
+// Returns their positions, which include those that are `waiting` for a later pass. Nothing is
+// signaled above a process that hasn't been, so their ancestors are left running too.
+pub fn left_running(
+  job: Job,
+  walk: Walk,
+  arrivals: Arrivals,
+  waiting: Set<Size>,
+  is_forcing: Bool,
+) -> Set<Size> {
   claim includes_parents(job.tree, result)
+  claim every at in job.tree.order { result.has(at) or not waiting.has(at) }
 
   snapshot = job.tree.snapshot
   exempt = job.tree.order.filter(at => {
     entry = snapshot.entries[at]
 
     // A supervisor that ran on while its workers were forced would replace them.
-    may_finish = not is_forcing and not arrivals.is_late(entry.id)
-    (entry.id == job.origin.top and may_suspend_parent(entry, snapshot))
-      or (may_finish and has_terminal_to_lose(entry, snapshot))
+    may_finish = entry.is_alive and not is_forcing and not arrivals.is_late(entry.id)
+    waiting.has(at)
+      or (entry.id == job.origin.top and may_suspend_parent(entry, snapshot))
+      or (may_finish and (walk.signaled.has(entry.id) or has_terminal_to_lose(entry, snapshot)))
   })
 
   with_ancestors(job.tree, Set.of(exempt))
+}
+
+// Adds the processes that are suspended only at the last moment. A shell that's left running goes
+// on to its next line once it sees its job suspended, so there's no time to scan before it's asked.
+pub fn with_shell_jobs(tree: Tree, walk: Walk, running: Set<Size>) -> Set<Size> {
+  claim result.has_all(running)
+  claim if includes_parents(tree, running) { includes_parents(tree, result) }
+
+  jobs = tree.order.filter(at => {
+    tree.snapshot.parent_of(at) is some(parent)
+      and running.has(parent)
+      and not walk.signaled.has(tree.snapshot.entries[parent].id)
+      and is_shell_job(tree.snapshot.entries[at], tree.snapshot)
+  })
+
+  running.union(Set.of(jobs))
 }
 
 // Programs such as script and su suspend themselves when their child is, and the reaper may not
@@ -37,7 +62,7 @@ fn may_suspend_parent(entry: Entry, snapshot: Snapshot) -> Bool {
 fn has_terminal_to_lose(entry: Entry, snapshot: Snapshot) -> Bool {
   group = entry.foreground else return false
   has_terminal = group == entry.group.id or snapshot.with_pid(group)?.parent == entry.id.pid
-  has_terminal and entry.is_alive and entry.handles_term and is_shell_job(entry, snapshot)
+  has_terminal and entry.handles_term and is_shell_job(entry, snapshot)
 }
 
 // A shell with job control keeps its commands in its session, but out of its group.

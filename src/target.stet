@@ -169,9 +169,14 @@ fn Target.act_on(edit self, scan: Scan, may_rescan: Bool) -> Progress {
   is_asking = @walk.has_any_to_ask(@job.tree, waiting)
   is_forcing = not @walk.due_to_force(@job.tree, now).is_empty()
   if is_asking or is_forcing {
-    exempt = exemption.left_running(@job, @arrivals, is_forcing)
-    was_running = @needs_suspending() and @suspension.suspend(@job.tree, @walk, exempt)
-    if was_running and may_rescan { return :needs_rescan }
+    if @needs_suspending() {
+      running = exemption.left_running(@job, @walk, @arrivals, waiting, is_forcing)
+      running_for_now = exemption.with_shell_jobs(@job.tree, @walk, running)
+      was_running = @suspension.suspend(@job.tree, @walk, running_for_now)
+      if was_running and may_rescan { return :needs_rescan }
+      if running_for_now != running { _ = @suspension.suspend(@job.tree, @walk, running) }
+    }
+
     @walk.advance(@job.tree, waiting)
     @suspension.note_signals(@job.tree, @walk)
     if is_asking { @arrivals.note_round(Clock.monotonic()) }

@@ -287,7 +287,7 @@ test "a cleanup that runs out of time is asked just before its script is forced"
   expect ProcessTable.pids() == [1]
 }
 
-test "a cleanup is suspended and woken, unasked, while the rest of the job is dealt with" {
+test "a cleanup and its script are left running while the rest of the job is dealt with" {
   var picked = started([row(201, 200), row(202, 200)], :stubborn)
   picked.update()
   sent = ProcessTable.sent.size
@@ -295,8 +295,7 @@ test "a cleanup is suspended and woken, unasked, while the rest of the job is de
   picked.update()
   ProcessTable.exit(202)
   picked.update()
-  expect ProcessTable.full_log(sent)
-    == "stop 204, stop 203, stop 201, stop 200, term 204, cont 204, cont 203, cont 201, cont 200"
+  expect ProcessTable.full_log(sent) == "stop 204, term 204, cont 204"
 }
 
 test "a parent that was held up waits for a cleanup below it" {
@@ -404,6 +403,17 @@ test "no process is forewarned by a child's exit, and nothing escapes" (members:
   expect ProcessTable.forewarned == [] and ProcessTable.pids() == [1]
 }
 
+// Whether the top has such a child in a group of its own. If the top is left running, that child is
+// only suspended after the last scan, so it may still fork or exit by itself until then.
+fn has_shell_job(temper: Temper) -> Bool {
+  ProcessTable.rows.any(entry => {
+    entry.parent == 200
+      and entry.id.pid == entry.group.id
+      and entry.id.pid != entry.group.session
+      and ProcessTable.tempers.get(entry.id.pid) == temper
+  })
+}
+
 // How process 100 runs a job: whether it's in the foreground of a terminal, and so on.
 table Wrapper  | has_terminal: Bool | handles_ctrl_z: Bool | group: Int | session: Int {
   script       | true               | false                | 200        | 200
@@ -424,14 +434,16 @@ test "whatever ran the job isn't left suspended" (members: Members, wrapper: Wra
   })
 
   job = ProcessTable.pids()[2..]
+  (may_exit, may_fork) = (has_shell_job(:restless), has_shell_job(:prolific))
 
   expect not reap([]).is_reaping and ProcessTable.suspended() == []
   expect ProcessControl.signal_exact(pid: 100) never called
-  expect not ProcessTable.forewarned.any(process => process.pid != 100)
+  expect may_exit or not ProcessTable.forewarned.any(process => process.pid != 100)
   expect not ProcessTable.pids().any(pid => job.has(pid))
 
-  // README.md gives the limits: a top that keeps forking, and a group that's shared.
-  if wrapper.group == 200 and members[0].temper is not :prolific | :respawning {
+  // README.md gives the limits: a process that forks as it's left running, and a group that's
+  // shared.
+  if wrapper.group == 200 and members[0].temper is not :prolific | :respawning and not may_fork {
     expect ProcessTable.pids() == [1, 100]
   }
 }
@@ -458,6 +470,7 @@ test "a job that can clean up keeps its terminal until it's forced" (
   picks_shell: Bool,
 ) {
   shell = start_from_shell(members, is_in_foreground: true)
+  may_exit = has_shell_job(:restless)
   var picked = Target.new(take_scan(), if picks_shell { shell } else { top }, grace)
   picked.start()
   while picked.is_reaping and not ProcessTable.log().contains("kill") {
@@ -466,13 +479,29 @@ test "a job that can clean up keeps its terminal until it's forced" (
     _ = tasks.sleep(grace / 5)
   }
 
-  expect ProcessTable.forewarned.all(process => process == shell.id)
+  expect may_exit or ProcessTable.forewarned.all(process => process == shell.id)
 }
 
 test "nothing of a shell's job escapes" (members: Members, is_in_foreground: Bool) {
   _ = start_from_shell(members, is_in_foreground)
+  may_fork =
+    is_in_foreground and ProcessTable.find(200)?.handles_term == true and has_shell_job(:prolific)
   expect not reap([]).is_reaping
-  expect not ProcessTable.rows.any(entry => entry.group.id == 200 or entry.group.session > 100)
+  expect not ProcessTable.rows.any(entry => entry.group.id == 200)
+  expect may_fork or not ProcessTable.rows.any(entry => entry.group.session > 100)
+}
+
+test "the job of a shell that's left running is suspended last, with no scan before it's asked" {
+  script = Entry { ..in_group(200, top, session: 200), foreground: 200 }
+  ProcessTable.start(script)
+  ProcessTable.start(in_group(201, row(201, 200), session: 200))
+  ProcessTable.start(in_group(200, row(202, 200), session: 200))
+  var picked = Target.new(take_scan(), script, grace)
+  picked.start()
+  picked.update()
+  expect ProcessTable.full_log()
+    == "stop 202, stop 201, term 202, term 201, term 200, cont 202, cont 201"
+  expect ProcessTable.sent[1].scanned == ProcessTable.sent[4].scanned
 }
 
 test "a shell's job isn't hung up, unless it's left running for its terminal" (

@@ -8,7 +8,7 @@ import os
 import signal
 import time
 
-from harness import reap, run_tests, running, wait_until, watching
+from harness import WAIT, reap, run_tests, running, wait_until, watching
 
 TALLY = r"(?<=The whole tree has exited: )\d+ asked to stop, \d+ forced"
 
@@ -117,7 +117,7 @@ def test_cleanup_that_runs_out_of_time():
 def test_job_control():
     for _ in range(20):
         trap = "(sleep 61 &); sleep 0.5 && touch done; exit"
-        with script(trap, "set -m\nsleep 60 & wait") as (job, reaper):
+        with script(trap, f"set -m\nsleep 60 & {WAIT}") as (job, reaper):
             tally, _ = reap(job, reaper)
             assert tally == "3 asked to stop, 0 forced" and os.path.exists("done"), tally
 

@@ -33,6 +33,10 @@ for _ in range(200): hire()
 while os.wait(): hire()
 """
 
+# On a busy machine, a script with `set -m` can see its first command suspended before the reaper
+# gets to it, as README.md says. This `wait` doesn't end at that. slow/alone.sh uses a plain one.
+WAIT = os.environ.get("WAIT", "wait -f $!")
+
 
 def words(output):
     return " ".join(re.sub(r"\x1b\[[^a-zA-Z]*.", " ", output.decode(errors="replace")).split())

@@ -12,7 +12,8 @@ import sys
 import threading
 import types
 
-from harness import SUPERVISOR, Screen, kill_marked, marked, reap, run_tests, wait_until, watching
+from harness import SUPERVISOR, WAIT, Screen, kill_marked, marked
+from harness import reap, run_tests, wait_until, watching
 
 
 def write_script(name, lines):
@@ -107,10 +108,11 @@ def test_script_stops_before_its_next_line():
 
 def test_job_control():
     """These scripts are left running, so they would see that their command was suspended."""
-    for launcher in ["{}", SCRIPT]:
-        trap = "(sleep 61 &); stty echo; sleep 0.5 && rm lock; exit"
-        with reaped(f"set -m\ntrap '{trap}' TERM\ntouch lock\nsleep 60 & wait", launcher) as tally:
-            assert tally == "3 asked to stop, 0 forced" and not os.path.exists("lock"), tally
+    # A helper in a group of its own is only traced in a session that the job leads.
+    for launcher, helper, asked in [("{}", "", 2), (SCRIPT, "(sleep 61 &);", 3)]:
+        trap = f"{helper} stty echo; sleep 0.5 && rm lock; exit"
+        with reaped(f"set -m\ntrap '{trap}' TERM\ntouch lock\nsleep 60 & {WAIT}", launcher) as tally:
+            assert tally == f"{asked} asked to stop, 0 forced" and not os.path.exists("lock"), tally
 
 
 EDITOR = """
