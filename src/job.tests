@@ -1,4 +1,5 @@
 import ./samples { id, in_group, row }
+import ./snapshot { Pid }
 
 fn scan_of(rows: [Entry], at: MonotonicTime) -> Scan {
   Scan { snapshot: Frozen.of(Snapshot.of(rows)), started_at: at, ended_at: at }
@@ -61,6 +62,16 @@ test "a child that's orphaned before it's seen is found by its process group" {
 test "a group that's shared, as a pipeline's is, doesn't identify an orphan" {
   tee = in_group(10, row(11, 5))
   expect followed([launched + [tee], shell + [tee, orphan]]) == []
+}
+
+// Process 10 is in a group whose leader has gone, and its sibling keeps handing over.
+const unled = shell + [in_group(9, row(10, 1))]
+
+fn successor(pid: Pid) -> Entry { in_group(9, row(pid, 1)) }
+
+test "a sibling doesn't join because a scan missed it" {
+  expect followed([unled, unled + [successor(31)]]) == [10]
+  expect followed([unled + [successor(30)], unled, shell + [successor(32)]]) == []
 }
 
 test "a process that's put in the group from outside doesn't join" {
