@@ -74,6 +74,41 @@ test "a sibling doesn't join because a scan missed it" {
   expect followed([unled + [successor(30)], unled, shell + [successor(32)]]) == []
 }
 
+// What a scan shows in the picked process's group, besides the members. Nothing says who started an
+// orphan, and a scan may miss any outsider that the one before it showed.
+data Sighting { has_orphan: Bool, has_shell_child: Bool, exits: u8?, leaves_zombie: Bool }
+type Sightings = List<Sighting> where it.size <= 6
+
+test "an orphan joins by its group just when the job must have started it" (
+  picked_leads: Bool,
+  sightings: Sightings,
+) {
+  group = if picked_leads { 10 } else { 9 }
+  var members: List<Entry> = [in_group(group, row(10, 5)), in_group(group, row(11, 10))]
+  var tables: List<List<Entry>> = [shell + members], was_shared = false
+  for turn, seen in sightings {
+    had_member = not members.is_empty()
+    members.retain(entry => entry.is_alive)
+    has_exit = seen.exits is not none and not members.is_empty()
+    if has_exit and seen.exits is some(pick) {
+      gone = members.remove(pick % members.size)
+      if seen.leaves_zombie { members.push(Entry { ..gone, is_alive: false }) }
+    }
+
+    var outsiders = List<Entry>()
+    if seen.has_shell_child { outsiders.push(in_group(group, row(100 + turn, 5))) }
+    if seen.has_orphan {
+      newcomer = in_group(group, row(200 + turn, 1))
+      joins = had_member and (picked_leads or has_exit) and not was_shared and outsiders.is_empty()
+      if joins { members.push(newcomer) } else { outsiders.push(newcomer) }
+    }
+
+    was_shared = was_shared or not outsiders.is_empty()
+    tables.push(shell + members + outsiders)
+    expect followed(tables).sorted() == members.map(entry => Int(entry.id.pid)).sorted()
+  }
+}
+
 test "a process that's put in the group from outside doesn't join" {
   expect followed([launched, launched + [in_group(10, row(30, 5))]]) == [10]
   expect followed([launched + [in_group(30, row(30, 1))], launched + [orphan]]) == [10]
