@@ -23,8 +23,9 @@
 15. Cleaning up never puts off a deadline. A process that was asked is still forced when its own grace period ends.
 16. A letter that I type after leaving a tree never reaps it, however fast I type or slow the machine is.
 17. Reaping a job doesn't leave the program that ran it suspended, or cost a timely cleanup its terminal.
+18. A sibling that I didn't pick isn't signaled just because a scan missed it.
 
-Rules 2 and 8 give way to the others: an orphan that can't be traced to the job is left running (README.md says when), and so is whatever is above a process that can't be signaled. Rules 1, 6 and 14 are about the reaper's own signals, and allow the kernel's hangup of a group that has a suspended process. Rule 14 doesn't cover a late process, and gives way to rules 4 and 15 if a process above the script has an earlier deadline. Rule 16 doesn't cover characters that can't be told from the start of an arrow key (README.md says which), nor rule 17 a program that the table gives no sign of, or a cleanup below a top that doesn't handle SIGTERM.
+Rules 2 and 8 give way to the others: an orphan that can't be traced to the job is left running (README.md says when), and so is whatever is above a process that can't be signaled. Rules 1, 6 and 14 are about the reaper's own signals, and allow the kernel's hangup of a group that has a suspended process. Rule 14 doesn't cover a late process, and gives way to rules 4 and 15 if a process above the script has an earlier deadline. Rules 1 and 18 allow what joins by its group under the rule in README.md. Rule 16 doesn't cover characters that can't be told from the start of an arrow key (README.md says which), nor rule 17 a program that the table gives no sign of, or a cleanup below a top that doesn't handle SIGTERM.
 
 ## Other rules
 - A parent waits only until its children are signaled, and not for them to exit.
@@ -62,6 +63,8 @@ Rules 2 and 8 give way to the others: an orphan that can't be traced to the job 
 - If a scan fails, the screen says so, and nothing is signaled until one works.
 - A process that's older than the picked one never joins the job, even if it's new to the table.
 - An unseen orphan is traced by its group only if the scans were at most 10 seconds apart, and its new parent is process 1 or outside its session.
+- A member that has become a zombie counts as having exited, once. An outsider that's in the same scan as a new orphan keeps that from joining by its group.
+- That a group was led by the job, or had an outsider, is forgotten when its session is empty or a new process has its ID.
 - How far apart two scans are is measured from the start of the first to the end of the second.
 - A session is still the job's after its leader has gone, if that was seen in the job. It stops being the job's when it's empty, when a new process has its ID, or when scans were over 10 seconds apart and no known member is left in it.
 - A process that appears between two scans in a member's group is also named if its parent is process 1 or outside that group, even if the member has gone by then.

@@ -36,7 +36,8 @@ The tree's heading totals CPU and memory over the job's living processes, withou
 
 ## Helpers that the job left behind
 A helper that was orphaned before it was seen, as by `(sleep 61 &)`, is no longer under the process that started it.
-- **It's shown in the tree and reaped,** with its descendants, if a process of the job leads its session, however long ago it was orphaned. So is one that appears while the tree is shown, in a process group that the job had to itself, if its new parent is process 1 or outside its session.
+- **It's shown in the tree and reaped,** with its descendants, if a process of the job leads its session, however long ago it was orphaned.
+- **It also joins by its process group,** if it appears in one of the job's while the tree is shown, and its new parent is process 1 or outside its session. A process of the job has to lead or have led that group, or else one of the job's in it has to have exited since the previous scan. And no scan since the pick may have shown a living outsider there.
 - **It's named, and never signaled,** if it can't be told who started it. That's a living process outside the job that shares a process group with one of the job's, started no earlier than the picked process, isn't its ancestor, and has a parent that's process 1 or outside its session. It's listed after "Left alone, but may be the job's" while it lives, also after the walk ends.
 - **It can't be traced** if it moved to a session of its own and was orphaned before it was seen, as by `(setsid sleep 61 &)`. It's neither named nor signaled. The same goes for one that moved to a group of its own, in a session that the job doesn't lead.
 
@@ -94,7 +95,12 @@ Searching is slow if command lines add up to hundreds of megabytes. With 200 of 
 
 The table doesn't say who started an orphan, so a stranger can be taken for the job's, and be signaled:
 - if, between two scans at most 10 seconds apart, one of the job's groups or sessions empties, its ID is reused, and the new leader forks and exits
-- if it's a new orphan that moved itself into a group that the job had to itself
+- if it's a new orphan in a group where no scan since the pick has shown an outsider, and either the job leads or led that group, or one of the job's there has just exited. That's a sibling which hands over so fast that every scan missed it, or one that moved itself into the group
+
+For the same reason, some of the job's own helpers are only named, unless the job leads their session:
+- one that's left in a group that the job never led, if nothing of the job's there exits between the same two scans, as by `(sleep 61 &)` in a script that another script started
+- the successor of a process that hands over in such a group in the middle of a scan, which then shows both alive
+- any in a group where a scan has shown an outsider, even one that has since gone. A helper that's only named counts as one
 
 ## What's proved
 A *scan* is one reading of /proc. A *pass* is one step of a walk: it scans, and sends the signals that are due. A *member* is a process of the job.
@@ -104,7 +110,7 @@ Which processes are in the job:
 - Left picks the parent that the picked process had when it was last seen alive, and Right undoes the latest Left. Each moves just if a new scan has that process alive, by ID and start time, and it isn't process 1. The new job starts afresh from that scan. Neither key moves during a walk, or starts one.
 - At first the job has the picked process, each member's children, and each process in a session that a member leads, unless it's older than that leader. It has nothing else.
 - A member stays one while it's in the table, whoever its parent becomes. Nothing that's older than the picked process ever joins.
-- Others join in the ways above, and just two more: by being in a session that the job still holds, or as a new orphan in a group where the previous scan found no living outsider.
+- Others join in the ways above, and just two more: by being in a session that the job still holds, or as a new orphan in a member's group. That takes a group that a member leads or led, or where one has exited since the previous scan, and where no earlier scan since the pick found a living outsider. What's known of a group is forgotten only when its session is empty or a new process has its ID. That an outsider in the same scan counts too is only tested.
 - The job holds a session after its leader exits. That ends when the session is empty, when a new process has its ID, or when scans are over 10 seconds apart and no member is left in it. An orphan doesn't join by its group after such a gap, or if a new process has the group's ID. A gap includes the time that both scans took.
 - An orphan that's set aside to be named isn't in the tree. It stays set aside while it lives, unless it joins the job.
 
@@ -139,7 +145,7 @@ When it's sent:
 
 The proofs begin at the rows that a scan returns, and at the keys, timer beats and selected row that the widget library reports. They end at the call that sends a signal, and are about code that doesn't panic.
 
-They show that the rules for tracing are followed, and not that the job really started each member. A scan can miss a process that hands over quickly to a child. If that's a stranger in the job's group, its successor can be taken for the job's and be signaled (see REVIEWS.md).
+They show that the rules for tracing are followed, and not that the job really started each member. A scan can miss a process that hands over quickly to a child. If that's a stranger in the job's group, its successor can still be taken for the job's, within the limits above.
 
 ## What's checked at run time
 Each start time is compared with the live process's as the signal is sent. Before Linux 5.3, those are two steps. A scan is refused if it has a cycle or a repeated ID, or if /proc is another PID namespace's. The program can read nothing but /proc and /etc/passwd. A panic is shown on the screen, and undoes the key or the timer beat that it came in, apart from signals that were sent. So it can lose the record of what that beat suspended.
@@ -155,4 +161,4 @@ Each start time is compared with the live process's as the signal is sent. Befor
 - Reading `--grace` and the terminal's bytes, that `x` does start a walk and Left and Right do move, and that the timer fires.
 - That at most one pass is made after you press Esc or Ctrl-C, however slow scans are. Keys aren't read during a pass, and a lone Esc takes 50 ms to tell from other keys.
 
-The tests use a simulated kernel whose processes fork, respawn, hand over, are suspended, leave helpers, start groups and sessions and reuse their IDs, with drawn histories, keys and scan times. A slow model says who should be spared, asked and forced in each pass. test/reap.py reaps real jobs of up to 2,000 processes. test/fights_back.py reaps real supervisors and relays. test/cleanup.py reaps real scripts that clean up. test/terminal.py reaps real jobs that an interactive bash started. test/leaving.py types ahead as it leaves a tree. test/figures.py finds real runaways, and moves up from them. test/denied.py has the real kernel deny a signal, and needs Landlock from Linux 6.12. slow/alone.sh has the cases that need a quiet machine, and isn't part of the gate. No test uses a second user, or a real /proc that hides processes.
+The tests use a simulated kernel whose processes fork, respawn, hand over, are suspended, leave helpers, start groups and sessions and reuse their IDs, with drawn histories, keys and scan times. A slow model says who should be spared, asked and forced in each pass. test/reap.py reaps real jobs of up to 2,000 processes. test/fights_back.py reaps real supervisors and relays. test/cleanup.py reaps real scripts that clean up. test/terminal.py reaps real jobs that an interactive bash started. test/strangers.py reaps real jobs that share a group. test/leaving.py types ahead as it leaves a tree. test/figures.py finds real runaways, and moves up from them. test/denied.py has the real kernel deny a signal, and needs Landlock from Linux 6.12. slow/alone.sh has the cases that need a quiet machine, and isn't part of the gate. No test uses a second user, or a real /proc that hides processes.

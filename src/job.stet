@@ -20,8 +20,10 @@ pub type Job {
   pub readonly origin: Origin,
   pub readonly parent: Parent,  // The picked process's, when that was last seen alive.
   pub readonly tree: Tree,
-  seen_at: MonotonicTime,  // When the tree's scan started, so no row of it is older.
-  sessions: Set<Int>,      // Those that a member leads, or led until it exited.
+  seen_at: MonotonicTime,     // When the tree's scan started, so no row of it is older.
+  sessions: Set<Int>,         // Those that a member leads, or led until it exited.
+  led_groups: Set<Group>,     // Likewise.
+  shared_groups: Set<Group>,  // Those where a scan since the pick has shown a living outsider.
 
   // Living processes that a member may have started, but so may another. They're never signaled.
   pub readonly strays: List<Entry>,
@@ -38,6 +40,11 @@ pub type Job {
   // However a process was traced, it isn't older than the picked one.
   claim every at in @tree.order {
     @tree.snapshot.entries[at].id.start_time >= @origin.top.start_time
+  }
+
+  // A group that has an outsider is on record as shared.
+  claim every at, entry in @tree.snapshot.entries {
+    if entry.is_alive and not @tree.order.has(at) { @shared_groups.has(entry.group) }
   }
 
   // The job never holds a session that's empty, or whose ID a stranger has.
@@ -64,11 +71,25 @@ pub fn Job.new(scan: Scan, top: Id) -> Job {
     result.sessions.has(session) == is_led_from(result.tree, session)
   }
 
+  claim every group: Group {
+    result.led_groups.has(group) == is_led_group(result.tree, group)
+      and result.shared_groups.has(group) == has_outsider(result.tree, group)
+  }
+
   origin = Origin { top, ancestors: scan.snapshot.ancestors_of(top) }
   tree = whole_tree(scan.snapshot, Set.of([top]))
   strays = strays_beside(tree, origin, suspects: Set())
   parent = parent_in(scan.snapshot, top) else Parent.unseen(0)
-  Job { origin, parent, sessions: led_sessions(tree), tree, seen_at: scan.started_at, strays }
+  Job {
+    origin,
+    parent,
+    sessions: led_sessions(tree),
+    led_groups: groups_led_from(tree),
+    shared_groups: groups_beside(tree),
+    tree,
+    seen_at: scan.started_at,
+    strays,
+  }
 }
 
 // Moves on to a newer snapshot. Each member counts as a top, so it stays in the job whoever its
@@ -106,6 +127,19 @@ pub fn Job.follow(edit self, scan: Scan) {
       == (earlier.keeps(session, scan.snapshot, is_soon) or is_led_from(@tree, session))
   }
 
+  // Who led a group, and who shared it, is remembered for as long as that group may last.
+  claim every group: Group {
+    @led_groups.has(group)
+      == (is_led_group(@tree, group)
+        or (earlier.led_groups.has(group) and earlier.may_last(group, scan.snapshot)))
+  }
+
+  claim every group: Group {
+    @shared_groups.has(group)
+      == (has_outsider(@tree, group)
+        or (earlier.shared_groups.has(group) and earlier.may_last(group, scan.snapshot)))
+  }
+
   // After a long gap any ID may be a stranger's, so nothing joins by an ID that's just remembered.
   claim if not is_soon {
     every at in @tree.order {
@@ -128,9 +162,20 @@ pub fn Job.follow(edit self, scan: Scan) {
   lasting = @lasting_sessions(snapshot, is_recent)
   newer = whole_tree(snapshot, @tops_in(snapshot, lasting, is_recent))
   sessions = lasting.union(led_sessions(newer))
+  led_groups = @lasting_groups(@led_groups, snapshot).union(groups_led_from(newer))
+  shared_groups = @lasting_groups(@shared_groups, snapshot).union(groups_beside(newer))
   strays = strays_beside(newer, @origin, @suspects_in(snapshot))
   parent = parent_in(snapshot, @origin.top) else @parent
-  self = Job { origin: @origin, parent, tree: newer, seen_at: scan.started_at, sessions, strays }
+  self = Job {
+    origin: @origin,
+    parent,
+    tree: newer,
+    seen_at: scan.started_at,
+    sessions,
+    led_groups,
+    shared_groups,
+    strays,
+  }
 }
 
 spec fn Parent.is_of(self, child: Entry, snapshot: Snapshot) -> Bool {
@@ -359,11 +404,11 @@ spec fn Job.keeps(self, session: Int, newer: Snapshot, is_soon: Bool) -> Bool {
   }
 }
 
-// Whether the process is a new orphan, in a group that only members were in.
+// Whether the process is a new orphan, in a group that the job vouches for.
 spec fn Job.is_unseen_orphan(self, entry: Entry, newer: Snapshot) -> Bool {
   not @tree.snapshot.has(entry.id)
     and entry.id.start_time >= @origin.top.start_time
-    and @had_to_itself(entry.group)
+    and @vouches_for(entry.group, newer)
     and not @is_reused(entry.group.id, newer)
     and (entry.parent == 1 or every parent in newer.entries {
       parent.id.pid != entry.parent or parent.group.session != entry.group.session
@@ -375,23 +420,49 @@ spec fn Job.is_reused(self, id: Int, newer: Snapshot) -> Bool {
   any entry in newer.entries { entry.id.pid == id and not @tree.snapshot.has(entry.id) }
 }
 
-spec fn Job.had_to_itself(self, group: Group) -> Bool {
-  group.id != 0
-    and (any at in @tree.order { @tree.snapshot.entries[at].group == group })
-    and every entry in @tree.snapshot.entries {
-      if entry.is_alive and entry.group == group { @members().has(entry.id) }
+// Whether a new orphan in the group is taken for the job's. A scan can miss an outsider, so it
+// isn't enough that the last one showed none.
+spec fn Job.vouches_for(self, group: Group, newer: Snapshot) -> Bool {
+  is_group_of(@tree, group)
+    and (@led_groups.has(group) or @has_exit_in(group, newer))
+    and not @shared_groups.has(group)
+    and every entry in newer.entries {
+      entry.group != group or not @is_intruder(entry, newer, @members())
     }
 }
 
+spec fn Job.has_exit_in(self, group: Group, newer: Snapshot) -> Bool {
+  any at in @tree.order {
+    member = @tree.snapshot.entries[at]
+    member.group == group
+      and member.is_alive
+      and every entry in newer.entries { entry.id != member.id or not entry.is_alive }
+  }
+}
+
+spec fn is_group_of(tree: Tree, group: Group) -> Bool {
+  group.id != 0 and any at in tree.order { tree.snapshot.entries[at].group == group }
+}
+
+spec fn is_led_group(tree: Tree, group: Group) -> Bool {
+  is_group_of(tree, group) and any at in tree.order { tree.snapshot.entries[at].id.pid == group.id }
+}
+
+spec fn has_outsider(tree: Tree, group: Group) -> Bool {
+  any at, entry in tree.snapshot.entries {
+    entry.is_alive and entry.group == group and not tree.order.has(at)
+  }
+}
+
 // A member may fork and exit between two snapshots, so that its child is never seen under it. The
-// child still has its process group, which identifies it if nobody else was in that group.
+// child still has its process group, which may identify it.
 fn Job.unseen_orphans(self, newer: Snapshot) -> List<Id> {
   claim every entry in newer.entries { result.has(entry.id) == @is_unseen_orphan(entry, newer) }
 
-  own_groups = @own_groups()
+  groups = @vouched_groups(newer)
   newer.entries
     .filter(entry => {
-      own_groups.has(entry.group)
+      groups.has(entry.group)
         and not @tree.snapshot.has(entry.id)
         and @origin.could_have_started(entry)
         and is_orphan(entry, newer)
@@ -412,16 +483,77 @@ fn Job.has_new_leader(self, id: Int, newer: Snapshot) -> Bool {
   newer.with_pid(id) is some(leader) and not @tree.snapshot.has(leader.id)
 }
 
-fn Job.own_groups(self) -> Set<Group> {
-  claim every group: Group { result.has(group) == @had_to_itself(group) }
+fn Job.vouched_groups(self, newer: Snapshot) -> Set<Group> {
+  claim every group: Group { result.has(group) == @vouches_for(group, newer) }
 
   members = @members()
-  outsiders = @tree.snapshot.entries.filter(entry => entry.is_alive and not members.has(entry.id))
-  groups_of(@tree).difference(Set.of(outsiders.map(entry => entry.group)))
+  own = groups_of(@tree).difference(@shared_groups)
+  intruders =
+    newer.entries.filter(entry => own.has(entry.group) and @is_intruder(entry, newer, members))
+  own.intersection(@led_groups.union(@groups_with_exit(newer)))
+    .difference(Set.of(intruders.map(entry => entry.group)))
+}
+
+fn Job.groups_with_exit(self, newer: Snapshot) -> Set<Group> {
+  claim every group: Group { result.has(group) == @has_exit_in(group, newer) }
+
+  exited = @tree.order.filter(at => {
+    member = @tree.snapshot.entries[at]
+    member.is_alive and newer.living(member.id) is none
+  })
+
+  Set.of(exited.map(at => @tree.snapshot.entries[at].group))
+}
+
+// Whether a living process is an outsider, even if the new orphans in its group are the job's.
+fn Job.is_intruder(self, entry: Entry, newer: Snapshot, members: Set<Id>) -> Bool {
+  if not entry.is_alive or members.has(entry.id) { return false }
+  if @tree.snapshot.has(entry.id) or not @origin.could_have_started(entry) { return true }
+  not is_orphan(entry, newer)
+    and newer.with_pid(entry.parent) is some(parent)
+    and parent.group != entry.group
+    and not members.has(parent.id)
+}
+
+fn groups_led_from(tree: Tree) -> Set<Group> {
+  claim every group: Group { result.has(group) == is_led_group(tree, group) }
+
+  pids = Set.of(tree.order.map(at => Int(tree.snapshot.entries[at].id.pid)))
+  groups_of(tree).filter(group => pids.has(group.id))
+}
+
+fn groups_beside(tree: Tree) -> Set<Group> {
+  claim every group: Group { result.has(group) == has_outsider(tree, group) }
+
+  inside = Set.of(tree.order)
+  var groups = Set<Group>()
+  for at, entry in tree.snapshot.entries {
+    if entry.is_alive and not inside.has(at) { groups.add(entry.group) }
+  }
+
+  groups
+}
+
+// A group that seems empty may not be, since a scan can miss a process. So it's remembered until
+// its whole session has gone, or its ID is reused.
+fn Job.lasting_groups(self, groups: Set<Group>, newer: Snapshot) -> Set<Group> {
+  claim every group: Group {
+    result.has(group) == (groups.has(group) and @may_last(group, newer))
+  }
+
+  sessions = Set.of(newer.entries.map(entry => entry.group.session))
+  groups.filter(group => sessions.has(group.session) and not @has_new_leader(group.id, newer))
+}
+
+spec fn Job.may_last(self, group: Group, newer: Snapshot) -> Bool {
+  not @is_reused(group.id, newer)
+    and any entry in newer.entries { entry.group.session == group.session }
 }
 
 // Returns the process groups that the members are in.
 fn groups_of(tree: Tree) -> Set<Group> {
+  claim every group: Group { result.has(group) == is_group_of(tree, group) }
+
   Set.of(tree.order.map(at => tree.snapshot.entries[at].group).filter(group => group.id != 0))
 }
 

@@ -71,6 +71,7 @@ fn successor(pid: Pid) -> Entry { in_group(9, row(pid, 1)) }
 
 test "a sibling doesn't join because a scan missed it" {
   expect followed([unled, unled + [successor(31)]]) == [10]
+  expect job_after([unled, unled + [successor(31)]]).strays == [successor(31)]
   expect followed([unled + [successor(30)], unled, shell + [successor(32)]]) == []
 }
 
@@ -119,6 +120,24 @@ test "a group whose ID may have been reused doesn't identify an orphan" {
   expect followed([launched, shell + [in_group(10, row(30, 1), session: 10)]]) == []
   expect followed([launched, shell, shell + [orphan]]) == []
   expect followed([launched, shell + [orphan]], gap: 11s) == []
+}
+
+test "a group that had an outsider is forgotten once a process of the job has its ID" {
+  shared = launched + [in_group(40, row(41, 5))]
+  reused = launched + [in_group(40, row(40, 10))]
+  left = in_group(40, row(42, 1))
+  expect followed([shared, launched, reused, reused + [left]]) == [42, 40, 10]
+}
+
+test "a member's child that's put in the group isn't an outsider, nor is an orphan's child" {
+  other = in_group(11, row(11, 10))
+  newcomers: List<Entry> = [in_group(10, row(12, 11)), orphan, in_group(10, row(31, 30))]
+  expect followed([launched + [other], launched + [other] + newcomers]) == [31, 30, 12, 11, 10]
+}
+
+test "an outsider that moves into the group counts at once" {
+  moved = in_group(10, row(20, 1))
+  expect followed([launched + [in_group(20, moved)], launched + [moved, orphan]]) == [10]
 }
 
 test "groups from outside the PID namespace aren't taken to be one group" {
