@@ -123,13 +123,13 @@ What's sent:
 - A pass asks each living process that hasn't been asked, and forces each that was overdue when the pass began and hasn't been forced. It skips only what's above a process whose SIGTERM is refused, and a cleanup and what's above it. A refused signal is tried again in the next pass.
 
 Cleaning up:
-- If a pass's scan shows that a process is cleaning up, and nothing above it is due to be forced, neither it nor anything above it is asked or forced. Nothing else is made to wait. Which processes are late, and so aren't cleaning up, is only tested.
+- If a pass's scan shows that a process is cleaning up, and nothing above it is due to be forced, neither it nor anything above it is suspended, asked or forced by that scan. Nothing else is made to wait. Which processes are late, and so aren't cleaning up, is only tested.
 - A process that's due to be forced never waits for a cleanup to end. But it isn't forced while the cleanup's SIGTERM is refused.
-- None of this proves that a cleanup finishes. The job may still be suspended and woken, which can break one (see REVIEWS.md).
+- None of this proves that a cleanup finishes. It can still lose its terminal or be hung up, within the limits above.
 
 Suspending and waking:
 - The job is suspended only when something is due to be asked or forced.
-- In a job with more than one living process, nothing is asked or forced until a scan shows that each is suspended, stuck in the kernel or already forced. The exceptions are when a SIGSTOP is refused, or the reaper has given up waiting. Nothing is woken in between.
+- In a job with more than one living process, nothing is asked or forced until a scan shows that each is suspended, stuck in the kernel or already forced. That leaves out those that are left running or suspended last, and which those are is only tested, apart from a cleanup. The other exceptions are when a SIGSTOP is refused, or the reaper has given up waiting. Nothing is woken in between.
 - What the reaper suspends is woken by the end of the pass, unless it has been forced, has gone, or is late. A late one stays suspended only if it has been asked and isn't held up, and is woken when the walk is stopped, a scan fails or the screen closes.
 - That leaves out a process whose SIGCONT the system refuses, and one that the scan showed as already suspended. The second is sent SIGSTOP too, so if somebody woke it just then, it can stay suspended until it's asked.
 
@@ -154,6 +154,7 @@ Each start time is compared with the live process's as the signal is sent. Befor
 - Reading /proc, and that a real table is never refused.
 - That what's traced really was started by the picked process, which orphans are named, and that the walk ends, within the limits above.
 - That a script's cleanup really does finish, over a whole walk and across Esc and `x`.
+- That what ran the job isn't left suspended, and that a job in the foreground keeps its terminal.
 - Which processes are late and that they stay suspended, when a lone process is suspended, when the reaper gives up waiting, and that waking goes leaves first.
 - That one which was already suspended is woken once it's asked, and that each way of quitting closes the screen, even on a stuck terminal.
 - The figures' values and totals, and that user and memory are read before the start time is checked.
@@ -161,4 +162,4 @@ Each start time is compared with the live process's as the signal is sent. Befor
 - Reading `--grace` and the terminal's bytes, that `x` does start a walk and Left and Right do move, and that the timer fires.
 - That at most one pass is made after you press Esc or Ctrl-C, however slow scans are. Keys aren't read during a pass, and a lone Esc takes 50 ms to tell from other keys.
 
-The tests use a simulated kernel whose processes fork, respawn, hand over, are suspended, leave helpers, start groups and sessions and reuse their IDs, with drawn histories, keys and scan times. A slow model says who should be spared, asked and forced in each pass. test/reap.py reaps real jobs of up to 2,000 processes. test/fights_back.py reaps real supervisors and relays. test/cleanup.py reaps real scripts that clean up. test/terminal.py reaps real jobs that an interactive bash started. test/strangers.py reaps real jobs that share a group. test/leaving.py types ahead as it leaves a tree. test/figures.py finds real runaways, and moves up from them. test/denied.py has the real kernel deny a signal, and needs Landlock from Linux 6.12. slow/alone.sh has the cases that need a quiet machine, and isn't part of the gate. No test uses a second user, or a real /proc that hides processes.
+The tests use a simulated kernel whose processes fork, respawn, hand over, are suspended, leave helpers, start groups and sessions, reuse their IDs and notice a suspended child, with drawn histories, keys and scan times. A slow model says who should be spared, asked and forced in each pass. test/reap.py reaps real jobs of up to 2,000 processes. test/fights_back.py reaps real supervisors and relays. test/cleanup.py reaps real scripts that clean up. test/terminal.py reaps real jobs that an interactive bash started. test/strangers.py reaps real jobs that share a group. test/leaving.py types ahead as it leaves a tree. test/figures.py finds real runaways, and moves up from them. test/denied.py has the real kernel deny a signal, and needs Landlock from Linux 6.12. slow/alone.sh has the cases that need a quiet machine, and isn't part of the gate. No test uses a second user, a real `su` or `sudo`, or a real /proc that hides processes.

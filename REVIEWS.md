@@ -1,4 +1,5 @@
 # Reviews
+Bugs 1 to 5 have since been fixed, within the limits in README.md. Bug 6 hasn't.
 
 ## 2027-01-07, at f8d9051
 I ran the built program in a real terminal, on real jobs. I found three bugs.

@@ -9,7 +9,7 @@ import ./process_table { ProcessTable, is_latest, take_scan }
 import ./snapshot { Entry, Id, Scan }
 import ./suspension { Suspension, could_not_wake, is_dead, was_woken }
 import ./tree { Tree }
-import ./walk { Walk, is_protected }
+import ./walk { Walk, includes_parents, is_protected }
 
 // Some jobs never keep still, as when a process that can't be signaled goes on forking. The rest is
 // signaled anyway, once the reaper has tried for both this long and this many scans.
@@ -144,8 +144,8 @@ fn Target.act_on(edit self, scan: Scan, may_rescan: Bool) -> Progress {
   // Whatever it suspends is forced or woken, or else is still owed a SIGCONT. After a pass, only a
   // late process is left so, and only if it has been asked and nothing holds it up.
   claim every id in old @suspension.owed { @is_accounted_for(id) }
-  claim before Suspension.suspend(earlier, _, _, _) { identical(earlier, old @suspension) }
-  claim after Suspension.suspend(later, _, _, _) returned _ {
+  claim before suspend_in_turn(earlier, _, _, _, _) { identical(earlier, old @suspension) }
+  claim after suspend_in_turn(later, _, _, _, _) returned _ {
     every id in later.owed { @is_accounted_for(id) }
   }
 
@@ -171,10 +171,8 @@ fn Target.act_on(edit self, scan: Scan, may_rescan: Bool) -> Progress {
   if is_asking or is_forcing {
     if @needs_suspending() {
       running = exemption.left_running(@job, @walk, @arrivals, waiting, is_forcing)
-      running_for_now = exemption.with_shell_jobs(@job.tree, @walk, running)
-      was_running = @suspension.suspend(@job.tree, @walk, running_for_now)
-      if was_running and may_rescan { return :needs_rescan }
-      if running_for_now != running { _ = @suspension.suspend(@job.tree, @walk, running) }
+      progress = suspend_in_turn(edit @suspension, @job.tree, @walk, running, may_rescan)
+      if progress is :needs_rescan { return progress }
     }
 
     @walk.advance(@job.tree, waiting)
@@ -184,7 +182,37 @@ fn Target.act_on(edit self, scan: Scan, may_rescan: Bool) -> Progress {
     @walk.skip_pass()
   }
 
+  spec owed = @suspension.owed
+  prove every id in old @suspension.owed { owed.has(id) or @walk.has_forced(id) }
+  prove every suspend_in_turn(later, _, _, _, _) returned _ {
+    every id in later.owed { owed.has(id) or @walk.has_forced(id) }
+  }
+
   @suspension.wake(@job.tree, kept: @to_keep_suspended())
+  prove every id in owed { @is_accounted_for(id) }
+  :finished
+}
+
+// Suspends all but what's left `running`. The jobs of a shell that's left so come after the last
+// scan.
+fn suspend_in_turn(
+  edit suspension: Suspension,
+  tree: Tree,
+  walk: Walk,
+  running: Set<Size>,
+  may_rescan: Bool,
+) -> Progress {
+  proved require includes_parents(tree, running)
+
+  // No debt is dropped along the way.
+  claim suspension.owed.has_all(old suspension.owed)
+  claim before Suspension.suspend(earlier, _, _, _) { earlier.owed.has_all(old suspension.owed) }
+  claim after Suspension.suspend(later, _, _, _) returned _ { suspension.owed.has_all(later.owed) }
+
+  running_for_now = exemption.with_shell_jobs(tree, walk, running)
+  was_running = suspension.suspend(tree, walk, running_for_now)
+  if was_running and may_rescan { return :needs_rescan }
+  if running_for_now != running { _ = suspension.suspend(tree, walk, running) }
   :finished
 }
 
