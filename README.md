@@ -53,10 +53,10 @@ Whenever there's something to ask or force, the job is first suspended (SIGSTOP)
 - A process that was already suspended is woken once it has been asked, so that it can save its work.
 - Esc, a failed scan and quitting, also by Ctrl-C, SIGTERM or a hangup, wake all that the reaper suspended.
 
-A parent can see that its child is suspended, so a few processes are *left running*, along with all that's above them. Their other children are still suspended, so one that hasn't been asked can't see a child exit. A child that has a group of its own in their session is suspended last, just before the asking.
+A parent can see that its child is suspended, so a few processes are *left running*, along with all that's above them. Their other children are still suspended, so a supervisor or a script that's left running doesn't see one exit before it's asked. A child that's in another group of the same session, as a shell's job is, is suspended last, just before the asking.
 - **The picked process, if what ran it might suspend itself too,** as `script`, `su` and `sudo` do. The signs are that its parent catches or blocks Ctrl-Z's signal, or that it has a terminal and either leads the session or is in the foreground in its parent's group.
 - **A shell's job in the foreground, if it catches, blocks or ignores SIGTERM,** so that it has its terminal while it cleans up. It's suspended after all if it's late, or once anything is due to be forced.
-- **A cleanup,** since a script with `set -m` would stop waiting for it. So is any process that has been asked, with the same two exceptions.
+- **A cleanup,** since a script with `set -m` would stop waiting for it. So is any process that has been asked, unless it's late or something is due to be forced.
 
 ## Limits
 **Esc and then `[` or `O` is how an arrow or a function key starts.** If a search starts with one of those two, is typed straight after Esc, and goes on with anything but a small letter from `e` to `z`, it can be taken for such a key, as `OAuth` and `[bash]` are. The tree then stays open, and a later `x` reaps it. So wait for the list before you type either.
@@ -87,7 +87,7 @@ Suspending has side effects:
 - **A process that /proc hides from you,** as under `hidepid`. Its parent is signaled without it.
 - **A process that forks and exits over and over,** faster than /proc can be read.
 
-A job that won't keep still, because part of it can't be signaled or something keeps waking it, is signaled anyway after 1 second and 5 scans of trying. What it's forking then may escape.
+A job that won't keep still, because part of it can't be signaled, keeps being woken or forks while it's left running, is signaled anyway after 1 second and 5 scans of trying. What it's forking then may escape.
 
 A pass that's under way finishes after Esc, so it may still ask and force. That usually takes a fraction of a second, but longer if a scan hangs or the job won't keep still.
 

@@ -22,7 +22,7 @@ pub type Job {
   pub readonly tree: Tree,
   seen_at: MonotonicTime,     // When the tree's scan started, so no row of it is older.
   sessions: Set<Int>,         // Those that a member leads, or led until it exited.
-  led_groups: Set<Group>,     // Likewise.
+  led_groups: Set<Group>,     // The same, of process groups.
   shared_groups: Set<Group>,  // Those where a scan since the pick has shown a living outsider.
 
   // Living processes that a member may have started, but so may another. They're never signaled.

@@ -70,7 +70,6 @@ pub fn Target.update(edit self) {
   loop {
     invariant old @is_reaping or not @is_reaping
     invariant is_as_left(self, old self)
-    invariant Walk.advance never called and take_scan never failed
 
     scan = take_scan() catch e {
       @wake_all()
@@ -193,8 +192,7 @@ fn Target.act_on(edit self, scan: Scan, may_rescan: Bool) -> Progress {
   :finished
 }
 
-// Suspends all but what's left `running`. The jobs of a shell that's left so come after the last
-// scan.
+// Suspends all but what's left `running`. If that has a shell, its jobs come after the last scan.
 fn suspend_in_turn(
   edit suspension: Suspension,
   tree: Tree,
