@@ -3,86 +3,10 @@
 
 The shell, and whatever is left of the job, is killed afterward.
 """
-import contextlib
 import os
-import secrets
-import shlex
-import subprocess
-import sys
-import threading
-import types
 
-from harness import SUPERVISOR, WAIT, Screen, kill_marked, marked
-from harness import reap, run_tests, wait_until, watching
-
-
-def write_script(name, lines):
-    with open(name, "w") as file:
-        file.write(f"#!/bin/bash\n{lines}\n")
-    os.chmod(name, 0o755)
-
-
-def discard_output(screen):
-    with contextlib.suppress(OSError):
-        while os.read(screen.keyboard, 1 << 16):
-            pass
-
-
-@contextlib.contextmanager
-def shell_running(command):
-    """Types the command into a new shell, which has a terminal of its own."""
-    screen, mark = Screen(), secrets.token_hex(16)
-    shell = subprocess.Popen(
-        ["setsid", "--ctty", "bash", "--norc", "-i"],
-        env={**os.environ, "MARK": mark, "SHELL": "/bin/bash", "HISTFILE": ""},
-        **dict.fromkeys(["stdin", "stdout", "stderr"], screen.terminal),
-    )
-    os.close(screen.terminal)
-    reader = threading.Thread(target=discard_output, args=[screen])
-    reader.start()
-    try:
-        os.write(screen.keyboard, f"{command}\n".encode())
-        yield
-    finally:
-        kill_marked(mark)
-        shell.wait()
-        reader.join()
-        os.close(screen.keyboard)
-
-
-class Job:
-    """The processes that inherited the name from job.sh. That writes its ID to the file `top`."""
-
-    def __init__(self):
-        self.name = secrets.token_hex(16)
-
-    def processes(self):
-        return marked(self.name)
-
-    def sleepers(self):
-        return sum(command.startswith("sleep ") for command in self.processes().values())
-
-
-@contextlib.contextmanager
-def reaped(lines, launcher="{}", sleepers=1, grace=5):
-    """Runs a script, from outer.sh if there's a launcher for it. Reaps it, and yields the tally."""
-    for name in ["lock", "after", "saved"]:
-        with contextlib.suppress(FileNotFoundError):
-            os.remove(name)
-    job = Job()
-    write_script("job.sh", f"echo $$ > top\n{lines}")
-    command = f"JOB={job.name} ./job.sh"
-    write_script("outer.sh", launcher.format(command))
-    with shell_running(command if launcher == "{}" else "./outer.sh"):
-        wait_until(lambda: job.sleepers() == sleepers)
-        with open("top") as file:
-            job.top = types.SimpleNamespace(pid=int(file.read()))
-        with watching(job, grace, search=job.top.pid) as reaper:
-            tally, _ = reap(job, reaper)
-        yield tally
-
-
-SCRIPT = "script -qec '{}' log; touch after"
+from harness import SUPERVISOR, WAIT, run_tests, wait_until
+from shell import SCRIPT, python, reaped, write_script
 
 
 def test_under_script():
@@ -127,10 +51,6 @@ tty.setraw(0)
 os.posix_spawnp("sleep", ["sleep", "60"], os.environ)
 time.sleep(60)
 """
-
-
-def python(lines):
-    return f"exec {sys.executable} -c {shlex.quote(lines)}"
 
 
 def test_editor_with_a_child():
