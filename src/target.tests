@@ -516,6 +516,23 @@ test "a shell's job isn't hung up, unless it's left running for its terminal" (
   expect may_clean_up or ProcessTable.hung_up == []
 }
 
+// It's left running, since it leads a terminal's session.
+const terminal_leader = Entry {
+  ..in_group(200, top, session: 200),
+  foreground: 200,
+  handles_term: true,
+}
+
+test "a supervisor that's left running is forced before its workers" {
+  ProcessTable.start(terminal_leader, :respawning)
+  for pid in [201, 202] {
+    ProcessTable.start(in_group(pid, row(pid, 200), pid), :stubborn)
+  }
+
+  expect not reap([]).is_reaping and ProcessTable.pids() == [1]
+  expect ProcessTable.log() == "term 202, term 201, term 200, kill 200, kill 201, kill 202"
+}
+
 // Checks that each SIGKILL came a whole grace period after that process's SIGTERM.
 fn check_grace(period: Duration) {
   for forced in ProcessTable.sent.filter(sent => sent.what is :kill) {

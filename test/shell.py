@@ -60,15 +60,15 @@ class Job:
 
 @contextlib.contextmanager
 def started(lines, launcher, sleepers):
-    """Runs a script, from outer.sh if there's a launcher for it."""
-    for name in ["lock", "after", "saved"]:
+    """Runs a script, from outer.sh unless the shell itself launches it."""
+    for name in ["lock", "after", "saved", "published"]:
         with contextlib.suppress(FileNotFoundError):
             os.remove(name)
     job = Job()
     write_script("job.sh", f"echo $$ > top\n{lines}")
-    command = f"JOB={job.name} ./job.sh"
-    write_script("outer.sh", launcher.format(command))
-    with shell_running(command if launcher == "{}" else "./outer.sh"):
+    command = launcher.format(f"JOB={job.name} ./job.sh")
+    write_script("outer.sh", command)
+    with shell_running(command if launcher in ["{}", EXEC] else "./outer.sh"):
         wait_until(lambda: job.sleepers() == sleepers)
         with open("top") as file:
             job.top = types.SimpleNamespace(pid=int(file.read()))
@@ -85,6 +85,7 @@ def reaped(lines, launcher="{}", sleepers=1, grace=5):
 
 
 SCRIPT = "script -qec '{}' log; touch after"
+EXEC = "exec env {}"
 
 
 def python(lines):
