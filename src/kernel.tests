@@ -43,6 +43,8 @@ pub shared type FakeKernel {
   pub stall: Duration = 0s,         // How long the next scan hangs, after it has read the rows.
   pub measure_time: Duration = 0s,  // How long it takes to read each process's figures.
   pub reuses_ids: Bool = false,     // If so, a fork takes the lowest ID that's free.
+  pub hangups_wake: Bool = false,   // If so, each exit wakes all that a hangup could.
+  pub bereaved: List<Id> = [],      // Those that saw a child exit, and so could act on that.
   pub forewarned: List<Id> = [],    // Those that saw a child exit before they were asked to stop.
   pub hung_up: List<Group> = [],    // Those that lost their tie to a shell while suspended.
   pub abandoned: List<Id> = [],     // Those that a shell stopped waiting for, and ran on without.
@@ -114,6 +116,7 @@ pub fn FakeKernel.exit(edit self, pid: Int) {
   gone = @find(pid) else return
   @rows.retain(entry => entry.id.pid != pid)
   _ = @unread.swap_remove(pid)
+  children = @rows.filter(entry => entry.parent == pid)
   for edit entry in @rows {
     if entry.parent == pid { entry.parent = 1 }
   }
@@ -124,6 +127,15 @@ pub fn FakeKernel.exit(edit self, pid: Int) {
   }
 
   if gone.parent != 1 and @find(gone.parent) is some(parent) { @notice_exit(parent, gone) }
+  if @hangups_wake { @hang_up(gone, children) }
+}
+
+// A process may have tied its own group to its session, or held a child's tie or terminal. Linux
+// sends SIGCONT after its SIGHUP, so whatever ignores that runs again.
+fn FakeKernel.hang_up(edit self, gone: Entry, children: [Entry]) {
+  var groups = children.map(child => child.group).filter(group => group != gone.group)
+  if gone.id.pid == gone.group.id and gone.id.pid != gone.group.session { groups.push(gone.group) }
+  for entry in @rows.filter(each => groups.has(each.group)) { @resume(entry.id.pid) }
 }
 
 // A replacement gets a session of its own if the child had one.
@@ -133,6 +145,7 @@ fn FakeKernel.notice_exit(edit self, parent: Entry, child: Entry) {
     return
   }
 
+  @bereaved.push(parent.id)
   if not @was_asked(parent.id) { @forewarned.push(parent.id) }
 
   if @tempers.get(parent.id.pid) is some(:respawning | :supervising) {

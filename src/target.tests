@@ -423,7 +423,7 @@ table Wrapper  | has_terminal: Bool | handles_ctrl_z: Bool | group: Int | sessio
   sudo         | true               | true                 | 200        | 5
 }
 
-test "whatever ran the job isn't left suspended" (members: Members, wrapper: Wrapper) {
+fn start_under(wrapper: Wrapper, members: Members) {
   ProcessTable.scan_time = 100ms  // Or a top that keeps forking would be scanned 1,000 times.
   ProcessTable.start(Entry { ..in_group(100, row(100, 1)), handles_ctrl_z: wrapper.handles_ctrl_z })
   ProcessTable.watchers[100] = :mirroring
@@ -432,7 +432,10 @@ test "whatever ran the job isn't left suspended" (members: Members, wrapper: Wra
     ..in_group(wrapper.group, row(200, 100), wrapper.session),
     foreground,
   })
+}
 
+test "whatever ran the job isn't left suspended" (members: Members, wrapper: Wrapper) {
+  start_under(wrapper, members)
   job = ProcessTable.pids()[2..]
   (may_exit, may_fork) = (has_shell_job(:restless), has_shell_job(:prolific))
 
@@ -443,7 +446,7 @@ test "whatever ran the job isn't left suspended" (members: Members, wrapper: Wra
 
   // README.md gives the limits: a process that forks as it's left running, and a group that's
   // shared.
-  if wrapper.group == 200 and members[0].temper is not :prolific | :respawning and not may_fork {
+  if wrapper.group == 200 and members[0].temper is not :prolific and not may_fork {
     expect ProcessTable.pids() == [1, 100]
   }
 }
@@ -531,6 +534,38 @@ test "a supervisor that's left running is forced before its workers" {
 
   expect not reap([]).is_reaping and ProcessTable.pids() == [1]
   expect ProcessTable.log() == "term 202, term 201, term 200, kill 200, kill 201, kill 202"
+}
+
+type Launch = detached | as_leader | under(Wrapper) | from_shell(is_in_foreground: Bool)
+
+// Starts a job in which every process has to be forced. Those that were drawn as stubborn stand for
+// scripts, and the rest are supervisors.
+fn Launch.start_stubborn(self, drawn: Members) {
+  members = drawn.map(member => Member {
+    ..member,
+    temper: if member.temper is :stubborn { :stubborn } else { :respawning },
+  })
+
+  match self {
+    :detached => start_job(members)
+    :as_leader => start_job(members, terminal_leader)
+    :under(wrapper) => start_under(wrapper, members)
+    :from_shell(is_in_foreground) => _ = start_from_shell(members, is_in_foreground)
+  }
+}
+
+test "nothing sees its children exit as it's forced with them, however it was started" (
+  members: Members,
+  launch: Launch,
+  hangups_wake: Bool,
+) {
+  launch.start_stubborn(members)
+  ProcessTable.hangups_wake = hangups_wake
+  expect not reap([]).is_reaping
+  expect ProcessTable.bereaved.all(process => process.pid == 100)
+  expect ProcessTable.pids().all(pid => pid is 1 | 100) and ProcessTable.suspended() == []
+  expect ProcessControl.signal_exact(pid: 100) never called
+  check_grace(grace)
 }
 
 // Checks that each SIGKILL came a whole grace period after that process's SIGTERM.
