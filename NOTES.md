@@ -1,9 +1,7 @@
 # Notes
 
 ## Open questions
-- **May a supervisor that's left running be forced before its workers?** It isn't, by rule 3. So if it runs under `script` or `su`, and both it and its workers have to be forced, it can replace some in the moment between, and those escape if they start sessions. Suspending it would break rule 17.
-- **Which matters more in the foreground, the terminal or the kernel's hangup?** A top that's suspended loses its terminal, and one that's left running can exit before its children are woken, which hangs them up. The reaper leaves it running just if it handles SIGTERM. So an editor under a wrapper with no trap can still be hung up as it resets the terminal, and so now and then can a cleanup under a wrapper whose trap exits at once.
-- **May a script with `set -m` be suspended before its command?** It isn't, by SPEC.md and rule 4. So on a busy machine it can see that command suspended first, and go on before it's asked. Only suspending it first would rule that out.
+There are none.
 
 ## What must always hold
 1. Nothing is signaled but the process that I picked and what it started.
@@ -24,6 +22,7 @@
 16. A letter that I type after leaving a tree never reaps it, however fast I type or slow the machine is.
 17. Reaping a job doesn't leave the program that ran it suspended, or cost a timely cleanup its terminal.
 18. A sibling that I didn't pick isn't signaled just because a scan missed it.
+19. A supervisor or a script that's forced along with its children gets no chance to replace them or to run its next line, however it was started.
 
 Rules 2 and 8 give way to the others: an orphan that can't be traced to the job is left running (README.md says when), and so is whatever is above a process that can't be signaled. Rules 1 and 6 are about the reaper's own signals, and allow the kernel's hangup of a group that has a suspended process. Rule 14 doesn't cover a late process, and gives way to rules 4 and 15 if a process above the script has an earlier deadline. Rules 1 and 18 allow what joins by its group under the rule in README.md. Rule 16 doesn't cover characters that can't be told from the start of an arrow key (README.md says which), nor rule 17 a program that the table gives no sign of, or a cleanup below a top that doesn't handle SIGTERM.
 
@@ -36,6 +35,7 @@ Rules 2 and 8 give way to the others: an orphan that can't be traced to the job 
 - A cleanup that can't be signaled holds nothing up until its script's grace period ends. From then on its row says "not permitted".
 - A script that's asked after the first round doesn't get its whole grace period to clean up, since what it starts over a grace period after that round is late.
 - While the walk is stopped, a cleanup's row says "cleaning up" even if its script is overdue. One that's first found too late says "running", until the next `x` starts afresh.
+- A pass does all of its asking, leaves first, before it forces anything.
 - Suspending and waking go leaves first, and don't count in the tally. A grace period starts only at SIGTERM, and nobody inherits a deadline.
 - The first round of asking is the first pass after the latest `x` that tries to ask anything. A process that was found in time is never late, however long it's held up.
 - A process that's held up by one that can't be signaled isn't suspended, and is woken if the reaper had suspended it. If it was already suspended, it stays so until it's asked.

@@ -58,6 +58,8 @@ A parent can see that its child is suspended, so a few processes are *left runni
 - **A shell's job in the foreground, if it catches, blocks or ignores SIGTERM,** so that it has its terminal while it cleans up. It's suspended after all if it's late, or once anything is due to be forced.
 - **A cleanup,** since a script with `set -m` would stop waiting for it. So is any process that has been asked, unless it's late or something is due to be forced.
 
+Forcing goes leaves first, unless one of those to be forced is still running. Then it goes parents first, so that none sees a child exit, even if the kernel wakes it when the top has gone.
+
 ## Limits
 **Esc and then `[` or `O` is how an arrow or a function key starts.** If a search starts with one of those two, is typed straight after Esc, and goes on with anything but a small letter from `e` to `z`, it can be taken for such a key, as `OAuth` and `[bash]` are. The tree then stays open, and a later `x` reaps it. So wait for the list before you type either.
 
@@ -78,7 +80,7 @@ Suspending has side effects:
 - **A shell may report the job as stopped,** take its terminal back, and go on to the next command on its line, if the job's top doesn't handle SIGTERM or is being forced. A cleanup below such a top has no terminal, as after a plain `kill`, and if it sets the terminal before the top has died, it's hung up.
 - **A shell with job control that's in the job can go on too,** in the moment between its command being suspended and its own first signal. A script with `set -m` can then run its next line, or end without its cleanup. That was 1 walk in 300 on a quiet machine, and about 1 in 8 with every core busy.
 - **A program that ran the job can still be left suspended,** if it follows its child's stops and shows none of the signs above, as `nsenter` does in the background or with no terminal. The reaper never signals it, but `kill -CONT` wakes it.
-- **A process that's left running, or suspended last, can fork after the last scan.** What it starts then is an orphan, which may not be traced. That takes one that forks by the clock, or a supervisor that has to be forced along with its workers, and replaces them in the moment between.
+- **A process that's left running, or suspended last, can fork after the last scan.** What it starts then is an orphan, which may not be traced. That takes one that forks by the clock, or for some other reason than that pass's signals.
 - **A reaper that's killed by SIGKILL can leave processes suspended.** `kill -CONT` wakes them. After Ctrl-Z, late ones stay suspended until the reaper is resumed.
 - **The kernel may hang up a process group.** If the last process that ties a group to its session exits while another is suspended, as the top of a shell's job can, the group gets SIGHUP and SIGCONT. That can end a process before its grace period does, or reach an orphan there that's only named. A top that's left running can cause it by exiting in the moment before its children are woken, which is likelier on a busy machine or with hundreds of children.
 

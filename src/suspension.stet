@@ -116,6 +116,15 @@ fn Suspension.suspend_one(edit self, entry: Entry, walk: Walk) -> Outcome {
   }
 }
 
+// Returns the positions of the processes that aren't known to be held still. One that's stuck may
+// come free at any moment, unless it has been sent SIGSTOP.
+pub fn Suspension.free_to_run(self, tree: Tree) -> Set<Size> {
+  Set.of(tree.order.filter(at => {
+    entry = tree.snapshot.entries[at]
+    entry.activity is :active or (entry.activity is :stuck and not @owed.has(entry.id))
+  }))
+}
+
 // Catches up with a pass of the walk. A process can only act on SIGTERM once it's woken, whoever
 // suspended it, and doesn't need waking for SIGKILL.
 pub fn Suspension.note_signals(edit self, tree: Tree, walk: Walk) {

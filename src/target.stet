@@ -174,7 +174,7 @@ fn Target.act_on(edit self, scan: Scan, may_rescan: Bool) -> Progress {
       if progress is :needs_rescan { return progress }
     }
 
-    @walk.advance(@job.tree, waiting)
+    @walk.advance(@job.tree, waiting, running: @suspension.free_to_run(@job.tree))
     @suspension.note_signals(@job.tree, @walk)
     if is_asking { @arrivals.note_round(Clock.monotonic()) }
   } else {

@@ -536,6 +536,12 @@ test "a supervisor that's left running is forced before its workers" {
   expect ProcessTable.log() == "term 202, term 201, term 200, kill 200, kill 201, kill 202"
 }
 
+test "one that's left running goes first even if the scan showed it waiting for a disk" {
+  ProcessTable.start(Entry { ..terminal_leader, activity: :stuck }, :respawning)
+  ProcessTable.start(in_group(201, row(201, 200), session: 201), :stubborn)
+  expect not reap([]).is_reaping and ProcessTable.pids() == [1]
+}
+
 type Launch = detached | as_leader | under(Wrapper) | from_shell(is_in_foreground: Bool)
 
 // Starts a job in which every process has to be forced. Those that were drawn as stubborn stand for

@@ -1,4 +1,4 @@
-// Asks and forces a tree, leaves first. This is the only module that sends SIGTERM or SIGKILL.
+// Asks and forces a tree. This is the only module that sends SIGTERM or SIGKILL.
 import system { FsError }
 import unix { Process, ProcessControl }
 import ./snapshot { Entry, Id, Snapshot }
@@ -63,9 +63,10 @@ pub spec fn Walk.is_due(self, entry: Entry, now: MonotonicTime) -> Bool {
 // Stands in for a pass when there's no work, and so nothing that could be held up.
 pub fn Walk.skip_pass(edit self) { @obstacles.clear() }
 
-// Makes one pass up the tree. It asks each process that hasn't been asked to stop, and forces each
-// that has outlasted its grace period. It passes over the positions that are `waiting`.
-pub fn Walk.advance(edit self, tree: Tree, waiting: Set<Size> = Set()) {
+// Makes one pass. It asks each process that hasn't been asked to stop, leaves first, and then
+// forces each that has outlasted its grace period. It passes over the positions that are `waiting`.
+// Those that are `running` can react to what happens below them.
+pub fn Walk.advance(edit self, tree: Tree, waiting: Set<Size> = Set(), running: Set<Size> = Set()) {
   proved require includes_parents(tree, waiting)
   claim never uses programs except [ProcessControl.signal_exact]
   claim before ProcessControl.signal_exact(_, _, what) { what is :term | :kill }
@@ -133,6 +134,7 @@ pub fn Walk.advance(edit self, tree: Tree, waiting: Set<Size> = Set()) {
 
   // The positions of the processes that have a living descendant that hasn't been signaled.
   var held = Set<Size>()
+  var due = List<Size>()
   for turn, at in tree.order {
     invariant @grace == old @grace
     invariant is_obstructed(tree)
@@ -178,7 +180,14 @@ pub fn Walk.advance(edit self, tree: Tree, waiting: Set<Size> = Set()) {
     entry = tree.snapshot.entries[at]
     if held.has(at) {
       @obstacles[entry.id] = :descendant
-    } else if not entry.is_alive or waiting.has(at) or @attend_to(entry, own_pid) {
+    } else if not entry.is_alive or waiting.has(at) {
+      continue
+    } else if is_protected(entry.id.pid, own_pid) {
+      @obstacles[entry.id] = :protected
+    } else if @signaled.get(entry.id) is some(record) {
+      if not record.is_forced and Clock.monotonic() - record.asked_at >= @grace { due.push(at) }
+      continue
+    } else if @ask(entry) {
       continue
     }
 
@@ -194,20 +203,14 @@ pub fn Walk.advance(edit self, tree: Tree, waiting: Set<Size> = Set()) {
       held.add(parent)
     }
   }
+
+  // A running supervisor would replace its workers, so it has to go before them. Its exit can make
+  // the kernel hang up and wake the rest, so all of those go before their children too.
+  if due.any(at => running.has(at)) { due.reverse() }
+  for at in due { @force(tree.snapshot.entries[at].id) }
 }
 
-// Sends whichever signal is due. Returns true if the process has now been signaled, or has gone.
-fn Walk.attend_to(edit self, entry: Entry, own_pid: Int) -> Bool {
-  if is_protected(entry.id.pid, own_pid) {
-    @obstacles[entry.id] = :protected
-    return false
-  }
-
-  record = @signaled.get(entry.id) else return @ask(entry)
-  if not record.is_forced and Clock.monotonic() - record.asked_at >= @grace { @force(entry.id) }
-  true
-}
-
+// Returns true if the process has now been signaled, or has gone.
 fn Walk.ask(edit self, entry: Entry) -> Bool {
   // The time on record is read after the signal, so that a delay can't shorten the grace period.
   claim after ProcessControl.signal_exact(_, _, _) returned :done {
