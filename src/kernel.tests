@@ -42,6 +42,7 @@ pub shared type FakeKernel {
   pub scan_time: Duration = 0s,     // How long every scan takes.
   pub stall: Duration = 0s,         // How long the next scan hangs, after it has read the rows.
   pub measure_time: Duration = 0s,  // How long it takes to read each process's figures.
+  pub signal_time: Duration = 0s,   // How long it takes to send each signal.
   pub reuses_ids: Bool = false,     // If so, a fork takes the lowest ID that's free.
   pub hangups_wake: Bool = false,   // If so, each exit wakes all that a hangup could.
   pub bereaved: List<Id> = [],      // Those that saw a child exit, and so could act on that.
@@ -239,6 +240,7 @@ pub FakeKernel is ProcessControl {
     start_time: Int,
     what: SignalKind,
   ) -> ProcessControl.signal_exact {
+    if @signal_time > 0s { Sim.delay(@signal_time.ms()) }
     entry = @find(pid) else return :failed(:missing)
     if entry.id.start_time != start_time { return :failed(:missing) }
     if @tempers.get(pid) == :foreign { return :failed(:denied) }

@@ -542,6 +542,17 @@ test "one that's left running goes first even if the scan showed it waiting for 
   expect not reap([]).is_reaping and ProcessTable.pids() == [1]
 }
 
+test "a script is forced in the same pass as its command, though it was asked a moment later" {
+  sim.set_max_delay(0ms)  // This test depends on exact times.
+  ProcessTable.signal_time = 10ms
+  var picked = started([row(201, 200)], :stubborn)
+  picked.update()
+  ProcessTable.signal_time = 0s
+  _ = tasks.sleep(grace - 40ms)
+  for _ in 0..50 { picked.update_after(1ms) }
+  expect ProcessTable.pids() == [1] and ProcessTable.bereaved == []
+}
+
 type Launch = detached | as_leader | under(Wrapper) | from_shell(is_in_foreground: Bool)
 
 // Starts a job in which every process has to be forced. Those that were drawn as stubborn stand for
