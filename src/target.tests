@@ -71,14 +71,18 @@ fn check_order(first_sent: Size) {
   }
 }
 
+fn Target.check_pass(edit self) {
+  first_sent = ProcessTable.sent.size
+  @update()
+  check_order(first_sent)
+}
+
 fn reap(events: [Event]) -> Target {
   var picked = Target.new(take_scan(), top, grace)
   picked.start()
   for pass in 0..events.size + 30 {
     if events.get(pass) is some(event) { happen(event) }
-    first_sent = ProcessTable.sent.size
-    picked.update()
-    check_order(first_sent)
+    picked.check_pass()
     _ = tasks.sleep(grace / 3)
   }
 
@@ -575,14 +579,29 @@ test "nothing sees its children exit as it's forced with them, however it was st
   members: Members,
   launch: Launch,
   hangups_wake: Bool,
+  signal_ms: u8,
+  pick: u8,
 ) {
   launch.start_stubborn(members)
   ProcessTable.hangups_wake = hangups_wake
-  expect not reap([]).is_reaping
+  (ProcessTable.scan_time, ProcessTable.signal_time) = (0s, Duration.from_ms(signal_ms))
+  var picked = Target.new(take_scan(), top, 1m)
+  picked.start()
+  picked.check_pass()
+
+  // The next pass is quicker, and comes just as one of them has had its grace period.
+  ProcessTable.signal_time = 0s
+  requests = ProcessTable.sent.filter(sent => sent.what is :term)
+  for pause in [requests[pick % requests.size].at + 1m - Clock.monotonic(), 1m, 100ms] {
+    _ = tasks.sleep(pause)
+    picked.check_pass()
+  }
+
+  expect not picked.is_reaping
   expect ProcessTable.bereaved.all(process => process.pid == 100)
   expect ProcessTable.pids().all(pid => pid is 1 | 100) and ProcessTable.suspended() == []
   expect ProcessControl.signal_exact(pid: 100) never called
-  check_grace(grace)
+  check_grace(1m)
 }
 
 // Checks that each SIGKILL came a whole grace period after that process's SIGTERM.
