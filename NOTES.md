@@ -36,7 +36,8 @@ Rules 2 and 8 give way to the others: an orphan that can't be traced to the job 
 - A script that's asked after the first round doesn't get its whole grace period to clean up, since what it starts over a grace period after that round is late.
 - While the walk is stopped, a cleanup's row says "cleaning up" even if its script is overdue. One that's first found too late says "running", until the next `x` starts afresh.
 - A pass does all of its asking, leaves first, before it forces anything.
-- Suspending and waking go leaves first, and don't count in the tally. A grace period starts only at SIGTERM, and nobody inherits a deadline.
+- Suspending and waking go leaves first, and don't count in the tally.
+- A grace period starts when the pass that asked the process has sent its last SIGTERM, so all that were asked together are forced together. Nobody inherits an earlier deadline.
 - The first round of asking is the first pass after the latest `x` that tries to ask anything. A process that was found in time is never late, however long it's held up.
 - A process that's held up by one that can't be signaled isn't suspended, and is woken if the reaper had suspended it. If it was already suspended, it stays so until it's asked.
 - A refused signal is tried again in each pass, so any of that job that has yet to be asked may be suspended briefly each time.

@@ -121,8 +121,10 @@ fn Target.act_on(edit self, scan: Scan, may_rescan: Bool) -> Progress {
       and any Arrivals.note_found(noted, _, _, _) returned _ { identical(noted, arrivals) }
   }
 
-  claim before Walk.advance(_, _, waiting) {
-    any cleanup.left_waiting returned left { identical(left, waiting) }
+  claim before Walk.advance(_, _, now, waiting) {
+    any cleanup.left_waiting(_, _, _, time) returned left {
+      time == now and identical(left, waiting)
+    }
   }
 
   // Neither a cleanup nor the script that waits for it is suspended.
@@ -174,7 +176,7 @@ fn Target.act_on(edit self, scan: Scan, may_rescan: Bool) -> Progress {
       if progress is :needs_rescan { return progress }
     }
 
-    @walk.advance(@job.tree, waiting, running: @suspension.free_to_run(@job.tree))
+    @walk.advance(@job.tree, now, waiting, running: @suspension.free_to_run(@job.tree))
     @suspension.note_signals(@job.tree, @walk)
     if is_asking { @arrivals.note_round(Clock.monotonic()) }
   } else {

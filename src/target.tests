@@ -349,8 +349,17 @@ test "a script that comes due in the middle of a pass isn't forced above its cle
   waiting = cleanup.left_waiting(picked.job.tree, picked.walk, picked.arrivals, Clock.monotonic())
   _ = tasks.sleep(grace)
   var walk = picked.walk
-  walk.advance(picked.job.tree, waiting)
+  walk.advance(picked.job.tree, Clock.monotonic(), waiting)
   expect ProcessTable.log() == "term 200"
+}
+
+test "what comes due in the middle of a pass is left for the next, which suspends it first" {
+  var picked = trapped([in_group(200, row(201, 1, start_time: 9))], :stubborn)
+  _ = tasks.sleep(grace - 15ms)
+  ProcessTable.signal_time = 10ms
+  for _ in 0..2 { picked.update() }
+  expect ProcessTable.full_log(1)
+    == "stop 201, term 201, cont 201, stop 201, stop 200, kill 200, cont 201"
 }
 
 type Shape = List<u8> where it.size <= 12

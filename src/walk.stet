@@ -4,7 +4,8 @@ import unix { Process, ProcessControl }
 import ./snapshot { Entry, Id, Snapshot }
 import ./tree { Tree }
 
-// What a process has been sent. Its command is kept to show after it has gone.
+// What a process has been sent. Its command is kept to show after it has gone. `asked_at` is when
+// its pass had finished asking.
 pub data Record { command: Text, asked_at: MonotonicTime, is_forced: Bool = false }
 
 // Why a process couldn't be signaled.
@@ -64,9 +65,15 @@ pub spec fn Walk.is_due(self, entry: Entry, now: MonotonicTime) -> Bool {
 pub fn Walk.skip_pass(edit self) { @obstacles.clear() }
 
 // Makes one pass. It asks each process that hasn't been asked to stop, leaves first, and then
-// forces each that has outlasted its grace period. It passes over the positions that are `waiting`.
-// Those that are `running` can react to what happens below them.
-pub fn Walk.advance(edit self, tree: Tree, waiting: Set<Size> = Set(), running: Set<Size> = Set()) {
+// forces each that had outlasted its grace period by `now`. It passes over the positions that are
+// `waiting`. Those that are `running` can react to what happens below them.
+pub fn Walk.advance(
+  edit self,
+  tree: Tree,
+  now: MonotonicTime,
+  waiting: Set<Size> = Set(),
+  running: Set<Size> = Set(),
+) {
   proved require includes_parents(tree, waiting)
   claim never uses programs except [ProcessControl.signal_exact]
   claim before ProcessControl.signal_exact(_, _, what) { what is :term | :kill }
@@ -100,7 +107,7 @@ pub fn Walk.advance(edit self, tree: Tree, waiting: Set<Size> = Set(), running: 
   // It's a request to stop, unless the grace period has passed since the request on record.
   claim before ProcessControl.signal_exact(pid, start_time, what) {
     what is :term or any id, record in (old self).signaled {
-      is_named(id, pid, start_time) and is_overdue(record, (old self).grace)
+      is_named(id, pid, start_time) and now - record.asked_at >= (old self).grace
     }
   }
 
@@ -112,6 +119,13 @@ pub fn Walk.advance(edit self, tree: Tree, waiting: Set<Size> = Set(), running: 
   claim every id, record in (old self).signaled { @signaled.get(id)?.asked_at == record.asked_at }
   claim @grace == old @grace
 
+  // The time on record is read after the signal, so that a delay can't shorten the grace period.
+  claim after ProcessControl.signal_exact(pid, start_time, what) returned :done {
+    what is :kill or any id, record in @signaled {
+      is_named(id, pid, start_time) and Clock.monotonic returned record.asked_at
+    }
+  }
+
   // Every living process that isn't waiting gets its request, unless a signal is refused or one of
   // them is protected.
   claim is_obstructed(tree) or every at in tree.order {
@@ -120,7 +134,7 @@ pub fn Walk.advance(edit self, tree: Tree, waiting: Set<Size> = Set(), running: 
 
   // An obstacle holds up only what's above it. All else gets the signal that's due, or waits.
   claim every at in tree.order {
-    got_its_due(tree.snapshot.entries[at], old self)
+    got_its_due(tree.snapshot.entries[at], old self, now)
       or waiting.has(at)
       or is_obstacle(tree.snapshot.entries[at])
       or is_above_obstacle(tree.snapshot, at)
@@ -134,7 +148,7 @@ pub fn Walk.advance(edit self, tree: Tree, waiting: Set<Size> = Set(), running: 
 
   // The positions of the processes that have a living descendant that hasn't been signaled.
   var held = Set<Size>()
-  var due = List<Size>()
+  var asked = List<Entry>(), due = List<Size>()
   for turn, at in tree.order {
     invariant @grace == old @grace
     invariant is_obstructed(tree)
@@ -162,7 +176,7 @@ pub fn Walk.advance(edit self, tree: Tree, waiting: Set<Size> = Set(), running: 
     invariant every id, record in @signaled { not record.is_forced or was_forced(id, old self) }
     invariant every at_held in held { is_above_obstacle(tree.snapshot, at_held) }
     invariant every done in tree.order[..turn] {
-      got_its_due(tree.snapshot.entries[done], old self)
+      got_its_due(tree.snapshot.entries[done], old self, now)
         or waiting.has(done)
         or is_obstacle(tree.snapshot.entries[done])
         or is_above_obstacle(tree.snapshot, done)
@@ -185,9 +199,9 @@ pub fn Walk.advance(edit self, tree: Tree, waiting: Set<Size> = Set(), running: 
     } else if is_protected(entry.id.pid, own_pid) {
       @obstacles[entry.id] = :protected
     } else if @signaled.get(entry.id) is some(record) {
-      if not record.is_forced and Clock.monotonic() - record.asked_at >= @grace { due.push(at) }
+      if not record.is_forced and now - record.asked_at >= @grace { due.push(at) }
       continue
-    } else if @ask(entry) {
+    } else if @ask(entry, edit asked) {
       continue
     }
 
@@ -204,6 +218,12 @@ pub fn Walk.advance(edit self, tree: Tree, waiting: Set<Size> = Set(), running: 
     }
   }
 
+  // One time serves for all, or a child could come due a pass before its parent.
+  asked_at = Clock.monotonic()
+  for entry in asked {
+    @signaled[entry.id] = Record { command: entry.command, asked_at }
+  }
+
   // A running supervisor would replace its workers, so it has to go before them. Its exit can make
   // the kernel hang up and wake the rest, so all of those go before their children too.
   if due.any(at => running.has(at)) { due.reverse() }
@@ -211,14 +231,9 @@ pub fn Walk.advance(edit self, tree: Tree, waiting: Set<Size> = Set(), running: 
 }
 
 // Returns true if the process has now been signaled, or has gone.
-fn Walk.ask(edit self, entry: Entry) -> Bool {
-  // The time on record is read after the signal, so that a delay can't shorten the grace period.
-  claim after ProcessControl.signal_exact(_, _, _) returned :done {
-    @signaled.get(entry.id) is some(record) and Clock.monotonic returned record.asked_at
-  }
-
+fn Walk.ask(edit self, entry: Entry, edit asked: List<Entry>) -> Bool {
   match ProcessControl.signal_exact(entry.id.pid, entry.id.start_time, :term) {
-    :done => @signaled[entry.id] = Record { command: entry.command, asked_at: Clock.monotonic() }
+    :done => asked.push(entry)
     :failed(:missing) => {}
     :failed(reason) => {
       @obstacles[entry.id] = :refused(reason)
@@ -261,13 +276,13 @@ spec fn is_obstructed(tree: Tree) -> Bool {
 }
 
 // Whether a living process was sent SIGTERM if it hadn't been asked, and SIGKILL if it was overdue
-// throughout this pass and hadn't been forced.
-spec fn got_its_due(entry: Entry, earlier: Walk) -> Bool {
+// at `now` and hadn't been forced.
+spec fn got_its_due(entry: Entry, earlier: Walk, now: MonotonicTime) -> Bool {
   not entry.is_alive
     or if earlier.signaled.get(entry.id) is some(record) {
       was_forced(entry.id, earlier)
         or ProcessControl.signal_exact(entry.id.pid, entry.id.start_time, :kill) called
-        or any Clock.monotonic returned now { now - record.asked_at < earlier.grace }
+        or now - record.asked_at < earlier.grace
     } else {
       ProcessControl.signal_exact(entry.id.pid, entry.id.start_time, :term) called
     }
@@ -289,10 +304,6 @@ spec fn is_above_obstacle(snapshot: Snapshot, at: Int) -> Bool {
 spec fn was_forced(id: Id, earlier: Walk) -> Bool {
   earlier.signaled.get(id)?.is_forced == true
     or ProcessControl.signal_exact(id.pid, id.start_time, :kill) returned :done
-}
-
-spec fn is_overdue(record: Record, grace: Duration) -> Bool {
-  any Clock.monotonic returned now { now - record.asked_at >= grace }
 }
 
 spec fn was_asked_by(id: Id, time: MonotonicTime) -> Bool {
