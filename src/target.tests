@@ -566,6 +566,15 @@ test "a script is forced in the same pass as its command, though it was asked a 
   expect ProcessTable.pids() == [1] and ProcessTable.bereaved == []
 }
 
+test "a script with job control that's left running is forced without seeing its command stop" {
+  ProcessTable.start(Entry { ..terminal_leader, foreground: 201 }, :stubborn)
+  ProcessTable.watchers[200] = :shell
+  command = in_group(201, row(201, 200), session: 200)
+  ProcessTable.start(Entry { ..command, foreground: 201, handles_term: true }, :stubborn)
+  expect not reap([]).is_reaping and ProcessTable.abandoned == []
+  expect ProcessTable.full_log() == "term 201, term 200, kill 200, kill 201"
+}
+
 type Launch = detached | as_leader | under(Wrapper) | from_shell(is_in_foreground: Bool)
 
 // Starts a job in which every process has to be forced. Those that were drawn as stubborn stand for

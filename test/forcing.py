@@ -46,6 +46,15 @@ def test_script_stops_before_its_next_line():
     assert tallies(lines, SCRIPT, 1) == {"2 asked to stop, 2 forced"}
 
 
+def test_script_with_job_control():
+    tallies("set -m\n" + STUBBORN + "sleep 60\necho > published", SCRIPT, 1)
+
+
+def test_interactive_shell():
+    write_script("inner.sh", STUBBORN + "sleep 60\necho > published")
+    tallies("exec bash --norc -ic \"trap '' TERM; ./inner.sh; echo > published\"", EXEC, 1)
+
+
 def test_supervisor_under_a_wrapper():
     write_script("supervisor.sh", python(SUPERVISOR))
     tallies(STUBBORN + "./supervisor.sh\ntouch published", SCRIPT, 200)
