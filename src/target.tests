@@ -622,6 +622,29 @@ test "nothing sees its children exit as it's forced with them, however it was st
   check_grace(1m)
 }
 
+test "a shell that's left running goes on waiting for its jobs until it's forced with them" (
+  members: Members,
+  launch: Launch,
+) {
+  launch.start_stubborn(members.map(member => Member { ..member, place: :own_group }))
+  var picked = Target.new(take_scan(), top, grace)
+  picked.start()
+  picked.update()
+
+  shells = picked.job.tree.entries()
+  for shell in shells { ProcessTable.watchers[shell.id.pid] = :shell }
+  first_sent = ProcessTable.sent.size
+  picked.update_after(grace)
+  expect ProcessTable.pids().all(pid => pid is 1 | 100)
+
+  // One that's suspended too has the moment in between, as README.md says.
+  for job in shells.filter(entry => ProcessTable.abandoned.has(entry.id) and entry.id != top.id) {
+    expect ProcessTable.sent[first_sent..].any(
+      sent => sent.id.pid == job.parent and sent.what is :stop
+    )
+  }
+}
+
 // Checks that each SIGKILL came a whole grace period after that process's SIGTERM.
 fn check_grace(period: Duration) {
   for forced in ProcessTable.sent.filter(sent => sent.what is :kill) {
