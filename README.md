@@ -57,6 +57,7 @@ A parent can see that its child is suspended, so a few processes are *left runni
 - **The picked process, if what ran it might suspend itself too,** as `script`, `su` and `sudo` do. The signs are that its parent catches or blocks Ctrl-Z's signal, or that it has a terminal and either leads the session or is in the foreground in its parent's group.
 - **A shell's job in the foreground, if it catches, blocks or ignores SIGTERM,** so that it has its terminal while it cleans up. It's suspended after all if it's late, or once anything is due to be forced.
 - **A cleanup,** since a script with `set -m` would stop waiting for it. So is any process that has been asked, unless it's late or something is due to be forced.
+- **A job of a shell that's left running and is about to be forced,** if it's forced along with that or is in the foreground, even if it's late. The shell would otherwise go on to its next line.
 
 Forcing goes leaves first, unless one of those to be forced is still running. Then it goes parents first, so that none sees a child exit, even if the kernel wakes it when the top has gone.
 

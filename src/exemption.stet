@@ -3,7 +3,7 @@
 import ./arrivals { Arrivals }
 import ./cleanup { with_ancestors }
 import ./job { Job }
-import ./snapshot { Entry, Snapshot }
+import ./snapshot { Entry, Id, Snapshot }
 import ./tree { Tree }
 import ./walk { Walk, includes_parents }
 
@@ -14,7 +14,7 @@ pub fn left_running(
   walk: Walk,
   arrivals: Arrivals,
   waiting: Set<Size>,
-  is_forcing: Bool,
+  due: Set<Id>,  // Those that this pass will force.
 ) -> Set<Size> {
   claim includes_parents(job.tree, result)
   claim every at in job.tree.order { result.has(at) or not waiting.has(at) }
@@ -24,13 +24,35 @@ pub fn left_running(
     entry = snapshot.entries[at]
 
     // A supervisor that ran on while its workers were forced would replace them.
-    may_finish = entry.is_alive and not is_forcing and not arrivals.is_late(entry.id)
+    may_finish = entry.is_alive and due.is_empty() and not arrivals.is_late(entry.id)
     waiting.has(at)
       or (entry.id == job.origin.top and may_suspend_parent(entry, snapshot))
       or (may_finish and (walk.signaled.has(entry.id) or has_terminal_to_lose(entry, snapshot)))
   })
 
-  with_ancestors(job.tree, Set.of(exempt))
+  with_awaited_jobs(job.tree, due, with_ancestors(job.tree, Set.of(exempt)))
+}
+
+// A running shell that's about to be forced would go on to its next line if its job were suspended.
+// So this adds its jobs that are forced along with it, and the one in the foreground.
+fn with_awaited_jobs(tree: Tree, due: Set<Id>, running: Set<Size>) -> Set<Size> {
+  claim result.has_all(running)
+  claim if includes_parents(tree, running) { includes_parents(tree, result) }
+
+  // Parents come first, since a job may be a shell too.
+  var found = copy running
+  for at in reverse tree.order {
+    entry = tree.snapshot.entries[at]
+    if tree.snapshot.parent_of(at) is some(parent)
+        and found.has(parent)
+        and due.has(tree.snapshot.entries[parent].id)
+        and is_shell_job(entry, tree.snapshot)
+        and (due.has(entry.id) or has_terminal(entry, tree.snapshot)) {
+      found.add(at)
+    }
+  }
+
+  found
 }
 
 // Adds the processes that are suspended only at the last moment. A shell that's left running goes
@@ -60,9 +82,13 @@ fn may_suspend_parent(entry: Entry, snapshot: Snapshot) -> Bool {
 // A shell takes its terminal back from a job that's suspended. One that just dies of SIGTERM would
 // lose it anyway, and if it died before its children were woken, the kernel would hang them up.
 fn has_terminal_to_lose(entry: Entry, snapshot: Snapshot) -> Bool {
+  has_terminal(entry, snapshot) and entry.handles_term and is_shell_job(entry, snapshot)
+}
+
+// Whether it's in the foreground, or is a shell whose job is.
+fn has_terminal(entry: Entry, snapshot: Snapshot) -> Bool {
   group = entry.foreground else return false
-  has_terminal = group == entry.group.id or snapshot.with_pid(group)?.parent == entry.id.pid
-  has_terminal and entry.handles_term and is_shell_job(entry, snapshot)
+  group == entry.group.id or snapshot.with_pid(group)?.parent == entry.id.pid
 }
 
 // A shell with job control keeps its commands in its session, but out of its group.

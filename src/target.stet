@@ -168,10 +168,10 @@ fn Target.act_on(edit self, scan: Scan, may_rescan: Bool) -> Progress {
   now = Clock.monotonic()
   waiting = cleanup.left_waiting(@job.tree, @walk, @arrivals, now)
   is_asking = @walk.has_any_to_ask(@job.tree, waiting)
-  is_forcing = not @walk.due_to_force(@job.tree, now).is_empty()
-  if is_asking or is_forcing {
+  due = @walk.due_to_force(@job.tree, now)
+  if is_asking or not due.is_empty() {
     if @needs_suspending() {
-      running = exemption.left_running(@job, @walk, @arrivals, waiting, is_forcing)
+      running = exemption.left_running(@job, @walk, @arrivals, waiting, due)
       progress = suspend_in_turn(edit @suspension, @job.tree, @walk, running, may_rescan)
       if progress is :needs_rescan { return progress }
     }

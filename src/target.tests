@@ -575,6 +575,17 @@ test "a script with job control that's left running is forced without seeing its
   expect ProcessTable.full_log() == "term 201, term 200, kill 200, kill 201"
 }
 
+test "nor does such a script see a cleanup stop that has run out of time" {
+  ProcessTable.start(Entry { ..terminal_leader, foreground: 201 }, :stubborn)
+  var picked = Target.new(take_scan(), top, grace)
+  picked.start()
+  picked.update()
+  ProcessTable.start(Entry { ..in_group(201, row(201, 200), session: 200), foreground: 201 })
+  picked.update_after(grace / 2)
+  picked.update_after(grace / 2)
+  expect ProcessTable.full_log() == "term 200, term 201, kill 200"
+}
+
 type Launch = detached | as_leader | under(Wrapper) | from_shell(is_in_foreground: Bool)
 
 // Starts a job in which every process has to be forced. Those that were drawn as stubborn stand for
