@@ -122,7 +122,8 @@ What's sent:
 - A process is asked or forced only when each living descendant in that scan has been asked, and suspended only when each has been suspended or asked. One that turned out to be gone counts too.
 - No signal goes to process 1 or the reaper. Nothing is asked or forced in a tree that has either. Nothing is suspended there either, but that part isn't proved.
 - Each signal is addressed by ID and start time. SIGSTOP, SIGTERM and SIGKILL go only to a process of the tree. SIGCONT goes only to one that was in the tree when it was suspended or asked.
-- SIGKILL is sent only when the grace period has passed since that process's SIGTERM.
+- SIGKILL is sent only when the grace period has passed since that process's SIGTERM. All that one pass asks have the same deadline.
+- If a pass forces a process that its scan shows as running or asleep, it does so before it forces anything below it. That this goes for one that's waiting for a disk, and for what a hangup may wake, is only tested.
 - A pass asks each living process that hasn't been asked, and forces each that was overdue when the pass began and hasn't been forced. It skips only what's above a process whose SIGTERM is refused, and a cleanup and what's above it. A refused signal is tried again in the next pass.
 
 Cleaning up:
@@ -157,6 +158,7 @@ Each start time is compared with the live process's as the signal is sent. Befor
 - Reading /proc, and that a real table is never refused.
 - That what's traced really was started by the picked process, which orphans are named, and that the walk ends, within the limits above.
 - That a script's cleanup really does finish, over a whole walk and across Esc and `x`.
+- That a supervisor or a script that's forced with its children really doesn't replace them or run its next line.
 - That what ran the job isn't left suspended, and that a job in the foreground keeps its terminal.
 - Which processes are late and that they stay suspended, when a lone process is suspended, when the reaper gives up waiting, and that waking goes leaves first.
 - That one which was already suspended is woken once it's asked, and that each way of quitting closes the screen, even on a stuck terminal.
@@ -165,4 +167,4 @@ Each start time is compared with the live process's as the signal is sent. Befor
 - Reading `--grace` and the terminal's bytes, that `x` does start a walk and Left and Right do move, and that the timer fires.
 - That at most one pass is made after you press Esc or Ctrl-C, however slow scans are. Keys aren't read during a pass, and a lone Esc takes 50 ms to tell from other keys.
 
-The tests use a simulated kernel whose processes fork, respawn, hand over, are suspended, leave helpers, start groups and sessions, reuse their IDs and notice a suspended child, with drawn histories, keys and scan times. A slow model says who should be spared, asked and forced in each pass. test/reap.py reaps real jobs of up to 2,000 processes. test/fights_back.py reaps real supervisors and relays. test/cleanup.py reaps real scripts that clean up. test/terminal.py reaps real jobs that an interactive bash started. test/strangers.py reaps real jobs that share a group. test/leaving.py types ahead as it leaves a tree. test/figures.py finds real runaways, and moves up from them. test/denied.py has the real kernel deny a signal, and needs Landlock from Linux 6.12. slow/alone.sh has the cases that need a quiet machine, and isn't part of the gate. No test uses a second user, a real `su` or `sudo`, or a real /proc that hides processes.
+The tests use a simulated kernel whose processes fork, respawn, hand over, are suspended, leave helpers, start groups and sessions, reuse their IDs and notice a suspended child, with drawn histories, keys and scan times. A slow model says who should be spared, asked and forced in each pass. test/reap.py reaps real jobs of up to 2,000 processes. test/fights_back.py reaps real supervisors and relays. test/cleanup.py reaps real scripts that clean up. test/terminal.py reaps real jobs that an interactive bash started, and test/forcing.py forces those whose top is left running. test/strangers.py reaps real jobs that share a group. test/leaving.py types ahead as it leaves a tree. test/figures.py finds real runaways, and moves up from them. test/denied.py has the real kernel deny a signal, and needs Landlock from Linux 6.12. slow/alone.sh has the cases that need a quiet machine or every core busy, and isn't part of the gate. No test uses a second user, a real `su` or `sudo`, or a real /proc that hides processes.

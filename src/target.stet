@@ -142,6 +142,13 @@ fn Target.act_on(edit self, scan: Scan, may_rescan: Bool) -> Progress {
   claim before Walk.advance(_, _, _) { Suspension.wake never called }
   claim if result is :needs_rescan { Suspension.wake never called }
 
+  // Whatever the scan doesn't show as suspended counts as running, unless it's stuck in the kernel.
+  claim before Walk.advance(_, tree, _, _, running) {
+    every at in tree.order {
+      running.has(at) or tree.snapshot.entries[at].activity is not :active
+    }
+  }
+
   // Whatever it suspends is forced or woken, or else is still owed a SIGCONT. After a pass, only a
   // late process is left so, and only if it has been asked and nothing holds it up.
   claim every id in old @suspension.owed { @is_accounted_for(id) }

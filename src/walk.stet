@@ -113,7 +113,7 @@ pub fn Walk.advance(
 
   // A request on record was really made, and its time never changes.
   claim every id, record in @signaled {
-    (old self).signaled.has(id) or was_asked_by(id, record.asked_at)
+    (old self).signaled.has(id) or (was_asked(id) and Clock.monotonic returned record.asked_at)
   }
 
   claim every id, record in (old self).signaled { @signaled.get(id)?.asked_at == record.asked_at }
@@ -123,6 +123,22 @@ pub fn Walk.advance(
   claim after ProcessControl.signal_exact(pid, start_time, what) returned :done {
     what is :kill or any id, record in @signaled {
       is_named(id, pid, start_time) and Clock.monotonic returned record.asked_at
+    }
+  }
+
+  // All that are asked together come due together.
+  claim any Clock.monotonic returned time {
+    every id, record in @signaled { (old self).signaled.has(id) or record.asked_at == time }
+  }
+
+  // A running process that's forced hasn't had the chance to see anything below it forced.
+  claim before ProcessControl.signal_exact(pid, _, _) {
+    every above, ancestor in tree.snapshot.entries {
+      every below, entry in tree.snapshot.entries {
+        if ancestor.id.pid == pid and running.has(above) and descends(tree.snapshot, below, above) {
+          not was_sent_kill(entry.id)
+        }
+      }
     }
   }
 
@@ -156,14 +172,23 @@ pub fn Walk.advance(
         waiting.has(done) or is_settled(tree.snapshot.entries[done], old self)
       })
 
-    invariant every id, record in (old self).signaled {
-      @signaled.get(id)?.asked_at == record.asked_at
+    invariant identical(@signaled, old @signaled)
+    invariant every entry in asked { not @signaled.has(entry.id) and was_asked(entry.id) }
+    invariant every ProcessControl.signal_exact(pid, start_time, _) returned outcome {
+      outcome is not :done or any entry in asked { is_named(entry.id, pid, start_time) }
     }
 
-    invariant every id, record in @signaled {
-      (old self).signaled.has(id)
-        or (was_asked_by(id, record.asked_at)
-          and any done in tree.order[..turn] { tree.snapshot.entries[done].id == id })
+    invariant every entry in tree.snapshot.entries { not was_sent_kill(entry.id) }
+    invariant every each in due {
+      tree.order[..turn].has(each)
+        and not waiting.has(each)
+        and not is_protected(tree.snapshot.entries[each].id.pid, own_pid)
+        and (old self).is_due(tree.snapshot.entries[each], now)
+        and is_settled_below(tree.snapshot, each, old self)
+    }
+
+    invariant every i in 0..due.size {
+      every j in 0..i { due[j] > due[i] }
     }
 
     invariant every done in tree.order[..turn] {
@@ -173,10 +198,10 @@ pub fn Walk.advance(
       }
     }
 
-    invariant every id, record in @signaled { not record.is_forced or was_forced(id, old self) }
     invariant every at_held in held { is_above_obstacle(tree.snapshot, at_held) }
     invariant every done in tree.order[..turn] {
       got_its_due(tree.snapshot.entries[done], old self, now)
+        or due.has(done)
         or waiting.has(done)
         or is_obstacle(tree.snapshot.entries[done])
         or is_above_obstacle(tree.snapshot, done)
@@ -220,14 +245,30 @@ pub fn Walk.advance(
 
   // One time serves for all, or a child could come due a pass before its parent.
   asked_at = Clock.monotonic()
-  for entry in asked {
+  for turn, entry in asked {
+    invariant every id, record in (old self).signaled { @signaled.get(id) == record }
+    invariant every done in asked[..turn] { @signaled.get(done.id)?.asked_at == asked_at }
+    invariant every id, record in @signaled {
+      (old self).signaled.has(id)
+        or (was_asked(id) and record.asked_at == asked_at and not record.is_forced)
+    }
+
     @signaled[entry.id] = Record { command: entry.command, asked_at }
   }
 
   // A running supervisor would replace its workers, so it has to go before them. Its exit can make
   // the kernel hang up and wake the rest, so all of those go before their children too.
   if due.any(at => running.has(at)) { due.reverse() }
-  for at in due { @force(tree.snapshot.entries[at].id) }
+  spec recorded = @signaled
+  for turn, at in due {
+    invariant every id: Id { @signaled.get(id)?.asked_at == recorded.get(id)?.asked_at }
+    invariant every id, record in @signaled { not record.is_forced or was_forced(id, old self) }
+    invariant every each, entry in tree.snapshot.entries {
+      was_sent_kill(entry.id) == due[..turn].has(each)
+    }
+
+    @force(tree.snapshot.entries[at].id)
+  }
 }
 
 // Returns true if the process has now been signaled, or has gone.
@@ -266,6 +307,12 @@ spec fn is_settled(entry: Entry, earlier: Walk) -> Bool {
       | :failed(:missing)
 }
 
+spec fn is_settled_below(snapshot: Snapshot, at: Int, earlier: Walk) -> Bool {
+  every below, entry in snapshot.entries {
+    if descends(snapshot, below, at) { is_settled(entry, earlier) }
+  }
+}
+
 spec fn is_obstructed(tree: Tree) -> Bool {
   (any ProcessControl.signal_exact(_, _, _) returned :failed(reason) { reason != :missing })
     or any Process.pid returned own_pid {
@@ -281,7 +328,7 @@ spec fn got_its_due(entry: Entry, earlier: Walk, now: MonotonicTime) -> Bool {
   not entry.is_alive
     or if earlier.signaled.get(entry.id) is some(record) {
       was_forced(entry.id, earlier)
-        or ProcessControl.signal_exact(entry.id.pid, entry.id.start_time, :kill) called
+        or was_sent_kill(entry.id)
         or now - record.asked_at < earlier.grace
     } else {
       ProcessControl.signal_exact(entry.id.pid, entry.id.start_time, :term) called
@@ -306,12 +353,16 @@ spec fn was_forced(id: Id, earlier: Walk) -> Bool {
     or ProcessControl.signal_exact(id.pid, id.start_time, :kill) returned :done
 }
 
-spec fn was_asked_by(id: Id, time: MonotonicTime) -> Bool {
+spec fn was_sent_kill(id: Id) -> Bool {
+  ProcessControl.signal_exact(id.pid, id.start_time, :kill) called
+}
+
+spec fn was_asked(id: Id) -> Bool {
   ProcessControl.signal_exact(id.pid, id.start_time, :term) returned :done
-    and Clock.monotonic returned time
 }
 
 pub spec fn descends(snapshot: Snapshot, below: Int, above: Int) -> Bool {
+  claim not result or above < below
   decreases below
 
   0 <= below < snapshot.entries.size
