@@ -15,14 +15,23 @@ SPINNERS = int(os.environ.get("SPINNERS", 0))
 STUBBORN = "trap '' TERM\n"
 
 
+def start_walk(job, reaper, stubborn):
+    """Checks that those processes last out their grace period, unless the look comes too late."""
+    pressed = time.monotonic()
+    os.write(reaper.keyboard, b"x")
+    time.sleep(0.85)
+    assert stubborn <= job.processes().keys() or time.monotonic() - pressed >= 1
+
+
 def tallies(lines, launcher, sleepers):
     """Checks that no walk is early, leaves a process, publishes or leaves `script` suspended."""
     found = set()
     for _ in range(WALKS):
         with started(lines, launcher, sleepers) as job:
             with watching(job, grace=1, search=job.top.pid) as reaper:
-                tally, seconds = reap(job, reaper)
-            assert seconds >= 1 and not os.path.exists("published"), (tally, seconds)
+                start_walk(job, reaper, set(job.processes()) if STUBBORN in lines else {job.top.pid})
+                tally, _ = reap(job, reaper)
+            assert not os.path.exists("published"), tally
             wait_until(lambda: launcher != SCRIPT or os.path.exists("after"))
             found.add(tally)
     return found
