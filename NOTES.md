@@ -1,7 +1,7 @@
 # Notes
 
 ## Open questions
-There are none.
+- **Which is forced first, a shell that's left running, or its job that survives SIGHUP?** Neither order keeps rule 19 for both. If the job goes first, the shell can run its next line. If the shell does, the kernel's hangup wakes the job and ends its command, so the job can. The reaper forces the shell first, since a job is only at risk if it outlives a SIGHUP that its children don't. Suspending the shell would break rule 17.
 
 ## What must always hold
 1. Nothing is signaled but the process that I picked and what it started.
@@ -24,7 +24,7 @@ There are none.
 18. A sibling that I didn't pick isn't signaled just because a scan missed it.
 19. A supervisor or a script that's forced along with its children gets no chance to replace them or to run its next line, however it was started.
 
-Rules 2 and 8 give way to the others: an orphan that can't be traced to the job is left running (README.md says when), and so is whatever is above a process that can't be signaled. Rules 1 and 6 are about the reaper's own signals, and allow the kernel's hangup of a group that has a suspended process. Rule 14 doesn't cover a late process, and gives way to rules 4 and 15 if a process above the script has an earlier deadline. Rules 1 and 18 allow what joins by its group under the rule in README.md. Rule 16 doesn't cover characters that can't be told from the start of an arrow key (README.md says which), nor rule 17 a program that the table gives no sign of, or a cleanup below a top that doesn't handle SIGTERM.
+Rules 2 and 8 give way to the others: an orphan that can't be traced to the job is left running (README.md says when), and so is whatever is above a process that can't be signaled. Rules 1 and 6 are about the reaper's own signals, and allow the kernel's hangup of a group that has a suspended process. Rule 14 doesn't cover a late process, and gives way to rules 4 and 15 if a process above the script has an earlier deadline. Rules 1 and 18 allow what joins by its group under the rule in README.md. Rule 16 doesn't cover characters that can't be told from the start of an arrow key (README.md says which), nor rule 17 a program that the table gives no sign of, or a cleanup below a top that doesn't handle SIGTERM. Rule 19 allows the hangup in the open question, and the moment in which a script with `set -m` can see its command suspended before it's suspended itself.
 
 ## Other rules
 - A parent waits only until its children are signaled, and not for them to exit.
@@ -41,7 +41,7 @@ Rules 2 and 8 give way to the others: an orphan that can't be traced to the job 
 - The first round of asking is the first pass after the latest `x` that tries to ask anything. A process that was found in time is never late, however long it's held up.
 - A process that's held up by one that can't be signaled isn't suspended, and is woken if the reaper had suspended it. If it was already suspended, it stays so until it's asked.
 - A refused signal is tried again in each pass, so any of that job that has yet to be asked may be suspended briefly each time.
-- A process that somebody else suspends after it was asked is woken by the next pass that asks or forces, if it isn't late. A late one that was woken is suspended again by that pass.
+- A process that somebody else suspends after it was asked is woken by the next pass that asks or forces, if it isn't late. A late one that was woken is suspended again by that pass, unless it's a shell's job that's left running.
 - A SIGCONT that's refused is tried again at each scan, and on leaving the tree or moving to another.
 - A process that's waiting for a disk or held by a debugger counts as suspended once it has been sent SIGSTOP.
 - A zombie counts as dead, and isn't signaled. A process whose first thread has exited counts as alive while it has others.

@@ -55,11 +55,11 @@ Whenever there's something to ask or force, the job is first suspended (SIGSTOP)
 
 A parent can see that its child is suspended, so a few processes are *left running*, along with all that's above them. Their other children are still suspended, so a supervisor or a script that's left running doesn't see one exit before it's asked. A child that's in another group of the same session, as a shell's job is, is suspended last, just before the asking.
 - **The picked process, if what ran it might suspend itself too,** as `script`, `su` and `sudo` do. The signs are that its parent catches or blocks Ctrl-Z's signal, or that it has a terminal and either leads the session or is in the foreground in its parent's group.
-- **A shell's job in the foreground, if it catches, blocks or ignores SIGTERM,** so that it has its terminal while it cleans up. It's suspended after all if it's late, or once anything is due to be forced.
+- **A shell's job in the foreground, if it catches, blocks or ignores SIGTERM,** so that it has its terminal while it cleans up. Apart from the last case below, it's suspended after all if it's late, or once anything is due to be forced.
 - **A cleanup,** since a script with `set -m` would stop waiting for it. So is any process that has been asked, unless it's late or something is due to be forced.
 - **A job of a shell that's left running and is about to be forced,** if it's forced along with that or is in the foreground, even if it's late. The shell would otherwise go on to its next line.
 
-Forcing goes leaves first, unless one of those to be forced is still running. Then it goes parents first, so that none sees a child exit, even if the kernel wakes it when the top has gone.
+All that are asked in one pass are forced in one pass, since their grace periods count from its last SIGTERM. Forcing goes leaves first, unless one of those to be forced is still running. Then it goes parents first, so that none sees a child exit, even if the kernel wakes it when the top has gone.
 
 ## Limits
 **Esc and then `[` or `O` is how an arrow or a function key starts.** If a search starts with one of those two, is typed straight after Esc, and goes on with anything but a small letter from `e` to `z`, it can be taken for such a key, as `OAuth` and `[bash]` are. The tree then stays open, and a later `x` reaps it. So wait for the list before you type either.
@@ -83,7 +83,10 @@ Suspending has side effects:
 - **A program that ran the job can still be left suspended,** if it follows its child's stops and shows none of the signs above, as `nsenter` does in the background or with no terminal. The reaper never signals it, but `kill -CONT` wakes it.
 - **A process that's left running, or suspended last, can fork after the last scan.** What it starts then is an orphan, which may not be traced. That takes one that forks by the clock, or for some other reason than that pass's signals.
 - **A reaper that's killed by SIGKILL can leave processes suspended.** `kill -CONT` wakes them. After Ctrl-Z, late ones stay suspended until the reaper is resumed.
-- **The kernel may hang up a process group.** If the last process that ties a group to its session exits while another is suspended, as the top of a shell's job can, the group gets SIGHUP and SIGCONT. That can end a process before its grace period does, or reach an orphan there that's only named. A top that's left running can cause it by exiting in the moment before its children are woken, which is likelier on a busy machine or with hundreds of children.
+- **The kernel may hang up a process group.** If the last process that ties a group to its session exits while another is suspended, as the top of a shell's job can, the group gets SIGHUP and SIGCONT. That can end a process before its grace period does, or reach an orphan there that's only named.
+- **That hangup can cost workers their cleanup without warning, even if they're few.** A top that's left running causes it by exiting in the moment before its children are woken. Under a foreground script with `trap exit TERM` and four workers, a cleanup was lost in 4 walks of 12 on a busy machine. With 100 workers, it was 12 of 12 on a quiet one.
+- **A script or a supervisor that survives SIGHUP can go on for a moment,** if it's below a top that's left running and is forced first. The hangup can wake it and end its children just before its own SIGKILL. Under a picked shell, a script with `trap : HUP` ran its next line in 5 walks of 10 with every core busy.
+- **A shell with job control that's left running can go on as its cleanup runs out of time,** since that has to be asked before the shell is forced, and it sees the cleanup exit or be suspended.
 
 "The whole tree has exited" is only about the processes that were traced. These can outlive it with no warning:
 - **A helper that's started in a session of its own by a process that exits before the next scan,** as from its handler for SIGTERM.
