@@ -24,7 +24,7 @@
 18. A sibling that I didn't pick isn't signaled just because a scan missed it.
 19. A supervisor or a script that's forced along with its children gets no chance to replace them or to run its next line, however it was started.
 
-Rules 2 and 8 give way to the others: an orphan that can't be traced to the job is left running (README.md says when), and so is whatever is above a process that can't be signaled. Rules 1 and 6 are about the reaper's own signals, and allow the kernel's hangup of a group that has a suspended process. Rule 14 doesn't cover a late process, and gives way to rules 4 and 15 if a process above the script has an earlier deadline. Rules 1 and 18 allow what joins by its group under the rule in README.md. Rule 16 doesn't cover characters that can't be told from the start of an arrow key (README.md says which), nor rule 17 a program that the table gives no sign of, or a cleanup below a top that doesn't handle SIGTERM. Rule 19 allows the hangup in the open question, and the moment in which a script with `set -m` can see its command suspended before it's suspended itself.
+Rules 2 and 8 give way to the others: an orphan that can't be traced to the job is left running (README.md says when), and so is whatever is above a process that can't be signaled. Rules 1 and 6 are about the reaper's own signals, and allow the kernel's hangup of a group that has a suspended process. Rule 14 doesn't cover a late process, and gives way to rules 4 and 15 if a process above the script has an earlier deadline. Rules 1 and 18 allow what joins by its group under the rule in README.md. Rule 16 doesn't cover characters that can't be told from the start of an arrow key (README.md says which), nor rule 17 a program that the table gives no sign of, or a cleanup below a top that doesn't handle SIGTERM. Rule 19 allows the hangup in the open question, and the moment in which a script with `set -m` can see its command suspended before it's signaled itself.
 
 ## Other rules
 - A parent waits only until its children are signaled, and not for them to exit.

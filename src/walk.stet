@@ -271,7 +271,7 @@ pub fn Walk.advance(
   }
 }
 
-// Returns true if the process has now been signaled, or has gone.
+// Returns true if the process has gone, or has now been signaled and added to `asked`.
 fn Walk.ask(edit self, entry: Entry, edit asked: List<Entry>) -> Bool {
   match ProcessControl.signal_exact(entry.id.pid, entry.id.start_time, :term) {
     :done => asked.push(entry)

@@ -28,8 +28,9 @@ def tallies(lines, launcher, sleepers):
     found = set()
     for _ in range(WALKS):
         with started(lines, launcher, sleepers) as job:
+            stubborn = set(job.processes()) if STUBBORN in lines else {job.top.pid}
             with watching(job, grace=1, search=job.top.pid) as reaper:
-                start_walk(job, reaper, set(job.processes()) if STUBBORN in lines else {job.top.pid})
+                start_walk(job, reaper, stubborn)
                 tally, _ = reap(job, reaper)
             assert not os.path.exists("published"), tally
             wait_until(lambda: launcher != SCRIPT or os.path.exists("after"))
