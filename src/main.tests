@@ -103,6 +103,14 @@ test "--grace sets how long a process has before it's forced" {
   expect sent == "term 11, term 10{forced}"
 }
 
+test "the tree shows the grace period that -g sets" {
+  run_as_written()
+  Env.arguments = ["-g", "2s"]
+  Stdin.after(1s, "cc\r")
+  Stdin.after(2s, "q")
+  expect main() == 0 and last_screen().contains("1 process is running. The grace period is 2s.")
+}
+
 test "a grace period that isn't one is refused" {
   Env.arguments = [each("--grace=-1s", "--grace=soon")]
   expect main() == 2

@@ -70,6 +70,7 @@ fn Screen.selected_pid(edit self) -> Int? {
 }
 
 const escape = "\x1b"
+const up = "\x1b[A"
 const down = "\x1b[B"
 const left = "\x1b[D"
 const right = "\x1b[C"
@@ -1003,4 +1004,58 @@ test "Tab shows the top row, however far the list was scrolled" {
   expect not screen.pids().has(1)
   _ = screen.press("\t")
   expect screen.pids()[0] == 120 and screen.selected_pid() == 120
+}
+
+// Starts the interface beside a script, process 50, that leads a session and has a `sleep` for each
+// of these times. Their IDs count from 51.
+fn Screen.with_script(times: [Int], temper: Temper = :polite, grace: Duration = 5s) -> Screen {
+  ProcessTable.start(in_group(50, row(50, 1, "bash job.sh"), session: 50), temper)
+  for at, time in times {
+    ProcessTable.start(in_group(50, row(51 + at, 50, "sleep {time}"), session: 50), temper)
+  }
+
+  var screen = Screen.new(grace)
+  screen.session.resize((100, 24))
+  screen
+}
+
+test "Up and Down choose which of the matches is reaped" {
+  var screen = Screen.with_script([7001, 7002, 7003])
+  _ = screen.press("sleep 700")
+  expect screen.pids() == [51, 52, 53]
+  _ = screen.press(down + down + up + "\rx")
+  expect screen.wait(1s).contains("The whole tree has exited: 1 asked to stop, 0 forced.")
+  expect ProcessTable.full_log() == "term 52"
+}
+
+test "a long tree scrolls under its heading, and x still reaps all of it" {
+  var screen = Screen.with_script(List.filled_by(40, at => 7001 + at))
+  var text = screen.press("job.sh\r")
+  expect text.contains("sleep 7001") and not text.contains("sleep 7040")
+  text = screen.press(down.repeat(40))
+  expect text.contains("sleep 7040") and not text.contains("sleep 7001")
+  expect text.contains("Process 50 ")
+  _ = screen.press("x")
+  expect screen.wait(1s).contains("The whole tree has exited: 41 asked to stop, 0 forced.")
+}
+
+test "with no grace period, each process is still asked before any is forced" {
+  var screen = Screen.with_script([60], :stubborn, grace: 0s)
+  _ = screen.press("job.sh\rx")
+  text = screen.wait(1s)
+  expect ProcessTable.log() == "term 51, term 50, kill 51, kill 50"
+  expect text.contains("The whole tree has exited: 2 asked to stop, 2 forced.")
+  expect has_row(text, "50 killed", "bash job.sh") and has_row(text, "51 killed", "sleep 60")
+}
+
+test "a job that ends by itself can no longer be reaped" {
+  var screen = Screen.with_script([60])
+  expect screen.press("job.sh\r").contains("x reap")
+  for pid in [51, 50] { ProcessTable.exit(pid) }
+  text = screen.wait(1s)
+  expect text.contains("The whole tree has exited: 0 asked to stop, 0 forced.")
+  expect not text.contains("x reap")
+  _ = screen.press("x")
+  _ = screen.wait(1s)
+  expect ProcessControl.signal_exact never called
 }
