@@ -1,6 +1,6 @@
 // Which of a job's processes are late. Those aren't let run again, so handing over comes to an end.
 import ./snapshot { Id }
-import ./tree { Tree }
+import ./tree { Tree, is_member }
 
 // A walk gets a new one at each x.
 pub type Arrivals {
@@ -20,13 +20,11 @@ pub fn Arrivals.note_found(edit self, tree: Tree, now: MonotonicTime, grace: Dur
   spec is_past_cutoff = (old @first_round_at) is some(round) and now - round > grace
   claim @first_round_at == old @first_round_at
   claim every id: Id {
-    @on_time.has(id)
-      == ((old @on_time).has(id)
-        or (not is_past_cutoff and any at in tree.order { tree.snapshot.entries[at].id == id }))
+    @on_time.has(id) == ((old @on_time).has(id) or (not is_past_cutoff and is_member(id, tree)))
   }
 
   if @first_round_at is some(time) and now - time > grace { return }
-  @on_time.extend(tree.order.map(at => tree.snapshot.entries[at].id))
+  @on_time.extend(tree.ids())
 }
 
 // This is for a process that has been found.

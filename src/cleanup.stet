@@ -1,8 +1,12 @@
 // Which of a job's processes are cleaning up for one that was asked, and so are left to finish.
+import ./ancestry {
+  descends, descends_through, has_top, includes_parents, is_at_or_below, under_means_top,
+  with_ancestors,
+}
 import ./arrivals { Arrivals }
-import ./snapshot { Id, Snapshot }
+import ./snapshot { Id }
 import ./tree { Tree, is_under }
-import ./walk { Walk, descends, descends_from_parent, includes_ancestors, includes_parents }
+import ./walk { Walk }
 
 // Returns the positions of the processes that are cleaning up.
 pub fn cleaning_up(tree: Tree, walk: Walk, arrivals: Arrivals) -> Set<Size> {
@@ -30,12 +34,7 @@ fn stopping(tree: Tree, walk: Walk) -> Set<Id> {
   }
 
   Set.of(
-    tree.order
-      .filter(at => {
-        entry = tree.snapshot.entries[at]
-        entry.is_alive and walk.signaled.get(entry.id)?.is_forced == false
-      })
-      .map(at => tree.snapshot.entries[at].id)
+    tree.ids_where(entry => entry.is_alive and walk.signaled.get(entry.id)?.is_forced == false)
   )
 }
 
@@ -87,53 +86,6 @@ pub fn left_waiting(tree: Tree, walk: Walk, arrivals: Arrivals, now: MonotonicTi
   with_ancestors(tree, spared)
 }
 
-pub fn with_ancestors(tree: Tree, positions: Set<Size>) -> Set<Size> {
-  claim includes_parents(tree, result)
-  claim every at in tree.order {
-    result.has(at) == any below in tree.order {
-      positions.has(below) and is_at_or_below(tree.snapshot, below, at)
-    }
-  }
-
-  var found = copy positions
-  for turn, at in tree.order {
-    invariant found.has_all(positions)
-
-    // Children come first, so one pass is enough.
-    invariant every done in tree.order[..turn] {
-      if found.has(done) and tree.snapshot.parent_of(done) is some(parent) { found.has(parent) }
-    }
-
-    invariant every member in tree.order {
-      if found.has(member) {
-        any below in tree.order {
-          positions.has(below) and is_at_or_below(tree.snapshot, below, member)
-        }
-      }
-    }
-
-    if found.has(at) and tree.snapshot.parent_of(at) is some(parent) {
-      prove every below in tree.order {
-        if is_at_or_below(tree.snapshot, below, at) { descends(tree.snapshot, below, parent) }
-      } by {
-        descends_from_parent(tree.snapshot, below, at)
-      }
-
-      found.add(parent)
-    }
-  }
-
-  prove every at in tree.order {
-    every below in tree.order {
-      if found.has(below) and descends(tree.snapshot, below, at) { found.has(at) }
-    }
-  } by {
-    includes_ancestors(tree, found, below, at)
-  }
-
-  found
-}
-
 spec fn is_cleaning_up(tree: Tree, at: Size, walk: Walk, arrivals: Arrivals) -> Bool {
   entry = tree.snapshot.entries[at]
   entry.is_alive
@@ -153,35 +105,5 @@ spec fn is_spared(
 ) -> Bool {
   is_cleaning_up(tree, at, walk, arrivals) and every above in tree.order {
     not (descends(tree.snapshot, at, above) and walk.is_due(tree.snapshot.entries[above], now))
-  }
-}
-
-spec fn is_at_or_below(snapshot: Snapshot, below: Int, above: Int) -> Bool {
-  below == above or descends(snapshot, below, above)
-}
-
-spec fn has_top(snapshot: Snapshot, at: Int, tops: Set<Id>) -> Bool {
-  any above, entry in snapshot.entries {
-    tops.has(entry.id) and is_at_or_below(snapshot, at, above)
-  }
-}
-
-proof fn under_means_top(snapshot: Snapshot, at: Size, tops: Set<Id>) {
-  require at < snapshot.entries.size
-  claim is_under(snapshot, at, tops) == has_top(snapshot, at, tops)
-  decreases at
-
-  if snapshot.parent_of(at) is some(parent) { under_means_top(snapshot, parent, tops) }
-}
-
-proof fn descends_through(snapshot: Snapshot, below: Int, middle: Int, above: Int) {
-  claim if descends(snapshot, below, middle) and descends(snapshot, middle, above) {
-    descends(snapshot, below, above)
-  }
-
-  decreases below
-
-  if 0 <= below < snapshot.entries.size and snapshot.parent_of(below) is some(parent) {
-    descends_through(snapshot, parent, middle, above)
   }
 }

@@ -1,11 +1,11 @@
 // Which of a job's processes are left running while the rest is suspended. A parent can see that
 // its child is suspended, and some then do harm that waking the child doesn't undo.
+import ./ancestry { includes_parents, with_ancestors }
 import ./arrivals { Arrivals }
-import ./cleanup { with_ancestors }
 import ./job { Job }
 import ./snapshot { Entry, Id, Snapshot }
 import ./tree { Tree }
-import ./walk { Walk, includes_parents }
+import ./walk { Walk }
 
 // Returns their positions, which include those that are `waiting` for a later pass. Nothing is
 // signaled above a process that hasn't been, so their ancestors are left running too.

@@ -1,4 +1,5 @@
 // The picked process and all that it started, followed from one snapshot to the next.
+import ./ancestry { has_older_top, stays_under }
 import ./snapshot { Entry, Group, Id, Scan, Snapshot }
 import ./tree { Tree, is_under }
 
@@ -276,28 +277,6 @@ fn whole_tree(snapshot: Frozen<Snapshot>, tops: Set<Id>) -> Tree {
   }
 }
 
-proof fn stays_under(snapshot: Snapshot, at: Int, tops: Set<Id>, more: Set<Id>) {
-  require more.has_all(tops)
-  claim if is_under(snapshot, at, tops) { is_under(snapshot, at, more) }
-  decreases at
-
-  if 0 <= at < snapshot.entries.size and snapshot.parent_of(at) is some(parent) {
-    stays_under(snapshot, parent, tops, more)
-  }
-}
-
-proof fn has_older_top(snapshot: Snapshot, at: Int, tops: Set<Id>) {
-  claim if is_under(snapshot, at, tops) {
-    any top in tops { top.start_time <= snapshot.entries[at].id.start_time }
-  }
-
-  decreases at
-
-  if 0 <= at < snapshot.entries.size and snapshot.parent_of(at) is some(parent) {
-    has_older_top(snapshot, parent, tops)
-  }
-}
-
 // Returns the processes that the tree lacks, though it has the leader of their session.
 fn left_behind(tree: Tree) -> List<Id> {
   claim every id in result { tree.snapshot.has(id) }
@@ -518,7 +497,7 @@ fn Job.is_intruder(self, entry: Entry, newer: Snapshot, members: Set<Id>) -> Boo
 fn groups_led_from(tree: Tree) -> Set<Group> {
   claim every group: Group { result.has(group) == is_led_group(tree, group) }
 
-  pids = Set.of(tree.order.map(at => Int(tree.snapshot.entries[at].id.pid)))
+  pids = Set.of(tree.ids().map(id => Int(id.pid)))
   groups_of(tree).filter(group => pids.has(group.id))
 }
 
@@ -562,16 +541,11 @@ fn Job.members(self) -> Set<Id> {
     result.has(id) == any at in @tree.order { @tree.snapshot.entries[at].id == id }
   }
 
-  Set.of(@tree.order.map(at => @tree.snapshot.entries[at].id))
+  Set.of(@tree.ids())
 }
 
 pub fn Job.living_count(self) -> Size {
   @tree.order.count(at => @tree.snapshot.entries[at].is_alive)
 }
 
-pub fn Job.living_ids(self) -> List<Id> {
-  @tree.order.filter_map(at => {
-    entry = @tree.snapshot.entries[at]
-    if entry.is_alive { entry.id } else { none }
-  })
-}
+pub fn Job.living_ids(self) -> List<Id> { @tree.ids_where(entry => entry.is_alive) }

@@ -5,6 +5,10 @@ pub type Pid = Int where it > 0
 // Names one process for good, since a process ID can be reused but its start time then differs.
 pub data Id { pid: Pid, start_time: Int }
 
+pub spec fn is_named(id: Id, pid: Int, start_time: Int) -> Bool {
+  id.pid == pid and id.start_time == start_time
+}
+
 // A process group. An ID of 0 stands for one that's outside our PID namespace.
 pub data Group { id: Int, session: Int }
 

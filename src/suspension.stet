@@ -1,10 +1,9 @@
 // Suspends a tree while it's signaled, so that it can't react halfway, and wakes it afterward.
 import unix { Process, ProcessControl, SignalKind }
-import ./snapshot { Entry, Id }
-import ./tree { Tree }
-import ./walk {
-  Walk, descends, includes_ancestors, includes_parents, is_named, is_protected, not_held,
-}
+import ./ancestry { descends, includes_ancestors, includes_parents, not_held }
+import ./snapshot { Entry, Id, is_named }
+import ./tree { Tree, is_dead, is_member }
+import ./walk { Walk, is_protected }
 
 pub type Suspension {
   // The processes that are owed a SIGCONT: those that the reaper suspended, and those that were
@@ -167,7 +166,7 @@ pub fn Suspension.wake(edit self, tree: Tree, kept: Set<Id>) {
   claim every id in @owed { kept.has(id) or could_not_wake(id) }
 
   // A process that has left the table may only be hidden, so it's tried as well.
-  members = Set.of(tree.order.map(at => tree.snapshot.entries[at].id))
+  members = Set.of(tree.ids())
   lost = @owed.difference(members).keys()
   for turn, id in lost {
     invariant (old @owed).has_all(@owed)
@@ -213,14 +212,6 @@ fn send(id: Id, what: SignalKind) -> Delivery {
 
 spec fn is_unprotected(pid: Int) -> Bool {
   pid != 1 and last Process.pid returned own_pid and pid != own_pid
-}
-
-pub spec fn is_member(id: Id, tree: Tree) -> Bool {
-  any at in tree.order { tree.snapshot.entries[at].id == id }
-}
-
-pub spec fn is_dead(id: Id, tree: Tree) -> Bool {
-  any entry in tree.snapshot.entries { entry.id == id and not entry.is_alive }
 }
 
 // Whether the process is dead, has been asked or suspended, or was found to be gone.

@@ -1,15 +1,16 @@
 // The job that the user has picked, as it's watched and reaped.
 import tasks
 import unix { Process, ProcessControl }
+import ./ancestry { includes_parents }
 import ./arrivals { Arrivals }
 import ./cleanup
 import ./exemption
 import ./job { Job }
 import ./process_table { ProcessTable, is_latest, take_scan }
 import ./snapshot { Entry, Id, Scan }
-import ./suspension { Suspension, could_not_wake, is_dead, was_woken }
-import ./tree { Tree }
-import ./walk { Walk, includes_parents, is_protected }
+import ./suspension { Suspension, could_not_wake, was_woken }
+import ./tree { Tree, is_dead }
+import ./walk { Walk, is_protected }
 
 // Some jobs never keep still, as when a process that can't be signaled goes on forking. The rest is
 // signaled anyway, once the reaper has tried for both this long and this many scans.
@@ -233,12 +234,9 @@ fn Target.needs_suspending(self) -> Bool {
 
 // Returns the late processes that will be forced in time, since nothing holds them up.
 fn Target.to_keep_suspended(self) -> Set<Id> {
-  members = @job.tree.order.map(at => @job.tree.snapshot.entries[at].id)
-  Set.of(
-    members.filter(
-      id => @arrivals.is_late(id) and @walk.signaled.has(id) and not @walk.obstacles.has(id)
-    )
-  )
+  Set.of(@job.tree.ids().filter(id => {
+    @arrivals.is_late(id) and @walk.signaled.has(id) and not @walk.obstacles.has(id)
+  }))
 }
 
 // Returns positions in the job's snapshot.

@@ -63,3 +63,32 @@ pub fn Tree.under(take snapshot: Frozen<Snapshot>, tops: Set<Id>) -> Tree {
 
 // Returns the processes in the order to signal them.
 pub fn Tree.entries(self) -> List<Entry> { @order.map(at => @snapshot.entries[at]) }
+
+// Returns their IDs, in the same order.
+pub fn Tree.ids(self) -> List<Id> {
+  claim every id: Id { result.has(id) == is_member(id, self) }
+
+  @order.map(at => @snapshot.entries[at].id)
+}
+
+// Returns the IDs of just the processes that are wanted.
+pub fn Tree.ids_where(self, is_wanted: pure fn(Entry) -> Bool) -> List<Id> {
+  claim every id: Id {
+    result.has(id) == any at in @order {
+      @snapshot.entries[at].id == id and is_wanted(@snapshot.entries[at])
+    }
+  }
+
+  @order.filter_map(at => {
+    entry = @snapshot.entries[at]
+    if is_wanted(entry) { entry.id } else { none }
+  })
+}
+
+pub spec fn is_member(id: Id, tree: Tree) -> Bool {
+  any at in tree.order { tree.snapshot.entries[at].id == id }
+}
+
+pub spec fn is_dead(id: Id, tree: Tree) -> Bool {
+  any entry in tree.snapshot.entries { entry.id == id and not entry.is_alive }
+}

@@ -1,7 +1,8 @@
 // Asks and forces a tree. This is the only module that sends SIGTERM or SIGKILL.
 import system { FsError }
 import unix { Process, ProcessControl }
-import ./snapshot { Entry, Id, Snapshot }
+import ./ancestry { descends, descends_from_parent, includes_ancestors, includes_parents, not_held }
+import ./snapshot { Entry, Id, Snapshot, is_named }
 import ./tree { Tree }
 
 // What a process has been sent. Its command is kept to show after it has gone. `asked_at` is when
@@ -39,15 +40,12 @@ pub fn Walk.due_to_force(self, tree: Tree, now: MonotonicTime) -> Set<Id> {
     }
   }
 
-  due = tree.order.filter(at => {
-    entry = tree.snapshot.entries[at]
+  Set.of(tree.ids_where(entry => {
     entry.is_alive
       and @signaled.get(entry.id) is some(record)
       and not record.is_forced
       and now - record.asked_at >= @grace
-  })
-
-  Set.of(due.map(at => tree.snapshot.entries[at].id))
+  }))
 }
 
 // Whether it's alive, and has been asked but not forced.
@@ -294,10 +292,6 @@ fn Walk.force(edit self, id: Id) {
   }
 }
 
-pub spec fn is_named(id: Id, pid: Int, start_time: Int) -> Bool {
-  id.pid == pid and id.start_time == start_time
-}
-
 // Whether the process is dead, was signaled in an earlier pass or this one, or was found to be
 // gone.
 spec fn is_settled(entry: Entry, earlier: Walk) -> Bool {
@@ -359,65 +353,4 @@ spec fn was_sent_kill(id: Id) -> Bool {
 
 spec fn was_asked(id: Id) -> Bool {
   ProcessControl.signal_exact(id.pid, id.start_time, :term) returned :done
-}
-
-pub spec fn descends(snapshot: Snapshot, below: Int, above: Int) -> Bool {
-  claim not result or above < below
-  decreases below
-
-  0 <= below < snapshot.entries.size
-    and snapshot.parent_of(below) is some(parent)
-    and (parent == above or descends(snapshot, parent, above))
-}
-
-pub spec fn includes_parents(tree: Tree, positions: Set<Size>) -> Bool {
-  every at in tree.order {
-    if positions.has(at) and tree.snapshot.parent_of(at) is some(parent) { positions.has(parent) }
-  }
-}
-
-pub proof fn includes_ancestors(tree: Tree, positions: Set<Size>, below: Int, above: Size) {
-  require includes_parents(tree, positions) and tree.order.has(above)
-  claim if descends(tree.snapshot, below, above) {
-    tree.order.has(below) and (positions.has(above) or not positions.has(below))
-  }
-
-  decreases below
-
-  if 0 <= below < tree.snapshot.entries.size and tree.snapshot.parent_of(below) is some(parent) {
-    includes_ancestors(tree, positions, parent, above)
-  }
-}
-
-pub proof fn descends_from_parent(snapshot: Snapshot, below: Int, at: Size) {
-  require at < snapshot.entries.size
-  claim if snapshot.parent_of(at) is some(parent) and descends(snapshot, below, at) {
-    descends(snapshot, below, parent)
-  }
-
-  decreases below
-
-  if 0 <= below < snapshot.entries.size and snapshot.parent_of(below) is some(next) {
-    descends_from_parent(snapshot, next, at)
-  }
-}
-
-// If a process isn't held at its turn, each descendant has had its own, and didn't hold its parent.
-pub proof fn not_held(tree: Tree, turn: Size, held: Set<Size>, below: Int) {
-  require turn < tree.order.size
-  require every done in tree.order[..turn] {
-    if tree.snapshot.parent_of(done) is some(parent) and held.has(done) { held.has(parent) }
-  }
-
-  claim if not held.has(tree.order[turn]) and descends(tree.snapshot, below, tree.order[turn]) {
-    tree.order[..turn].has(below)
-      and tree.snapshot.parent_of(below) is some(parent)
-      and not held.has(parent)
-  }
-
-  decreases below
-
-  if 0 <= below < tree.snapshot.entries.size and tree.snapshot.parent_of(below) is some(parent) {
-    not_held(tree, turn, held, parent)
-  }
 }
