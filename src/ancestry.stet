@@ -57,12 +57,7 @@ pub fn with_ancestors(tree: Tree, positions: Set<Size>) -> Set<Size> {
     }
 
     if found.has(at) and tree.snapshot.parent_of(at) is some(parent) {
-      prove every below in tree.order {
-        if is_at_or_below(tree.snapshot, below, at) { descends(tree.snapshot, below, parent) }
-      } by {
-        descends_from_parent(tree.snapshot, below, at)
-      }
-
+      proof all_descend_from_parent(tree.snapshot, at)
       found.add(parent)
     }
   }
@@ -78,7 +73,18 @@ pub fn with_ancestors(tree: Tree, positions: Set<Size>) -> Set<Size> {
   found
 }
 
-pub proof fn descends_from_parent(snapshot: Snapshot, below: Int, at: Size) {
+pub proof fn all_descend_from_parent(snapshot: Snapshot, at: Size) {
+  require at < snapshot.entries.size
+  claim every below in 0..snapshot.entries.size {
+    if snapshot.parent_of(at) is some(parent) and is_at_or_below(snapshot, below, at) {
+      descends(snapshot, below, parent)
+    }
+  } by {
+    descends_from_parent(snapshot, below, at)
+  }
+}
+
+proof fn descends_from_parent(snapshot: Snapshot, below: Int, at: Size) {
   require at < snapshot.entries.size
   claim if snapshot.parent_of(at) is some(parent) and descends(snapshot, below, at) {
     descends(snapshot, below, parent)

@@ -144,9 +144,9 @@ fn Target.act_on(edit self, scan: Scan, may_rescan: Bool) -> Progress {
   claim if result is :needs_rescan { Suspension.wake never called }
 
   // Whatever the scan doesn't show as suspended counts as running, unless it's stuck in the kernel.
-  claim before Walk.advance(_, tree, _, _, running) {
+  claim before Walk.advance(_, tree, _, _, free_to_run) {
     every at in tree.order {
-      running.has(at) or tree.snapshot.entries[at].activity is not :active
+      free_to_run.has(at) or tree.snapshot.entries[at].activity is not :active
     }
   }
 
@@ -184,7 +184,7 @@ fn Target.act_on(edit self, scan: Scan, may_rescan: Bool) -> Progress {
       if progress is :needs_rescan { return progress }
     }
 
-    @walk.advance(@job.tree, now, waiting, running: @suspension.free_to_run(@job.tree))
+    @walk.advance(@job.tree, now, waiting, @suspension.free_to_run(@job.tree))
     @suspension.note_signals(@job.tree, @walk)
     if is_asking { @arrivals.note_round(Clock.monotonic()) }
   } else {

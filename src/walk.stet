@@ -1,7 +1,9 @@
 // Asks and forces a tree. This is the only module that sends SIGTERM or SIGKILL.
 import system { FsError }
 import unix { Process, ProcessControl }
-import ./ancestry { descends, descends_from_parent, includes_ancestors, includes_parents, not_held }
+import ./ancestry {
+  all_descend_from_parent, descends, includes_ancestors, includes_parents, not_held,
+}
 import ./snapshot { Entry, Id, Snapshot, is_named }
 import ./tree { Tree }
 
@@ -62,15 +64,15 @@ pub spec fn Walk.is_due(self, entry: Entry, now: MonotonicTime) -> Bool {
 // Stands in for a pass when there's no work, and so nothing that could be held up.
 pub fn Walk.skip_pass(edit self) { @obstacles.clear() }
 
-// Makes one pass. It asks each process that hasn't been asked to stop, leaves first, and then
-// forces each that had outlasted its grace period by `now`. It passes over the positions that are
-// `waiting`. Those that are `running` can react to what happens below them.
+// Asks each process that hasn't been asked to stop, leaves first, and then forces each that had
+// outlasted its grace period by `now`. It passes over the positions that are `waiting`. Those that
+// are `free_to_run` can react to what happens below them.
 pub fn Walk.advance(
   edit self,
   tree: Tree,
   now: MonotonicTime,
   waiting: Set<Size> = Set(),
-  running: Set<Size> = Set(),
+  free_to_run: Set<Size> = Set(),
 ) {
   proved require includes_parents(tree, waiting)
   claim never uses programs except [ProcessControl.signal_exact]
@@ -133,7 +135,9 @@ pub fn Walk.advance(
   claim before ProcessControl.signal_exact(pid, _, _) {
     every above, ancestor in tree.snapshot.entries {
       every below, entry in tree.snapshot.entries {
-        if ancestor.id.pid == pid and running.has(above) and descends(tree.snapshot, below, above) {
+        if ancestor.id.pid == pid
+            and free_to_run.has(above)
+            and descends(tree.snapshot, below, above) {
           not was_sent_kill(entry.id)
         }
       }
@@ -157,116 +161,61 @@ pub fn Walk.advance(
   // A process that's on record as forced really was, so a SIGKILL that fails is tried again.
   claim every id, record in @signaled { not record.is_forced or was_forced(id, old self) }
 
+  round = @ask_leaves_first(tree, now, waiting)
+  @start_grace_periods(round.asked)
+  @force_all(tree, forcing_order(round.due, free_to_run))
+}
+
+// What a round of asking has found on its way up a tree.
+type Round {
+  asked: List<Entry> = [],
+  due: List<Size> = [],     // The positions of those that are to be forced, leaves first.
+  held: Set<Size> = Set(),  // Of those that have a living descendant that couldn't be asked.
+}
+
+// Asks those that haven't been asked, and notes the obstacles and who's due. It forces nothing.
+fn Walk.ask_leaves_first(edit self, tree: Tree, now: MonotonicTime, waiting: Set<Size>) -> Round {
+  proved require includes_parents(tree, waiting)
+  claim before ProcessControl.signal_exact(_, _, what) { what is :term }
+
   @obstacles.clear()
   own_pid = Process.pid()
-
-  // The positions of the processes that have a living descendant that hasn't been signaled.
-  var held = Set<Size>()
-  var asked = List<Entry>(), due = List<Size>()
+  var round = Round {}
   for turn, at in tree.order {
-    invariant @grace == old @grace
-    invariant is_obstructed(tree)
-      or (held.is_empty() and every done in tree.order[..turn] {
-        waiting.has(done) or is_settled(tree.snapshot.entries[done], old self)
-      })
-
-    invariant identical(@signaled, old @signaled)
-    invariant every entry in asked { not @signaled.has(entry.id) and was_asked(entry.id) }
-    invariant every ProcessControl.signal_exact(pid, start_time, _) returned outcome {
-      outcome is not :done or any entry in asked { is_named(entry.id, pid, start_time) }
-    }
-
-    invariant every entry in tree.snapshot.entries { not was_sent_kill(entry.id) }
-    invariant every each in due {
-      tree.order[..turn].has(each)
-        and not waiting.has(each)
-        and not is_protected(tree.snapshot.entries[each].id.pid, own_pid)
-        and (old self).is_due(tree.snapshot.entries[each], now)
-        and is_settled_below(tree.snapshot, each, old self)
-    }
-
-    invariant every i in 0..due.size {
-      every j in 0..i { due[j] > due[i] }
-    }
-
-    invariant every done in tree.order[..turn] {
-      if tree.snapshot.parent_of(done) is some(parent) and not held.has(parent) {
-        not held.has(done)
-          and (waiting.has(done) or is_settled(tree.snapshot.entries[done], old self))
-      }
-    }
-
-    invariant every at_held in held { is_above_obstacle(tree.snapshot, at_held) }
-    invariant every done in tree.order[..turn] {
-      got_its_due(tree.snapshot.entries[done], old self, now)
-        or due.has(done)
-        or waiting.has(done)
-        or is_obstacle(tree.snapshot.entries[done])
-        or is_above_obstacle(tree.snapshot, done)
-    }
+    invariant @grace == old @grace and identical(@signaled, old @signaled)
+    invariant round.lists_all_sent(tree, old self)
+    invariant round.lists_only_due(tree, turn, waiting, old self, now, own_pid)
+    invariant round.holds_up_rightly(tree, turn, waiting, old self)
+    invariant round.leaves_none_out(tree, turn, waiting, old self, now)
 
     prove every below, entry in tree.snapshot.entries {
-      if not held.has(at) and not waiting.has(at) and descends(tree.snapshot, below, at) {
+      if not round.held.has(at) and not waiting.has(at) and descends(tree.snapshot, below, at) {
         is_settled(entry, old self)
       }
     } by {
-      not_held(tree, turn, held, below)
+      not_held(tree, turn, round.held, below)
       includes_ancestors(tree, waiting, below, at)
     }
 
     entry = tree.snapshot.entries[at]
-    if held.has(at) {
+    if round.held.has(at) {
       @obstacles[entry.id] = :descendant
     } else if not entry.is_alive or waiting.has(at) {
       continue
     } else if is_protected(entry.id.pid, own_pid) {
       @obstacles[entry.id] = :protected
     } else if @signaled.get(entry.id) is some(record) {
-      if not record.is_forced and now - record.asked_at >= @grace { due.push(at) }
+      if not record.is_forced and now - record.asked_at >= @grace { round.due.push(at) }
       continue
-    } else if @ask(entry, edit asked) {
+    } else if @ask(entry, edit round.asked) {
       continue
     }
 
-    if tree.snapshot.parent_of(at) is some(parent) {
-      prove every below in 0..tree.snapshot.entries.size {
-        if below == at or descends(tree.snapshot, below, at) {
-          descends(tree.snapshot, below, parent)
-        }
-      } by {
-        descends_from_parent(tree.snapshot, below, at)
-      }
-
-      held.add(parent)
-    }
+    proof all_descend_from_parent(tree.snapshot, at)
+    if tree.snapshot.parent_of(at) is some(parent) { round.held.add(parent) }
   }
 
-  // One time serves for all, or a child could come due a pass before its parent.
-  asked_at = Clock.monotonic()
-  for turn, entry in asked {
-    invariant every id, record in (old self).signaled { @signaled.get(id) == record }
-    invariant every done in asked[..turn] { @signaled.get(done.id)?.asked_at == asked_at }
-    invariant every id, record in @signaled {
-      (old self).signaled.has(id)
-        or (was_asked(id) and record.asked_at == asked_at and not record.is_forced)
-    }
-
-    @signaled[entry.id] = Record { command: entry.command, asked_at }
-  }
-
-  // A running supervisor would replace its workers, so it has to go before them. Its exit can make
-  // the kernel hang up and wake the rest, so all of those go before their children too.
-  if due.any(at => running.has(at)) { due.reverse() }
-  spec recorded = @signaled
-  for turn, at in due {
-    invariant every id: Id { @signaled.get(id)?.asked_at == recorded.get(id)?.asked_at }
-    invariant every id, record in @signaled { not record.is_forced or was_forced(id, old self) }
-    invariant every each, entry in tree.snapshot.entries {
-      was_sent_kill(entry.id) == due[..turn].has(each)
-    }
-
-    @force(tree.snapshot.entries[at].id)
-  }
+  round
 }
 
 // Returns true if the process has gone, or has now been signaled and added to `asked`.
@@ -281,6 +230,48 @@ fn Walk.ask(edit self, entry: Entry, edit asked: List<Entry>) -> Bool {
   }
 
   true
+}
+
+// One time serves for all, or a child could come due a pass before its parent.
+fn Walk.start_grace_periods(edit self, asked: [Entry]) {
+  asked_at = Clock.monotonic()
+  for turn, entry in asked {
+    invariant every id, record in old @signaled {
+      @signaled.get(id) == record or any each in asked { each.id == id }
+    }
+
+    invariant every done in asked[..turn] { @signaled.get(done.id)?.asked_at == asked_at }
+    invariant every id, record in @signaled {
+      (old @signaled).has(id)
+        or (record.asked_at == asked_at
+          and not record.is_forced
+          and any each in asked { each.id == id })
+    }
+
+    @signaled[entry.id] = Record { command: entry.command, asked_at }
+  }
+}
+
+// A running supervisor would replace its workers, so it has to go before them. Its exit can make
+// the kernel hang up and wake the rest, so all of those go before their children too.
+fn forcing_order(take due: List<Size>, free_to_run: Set<Size>) -> List<Size> {
+  if due.any(at => free_to_run.has(at)) { due.reverse() }
+  due
+}
+
+fn Walk.force_all(edit self, tree: Tree, due: [Size]) {
+  for turn, at in due {
+    invariant every id: Id {
+      @signaled.get(id)?.asked_at == (old @signaled).get(id)?.asked_at
+    }
+
+    invariant every id, record in @signaled { not record.is_forced or was_forced(id, old self) }
+    invariant every each, entry in tree.snapshot.entries {
+      was_sent_kill(entry.id) == due[..turn].has(each)
+    }
+
+    @force(tree.snapshot.entries[at].id)
+  }
 }
 
 fn Walk.force(edit self, id: Id) {
@@ -353,4 +344,76 @@ spec fn was_sent_kill(id: Id) -> Bool {
 
 spec fn was_asked(id: Id) -> Bool {
   ProcessControl.signal_exact(id.pid, id.start_time, :term) returned :done
+}
+
+// The rest say what's true of a round once the first `turn` processes of the tree have had theirs.
+// `earlier` is the walk as it was before the round.
+
+// Whether `asked` has just those that were newly asked, and nothing has been forced.
+spec fn Round.lists_all_sent(self, tree: Tree, earlier: Walk) -> Bool {
+  (every entry in @asked { not earlier.signaled.has(entry.id) and was_asked(entry.id) })
+    and (every entry in tree.snapshot.entries { not was_sent_kill(entry.id) })
+    and every ProcessControl.signal_exact(pid, start_time, _) returned outcome {
+      outcome is not :done or any entry in @asked { is_named(entry.id, pid, start_time) }
+    }
+}
+
+// Whether each process in `due` may be forced, and they're in the tree's order.
+spec fn Round.lists_only_due(
+  self,
+  tree: Tree,
+  turn: Size,
+  waiting: Set<Size>,
+  earlier: Walk,
+  now: MonotonicTime,
+  own_pid: Int,
+) -> Bool {
+  (every at in @due {
+    tree.order[..turn].has(at)
+      and not waiting.has(at)
+      and not is_protected(tree.snapshot.entries[at].id.pid, own_pid)
+      and earlier.is_due(tree.snapshot.entries[at], now)
+      and is_settled_below(tree.snapshot, at, earlier)
+  })
+    and every i in 0..@due.size {
+      every j in 0..i { @due[j] > @due[i] }
+    }
+}
+
+// Whether each process that's unsettled or held up holds up its parent, unless it's waiting, and
+// only what's above an obstacle is held up.
+spec fn Round.holds_up_rightly(
+  self,
+  tree: Tree,
+  turn: Size,
+  waiting: Set<Size>,
+  earlier: Walk,
+) -> Bool {
+  (every at in @held { is_above_obstacle(tree.snapshot, at) }) and every at in tree.order[..turn] {
+    if tree.snapshot.parent_of(at) is some(parent) and not @held.has(parent) {
+      not @held.has(at) and (waiting.has(at) or is_settled(tree.snapshot.entries[at], earlier))
+    }
+  }
+}
+
+// Whether each process has got its signal or is listed for it, unless it waits or is obstructed.
+spec fn Round.leaves_none_out(
+  self,
+  tree: Tree,
+  turn: Size,
+  waiting: Set<Size>,
+  earlier: Walk,
+  now: MonotonicTime,
+) -> Bool {
+  all_are_asked = @held.is_empty() and every at in tree.order[..turn] {
+    waiting.has(at) or is_settled(tree.snapshot.entries[at], earlier)
+  }
+
+  (is_obstructed(tree) or all_are_asked) and every at in tree.order[..turn] {
+    got_its_due(tree.snapshot.entries[at], earlier, now)
+      or @due.has(at)
+      or waiting.has(at)
+      or is_obstacle(tree.snapshot.entries[at])
+      or is_above_obstacle(tree.snapshot, at)
+  }
 }
