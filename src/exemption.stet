@@ -1,5 +1,5 @@
-// Which of a job's processes are left running while the rest is suspended. A parent can see that
-// its child is suspended, and some then do harm that waking the child doesn't undo.
+// Decides which of a job's processes a pass suspends, and which are exempt, and so left running. A
+// parent can see that its child is suspended, and some then do harm that waking it doesn't undo.
 import ./ancestry { includes_parents, with_ancestors }
 import ./arrivals { Arrivals }
 import ./job { Job }
@@ -7,14 +7,51 @@ import ./snapshot { Entry, Id, Snapshot }
 import ./tree { Tree }
 import ./walk { Walk }
 
-// Returns their positions, which include those that are `waiting` for a later pass. Nothing is
-// signaled above a process that hasn't been, so their ancestors are left running too.
-pub fn left_running(
+// The positions of the processes that a pass doesn't suspend.
+pub data Exempt {
+  throughout: Set<Size>,
+  until_last_scan: Set<Size>,  // These, and those that are suspended only at the last moment.
+}
+
+// Returns none if the pass suspends nothing at all.
+pub fn decide(
+  job: Job,
+  walk: Walk,
+  arrivals: Arrivals,
+  waiting: Set<Size>,  // Those that are left for a later pass.
+  due: Set<Id>,        // Those that this pass will force.
+) -> Exempt? {
+  claim if result is none { job.living_count() <= 1 }
+  claim if result is some(exempt) {
+    exempt.is_valid_for(job.tree)
+      and every at in job.tree.order { exempt.throughout.has(at) or not waiting.has(at) }
+  }
+
+  if is_lone_and_on_time(job, arrivals) { return none }
+  throughout = left_running(job, walk, arrivals, waiting, due)
+  Exempt { until_last_scan: with_shell_jobs(job.tree, walk, throughout), throughout }
+}
+
+// Whether nothing is suspended above a process that's exempt at the time.
+pub spec fn Exempt.is_valid_for(self, tree: Tree) -> Bool {
+  includes_parents(tree, @throughout)
+    and includes_parents(tree, @until_last_scan)
+    and @until_last_scan.has_all(@throughout)
+}
+
+// A lone process is spared unless it's late, so that an editor keeps its terminal.
+fn is_lone_and_on_time(job: Job, arrivals: Arrivals) -> Bool {
+  job.living_count() <= 1 and not job.living_ids().any(id => arrivals.is_late(id))
+}
+
+// Nothing is signaled above a process that hasn't been, so the ancestors of one that's left running
+// are left running too.
+fn left_running(
   job: Job,
   walk: Walk,
   arrivals: Arrivals,
   waiting: Set<Size>,
-  due: Set<Id>,  // Those that this pass will force.
+  due: Set<Id>,
 ) -> Set<Size> {
   claim includes_parents(job.tree, result)
   claim every at in job.tree.order { result.has(at) or not waiting.has(at) }
@@ -35,12 +72,12 @@ pub fn left_running(
 
 // A running shell that's about to be forced would go on to its next line if its job were suspended.
 // So this adds its jobs that are forced along with it, and the one in the foreground.
-fn with_awaited_jobs(tree: Tree, due: Set<Id>, running: Set<Size>) -> Set<Size> {
-  claim result.has_all(running)
-  claim if includes_parents(tree, running) { includes_parents(tree, result) }
+fn with_awaited_jobs(tree: Tree, due: Set<Id>, exempt: Set<Size>) -> Set<Size> {
+  claim result.has_all(exempt)
+  claim if includes_parents(tree, exempt) { includes_parents(tree, result) }
 
   // Parents come first, since a job may be a shell too.
-  var found = copy running
+  var found = copy exempt
   for at in reverse tree.order {
     entry = tree.snapshot.entries[at]
     if tree.snapshot.parent_of(at) is some(parent)
@@ -57,18 +94,18 @@ fn with_awaited_jobs(tree: Tree, due: Set<Id>, running: Set<Size>) -> Set<Size> 
 
 // Adds the processes that are suspended only at the last moment. A shell that's left running goes
 // on to its next line once it sees its job suspended, so there's no time to scan before it's asked.
-pub fn with_shell_jobs(tree: Tree, walk: Walk, running: Set<Size>) -> Set<Size> {
-  claim result.has_all(running)
-  claim if includes_parents(tree, running) { includes_parents(tree, result) }
+pub fn with_shell_jobs(tree: Tree, walk: Walk, exempt: Set<Size>) -> Set<Size> {
+  claim result.has_all(exempt)
+  claim if includes_parents(tree, exempt) { includes_parents(tree, result) }
 
   jobs = tree.order.filter(at => {
     tree.snapshot.parent_of(at) is some(parent)
-      and running.has(parent)
+      and exempt.has(parent)
       and not walk.signaled.has(tree.snapshot.entries[parent].id)
       and is_shell_job(tree.snapshot.entries[at], tree.snapshot)
   })
 
-  running.union(Set.of(jobs))
+  exempt.union(Set.of(jobs))
 }
 
 // Programs such as script and su suspend themselves when their child is, and the reaper may not

@@ -1,6 +1,7 @@
 // Suspends a tree while it's signaled, so that it can't react halfway, and wakes it afterward.
 import unix { Process, ProcessControl, SignalKind }
 import ./ancestry { descends, includes_ancestors, includes_parents, not_held }
+import ./exemption { Exempt }
 import ./snapshot { Entry, Id, is_named }
 import ./tree { Tree, is_dead, is_member }
 import ./walk { Walk, is_protected }
@@ -13,16 +14,37 @@ pub type Suspension {
 
 pub fn Suspension.new() -> Suspension { Suspension {} }
 
+// Suspends all but what's `exempt`. Returns false if the job has to be scanned again first, to find
+// what it forked meanwhile. Otherwise this was the last scan, so it suspends what waited for that.
+pub fn Suspension.suspend_in_turn(
+  edit self,
+  tree: Tree,
+  walk: Walk,
+  exempt: Exempt,
+  may_rescan: Bool,
+) -> Bool {
+  proved require exempt.is_valid_for(tree)
+
+  // No debt is dropped along the way.
+  claim @owed.has_all(old @owed)
+  claim before Suspension.suspend(earlier, _, _, _) { earlier.owed.has_all(old @owed) }
+  claim after Suspension.suspend(later, _, _, _) returned _ { @owed.has_all(later.owed) }
+
+  was_running = @suspend(tree, walk, exempt.until_last_scan)
+  if was_running and may_rescan { return false }
+  if exempt.until_last_scan != exempt.throughout { _ = @suspend(tree, walk, exempt.throughout) }
+  true
+}
+
 // What came of suspending one process.
 type Outcome =
   | was_still    // It couldn't have forked since the scan.
   | was_running  // It has now been signaled, or has gone, but it may have forked first.
   | refused
 
-// Makes one pass up the tree, and suspends all that it may, apart from the positions that are
-// `exempt`. Returns true if any of that was still running, since the snapshot may then lack a
-// child.
-pub fn Suspension.suspend(edit self, tree: Tree, walk: Walk, exempt: Set<Size>) -> Bool {
+// Goes up the tree, and suspends all that it may, apart from the positions that are `exempt`.
+// Returns true if any of that was still running, since the snapshot may then lack a child.
+fn Suspension.suspend(edit self, tree: Tree, walk: Walk, exempt: Set<Size>) -> Bool {
   proved require includes_parents(tree, exempt)
   claim never uses programs except [ProcessControl.signal_exact]
 

@@ -1,7 +1,6 @@
 // The job that the user has picked, as it's watched and reaped.
 import tasks
 import unix { Process, ProcessControl }
-import ./ancestry { includes_parents }
 import ./arrivals { Arrivals }
 import ./cleanup
 import ./exemption
@@ -153,8 +152,11 @@ fn Target.act_on(edit self, scan: Scan, may_rescan: Bool) -> Progress {
   // Whatever it suspends is forced or woken, or else is still owed a SIGCONT. After a pass, only a
   // late process is left so, and only if it has been asked and nothing holds it up.
   claim every id in old @suspension.owed { @is_accounted_for(id) }
-  claim before suspend_in_turn(earlier, _, _, _, _) { identical(earlier, old @suspension) }
-  claim after suspend_in_turn(later, _, _, _, _) returned _ {
+  claim before Suspension.suspend_in_turn(earlier, _, _, _, _) {
+    identical(earlier, old @suspension)
+  }
+
+  claim after Suspension.suspend_in_turn(later, _, _, _, _) returned _ {
     every id in later.owed { @is_accounted_for(id) }
   }
 
@@ -178,10 +180,9 @@ fn Target.act_on(edit self, scan: Scan, may_rescan: Bool) -> Progress {
   is_asking = @walk.has_any_to_ask(@job.tree, waiting)
   due = @walk.due_to_force(@job.tree, now)
   if is_asking or not due.is_empty() {
-    if @needs_suspending() {
-      running = exemption.left_running(@job, @walk, @arrivals, waiting, due)
-      progress = suspend_in_turn(edit @suspension, @job.tree, @walk, running, may_rescan)
-      if progress is :needs_rescan { return progress }
+    if exemption.decide(@job, @walk, @arrivals, waiting, due) is some(exempt) {
+      is_ready = @suspension.suspend_in_turn(@job.tree, @walk, exempt, may_rescan)
+      if not is_ready { return :needs_rescan }
     }
 
     @walk.advance(@job.tree, now, waiting, @suspension.free_to_run(@job.tree))
@@ -193,43 +194,13 @@ fn Target.act_on(edit self, scan: Scan, may_rescan: Bool) -> Progress {
 
   spec owed = @suspension.owed
   prove every id in old @suspension.owed { owed.has(id) or @walk.has_forced(id) }
-  prove every suspend_in_turn(later, _, _, _, _) returned _ {
+  prove every Suspension.suspend_in_turn(later, _, _, _, _) returned _ {
     every id in later.owed { owed.has(id) or @walk.has_forced(id) }
   }
 
   @suspension.wake(@job.tree, kept: @to_keep_suspended())
   prove every id in owed { @is_accounted_for(id) }
   :finished
-}
-
-// Suspends all but what's left `running`. If that has a shell, its jobs come after the last scan.
-fn suspend_in_turn(
-  edit suspension: Suspension,
-  tree: Tree,
-  walk: Walk,
-  running: Set<Size>,
-  may_rescan: Bool,
-) -> Progress {
-  proved require includes_parents(tree, running)
-
-  // No debt is dropped along the way.
-  claim suspension.owed.has_all(old suspension.owed)
-  claim before Suspension.suspend(earlier, _, _, _) { earlier.owed.has_all(old suspension.owed) }
-  claim after Suspension.suspend(later, _, _, _) returned _ { suspension.owed.has_all(later.owed) }
-
-  running_for_now = exemption.with_shell_jobs(tree, walk, running)
-  was_running = suspension.suspend(tree, walk, running_for_now)
-  if was_running and may_rescan { return :needs_rescan }
-  if running_for_now != running { _ = suspension.suspend(tree, walk, running) }
-  :finished
-}
-
-// A lone process is spared unless it's late, so that an editor keeps its terminal.
-fn Target.needs_suspending(self) -> Bool {
-  @job.living_count() > 1 or @job.tree.order.any(at => {
-    entry = @job.tree.snapshot.entries[at]
-    entry.is_alive and @arrivals.is_late(entry.id)
-  })
 }
 
 // Returns the late processes that will be forced in time, since nothing holds them up.
