@@ -24,6 +24,7 @@ pub fn Suspension.suspend_in_turn(
   may_rescan: Bool,
 ) -> Bool {
   proved require exempt.is_valid_for(tree)
+  claim result or may_rescan
 
   // No debt is dropped along the way.
   claim @owed.has_all(old @owed)

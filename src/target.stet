@@ -1,6 +1,7 @@
 // The job that the user has picked, as it's watched and reaped.
 import tasks
 import unix { Process, ProcessControl }
+import ./ancestry { includes_parents }
 import ./arrivals { Arrivals }
 import ./cleanup
 import ./exemption
@@ -27,9 +28,8 @@ pub type Target {
   // The job is the picked process's, and only an update changes it or the walk.
   claim @job.origin.top == @top.id
   claim every method { @top == old @top and @walk.grace == old @walk.grace }
-  claim every method except [update, act_on] {
-    identical(@job, old @job) and identical(@walk, old @walk)
-  }
+  claim every method except [update, act_on, follow_job] { identical(@job, old @job) }
+  claim every method except [update, act_on, ask_and_force] { identical(@walk, old @walk) }
 
 pub fn Target.new(scan: Scan, take top: Entry, grace: Duration) -> Target {
   claim not result.is_reaping and result.walk.signaled.is_empty() and result.walk.grace == grace
@@ -87,6 +87,7 @@ pub fn Target.update(edit self) {
 
 type Progress = finished | needs_rescan
 
+// Does what one scan calls for: it follows the job, suspends it, asks and forces, and wakes it.
 fn Target.act_on(edit self, scan: Scan, may_rescan: Bool) -> Progress {
   claim before ProcessControl.signal_exact(_, _, what) { old @is_reaping or what is :cont }
   claim before Walk.advance(_, tree, _) { identical(tree.snapshot, scan.snapshot) }
@@ -162,32 +163,16 @@ fn Target.act_on(edit self, scan: Scan, may_rescan: Bool) -> Progress {
 
   claim if result is :finished { @holds_only_late() }
 
-  @job.follow(scan)
-  if not @is_reapable() { @is_reaping = false }
-
-  // A cleanup runs on after the walk is stopped, and what it starts then may still be in time.
-  if @is_reaping or @arrivals.first_round_at is not none {
-    @arrivals.note_found(@job.tree, scan.ended_at, @walk.grace)
-  }
-
+  @follow_job(scan)
   if not @is_reaping {
     @wake_all()
     return :finished
   }
 
-  now = Clock.monotonic()
-  waiting = cleanup.left_waiting(@job.tree, @walk, @arrivals, now)
-  is_asking = @walk.has_any_to_ask(@job.tree, waiting)
-  due = @walk.due_to_force(@job.tree, now)
-  if is_asking or not due.is_empty() {
-    if exemption.decide(@job, @walk, @arrivals, waiting, due) is some(exempt) {
-      is_ready = @suspension.suspend_in_turn(@job.tree, @walk, exempt, may_rescan)
-      if not is_ready { return :needs_rescan }
-    }
-
-    @walk.advance(@job.tree, now, waiting, @suspension.free_to_run(@job.tree))
-    @suspension.note_signals(@job.tree, @walk)
-    if is_asking { @arrivals.note_round(Clock.monotonic()) }
+  plan = @plan(Clock.monotonic())
+  if plan.is_asking or not plan.due.is_empty() {
+    if not @suspend(plan, may_rescan) { return :needs_rescan }
+    @ask_and_force(plan)
   } else {
     @walk.skip_pass()
   }
@@ -201,6 +186,47 @@ fn Target.act_on(edit self, scan: Scan, may_rescan: Bool) -> Progress {
   @suspension.wake(@job.tree, kept: @to_keep_suspended())
   prove every id in owed { @is_accounted_for(id) }
   :finished
+}
+
+// Moves the job on to this scan, and ends the walk if there's nothing more that it may reap.
+fn Target.follow_job(edit self, scan: Scan) {
+  @job.follow(scan)
+  if not @is_reapable() { @is_reaping = false }
+
+  // A cleanup runs on after the walk is stopped, and what it starts then may still be in time.
+  if @is_reaping or @arrivals.first_round_at is not none {
+    @arrivals.note_found(@job.tree, scan.ended_at, @walk.grace)
+  }
+}
+
+// What a pass has to do, going by one scan and one reading of the clock.
+type Plan {
+  now: MonotonicTime,
+  // The positions of the cleanups and all above them, which are left for later.
+  waiting: Set<Size>,
+  is_asking: Bool,  // Whether any of the rest has yet to be asked.
+  due: Set<Id>,     // Those that are to be forced.
+}
+
+fn Target.plan(self, now: MonotonicTime) -> Plan {
+  waiting = cleanup.left_waiting(@job.tree, @walk, @arrivals, now)
+  is_asking = @walk.has_any_to_ask(@job.tree, waiting)
+  Plan { now, waiting, is_asking, due: @walk.due_to_force(@job.tree, now) }
+}
+
+// Returns false if the job has to be scanned again before it's asked or forced.
+fn Target.suspend(edit self, plan: Plan, may_rescan: Bool) -> Bool {
+  exempt = exemption.decide(@job, @walk, @arrivals, plan.waiting, plan.due) else return true
+  @suspension.suspend_in_turn(@job.tree, @walk, exempt, may_rescan)
+}
+
+fn Target.ask_and_force(edit self, plan: Plan) {
+  proved require includes_parents(@job.tree, plan.waiting)
+  claim every id in old @suspension.owed { @suspension.owed.has(id) or @walk.has_forced(id) }
+
+  @walk.advance(@job.tree, plan.now, plan.waiting, @suspension.free_to_run(@job.tree))
+  @suspension.note_signals(@job.tree, @walk)
+  if plan.is_asking { @arrivals.note_round(Clock.monotonic()) }
 }
 
 // Returns the late processes that will be forced in time, since nothing holds them up.
