@@ -1,21 +1,15 @@
 // The picked process and all that it started, followed from one snapshot to the next.
-import ./ancestry { has_older_top, stays_under }
-import ./snapshot { Entry, Group, Id, Scan, Snapshot }
-import ./tree { Tree, is_under }
+import ./origin { Origin, Parent, parent_in }
+import ./sessions {
+  ids_in_sessions, is_led_session, lasting_sessions, led_sessions, session_lasts, stems_from_member,
+  whole_tree,
+}
+import ./snapshot { Entry, Group, Id, Scan, Snapshot, is_reused }
+import ./tree { Tree }
 
 // After a longer gap between snapshots, as when the reaper is suspended, a group's or a session's
 // ID may have been reused and its new leader have gone, with nothing left to show for it.
 const max_gap = 10s
-
-// The picked process, and what was above it then. Nothing that's older or was above it can be the
-// job's, and the table no longer shows either once that process has gone.
-pub data Origin { top: Id, ancestors: Set<Id> }
-
-// Even a process that's new to the table may be too old, if /proc was hiding it.
-fn Origin.could_have_started(self, entry: Entry) -> Bool { entry.id.start_time >= @top.start_time }
-
-// A parent that the table didn't list is known only by its process ID, which is 0 if there's none.
-pub type Parent = seen(Entry) | unseen(Int)
 
 pub type Job {
   pub readonly origin: Origin,
@@ -69,7 +63,7 @@ pub fn Job.new(scan: Scan, top: Id) -> Job {
   }
 
   claim every session: Int {
-    result.sessions.has(session) == is_led_from(result.tree, session)
+    result.sessions.has(session) == is_led_session(result.tree, session)
   }
 
   claim every group: Group {
@@ -125,7 +119,7 @@ pub fn Job.follow(edit self, scan: Scan) {
 
   claim every session: Int {
     @sessions.has(session)
-      == (earlier.keeps(session, scan.snapshot, is_soon) or is_led_from(@tree, session))
+      == (earlier.keeps(session, scan.snapshot, is_soon) or is_led_session(@tree, session))
   }
 
   // Who led a group, and who shared it, is remembered for as long as that group may last.
@@ -160,7 +154,7 @@ pub fn Job.follow(edit self, scan: Scan) {
 
   snapshot = scan.snapshot
   is_recent = scan.ended_at - @seen_at <= max_gap
-  lasting = @lasting_sessions(snapshot, is_recent)
+  lasting = lasting_sessions(@sessions, @tree, snapshot, is_recent)
   newer = whole_tree(snapshot, @tops_in(snapshot, lasting, is_recent))
   sessions = lasting.union(led_sessions(newer))
   led_groups = @lasting_groups(@led_groups, snapshot).union(groups_led_from(newer))
@@ -179,30 +173,6 @@ pub fn Job.follow(edit self, scan: Scan) {
   }
 }
 
-spec fn Parent.is_of(self, child: Entry, snapshot: Snapshot) -> Bool {
-  match self {
-    :seen(parent) => snapshot.entries.has(parent) and parent.is_parent_of(child)
-    :unseen(pid) => pid == child.parent
-      and every entry in snapshot.entries { not entry.is_parent_of(child) }
-  }
-}
-
-// Returns none unless the snapshot has `child` alive.
-fn parent_in(snapshot: Snapshot, child: Id) -> Parent? {
-  claim if snapshot.living(child) is some(entry) {
-    result is some(parent) and parent.is_of(entry, snapshot)
-  } else {
-    result is none
-  }
-
-  entry = try snapshot.living(child)
-  if snapshot.with_pid(entry.parent) is some(parent) and parent.is_parent_of(entry) {
-    Parent.seen(parent)
-  } else {
-    Parent.unseen(entry.parent)
-  }
-}
-
 // Returns the processes that belong to the job whoever their parents are.
 fn Job.tops_in(self, newer: Snapshot, sessions: Set<Int>, is_recent: Bool) -> Set<Id> {
   claim result.has_all(@members())
@@ -215,121 +185,9 @@ fn Job.tops_in(self, newer: Snapshot, sessions: Set<Int>, is_recent: Bool) -> Se
   }
 
   var tops = @members()
-  tops.extend(found_in(sessions, newer, @origin))
+  tops.extend(ids_in_sessions(sessions, newer, @origin))
   if is_recent { tops.extend(@unseen_orphans(newer)) }
   tops
-}
-
-fn found_in(sessions: Set<Int>, snapshot: Snapshot, origin: Origin) -> List<Id> {
-  claim every id in result { id.start_time >= origin.top.start_time }
-  claim every entry in snapshot.entries {
-    result.has(entry.id) == (sessions.has(entry.group.session) and origin.could_have_started(entry))
-  }
-
-  snapshot.entries
-    .filter(entry => sessions.has(entry.group.session) and origin.could_have_started(entry))
-    .map(entry => entry.id)
-}
-
-// The only way into a session is to be forked there, so its leader started all that's in it. Any of
-// those may have a descendant that leads another.
-fn whole_tree(snapshot: Frozen<Snapshot>, tops: Set<Id>) -> Tree {
-  claim identical(result.snapshot, snapshot)
-  claim every at, entry in result.snapshot.entries {
-    result.order.has(at) == (tops.has(entry.id) or stems_from_member(result, at))
-  }
-
-  claim every at in result.order {
-    any top in tops { top.start_time <= result.snapshot.entries[at].id.start_time }
-  }
-
-  var found = copy tops
-  loop {
-    invariant found.has_all(tops)
-    invariant every id in found {
-      any top in tops { top.start_time <= id.start_time }
-    }
-
-    invariant every at, entry in snapshot.entries {
-      if found.has(entry.id) and not tops.has(entry.id) {
-        snapshot.leader_of(at) is some(leader)
-          and leader != at
-          and is_under(snapshot, leader, found)
-      }
-    }
-
-    tree = Tree.under(snapshot, found)
-    prove every at in tree.order {
-      any id in found { id.start_time <= snapshot.entries[at].id.start_time }
-    } by {
-      has_older_top(snapshot, at, found)
-    }
-
-    helpers = left_behind(tree)
-    if helpers.is_empty() { return tree }
-    spec earlier = found
-    found.extend(helpers)
-    prove every at in 0..snapshot.entries.size {
-      if is_under(snapshot, at, earlier) { is_under(snapshot, at, found) }
-    } by {
-      stays_under(snapshot, at, earlier, found)
-    }
-  }
-}
-
-// Returns the processes that the tree lacks, though it has the leader of their session.
-fn left_behind(tree: Tree) -> List<Id> {
-  claim every id in result { tree.snapshot.has(id) }
-  claim every at, entry in tree.snapshot.entries {
-    result.has(entry.id) == is_left_behind(tree, at)
-  }
-
-  inside = Set.of(tree.order)
-  var helpers = List<Id>()
-  for at, entry in tree.snapshot.entries {
-    invariant every other, each in tree.snapshot.entries {
-      helpers.has(each.id) == (other < at and is_left_behind(tree, other))
-    }
-
-    if not inside.has(at) and tree.snapshot.leader_of(at) is some(leader) and inside.has(leader) {
-      helpers.push(entry.id)
-    }
-  }
-
-  helpers
-}
-
-spec fn is_left_behind(tree: Tree, at: Size) -> Bool {
-  not tree.order.has(at) and tree.snapshot.leader_of(at) is some(leader) and tree.order.has(leader)
-}
-
-fn led_sessions(tree: Tree) -> Set<Int> {
-  claim every session: Int { result.has(session) == is_led_from(tree, session) }
-
-  leaders = tree.order.filter(at => tree.snapshot.leader_of(at) == at)
-  Set.of(leaders.map(at => tree.snapshot.entries[at].group.session))
-}
-
-// A session outlives its leader, but once it's empty, its ID can be reused. A member that's still
-// in it shows that it wasn't during the gap, but it may have been later in the scan.
-fn Job.lasting_sessions(self, newer: Snapshot, is_recent: Bool) -> Set<Int> {
-  claim every session: Int { result.has(session) == @keeps(session, newer, is_recent) }
-
-  members = @members()
-  witnesses = newer.entries.filter(entry => {
-    @sessions.has(entry.group.session)
-      and (is_recent or members.has(entry.id))
-      and not @has_new_leader(entry.group.session, newer)
-  })
-
-  Set.of(witnesses.map(entry => entry.group.session))
-}
-
-// Whether the process at `at` has its parent in the tree, or another process there leads its
-// session.
-spec fn stems_from_member(tree: Tree, at: Size) -> Bool {
-  (tree.snapshot.parent_of(at) is some(parent) and tree.order.has(parent))
-    or (tree.snapshot.leader_of(at) is some(leader) and leader != at and tree.order.has(leader))
 }
 
 // Returns the living processes outside the tree that are among `suspects`, or are orphans in a
@@ -348,7 +206,7 @@ fn strays_beside(tree: Tree, origin: Origin, suspects: Set<Id>) -> List<Entry> {
     may_be_ours = groups.has(entry.group)
       and origin.could_have_started(entry)
       and not origin.ancestors.has(entry.id)
-      and is_orphan(entry, tree.snapshot)
+      and tree.snapshot.is_orphan(entry)
     if may_be_ours or suspects.has(entry.id) { strays.push(entry) }
   }
 
@@ -370,17 +228,9 @@ fn Job.suspects_in(self, newer: Snapshot) -> Set<Id> {
   Set.of(@strays.map(entry => entry.id) + turned_up.map(entry => entry.id))
 }
 
-spec fn is_led_from(tree: Tree, session: Int) -> Bool {
-  any at in tree.order {
-    tree.snapshot.entries[at].id.pid == session == tree.snapshot.entries[at].group.session
-  }
-}
-
 // Whether a session that was the job's still is, whether or not its leader is there.
 spec fn Job.keeps(self, session: Int, newer: Snapshot, is_soon: Bool) -> Bool {
-  @sessions.has(session) and not @is_reused(session, newer) and any entry in newer.entries {
-    entry.group.session == session and (is_soon or @members().has(entry.id))
-  }
+  @sessions.has(session) and session_lasts(session, @tree, newer, is_soon)
 }
 
 // Whether the process is a new orphan, in a group that the job vouches for.
@@ -388,15 +238,10 @@ spec fn Job.is_unseen_orphan(self, entry: Entry, newer: Snapshot) -> Bool {
   not @tree.snapshot.has(entry.id)
     and entry.id.start_time >= @origin.top.start_time
     and @vouches_for(entry.group, newer)
-    and not @is_reused(entry.group.id, newer)
+    and not is_reused(entry.group.id, @tree.snapshot, newer)
     and (entry.parent == 1 or every parent in newer.entries {
       parent.id.pid != entry.parent or parent.group.session != entry.group.session
     })
-}
-
-// Whether a process that wasn't in the last snapshot has this ID now.
-spec fn Job.is_reused(self, id: Int, newer: Snapshot) -> Bool {
-  any entry in newer.entries { entry.id.pid == id and not @tree.snapshot.has(entry.id) }
 }
 
 // Whether a new orphan in the group is taken for the job's. A scan can miss an outsider, so it
@@ -444,22 +289,10 @@ fn Job.unseen_orphans(self, newer: Snapshot) -> List<Id> {
       groups.has(entry.group)
         and not @tree.snapshot.has(entry.id)
         and @origin.could_have_started(entry)
-        and is_orphan(entry, newer)
-        and not @has_new_leader(entry.group.id, newer)
+        and newer.is_orphan(entry)
+        and not newer.has_new_leader(entry.group.id, @tree.snapshot)
     })
     .map(entry => entry.id)
-}
-
-// A parent in the same session may have put its own child in the group.
-fn is_orphan(entry: Entry, snapshot: Snapshot) -> Bool {
-  entry.parent == 1 or snapshot.with_pid(entry.parent)?.group.session != entry.group.session
-}
-
-// If so, it's another group or session, which has reused the ID.
-fn Job.has_new_leader(self, id: Int, newer: Snapshot) -> Bool {
-  claim result == @is_reused(id, newer)
-
-  newer.with_pid(id) is some(leader) and not @tree.snapshot.has(leader.id)
 }
 
 fn Job.vouched_groups(self, newer: Snapshot) -> Set<Group> {
@@ -488,7 +321,7 @@ fn Job.groups_with_exit(self, newer: Snapshot) -> Set<Group> {
 fn Job.is_intruder(self, entry: Entry, newer: Snapshot, members: Set<Id>) -> Bool {
   if not entry.is_alive or members.has(entry.id) { return false }
   if @tree.snapshot.has(entry.id) or not @origin.could_have_started(entry) { return true }
-  not is_orphan(entry, newer)
+  not newer.is_orphan(entry)
     and newer.with_pid(entry.parent) is some(parent)
     and parent.group != entry.group
     and not members.has(parent.id)
@@ -521,11 +354,13 @@ fn Job.lasting_groups(self, groups: Set<Group>, newer: Snapshot) -> Set<Group> {
   }
 
   sessions = Set.of(newer.entries.map(entry => entry.group.session))
-  groups.filter(group => sessions.has(group.session) and not @has_new_leader(group.id, newer))
+  groups.filter(
+    group => sessions.has(group.session) and not newer.has_new_leader(group.id, @tree.snapshot)
+  )
 }
 
 spec fn Job.may_last(self, group: Group, newer: Snapshot) -> Bool {
-  not @is_reused(group.id, newer)
+  not is_reused(group.id, @tree.snapshot, newer)
     and any entry in newer.entries { entry.group.session == group.session }
 }
 

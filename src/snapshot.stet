@@ -187,6 +187,24 @@ pub fn Snapshot.parent_of(self, at: Size) -> Size? {
   if @entries[parent].is_parent_of(@entries[at]) { parent } else { none }
 }
 
+// Whether the process seems to have been re-parented, since its parent is process 1 or outside its
+// session. A parent in the same session may have put its own child in any group there.
+pub fn Snapshot.is_orphan(self, entry: Entry) -> Bool {
+  entry.parent == 1 or @with_pid(entry.parent)?.group.session != entry.group.session
+}
+
+// If so, a group or a session that had this ID has gone, and any that has it now is another.
+pub fn Snapshot.has_new_leader(self, id: Int, earlier: Snapshot) -> Bool {
+  claim result == is_reused(id, earlier, self)
+
+  @with_pid(id) is some(leader) and not earlier.has(leader.id)
+}
+
+// Whether a process that wasn't in the earlier snapshot has this ID now.
+pub spec fn is_reused(id: Int, earlier: Snapshot, newer: Snapshot) -> Bool {
+  any entry in newer.entries { entry.id.pid == id and not earlier.has(entry.id) }
+}
+
 // Returns an empty set if the process isn't in the table.
 pub fn Snapshot.ancestors_of(self, id: Id) -> Set<Id> {
   var ancestors = Set<Id>()

@@ -2,8 +2,8 @@
 import extra/term_ui as ui
 import extra/tui { Color, Style }
 import ./columns { Column, Layout }
-import ./job { Parent }
 import ./meter { Figures, Meter }
+import ./origin { Parent }
 import ./outline { Line, visible_part }
 import ./snapshot { Entry, Id }
 import ./target { Target }
