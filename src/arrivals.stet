@@ -24,7 +24,7 @@ pub fn Arrivals.note_found(edit self, tree: Tree, now: MonotonicTime, grace: Dur
   }
 
   if @first_round_at is some(time) and now - time > grace { return }
-  @on_time.extend(tree.ids())
+  @on_time.extend(tree.ids_where(entry => not @on_time.has(entry.id)))
 }
 
 // This is for a process that has been found.

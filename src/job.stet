@@ -1,10 +1,11 @@
 // The picked process and all that it started, followed from one snapshot to the next.
+import ./groups { GroupHistory, groups_of, has_outsider, is_led_group, may_last }
 import ./origin { Origin, Parent, parent_in }
 import ./sessions {
   ids_in_sessions, is_led_session, lasting_sessions, led_sessions, session_lasts, stems_from_member,
   whole_tree,
 }
-import ./snapshot { Entry, Group, Id, Scan, Snapshot, is_reused }
+import ./snapshot { Entry, Group, Id, Scan, Snapshot }
 import ./tree { Tree }
 
 // After a longer gap between snapshots, as when the reaper is suspended, a group's or a session's
@@ -15,10 +16,9 @@ pub type Job {
   pub readonly origin: Origin,
   pub readonly parent: Parent,  // The picked process's, when that was last seen alive.
   pub readonly tree: Tree,
-  seen_at: MonotonicTime,     // When the tree's scan started, so no row of it is older.
-  sessions: Set<Int>,         // Those that a member leads, or led until it exited.
-  led_groups: Set<Group>,     // The same, of process groups.
-  shared_groups: Set<Group>,  // Those where a scan since the pick has shown a living outsider.
+  seen_at: MonotonicTime,  // When the tree's scan started, so no row of it is older.
+  sessions: Set<Int>,      // Those that a member leads, or led until it exited.
+  groups: GroupHistory,
 
   // Living processes that a member may have started, but so may another. They're never signaled.
   pub readonly strays: List<Entry>,
@@ -39,7 +39,7 @@ pub type Job {
 
   // A group that has an outsider is on record as shared.
   claim every at, entry in @tree.snapshot.entries {
-    if entry.is_alive and not @tree.order.has(at) { @shared_groups.has(entry.group) }
+    if entry.is_alive and not @tree.order.has(at) { @groups.shared.has(entry.group) }
   }
 
   // The job never holds a session that's empty, or whose ID a stranger has.
@@ -67,8 +67,8 @@ pub fn Job.new(scan: Scan, top: Id) -> Job {
   }
 
   claim every group: Group {
-    result.led_groups.has(group) == is_led_group(result.tree, group)
-      and result.shared_groups.has(group) == has_outsider(result.tree, group)
+    result.groups.led.has(group) == is_led_group(result.tree, group)
+      and result.groups.shared.has(group) == has_outsider(result.tree, group)
   }
 
   origin = Origin { top, ancestors: scan.snapshot.ancestors_of(top) }
@@ -79,8 +79,7 @@ pub fn Job.new(scan: Scan, top: Id) -> Job {
     origin,
     parent,
     sessions: led_sessions(tree),
-    led_groups: groups_led_from(tree),
-    shared_groups: groups_beside(tree),
+    groups: GroupHistory.new(tree),
     tree,
     seen_at: scan.started_at,
     strays,
@@ -104,17 +103,18 @@ pub fn Job.follow(edit self, scan: Scan) {
 
   // No member is lost while it's in the table.
   claim every at, entry in @tree.snapshot.entries {
-    if earlier.members().has(entry.id) { @tree.order.has(at) }
+    if earlier.tree.ids().has(entry.id) { @tree.order.has(at) }
   }
 
   // These are all the ways to be in the job, and each is enough.
   claim every at, entry in @tree.snapshot.entries {
     @tree.order.has(at)
-      == (earlier.members().has(entry.id)
+      == (earlier.tree.ids().has(entry.id)
         or stems_from_member(@tree, at)
         or (earlier.keeps(entry.group.session, scan.snapshot, is_soon)
           and entry.id.start_time >= @origin.top.start_time)
-        or (is_soon and earlier.is_unseen_orphan(entry, scan.snapshot)))
+        or (is_soon
+          and earlier.groups.is_unseen_orphan(entry, earlier.origin, earlier.tree, scan.snapshot)))
   }
 
   claim every session: Int {
@@ -124,22 +124,22 @@ pub fn Job.follow(edit self, scan: Scan) {
 
   // Who led a group, and who shared it, is remembered for as long as that group may last.
   claim every group: Group {
-    @led_groups.has(group)
+    @groups.led.has(group)
       == (is_led_group(@tree, group)
-        or (earlier.led_groups.has(group) and earlier.may_last(group, scan.snapshot)))
+        or (earlier.groups.led.has(group) and may_last(group, earlier.tree, scan.snapshot)))
   }
 
   claim every group: Group {
-    @shared_groups.has(group)
+    @groups.shared.has(group)
       == (has_outsider(@tree, group)
-        or (earlier.shared_groups.has(group) and earlier.may_last(group, scan.snapshot)))
+        or (earlier.groups.shared.has(group) and may_last(group, earlier.tree, scan.snapshot)))
   }
 
   // After a long gap any ID may be a stranger's, so nothing joins by an ID that's just remembered.
   claim if not is_soon {
     every at in @tree.order {
       stems_from_member(@tree, at) or any known in scan.snapshot.entries {
-        earlier.members().has(known.id)
+        earlier.tree.ids().has(known.id)
           and known.group.session == scan.snapshot.entries[at].group.session
       }
     }
@@ -157,8 +157,7 @@ pub fn Job.follow(edit self, scan: Scan) {
   lasting = lasting_sessions(@sessions, @tree, snapshot, is_recent)
   newer = whole_tree(snapshot, @tops_in(snapshot, lasting, is_recent))
   sessions = lasting.union(led_sessions(newer))
-  led_groups = @lasting_groups(@led_groups, snapshot).union(groups_led_from(newer))
-  shared_groups = @lasting_groups(@shared_groups, snapshot).union(groups_beside(newer))
+  groups = @groups.followed(@tree, newer)
   strays = strays_beside(newer, @origin, @suspects_in(snapshot))
   parent = parent_in(snapshot, @origin.top) else @parent
   self = Job {
@@ -167,26 +166,25 @@ pub fn Job.follow(edit self, scan: Scan) {
     tree: newer,
     seen_at: scan.started_at,
     sessions,
-    led_groups,
-    shared_groups,
+    groups,
     strays,
   }
 }
 
 // Returns the processes that belong to the job whoever their parents are.
 fn Job.tops_in(self, newer: Snapshot, sessions: Set<Int>, is_recent: Bool) -> Set<Id> {
-  claim result.has_all(@members())
+  claim result.has_all(@tree.ids())
   claim every id in result { id.start_time >= @origin.top.start_time }
   claim every entry in newer.entries {
     result.has(entry.id)
-      == (@members().has(entry.id)
+      == (@tree.ids().has(entry.id)
         or (sessions.has(entry.group.session) and entry.id.start_time >= @origin.top.start_time)
-        or (is_recent and @is_unseen_orphan(entry, newer)))
+        or (is_recent and @groups.is_unseen_orphan(entry, @origin, @tree, newer)))
   }
 
-  var tops = @members()
+  var tops = @tree.ids()
   tops.extend(ids_in_sessions(sessions, newer, @origin))
-  if is_recent { tops.extend(@unseen_orphans(newer)) }
+  if is_recent { tops.extend(@groups.unseen_orphans(@origin, @tree, newer)) }
   tops
 }
 
@@ -231,152 +229,6 @@ fn Job.suspects_in(self, newer: Snapshot) -> Set<Id> {
 // Whether a session that was the job's still is, whether or not its leader is there.
 spec fn Job.keeps(self, session: Int, newer: Snapshot, is_soon: Bool) -> Bool {
   @sessions.has(session) and session_lasts(session, @tree, newer, is_soon)
-}
-
-// Whether the process is a new orphan, in a group that the job vouches for.
-spec fn Job.is_unseen_orphan(self, entry: Entry, newer: Snapshot) -> Bool {
-  not @tree.snapshot.has(entry.id)
-    and entry.id.start_time >= @origin.top.start_time
-    and @vouches_for(entry.group, newer)
-    and not is_reused(entry.group.id, @tree.snapshot, newer)
-    and (entry.parent == 1 or every parent in newer.entries {
-      parent.id.pid != entry.parent or parent.group.session != entry.group.session
-    })
-}
-
-// Whether a new orphan in the group is taken for the job's. A scan can miss an outsider, so it
-// isn't enough that the last one showed none.
-spec fn Job.vouches_for(self, group: Group, newer: Snapshot) -> Bool {
-  is_group_of(@tree, group)
-    and (@led_groups.has(group) or @has_exit_in(group, newer))
-    and not @shared_groups.has(group)
-    and every entry in newer.entries {
-      entry.group != group or not @is_intruder(entry, newer, @members())
-    }
-}
-
-spec fn Job.has_exit_in(self, group: Group, newer: Snapshot) -> Bool {
-  any at in @tree.order {
-    member = @tree.snapshot.entries[at]
-    member.group == group
-      and member.is_alive
-      and every entry in newer.entries { entry.id != member.id or not entry.is_alive }
-  }
-}
-
-spec fn is_group_of(tree: Tree, group: Group) -> Bool {
-  group.id != 0 and any at in tree.order { tree.snapshot.entries[at].group == group }
-}
-
-spec fn is_led_group(tree: Tree, group: Group) -> Bool {
-  is_group_of(tree, group) and any at in tree.order { tree.snapshot.entries[at].id.pid == group.id }
-}
-
-spec fn has_outsider(tree: Tree, group: Group) -> Bool {
-  any at, entry in tree.snapshot.entries {
-    entry.is_alive and entry.group == group and not tree.order.has(at)
-  }
-}
-
-// A member may fork and exit between two snapshots, so that its child is never seen under it. The
-// child still has its process group, which may identify it.
-fn Job.unseen_orphans(self, newer: Snapshot) -> List<Id> {
-  claim every entry in newer.entries { result.has(entry.id) == @is_unseen_orphan(entry, newer) }
-
-  groups = @vouched_groups(newer)
-  newer.entries
-    .filter(entry => {
-      groups.has(entry.group)
-        and not @tree.snapshot.has(entry.id)
-        and @origin.could_have_started(entry)
-        and newer.is_orphan(entry)
-        and not newer.has_new_leader(entry.group.id, @tree.snapshot)
-    })
-    .map(entry => entry.id)
-}
-
-fn Job.vouched_groups(self, newer: Snapshot) -> Set<Group> {
-  claim every group: Group { result.has(group) == @vouches_for(group, newer) }
-
-  members = @members()
-  own = groups_of(@tree).difference(@shared_groups)
-  intruders =
-    newer.entries.filter(entry => own.has(entry.group) and @is_intruder(entry, newer, members))
-  own.intersection(@led_groups.union(@groups_with_exit(newer)))
-    .difference(Set.of(intruders.map(entry => entry.group)))
-}
-
-fn Job.groups_with_exit(self, newer: Snapshot) -> Set<Group> {
-  claim every group: Group { result.has(group) == @has_exit_in(group, newer) }
-
-  exited = @tree.order.filter(at => {
-    member = @tree.snapshot.entries[at]
-    member.is_alive and newer.living(member.id) is none
-  })
-
-  Set.of(exited.map(at => @tree.snapshot.entries[at].group))
-}
-
-// Whether a living process is an outsider, even if the new orphans in its group are the job's.
-fn Job.is_intruder(self, entry: Entry, newer: Snapshot, members: Set<Id>) -> Bool {
-  if not entry.is_alive or members.has(entry.id) { return false }
-  if @tree.snapshot.has(entry.id) or not @origin.could_have_started(entry) { return true }
-  not newer.is_orphan(entry)
-    and newer.with_pid(entry.parent) is some(parent)
-    and parent.group != entry.group
-    and not members.has(parent.id)
-}
-
-fn groups_led_from(tree: Tree) -> Set<Group> {
-  claim every group: Group { result.has(group) == is_led_group(tree, group) }
-
-  pids = Set.of(tree.ids().map(id => Int(id.pid)))
-  groups_of(tree).filter(group => pids.has(group.id))
-}
-
-fn groups_beside(tree: Tree) -> Set<Group> {
-  claim every group: Group { result.has(group) == has_outsider(tree, group) }
-
-  inside = Set.of(tree.order)
-  var groups = Set<Group>()
-  for at, entry in tree.snapshot.entries {
-    if entry.is_alive and not inside.has(at) { groups.add(entry.group) }
-  }
-
-  groups
-}
-
-// A group that seems empty may not be, since a scan can miss a process. So it's remembered until
-// its whole session has gone, or its ID is reused.
-fn Job.lasting_groups(self, groups: Set<Group>, newer: Snapshot) -> Set<Group> {
-  claim every group: Group {
-    result.has(group) == (groups.has(group) and @may_last(group, newer))
-  }
-
-  sessions = Set.of(newer.entries.map(entry => entry.group.session))
-  groups.filter(
-    group => sessions.has(group.session) and not newer.has_new_leader(group.id, @tree.snapshot)
-  )
-}
-
-spec fn Job.may_last(self, group: Group, newer: Snapshot) -> Bool {
-  not is_reused(group.id, @tree.snapshot, newer)
-    and any entry in newer.entries { entry.group.session == group.session }
-}
-
-// Returns the process groups that the members are in.
-fn groups_of(tree: Tree) -> Set<Group> {
-  claim every group: Group { result.has(group) == is_group_of(tree, group) }
-
-  Set.of(tree.order.map(at => tree.snapshot.entries[at].group).filter(group => group.id != 0))
-}
-
-fn Job.members(self) -> Set<Id> {
-  claim every id: Id {
-    result.has(id) == any at in @tree.order { @tree.snapshot.entries[at].id == id }
-  }
-
-  Set.of(@tree.ids())
 }
 
 pub fn Job.living_count(self) -> Size {

@@ -199,8 +199,10 @@ fn Target.ask_and_force(edit self, plan: Plan) {
 
 // Returns the late processes that will be forced in time, since nothing holds them up.
 fn Target.to_keep_suspended(self) -> Set<Id> {
-  Set.of(@job.tree.ids().filter(id => {
-    @arrivals.is_late(id) and @walk.signaled.has(id) and not @walk.obstacles.has(id)
+  Set.of(@job.tree.ids_where(entry => {
+    @arrivals.is_late(entry.id)
+      and @walk.signaled.has(entry.id)
+      and not @walk.obstacles.has(entry.id)
   }))
 }
 

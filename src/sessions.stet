@@ -94,7 +94,7 @@ pub fn lasting_sessions(
       == (sessions.has(session) and session_lasts(session, earlier, newer, is_recent))
   }
 
-  members = Set.of(earlier.ids())
+  members = earlier.ids()
   witnesses = newer.entries.filter(entry => {
     sessions.has(entry.group.session)
       and (is_recent or members.has(entry.id))

@@ -189,7 +189,7 @@ pub fn Suspension.wake(edit self, tree: Tree, kept: Set<Id>) {
   claim every id in @owed { kept.has(id) or could_not_wake(id) }
 
   // A process that has left the table may only be hidden, so it's tried as well.
-  members = Set.of(tree.ids())
+  members = tree.ids()
   lost = @owed.difference(members).keys()
   for turn, id in lost {
     invariant (old @owed).has_all(@owed)

@@ -64,14 +64,13 @@ pub fn Tree.under(take snapshot: Frozen<Snapshot>, tops: Set<Id>) -> Tree {
 // Returns the processes in the order to signal them.
 pub fn Tree.entries(self) -> List<Entry> { @order.map(at => @snapshot.entries[at]) }
 
-// Returns their IDs, in the same order.
-pub fn Tree.ids(self) -> List<Id> {
+pub fn Tree.ids(self) -> Set<Id> {
   claim every id: Id { result.has(id) == is_member(id, self) }
 
-  @order.map(at => @snapshot.entries[at].id)
+  Set.of(@order.map(at => @snapshot.entries[at].id))
 }
 
-// Returns the IDs of just the processes that are wanted.
+// Returns the IDs of just the processes that are wanted, in the order to signal them.
 pub fn Tree.ids_where(self, is_wanted: pure fn(Entry) -> Bool) -> List<Id> {
   claim every id: Id {
     result.has(id) == any at in @order {
