@@ -1,11 +1,16 @@
 // The picked process and all that it started, followed from one snapshot to the next.
-import ./groups { GroupHistory, groups_of, has_outsider, is_led_group, may_last }
+//
+// A member is a process of the job, and an outsider is any other living process. A stray is an
+// outsider that a member may have started. A process joins by its parent, by its session
+// (sessions.stet) or by its process group (groups.stet).
+import ./groups { GroupHistory, has_outsider, is_led_group, may_last }
 import ./origin { Origin, Parent, parent_in }
 import ./sessions {
   ids_in_sessions, is_led_session, lasting_sessions, led_sessions, session_lasts, stems_from_member,
   whole_tree,
 }
 import ./snapshot { Entry, Group, Id, Scan, Snapshot }
+import ./strays { carried_over, strays_beside }
 import ./tree { Tree }
 
 // After a longer gap between snapshots, as when the reaper is suspended, a group's or a session's
@@ -19,8 +24,6 @@ pub type Job {
   seen_at: MonotonicTime,  // When the tree's scan started, so no row of it is older.
   sessions: Set<Int>,      // Those that a member leads, or led until it exited.
   groups: GroupHistory,
-
-  // Living processes that a member may have started, but so may another. They're never signaled.
   pub readonly strays: List<Entry>,
 }
   claim every at in @tree.order { not @strays.has(@tree.snapshot.entries[at]) }
@@ -73,7 +76,7 @@ pub fn Job.new(scan: Scan, top: Id) -> Job {
 
   origin = Origin { top, ancestors: scan.snapshot.ancestors_of(top) }
   tree = whole_tree(scan.snapshot, Set.of([top]))
-  strays = strays_beside(tree, origin, suspects: Set())
+  strays = strays_beside(tree, origin, carried: Set())
   parent = parent_in(scan.snapshot, top) else Parent.unseen(0)
   Job {
     origin,
@@ -158,7 +161,7 @@ pub fn Job.follow(edit self, scan: Scan) {
   newer = whole_tree(snapshot, @tops_in(snapshot, lasting, is_recent))
   sessions = lasting.union(led_sessions(newer))
   groups = @groups.followed(@tree, newer)
-  strays = strays_beside(newer, @origin, @suspects_in(snapshot))
+  strays = strays_beside(newer, @origin, carried_over(@strays, @tree, snapshot))
   parent = parent_in(snapshot, @origin.top) else @parent
   self = Job {
     origin: @origin,
@@ -186,44 +189,6 @@ fn Job.tops_in(self, newer: Snapshot, sessions: Set<Int>, is_recent: Bool) -> Se
   tops.extend(ids_in_sessions(sessions, newer, @origin))
   if is_recent { tops.extend(@groups.unseen_orphans(@origin, @tree, newer)) }
   tops
-}
-
-// Returns the living processes outside the tree that are among `suspects`, or are orphans in a
-// member's group that the job could have started.
-fn strays_beside(tree: Tree, origin: Origin, suspects: Set<Id>) -> List<Entry> {
-  claim every at in tree.order { not result.has(tree.snapshot.entries[at]) }
-  claim every at, entry in tree.snapshot.entries {
-    if entry.is_alive and suspects.has(entry.id) { result.has(entry) or tree.order.has(at) }
-  }
-
-  groups = groups_of(tree)
-  inside = Set.of(tree.order)
-  var strays = List<Entry>()
-  for at, entry in tree.snapshot.entries {
-    if not entry.is_alive or inside.has(at) { continue }
-    may_be_ours = groups.has(entry.group)
-      and origin.could_have_started(entry)
-      and not origin.ancestors.has(entry.id)
-      and tree.snapshot.is_orphan(entry)
-    if may_be_ours or suspects.has(entry.id) { strays.push(entry) }
-  }
-
-  strays
-}
-
-// Returns the strays so far, and each process that has turned up in a member's group with no parent
-// there to account for it. That member may since have gone.
-fn Job.suspects_in(self, newer: Snapshot) -> Set<Id> {
-  claim every stray in @strays { result.has(stray.id) }
-
-  groups = groups_of(@tree)
-  turned_up = newer.entries.filter(entry => {
-    groups.has(entry.group)
-      and not @tree.snapshot.has(entry.id)
-      and (entry.parent == 1 or newer.with_pid(entry.parent)?.group != entry.group)
-  })
-
-  Set.of(@strays.map(entry => entry.id) + turned_up.map(entry => entry.id))
 }
 
 // Whether a session that was the job's still is, whether or not its leader is there.
