@@ -2,11 +2,11 @@
 import sim
 import tasks
 import unix { FakeProcess, Process, ProcessControl, SignalKind }
-import ./kernel { FakeKernel, Temper }
 import ./process_table { ProcessTable, take_scan }
-import ./samples { in_group, row }
 import ./snapshot { Entry }
 import ./target { Target }
+import ./testing/kernel { FakeKernel, Temper }
+import ./testing/samples { in_group, row }
 
 with Process = FakeProcess.new(), ProcessTable, ProcessControl = FakeKernel.new()
 

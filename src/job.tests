@@ -1,5 +1,5 @@
-import ./samples { id, in_group, row }
 import ./snapshot { Pid }
+import ./testing/samples { id, in_group, row }
 
 fn scan_of(rows: [Entry], at: MonotonicTime) -> Scan {
   Scan { snapshot: Frozen.of(Snapshot.of(rows)), started_at: at, ended_at: at }

@@ -3,8 +3,8 @@ import sockets { FakeSignals }
 import system { FakeDisk, FakeEnv, FakeLog, FakeStdin, FakeStdout }
 import unix { FakeProcess, FakeStderr, FakeTerminal, ProcessControl, Stderr }
 import extra/tui
-import ./kernel { FakeKernel }
-import ./samples { in_group, row }
+import ./testing/kernel { FakeKernel }
+import ./testing/samples { in_group, row }
 
 // Returns a /proc that has a shell, the reaper under it, and a job with one child. They're all
 // stuck on a disk, since no signal changes these files.

@@ -1,9 +1,9 @@
 import sim
 import tasks
 import unix { FakeProcess }
-import ./kernel { FakeKernel }
 import ./process_table { ProcessTable }
-import ./samples { row }
+import ./testing/kernel { FakeKernel }
+import ./testing/samples { row }
 
 with Process = FakeProcess.new(), ProcessTable = FakeKernel.new()
 

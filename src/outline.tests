@@ -1,5 +1,5 @@
-import ./samples { id, row }
 import ./snapshot { Entry, Id, Snapshot }
+import ./testing/samples { id, row }
 
 fn drawn(rows: [Entry], tops: [Id]) -> List<Text> {
   whole = Tree.under(Frozen.of(Snapshot.of(rows)), Set.of(tops))

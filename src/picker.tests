@@ -1,9 +1,9 @@
 import sim
 import tasks
 import unix { FakeProcess, Process }
-import ./kernel { FakeKernel }
 import ./process_table { ProcessTable, take_snapshot }
-import ./samples { row }
+import ./testing/kernel { FakeKernel }
+import ./testing/samples { row }
 
 with Process = FakeProcess.new(), ProcessTable = FakeKernel.new()
 

@@ -1,6 +1,6 @@
 import system { FakeDisk }
-import ./kernel { FakeKernel }
-import ./samples { id, row }
+import ./testing/kernel { FakeKernel }
+import ./testing/samples { id, row }
 
 with Fs, Disk = FakeDisk.new()
 

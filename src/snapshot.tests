@@ -1,4 +1,4 @@
-import ./samples { forest, id, row }
+import ./testing/samples { forest, id, row }
 
 fn pids(rows: [Entry]) -> List<Int> { Snapshot.of(rows).entries.map(entry => Int(entry.id.pid)) }
 

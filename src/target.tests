@@ -2,106 +2,24 @@
 import sim
 import tasks
 import unix { FakeProcess }
-import ./kernel { FakeKernel, Place, Temper }
 import ./process_table { ProcessTable, ScanFailure, take_scan }
-import ./samples { forest, in_group, row }
-import ./snapshot { Id }
+import ./testing/kernel { FakeKernel, Place, Temper }
+import ./testing/launches {
+  Launch, Member, Members, Wrapper, has_shell_job, start_from_shell, start_job, start_under,
+  terminal_leader,
+}
+import ./testing/samples { forest, in_group, row }
+import ./testing/walks {
+  Event, check_grace, check_pass, grace, job_rows, reap, started, top, update_after,
+}
 
 with Process = FakeProcess.new(), ProcessTable, ProcessControl = FakeKernel.new()
-
-const grace = 2s
-const top = in_group(200, row(200, 1))
-
-// What happens to one of the job's processes between two scans.
-type Event = nothing | forks(u8, Temper) | exits(u8) | is_replaced(u8)
-
-fn job_rows() -> List<Entry> { ProcessTable.rows.filter(entry => entry.group == top.group) }
-
-fn happen(event: Event) {
-  rows = job_rows()
-  if rows.is_empty() { return }
-  match event {
-    :nothing => {}
-    :forks(pick, temper) => ProcessTable.fork(rows[pick % rows.size], temper)
-    :exits(pick) => ProcessTable.exit(rows[pick % rows.size].id.pid)
-    :is_replaced(pick) => {
-      pid = rows[pick % rows.size].id.pid
-      ProcessTable.exit(pid)
-
-      // Linux doesn't give out an ID that a process group still has.
-      if not ProcessTable.rows.any(entry => entry.group.id == pid) {
-        ProcessTable.start(row(pid, 1, "bystander", start_time: 1_000_000))
-      }
-    }
-  }
-}
-
-// Returns the IDs of the processes that have a descendant that's unready, by climbing from each.
-fn above(rows: [Entry], is_unready: fn(Id) -> Bool) -> Set<Int> {
-  parents = Map.of(rows, entry => (Int(entry.id.pid), entry.parent))
-  var found = Set<Int>()
-  for entry in rows.filter(each => is_unready(each.id)) {
-    var pid = entry.parent
-    while not found.has(pid) and parents.get(pid) is some(next) {
-      found.add(pid)
-      pid = next
-    }
-  }
-
-  found
-}
-
-// Checks the signals of one pass, each against the rows of the scan before it.
-fn check_order(first_sent: Size) {
-  signals = ProcessTable.sent
-  var asked = Set<Id>(), signaled = Set<Id>()
-  for turn, sent in signals {
-    if turn >= first_sent {
-      too_soon = above(sent.scanned, id => match sent.what {
-        :cont => signals[turn..].any(later => later.id == id)
-        :stop => not signaled.has(id)
-        else => not asked.has(id)
-      })
-
-      expect not too_soon.has(sent.id.pid)
-    }
-
-    signaled.add(sent.id)
-    if sent.what is :term { asked.add(sent.id) }
-  }
-}
-
-fn Target.check_pass(edit self) {
-  first_sent = ProcessTable.sent.size
-  @update()
-  check_order(first_sent)
-}
-
-fn reap(events: [Event]) -> Target {
-  var picked = Target.new(take_scan(), top, grace)
-  picked.start()
-  for pass in 0..events.size + 30 {
-    if events.get(pass) is some(event) { happen(event) }
-    picked.check_pass()
-    _ = tasks.sleep(grace / 3)
-  }
-
-  picked
-}
 
 test "a parent that replaces its children is still reached, and its last child is too" {
   ProcessTable.start(top, :respawning)
   ProcessTable.start(in_group(200, row(201, 200)))
   expect not reap([]).is_reaping and ProcessTable.pids() == [1]
   expect ProcessTable.log() == "term 201, term 200, term 5001, kill 200"
-}
-
-// Starts a walk of a job that has `top` and these rows, and leaves the first pass to the caller.
-fn started(rows: [Entry], temper: Temper = :polite) -> Target {
-  for entry in [top] + rows { ProcessTable.start(entry, temper) }
-  var picked = Target.new(take_scan(), top, grace)
-  picked.start()
-  picked
 }
 
 test "a job is suspended, asked and woken, each leaves first, and then left to run" {
@@ -253,41 +171,36 @@ fn trapped(rows: [Entry], temper: Temper = :polite) -> Target {
   picked
 }
 
-fn Target.update_after(edit self, time: Duration) {
-  _ = tasks.sleep(time)
-  @update()
-}
-
 test "a cleanup and all that it starts are left alone, even by a second x" {
   var picked = trapped([row(201, 200), row(202, 201)])
   picked.update()
   picked.stop()
   picked.start()
-  picked.update_after(grace - 1ms)
+  update_after(edit picked, grace - 1ms)
   expect ProcessTable.full_log() == "term 200" and picked.is_reaping
 }
 
 test "what a cleanup leaves is asked once its script exits, and has its own grace period" {
   var picked = trapped([row(201, 200)], :stubborn)
-  picked.update_after(grace / 2)
+  update_after(edit picked, grace / 2)
   ProcessTable.exit(200)
   picked.update()
-  picked.update_after(grace - 1ms)
+  update_after(edit picked, grace - 1ms)
   expect ProcessTable.log() == "term 200, term 201"
-  picked.update_after(1ms)
+  update_after(edit picked, 1ms)
   expect ProcessTable.log() == "term 200, term 201, kill 201"
 }
 
 test "a cleanup that runs out of time is asked just before its script is forced" {
   var picked = trapped([row(201, 200), row(202, 201)], :stubborn)
   picked.update()
-  picked.update_after(grace)
+  update_after(edit picked, grace)
   expect ProcessTable.full_log(1)
     == "stop 202, stop 201, stop 200, term 202, term 201, kill 200, cont 202, cont 201"
 
-  picked.update_after(grace - 1ms)
+  update_after(edit picked, grace - 1ms)
   expect ProcessTable.pids() == [1, 201, 202]
-  picked.update_after(1ms)
+  update_after(edit picked, 1ms)
   expect ProcessTable.pids() == [1]
 }
 
@@ -321,25 +234,25 @@ test "a cleanup that can't be signaled holds nothing up until its time is over" 
   var picked = trapped([row(201, 200)], :foreign)
   picked.update()
   expect picked.walk.obstacles.is_empty()
-  picked.update_after(grace)
+  update_after(edit picked, grace)
   expect picked.walk.obstacles.has(top.id) and ProcessTable.log() == "term 200"
 }
 
 test "a late process isn't cleaning up, though its script has time left" {
   var picked = trapped([row(201, 200)], :stubborn)
-  picked.update_after(grace / 2)
+  update_after(edit picked, grace / 2)
   ProcessTable.exit(200)
   picked.update()
   ProcessTable.start(row(202, 201))
-  picked.update_after(grace / 2)
+  update_after(edit picked, grace / 2)
   ProcessTable.start(row(203, 202))
-  picked.update_after(1ms)
+  update_after(edit picked, 1ms)
   expect ProcessTable.log() == "term 200, term 201, term 203" and ProcessTable.suspended() == [203]
 
   // The cleanup that was found in time lasts as long as it can, so the job takes the longest.
   ProcessTable.tempers[202] = :stubborn
-  picked.update_after(grace / 2)
-  picked.update_after(grace)
+  update_after(edit picked, grace / 2)
+  update_after(edit picked, grace)
   expect ProcessTable.log().ends_with("term 202, kill 201, kill 203, kill 202")
 }
 
@@ -395,56 +308,10 @@ test "a changing job is reaped by the rules" (shape: Shape, tempers: List<Temper
   }
 }
 
-// A process that the reaper may signal. `parent` picks one of the earlier members.
-data Member { parent: u8, temper: Temper, place: Place } where temper != :foreign
-type Members = List<Member> where 1 <= it.size <= 8
-
-// The first member is the job's top, which leads its own session unless its row is given.
-fn start_job(members: Members, first: Entry = in_group(200, top, session: 200)) {
-  outsider_count = ProcessTable.rows.size
-  ProcessTable.start(first, members[0].temper)
-  for member in members[1..] {
-    parents = ProcessTable.rows[outsider_count..]
-    child = ProcessTable.fork(copy parents[member.parent % parents.size], member.temper)
-    ProcessTable.move(child.id.pid, member.place)
-  }
-}
-
 test "no process is forewarned by a child's exit, and nothing escapes" (members: Members) {
   start_job(members)
   expect not reap([]).is_reaping
   expect ProcessTable.forewarned == [] and ProcessTable.pids() == [1]
-}
-
-// Whether the top has such a child in a group of its own. If the top is left running, that child is
-// only suspended after the last scan, so it may still fork or exit by itself until then.
-fn has_shell_job(temper: Temper) -> Bool {
-  ProcessTable.rows.any(entry => {
-    entry.parent == 200
-      and entry.id.pid == entry.group.id
-      and entry.id.pid != entry.group.session
-      and ProcessTable.tempers.get(entry.id.pid) == temper
-  })
-}
-
-// How process 100 runs a job: whether it's in the foreground of a terminal, and so on.
-table Wrapper  | has_terminal: Bool | handles_ctrl_z: Bool | group: Int | session: Int {
-  script       | true               | false                | 200        | 200
-  nsenter      | true               | false                | 100        | 5
-  su_command   | false              | true                 | 200        | 200
-  su_from_cron | false              | true                 | 100        | 5
-  sudo         | true               | true                 | 200        | 5
-}
-
-fn start_under(wrapper: Wrapper, members: Members) {
-  ProcessTable.scan_time = 100ms  // Or a top that keeps forking would be scanned 1,000 times.
-  ProcessTable.start(Entry { ..in_group(100, row(100, 1)), handles_ctrl_z: wrapper.handles_ctrl_z })
-  ProcessTable.watchers[100] = :mirroring
-  foreground: Int? = if wrapper.has_terminal { wrapper.group } else { none }
-  start_job(members, Entry {
-    ..in_group(wrapper.group, row(200, 100), wrapper.session),
-    foreground,
-  })
 }
 
 test "whatever ran the job isn't left suspended" (members: Members, wrapper: Wrapper) {
@@ -462,23 +329,6 @@ test "whatever ran the job isn't left suspended" (members: Members, wrapper: Wra
   if wrapper.group == 200 and members[0].temper is not :prolific and not may_fork {
     expect ProcessTable.pids() == [1, 100]
   }
-}
-
-// Has an interactive shell, process 100, start a job. Its top handles SIGTERM unless it just exits.
-fn start_from_shell(members: Members, is_in_foreground: Bool) -> Entry {
-  ProcessTable.scan_time = 100ms  // Or a top that keeps forking would be scanned 1,000 times.
-  foreground = if is_in_foreground { 200 } else { 100 }
-  shell = Entry { ..in_group(100, row(100, 1), session: 100), foreground, handles_term: true }
-  ProcessTable.start(shell, :stubborn)
-  ProcessTable.watchers[100] = :shell
-  handles_term = members[0].temper is not :polite | :supervising | :prolific
-  start_job(members, Entry {
-    ..in_group(200, row(200, 100), session: 100),
-    foreground,
-    handles_term,
-  })
-
-  shell
 }
 
 test "a job that can clean up keeps its terminal until it's forced" (
@@ -532,13 +382,6 @@ test "a shell's job isn't hung up, unless it's left running for its terminal" (
   expect may_clean_up or ProcessTable.hung_up == []
 }
 
-// It's left running, since it leads a terminal's session.
-const terminal_leader = Entry {
-  ..in_group(200, top, session: 200),
-  foreground: 200,
-  handles_term: true,
-}
-
 test "a supervisor that's left running is forced before its workers" {
   ProcessTable.start(terminal_leader, :respawning)
   for pid in [201, 202] {
@@ -562,7 +405,7 @@ test "a script is forced in the same pass as its command, though it was asked a 
   picked.update()
   ProcessTable.signal_time = 0s
   _ = tasks.sleep(grace - 40ms)
-  for _ in 0..50 { picked.update_after(1ms) }
+  for _ in 0..50 { update_after(edit picked, 1ms) }
   expect ProcessTable.pids() == [1] and ProcessTable.bereaved == []
 }
 
@@ -581,27 +424,9 @@ test "nor does such a script see a cleanup stop that has run out of time" {
   picked.start()
   picked.update()
   ProcessTable.start(Entry { ..in_group(201, row(201, 200), session: 200), foreground: 201 })
-  picked.update_after(grace / 2)
-  picked.update_after(grace / 2)
+  update_after(edit picked, grace / 2)
+  update_after(edit picked, grace / 2)
   expect ProcessTable.full_log() == "term 200, term 201, kill 200"
-}
-
-type Launch = detached | as_leader | under(Wrapper) | from_shell(is_in_foreground: Bool)
-
-// Starts a job in which every process has to be forced. Those that were drawn as stubborn stand for
-// scripts, and the rest are supervisors.
-fn Launch.start_stubborn(self, drawn: Members) {
-  members = drawn.map(member => Member {
-    ..member,
-    temper: if member.temper is :stubborn { :stubborn } else { :respawning },
-  })
-
-  match self {
-    :detached => start_job(members)
-    :as_leader => start_job(members, terminal_leader)
-    :under(wrapper) => start_under(wrapper, members)
-    :from_shell(is_in_foreground) => _ = start_from_shell(members, is_in_foreground)
-  }
 }
 
 test "nothing sees its children exit as it's forced with them, however it was started" (
@@ -616,14 +441,14 @@ test "nothing sees its children exit as it's forced with them, however it was st
   (ProcessTable.scan_time, ProcessTable.signal_time) = (0s, Duration.from_ms(signal_ms))
   var picked = Target.new(take_scan(), top, 1m)
   picked.start()
-  picked.check_pass()
+  check_pass(edit picked)
 
   // The next pass is quicker, and comes just as one of them has had its grace period.
   ProcessTable.signal_time = 0s
   requests = ProcessTable.sent.filter(sent => sent.what is :term)
   for pause in [requests[pick % requests.size].at + 1m - Clock.monotonic(), 1m, 100ms] {
     _ = tasks.sleep(pause)
-    picked.check_pass()
+    check_pass(edit picked)
   }
 
   expect not picked.is_reaping
@@ -645,7 +470,7 @@ test "a shell that's left running goes on waiting for its jobs until it's forced
   shells = picked.job.tree.entries()
   for shell in shells { ProcessTable.watchers[shell.id.pid] = :shell }
   first_sent = ProcessTable.sent.size
-  picked.update_after(grace)
+  update_after(edit picked, grace)
   expect ProcessTable.pids().all(pid => pid is 1 | 100)
 
   // One that's suspended too has the moment in between, as README.md says.
@@ -653,14 +478,6 @@ test "a shell that's left running goes on waiting for its jobs until it's forced
     expect ProcessTable.sent[first_sent..].any(
       sent => sent.id.pid == job.parent and sent.what is :stop
     )
-  }
-}
-
-// Checks that each SIGKILL came a whole grace period after that process's SIGTERM.
-fn check_grace(period: Duration) {
-  for forced in ProcessTable.sent.filter(sent => sent.what is :kill) {
-    asked = ProcessTable.sent.first_where(sent => sent.id == forced.id and sent.what is :term)
-    expect asked is some(request) and forced.at - request.at >= period
   }
 }
 
@@ -751,7 +568,7 @@ test "a script with job control goes on waiting for its commands until its time 
   picked.update()
   for round in rounds {
     for move in round { make(move) }
-    picked.update_after(100ms)
+    update_after(edit picked, 100ms)
   }
 
   expect ProcessTable.abandoned == []

@@ -1,4 +1,4 @@
-import ./samples { forest, id, row }
+import ./testing/samples { forest, id, row }
 
 fn order_of(rows: [Entry], tops: [Id]) -> List<Int> {
   Tree.under(Frozen.of(Snapshot.of(rows)), Set.of(tops)).entries().map(entry => Int(entry.id.pid))

@@ -2,79 +2,15 @@
 import sim
 import tasks
 import unix { FakeProcess, Process, ProcessControl }
-import ./kernel { FakeKernel, Temper }
 import ./process_table { ProcessTable, take_snapshot, tick }
-import ./samples { id, in_group, row }
-import ./snapshot { Entry, Id, Pid }
+import ./snapshot { Entry, Id }
+import ./testing/kernel { FakeKernel, Temper }
+import ./testing/samples { id, in_group, row }
+import ./testing/screen {
+  Screen, ctrl_r, down, escape, has_row, left, right, start_aged, start_nightly, up,
+}
 
 with Process = FakeProcess.new(), ProcessTable, ProcessControl = FakeKernel.new()
-
-type Screen { app: App, session: ui.Session }
-
-// Starts the interface on a machine that's running a build.
-fn Screen.new(grace: Duration = 5s) -> Screen {
-  ProcessTable.start(row(10, 1, "make all"))
-  ProcessTable.start(row(11, 10, "sh -c cc"))
-  ProcessTable.start(row(12, 11, "cc main.c"))
-  ProcessTable.start(row(13, 10, "ld main.o"), :stubborn)
-  ProcessTable.start(row(20, 1, "sshd"))
-  ProcessTable.start(row(4242, 20, "reaper"))
-  var app = App.new(take_snapshot(), grace, Users.parse("root:x:0:\nnobody:x:65534:"))
-  app.take_first_readings()
-  var screen = Screen { app, session: ui.Session.new((80, 14)) }
-  _ = screen.frame()
-  screen
-}
-
-fn Screen.frame(edit self) -> tui.Frame {
-  @session.render((edit provider) => with ui.View = edit provider { show(edit @app) })
-}
-
-// Returns the text on the screen after these keys are typed.
-fn Screen.press(edit self, keys: Str) -> Text {
-  @session.send_keys(keys)
-  @frame().text()
-}
-
-// Returns the text on the screen after this much time has passed.
-fn Screen.wait(edit self, time: Duration) -> Text {
-  end = Clock.monotonic() + time
-  while Clock.monotonic() < end and tasks.sleep(100ms) is :woke {
-    @session.advance(100ms)
-    _ = @frame()
-  }
-
-  @frame().text()
-}
-
-// Returns the words of the row that starts with this process ID.
-fn Screen.row(edit self, pid: Int) -> Text {
-  rows = @frame().text().lines().map(line => line.words().list().join(" "))
-  rows.first_where(line => line.starts_with("{pid} ")) else ""
-}
-
-// Whether a row of the tree has this state and this command, whatever figures are between them.
-fn has_row(text: Str, state: Str, command: Str) -> Bool {
-  text.lines()
-    .any(line => line.cut_text("{state} ").1 is some(rest) and rest.contains(" {command}"))
-}
-
-// Returns the process ID of each row, from the top.
-fn Screen.pids(edit self) -> List<Int> {
-  rows = @frame().text().lines().filter(line => line.starts_with(" "))
-  rows.filter_map(line => (try line.words().first()).to_int())
-}
-
-fn Screen.selected_pid(edit self) -> Int? {
-  (try ui.highlighted_text(@frame()).words().first()).to_int()
-}
-
-const escape = "\x1b"
-const up = "\x1b[A"
-const down = "\x1b[B"
-const left = "\x1b[D"
-const right = "\x1b[C"
-const ctrl_r = "\x12"
 
 test "typing narrows the list, and selects the best match" {
   var screen = Screen.new()
@@ -387,12 +323,6 @@ test "a cleanup that can't be signaled is shown as such once its time is over" {
   expect screen.wait(4s).contains("62 cleaning up")
   text = screen.wait(2s)
   expect text.contains("62 not permitted") and text.contains("50 held up")
-}
-
-// Starts a script and its child, in the script's process group.
-fn start_nightly(parent: Int, session: Int) {
-  ProcessTable.start(in_group(50, row(50, parent, "bash nightly.sh", start_time: 7), session))
-  ProcessTable.start(in_group(50, row(60, 50, "sleep 60", start_time: 8), session))
 }
 
 test "a helper that was left in the job's session is shown, counted and reaped" {
@@ -711,12 +641,6 @@ test "whatever is typed, only the job on the screen is signaled, from x until Es
   }
 }
 
-// Starts a process that was born this long ago.
-fn start_aged(pid: Pid, command: Str, age: Duration = 90m, parent: Int = 1) {
-  now = 1us * (Process.read_clock(:since_boot) / 1000)
-  ProcessTable.start(row(pid, parent, command, start_time: (now - age) / tick))
-}
-
 test "the list opens with what each process is using now" {
   for pid in [31, 32] { start_aged(pid, "worker") }
   ProcessTable.set_cpu(32, 150)
@@ -1004,19 +928,6 @@ test "Tab shows the top row, however far the list was scrolled" {
   expect not screen.pids().has(1)
   _ = screen.press("\t")
   expect screen.pids()[0] == 120 and screen.selected_pid() == 120
-}
-
-// Starts the interface beside a script, process 50, that leads a session and has a `sleep` for each
-// of these times. Their IDs count from 51.
-fn Screen.with_script(times: [Int], temper: Temper = :polite, grace: Duration = 5s) -> Screen {
-  ProcessTable.start(in_group(50, row(50, 1, "bash job.sh"), session: 50), temper)
-  for at, time in times {
-    ProcessTable.start(in_group(50, row(51 + at, 50, "sleep {time}"), session: 50), temper)
-  }
-
-  var screen = Screen.new(grace)
-  screen.session.resize((100, 24))
-  screen
 }
 
 test "Up and Down choose which of the matches is reaped" {

@@ -1,9 +1,9 @@
 import sim
 import tasks
 import unix { FakeProcess }
-import ./kernel { FakeKernel, Temper }
 import ./process_table { ProcessTable, take_snapshot }
-import ./samples { forest, id, row }
+import ./testing/kernel { FakeKernel, Temper }
+import ./testing/samples { forest, id, row }
 
 with Process = FakeProcess.new(), ProcessTable, ProcessControl = FakeKernel.new()
 

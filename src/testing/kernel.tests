@@ -1,9 +1,9 @@
 // A simulated kernel, whose processes exit, fork and are re-parented as they're signaled.
 import sim
 import unix { ProcessControl, SignalKind }
-import ./process_table { ProcessTable, Usage }
+import ../process_table { ProcessTable, Usage }
+import ../snapshot { Activity, Entry, Group, Id, Pid }
 import ./samples { id, row }
-import ./snapshot { Activity, Entry, Group, Id, Pid }
 
 // How a process takes being signaled.
 pub type Temper =

@@ -1,5 +1,5 @@
 // Process tables for tests.
-import ./snapshot { Entry, Group, Id, Pid }
+import ../snapshot { Entry, Group, Id, Pid }
 
 pub fn id(pid: Pid, start_time: Int = 0) -> Id { Id { pid, start_time } }
 
