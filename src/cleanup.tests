@@ -5,7 +5,8 @@ import unix { FakeProcess, Process, ProcessControl, SignalKind }
 import ./process_table { ProcessTable, take_scan }
 import ./snapshot { Entry }
 import ./target { Target }
-import ./testing/kernel { FakeKernel, Temper }
+import ./testing/events { Event, happen, newest_first }
+import ./testing/kernel { FakeKernel }
 import ./testing/samples { in_group, row }
 
 with Process = FakeProcess.new(), ProcessTable, ProcessControl = FakeKernel.new()
@@ -75,44 +76,44 @@ fn Model.check_pass(edit self, edit picked: Target) {
   if not asked.is_empty() and @first_round_at is none { @first_round_at = Clock.monotonic() }
 }
 
-// What the job or the user does between two passes.
-type Step = forks(u8) | forks_as(u8, Temper) | exits(u8) | escapes | reaps
+// The model leaves out refused signals, which "a changing job is reaped by the rules" draws.
+type ModeledEvent = Event where it is :forks(_, _) | :exits(_) and it is not :forks(_, :foreign)
+
+// What comes between two passes. A command that lasts has a case of its own, so it's drawn often.
+type Step = starts_command(u8) | happens(ModeledEvent) | presses(Key)
+type Key = escape | x
 type Steps = List<Step> where it.size <= 3
 type Rounds = List<Steps> where it.size <= 14
 
 fn Model.act(edit self, step: Step, edit picked: Target) {
-  living = ProcessTable.rows[1..].reversed()
+  living = newest_first()
   if living.is_empty() { return }
   match step {
-    :forks(pick) => ProcessTable.fork(living[pick % living.size], :stubborn)
-    :forks_as(pick, temper) => ProcessTable.fork(living[pick % living.size], temper)
-    :exits(pick) => ProcessTable.exit(living[pick % living.size].id.pid)
-    :escapes => picked.stop()
-    :reaps => if picked.can_start() {
+    :starts_command(pick) => happen(:forks(pick, :stubborn), living)
+    :happens(event) => happen(event, living)
+    :presses(:escape) => picked.stop()
+    :presses(:x) => if picked.can_start() {
       picked.start()
       (@found_at, @first_round_at) = (Map(), none)
     }
   }
 }
 
-// The model leaves out refused signals, which "a changing job is reaped by the rules" draws.
-fn is_foreign(step: Step) -> Bool { step is :forks_as(_, :foreign) }
-
 test "each pass spares, asks and forces just what the model does" (rounds: Rounds, size: u8) {
   sim.set_max_delay(0ms)  // This test depends on exact times.
   top = in_group(200, row(200, 1), session: 200)
   ProcessTable.start(top, :stubborn)
   var picked = Target.new(take_scan(), top, grace), model = Model {}
-  for pick in 0..size % 4 { model.act(:forks(u8(pick / 2)), edit picked) }
+  for pick in 0..size % 4 { model.act(:starts_command(u8(pick / 2)), edit picked) }
   picked.start()
   for round in rounds {
     model.check_pass(edit picked)
-    for step in round.filter(each => not is_foreign(each)) { model.act(step, edit picked) }
+    for step in round { model.act(step, edit picked) }
     _ = tasks.sleep(pause)
   }
 
   // What's left may take a grace period before there's anything to ask, and three after that.
-  model.act(:reaps, edit picked)
+  model.act(:presses(:x), edit picked)
   for _ in 0..4 * (grace / pause + 2) {
     model.check_pass(edit picked)
     _ = tasks.sleep(pause)

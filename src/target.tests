@@ -3,6 +3,7 @@ import sim
 import tasks
 import unix { FakeProcess }
 import ./process_table { ProcessTable, ScanFailure, take_scan }
+import ./testing/events { Event, RegroupingRounds, Regroupings, happen, newest_first, pick_from }
 import ./testing/kernel { FakeKernel, Place, Temper }
 import ./testing/launches {
   Launch, Member, Members, Wrapper, has_shell_job, start_from_shell, start_job, start_under,
@@ -10,7 +11,7 @@ import ./testing/launches {
 }
 import ./testing/samples { forest, in_group, row }
 import ./testing/walks {
-  Event, check_grace, check_pass, grace, job_rows, reap, started, top, update_after,
+  check_grace, check_pass, grace, job_rows, reap, started, top, update_after,
 }
 
 with Process = FakeProcess.new(), ProcessTable, ProcessControl = FakeKernel.new()
@@ -276,7 +277,8 @@ test "what comes due in the middle of a pass is left for the next, which suspend
 }
 
 type Shape = List<u8> where it.size <= 12
-type Events = List<Event> where it.size <= 12
+type JobEvent = Event where it is :nothing | :forks(_, _) | :exits(_) | :is_replaced(_)
+type Events = List<JobEvent> where it.size <= 12
 
 test "a changing job is reaped by the rules" (shape: Shape, tempers: List<Temper>, events: Events) {
   // If scans took no time, a job that never keeps still would be scanned 1,000 times in each pass.
@@ -506,52 +508,9 @@ test "any job is gone soon after two grace periods, and none is cut short" (
   expect not picked.is_reaping
 }
 
-// What any process on the machine may do, before or after one of them is picked.
-type Move =
-  | forks(u8, Place)
-  | leaves_helper(u8, Place)
-  | daemonizes(u8, Place)
-  | moves(u8, Place)
-  | exits(u8)
-
-type Moves = List<Move> where it.size <= 8
-type Rounds = List<Moves> where it.size <= 4
-
-// Picks a process other than process 1, counting from the newest.
-fn newest(pick: u8) -> Entry? {
-  rows = ProcessTable.rows[1..].reversed()
-  if rows.is_empty() { none } else { rows[pick % rows.size] }
-}
-
-fn make(move: Move) {
-  (:forks(pick, _)
-    | :leaves_helper(pick, _)
-    | :daemonizes(pick, _)
-    | :moves(pick, _)
-    | :exits(pick)) = move
-  actor = newest(pick) else return
-  temper: Temper = if pick % 3 == 0 { :stubborn } else { :polite }
-  match move {
-    :forks(_, place) => ProcessTable.move(ProcessTable.fork(actor, temper).id.pid, place)
-    :leaves_helper(_, place) => {
-      subshell = ProcessTable.fork(actor, :polite)
-      ProcessTable.move(ProcessTable.fork(subshell, temper).id.pid, place)
-      ProcessTable.exit(subshell.id.pid)
-    }
-    :daemonizes(_, place) => {
-      leader = ProcessTable.fork(actor, :polite).id.pid
-      ProcessTable.move(leader, place)
-      ProcessTable.fork(ProcessTable.find(leader) else panic("it was just forked"), temper)
-      ProcessTable.exit(leader)
-    }
-    :moves(_, place) => ProcessTable.move(actor.id.pid, place)
-    :exits(_) => ProcessTable.exit(actor.id.pid)
-  }
-}
-
 test "a script with job control goes on waiting for its commands until its time is over" (
   tempers: List<Temper>,
-  rounds: Rounds,
+  rounds: RegroupingRounds,
   has_terminal: Bool,
 ) {
   ProcessTable.scan_time = 10ms
@@ -567,7 +526,7 @@ test "a script with job control goes on waiting for its commands until its time 
   picked.start()
   picked.update()
   for round in rounds {
-    for move in round { make(move) }
+    for event in round { happen(event, newest_first()) }
     update_after(edit picked, 100ms)
   }
 
@@ -575,23 +534,25 @@ test "a script with job control goes on waiting for its commands until its time 
 }
 
 // A shell starts a script, the `past` happens, and a process is picked. It's reaped from the scan
-// after `watched` rounds. `check` is given the job as it's first shown, and after each scan.
-data History { script: Place, past: Moves, pick: u8, rounds: Rounds, watched: u8 }
+// after `watched` rounds.
+data History { script: Place, past: Regroupings, pick: u8, rounds: RegroupingRounds, watched: u8 }
 
+// Plays it as far as the pick. Returns none if there's no process left to pick.
 fn History.begin(self) -> Target? {
   shell = in_group(5, row(5, 1))
   ProcessTable.start(shell)
   ProcessTable.move(ProcessTable.fork(shell, :polite).id.pid, @script)
-  for move in @past { make(move) }
-  Target.new(take_scan(), try newest(@pick), grace)
+  for event in @past { happen(event, newest_first()) }
+  Target.new(take_scan(), try pick_from(newest_first(), @pick), grace)
 }
 
+// `check` is given the job as it's first shown, and after each scan.
 fn History.play(self, check: fn(Target)) {
   var picked = @begin() else return
   check(picked)
   for pass in 0..@rounds.size + 4 {
     if pass == @watched % (@rounds.size + 1) { picked.start() }
-    for move in @rounds.get(pass) else [] { make(move) }
+    for event in @rounds.get(pass) else [] { happen(event, newest_first()) }
     picked.update()
     check(picked)
     _ = tasks.sleep(grace)
@@ -647,14 +608,14 @@ test "an orphan that may be the job's is named while it lives, and spared" (hist
   expect not ProcessTable.sent.any(sent => named.has(sent.id.pid))
 }
 
-// Whether the move ends a leader of a group or a session that the last scan didn't see.
-fn ends_unseen_leader(move: Move, picked: Target) -> Bool {
-  match move {
+// Whether the event ends a leader of a group or a session that the last scan didn't see.
+fn ends_unseen_leader(event: Event, picked: Target) -> Bool {
+  match event {
     :daemonizes(_, place) => place != :same_group
-    :exits(pick) => newest(pick) is some(actor)
+    :exits(pick) | :is_replaced(pick) => pick_from(newest_first(), pick) is some(actor)
       and actor.id.pid == actor.group.id
       and not picked.job.tree.snapshot.has(actor.id)
-    :forks(_, _) | :leaves_helper(_, _) | :moves(_, _) => false
+    :nothing | :forks(_, _) | :forks_into(_, _) | :leaves_helper(_, _) | :moves(_, _) => false
   }
 }
 
@@ -665,15 +626,15 @@ test "no stranger joins the job, though IDs are reused at once" (
   ProcessTable.reuses_ids = true
   var picked = history.begin() else return
   for pass, round in history.rounds {
-    // IDs only come free as the job dies, which random moves would seldom bring about.
+    // IDs only come free as the job dies, which random events would seldom bring about.
     for at, member in picked.job.tree.entries() {
       if (survivors[pass] >> (at % 8)) % 2 == 0 { ProcessTable.exit(member.id.pid) }
     }
 
     var is_traceless = false
-    for move in round {
-      if ends_unseen_leader(move, picked) { is_traceless = true }
-      make(move)
+    for event in round {
+      if ends_unseen_leader(event, picked) { is_traceless = true }
+      happen(event, newest_first())
     }
 
     // Only the length of the gap then shows that an ID may have been reused. After a short one,

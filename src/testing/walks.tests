@@ -4,6 +4,7 @@ import unix { FakeProcess, Process, ProcessControl }
 import ../process_table { ProcessTable, take_scan }
 import ../snapshot { Entry, Id }
 import ../target { Target }
+import ./events { Event, happen }
 import ./kernel { FakeKernel, Temper }
 import ./samples { in_group, row }
 
@@ -12,29 +13,7 @@ with Process = FakeProcess.new(), ProcessTable, ProcessControl = FakeKernel.new(
 pub const grace = 2s
 pub const top = in_group(200, row(200, 1))
 
-// What happens to one of the job's processes between two scans.
-pub type Event = nothing | forks(u8, Temper) | exits(u8) | is_replaced(u8)
-
 pub fn job_rows() -> List<Entry> { ProcessTable.rows.filter(entry => entry.group == top.group) }
-
-fn happen(event: Event) {
-  rows = job_rows()
-  if rows.is_empty() { return }
-  match event {
-    :nothing => {}
-    :forks(pick, temper) => ProcessTable.fork(rows[pick % rows.size], temper)
-    :exits(pick) => ProcessTable.exit(rows[pick % rows.size].id.pid)
-    :is_replaced(pick) => {
-      pid = rows[pick % rows.size].id.pid
-      ProcessTable.exit(pid)
-
-      // Linux doesn't give out an ID that a process group still has.
-      if not ProcessTable.rows.any(entry => entry.group.id == pid) {
-        ProcessTable.start(row(pid, 1, "bystander", start_time: 1_000_000))
-      }
-    }
-  }
-}
 
 // Starts a walk of a job that has `top` and these rows, and leaves the first pass to the caller.
 pub fn started(rows: [Entry], temper: Temper = :polite) -> Target {
@@ -50,7 +29,7 @@ pub fn reap(events: [Event]) -> Target {
   var picked = Target.new(take_scan(), top, grace)
   picked.start()
   for pass in 0..events.size + 30 {
-    if events.get(pass) is some(event) { happen(event) }
+    if events.get(pass) is some(event) { happen(event, job_rows()) }
     check_pass(edit picked)
     _ = tasks.sleep(grace / 3)
   }
