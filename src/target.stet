@@ -20,7 +20,7 @@ pub type Target {
   pub readonly walk: Walk,
   pub readonly suspension: Suspension = Suspension.new(),
   pub readonly is_reaping: Bool = false,
-  arrivals: Arrivals = Arrivals.new(),
+  pub readonly arrivals: Arrivals = Arrivals.new(),
 }
   // The job is the picked process's, and only an update changes it or the walk.
   claim @job.origin.top == @top.id

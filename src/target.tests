@@ -11,7 +11,7 @@ import ./testing/launches {
 }
 import ./testing/samples { forest, in_group, row }
 import ./testing/walks {
-  check_grace, check_pass, grace, job_rows, reap, started, top, update_after,
+  check_grace, check_pass, grace, job_rows, reap, started, top, trapped, update_after,
 }
 
 with Process = FakeProcess.new(), ProcessTable, ProcessControl = FakeKernel.new()
@@ -161,110 +161,6 @@ test "a process that was found in time isn't late, however long it's held up" {
   ProcessTable.exit(201)
   picked.update()
   expect ProcessTable.full_log() == "stop 202, term 202, cont 202, term 200"
-}
-
-// Asks a script that survives that, and then has it start these processes.
-fn trapped(rows: [Entry], temper: Temper = :polite) -> Target {
-  sim.set_max_delay(0ms)  // These tests depend on exact times.
-  var picked = started([], :stubborn)
-  picked.update()
-  for entry in rows { ProcessTable.start(entry, temper) }
-  picked
-}
-
-test "a cleanup and all that it starts are left alone, even by a second x" {
-  var picked = trapped([row(201, 200), row(202, 201)])
-  picked.update()
-  picked.stop()
-  picked.start()
-  update_after(edit picked, grace - 1ms)
-  expect ProcessTable.full_log() == "term 200" and picked.is_reaping
-}
-
-test "what a cleanup leaves is asked once its script exits, and has its own grace period" {
-  var picked = trapped([row(201, 200)], :stubborn)
-  update_after(edit picked, grace / 2)
-  ProcessTable.exit(200)
-  picked.update()
-  update_after(edit picked, grace - 1ms)
-  expect ProcessTable.log() == "term 200, term 201"
-  update_after(edit picked, 1ms)
-  expect ProcessTable.log() == "term 200, term 201, kill 201"
-}
-
-test "a cleanup that runs out of time is asked just before its script is forced" {
-  var picked = trapped([row(201, 200), row(202, 201)], :stubborn)
-  picked.update()
-  update_after(edit picked, grace)
-  expect ProcessTable.full_log(1)
-    == "stop 202, stop 201, stop 200, term 202, term 201, kill 200, cont 202, cont 201"
-
-  update_after(edit picked, grace - 1ms)
-  expect ProcessTable.pids() == [1, 201, 202]
-  update_after(edit picked, 1ms)
-  expect ProcessTable.pids() == [1]
-}
-
-test "a cleanup and its script are left running while the rest of the job is dealt with" {
-  var picked = started([row(201, 200), row(202, 200)], :stubborn)
-  picked.update()
-  sent = ProcessTable.sent.size
-  for entry in [row(203, 201), row(204, 202)] { ProcessTable.start(entry) }
-  picked.update()
-  ProcessTable.exit(202)
-  picked.update()
-  expect ProcessTable.full_log(sent) == "stop 204, term 204, cont 204"
-}
-
-test "a parent that was held up waits for a cleanup below it" {
-  var picked = started([row(201, 200), row(202, 200)], :stubborn)
-  ProcessTable.tempers[202] = :foreign
-  picked.update()
-  ProcessTable.start(row(203, 201))
-  ProcessTable.exit(202)
-  picked.update()
-  expect ProcessTable.full_log() == "stop 201, term 201, cont 201"
-    and picked.walk.obstacles.is_empty()
-
-  ProcessTable.exit(203)
-  picked.update()
-  expect ProcessTable.log() == "term 201, term 200"
-}
-
-test "a cleanup that can't be signaled holds nothing up until its time is over" {
-  var picked = trapped([row(201, 200)], :foreign)
-  picked.update()
-  expect picked.walk.obstacles.is_empty()
-  update_after(edit picked, grace)
-  expect picked.walk.obstacles.has(top.id) and ProcessTable.log() == "term 200"
-}
-
-test "a late process isn't cleaning up, though its script has time left" {
-  var picked = trapped([row(201, 200)], :stubborn)
-  update_after(edit picked, grace / 2)
-  ProcessTable.exit(200)
-  picked.update()
-  ProcessTable.start(row(202, 201))
-  update_after(edit picked, grace / 2)
-  ProcessTable.start(row(203, 202))
-  update_after(edit picked, 1ms)
-  expect ProcessTable.log() == "term 200, term 201, term 203" and ProcessTable.suspended() == [203]
-
-  // The cleanup that was found in time lasts as long as it can, so the job takes the longest.
-  ProcessTable.tempers[202] = :stubborn
-  update_after(edit picked, grace / 2)
-  update_after(edit picked, grace)
-  expect ProcessTable.log().ends_with("term 202, kill 201, kill 203, kill 202")
-}
-
-test "a script that comes due in the middle of a pass isn't forced above its cleanup" {
-  var picked = trapped([row(201, 200)])
-  picked.update()
-  waiting = cleanup.left_waiting(picked.job.tree, picked.walk, picked.arrivals, Clock.monotonic())
-  _ = tasks.sleep(grace)
-  var walk = picked.walk
-  walk.advance(picked.job.tree, Clock.monotonic(), waiting)
-  expect ProcessTable.log() == "term 200"
 }
 
 test "what comes due in the middle of a pass is left for the next, which suspends it first" {
@@ -506,31 +402,6 @@ test "any job is gone soon after two grace periods, and none is cut short" (
   // It takes one more scan to see that the last ones have gone.
   picked.update()
   expect not picked.is_reaping
-}
-
-test "a script with job control goes on waiting for its commands until its time is over" (
-  tempers: List<Temper>,
-  rounds: RegroupingRounds,
-  has_terminal: Bool,
-) {
-  ProcessTable.scan_time = 10ms
-  foreground: Int? = if has_terminal { 200 } else { none }
-  script = Entry { ..in_group(200, top, session: 200), foreground, handles_term: true }
-  ProcessTable.start(script, :stubborn)
-  ProcessTable.watchers[200] = :shell
-  for temper in tempers.filter(each => each != :foreign).first_items(3) {
-    ProcessTable.move(ProcessTable.fork(script, temper).id.pid, :own_group)
-  }
-
-  var picked = Target.new(take_scan(), script, 1h)
-  picked.start()
-  picked.update()
-  for round in rounds {
-    for event in round { happen(event, newest_first()) }
-    update_after(edit picked, 100ms)
-  }
-
-  expect ProcessTable.abandoned == []
 }
 
 // A shell starts a script, the `past` happens, and a process is picked. It's reaped from the scan

@@ -272,59 +272,6 @@ test "a late process is woken if the reaper turns out to be in the tree" {
   expect ProcessTable.full_log().ends_with("cont {late}") and ProcessTable.suspended() == []
 }
 
-// Asks a script that survives that, and then has it start `sh`, and that start `sleep`.
-fn Screen.with_cleanup() -> Screen {
-  ProcessTable.start(row(50, 1, "bash backup.sh"), :stubborn)
-  ProcessTable.start(row(60, 50, "sleep 60"))
-  var screen = Screen.new()
-  _ = screen.press("backup\rx")
-  for entry in [row(61, 50, "sh -c tidy"), row(62, 61, "sleep 1")] { ProcessTable.start(entry) }
-  screen
-}
-
-test "a cleanup is shown, counts as running, and isn't in the tally" {
-  var screen = Screen.with_cleanup()
-  text = screen.wait(500ms)
-  expect text.contains("Reaping. 3 processes are running.") and text.contains("50 asked, 5s left")
-  expect has_row(text, "61 cleaning up", "sh -c tidy")
-    and has_row(text, "62 cleaning up", "sleep 1")
-  for pid in [62, 61, 50] { ProcessTable.exit(pid) }
-  expect screen.wait(500ms).contains("The whole tree has exited: 2 asked to stop, 0 forced.")
-}
-
-test "a cleanup is shown while the walk is stopped, and so is its next command" {
-  var screen = Screen.with_cleanup()
-  _ = screen.wait(500ms)
-  expect screen.press(escape).contains("62 cleaning up")
-  ProcessTable.exit(62)
-  ProcessTable.start(row(63, 61, "rm lock"))
-  expect screen.wait(1s).contains("63 cleaning up")
-
-  if each(true, false) { ProcessTable.scan.answer_next(:failed("no /proc")) }
-  expect screen.press("x").contains("63 cleaning up")
-  expect screen.wait(1s).contains("63 cleaning up") and ProcessTable.log() == "term 60, term 50"
-}
-
-test "while the walk is stopped, a cleanup lasts until its script exits, but takes in nothing late" {
-  var screen = Screen.with_cleanup()
-  _ = screen.press(escape)
-  _ = screen.wait(6s)
-  ProcessTable.start(row(63, 61, "rm lock"))
-  text = screen.wait(1s)
-  expect text.contains("50 asked, overdue") and text.contains("62 cleaning up")
-  expect text.contains("63 running")
-  ProcessTable.exit(50)
-  expect screen.wait(1s).contains("62 running")
-}
-
-test "a cleanup that can't be signaled is shown as such once its time is over" {
-  var screen = Screen.with_cleanup()
-  ProcessTable.tempers[62] = :foreign
-  expect screen.wait(4s).contains("62 cleaning up")
-  text = screen.wait(2s)
-  expect text.contains("62 not permitted") and text.contains("50 held up")
-}
-
 test "a helper that was left in the job's session is shown, counted and reaped" {
   start_nightly(parent: 1, session: 50)
   ProcessTable.start(in_group(each(50, 51), row(52, 1, "sleep 61", start_time: 7), session: 50))

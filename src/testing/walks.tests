@@ -1,4 +1,5 @@
 // Starts walks on the simulated kernel, and checks the signals that they send.
+import sim
 import tasks
 import unix { FakeProcess, Process, ProcessControl }
 import ../process_table { ProcessTable, take_scan }
@@ -20,6 +21,15 @@ pub fn started(rows: [Entry], temper: Temper = :polite) -> Target {
   for entry in [top] + rows { ProcessTable.start(entry, temper) }
   var picked = Target.new(take_scan(), top, grace)
   picked.start()
+  picked
+}
+
+// Asks a script that survives that, and then has it start these processes.
+pub fn trapped(rows: [Entry], temper: Temper = :polite) -> Target {
+  sim.set_max_delay(0ms)  // These tests depend on exact times.
+  var picked = started([], :stubborn)
+  picked.update()
+  for entry in rows { ProcessTable.start(entry, temper) }
   picked
 }
 
