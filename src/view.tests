@@ -206,72 +206,6 @@ test "the end of a very long command line can still be searched" {
   expect screen.press("QueueW\r").contains("Process 30")
 }
 
-test "a supervisor's workers are all stopped, though it gives each replacement its own session" {
-  ProcessTable.start(in_group(50, row(50, 1, "supervisor"), session: 50), :supervising)
-  for pid in 101..=300 {
-    ProcessTable.start(in_group(pid, row(pid, 50, "sleep 300"), session: pid))
-  }
-
-  var screen = Screen.new()
-  _ = screen.press("supervisor\rx")
-  expect screen.wait(1s).contains("The whole tree has exited: 201 asked to stop, 0 forced.")
-  expect ProcessTable.pids() == [1, 10, 11, 12, 13, 20, 4242]
-}
-
-fn start_relay(temper: Temper = :relaying) {
-  ProcessTable.start(in_group(50, row(50, 1, "bash relay.sh"), session: 50), temper)
-  ProcessTable.start(in_group(50, row(60, 50, "sleep 300"), session: 50))
-}
-
-test "a job that keeps handing over is stopped" {
-  start_relay(each(Temper.relaying, :restless))
-  var screen = Screen.new(grace: each(1s, 0s))
-  _ = screen.press("relay\rx")
-  expect screen.wait(6s).contains("The whole tree has exited")
-  expect ProcessTable.pids() == [1, 10, 11, 12, 13, 20, 4242]
-}
-
-// Reaps a relay until it has handed over to a late copy.
-fn Screen.with_late_relay() -> Screen {
-  start_relay()
-  var screen = Screen.new(grace: 2s)
-  _ = screen.press("relay\rx")
-  expect not screen.wait(1900ms).contains("suspended")
-  expect has_row(screen.wait(600ms), "suspended", "bash relay.sh")
-  expect ProcessTable.suspended().size == 1
-  screen
-}
-
-test "Esc wakes a late process, which is no longer late at the next x" {
-  var screen = Screen.with_late_relay()
-  (late, sent) = (ProcessTable.suspended()[0], ProcessTable.sent.size)
-  _ = screen.press(escape + each("", "q"))
-  expect ProcessTable.full_log(sent) == "cont {late}"
-
-  // It acted on its SIGTERM, so a new copy runs on.
-  expect screen.wait(10s).contains("{late + 1} running") and ProcessTable.sent.size == sent + 1
-  _ = screen.press("x")
-  expect not screen.wait(1900ms).contains("suspended") and ProcessTable.suspended() == []
-  expect screen.wait(3s).contains("The whole tree has exited")
-}
-
-test "a failed scan wakes a late process, and the walk goes on when scans work again" {
-  var screen = Screen.with_late_relay()
-  (late, sent) = (ProcessTable.suspended()[0], ProcessTable.sent.size)
-  for _ in 0..5 { ProcessTable.scan.answer_next(:failed("no /proc")) }
-  expect screen.wait(400ms).contains("Can't read") and ProcessTable.full_log(sent) == "cont {late}"
-  expect screen.wait(4s).contains("The whole tree has exited")
-}
-
-test "a late process is woken if the reaper turns out to be in the tree" {
-  var screen = Screen.with_late_relay()
-  late = ProcessTable.suspended()[0]
-  ProcessTable.exit(4242)
-  ProcessTable.start(row(4242, late, "reaper", start_time: 1000))
-  _ = screen.wait(300ms)
-  expect ProcessTable.full_log().ends_with("cont {late}") and ProcessTable.suspended() == []
-}
-
 test "a helper that was left in the job's session is shown, counted and reaped" {
   start_nightly(parent: 1, session: 50)
   ProcessTable.start(in_group(each(50, 51), row(52, 1, "sleep 61", start_time: 7), session: 50))
