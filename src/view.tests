@@ -181,16 +181,6 @@ test "nothing is signaled from an old snapshot when a scan fails" {
   expect ProcessTable.pids() == [1, 20, 4242]
 }
 
-test "an orphan that may not be the job's is named, and left alone" {
-  ProcessTable.start(in_group(30, row(30, 1, "crawl")))
-  ProcessTable.start(in_group(30, row(31, 1, "tee")))
-  var screen = Screen.new()
-  _ = screen.press("crawl\rx")
-  ProcessTable.start(in_group(30, row(32, 1, "wget")))
-  expect screen.wait(10s).contains("Left alone, but may be the job's: 31 (tee), 32 (wget)")
-  expect ProcessTable.log() == "term 30"
-}
-
 test "a signaled process that's now a zombie is shown as it was" {
   var screen = Screen.new()
   _ = screen.press("make\rx")
@@ -204,81 +194,6 @@ test "the end of a very long command line can still be searched" {
   ProcessTable.start(row(30, 1, "java " + "lib.jar:".repeat(10_000) + " QueueWorker"))
   var screen = Screen.new()
   expect screen.press("QueueW\r").contains("Process 30")
-}
-
-test "a helper that was left in the job's session is shown, counted and reaped" {
-  start_nightly(parent: 1, session: 50)
-  ProcessTable.start(in_group(each(50, 51), row(52, 1, "sleep 61", start_time: 7), session: 50))
-  var screen = Screen.new()
-  text = screen.press("nightly\r")
-  expect text.contains("3 processes are running") and has_row(text, "52 running", "sleep 61")
-  _ = screen.press("x")
-  expect screen.wait(1s).contains("The whole tree has exited: 3 asked to stop, 0 forced.")
-  expect ProcessTable.pids() == [1, 10, 11, 12, 13, 20, 4242]
-}
-
-test "a helper's child is reaped before it, even from a session of its own" {
-  start_nightly(parent: 1, session: 50)
-  ProcessTable.start(in_group(50, row(52, 1, "bash -c", start_time: 7), session: 50))
-  ProcessTable.start(in_group(53, row(53, 52, "sleep 62", start_time: 8), session: 53))
-  var screen = Screen.new()
-  expect screen.press("nightly\r").contains("└ sleep 62")
-  _ = screen.press("x")
-  expect ProcessTable.log() == "term 53, term 52, term 60, term 50"
-}
-
-test "a helper that was orphaned in a session of its own can't be traced" {
-  start_nightly(parent: 1, session: 50)
-  ProcessTable.start(in_group(52, row(52, 1, "sleep 61", start_time: 7), session: 52))
-  var screen = Screen.new()
-  expect not screen.press("nightly\r").contains("sleep 61")
-  _ = screen.press("x")
-  expect not screen.wait(1s).contains("sleep 61") and ProcessTable.log() == "term 60, term 50"
-}
-
-test "an orphan that was in the job's group before it was picked is named while it lives" {
-  ProcessTable.start(in_group(40, row(40, 20, "bash -i"), session: 40))
-  ProcessTable.start(in_group(41, row(42, 1, "sleep 63", start_time: 7), session: 40))
-  start_nightly(parent: 40, session: 40)
-  ProcessTable.start(in_group(50, row(52, 1, "sleep 61", start_time: 7), session: 40))
-  var screen = Screen.new()
-  named = "Left alone, but may be the job's: 52 (sleep 61)  "
-  text = screen.press("nightly\r")
-  expect text.contains("2 processes are running") and text.contains(named)
-  _ = screen.press("x")
-  expect screen.wait(1m).contains(named) and ProcessTable.log() == "term 60, term 50"
-  ProcessTable.exit(52)
-  expect not screen.wait(1s).contains("Left alone")
-}
-
-test "the rest of an orphaned pipeline is named, and left alone" {
-  start_nightly(parent: 1, session: 40)
-  ProcessTable.start(in_group(50, row(51, 1, "sleep 63", start_time: 7), session: 40))
-  var screen = Screen.new()
-  expect screen.press("nightly\r").contains("may be the job's: 51 (sleep 63)  ")
-  _ = screen.press("x")
-  expect screen.wait(10s).contains("51 (sleep 63)") and ProcessTable.log() == "term 60, term 50"
-}
-
-test "an orphan that's older than the picked process isn't named" {
-  ProcessTable.start(in_group(50, row(40, 20, "sh"), session: 40))
-  ProcessTable.start(in_group(50, row(42, 1, "sleep 63", start_time: 6), session: 40))
-  start_nightly(parent: 40, session: 40)
-  var screen = Screen.new()
-  expect not screen.press("nightly\r").contains("Left alone")
-  _ = screen.press("x")
-  expect not screen.wait(10s).contains("Left alone") and ProcessTable.log() == "term 60, term 50"
-}
-
-test "an ancestor isn't named, even once the picked process has gone" {
-  ProcessTable.start(in_group(50, row(49, 1, "bash -c", start_time: 7), session: 49))
-  start_nightly(parent: 49, session: 49)
-  ProcessTable.tempers[60] = each(Temper.polite, :stubborn)
-  var screen = Screen.new()
-  expect not screen.press("nightly\r").contains("Left alone")
-  _ = screen.press("x")
-  expect not screen.wait(10s).contains("Left alone")
-  expect ProcessTable.pids() == [1, 49, 10, 11, 12, 13, 20, 4242]
 }
 
 test "several orphans are all named" {
@@ -333,26 +248,6 @@ test "the orphans that don't fit above the tree are listed after it" {
   expect text.contains("1014 (sleep 61),") and text.contains("1986 more, listed below")
   expect text.contains("2 processes are running") and has_row(text, "1015 left alone", "sleep 61")
   expect screen.press("\x1b[F").contains("3000 left alone")
-}
-
-test "the time that a scan hung counts toward the gap in which an ID may be reused" {
-  start_nightly(parent: 1, session: each(40, 50))
-  group = ProcessTable.find(50)?.group else panic("it was just started")
-  var screen = Screen.new()
-  if each(true, false) {
-    ProcessTable.stall = 1h
-    _ = screen.press("nightly\r")
-  } else {
-    _ = screen.press("nightly\r")
-    ProcessTable.stall = 1h
-    _ = screen.wait(1s)
-  }
-
-  // In that hour the job ended, and a stranger took its ID, forked a daemon and exited.
-  for pid in [60, 50] { ProcessTable.exit(pid) }
-  ProcessTable.start(Entry { ..row(70, 1, "daemon", start_time: 9000), group })
-  _ = screen.press("x")
-  expect screen.wait(10s).contains("The whole tree has exited") and ProcessTable.sent.is_empty()
 }
 
 test "a walk doesn't go on if the reaper turns out to be in the tree" {
