@@ -9,7 +9,7 @@ import ./testing/events { Event, RegroupingRounds, happen, newest_first }
 import ./testing/kernel { FakeKernel, Temper }
 import ./testing/samples { in_group, row }
 import ./testing/screen { Screen, escape, has_row }
-import ./testing/walks { grace, top, trapped, started, update_after }
+import ./testing/walks { grace, started, top, trapped, update_after }
 
 with Process = FakeProcess.new(), ProcessTable, ProcessControl = FakeKernel.new()
 

@@ -7,8 +7,7 @@ import ./samples { row }
 
 with Process = FakeProcess.new(), ProcessTable, ProcessControl = FakeKernel.new()
 
-// The number picks the process that acts. A test that allows only some kinds says so with a
-// `where`.
+// The number picks the process that acts. Each test has a `where` for the kinds that it allows.
 pub type Event =
   | nothing
   | forks(u8, Temper)  // The child stays in its group.
