@@ -10,8 +10,6 @@ import time
 
 from harness import WAIT, reap, run_tests, running, wait_until, watching
 
-TALLY = r"(?<=The whole tree has exited: )\d+ asked to stop, \d+ forced"
-
 
 @contextlib.contextmanager
 def script(trap, then="sleep 60 & wait", grace=5):
@@ -23,18 +21,6 @@ def script(trap, then="sleep 60 & wait", grace=5):
             yield job, reaper
 
 
-def pid_of(job, command):
-    """Waits for the job to run that command."""
-    pids = {}
-
-    def is_running():
-        pids.update({line: pid for pid, line in job.processes().items()})
-        return command in pids
-
-    wait_until(is_running)
-    return pids[command]
-
-
 def begin(reaper):
     """Presses x, and returns the time as files are stamped with it."""
     started = time.time()
@@ -43,8 +29,8 @@ def begin(reaper):
 
 
 def finish(job, reaper, tally):
-    shown = reaper.press("\x0c", then=TALLY)
-    assert shown == tally and not job.processes(), shown
+    shown, _ = reap(job, reaper, keys="\x0c")
+    assert shown == tally, shown
 
 
 def done_after(started):
@@ -60,7 +46,7 @@ def test_one_command():
 def test_what_the_command_starts():
     with script('sh -c "sleep 1 && sleep 1 && touch done"; exit') as (job, reaper):
         started = begin(reaper)
-        rows = rf"{job.top.pid} asked, \ds left .* cleaning up .* sh -c .* cleaning up .* sleep 1 "
+        rows = rf"{job.pid} asked, \ds left .* cleaning up .* sh -c .* cleaning up .* sleep 1 "
         reaper.press("\x0c", then=f"3 processes are running.* {rows}")
         finish(job, reaper, "2 asked to stop, 0 forced")
         assert 1.9 < done_after(started) < 5
@@ -69,7 +55,7 @@ def test_what_the_command_starts():
 def test_what_is_left_is_asked_afterward():
     with script("sleep 61 & sleep 1 && touch done; exit") as (job, reaper):
         begin(reaper)
-        left, command = pid_of(job, "sleep 61"), pid_of(job, "sleep 1")
+        left, command = job.pid_of("sleep 61"), job.pid_of("sleep 1")
         reaper.press("\x0c", then=f"(?=.* {left} cleaning up).* {command} cleaning up")
         wait_until(lambda: left not in job.processes())
         assert os.path.exists("done")
@@ -79,7 +65,7 @@ def test_what_is_left_is_asked_afterward():
 def test_what_was_asked_is_not_cleaning_up():
     stubborn = "(trap '' TERM; exec sleep 60) & wait"
     with script("sleep 1 && touch done; exit", stubborn, grace=2) as (job, reaper):
-        asked = pid_of(job, "sleep 60")
+        asked = job.pid_of("sleep 60")
         started = begin(reaper)
         reaper.press("\x0c", then=rf"(?=.* cleaning up).* {asked} asked, \ds left")
         finish(job, reaper, "2 asked to stop, 1 forced")
@@ -89,7 +75,7 @@ def test_what_was_asked_is_not_cleaning_up():
 def test_deadline_is_not_put_off():
     with script("sleep 1 && touch done", "while :; do :; done", grace=2) as (job, reaper):
         started = begin(reaper)
-        assert job.top.wait(30) == -signal.SIGKILL
+        assert job.child.wait(30) == -signal.SIGKILL
         seconds = time.time() - started
         assert 0.9 < done_after(started) < 2 <= seconds < 3, seconds
         finish(job, reaper, "1 asked to stop, 1 forced")
@@ -98,7 +84,7 @@ def test_deadline_is_not_put_off():
 def test_escape_and_second_x():
     with script("sleep 2 && touch done; exit") as (job, reaper):
         begin(reaper)
-        row = f"{pid_of(job, 'sleep 2')} cleaning up"
+        row = f"{job.pid_of('sleep 2')} cleaning up"
         reaper.press("\x0c", then=row)
         reaper.press("\x1b", then="x reap")
         time.sleep(0.5)

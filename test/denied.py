@@ -8,12 +8,11 @@ Every process that this starts ends by itself within two minutes, or when its te
 """
 import ctypes
 import os
-import secrets
 import signal
 import sys
 import time
 
-from harness import Screen, has_ended, start
+from harness import Screen, run_tests, running_python, state
 
 # This asks landlock_create_ruleset for Landlock's version.
 if ctypes.CDLL(None).syscall(444, None, 0, 1) < 6:
@@ -45,35 +44,29 @@ rest()
 """
 
 
-def is_running(pid):
-    with open(f"/proc/{pid}/stat") as stat:
-        return stat.read().rpartition(")")[2].split()[0] != "Z"
+def test_denied_child_holds_up_its_parent():
+    screen = Screen()
+    with running_python(JOB.format(terminal=screen.terminal), pass_fds=[screen.terminal]) as job:
+        os.close(screen.terminal)
+        outside, inside = map(int, job.child.stdout.readline().split())
+        screen.press("", then="Pick the top process")
+        screen.press(job.name + "\r", then=f"Process {job.pid} .*3 processes are running")
+
+        # The sibling is reaped. The parent could be signaled, but isn't, however long this takes.
+        screen.press("x", then=f"{inside} exited")
+        time.sleep(1)
+        held_up = f"Held up by a process .* {job.pid} held up .* {outside} not permitted"
+        screen.press("\x0c", then=held_up)
+        assert {job.pid, outside} <= job.processes().keys() and state(inside) == "Z"
+
+        # Once the walk is stopped, the parent is spared even with nothing in the way, until x.
+        screen.press("\x1b", then="x reap")
+        os.kill(outside, signal.SIGKILL)
+        screen.press("\x0c", then="1 process is running")
+        time.sleep(1)
+        assert job.pid in job.processes()
+        screen.press("x", then="The whole tree has exited: 2 asked to stop")
+        assert job.child.wait() == -signal.SIGTERM
 
 
-name, screen = secrets.token_hex(16), Screen()
-job = start(JOB.format(terminal=screen.terminal), name, pass_fds=[screen.terminal])
-os.close(screen.terminal)
-try:
-    outside, inside = map(int, job.stdout.readline().split())
-    screen.press("", then="Pick the top process")
-    screen.press(name + "\r", then=f"Process {job.pid} .*3 processes are running")
-
-    # The sibling is reaped. The parent could be signaled, but isn't, however long the walk goes on.
-    screen.press("x", then=f"{inside} exited")
-    time.sleep(1)
-    held_up = f"Held up by a process .* {job.pid} held up .* {outside} not permitted"
-    screen.press("\x0c", then=held_up)
-    assert is_running(job.pid) and is_running(outside) and not is_running(inside)
-
-    # Once the walk is stopped, the parent is spared even with nothing in the way, until x.
-    screen.press("\x1b", then="x reap")
-    os.kill(outside, signal.SIGKILL)
-    screen.press("\x0c", then="1 process is running")
-    time.sleep(1)
-    assert is_running(job.pid)
-    screen.press("x", then="The whole tree has exited: 2 asked to stop")
-    assert job.wait() == -signal.SIGTERM
-finally:
-    os.close(screen.keyboard)
-    if not has_ended(job):
-        os.killpg(job.pid, signal.SIGKILL)
+run_tests(globals())

@@ -5,15 +5,13 @@ Each job leads its own session. Whatever is left of it is killed afterward.
 """
 import contextlib
 import os
-import shlex
 import signal
-import sys
 import termios
 import time
 
-from harness import SUPERVISOR, reap, run_tests, running, wait_until, watching
+from harness import SUPERVISOR, python, reap, run_tests, running, wait_until, watching
 
-RELAY = "trap 'bash $SCRIPT & exit' TERM\nsleep 120 & wait\nsleep 120 & wait"
+RELAY = "trap 'bash $JOB & exit' TERM\nsleep 120 & wait\nsleep 120 & wait"
 
 # It ignores SIGTERM, and each link forks the next and exits.
 CHAIN = """
@@ -27,11 +25,6 @@ for _ in range(400):
 """
 
 
-def python(lines):
-    """Returns a script that turns into this program, and keeps its name."""
-    return f"exec {sys.executable} -c {shlex.quote(lines)} $0"
-
-
 def test_supervisor():
     for _ in range(10):
         with running(python(SUPERVISOR), sleepers=200) as job, watching(job) as reaper:
@@ -43,7 +36,7 @@ def test_supervisor_that_carries_on():
     lines = "import signal; signal.signal(signal.SIGTERM, lambda *_: None)" + SUPERVISOR
     with running(python(lines), sleepers=200) as job, watching(job) as reaper:
         _, seconds = reap(job, reaper)
-        assert 1 <= seconds < 6 and job.top.wait() == -signal.SIGKILL, seconds
+        assert 1 <= seconds < 6 and job.child.wait() == -signal.SIGKILL, seconds
 
 
 def test_script_stops_before_its_next_line():
@@ -111,7 +104,7 @@ def test_quitting_wakes_though_the_terminal_is_stuck():
 
 def test_suspended_by_hand():
     with running("trap 'echo > saved; exit' TERM\nsleep 60 & wait", sleepers=1) as job:
-        os.killpg(job.top.pid, signal.SIGSTOP)
+        os.killpg(job.pid, signal.SIGSTOP)
         with watching(job) as reaper:
             time.sleep(1)
             assert len(job.suspended()) == 2
@@ -122,7 +115,7 @@ def test_suspended_by_hand():
 def test_lone_process():
     with running("exec -a 'sleep '$0 sleep 60", sleepers=1) as job, watching(job) as reaper:
         os.write(reaper.keyboard, b"x")
-        change = os.waitid(os.P_PID, job.top.pid, os.WEXITED | os.WSTOPPED | os.WNOWAIT)
+        change = os.waitid(os.P_PID, job.pid, os.WEXITED | os.WSTOPPED | os.WNOWAIT)
         assert (change.si_code, change.si_status) == (os.CLD_KILLED, signal.SIGTERM), change
 
 

@@ -8,12 +8,10 @@ import contextlib
 import os
 import pwd
 import re
-import secrets
 import signal
-import sys
 import time
 
-from harness import Reaper, has_ended, start
+from harness import listing, run_tests, running_python
 
 LEFT, RIGHT = "\x1b[D", "\x1b[C"
 
@@ -47,22 +45,13 @@ rest()
 
 
 @contextlib.contextmanager
-def listing(lines):
-    """Starts a job, and then a reaper. Gives those, and the job's name and the words it printed."""
-    name = secrets.token_hex(16)
-    job = start(lines, name)
-    reaper = None
-    try:
-        printed = job.stdout.readline().decode().split()
+def listed(lines):
+    """Starts a job, and then a reaper. Gives those, and the words that the job printed."""
+    with running_python(lines) as job:
+        printed = job.child.stdout.readline().decode().split()
         time.sleep(0.5)
-        reaper = Reaper(grace=60, columns=80)
-        reaper.press("", then="Pick the top process")
-        yield job, reaper, name, printed
-    finally:
-        if reaper:
-            reaper.process.kill()
-        if not has_ended(job):
-            os.killpg(job.pid, signal.SIGKILL)
+        with listing(grace=60) as reaper:
+            yield job, reaper, printed
 
 
 def rows(reaper, keys, parent, order):
@@ -74,8 +63,8 @@ def rows(reaper, keys, parent, order):
 
 
 def test_workers():
-    with listing(WORKERS) as (job, reaper, name, pids):
-        by_cpu = rows(reaper, name + "\t", job.pid, "CPU")
+    with listed(WORKERS) as (job, reaper, pids):
+        by_cpu = rows(reaper, job.name + "\t", job.pid, "CPU")
         assert list(by_cpu) == [pids[2], *sorted({*pids} - {pids[2]}, key=int)], by_cpu
         busy, *idle = [cpu for _, cpu, _, _ in by_cpu.values()]
         assert 0 < busy <= 120 and idle == [0, 0, 0], by_cpu
@@ -95,7 +84,7 @@ def test_workers():
 
 
 def test_moving_up():
-    with listing(BUILD) as (job, reaper, _, (word, *shells)):
+    with listed(BUILD) as (job, reaper, (word, *shells)):
         tree = reaper.press(f"yes {word}\r", then=r"Parent \d+: sh .*?1 process is running")
         shell = tree.split()[1].rstrip(":")
         assert shell in shells
@@ -106,7 +95,4 @@ def test_moving_up():
         reaper.press(LEFT, then=f"Process {job.pid} .*3 processes are running")
 
 
-# To run only some, name them.
-for name in sys.argv[1:] or [name for name in list(globals()) if name.startswith("test_")]:
-    print(name, flush=True)
-    globals()[name]()
+run_tests(globals())

@@ -6,8 +6,8 @@ These are races, so slow/alone.sh tries each more often, and also with every cor
 import os
 import time
 
-from harness import SUPERVISOR, reap, run_tests, running, wait_until, watching
-from shell import EXEC, SCRIPT, python, started, write_script
+from harness import SUPERVISOR, python, reap, run_tests, running, wait_until, watching
+from shell import EXEC, SCRIPT, started, write_script
 
 WALKS = int(os.environ.get("WALKS", 2))
 SPINNERS = int(os.environ.get("SPINNERS", 0))
@@ -28,8 +28,8 @@ def tallies(lines, launcher, sleepers):
     found = set()
     for _ in range(WALKS):
         with started(lines, launcher, sleepers) as job:
-            stubborn = set(job.processes()) if STUBBORN in lines else {job.top.pid}
-            with watching(job, grace=1, search=job.top.pid) as reaper:
+            stubborn = set(job.processes()) if STUBBORN in lines else {job.pid}
+            with watching(job, grace=1, search=job.pid) as reaper:
                 start_walk(job, reaper, stubborn)
                 tally, _ = reap(job, reaper)
             assert not os.path.exists("published"), tally

@@ -6,6 +6,7 @@ import pty
 import re
 import secrets
 import select
+import shlex
 import signal
 import struct
 import subprocess
@@ -13,7 +14,7 @@ import sys
 import termios
 import time
 
-# Each job is this, and then its own lines. It prints a line when it's ready to be reaped.
+# Each Python job is this, and then its own lines. It prints a line when it's ready to be reaped.
 PRELUDE = """
 import ctypes, os, signal, threading, time
 def rest():
@@ -36,6 +37,8 @@ while os.wait(): hire()
 # On a busy machine, a script with `set -m` can see its first command suspended before the reaper
 # gets to it, as README.md says. This `wait` doesn't end at that. slow/alone.sh uses a plain one.
 WAIT = os.environ.get("WAIT", "wait -f $!")
+
+TALLY = r"(?<=The whole tree has exited: )\d+ asked to stop, \d+ forced"
 
 
 def words(output):
@@ -73,30 +76,6 @@ class Reaper(Screen):
         os.close(self.terminal)
 
 
-def start(lines, name, **options):
-    command = [sys.executable, "-c", PRELUDE + lines, name]
-    job = subprocess.Popen(command, stdout=subprocess.PIPE, start_new_session=True, **options)
-    job.stdout.readline()
-    return job
-
-
-@contextlib.contextmanager
-def crowd(size):
-    """Starts that many sleeping processes, which make scans slow."""
-    spawn = 'os.posix_spawnp("sleep", ["sleep", "120"], os.environ)'
-    job = start(f"for _ in range({size}): {spawn}\nready()\nrest()", "crowd")
-    try:
-        yield
-    finally:
-        os.killpg(job.pid, signal.SIGKILL)
-        job.wait()
-
-
-def has_ended(job):
-    """Each of a job's processes holds its pipe open."""
-    return select.select([job.stdout], [], [], 0)[0] != []
-
-
 def marked(mark):
     """Returns the command line of each living process that inherited `mark`, by its ID."""
     commands = {}
@@ -121,22 +100,33 @@ def state(pid):
 
 
 def wait_until(is_done):
+    """Returns the first true value that `is_done` gives."""
     deadline = time.monotonic() + 30
-    while not is_done():
+    while not (answer := is_done()):
         assert time.monotonic() < deadline
         time.sleep(0.02)
+    return answer
 
 
 class Job:
-    """A bash script. Its name is in the environment of all that it starts, wherever that goes."""
+    """Every process that has inherited a name in its environment, wherever that process goes."""
 
-    def __init__(self, script):
-        self.name = secrets.token_hex(16) + ".sh"
-        with open(self.name, "w") as file:
-            file.write(script + "\n")
-        self.top = subprocess.Popen(
-            ["bash", self.name], env={**os.environ, "SCRIPT": self.name}, start_new_session=True
-        )
+    def __init__(self):
+        self.name = secrets.token_hex(16)
+        self.pid = None  # Of the process to pick.
+        self.child = None  # The Popen, if this program started the job itself.
+
+    @contextlib.contextmanager
+    def started(self, command, **options):
+        """Runs the command in a new session, and kills whatever is left of the job afterward."""
+        environment = {**os.environ, "JOB": self.name}
+        self.child = subprocess.Popen(command, env=environment, start_new_session=True, **options)
+        self.pid = self.child.pid
+        try:
+            yield
+        finally:
+            kill_marked(self.name)
+            self.child.wait()
 
     def processes(self):
         return marked(self.name)
@@ -144,36 +134,77 @@ class Job:
     def suspended(self):
         return {pid for pid in self.processes() if state(pid) == "T"}
 
+    def wait_for_sleepers(self, count):
+        """Waits until that many of its processes are `sleep`."""
+        wait_until(lambda: sum(c.startswith("sleep ") for c in self.processes().values()) == count)
+
+    def pid_of(self, command):
+        """Waits for just one of its processes to run that command."""
+        [pid] = wait_until(lambda: [pid for pid, c in self.processes().items() if c == command])
+        return pid
+
 
 @contextlib.contextmanager
-def running(script, sleepers):
-    """Starts a job, and waits until that many of its processes are `sleep`."""
-    job = Job(script)
-    try:
-        wait_until(lambda: sum(c.startswith("sleep ") for c in job.processes().values()) == sleepers)
+def running(script, sleepers, launch="exec bash $JOB"):
+    """Has a shell launch a bash script, and waits until that many processes are `sleep`."""
+    job = Job()
+    with open(job.name, "w") as file:
+        file.write(script + "\n")
+    with job.started(["bash", "-c", launch]):
+        job.wait_for_sleepers(sleepers)
         yield job
-    finally:
-        kill_marked(job.name)
-        job.top.wait()
 
 
 @contextlib.contextmanager
-def watching(job, grace=1, search=None):
-    """Starts a reaper, and opens the job's tree."""
-    reaper = Reaper(grace, columns=80)
+def running_python(lines, **options):
+    """Starts PRELUDE and these lines, and waits until they're ready."""
+    job = Job()
+    command = [sys.executable, "-c", PRELUDE + lines, job.name]
+    with job.started(command, stdout=subprocess.PIPE, **options):
+        try:
+            job.child.stdout.readline()
+            yield job
+        finally:
+            # /proc doesn't show the environment of a process whose first thread has exited.
+            with contextlib.suppress(ProcessLookupError):
+                os.killpg(job.child.pid, signal.SIGKILL)
+
+
+def python(lines):
+    """Returns a script that turns into this program, and keeps its name."""
+    return f"exec {sys.executable} -c {shlex.quote(lines)} $0"
+
+
+def crowd(size):
+    """Starts that many sleeping processes, which make scans slow."""
+    spawn = 'os.posix_spawnp("sleep", ["sleep", "120"], os.environ)'
+    return running_python(f"for _ in range({size}): {spawn}\nready()\nrest()")
+
+
+@contextlib.contextmanager
+def listing(grace, columns=80):
+    """Starts a reaper, and waits for its list."""
+    reaper = Reaper(grace, columns=columns)
     try:
         reaper.press("", then="Pick the top process")
-        reaper.press(f"{search or job.name}\r", then=f"Process {job.top.pid} ")
         yield reaper
     finally:
         reaper.process.kill()
         reaper.process.wait()
 
 
-def reap(job, reaper):
+@contextlib.contextmanager
+def watching(job, grace=1, search=None, **options):
+    """Starts a reaper, and opens the job's tree."""
+    with listing(grace, **options) as reaper:
+        reaper.press(f"{search or job.name}\r", then=f"Process {job.pid} ")
+        yield reaper
+
+
+def reap(job, reaper, keys="x"):
     """Checks that a walk leaves nothing. Returns its tally, and the seconds that it took."""
     started = time.monotonic()
-    tally = reaper.press("x", then=r"(?<=The whole tree has exited: )\d+ asked to stop, \d+ forced")
+    tally = reaper.press(keys, then=TALLY)
     seconds = time.monotonic() - started
     assert not (left := job.processes()), f"{len(left)} left after {tally}"
     return tally, seconds

@@ -16,7 +16,7 @@ def leave(word, pause):
             os.write(reaper.keyboard, keys.encode())
             time.sleep(pause)
         reaper.press("\x0c", then=f"Pick the top process.*│ {job.name}{word} ")
-        assert job.top.poll() is None and not job.suspended()
+        assert job.child.poll() is None and not job.suspended()
 
 
 def test_typing_ahead():

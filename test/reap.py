@@ -5,12 +5,11 @@ Every process that this starts ends by itself within two minutes.
 """
 import os
 import re
-import secrets
-import signal
-import subprocess
-import time
+import select
 
-from harness import Reaper, has_ended, kill_marked, marked, start
+from harness import (
+    TALLY, crowd, listing, reap, run_tests, running, running_python, wait_until, watching
+)
 
 # A child that ignores SIGTERM, and is re-parented when the top process exits.
 STUBBORN = """
@@ -89,119 +88,110 @@ while True:
 """
 
 
-def reap(lines, grace):
-    """Reaps a job beside a similar one. Returns the seconds that it took."""
-    name = secrets.token_hex(16)
-    job, bystander, reaper = start(lines, name), start(STUBBORN, "bystander"), Reaper(grace)
-    try:
-        reaper.press("", then="Pick the top process")
+def seconds_to_reap(lines, grace=60):
+    """Reaps a job beside a similar one.
 
-        # This makes sure that the job was picked, before anything is signaled.
-        reaper.press(name + "\r", then=f"Process {job.pid} ")
-        started = time.monotonic()
-        reaper.press("x", then="The whole tree has exited")
-        seconds = time.monotonic() - started
-        assert has_ended(job)
-        assert bystander.poll() is None
-        return seconds
-    finally:
-        reaper.process.kill()
-        for each in [job, bystander]:
-            if not has_ended(each):
-                os.killpg(each.pid, signal.SIGKILL)
+    The default grace period is longer than the wait, so the job has to end without being forced.
+    """
+    with running_python(lines) as job, running_python(STUBBORN) as bystander:
+        with watching(job, grace, columns=100) as reaper:
+            _, seconds = reap(job, reaper)
+
+            # Each of the job's processes held its pipe open, even one whose first thread had exited.
+            assert select.select([job.child.stdout], [], [], 0)[0]
+            assert bystander.child.poll() is None
+    return seconds
 
 
-def passes_after_escape():
-    """Stops a walk on a machine that has so many processes that scans are slow."""
-    name = secrets.token_hex(16)
-    jobs, reaper = [start(LARGE, "crowd") for _ in range(3)], Reaper(grace=60)
-    try:
-        reaper.press("", then="Pick the top process")
-        job = start(PRESSING.format(keyboard=reaper.keyboard), name, pass_fds=[reaper.keyboard])
-        jobs.append(job)
-        reaper.press("\x12" + name + "\r", then=f"Process {job.pid} ")
-
-        # No other key may follow the Esc, or that would be recognized without a wait.
-        os.write(reaper.keyboard, b"x")
-        reaper.press("", then="stop the walk.*reap")
-    finally:
-        reaper.process.kill()
-        for each in jobs:
-            os.killpg(each.pid, signal.SIGKILL)
-    return job.stdout.read().count(b"pass")
-
-
-def reap_script(first_line, launch="exec bash $SCRIPT", reaped=(), named=(), ignored=()):
-    """Reaps a script that a shell starts by `launch`, in a new session.
+def check_script(first_line, reaped=(), named=(), ignored=(), **options):
+    """Reaps a script, and checks what became of each process that was started along with it.
 
     The lists have the command line of each process besides the script and its `sleep 60`.
     """
-    script = secrets.token_hex(16) + ".sh"
-    with open(script, "w") as file:
-        file.write(f"{first_line}\nsleep 60\n")
-    shell = subprocess.Popen(
-        ["bash", "-c", launch], env={**os.environ, "SCRIPT": script}, start_new_session=True
+    reaped, spared = ["sleep 60", *reaped], [*named, *ignored]
+    sleepers = sum(command.startswith("sleep ") for command in reaped + spared)
+    with running(f"{first_line}\nsleep 60", sleepers, **options) as job:
+        reaped.append(f"bash {job.name}")
+        wait_until(lambda: sorted(job.processes().values()) == sorted(reaped + spared))
+        pids = {command: pid for pid, command in job.processes().items()}
+        job.pid = pids[f"bash {job.name}"]
+
+        with watching(job, grace=60, columns=100) as reaper:
+            before = reaper.tree_screen()
+            assert f"│{len(reaped)} processes are running" in before, before
+            assert all(f" {pids[command]} running" in before for command in reaped), before
+
+            tally = reaper.press("x", then=TALLY)
+            assert tally.endswith(", 0 forced"), tally
+            for screen in [before, reaper.tree_screen()]:
+                names = screen.partition("Left alone, but may be the job's")[2]
+                assert re.findall(r"(\d+) \(", names) == [str(pids[c]) for c in named], screen
+            assert job.processes().keys() & pids.values() == {pids[command] for command in spared}
+
+
+def test_child_that_is_forked_on_the_way_out():
+    seconds_to_reap(ESCAPING)
+
+
+def test_child_whose_first_thread_has_exited():
+    seconds_to_reap(THREADED)
+
+
+def test_large_job():
+    print(seconds_to_reap(LARGE))
+
+
+def test_large_job_of_orphans():
+    print(seconds_to_reap(ORPHANED))
+
+
+def test_stubborn_child_gets_its_grace_period():
+    assert seconds_to_reap(STUBBORN, grace=1) >= 1
+
+
+def test_respawning_job_gets_its_grace_period():
+    assert seconds_to_reap(RESPAWNING, grace=1) >= 1
+
+
+def test_escape_stops_a_walk_though_scans_are_slow():
+    with crowd(6000), listing(grace=60, columns=100) as reaper:
+        lines = PRESSING.format(keyboard=reaper.keyboard)
+        with running_python(lines, pass_fds=[reaper.keyboard]) as job:
+            reaper.press("\x12" + job.name + "\r", then=f"Process {job.pid} ")
+
+            # No other key may follow the Esc, or that would be recognized without a wait.
+            os.write(reaper.keyboard, b"x")
+            reaper.press("", then="stop the walk.*reap")
+    passes = job.child.stdout.read().count(b"pass")
+    assert passes <= 1, f"{passes} passes were made after Esc"
+
+
+def test_helper_in_the_session_that_the_script_leads_is_reaped():
+    check_script("(sleep 61 &)", reaped=["sleep 61"])
+    check_script("(set -m; sleep 61 &)", reaped=["sleep 61"])
+    check_script(
+        "(bash -c 'setsid -w sleep 62; true' &)",
+        reaped=["bash -c setsid -w sleep 62; true", "sleep 62"],
     )
-    reaped, spared, reaper = [f"bash {script}", "sleep 60", *reaped], [*named, *ignored], None
-    try:
-        deadline = time.monotonic() + 30
-        while sorted((started := marked(script)).values()) != sorted(reaped + spared):
-            assert time.monotonic() < deadline, f"it didn't start: {started}"
-            time.sleep(0.05)
-        pids = {command: pid for pid, command in started.items()}
-
-        reaper = Reaper(grace=60)
-        reaper.press("", then="Pick the top process")
-        reaper.press(script + "\r", then=f"Process {pids[reaped[0]]} ")
-        before = reaper.tree_screen()
-        assert f"│{len(reaped)} processes are running" in before, before
-        assert all(f" {pids[command]} running" in before for command in reaped), before
-
-        reaper.press("x", then="The whole tree has exited")
-        after = reaper.tree_screen()
-        assert ", 0 forced." in after, after
-        for screen in [before, after]:
-            strays = re.findall(r"(\d+) \(", screen.partition("Left alone, but may be the job's")[2])
-            assert strays == [str(pids[command]) for command in named], screen
-        assert started.keys() & marked(script).keys() == {pids[command] for command in spared}
-    finally:
-        if reaper:
-            reaper.process.kill()
-        kill_marked(script)
-        shell.wait()
 
 
-# With a grace period that's longer than the wait, these have to end without being forced.
-for title, lines in [
-    ("escaping", ESCAPING),
-    ("threaded", THREADED),
-    ("large", LARGE),
-    ("orphaned", ORPHANED),
-]:
-    print(title, reap(lines, grace=60))
+def test_helper_in_a_session_of_its_own_is_not_traced():
+    check_script("(setsid sleep 61 &)", ignored=["sleep 61"])
 
-for title, lines in [("stubborn", STUBBORN), ("respawning", RESPAWNING)]:
-    seconds = reap(lines, grace=1)
-    print(title, seconds)
-    assert seconds >= 1
 
-passes = passes_after_escape()
-assert passes <= 1, f"{passes} passes were made after Esc"
+def test_orphan_in_the_scripts_group_is_named():
+    # With `set -m`, a shell gives each job a group, as an interactive one does.
+    shell = "set -m; (sleep 63 &); bash $JOB; sleep 64"
+    ignored = ["sleep 63", f"bash -c {shell}"]
+    check_script("(sleep 61 &)", launch=shell, named=["sleep 61"], ignored=ignored)
+    check_script("", launch="set -m; bash $JOB | sleep 63 &", named=["sleep 63"])
 
-# A script that leads its session has left a helper behind before it's picked.
-reap_script("(sleep 61 &)", reaped=["sleep 61"])
-reap_script("(set -m; sleep 61 &)", reaped=["sleep 61"])
-reap_script(
-    "(bash -c 'setsid -w sleep 62; true' &)",
-    reaped=["bash -c setsid -w sleep 62; true", "sleep 62"],
-)
-reap_script("(setsid sleep 61 &)", ignored=["sleep 61"])
 
-# It shares its session. With `set -m`, a shell gives each job a group, as an interactive one does.
-SHELL = "set -m; (sleep 63 &); bash $SCRIPT; sleep 64"
-reap_script("(sleep 61 &)", SHELL, named=["sleep 61"], ignored=["sleep 63", f"bash -c {SHELL}"])
-reap_script("", "set -m; bash $SCRIPT | sleep 63 &", named=["sleep 63"])
-SHELL = "(sleep 63 &); sleep 1; bash $SCRIPT; sleep 64"
-reap_script("", SHELL, ignored=["sleep 63", f"bash -c {SHELL}"])
-SHELL = "bash $SCRIPT; sleep 64"
-reap_script("", SHELL, ignored=[f"bash -c {SHELL}"])
+def test_neither_an_older_orphan_nor_an_ancestor_is_named():
+    shell = "(sleep 63 &); sleep 1; bash $JOB; sleep 64"
+    check_script("", launch=shell, ignored=["sleep 63", f"bash -c {shell}"])
+    shell = "bash $JOB; sleep 64"
+    check_script("", launch=shell, ignored=[f"bash -c {shell}"])
+
+
+run_tests(globals())

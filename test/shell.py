@@ -2,13 +2,14 @@
 import contextlib
 import os
 import secrets
-import shlex
 import subprocess
-import sys
 import threading
-import types
 
-from harness import Screen, kill_marked, marked, reap, wait_until, watching
+from harness import Job, Screen, kill_marked, reap, watching
+
+# Ways to launch a job, besides just typing its command.
+SCRIPT = "script -qec '{}' log; touch after"
+EXEC = "exec env {}"
 
 
 def write_script(name, lines):
@@ -45,19 +46,6 @@ def shell_running(command):
         os.close(screen.keyboard)
 
 
-class Job:
-    """The processes that inherited the name from job.sh. That writes its ID to the file `top`."""
-
-    def __init__(self):
-        self.name = secrets.token_hex(16)
-
-    def processes(self):
-        return marked(self.name)
-
-    def sleepers(self):
-        return sum(command.startswith("sleep ") for command in self.processes().values())
-
-
 @contextlib.contextmanager
 def started(lines, launcher, sleepers):
     """Runs a script, from outer.sh unless the shell itself launches it."""
@@ -69,9 +57,9 @@ def started(lines, launcher, sleepers):
     command = launcher.format(f"JOB={job.name} ./job.sh")
     write_script("outer.sh", command)
     with shell_running(command if launcher in ["{}", EXEC] else "./outer.sh"):
-        wait_until(lambda: job.sleepers() == sleepers)
+        job.wait_for_sleepers(sleepers)
         with open("top") as file:
-            job.top = types.SimpleNamespace(pid=int(file.read()))
+            job.pid = int(file.read())
         yield job
 
 
@@ -79,14 +67,6 @@ def started(lines, launcher, sleepers):
 def reaped(lines, launcher="{}", sleepers=1, grace=5):
     """Runs a script and reaps it. Yields the tally."""
     with started(lines, launcher, sleepers) as job:
-        with watching(job, grace, search=job.top.pid) as reaper:
+        with watching(job, grace, search=job.pid) as reaper:
             tally, _ = reap(job, reaper)
         yield tally
-
-
-SCRIPT = "script -qec '{}' log; touch after"
-EXEC = "exec env {}"
-
-
-def python(lines):
-    return f"exec {sys.executable} -c {shlex.quote(lines)}"

@@ -5,8 +5,8 @@ The shell, and whatever is left of the job, is killed afterward.
 """
 import os
 
-from harness import SUPERVISOR, WAIT, run_tests, wait_until
-from shell import SCRIPT, python, reaped, write_script
+from harness import SUPERVISOR, WAIT, python, run_tests, wait_until
+from shell import SCRIPT, reaped, write_script
 
 
 def test_under_script():
