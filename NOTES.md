@@ -6,6 +6,7 @@ README.md explains the words that these rules use, and has the details of each e
    - This allows a stranger that joins by its group under the rule in README.md, and the kernel's own hangup of a group that has a suspended process.
 2. All that it started is stopped, even what forks or is re-parented during the walk, and a helper that was orphaned long ago in a session that the job leads. A job can't keep the walk going by handing over to new processes that the reaper can see and signal.
    - This gives way to the other rules. An orphan that can't be traced to the job is left running, and so is whatever is above a process that can't be signaled.
+   - A process that keeps restarting itself from a second thread can be taken for dead.
 3. The order for signaling has each process of the tree exactly once, and every child before its parent. A process is never signaled while a descendant in the latest snapshot is alive and hasn't been signaled, and suspending doesn't count as asking.
    - Nothing holds up waking.
 4. No signal goes to process 1, to the reaper, or to a process ID whose start time differs from the snapshot's.
@@ -14,10 +15,10 @@ README.md explains the words that these rules use, and has the details of each e
 6. No signal is sent until I press the key to reap, and none but SIGCONT after I stop the walk or while scans fail. A letter that I type after leaving a tree never reaps it, however fast I type or slow the machine is.
    - This doesn't cover characters after Esc that can't be told from the start of an arrow key.
 7. Whatever the reaper suspends is forced or woken, even if I stop the walk or quit. Nor is the program that ran the job left suspended.
-   - This doesn't cover a program that follows its child's stops, if the table gives no sign of that.
+   - This doesn't cover a program that follows its child's stops, if the table gives no sign of that. Nor does it cover a reaper that dies of a signal that it doesn't catch.
 8. A cleanup that its script waits for, and that ends within the script's grace period, is never suspended, asked to stop or forced, and keeps its terminal.
-   - A late process isn't spared. Nor is a cleanup once a process above its script reaches an earlier deadline, since rules 3 and 5 come first.
-   - A cleanup can lose its terminal below a top that doesn't handle SIGTERM.
+   - A late process isn't spared, or an orphan that the script waits for through a pipe. Nor is a cleanup once a process above its script reaches an earlier deadline, since rules 3 and 5 come first.
+   - A cleanup can lose its terminal below a top that doesn't handle SIGTERM, or a wrapper that leads the terminal and exits.
 9. A supervisor or a script that's forced along with its children gets no chance to replace them or to run its next line, however it was started.
    - A shell that's left running is forced first, so the kernel's hangup can wake a job below it that survives SIGHUP.
    - A script with `set -m` has a moment in which it can see its command suspended before it's signaled itself.
