@@ -79,21 +79,6 @@ pub proof fn all_descend_from_parent(snapshot: Snapshot, at: Size) {
     if snapshot.parent_of(at) is some(parent) and is_at_or_below(snapshot, below, at) {
       descends(snapshot, below, parent)
     }
-  } by {
-    descends_from_parent(snapshot, below, at)
-  }
-}
-
-proof fn descends_from_parent(snapshot: Snapshot, below: Int, at: Size) {
-  require at < snapshot.entries.size
-  claim if snapshot.parent_of(at) is some(parent) and descends(snapshot, below, at) {
-    descends(snapshot, below, parent)
-  }
-
-  decreases below
-
-  if 0 <= below < snapshot.entries.size and snapshot.parent_of(below) is some(next) {
-    descends_from_parent(snapshot, next, at)
   }
 }
 
