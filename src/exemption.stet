@@ -10,7 +10,7 @@ import ./walk { Walk }
 // The positions of the processes that a pass doesn't suspend.
 pub data Exempt {
   throughout: Set<Size>,
-  until_last_scan: Set<Size>,  // These, and those that are suspended only at the last moment.
+  until_last_scan: Set<Size>,  // This adds those that are suspended only at the last moment.
 }
 
 // Returns none if the pass suspends nothing at all.
@@ -94,7 +94,7 @@ fn with_awaited_jobs(tree: Tree, due: Set<Id>, exempt: Set<Size>) -> Set<Size> {
 
 // Adds the processes that are suspended only at the last moment. A shell that's left running goes
 // on to its next line once it sees its job suspended, so there's no time to scan before it's asked.
-pub fn with_shell_jobs(tree: Tree, walk: Walk, exempt: Set<Size>) -> Set<Size> {
+fn with_shell_jobs(tree: Tree, walk: Walk, exempt: Set<Size>) -> Set<Size> {
   claim result.has_all(exempt)
   claim if includes_parents(tree, exempt) { includes_parents(tree, result) }
 
